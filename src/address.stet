@@ -1,0 +1,69 @@
+// Readable addresses, made from the names that the photographer gave her galleries and pictures.
+import unicode
+
+// A path on the site: /iceland/ for a gallery, and /iceland/harbour-at-dawn/ for a photograph.
+pub type Address = Text
+
+// A static site makes a folder of each name in an address, and most disks allow 255 bytes for one.
+const max_slug_bytes = 120
+
+pub fn of_gallery(name: Str) -> Address { "/{slug(name) else "gallery"}/" }
+
+// The address that a picture gets unless another photograph has had it.
+pub fn of_picture(gallery: Str, title: Str, file: Str) -> Address {
+  "{gallery}{slug(title) else slug(file_stem(file)) else "photo"}/"
+}
+
+// Returns a file's name without its folder and its extension.
+pub fn file_stem(file: Str) -> Str {
+  name = file.split_in(ascii_set("/\\")).last() else file
+  (stem, some(extension)) = name.cut_last('.') else return name
+  is_extension = 2 <= extension.size <= 4
+    and extension.bytes.all(byte => byte.is_letter() or byte.is_digit())
+    and extension.bytes.any(byte => byte.is_letter())
+  if is_extension and not stem.is_empty() { stem } else { name }
+}
+
+// Returns the words of a name in lower case and joined by hyphens, or none if it has no words.
+// Latin letters lose their accents. Other scripts are kept, since their marks are part of a word.
+fn slug(name: Str) -> Text? {
+  var spelled = "", takes_marks = false
+  for char in unicode.nfkd(unicode.fold_full(unicode.nfkd(name))).chars {
+    if unicode.is_default_ignorable(char) or char is '\'' | '’' { continue }
+    if unicode.category(char) is :nonspacing_mark | :spacing_mark {
+      if takes_marks { spelled.push_char(char) }
+    } else if unicode.is_letter(char) or unicode.is_digit(char) {
+      if ascii_spelling(char) is some(letters) {
+        spelled.add(letters)
+      } else {
+        spelled.push_char(char)
+      }
+
+      takes_marks = unicode.is_letter(char) and unicode.script(char) is not :latin
+    } else {
+      spelled.push(' ')
+      takes_marks = false
+    }
+  }
+
+  words = unicode.nfc(spelled).words().list().join("-")
+  if words.is_empty() { none } else { shortened(words) }
+}
+
+// Cuts a long slug between two words if it can.
+fn shortened(words: Str) -> Str {
+  if words.size <= max_slug_bytes { return words }
+  words.first_bytes(max_slug_bytes).cut_last('-').0
+}
+
+// The Latin letters that Unicode doesn't split into a plain letter and an accent.
+table ascii_spelling(letter: Char) -> Str? {
+  'æ'        => "ae"
+  'œ'        => "oe"
+  'ø'        => "o"
+  'ð' or 'đ' => "d"
+  'þ'        => "th"
+  'ł'        => "l"
+  'ı'        => "i"
+  else       => none
+}
