@@ -1,14 +1,24 @@
-// portfolio-links NAME
+// portfolio-links LISTING
 import cli
+import io
+import system
 import ./address
+import ./listing
 
-// Prints the address of a gallery.
-data Options { name: Text }
+// Prints the address of each picture in a gallery listing.
+data Options { listing: cli.File }
 
-Options is cli.Cli { name as "NAME" }
+Options is cli.Cli { listing as "LISTING" }
 
 fn main() -> u8 {
   options = cli.read<Options>("portfolio-links") catch e { return cli.report(e) }
-  Console.print(address.of_gallery(options.name))
+  entries = listing.parse(io.read_text(options.listing.path())) catch listing.Invalid(e) {
+    return io.report(2, "portfolio-links: line {e.line}: {system.unquoted_line(e.reason)}")
+  }
+
+  for entry in entries {
+    Console.print(address.of_picture(entry.gallery_address, entry.title, entry.file))
+  }
+
   0
 }

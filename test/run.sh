@@ -2,4 +2,5 @@
 # Runs the built program, $PROGRAM, in an empty folder.
 set -eu
 
-test "$("$PROGRAM" 'Anna & Ben')" = /anna-ben/
+printf 'gallery,file,checksum\nAnna & Ben,Vows.jpg,0123456789abcdef\n' > listing.csv
+test "$("$PROGRAM" listing.csv)" = /anna-ben/vows/

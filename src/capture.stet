@@ -1,0 +1,55 @@
+// When, and with which camera, a picture was taken.
+import time
+import unicode
+
+// Exports often drop the fraction of the second or the camera, so either may be unknown.
+pub data Capture {
+  second: Text,     // As in 2019-06-01 14:03:22, by the camera's clock.
+  fraction: Text?,  // Its digits, without trailing zeros.
+  camera: Text?,
+}
+
+pub data NotATime {}
+
+// Reads a time in ISO or EXIF form. Returns none if it's blank, which EXIF writes as zeros.
+pub fn parse(taken: Str, camera: Str) -> Capture? {
+  if taken.is_empty() or taken == "0000:00:00 00:00:00" { return none }
+  if not taken.bytes.is_ascii() or taken.size < 19 or taken[10] is not ' ' | 'T' {
+    fail NotATime {}
+  }
+
+  date = time.Date.parse(taken[..10].replace(":", "-")) else fail NotATime {}
+  clock = taken[11..19]
+  if time.TimeOfDay.parse(clock) is none { fail NotATime {} }
+
+  // The zone is dropped, since some programs add one and others don't.
+  rest = taken[19..]
+  zone_start = rest.find_in(ascii_set("Z+-")) else rest.size
+  if not is_zone(rest[zone_start..]) { fail NotATime {} }
+  Capture {
+    second: "{date} {clock}",
+    fraction: parse_fraction(rest[..zone_start]),
+    camera: if camera.is_empty() { none } else { unicode.name_key(camera) },
+  }
+}
+
+fn is_zone(text: Str) -> Bool {
+  text is "" | "Z" or (text.size == 6 and time.TimeOfDay.parse(text[1..]) is not none)
+}
+
+fn parse_fraction(text: Str) -> Text? {
+  if text.is_empty() { return none }
+  var digits = text.strip_prefix(".") else fail NotATime {}
+  if digits.is_empty() or not digits.bytes.all(byte => byte.is_digit()) { fail NotATime {} }
+  while digits.strip_suffix("0") is some(shorter) { digits = shorter }
+  digits
+}
+
+// Whether both could describe one exposure: the second is the same, and nothing else conflicts.
+pub fn Capture.agrees_with(self, other: Capture) -> Bool {
+  @second == other.second
+    and same_if_known(@fraction, other.fraction)
+    and same_if_known(@camera, other.camera)
+}
+
+fn same_if_known(a: Text?, b: Text?) -> Bool { a is none or b is none or a == b }

@@ -1,0 +1,41 @@
+fn agree(taken: Str, camera: Str, other_taken: Str, other_camera: Str) -> Bool {
+  first = parse(taken, camera) else panic("the time is blank")
+  second = parse(other_taken, other_camera) else panic("the time is blank")
+  first.agrees_with(second)
+}
+
+test "the usual ways to write one time agree" {
+  other = each(
+    "2019:06:01 14:03:22",
+    "2019-06-01T14:03:22Z",
+    "2019-06-01T14:03:22.100+02:00",
+    "2019-06-01 14:03:22-05:00",
+  )
+
+  expect agree("2019-06-01 14:03:22.1", "X100V", other, each("x100v", ""))
+}
+
+test "another second, frame or camera doesn't agree" {
+  expect not agree("2019-06-01 14:03:22", "", "2019-06-01 14:03:23", "")
+  expect not agree("2019-06-01 14:03:22.00", "", "2019-06-01 14:03:22.40", "")
+  expect not agree("2019-06-01 14:03:22", "X100V", "2019-06-01 14:03:22", "EOS R5")
+}
+
+test "a blank time is unknown" {
+  expect parse(each("", "0000:00:00 00:00:00"), "X100V") is none
+}
+
+test "anything less than a whole time is refused" {
+  taken = each(
+    "2019-06-01",
+    "2019-06-01 14:03",
+    "2019-02-30 14:03:22",
+    "2019-06-01 25:03:22",
+    "2019-06-01 14:03:22 PM",
+    "2019-06-01 14:03:22.",
+    "2019-06-01 14:03:22+2",
+    "2019-06-01 14:03:2é",
+  )
+
+  expect parse(taken, "") fails NotATime {}
+}
