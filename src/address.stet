@@ -14,6 +14,14 @@ pub fn of_picture(gallery: Str, title: Str, file: Str) -> Address {
   "{gallery}{slug(title) else slug(file_stem(file)) else "photo"}/"
 }
 
+pub fn with_number(plain: Str, number: Int) -> Address { "{plain.trim_suffix("/")}-{number}/" }
+
+// Undoes `with_number`. Returns none if the address doesn't end in a number.
+pub fn without_number(numbered: Str) -> Address? {
+  (plain, some(number)) = numbered.trim_suffix("/").cut_last('-') else return none
+  if number.to_u64() is none { none } else { "{plain}/" }
+}
+
 // Returns a file's name without its folder and its extension.
 pub fn file_stem(file: Str) -> Str {
   name = file.split_in(ascii_set("/\\")).last() else file

@@ -1,0 +1,66 @@
+// Which photograph each address has been used for. Nothing is ever removed.
+import json { Json }
+import ./address { Address }
+import ./catalog { PhotoId }
+import ./listing { Entry }
+
+// A photograph's page in one gallery.
+pub data Page { photo: PhotoId, entry: Entry }
+
+pub type AddressBook { pub readonly owners: Map<Address, PhotoId> = Map() }
+  // An address once used for a photograph is never given to a different one.
+  claim every method {
+    every used, photo in (old self).owners { @owners.get(used) == photo }
+  }
+
+pub AddressBook is Json
+
+pub fn AddressBook.empty() -> AddressBook { AddressBook {} }
+
+// Gives each page an address of its own, and returns the pages by address.
+pub fn AddressBook.assign(edit self, pages: [Page]) -> Map<Address, Page> {
+  claim result.values() == pages
+  claim every given, page in result { @owners.get(given) == page.photo }
+
+  var numbering = Numbering.new(@owners), live = Map<Address, Page>()
+  for page in pages {
+    wanted = address.of_picture(page.entry.gallery_address, page.entry.title, page.entry.file)
+    var given = copy wanted
+    while live.has(given) or (@owners.get(given) is some(owner) and owner != page.photo) {
+      given = numbering.next(wanted, page.photo)
+    }
+
+    @owners[given] = page.photo
+    live[given] = page
+  }
+
+  live
+}
+
+// Proposes numbered forms of an address that's taken. It carries on from its last proposal, so that
+// a gallery of thousands of "Untitled" doesn't count up from 2 for each one.
+type Numbering {
+  earlier: Map<(Address, PhotoId), Deque<Address>>,  // By the address without its number.
+  last_numbers: Map<Address, Int> = Map(),
+}
+
+fn Numbering.new(owners: Map<Address, PhotoId>) -> Numbering {
+  var earlier = Map<(Address, PhotoId), Deque<Address>>()
+  for used, photo in owners {
+    plain = address.without_number(used) else continue
+    earlier.get_or_insert((plain, photo), Deque()).push_back(used)
+  }
+
+  Numbering { earlier }
+}
+
+// A number that the photograph has had comes first, so that its address doesn't change.
+fn Numbering.next(edit self, wanted: Address, photo: PhotoId) -> Address {
+  if edit @earlier.get((wanted, photo)) is some(own) and own.pop_front() is some(numbered) {
+    return numbered
+  }
+
+  edit number = @last_numbers.get_or_insert(wanted, 1)
+  number += 1
+  address.with_number(wanted, number)
+}

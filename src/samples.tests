@@ -1,0 +1,19 @@
+// Listings for tests, in which a short word such as a1 stands for a checksum.
+import ./listing { Checksum, Entry }
+
+pub fn checksum(word: Str) -> Checksum { word.pad_end(16, '0') }
+
+// Each row is gallery,file,checksum, and then any of taken (a time of day) and former_name.
+pub fn listing_text(rows: [Str]) -> Text {
+  var text = "gallery,file,checksum,taken,former_name\n"
+  for row in rows {
+    cells = row.split(',').list()
+    time = cells.get(3) else ""
+    taken = if time.is_empty() { "" } else { "2019-06-01 {time}" }
+    text.add("{cells[0]},{cells[1]},{checksum(cells[2])},{taken},{cells.get(4) else ""}\n")
+  }
+
+  text
+}
+
+pub fn entries(rows: [Str]) -> List<Entry> { listing.parse(listing_text(rows)) }
