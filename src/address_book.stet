@@ -7,7 +7,7 @@ import ./listing { Entry }
 // A photograph's page in one gallery.
 pub data Page { photo: PhotoId, entry: Entry }
 
-pub type AddressBook { pub readonly owners: Map<Address, PhotoId> = Map() }
+pub type AddressBook { pub readonly owners: Map<Address, PhotoId> }
   // An address once used for a photograph is never given to a different one.
   claim every method {
     every used, photo in (old self).owners { @owners.get(used) == photo }
@@ -15,7 +15,7 @@ pub type AddressBook { pub readonly owners: Map<Address, PhotoId> = Map() }
 
 pub AddressBook is Json
 
-pub fn AddressBook.empty() -> AddressBook { AddressBook {} }
+pub fn AddressBook.empty() -> AddressBook { AddressBook { owners: Map() } }
 
 // Gives each page an address of its own, and returns the pages by address.
 pub fn AddressBook.assign(edit self, pages: [Page]) -> Map<Address, Page> {

@@ -8,10 +8,7 @@ pub type PhotoId = Size
 
 pub data Photo { title: Text = "" }
 
-pub type Catalog {
-  pub readonly photos: List<Photo> = [],
-  pub readonly pictures: Map<Checksum, PhotoId> = Map(),
-}
+pub type Catalog { pub readonly photos: List<Photo>, pub readonly pictures: Map<Checksum, PhotoId> }
   // A picture that has been recognized as one photograph is never taken for another.
   claim every method {
     every checksum, photo in (old self).pictures { @pictures.get(checksum) == photo }
@@ -19,7 +16,7 @@ pub type Catalog {
 
 pub Catalog is Json
 
-pub fn Catalog.empty() -> Catalog { Catalog {} }
+pub fn Catalog.empty() -> Catalog { Catalog { photos: [], pictures: Map() } }
 
 // Adds a photograph for an entry whose picture isn't known yet.
 pub fn Catalog.add(edit self, entry: Entry) {

@@ -1,24 +1,69 @@
-// portfolio-links LISTING
+// The command line. README.md describes the commands and their exit codes.
 import cli
 import io
 import system
-import ./address
+import ./folder
 import ./listing
 
-// Prints the address of each picture in a gallery listing.
-data Options { listing: cli.File }
+// Keeps old links to a photo portfolio working as its galleries change.
+data Options {
+  folder: cli.File?,  // where the ledger and the tables are kept (default: links)
+  command: Command,
+}
 
-Options is cli.Cli { listing as "LISTING" }
+type Command =
+  | init                        // start the ledger of a new portfolio
+  | publish(listing: cli.File)  // read the gallery listing, and write the tables
+
+Options is cli.Cli { folder as "-f --folder DIR", command as "COMMAND" }
+
+const exit_ready: u8 = 0
+const exit_failed: u8 = 2
+
+fn publish(links: Path, listing_file: Path) -> u8 {
+  // An address is on record before it's handed out.
+  claim before folder.save_tables(_, _) { folder.save_ledger returned _ }
+
+  folder.check_is_not_output(links, listing_file)
+  entries = listing.parse(io.read_text(listing_file))
+  _lock = folder.lock(links)
+  var ledger = folder.load_ledger(links)
+  publication = ledger.publish(entries)
+  folder.save_ledger(links, ledger)
+  folder.save_tables(links, publication)
+  Console.print("{publication.pages.size.with_noun("picture page", "picture pages")}.")
+  exit_ready
+}
+
+fn run(options: Options) -> u8 {
+  links: Path = options.folder?.path() else "links"
+  match options.command {
+    :init => {
+      folder.start(links)
+      exit_ready
+    }
+    :publish(listing_file) => publish(links, listing_file.path())
+  }
+}
+
+fn describe(problem: folder.Problem) -> Text {
+  match problem {
+    :no_ledger => "there's no ledger here. Name its folder with --folder, or start one with init"
+    :already_started => "this folder already has a ledger"
+    :damaged(reason) => "ledger.json is damaged, so restore it from a backup: {reason}"
+    :listing_is_output => "the listing is one of the files that publish writes"
+  }
+}
 
 fn main() -> u8 {
   options = cli.read<Options>("portfolio-links") catch e { return cli.report(e) }
-  entries = listing.parse(io.read_text(options.listing.path())) catch listing.Invalid(e) {
-    return io.report(2, "portfolio-links: line {e.line}: {system.unquoted_line(e.reason)}")
-  }
+  run(options) catch failure {
+    message: Text = match failure {
+      listing.Invalid(invalid) => "line {invalid.line} of the listing: {invalid.reason}"
+      folder.Problem(problem) => describe(problem)
+      io.Error(error) => "{error}"
+    }
 
-  for entry in entries {
-    Console.print(address.of_picture(entry.gallery_address, entry.title, entry.file))
+    io.report(exit_failed, "portfolio-links: {system.unquoted_line(message)}")
   }
-
-  0
 }

@@ -3,4 +3,6 @@
 set -eu
 
 printf 'gallery,file,checksum\nAnna & Ben,Vows.jpg,0123456789abcdef\n' > listing.csv
-test "$("$PROGRAM" listing.csv)" = /anna-ben/vows/
+"$PROGRAM" init
+"$PROGRAM" publish listing.csv
+grep -q '^/anna-ben/vows/,' links/addresses.csv

@@ -1,0 +1,76 @@
+// These tests run the real main on a simulated machine.
+import server/scenarios { CommandResult, check_concurrent, read_file, run_command, write_file }
+import ./samples
+
+// Runs a scene after one publication, with two more listings to choose from.
+fn with_portfolio(scene: fn()) {
+  scenarios.run(main, autostart: false, () => {
+    write_file("first", samples.listing_text(["Sea,dawn,a,06:00:00", "Sea,dusk,b,21:00:00"]))
+    write_file("renamed", samples.listing_text(["Coast,dawn,a", "Coast,noon,c,12:00:00"]))
+    write_file("rival", samples.listing_text(["Coast,noon,d,12:30:00"]))
+    expect run_command("init") == CommandResult {}
+    expect run_command("publish first").exit_code == 0
+    scene()
+  })
+}
+
+fn refused(message: Str) -> CommandResult {
+  CommandResult { exit_code: 2, stderr: "portfolio-links: {message}\n" }
+}
+
+test "addresses are remembered from one run to the next" with scenarios {
+  with_portfolio(() => {
+    expect run_command("publish renamed").exit_code == 0
+    expect run_command("publish rival").exit_code == 0
+    expect read_file("links/addresses.csv") == """
+      address,gallery_address,gallery,file,title,checksum
+      /coast/noon-2/,/coast/,Coast,noon,,d000000000000000
+
+      """
+  })
+}
+
+test "a ledger is never started by accident, or over another" with scenarios {
+  with_portfolio(() => {
+    no_ledger = "there's no ledger here. Name its folder with --folder, or start one with init"
+    expect run_command("--folder other publish first") == refused(no_ledger)
+    expect run_command("--folder . publish first") == refused(no_ledger)
+    expect run_command("init") == refused("this folder already has a ledger")
+    expect run_command("init --folder other") == CommandResult {}
+    expect run_command("publish first --folder other").exit_code == 0
+  })
+}
+
+test "a damaged ledger is left as it is" with scenarios {
+  with_portfolio(() => {
+    damaged = each("", "\{}", `{"catalog":{},"addresses":{}}`, `{"catalog":`)
+    write_file("links/ledger.json", damaged)
+    outcome = run_command("publish first")
+    expect outcome.exit_code == 2 and outcome.stderr.contains("ledger.json is damaged")
+    expect read_file("links/ledger.json") == damaged
+  })
+}
+
+test "a listing that can't be used changes nothing" with scenarios {
+  with_portfolio(() => {
+    saved = read_file("links/ledger.json")
+    write_file("bad", samples.listing_text(["Sky,cloud,e", "Sky,,f"]))
+    expect run_command("publish bad") == refused("line 3 of the listing: the file is blank")
+    expect run_command("publish nothing") == refused(`"nothing": no such file or folder`)
+    expect run_command("publish links/addresses.csv")
+      == refused("the listing is one of the files that publish writes")
+    expect read_file("links/ledger.json") == saved
+  })
+}
+
+table Concurrent | arguments: Str {
+  renamed        | "publish renamed"
+  rival          | "publish rival"
+}
+
+test "two commands at once act as if one ran after the other" (
+  first: Concurrent,
+  second: Concurrent,
+) with scenarios {
+  with_portfolio(() => check_concurrent(first.arguments, second.arguments))
+}
