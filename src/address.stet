@@ -14,6 +14,9 @@ pub fn of_picture(gallery: Str, title: Str, file: Str) -> Address {
   "{gallery}{slug(title) else slug(file_stem(file)) else "photo"}/"
 }
 
+// Returns the address of the gallery that a photograph's address is in.
+pub fn gallery_of(photo: Str) -> Address { "{photo.trim_suffix("/").cut_last('/').0}/" }
+
 pub fn with_number(plain: Str, number: Int) -> Address { "{plain.trim_suffix("/")}-{number}/" }
 
 // Undoes `with_number`. Returns none if the address doesn't end in a number.

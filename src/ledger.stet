@@ -4,13 +4,14 @@ import ./address { Address }
 import ./address_book { AddressBook, Page }
 import ./catalog { Catalog }
 import ./listing { Entry }
+import ./redirects { Rule }
 
 pub data Ledger { catalog: Catalog, addresses: AddressBook }
 
 pub Ledger is Json { is_saved = true }
 
 // What the site should serve.
-pub data Publication { pages: Map<Address, Page> }
+pub data Publication { pages: Map<Address, Page>, photo_rules: Map<Address, Rule> }
 
 pub fn Ledger.empty() -> Ledger {
   Ledger { catalog: Catalog.empty(), addresses: AddressBook.empty() }
@@ -18,8 +19,9 @@ pub fn Ledger.empty() -> Ledger {
 
 pub fn Ledger.publish(edit self, entries: [Entry]) -> Publication {
   for entry in entries { @catalog.add(entry) }
-  pages =
+  listed =
     entries.filter_map(entry => Page { photo: try @catalog.pictures.get(entry.checksum), entry })
-
-  Publication { pages: @addresses.assign(pages) }
+  pages = @addresses.assign(listed)
+  photo_rules = redirects.for_photos(@addresses.owners, pages)
+  Publication { pages, photo_rules }
 }

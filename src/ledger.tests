@@ -1,3 +1,4 @@
+import ./reports
 import ./samples
 
 fn Ledger.live_after(edit self, rows: [Str]) -> Text {
@@ -40,4 +41,33 @@ test "a picture that's listed several times has a page for each" {
     expect ledger.live_after(["Sea,dawn,a", "Best,dawn,a", "Best,dawn,a"])
       == "/sea/dawn/ /best/dawn/ /best/dawn-2/"
   }
+}
+
+// Returns the rows of the redirect table, with spaces between them.
+fn Ledger.rules_after(edit self, rows: [Str]) -> Text {
+  reports.redirects(@publish(samples.entries(rows))).lines()[1..].join(" ")
+}
+
+test "every earlier address leads straight to the latest, even after a name comes back" {
+  var ledger = Ledger.empty()
+  expect ledger.rules_after(["Sea,one,a"]) == ""
+  expect ledger.rules_after(["Sea,two,a"]) == "/sea/one/,301,/sea/two/"
+  expect ledger.rules_after(["Sea,three,a"])
+    == "/sea/one/,301,/sea/three/ /sea/two/,301,/sea/three/"
+  expect ledger.rules_after(["Sea,one,a"]) == "/sea/three/,301,/sea/one/ /sea/two/,301,/sea/one/"
+}
+
+test "all of a withdrawn photograph's addresses are gone, until it returns" {
+  var ledger = Ledger.empty()
+  _ = ledger.rules_after(["Sea,one,a", "Sea,other,b"])
+  _ = ledger.rules_after(["Sea,two,a", "Sea,other,b"])
+  expect ledger.rules_after(["Sea,other,b"]) == "/sea/one/,410, /sea/two/,410,"
+  expect ledger.rules_after(["Sea,two,a", "Sea,other,b"]) == "/sea/one/,301,/sea/two/"
+}
+
+test "a link stays in its own gallery if the photograph is still there" {
+  var ledger = Ledger.empty()
+  _ = ledger.rules_after(["Best,one,a", "Sea,one,a"])
+  expect ledger.rules_after(["Best,two,a", "Sea,two,a"])
+    == "/best/one/,301,/best/two/ /sea/one/,301,/sea/two/"
 }

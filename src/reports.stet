@@ -20,3 +20,19 @@ pub fn addresses(publication: Publication) -> Text {
 
   table.take_text()
 }
+
+// Sorted by address, so that one publication's table can be compared with the last.
+pub fn redirects(publication: Publication) -> Text {
+  var table = csv.Writer.for_programs(',', line_ending: :lf)
+  table.write_row(["from", "status", "to"])
+  var rules = publication.photo_rules.entry_list()
+  rules.sort_by(rule => rule.key[..])
+  for rule in rules {
+    match rule.value {
+      :moved(target) => table.write_row([rule.key, "301", target])
+      :gone => table.write_row([rule.key, "410", ""])
+    }
+  }
+
+  table.take_text()
+}

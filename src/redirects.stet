@@ -1,0 +1,56 @@
+// What the site answers at each address that's no longer live. The rules are worked out afresh from
+// the live pages each time, and never from earlier rules, so no chain can form.
+import ./address { Address }
+import ./address_book { Page }
+import ./catalog { PhotoId }
+
+pub type Rule = moved(Address) | gone
+
+pub spec fn shows(pages: Map<Address, Page>, live: Address, photo: PhotoId) -> Bool {
+  pages.get(live) is some(page) and page.photo == photo
+}
+
+pub spec fn is_shown(photo: PhotoId, pages: Map<Address, Page>) -> Bool {
+  any _, page in pages { page.photo == photo }
+}
+
+// What a rule for one of this photograph's addresses may say.
+pub spec fn suits_photo(rule: Rule, photo: PhotoId, pages: Map<Address, Page>) -> Bool {
+  match rule {
+    :moved(target) => shows(pages, target, photo)
+    :gone => not is_shown(photo, pages)
+  }
+}
+
+pub fn for_photos(owners: Map<Address, PhotoId>, pages: Map<Address, Page>) -> Map<Address, Rule> {
+  claim every used, _ in owners { pages.has(used) or result.has(used) }
+  claim every used, rule in result {
+    not pages.has(used) and owners.get(used) is some(photo) and suits_photo(rule, photo, pages)
+  }
+
+  var first_pages = Map<PhotoId, Address>(), gallery_pages = Map<(PhotoId, Address), Address>()
+  for live, page in pages {
+    invariant every photo, first in first_pages { shows(pages, first, photo) }
+    invariant every key, first in gallery_pages { shows(pages, first, key.0) }
+    invariant every seen, other in pages { _rest.has(seen) or first_pages.has(other.photo) }
+
+    _ = first_pages.get_or_insert(page.photo, live)
+    _ = gallery_pages.get_or_insert((page.photo, page.entry.gallery_address), live)
+  }
+
+  var rules = Map<Address, Rule>()
+  for used, photo in owners {
+    invariant every seen, _ in owners { _rest.has(seen) or pages.has(seen) or rules.has(seen) }
+    invariant every seen, rule in rules {
+      not pages.has(seen) and owners.get(seen) is some(owner) and suits_photo(rule, owner, pages)
+    }
+
+    if pages.has(used) { continue }
+
+    // Of a photograph's several pages, a link leads to the one in its own gallery if it can.
+    target = gallery_pages.get((photo, address.gallery_of(used))) else first_pages.get(photo)
+    rules[used] = if target is some(live) { :moved(live) } else { :gone }
+  }
+
+  rules
+}
