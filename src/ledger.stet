@@ -3,18 +3,24 @@ import json { Json }
 import ./address { Address }
 import ./address_book { AddressBook, Page }
 import ./catalog { Catalog }
+import ./galleries { Gallery }
 import ./listing { Entry }
 import ./redirects { Rule }
 
-pub data Ledger { catalog: Catalog, addresses: AddressBook }
+pub data Ledger { catalog: Catalog, addresses: AddressBook, galleries: Map<Address, Gallery> }
 
 pub Ledger is Json { is_saved = true }
 
 // What the site should serve.
-pub data Publication { pages: Map<Address, Page>, photo_rules: Map<Address, Rule> }
+pub data Publication {
+  pages: Map<Address, Page>,
+  photo_rules: Map<Address, Rule>,
+  gallery_rules: Map<Address, Rule>,
+  gallery_questions: List<galleries.Question>,
+}
 
 pub fn Ledger.empty() -> Ledger {
-  Ledger { catalog: Catalog.empty(), addresses: AddressBook.empty() }
+  Ledger { catalog: Catalog.empty(), addresses: AddressBook.empty(), galleries: Map() }
 }
 
 pub fn Ledger.publish(edit self, entries: [Entry]) -> Publication {
@@ -22,6 +28,12 @@ pub fn Ledger.publish(edit self, entries: [Entry]) -> Publication {
   listed =
     entries.filter_map(entry => Page { photo: try @catalog.pictures.get(entry.checksum), entry })
   pages = @addresses.assign(listed)
-  photo_rules = redirects.for_photos(@addresses.owners, pages)
-  Publication { pages, photo_rules }
+  vanished = galleries.update(edit @galleries, pages)
+  photo_rules = redirects.for_photos(@addresses.owners, pages, vanished.rules)
+  Publication {
+    pages,
+    photo_rules,
+    gallery_rules: vanished.rules,
+    gallery_questions: vanished.questions,
+  }
 }

@@ -4,7 +4,7 @@ import ./address { Address }
 import ./address_book { Page }
 import ./catalog { PhotoId }
 
-pub type Rule = moved(Address) | gone
+pub type Rule = moved(Address) | gone | on_hold
 
 pub spec fn shows(pages: Map<Address, Page>, live: Address, photo: PhotoId) -> Bool {
   pages.get(live) is some(page) and page.photo == photo
@@ -19,10 +19,15 @@ pub spec fn suits_photo(rule: Rule, photo: PhotoId, pages: Map<Address, Page>) -
   match rule {
     :moved(target) => shows(pages, target, photo)
     :gone => not is_shown(photo, pages)
+    :on_hold => false
   }
 }
 
-pub fn for_photos(owners: Map<Address, PhotoId>, pages: Map<Address, Page>) -> Map<Address, Rule> {
+pub fn for_photos(
+  owners: Map<Address, PhotoId>,
+  pages: Map<Address, Page>,
+  gallery_rules: Map<Address, Rule>,
+) -> Map<Address, Rule> {
   claim every used, _ in owners { pages.has(used) or result.has(used) }
   claim every used, rule in result {
     not pages.has(used) and owners.get(used) is some(photo) and suits_photo(rule, photo, pages)
@@ -47,10 +52,16 @@ pub fn for_photos(owners: Map<Address, PhotoId>, pages: Map<Address, Page>) -> M
 
     if pages.has(used) { continue }
 
-    // Of a photograph's several pages, a link leads to the one in its own gallery if it can.
-    target = gallery_pages.get((photo, address.gallery_of(used))) else first_pages.get(photo)
+    target =
+      gallery_pages.get((photo, preferred_gallery(used, gallery_rules))) else first_pages.get(photo)
     rules[used] = if target is some(live) { :moved(live) } else { :gone }
   }
 
   rules
+}
+
+// Of a photograph's several pages, a link leads to the one in its own gallery, or in its successor.
+fn preferred_gallery(used: Address, gallery_rules: Map<Address, Rule>) -> Address {
+  gallery = address.gallery_of(used)
+  if gallery_rules.get(gallery) is some(:moved(successor)) { successor } else { gallery }
 }

@@ -25,12 +25,13 @@ pub fn addresses(publication: Publication) -> Text {
 pub fn redirects(publication: Publication) -> Text {
   var table = csv.Writer.for_programs(',', line_ending: :lf)
   table.write_row(["from", "status", "to"])
-  var rules = publication.photo_rules.entry_list()
+  var rules = publication.gallery_rules.entry_list() + publication.photo_rules.entry_list()
   rules.sort_by(rule => rule.key[..])
   for rule in rules {
     match rule.value {
       :moved(target) => table.write_row([rule.key, "301", target])
       :gone => table.write_row([rule.key, "410", ""])
+      :on_hold => table.write_row([rule.key, "503", ""])
     }
   }
 

@@ -1,0 +1,100 @@
+// Every gallery that was ever published, and the choice of a successor for one that has vanished.
+import json { Json }
+import ./address { Address }
+import ./address_book { Page }
+import ./catalog { PhotoId }
+import ./redirects { Rule }
+
+// `also_in` has the other galleries that showed the photograph at the same time.
+pub data Member { photo: PhotoId, also_in: List<Address> = [] }
+
+pub data Gallery {
+  members: List<Member>,  // As of the last publication in which it was live.
+  successor: Address? = none,
+}
+
+pub Gallery is Json
+
+// How many of a vanished gallery's photographs went to each live gallery.
+pub type Votes = Map<Address, Int>
+
+// A vanished gallery with no clear successor.
+pub data Question { gallery: Address, votes: Votes }
+
+pub data Outcome { rules: Map<Address, Rule>, questions: List<Question> }
+
+// The galleries that each live photograph is in.
+type Homes = Map<PhotoId, List<Address>>
+
+// Records what the live galleries hold, and makes a rule for each of the others.
+pub fn update(edit known: Map<Address, Gallery>, pages: Map<Address, Page>) -> Outcome {
+  homes = homes_of(pages)
+  live = live_galleries(homes)
+  var rules = Map<Address, Rule>(), questions = List<Question>()
+  for address in known.keys() {
+    if live.has(address) { continue }
+    edit gallery = known[address]
+    votes = gallery.votes(homes)
+    rule = gallery.rule(votes, homes)
+    gallery.successor = if rule is :moved(target) { target } else { none }
+    if rule is :on_hold { questions.push(Question { gallery: address, votes }) }
+    rules[address] = rule
+  }
+
+  for address, members in live { known[address] = Gallery { members } }
+
+  Outcome { rules, questions }
+}
+
+fn homes_of(pages: Map<Address, Page>) -> Homes {
+  var homes = Homes()
+  for _, page in pages {
+    homes.get_or_insert(page.photo, []).push_unique(page.entry.gallery_address)
+  }
+
+  homes
+}
+
+fn live_galleries(homes: Homes) -> Map<Address, List<Member>> {
+  var live = Map<Address, List<Member>>()
+  for photo, addresses in homes {
+    for address in addresses {
+      also_in = addresses.filter(other => other != address)
+      live.get_or_insert(address, []).push(Member { photo, also_in })
+    }
+  }
+
+  live
+}
+
+// A photograph counts for the galleries that it moved to. It only counts for those that it was in
+// already if it moved nowhere, or an "All work" gallery would tie with every renamed one.
+fn Gallery.votes(self, homes: Homes) -> Votes {
+  var votes = Votes()
+  for member in @members {
+    addresses = homes.get(member.photo) else continue
+    has_moved = addresses.any(address => not member.also_in.has(address))
+    for address in addresses {
+      if not (has_moved and member.also_in.has(address)) { votes.increment(address) }
+    }
+  }
+
+  votes
+}
+
+fn Gallery.rule(self, votes: Votes, homes: Homes) -> Rule {
+  // Browsers remember a redirect, so one that still leads to some of the pictures is kept.
+  if @successor is some(chosen) and @is_shown_in(chosen, homes) { return :moved(chosen) }
+  if votes.is_empty() { return :gone }
+  if clear_leader(votes) is some(leader) { :moved(leader) } else { :on_hold }
+}
+
+fn Gallery.is_shown_in(self, other: Address, homes: Homes) -> Bool {
+  @members.any(member => homes.get(member.photo) is some(addresses) and addresses.has(other))
+}
+
+fn clear_leader(votes: Votes) -> Address? {
+  leader = try votes.entry_list().max_by(vote => vote.value)
+  is_clear = votes.all((address, count) => address == leader.key or count < leader.value)
+  if is_clear { leader.key } else { none }
+}

@@ -1,0 +1,56 @@
+import ./ledger { Ledger }
+import ./samples
+
+// Publishes each layout in turn, and returns the last one's rule for /sea/.
+fn sea_after(layouts: [Str]) -> Rule? {
+  var state = Ledger.empty(), rule: Rule? = none
+  for layout in layouts {
+    rule = state.publish(samples.layout(layout)).gallery_rules.get("/sea/")
+  }
+
+  rule
+}
+
+test "a renamed gallery leads to its new name, however often that changes" {
+  expect sea_after(["Sea:ab", "Coast:ab"]) == :moved("/coast/")
+  expect sea_after(["Sea:ab", "Coast:ab", "Shore:ab"]) == :moved("/shore/")
+  expect sea_after(["Sea:ab", "Coast:ab", "Sea:ab"]) is none
+}
+
+test "a divided gallery leads to where most of its pictures went" {
+  expect sea_after(["Sea:abcd", "North:a West:bc South:d"]) == :moved("/west/")
+  expect sea_after(["Sea:abc", "North:a123 West:bc"]) == :moved("/west/")
+}
+
+test "an even split is on hold, and a second run doesn't break the tie" {
+  expect sea_after(["Sea:abcd", "North:ab West:cd"]) == :on_hold
+  expect sea_after(["Sea:abcd", "North:ab West:cd", "West:cd North:ab"]) == :on_hold
+}
+
+test "a gallery is gone when all its pictures are" {
+  expect sea_after(["Sea:ab Sky:c", "Sky:c"]) == :gone
+  expect sea_after(["Sea:ab", "Coast:ab", "Coast:c"]) == :gone
+  expect sea_after(["Sea:ab", "", "Coast:a"]) == :moved("/coast/")
+}
+
+test "a gallery that already had the pictures only counts for those that didn't move" {
+  expect sea_after(["Sea:abc All:abc", "All:abc Coast:abc"]) == :moved("/coast/")
+  expect sea_after(["Sea:abc All:abc", "All:abc North:a West:bc"]) == :moved("/west/")
+  expect sea_after(["Sea:abc All:abc", "All:abc Coast:a"]) == :moved("/all/")
+}
+
+test "a successor is kept while it shows any of the pictures" {
+  expect sea_after(["Sea:abc", "Coast:abc", "Coast:a Best:abc"]) == :moved("/coast/")
+  expect sea_after(["Sea:abc", "Coast:abc", "Coast:d Best:abc"]) == :moved("/best/")
+}
+
+test "a merged gallery follows its own pictures when the merger is divided" {
+  expect sea_after(["Sea:a Sky:bcd", "Sky:abcd", "Day:bcd Night:a"]) == :moved("/night/")
+}
+
+test "a photograph's link prefers its gallery's successor" {
+  var state = Ledger.empty()
+  _ = state.publish(samples.layout("Best:a Sea:ab"))
+  expect state.publish(samples.layout("Best:a Coast:ab")).photo_rules["/sea/a/"]
+    == :moved("/coast/a/")
+}
