@@ -53,3 +53,34 @@ pub fn Capture.agrees_with(self, other: Capture) -> Bool {
 }
 
 fn same_if_known(a: Text?, b: Text?) -> Bool { a is none or b is none or a == b }
+
+// The later details win, as after a camera's clock is corrected, but what they leave out is kept.
+pub fn updated(earlier: Capture?, later: Capture?) -> Capture? {
+  now = later else return earlier
+  was = earlier else return later
+  if not was.agrees_with(now) { return later }
+  Capture { ..now, fraction: now.fraction else was.fraction, camera: now.camera else was.camera }
+}
+
+// Finds the positions in a list of captures that agree with a given one.
+pub type CaptureIndex { pub readonly captures: List<Capture?>, by_second: Map<Text, List<Size>> }
+
+pub fn CaptureIndex.new(take captures: List<Capture?>) -> CaptureIndex {
+  var by_second = Map<Text, List<Size>>()
+  for at, details in captures {
+    if details is some(known) { by_second.get_or_insert(known.second, []).push(at) }
+  }
+
+  CaptureIndex { captures, by_second }
+}
+
+pub fn CaptureIndex.matches(self, wanted: Capture) -> List<Size> {
+  positions = @by_second.get(wanted.second) else return []
+  positions.filter(at => @captures[at] is some(known) and known.agrees_with(wanted))
+}
+
+// Returns none unless exactly one agrees.
+pub fn CaptureIndex.only_match(self, wanted: Capture) -> Size? {
+  [only] = @matches(wanted) else return none
+  only
+}

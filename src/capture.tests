@@ -39,3 +39,10 @@ test "anything less than a whole time is refused" {
 
   expect parse(taken, "") fails NotATime {}
 }
+
+test "details that an export dropped are remembered, and corrected ones replace them" {
+  full = parse("2019-06-01 14:03:22.5", "X100V")
+  corrected = parse("2019-06-01 15:03:22", "")
+  expect updated(full, each(none, parse("2019-06-01 14:03:22", ""))) == full
+  expect updated(full, corrected) == corrected
+}

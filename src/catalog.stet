@@ -1,12 +1,19 @@
 // Every photograph that was ever listed. A photograph may have been exported several times, and
 // each export is a picture with a checksum of its own.
 import json { Json }
-import ./listing { Checksum, Entry }
+import ./address { Address }
+import ./capture { Capture }
+import ./listing { Checksum }
+import ./picture { Name, Picture }
 
 // A position in the catalog's photographs.
 pub type PhotoId = Size
 
-pub data Photo { title: Text = "" }
+pub data Photo {
+  capture: Capture? = none,
+  names: List<Name> = [],         // All that it has ever had.
+  galleries: List<Address> = [],  // All that it has ever been in.
+}
 
 pub type Catalog { pub readonly photos: List<Photo>, pub readonly pictures: Map<Checksum, PhotoId> }
   // A picture that has been recognized as one photograph is never taken for another.
@@ -18,9 +25,15 @@ pub Catalog is Json
 
 pub fn Catalog.empty() -> Catalog { Catalog { photos: [], pictures: Map() } }
 
-// Adds a photograph for an entry whose picture isn't known yet.
-pub fn Catalog.add(edit self, entry: Entry) {
-  if @pictures.has(entry.checksum) { return }
-  @pictures[entry.checksum] = @photos.size
-  @photos.push(Photo { title: entry.title })
+// Notes a picture's details. One that isn't known yet becomes an export of `same_as`, or else a new
+// photograph.
+pub fn Catalog.record(edit self, picture: Picture, same_as: PhotoId? = none) {
+  id = @pictures.get(picture.checksum) else same_as else @photos.size
+  if id == @photos.size { @photos.push(Photo {}) }
+  @pictures[picture.checksum] = id
+
+  edit photo = @photos[id]
+  photo.capture = capture.updated(photo.capture, picture.capture)
+  for name in picture.names + picture.former_names { photo.names.push_unique(name) }
+  for gallery in picture.galleries { photo.galleries.push_unique(gallery) }
 }

@@ -5,6 +5,8 @@ import ./address_book { AddressBook, Page }
 import ./catalog { Catalog }
 import ./galleries { Gallery }
 import ./listing { Entry }
+import ./picture
+import ./recognition
 import ./redirects { Rule }
 
 pub data Ledger { catalog: Catalog, addresses: AddressBook, galleries: Map<Address, Gallery> }
@@ -24,7 +26,7 @@ pub fn Ledger.empty() -> Ledger {
 }
 
 pub fn Ledger.publish(edit self, entries: [Entry]) -> Publication {
-  for entry in entries { @catalog.add(entry) }
+  recognition.recognize(edit @catalog, picture.gather(entries))
   listed =
     entries.filter_map(entry => Page { photo: try @catalog.pictures.get(entry.checksum), entry })
   pages = @addresses.assign(listed)
