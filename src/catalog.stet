@@ -13,6 +13,7 @@ pub data Photo {
   capture: Capture? = none,
   names: List<Name> = [],         // All that it has ever had.
   galleries: List<Address> = [],  // All that it has ever been in.
+  is_withdrawn: Bool = false,
 }
 
 pub type Catalog { pub readonly photos: List<Photo>, pub readonly pictures: Map<Checksum, PhotoId> }
@@ -36,4 +37,8 @@ pub fn Catalog.record(edit self, picture: Picture, same_as: PhotoId? = none) {
   photo.capture = capture.updated(photo.capture, picture.capture)
   for name in picture.names + picture.former_names { photo.names.push_unique(name) }
   for gallery in picture.galleries { photo.galleries.push_unique(gallery) }
+}
+
+pub fn Catalog.withdraw_all_but(edit self, kept: Set<PhotoId>) {
+  for id, edit photo in @photos { photo.is_withdrawn = not kept.has(id) }
 }

@@ -18,30 +18,50 @@ pub Gallery is Json
 // How many of a vanished gallery's photographs went to each live gallery.
 pub type Votes = Map<Address, Int>
 
-// A vanished gallery with no clear successor.
-pub data Question { gallery: Address, votes: Votes }
+// A vanished gallery with no clear successor. `undecided` counts its photographs that are on hold.
+pub data Question { gallery: Address, votes: Votes, undecided: Int }
 
 pub data Outcome { rules: Map<Address, Rule>, questions: List<Question> }
 
 // The galleries that each live photograph is in.
 type Homes = Map<PhotoId, List<Address>>
 
-// Records what the live galleries hold, and makes a rule for each of the others.
-pub fn update(edit known: Map<Address, Gallery>, pages: Map<Address, Page>) -> Outcome {
+// Records what the live galleries hold, and makes a rule for each of the others. A gallery that's
+// listed isn't live if all its pictures are uncertain, since it has nothing to show yet.
+pub fn update(
+  edit known: Map<Address, Gallery>,
+  pages: Map<Address, Page>,
+  listed: Set<Address>,
+  held: Set<PhotoId>,
+) -> Outcome {
   homes = homes_of(pages)
   live = live_galleries(homes)
   var rules = Map<Address, Rule>(), questions = List<Question>()
   for address in known.keys() {
     if live.has(address) { continue }
+    if listed.has(address) {
+      rules[address] = :on_hold
+      continue
+    }
+
     edit gallery = known[address]
     votes = gallery.votes(homes)
-    rule = gallery.rule(votes, homes)
-    gallery.successor = if rule is :moved(target) { target } else { none }
-    if rule is :on_hold { questions.push(Question { gallery: address, votes }) }
+    undecided = gallery.members.count(member => held.has(member.photo))
+    rule = gallery.rule(votes, undecided, homes)
+    match rule {
+      :moved(target) => gallery.successor = target
+      :gone => gallery.successor = none
+      :on_hold => questions.push(Question { gallery: address, votes, undecided })
+    }
+
     rules[address] = rule
   }
 
-  for address, members in live { known[address] = Gallery { members } }
+  for address, members in live {
+    // A photograph on hold may turn out never to have left.
+    waiting = known.get(address)?.members.filter(member => held.has(member.photo)) else []
+    known[address] = Gallery { members: members + waiting }
+  }
 
   Outcome { rules, questions }
 }
@@ -82,19 +102,21 @@ fn Gallery.votes(self, homes: Homes) -> Votes {
   votes
 }
 
-fn Gallery.rule(self, votes: Votes, homes: Homes) -> Rule {
+fn Gallery.rule(self, votes: Votes, undecided: Int, homes: Homes) -> Rule {
   // Browsers remember a redirect, so one that still leads to some of the pictures is kept.
   if @successor is some(chosen) and @is_shown_in(chosen, homes) { return :moved(chosen) }
-  if votes.is_empty() { return :gone }
-  if clear_leader(votes) is some(leader) { :moved(leader) } else { :on_hold }
+  if votes.is_empty() and undecided == 0 { return :gone }
+  if clear_leader(votes, undecided) is some(leader) { :moved(leader) } else { :on_hold }
 }
 
 fn Gallery.is_shown_in(self, other: Address, homes: Homes) -> Bool {
   @members.any(member => homes.get(member.photo) is some(addresses) and addresses.has(other))
 }
 
-fn clear_leader(votes: Votes) -> Address? {
+// Returns the gallery that has the most votes however the undecided photographs turn out.
+fn clear_leader(votes: Votes, undecided: Int) -> Address? {
   leader = try votes.entry_list().max_by(vote => vote.value)
-  is_clear = votes.all((address, count) => address == leader.key or count < leader.value)
+  margin = leader.value - undecided
+  is_clear = margin > 0 and votes.all((address, count) => address == leader.key or count < margin)
   if is_clear { leader.key } else { none }
 }

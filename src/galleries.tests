@@ -54,3 +54,29 @@ test "a photograph's link prefers its gallery's successor" {
   expect state.publish(samples.layout("Best:a Coast:ab")).photo_rules["/sea/a/"]
     == :moved("/coast/a/")
 }
+
+// Like `sea_after`, from "Sea:abcd", with more rows in the last listing. The row Sea,a,f is an
+// uncertain match for the photograph a.
+fn sea_with_doubts(layout: Str, doubtful: [Str]) -> Rule? {
+  var state = Ledger.empty()
+  _ = state.publish(samples.layout("Sea:abcd"))
+  state.publish(samples.layout(layout) + samples.entries(doubtful)).gallery_rules.get("/sea/")
+}
+
+test "a successor is only chosen if no uncertain picture could change it" {
+  expect sea_with_doubts("North:bcd", ["West,a,f"]) == :moved("/north/")
+  expect sea_with_doubts("North:bc West:d", ["West,a,f"]) == :on_hold
+  expect sea_with_doubts("North:b", ["West,a,f"]) == :on_hold
+  expect sea_with_doubts("", ["West,a,f"]) == :on_hold
+}
+
+test "a listed gallery is on hold while it has only uncertain pictures" {
+  expect sea_with_doubts("North:bcd", ["Sea,a,f"]) == :on_hold
+}
+
+test "a photograph on hold still counts as part of its gallery" {
+  var state = Ledger.empty()
+  _ = state.publish(samples.layout("Sea:ab"))
+  _ = state.publish(samples.entries(["Sea,a,f", "Sea,b,b"]))
+  expect state.publish(samples.layout("Coast:a")).gallery_rules["/sea/"] == :moved("/coast/")
+}

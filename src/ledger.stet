@@ -18,6 +18,7 @@ pub data Publication {
   pages: Map<Address, Page>,
   photo_rules: Map<Address, Rule>,
   gallery_rules: Map<Address, Rule>,
+  picture_questions: List<recognition.Question>,
   gallery_questions: List<galleries.Question>,
 }
 
@@ -26,16 +27,22 @@ pub fn Ledger.empty() -> Ledger {
 }
 
 pub fn Ledger.publish(edit self, entries: [Entry]) -> Publication {
-  recognition.recognize(edit @catalog, picture.gather(entries))
-  listed =
+  doubts = recognition.recognize(edit @catalog, picture.gather(entries))
+
+  // An uncertain picture isn't in the catalog, so it gets no page until it's settled.
+  recognized =
     entries.filter_map(entry => Page { photo: try @catalog.pictures.get(entry.checksum), entry })
-  pages = @addresses.assign(listed)
-  vanished = galleries.update(edit @galleries, pages)
-  photo_rules = redirects.for_photos(@addresses.owners, pages, vanished.rules)
+  pages = @addresses.assign(recognized)
+  @catalog.withdraw_all_but(Set.of(recognized.map(page => page.photo)).union(doubts.held))
+
+  listed = Set.of(entries.map(entry => entry.gallery_address))
+  vanished = galleries.update(edit @galleries, pages, listed, doubts.held)
+  photo_rules = redirects.for_photos(@addresses.owners, pages, doubts.held, vanished.rules)
   Publication {
     pages,
     photo_rules,
     gallery_rules: vanished.rules,
+    picture_questions: doubts.questions,
     gallery_questions: vanished.questions,
   }
 }

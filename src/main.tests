@@ -21,6 +21,7 @@ fn refused(message: Str) -> CommandResult {
 test "addresses are remembered from one run to the next" with scenarios {
   with_portfolio(() => {
     expect run_command("publish renamed").exit_code == 0
+    expect run_command("publish first").exit_code == 0
     expect run_command("publish rival").exit_code == 0
     expect read_file("links/addresses.csv") == """
       address,gallery_address,gallery,file,title,checksum

@@ -1,7 +1,21 @@
 // Works out which photograph each picture in a listing is.
 import ./capture { CaptureIndex }
 import ./catalog { Catalog, Photo, PhotoId }
+import ./clues { Clues, Standing }
 import ./picture { Name, Picture }
+
+// Hundreds of photographs may share a name such as 01.jpg, so a question shows just the likeliest.
+const candidates_shown = 5
+
+pub data Candidate { photo: PhotoId, clues: Clues }
+
+// A picture that may or may not be an earlier photograph.
+pub data Question { picture: Picture, likeliest: List<Candidate>, candidate_count: Size }
+
+pub data Doubts {
+  questions: List<Question> = [],
+  held: Set<PhotoId> = Set(),  // The missing photographs that an answer could save from being gone.
+}
 
 // The catalog's photographs, arranged for looking up.
 type Archive {
@@ -23,14 +37,19 @@ fn Archive.new(known: Catalog, pictures: [Picture]) -> Archive {
   }
 }
 
-// Records each picture in the catalog.
-pub fn recognize(edit known: Catalog, pictures: [Picture]) {
+fn Archive.standing(self, id: PhotoId, photo: Photo) -> Standing {
+  if @listed.has(id) { :listed } else if photo.is_withdrawn { :withdrawn } else { :missing }
+}
+
+// Records each picture in the catalog, apart from those that the photographer has to be asked
+// about.
+pub fn recognize(edit known: Catalog, pictures: [Picture]) -> Doubts {
   for picture in pictures {
     if known.pictures.has(picture.checksum) { known.record(picture) }
   }
 
   record_sure_matches(edit known, pictures)
-  for picture in unknown(known, pictures) { known.record(picture) }
+  record_new_or_ask(edit known, pictures)
 }
 
 fn unknown(known: Catalog, pictures: [Picture]) -> List<Picture> {
@@ -61,10 +80,52 @@ fn sure_match(
   id = try archive.captures.only_match(try picture.capture)
   photo = photos[id]
   if archive.listed.has(id) or rivals.only_match(try photo.capture) is none { return none }
-  if shares_any(picture.former_names, photo.names) { return id }
-
-  names_another = picture.former_names.any(name => archive.by_name.has(name))
-  if shares_any(picture.names, photo.names) and not names_another { id } else { none }
+  match Clues.between(picture, photo).name {
+    :former => id
+    :other => none
+    // A former name that belongs to another photograph contradicts the match.
+    :same | :same_in_gallery => if picture.former_names.any(name => archive.by_name.has(name)) {
+      none
+    } else {
+      id
+    }
+  }
 }
 
-fn shares_any(these: [Text], those: [Text]) -> Bool { these.any(text => those.has(text)) }
+fn record_new_or_ask(edit known: Catalog, pictures: [Picture]) -> Doubts {
+  archive = Archive.new(known, pictures)
+  var doubts = Doubts {}
+  for picture in unknown(known, pictures) {
+    var found = candidates(picture, known.photos, archive)
+    if found.is_empty() {
+      known.record(picture)
+      continue
+    }
+
+    for candidate in found {
+      id = candidate.photo
+      if archive.standing(id, known.photos[id]) is :missing { doubts.held.add(id) }
+    }
+
+    found.sort_by_int(candidate => -candidate.clues.weight())
+    likeliest = copy found.first_items(candidates_shown)
+    doubts.questions.push(Question { picture, likeliest, candidate_count: found.size })
+  }
+
+  doubts
+}
+
+fn candidates(picture: Picture, photos: [Photo], archive: Archive) -> List<Candidate> {
+  var related = Set<PhotoId>()
+  if picture.capture is some(details) { related.extend(archive.captures.matches(details)) }
+  for name in picture.names + picture.former_names {
+    if archive.by_name.get(name) is some(namesakes) { related.extend(namesakes) }
+  }
+
+  related.filter_map(id => {
+    found = Clues.between(picture, photos[id])
+    standing = archive.standing(id, photos[id])
+    if not clues.is_candidate(standing, found.capture, found.name) { return none }
+    Candidate { photo: id, clues: found }
+  })
+}

@@ -3,15 +3,21 @@ import ./samples
 
 // Publishes each listing in turn, and says what became of the last one's picture f.
 fn verdict(listings: [List<Str>]) -> Text {
-  var state = Ledger.empty()
-  for rows in listings { _ = state.publish(samples.entries(rows)) }
-
-  id = state.catalog.pictures[samples.checksum("f")]
-  for word in ["a", "b"] {
-    if state.catalog.pictures.get(samples.checksum(word)) == id { return "is {word}" }
+  var state = Ledger.empty(), questions = List<Question>()
+  for rows in listings {
+    questions = state.publish(samples.entries(rows)).picture_questions
   }
 
-  "is new"
+  if questions.first_where(open => open.picture.checksum == samples.checksum("f")) is some(asked) {
+    return "may be {asked.likeliest.map(candidate => word_for(state, candidate.photo)).join(" or ")}"
+  }
+
+  "is {word_for(state, state.catalog.pictures[samples.checksum("f")])}"
+}
+
+fn word_for(state: Ledger, id: PhotoId) -> Text {
+  ["a", "b"].first_where(word => state.catalog.pictures.get(samples.checksum(word)) == id)
+    else "new"
 }
 
 test "a new export is recognized by its capture details and its name" {
@@ -30,4 +36,62 @@ test "the frames of a burst are told apart by fractions of a second" {
     ["Sea,wave,a,06:00:00.1", "Sky,wave,b,06:00:00.4"],
     ["Sea,wave,f,06:00:00.40", "Sky,wave,e,06:00:00.10"],
   ]) == "is b"
+}
+
+test "one clue is only enough for a question" {
+  expect verdict([["Sea,dawn,a,06:00:00"], ["Sea,sunrise,f,06:00:00"]]) == "may be a"
+  expect verdict([["Sea,dawn,a"], ["Sea,dawn,f"]]) == "may be a"
+  expect verdict([["Sea,dawn,a"], ["Sea,sunrise,f,,dawn"]]) == "may be a"
+  expect verdict([["Sea,dawn,a,06:00:00"], ["Sea,dawn,f,07:00:00"]]) == "may be a"
+}
+
+test "a name doesn't decide between the frames of a burst" {
+  burst: List<Str> = ["Sea,1,a,06:00:00", "Sea,2,b,06:00:00"]
+  expect verdict([burst, ["Sea,2,f,06:00:00"]]) == "may be b or a"
+  expect verdict([burst, ["Sea,2,f,06:00:00", "Sea,1,a"]]) == "may be b"
+}
+
+test "two pictures that could be one photograph are both asked about" {
+  expect verdict([["Sea,dawn,a,06:00:00"], ["Sea,dawn,f,06:00:00", "Sea,mono,e,06:00:00"]])
+    == "may be a"
+}
+
+test "a former name that points elsewhere casts doubt on a match" {
+  expect verdict([["Sea,dawn,a,06:00:00", "Sea,dusk,b"], ["Sea,dawn,f,06:00:00,dusk"]])
+    == "may be a or b"
+}
+
+test "a second export beside the first is asked about, and a neighbouring frame isn't" {
+  first: List<Str> = ["Sea,dawn,a,06:00:00"]
+  expect verdict([first, ["Sea,dawn,a", "Best,dawn,f,06:00:00"]]) == "may be a"
+  expect verdict([first, ["Sea,dawn,a", "Sea,wave,f,06:00:00"]]) == "is new"
+}
+
+test "a common name isn't a clue to a photograph that's accounted for" {
+  expect verdict([["Sea,01,a"], ["Sea,01,a", "Sky,01,f"]]) == "is new"
+  expect verdict([["Sea,01,a,06:00:00"], [], ["Sea,01,f,07:00:00"]]) == "is new"
+}
+
+test "an uncertain picture has no page, and the links that it might inherit are on hold" {
+  var state = Ledger.empty()
+  _ = state.publish(samples.entries(["Sea,dawn,a", "Sea,dusk,b", "Sea,noon,c"]))
+  for _ in 0..2 {
+    doubtful = state.publish(samples.entries(["Sea,dawn,f", "Sea,noon,c"]))
+    expect doubtful.pages.keys() == ["/sea/noon/"]
+    expect doubtful.photo_rules["/sea/dawn/"] == :on_hold
+    expect doubtful.photo_rules["/sea/dusk/"] == :gone
+  }
+
+  expect state.publish(samples.entries(["Sea,noon,c"])).photo_rules["/sea/dawn/"] == :gone
+}
+
+test "every candidate is held, though only the likeliest are shown" {
+  var state = Ledger.empty()
+  before = List.filled_by(8, n => "Day {n},01,a{n}")
+  _ = state.publish(samples.entries(before.map(row => row[..])))
+  doubtful = state.publish(samples.entries(["Day 6,01,f"]))
+  expect doubtful.picture_questions[0].likeliest.map(candidate => candidate.photo)
+    == [6, 0, 1, 2, 3]
+  expect doubtful.picture_questions[0].candidate_count == 8
+  expect doubtful.photo_rules.count((_, rule) => rule is :on_hold) == 8
 }

@@ -4,6 +4,7 @@ import ./address { Address }
 import ./address_book { Page }
 import ./catalog { PhotoId }
 
+// A link is on hold while its rule depends on a question that the photographer has yet to settle.
 pub type Rule = moved(Address) | gone | on_hold
 
 pub spec fn shows(pages: Map<Address, Page>, live: Address, photo: PhotoId) -> Bool {
@@ -15,22 +16,30 @@ pub spec fn is_shown(photo: PhotoId, pages: Map<Address, Page>) -> Bool {
 }
 
 // What a rule for one of this photograph's addresses may say.
-pub spec fn suits_photo(rule: Rule, photo: PhotoId, pages: Map<Address, Page>) -> Bool {
+pub spec fn suits_photo(
+  rule: Rule,
+  photo: PhotoId,
+  pages: Map<Address, Page>,
+  held: Set<PhotoId>,
+) -> Bool {
   match rule {
     :moved(target) => shows(pages, target, photo)
-    :gone => not is_shown(photo, pages)
-    :on_hold => false
+    :gone => not is_shown(photo, pages) and not held.has(photo)
+    :on_hold => not is_shown(photo, pages) and held.has(photo)
   }
 }
 
 pub fn for_photos(
   owners: Map<Address, PhotoId>,
   pages: Map<Address, Page>,
+  held: Set<PhotoId>,
   gallery_rules: Map<Address, Rule>,
 ) -> Map<Address, Rule> {
   claim every used, _ in owners { pages.has(used) or result.has(used) }
   claim every used, rule in result {
-    not pages.has(used) and owners.get(used) is some(photo) and suits_photo(rule, photo, pages)
+    not pages.has(used)
+      and owners.get(used) is some(photo)
+      and suits_photo(rule, photo, pages, held)
   }
 
   var first_pages = Map<PhotoId, Address>(), gallery_pages = Map<(PhotoId, Address), Address>()
@@ -47,14 +56,22 @@ pub fn for_photos(
   for used, photo in owners {
     invariant every seen, _ in owners { _rest.has(seen) or pages.has(seen) or rules.has(seen) }
     invariant every seen, rule in rules {
-      not pages.has(seen) and owners.get(seen) is some(owner) and suits_photo(rule, owner, pages)
+      not pages.has(seen)
+        and owners.get(seen) is some(owner)
+        and suits_photo(rule, owner, pages, held)
     }
 
     if pages.has(used) { continue }
 
     target =
       gallery_pages.get((photo, preferred_gallery(used, gallery_rules))) else first_pages.get(photo)
-    rules[used] = if target is some(live) { :moved(live) } else { :gone }
+    rules[used] = if target is some(live) {
+      :moved(live)
+    } else if held.has(photo) {
+      :on_hold
+    } else {
+      :gone
+    }
   }
 
   rules

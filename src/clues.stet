@@ -1,0 +1,61 @@
+// How a picture with a new checksum compares with an earlier photograph.
+import ./catalog { Photo }
+import ./picture { Picture }
+
+// The weights only order the candidates for the photographer. They never decide a match.
+pub table CaptureClue | weight: Int | description: Str {
+  agrees              | 4           | "same capture details"
+  unknown             | 0           | "no capture details to compare"
+  conflicts           | -2          | "other capture details"
+}
+
+pub table NameClue | weight: Int | description: Str {
+  former           | 3           | "its former name"
+  same_in_gallery  | 2           | "same name in the same gallery"
+  same             | 1           | "same name"
+  other            | 0           | "another name"
+}
+
+pub data Clues { capture: CaptureClue, name: NameClue }
+
+pub fn Clues.between(picture: Picture, photo: Photo) -> Clues {
+  Clues { capture: capture_clue(picture, photo), name: name_clue(picture, photo) }
+}
+
+pub fn Clues.weight(self) -> Int { @capture.weight + @name.weight }
+
+fn capture_clue(picture: Picture, photo: Photo) -> CaptureClue {
+  now = picture.capture else return :unknown
+  was = photo.capture else return :unknown
+  if was.agrees_with(now) { :agrees } else { :conflicts }
+}
+
+fn name_clue(picture: Picture, photo: Photo) -> NameClue {
+  if shares_any(picture.former_names, photo.names) { return :former }
+  if not shares_any(picture.names, photo.names) { return :other }
+  if shares_any(picture.galleries, photo.galleries) { :same_in_gallery } else { :same }
+}
+
+fn shares_any(these: [Text], those: [Text]) -> Bool { these.any(text => those.has(text)) }
+
+pub type Standing =
+  | listed     // It's been recognized elsewhere in this listing.
+  | missing    // It hasn't, and would be marked gone now.
+  | withdrawn  // It hasn't, and was marked gone earlier.
+
+// Whether to ask if a picture is this photograph. Names such as IMG_0001 come round again, so a
+// name alone counts for most when a link is about to be given up.
+pub table is_candidate(standing: Standing, capture: CaptureClue, name: NameClue) -> Bool {
+  :listed    | :agrees    | :other                      => false
+  _          | :agrees    | _                           => true
+  _          | _          | :other                      => false
+  :listed    | :unknown   | :former or :same_in_gallery => true
+  :listed    | _          | _                           => false
+  :withdrawn | :conflicts | :same or :same_in_gallery   => false
+  _          | _          | _                           => true
+}
+
+// Any clue at all is enough to keep a photograph from being marked gone unasked.
+claim every capture: CaptureClue, name: NameClue {
+  is_candidate(:missing, capture, name) == (capture is :agrees or name is not :other)
+}
