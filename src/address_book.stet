@@ -37,6 +37,14 @@ pub fn AddressBook.assign(edit self, pages: [Page]) -> Map<Address, Page> {
   live
 }
 
+// Returns one address for each photograph: a live one, or else the newest.
+pub fn AddressBook.by_photo(self, live: Map<Address, Page>) -> Map<PhotoId, Address> {
+  var addresses = Map<PhotoId, Address>()
+  for used, photo in @owners { addresses[photo] = used }
+  for used, page in live { addresses[page.photo] = used }
+  addresses
+}
+
 // Proposes numbered forms of an address that's taken. It carries on from its last proposal, so that
 // a gallery of thousands of "Untitled" doesn't count up from 2 for each one.
 type Numbering {

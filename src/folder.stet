@@ -9,6 +9,7 @@ pub type Problem = no_ledger | already_started | damaged(Text) | listing_is_outp
 table Table | file_name: Str {
   addresses | "addresses.csv"
   redirects | "redirects.csv"
+  uncertain | "uncertain.csv"
 }
 
 // Starting is a step of its own, since a run in the wrong folder that began a new ledger would hand
@@ -50,6 +51,7 @@ pub fn save_tables(folder: Path, publication: Publication) {
     text = match table {
       :addresses => reports.addresses(publication)
       :redirects => reports.redirects(publication)
+      :uncertain => reports.uncertain(publication)
     }
 
     io.save("{folder}/{table.file_name}", text)

@@ -8,9 +8,14 @@ import ./redirects { Rule }
 // `also_in` has the other galleries that showed the photograph at the same time.
 pub data Member { photo: PhotoId, also_in: List<Address> = [] }
 
+// What the photographer has said about a vanished gallery.
+pub type Answer = successor(Address) | gone
+
 pub data Gallery {
+  is_live: Bool,
   members: List<Member>,  // As of the last publication in which it was live.
   successor: Address? = none,
+  answer: Answer? = none,
 }
 
 pub Gallery is Json
@@ -39,15 +44,16 @@ pub fn update(
   var rules = Map<Address, Rule>(), questions = List<Question>()
   for address in known.keys() {
     if live.has(address) { continue }
+    edit gallery = known[address]
+    gallery.is_live = false
     if listed.has(address) {
       rules[address] = :on_hold
       continue
     }
 
-    edit gallery = known[address]
     votes = gallery.votes(homes)
     undecided = gallery.members.count(member => held.has(member.photo))
-    rule = gallery.rule(votes, undecided, homes)
+    rule = gallery.answered_rule(live) else gallery.rule(votes, undecided, homes)
     match rule {
       :moved(target) => gallery.successor = target
       :gone => gallery.successor = none
@@ -60,7 +66,7 @@ pub fn update(
   for address, members in live {
     // A photograph on hold may turn out never to have left.
     waiting = known.get(address)?.members.filter(member => held.has(member.photo)) else []
-    known[address] = Gallery { members: members + waiting }
+    known[address] = Gallery { is_live: true, members: members + waiting }
   }
 
   Outcome { rules, questions }
@@ -100,6 +106,14 @@ fn Gallery.votes(self, homes: Homes) -> Votes {
   }
 
   votes
+}
+
+// An answer lapses if the successor that it names vanishes too.
+fn Gallery.answered_rule(self, live: Map<Address, List<Member>>) -> Rule? {
+  match try @answer {
+    :gone => :gone
+    :successor(target) => if live.has(target) { :moved(target) } else { none }
+  }
 }
 
 fn Gallery.rule(self, votes: Votes, undecided: Int, homes: Homes) -> Rule {

@@ -2,14 +2,19 @@
 import json { Json }
 import ./address { Address }
 import ./address_book { AddressBook, Page }
-import ./catalog { Catalog }
+import ./catalog { Catalog, PhotoId }
 import ./galleries { Gallery }
-import ./listing { Entry }
+import ./listing { Checksum, Entry }
 import ./picture
 import ./recognition
 import ./redirects { Rule }
 
-pub data Ledger { catalog: Catalog, addresses: AddressBook, galleries: Map<Address, Gallery> }
+pub data Ledger {
+  catalog: Catalog,
+  addresses: AddressBook,
+  galleries: Map<Address, Gallery>,
+  answers: Map<Checksum, recognition.Answer>,
+}
 
 pub Ledger is Json { is_saved = true }
 
@@ -18,16 +23,24 @@ pub data Publication {
   pages: Map<Address, Page>,
   photo_rules: Map<Address, Rule>,
   gallery_rules: Map<Address, Rule>,
+  photo_addresses: Map<PhotoId, Address>,  // An address to call each photograph by.
   picture_questions: List<recognition.Question>,
   gallery_questions: List<galleries.Question>,
 }
 
+pub fn Publication.question_count(self) -> Int { @picture_questions.size + @gallery_questions.size }
+
 pub fn Ledger.empty() -> Ledger {
-  Ledger { catalog: Catalog.empty(), addresses: AddressBook.empty(), galleries: Map() }
+  Ledger {
+    catalog: Catalog.empty(),
+    addresses: AddressBook.empty(),
+    galleries: Map(),
+    answers: Map(),
+  }
 }
 
 pub fn Ledger.publish(edit self, entries: [Entry]) -> Publication {
-  doubts = recognition.recognize(edit @catalog, picture.gather(entries))
+  doubts = recognition.recognize(edit @catalog, edit @answers, picture.gather(entries))
 
   // An uncertain picture isn't in the catalog, so it gets no page until it's settled.
   recognized =
@@ -42,6 +55,7 @@ pub fn Ledger.publish(edit self, entries: [Entry]) -> Publication {
     pages,
     photo_rules,
     gallery_rules: vanished.rules,
+    photo_addresses: @addresses.by_photo(pages),
     picture_questions: doubts.questions,
     gallery_questions: vanished.questions,
   }

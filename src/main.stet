@@ -4,6 +4,8 @@ import io
 import system
 import ./folder
 import ./listing
+import ./reports
+import ./settle
 
 // Keeps old links to a photo portfolio working as its galleries change.
 data Options {
@@ -14,10 +16,15 @@ data Options {
 type Command =
   | init                        // start the ledger of a new portfolio
   | publish(listing: cli.File)  // read the gallery listing, and write the tables
+  // answer questions: CHECKSUM=ADDRESS, CHECKSUM=new, GALLERY=GALLERY, GALLERY=gone
+  | settle(answers: Answers)
+
+type Answers = List<Text> where it.size > 0
 
 Options is cli.Cli { folder as "-f --folder DIR", command as "COMMAND" }
 
 const exit_ready: u8 = 0
+const exit_unsettled: u8 = 1
 const exit_failed: u8 = 2
 
 fn publish(links: Path, listing_file: Path) -> u8 {
@@ -31,7 +38,17 @@ fn publish(links: Path, listing_file: Path) -> u8 {
   publication = ledger.publish(entries)
   folder.save_ledger(links, ledger)
   folder.save_tables(links, publication)
-  Console.print("{publication.pages.size.with_noun("picture page", "picture pages")}.")
+  Console.print(reports.summary(publication))
+  if publication.question_count() == 0 { exit_ready } else { exit_unsettled }
+}
+
+// Saves all of the answers or none.
+fn settle_questions(links: Path, answers: [Text]) -> u8 {
+  _lock = folder.lock(links)
+  var ledger = folder.load_ledger(links)
+  for answer in answers { settle.answer(edit ledger, answer) }
+  folder.save_ledger(links, ledger)
+  Console.print("Recorded. Run publish again to update the tables.")
   exit_ready
 }
 
@@ -43,6 +60,7 @@ fn run(options: Options) -> u8 {
       exit_ready
     }
     :publish(listing_file) => publish(links, listing_file.path())
+    :settle(answers) => settle_questions(links, answers)
   }
 }
 
@@ -61,6 +79,7 @@ fn main() -> u8 {
     message: Text = match failure {
       listing.Invalid(invalid) => "line {invalid.line} of the listing: {invalid.reason}"
       folder.Problem(problem) => describe(problem)
+      settle.Refused(refused) => refused.reason
       io.Error(error) => "{error}"
     }
 

@@ -2,12 +2,14 @@
 import server/scenarios { CommandResult, check_concurrent, read_file, run_command, write_file }
 import ./samples
 
-// Runs a scene after one publication, with two more listings to choose from.
+// Runs a scene after one publication, with more listings to choose from.
 fn with_portfolio(scene: fn()) {
   scenarios.run(main, autostart: false, () => {
     write_file("first", samples.listing_text(["Sea,dawn,a,06:00:00", "Sea,dusk,b,21:00:00"]))
     write_file("renamed", samples.listing_text(["Coast,dawn,a", "Coast,noon,c,12:00:00"]))
     write_file("rival", samples.listing_text(["Coast,noon,d,12:30:00"]))
+    write_file("divided", samples.listing_text(["Early,dawn,a", "Late,dusk,b"]))
+    write_file("edited", samples.listing_text(["Coast,dawn,a", "Coast,night,f,21:00:00"]))
     expect run_command("init") == CommandResult {}
     expect run_command("publish first").exit_code == 0
     scene()
@@ -26,6 +28,66 @@ test "addresses are remembered from one run to the next" with scenarios {
     expect read_file("links/addresses.csv") == """
       address,gallery_address,gallery,file,title,checksum
       /coast/noon-2/,/coast/,Coast,noon,,d000000000000000
+
+      """
+  })
+}
+
+test "a clear rearrangement is ready to publish" with scenarios {
+  with_portfolio(() => {
+    expect run_command("publish renamed") == CommandResult {
+      stdout: "2 picture pages, 2 redirects, 1 gone, 0 on hold, 0 questions to settle\n",
+    }
+
+    expect read_file("links/uncertain.csv") == "question,about,candidate,evidence\n"
+    expect read_file("links/redirects.csv") == """
+      from,status,to
+      /sea/,301,/coast/
+      /sea/dawn/,301,/coast/dawn/
+      /sea/dusk/,410,
+
+      """
+  })
+}
+
+test "uncertain matches are listed, and the exit code says so" with scenarios {
+  with_portfolio(() => {
+    expect run_command("publish edited") == CommandResult {
+      exit_code: 1,
+      stdout: "1 picture page, 1 redirect, 0 gone, 2 on hold, 2 questions to settle\n",
+    }
+
+    expect read_file("links/uncertain.csv") == """
+      question,about,candidate,evidence
+      "f000000000000000","night in Coast (line 3)","/sea/dusk/","same capture details and another name"
+      "/sea/","vanished gallery","/coast/","took 1 of its pictures"
+      "/sea/","vanished gallery","","settle the pictures first: 1 of its own still uncertain"
+
+      """
+    expect read_file("links/redirects.csv") == """
+      from,status,to
+      /sea/,503,
+      /sea/dawn/,301,/coast/dawn/
+      /sea/dusk/,503,
+
+      """
+  })
+}
+
+test "answers are saved together or not at all, and used by the next publication" with scenarios {
+  with_portfolio(() => {
+    expect run_command("publish edited").exit_code == 1
+    expect run_command("settle f=new /sea/=/moon/")
+      == refused(`"/moon/" is neither gone nor a live gallery's address`)
+    expect run_command("publish edited").exit_code == 1
+    expect run_command("settle f=/sea/dusk/")
+      == CommandResult { stdout: "Recorded. Run publish again to update the tables.\n" }
+    expect run_command("publish edited").exit_code == 0
+    expect read_file("links/redirects.csv") == """
+      from,status,to
+      /sea/,301,/coast/
+      /sea/dawn/,301,/coast/dawn/
+      /sea/dusk/,301,/coast/night/
 
       """
   })
@@ -67,6 +129,7 @@ test "a listing that can't be used changes nothing" with scenarios {
 table Concurrent | arguments: Str {
   renamed        | "publish renamed"
   rival          | "publish rival"
+  settle         | "settle /sea/=gone"
 }
 
 test "two commands at once act as if one ran after the other" (

@@ -9,7 +9,7 @@ pub type Name = Text
 
 pub data Picture {
   checksum: Checksum,
-  line: Int,  // Where it's first listed.
+  label: Text,  // How to describe it to the photographer.
   capture: Capture? = none,
   names: List<Name> = [],
   former_names: List<Name> = [],
@@ -20,8 +20,11 @@ pub data Picture {
 pub fn gather(entries: [Entry]) -> List<Picture> {
   var pictures = Map<Checksum, Picture>()
   for entry in entries {
-    edit picture =
-      pictures.get_or_insert(entry.checksum, Picture { checksum: entry.checksum, line: entry.line })
+    edit picture = pictures.get_or_insert(entry.checksum, Picture {
+      checksum: entry.checksum,
+      label: "{entry.file} in {entry.gallery} (line {entry.line})",
+    })
+
     picture.capture = capture.updated(picture.capture, entry.capture)
     picture.names.push_unique(name_of(entry.file))
     if not entry.former_name.is_empty() {

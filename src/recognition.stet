@@ -1,7 +1,9 @@
 // Works out which photograph each picture in a listing is.
+import json { Json }
 import ./capture { CaptureIndex }
 import ./catalog { Catalog, Photo, PhotoId }
 import ./clues { Clues, Standing }
+import ./listing { Checksum }
 import ./picture { Name, Picture }
 
 // Hundreds of photographs may share a name such as 01.jpg, so a question shows just the likeliest.
@@ -11,6 +13,11 @@ pub data Candidate { photo: PhotoId, clues: Clues }
 
 // A picture that may or may not be an earlier photograph.
 pub data Question { picture: Picture, likeliest: List<Candidate>, candidate_count: Size }
+
+// What the photographer has said about an uncertain picture.
+pub type Answer = awaited | new | same_as(PhotoId)
+
+pub Answer is Json
 
 pub data Doubts {
   questions: List<Question> = [],
@@ -43,13 +50,26 @@ fn Archive.standing(self, id: PhotoId, photo: Photo) -> Standing {
 
 // Records each picture in the catalog, apart from those that the photographer has to be asked
 // about.
-pub fn recognize(edit known: Catalog, pictures: [Picture]) -> Doubts {
+pub fn recognize(
+  edit known: Catalog,
+  edit answers: Map<Checksum, Answer>,
+  pictures: [Picture],
+) -> Doubts {
   for picture in pictures {
-    if known.pictures.has(picture.checksum) { known.record(picture) }
+    match answers.get(picture.checksum) {
+      some(:new) => known.record(picture)
+      some(:same_as(id)) => known.record(picture, same_as: id)
+      some(:awaited) | none => if known.pictures.has(picture.checksum) { known.record(picture) }
+    }
   }
 
   record_sure_matches(edit known, pictures)
-  record_new_or_ask(edit known, pictures)
+  doubts = record_new_or_ask(edit known, pictures)
+
+  // An answer whose picture wasn't listed this time is kept for when it is.
+  answers.retain((checksum, answer) => answer is not :awaited and not known.pictures.has(checksum))
+  for question in doubts.questions { answers[question.picture.checksum] = :awaited }
+  doubts
 }
 
 fn unknown(known: Catalog, pictures: [Picture]) -> List<Picture> {

@@ -1,6 +1,8 @@
 // The files that a publication hands to the site and to the photographer.
 import csv
+import ./galleries
 import ./ledger { Publication }
+import ./recognition
 
 // Where the site should put each row of the listing.
 pub fn addresses(publication: Publication) -> Text {
@@ -36,4 +38,68 @@ pub fn redirects(publication: Publication) -> Text {
   }
 
   table.take_text()
+}
+
+// A row for each possible answer to each question, likeliest first.
+pub fn uncertain(publication: Publication) -> Text {
+  var table = csv.Writer.for_people(',', line_ending: :lf)
+  table.write_row(["question", "about", "candidate", "evidence"])
+  for question in publication.picture_questions {
+    write_picture_question(edit table, question, publication)
+  }
+
+  for question in publication.gallery_questions { write_gallery_question(edit table, question) }
+  table.take_text()
+}
+
+fn write_picture_question(
+  edit table: csv.Writer,
+  question: recognition.Question,
+  publication: Publication,
+) {
+  picture = question.picture
+  for candidate in question.likeliest {
+    evidence = "{candidate.clues.capture.description} and {candidate.clues.name.description}"
+    table.write_row([
+      picture.checksum,
+      picture.label,
+      publication.photo_addresses[candidate.photo],
+      evidence,
+    ])
+  }
+
+  left_out = question.candidate_count - question.likeliest.size
+  if left_out > 0 {
+    table.write_row([
+      picture.checksum,
+      picture.label,
+      "",
+      "{left_out} more with no better evidence",
+    ])
+  }
+}
+
+fn write_gallery_question(edit table: csv.Writer, question: galleries.Question) {
+  about = "vanished gallery"
+  for vote in question.votes.entry_list().sorted_by(vote => (-vote.value, vote.key[..])) {
+    table.write_row([question.gallery, about, vote.key, "took {vote.value} of its pictures"])
+  }
+
+  if question.undecided > 0 {
+    evidence = "settle the pictures first: {question.undecided} of its own still uncertain"
+    table.write_row([question.gallery, about, "", evidence])
+  }
+}
+
+pub fn summary(publication: Publication) -> Text {
+  rules = publication.gallery_rules.values() + publication.photo_rules.values()
+  counts: List<Text> = [
+    publication.pages.size.with_noun("picture page", "picture pages"),
+    rules.count(rule => rule is :moved(_)).with_noun("redirect", "redirects"),
+    "{rules.count(rule => rule is :gone)} gone",
+    "{rules.count(rule => rule is :on_hold)} on hold",
+    publication.question_count().with_noun("question to settle", "questions to settle"),
+  ]
+
+  counts.join(", ")
 }

@@ -1,0 +1,56 @@
+// Takes the photographer's answers. They come into effect at the next publication, and can be
+// changed until then.
+import unicode
+import ./address { Address }
+import ./catalog { PhotoId }
+import ./ledger { Ledger }
+import ./listing { Checksum }
+
+pub data Refused { reason: Text }
+
+// Records an answer that's written as QUESTION=ANSWER.
+pub fn answer(edit state: Ledger, written: Str) {
+  // An answer alone changes nobody's address.
+  claim identical(state.addresses, old state.addresses)
+
+  (question, some(reply)) = written.cut('=')
+    else fail Refused { reason: "\"{written}\" isn't in the form QUESTION=ANSWER" }
+  if question.starts_with("/") {
+    answer_gallery(edit state, as_address(question), reply)
+  } else {
+    checksum = find_picture(state, question)
+    state.answers[checksum] = if reply == "new" { :new } else { :same_as(owner(state, reply)) }
+  }
+}
+
+// Addresses are typed by hand, so the last slash may be left off.
+fn as_address(typed: Str) -> Address { "{unicode.nfc(typed).trim_suffix("/")}/" }
+
+fn owner(state: Ledger, typed: Str) -> PhotoId {
+  state.addresses.owners.get(as_address(typed))
+    else fail Refused { reason: "no photograph has had the address \"{typed}\"" }
+}
+
+fn find_picture(state: Ledger, typed: Str) -> Checksum {
+  start = typed.lower_ascii()
+  if Checksum.of(start) is some(whole) and state.answers.has(whole) { return whole }
+  match state.answers.keys().filter(checksum => start != "" and checksum.starts_with(start)) {
+    [only] => only
+    [] => fail Refused { reason: "no uncertain picture's checksum starts with \"{typed}\"" }
+    else => fail Refused { reason: "several uncertain pictures' checksums start with \"{typed}\"" }
+  }
+}
+
+// This also overrides a successor that was chosen without a question.
+fn answer_gallery(edit state: Ledger, vanished: Address, reply: Str) {
+  if state.galleries.get(vanished)?.is_live != false {
+    fail Refused { reason: "{vanished} isn't a gallery that has vanished" }
+  }
+
+  target = as_address(reply)
+  if reply != "gone" and state.galleries.get(target)?.is_live != true {
+    fail Refused { reason: "\"{reply}\" is neither gone nor a live gallery's address" }
+  }
+
+  state.galleries[vanished].answer = if reply == "gone" { :gone } else { :successor(target) }
+}

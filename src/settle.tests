@@ -1,0 +1,74 @@
+import ./ledger { Publication }
+import ./redirects { Rule }
+import ./samples
+
+fn after(layouts: [Str]) -> Ledger {
+  var state = Ledger.empty()
+  for layout in layouts { _ = state.publish(samples.layout(layout)) }
+  state
+}
+
+// The pictures f1 and f2 have the names of the photographs a and b, and nothing else to go by.
+fn publish_edits(edit state: Ledger) -> Publication {
+  state.publish(samples.entries(["Sea,a,f1", "Sea,b,f2"]))
+}
+
+fn refusal(take state: Ledger, written: Str) -> Text {
+  answer(edit state, written) catch e { return e.reason }
+  "accepted"
+}
+
+test "the same photograph keeps its address, and a new one doesn't inherit it" {
+  var state = after(["Sea:ab"])
+  _ = publish_edits(edit state)
+  answer(edit state, "F1=/sea/a")
+  answer(edit state, "f200000000000000=new")
+  for _ in 0..2 {
+    publication = publish_edits(edit state)
+    expect publication.pages.keys() == ["/sea/a/", "/sea/b-2/"]
+    expect publication.photo_rules == Map.of_pairs([("/sea/b/", Rule.gone)])
+    expect publication.question_count() == 0
+  }
+}
+
+test "an answer can be changed, and waits for its picture, but is final once published" {
+  var state = after(["Sea:ab"])
+  _ = publish_edits(edit state)
+  answer(edit state, "f1=new")
+  answer(edit state, "f1=/sea/b/")
+  _ = state.publish(samples.layout("Sea:c"))
+  expect publish_edits(edit state).photo_rules["/sea/b/"] == :moved("/sea/a-2/")
+  expect refusal(state, "f1=new") == `no uncertain picture's checksum starts with "f1"`
+}
+
+test "an answer about a picture has to name one question and a known address" {
+  var state = after(["Sea:ab"])
+  _ = publish_edits(edit state)
+  expect refusal(state, "f1") == `"f1" isn't in the form QUESTION=ANSWER`
+  expect refusal(state, "=new") == `no uncertain picture's checksum starts with ""`
+  expect refusal(state, "f=new") == `several uncertain pictures' checksums start with "f"`
+  expect refusal(state, "f1=/sea/") == `no photograph has had the address "/sea/"`
+}
+
+test "a gallery's answer holds while its successor is live" {
+  var state = after(["Sea:ab", "North:a West:b Other:c"])
+  answer(edit state, "/sea=/other")
+  expect state.publish(samples.layout("North:ab Other:c")).gallery_rules["/sea/"]
+    == :moved("/other/")
+  expect state.publish(samples.layout("North:abc")).gallery_rules["/sea/"] == :moved("/north/")
+}
+
+test "a gallery can be declared gone, until it returns" {
+  var state = after(["Sea:ab", "Coast:ab"])
+  answer(edit state, "/sea/=gone")
+  expect state.publish(samples.layout("Coast:ab")).gallery_rules["/sea/"] == :gone
+  _ = state.publish(samples.layout("Sea:ab"))
+  expect state.publish(samples.layout("Coast:ab")).gallery_rules["/sea/"] == :moved("/coast/")
+}
+
+test "only a vanished gallery can be answered for, and only with a live one" {
+  state = after(["Sea:ab Sky:c", "Coast:ab"])
+  expect refusal(state, "/coast/=gone") == "/coast/ isn't a gallery that has vanished"
+  expect refusal(state, "/moon/=gone") == "/moon/ isn't a gallery that has vanished"
+  expect refusal(state, "/sea/=/sky/") == `"/sky/" is neither gone nor a live gallery's address`
+}
