@@ -39,6 +39,13 @@ pub fn Catalog.record(edit self, picture: Picture, same_as: PhotoId? = none) {
   for gallery in picture.galleries { photo.galleries.push_unique(gallery) }
 }
 
-pub fn Catalog.withdraw_all_but(edit self, kept: Set<PhotoId>) {
-  for id, edit photo in @photos { photo.is_withdrawn = not kept.has(id) }
+// Returns the photographs that weren't withdrawn already.
+pub fn Catalog.withdraw_all_but(edit self, kept: Set<PhotoId>) -> List<PhotoId> {
+  var newly_withdrawn = List<PhotoId>()
+  for id, edit photo in @photos {
+    if not photo.is_withdrawn and not kept.has(id) { newly_withdrawn.push(id) }
+    photo.is_withdrawn = not kept.has(id)
+  }
+
+  newly_withdrawn
 }

@@ -24,6 +24,7 @@ pub data Publication {
   photo_rules: Map<Address, Rule>,
   gallery_rules: Map<Address, Rule>,
   photo_addresses: Map<PhotoId, Address>,  // An address to call each photograph by.
+  newly_withdrawn: List<PhotoId>,
   picture_questions: List<recognition.Question>,
   gallery_questions: List<galleries.Question>,
 }
@@ -46,7 +47,8 @@ pub fn Ledger.publish(edit self, entries: [Entry]) -> Publication {
   recognized =
     entries.filter_map(entry => Page { photo: try @catalog.pictures.get(entry.checksum), entry })
   pages = @addresses.assign(recognized)
-  @catalog.withdraw_all_but(Set.of(recognized.map(page => page.photo)).union(doubts.held))
+  newly_withdrawn =
+    @catalog.withdraw_all_but(Set.of(recognized.map(page => page.photo)).union(doubts.held))
 
   listed = Set.of(entries.map(entry => entry.gallery_address))
   vanished = galleries.update(edit @galleries, pages, listed, doubts.held)
@@ -56,6 +58,7 @@ pub fn Ledger.publish(edit self, entries: [Entry]) -> Publication {
     photo_rules,
     gallery_rules: vanished.rules,
     photo_addresses: @addresses.by_photo(pages),
+    newly_withdrawn,
     picture_questions: doubts.questions,
     gallery_questions: vanished.questions,
   }

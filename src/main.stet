@@ -1,6 +1,7 @@
 // The command line. README.md describes the commands and their exit codes.
 import cli
 import io
+import printf
 import system
 import ./folder
 import ./listing
@@ -14,30 +15,43 @@ data Options {
 }
 
 type Command =
-  | init                        // start the ledger of a new portfolio
-  | publish(listing: cli.File)  // read the gallery listing, and write the tables
+  | init                                 // start the ledger of a new portfolio
+  | publish(listing: cli.File, Publish)  // read the gallery listing, and write the tables
   // answer questions: CHECKSUM=ADDRESS, CHECKSUM=new, GALLERY=GALLERY, GALLERY=gone
   | settle(answers: Answers)
+
+data Publish {
+  dry_run: Bool,  // print the summary and the questions, and write nothing
+}
 
 type Answers = List<Text> where it.size > 0
 
 Options is cli.Cli { folder as "-f --folder DIR", command as "COMMAND" }
+Publish is cli.Cli { dry_run as "-n --dry-run" }
 
 const exit_ready: u8 = 0
 const exit_unsettled: u8 = 1
 const exit_failed: u8 = 2
 
-fn publish(links: Path, listing_file: Path) -> u8 {
+fn publish(links: Path, listing_file: Path, is_dry_run: Bool) -> u8 {
   // An address is on record before it's handed out.
   claim before folder.save_tables(_, _) { folder.save_ledger returned _ }
+  claim if is_dry_run { io.save never called }
 
   folder.check_is_not_output(links, listing_file)
   entries = listing.parse(io.read_text(listing_file))
   _lock = folder.lock(links)
   var ledger = folder.load_ledger(links)
   publication = ledger.publish(entries)
-  folder.save_ledger(links, ledger)
-  folder.save_tables(links, publication)
+  if not is_dry_run {
+    folder.save_ledger(links, ledger)
+    folder.save_tables(links, publication)
+  } else if publication.question_count() > 0 {
+    for row in reports.uncertain(publication).lines() {
+      Console.print(printf.replace_control_chars(row))
+    }
+  }
+
   Console.print(reports.summary(publication))
   if publication.question_count() == 0 { exit_ready } else { exit_unsettled }
 }
@@ -59,7 +73,7 @@ fn run(options: Options) -> u8 {
       folder.start(links)
       exit_ready
     }
-    :publish(listing_file) => publish(links, listing_file.path())
+    :publish(listing_file, how) => publish(links, listing_file.path(), how.dry_run)
     :settle(answers) => settle_questions(links, answers)
   }
 }

@@ -36,7 +36,7 @@ test "addresses are remembered from one run to the next" with scenarios {
 test "a clear rearrangement is ready to publish" with scenarios {
   with_portfolio(() => {
     expect run_command("publish renamed") == CommandResult {
-      stdout: "2 picture pages, 2 redirects, 1 gone, 0 on hold, 0 questions to settle\n",
+      stdout: "withdrawn: /sea/dusk/\n2 picture pages, 2 redirects, 1 gone, 0 on hold, 0 questions to settle\n",
     }
 
     expect read_file("links/uncertain.csv") == "question,about,candidate,evidence\n"
@@ -90,6 +90,26 @@ test "answers are saved together or not at all, and used by the next publication
       /sea/dusk/,301,/coast/night/
 
       """
+  })
+}
+
+test "a dry run shows the withdrawals and questions, and changes nothing" with scenarios {
+  with_portfolio(() => {
+    files = ["ledger.json", "addresses.csv", "redirects.csv", "uncertain.csv"]
+    before = files.map(name => read_file("links/{name}"))
+    expect run_command("publish --dry-run renamed").stdout.starts_with("withdrawn: /sea/dusk/\n")
+    expect run_command("publish --dry-run divided") == CommandResult {
+      exit_code: 1,
+      stdout: """
+        question,about,candidate,evidence
+        "/sea/","vanished gallery","/early/","took 1 of its pictures"
+        "/sea/","vanished gallery","/late/","took 1 of its pictures"
+        2 picture pages, 2 redirects, 0 gone, 1 on hold, 1 question to settle
+
+        """,
+    }
+
+    expect files.map(name => read_file("links/{name}")) == before
   })
 }
 

@@ -91,7 +91,10 @@ fn write_gallery_question(edit table: csv.Writer, question: galleries.Question) 
   }
 }
 
+// Names each withdrawal, so that one that's a mistake is noticed before the site changes.
 pub fn summary(publication: Publication) -> Text {
+  withdrawals =
+    publication.newly_withdrawn.map(photo => "withdrawn: {publication.photo_addresses[photo]}\n")
   rules = publication.gallery_rules.values() + publication.photo_rules.values()
   counts: List<Text> = [
     publication.pages.size.with_noun("picture page", "picture pages"),
@@ -101,5 +104,5 @@ pub fn summary(publication: Publication) -> Text {
     publication.question_count().with_noun("question to settle", "questions to settle"),
   ]
 
-  counts.join(", ")
+  withdrawals.join("") + counts.join(", ")
 }
