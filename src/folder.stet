@@ -31,7 +31,9 @@ pub fn load_ledger(folder: Path) -> Ledger {
     fail Problem.no_ledger
   }
 
-  json.decode_saved<Ledger>(saved) catch e { fail Problem.damaged("{e}") }
+  ledger = json.decode_saved<Ledger>(saved) catch e { fail Problem.damaged("{e}") }
+  if not ledger.is_consistent() { fail Problem.damaged("its parts list different photographs") }
+  ledger
 }
 
 pub fn save_ledger(folder: Path, ledger: Ledger) {

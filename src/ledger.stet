@@ -40,6 +40,16 @@ pub fn Ledger.empty() -> Ledger {
   }
 }
 
+// Whether the parts refer to the same photographs, as they may not after an edit by hand or a
+// merge. A stray id would go to the next new photograph, and bring another's addresses with it.
+pub fn Ledger.is_consistent(self) -> Bool {
+  all = Set.of(List.filled_by(@catalog.photos.size, id => PhotoId(id)))
+  Set.of(@catalog.pictures.values()) == all
+    and Set.of(@addresses.owners.values()) == all
+    and @galleries.all((_, gallery) => gallery.members.all(member => all.has(member.photo)))
+    and @answers.all((_, answer) => if answer is :same_as(id) { all.has(id) } else { true })
+}
+
 pub fn Ledger.publish(edit self, entries: [Entry]) -> Publication {
   doubts = recognition.recognize(edit @catalog, edit @answers, picture.gather(entries))
 

@@ -1,5 +1,7 @@
 // These tests run the real main on a simulated machine.
-import server/scenarios { CommandResult, check_concurrent, read_file, run_command, write_file }
+import server/scenarios {
+  CommandResult, check_all_or_nothing, check_concurrent, read_file, run_command, write_file,
+}
 import ./samples
 
 // Runs a scene after one publication, with more listings to choose from.
@@ -126,7 +128,19 @@ test "a ledger is never started by accident, or over another" with scenarios {
 
 test "a damaged ledger is left as it is" with scenarios {
   with_portfolio(() => {
-    damaged = each("", "\{}", `{"catalog":{},"addresses":{}}`, `{"catalog":`)
+    saved = read_file("links/ledger.json") else panic("there's no ledger")
+    damaged: Text = each(
+      "",
+      "\{}",
+      `{"catalog":{},"addresses":{}}`,
+      `{"catalog":`,
+      saved.replace(`"/sea/dusk/": 1`, `"/sea/dusk/": 2`),
+      saved.replace(`"/sea/dusk/": 1`, `"/sea/dusk/": 0`),
+      saved.replace(`"b000000000000000": 1`, `"b000000000000000": 2`),
+      saved.replace(`"photo": 1`, `"photo": 2`),
+      saved.replace(`"answers": {}`, `"answers": {"f000000000000000": {"same_as": 2}}`),
+    )
+
     write_file("links/ledger.json", damaged)
     outcome = run_command("publish first")
     expect outcome.exit_code == 2 and outcome.stderr.contains("ledger.json is damaged")
@@ -157,4 +171,16 @@ test "two commands at once act as if one ran after the other" (
   second: Concurrent,
 ) with scenarios {
   with_portfolio(() => check_concurrent(first.arguments, second.arguments))
+}
+
+// A dry run shows the ledger's state. The tables are compared once the command has been run again.
+test "a publication that's cut short is finished by running it again" with scenarios {
+  with_portfolio(() => check_all_or_nothing("publish renamed", reads: ["publish -n rival"]))
+}
+
+test "answers that are cut short are all saved or all lost" with scenarios {
+  with_portfolio(() => {
+    expect run_command("publish edited").exit_code == 1
+    check_all_or_nothing("settle f=new /sea/=gone", reads: ["publish -n edited"])
+  })
 }
