@@ -1,4 +1,5 @@
 import ./ledger { Ledger }
+import ./listing { Entry }
 import ./samples
 
 // Publishes each layout in turn, and returns the last one's rule for /sea/.
@@ -79,4 +80,40 @@ test "a photograph on hold still counts as part of its gallery" {
   _ = state.publish(samples.layout("Sea:ab"))
   _ = state.publish(samples.entries(["Sea,a,f", "Sea,b,b"]))
   expect state.publish(samples.layout("Coast:a")).gallery_rules["/sea/"] == :moved("/coast/")
+}
+
+type Room = sea | sky | best | home
+type Print = a | b | c | d
+type Layout = List<(Room, Print)>
+
+// The rule as README.md words it, for a gallery that has just vanished.
+fn modelled_rule(vanished: Room, before: Layout, now: Layout) -> Rule {
+  prints = Print.all.filter(print => before.has((vanished, print)))
+  scores = Room.all.map(room => prints.count(print => {
+    went_anywhere =
+      Room.all.any(other => now.has((other, print)) and not before.has((other, print)))
+    now.has((room, print)) and not (went_anywhere and before.has((room, print)))
+  }))
+
+  match Room.all.filter(room => scores[Int(room)] == scores.max()) {
+    _ if scores.sum() == 0 => :gone
+    [winner] => :moved("/{winner}/")
+    else => :on_hold
+  }
+}
+
+fn entries_for(layout: Layout) -> List<Entry> {
+  samples.layout(layout.map(((room, print)) => "{room}:{print}").join(" "))
+}
+
+test "the successor matches a simple model" (before: Layout, after: Layout, vanished: Room) {
+  now = after.filter(place => place.0 != vanished)
+  var state = Ledger.empty()
+  _ = state.publish(entries_for(before))
+  rule = state.publish(entries_for(now)).gallery_rules.get("/{vanished}/")
+  if before.any(place => place.0 == vanished) {
+    expect rule == modelled_rule(vanished, before, now)
+  } else {
+    expect rule is none
+  }
 }
