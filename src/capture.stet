@@ -64,10 +64,27 @@ pub fn updated(earlier: Capture?, later: Capture?) -> Capture? {
 
 // Finds the positions in a list of captures that agree with a given one.
 pub type CaptureIndex { pub readonly captures: List<Capture?>, by_second: Map<Text, List<Size>> }
+  claim is_indexed(@captures, @by_second)
+
+spec fn is_indexed(captures: [Capture?], by_second: Map<Text, List<Size>>) -> Bool {
+  every at, details in captures {
+    if details is some(known) {
+      by_second.get(known.second) is some(positions) and positions.has(at)
+    }
+  }
+}
+
+pub spec fn agrees(details: Capture?, wanted: Capture) -> Bool {
+  details is some(known) and known.agrees_with(wanted)
+}
 
 pub fn CaptureIndex.new(take captures: List<Capture?>) -> CaptureIndex {
+  claim result.captures == old captures
+
   var by_second = Map<Text, List<Size>>()
   for at, details in captures {
+    invariant is_indexed(captures[..at], by_second)
+
     if details is some(known) { by_second.get_or_insert(known.second, []).push(at) }
   }
 
@@ -75,12 +92,18 @@ pub fn CaptureIndex.new(take captures: List<Capture?>) -> CaptureIndex {
 }
 
 pub fn CaptureIndex.matches(self, wanted: Capture) -> List<Size> {
+  claim every at, details in @captures { result.has(at) == agrees(details, wanted) }
+
   positions = @by_second.get(wanted.second) else return []
   positions.filter(at => @captures[at] is some(known) and known.agrees_with(wanted))
 }
 
 // Returns none unless exactly one agrees.
 pub fn CaptureIndex.only_match(self, wanted: Capture) -> Size? {
+  claim if result is some(only) {
+    every at, details in @captures { agrees(details, wanted) == (at == only) }
+  }
+
   [only] = @matches(wanted) else return none
   only
 }

@@ -129,8 +129,19 @@ fn Gallery.is_shown_in(self, other: Address, homes: Homes) -> Bool {
 
 // Returns the gallery that has the most votes however the undecided photographs turn out.
 fn clear_leader(votes: Votes, undecided: Int) -> Address? {
+  claim if result is some(chosen) { wins_anyway(chosen, votes, undecided) }
+  claim if result is none and undecided >= 0 {
+    every address, _ in votes { not wins_anyway(address, votes, undecided) }
+  }
+
   leader = try votes.entry_list().max_by(vote => vote.value)
   margin = leader.value - undecided
   is_clear = margin > 0 and votes.all((address, count) => address == leader.key or count < margin)
   if is_clear { leader.key } else { none }
+}
+
+spec fn wins_anyway(chosen: Address, votes: Votes, undecided: Int) -> Bool {
+  votes.get(chosen) is some(won)
+    and won > undecided
+    and every other, count in votes { other == chosen or count + undecided < won }
 }

@@ -97,6 +97,16 @@ fn sure_match(
   archive: Archive,
   rivals: CaptureIndex,
 ) -> PhotoId? {
+  proved require archive.captures.captures == photos.map(photo => photo.capture)
+  claim if result is some(id) {
+    picture.capture is some(details)
+      and every other, photo in photos { capture.agrees(photo.capture, details) == (other == id) }
+  }
+
+  claim if result is some(id) {
+    any name in photos[id].names { picture.names.has(name) or picture.former_names.has(name) }
+  }
+
   id = try archive.captures.only_match(try picture.capture)
   photo = photos[id]
   if archive.listed.has(id) or rivals.only_match(try photo.capture) is none { return none }
