@@ -31,21 +31,111 @@ pub data Outcome { rules: Map<Address, Rule>, questions: List<Question> }
 // The galleries that each live photograph is in.
 type Homes = Map<PhotoId, List<Address>>
 
-// Records what the live galleries hold, and makes a rule for each of the others. A gallery that's
-// listed isn't live if all its pictures are uncertain, since it has nothing to show yet.
+spec fn is_home(gallery: Address, homes: Homes) -> Bool {
+  any _, addresses in homes { addresses.has(gallery) }
+}
+
+spec fn are_live(homes: Homes, live: Set<Address>) -> Bool {
+  every _, addresses in homes {
+    every address in addresses { live.has(address) }
+  }
+}
+
+// A gallery is live if it has a picture to show.
+pub spec fn has_page(gallery: Address, pages: Map<Address, Page>) -> Bool {
+  any _, page in pages { page.entry.gallery_address == gallery }
+}
+
+// Records what the live galleries hold, and makes a rule for each of the others.
 pub fn update(
   edit known: Map<Address, Gallery>,
   pages: Map<Address, Page>,
   listed: Set<Address>,
   held: Set<PhotoId>,
 ) -> Outcome {
+  claim every address, _ in old known { known.has(address) }
+  claim every _, page in pages { known.has(page.entry.gallery_address) }
+  claim every address, _ in known { has_page(address, pages) or result.rules.has(address) }
+  claim every address, rule in result.rules {
+    not has_page(address, pages) and if rule is :moved(target) { has_page(target, pages) }
+  }
+
+  live = live_galleries(pages)
   homes = homes_of(pages)
-  live = live_galleries(homes)
+  outcome = choose_successors(edit known, live, homes, listed, held)
+  record_members(edit known, live, homes, held)
+  outcome
+}
+
+fn live_galleries(pages: Map<Address, Page>) -> Set<Address> {
+  claim every address in result { has_page(address, pages) }
+  claim every _, page in pages { result.has(page.entry.gallery_address) }
+
+  Set.of(pages.map((_, page) => page.entry.gallery_address))
+}
+
+fn homes_of(pages: Map<Address, Page>) -> Homes {
+  claim every _, addresses in result {
+    every address in addresses { has_page(address, pages) }
+  }
+
+  var homes = Homes()
+  for _, page in pages {
+    homes.get_or_insert(page.photo, []).push_unique(page.entry.gallery_address)
+  }
+
+  homes
+}
+
+fn record_members(
+  edit known: Map<Address, Gallery>,
+  live: Set<Address>,
+  homes: Homes,
+  held: Set<PhotoId>,
+) {
+  proved require are_live(homes, live)
+  claim every address: Address {
+    known.has(address) == ((old known).has(address) or live.has(address))
+  }
+
+  for address in live {
+    // A photograph on hold may turn out never to have left.
+    waiting = known.get(address)?.members.filter(member => held.has(member.photo)) else []
+    known[address] = Gallery { is_live: true, members: waiting }
+  }
+
+  for photo, addresses in homes {
+    for address in addresses {
+      also_in = addresses.filter(other => other != address)
+      known[address].members.push(Member { photo, also_in })
+    }
+  }
+}
+
+fn choose_successors(
+  edit known: Map<Address, Gallery>,
+  live: Set<Address>,
+  homes: Homes,
+  listed: Set<Address>,
+  held: Set<PhotoId>,
+) -> Outcome {
+  proved require are_live(homes, live)
+  claim every address: Address { known.has(address) == (old known).has(address) }
+  claim every address, _ in known { live.has(address) or result.rules.has(address) }
+  claim lead_to_live(result.rules, live)
+
   var rules = Map<Address, Rule>(), questions = List<Question>()
-  for address in known.keys() {
+  addresses = known.keys()
+  for at, address in addresses {
+    invariant every other: Address { known.has(other) == (old known).has(other) }
+    invariant every done in addresses[..at] { live.has(done) or rules.has(done) }
+    invariant lead_to_live(rules, live)
+
     if live.has(address) { continue }
     edit gallery = known[address]
     gallery.is_live = false
+
+    // All its pictures are uncertain, and it will be back when they're settled.
     if listed.has(address) {
       rules[address] = :on_hold
       continue
@@ -63,39 +153,20 @@ pub fn update(
     rules[address] = rule
   }
 
-  for address, members in live {
-    // A photograph on hold may turn out never to have left.
-    waiting = known.get(address)?.members.filter(member => held.has(member.photo)) else []
-    known[address] = Gallery { is_live: true, members: members + waiting }
-  }
-
   Outcome { rules, questions }
 }
 
-fn homes_of(pages: Map<Address, Page>) -> Homes {
-  var homes = Homes()
-  for _, page in pages {
-    homes.get_or_insert(page.photo, []).push_unique(page.entry.gallery_address)
+spec fn lead_to_live(rules: Map<Address, Rule>, live: Set<Address>) -> Bool {
+  every address, rule in rules {
+    not live.has(address) and if rule is :moved(target) { live.has(target) }
   }
-
-  homes
-}
-
-fn live_galleries(homes: Homes) -> Map<Address, List<Member>> {
-  var live = Map<Address, List<Member>>()
-  for photo, addresses in homes {
-    for address in addresses {
-      also_in = addresses.filter(other => other != address)
-      live.get_or_insert(address, []).push(Member { photo, also_in })
-    }
-  }
-
-  live
 }
 
 // A photograph counts for the galleries that it moved to. It only counts for those that it was in
 // already if it moved nowhere, or an "All work" gallery would tie with every renamed one.
 fn Gallery.votes(self, homes: Homes) -> Votes {
+  claim every address, _ in result { is_home(address, homes) }
+
   var votes = Votes()
   for member in @members {
     addresses = homes.get(member.photo) else continue
@@ -109,7 +180,7 @@ fn Gallery.votes(self, homes: Homes) -> Votes {
 }
 
 // An answer lapses if the successor that it names vanishes too.
-fn Gallery.answered_rule(self, live: Map<Address, List<Member>>) -> Rule? {
+fn Gallery.answered_rule(self, live: Set<Address>) -> Rule? {
   match try @answer {
     :gone => :gone
     :successor(target) => if live.has(target) { :moved(target) } else { none }
@@ -117,6 +188,8 @@ fn Gallery.answered_rule(self, live: Map<Address, List<Member>>) -> Rule? {
 }
 
 fn Gallery.rule(self, votes: Votes, undecided: Int, homes: Homes) -> Rule {
+  claim if result is :moved(target) { is_home(target, homes) or votes.has(target) }
+
   // Browsers remember a redirect, so one that still leads to some of the pictures is kept.
   if @successor is some(chosen) and @is_shown_in(chosen, homes) { return :moved(chosen) }
   if votes.is_empty() and undecided == 0 { return :gone }

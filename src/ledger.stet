@@ -24,6 +24,7 @@ pub data Publication {
   photo_rules: Map<Address, Rule>,
   gallery_rules: Map<Address, Rule>,
   photo_addresses: Map<PhotoId, Address>,  // An address to call each photograph by.
+  held: Set<PhotoId>,
   newly_withdrawn: List<PhotoId>,
   picture_questions: List<recognition.Question>,
   gallery_questions: List<galleries.Question>,
@@ -51,6 +52,47 @@ pub fn Ledger.is_consistent(self) -> Bool {
 }
 
 pub fn Ledger.publish(edit self, entries: [Entry]) -> Publication {
+  // An address stays with its photograph, and only ever shows a picture of that photograph.
+  claim every used, photo in (old @addresses).owners { @addresses.owners.get(used) == photo }
+  claim every checksum, photo in (old @catalog).pictures {
+    @catalog.pictures.get(checksum) == photo
+  }
+
+  claim every live, page in result.pages {
+    @addresses.owners.get(live) == page.photo
+      and @catalog.pictures.get(page.entry.checksum) == page.photo
+  }
+
+  // Every row of the listing has a page, unless its picture isn't in the catalog yet.
+  claim every entry in entries {
+    if @catalog.pictures.has(entry.checksum) {
+      any _, page in result.pages { page.entry == entry }
+    }
+  }
+
+  // No address is forgotten.
+  claim every used, _ in @addresses.owners {
+    result.pages.has(used) or result.photo_rules.has(used)
+  }
+
+  claim every used, _ in old @galleries { @galleries.has(used) }
+  claim every _, page in result.pages { @galleries.has(page.entry.gallery_address) }
+  claim every used, _ in @galleries {
+    galleries.has_page(used, result.pages) or result.gallery_rules.has(used)
+  }
+
+  // No live page has a rule, and a redirect reaches a live page. A photograph's reaches its own.
+  claim every used, rule in result.photo_rules {
+    not result.pages.has(used)
+      and @addresses.owners.get(used) is some(photo)
+      and redirects.suits_photo(rule, photo, result.pages, result.held)
+  }
+
+  claim every used, rule in result.gallery_rules {
+    not galleries.has_page(used, result.pages)
+      and if rule is :moved(target) { galleries.has_page(target, result.pages) }
+  }
+
   doubts = recognition.recognize(edit @catalog, edit @answers, picture.gather(entries))
 
   // An uncertain picture isn't in the catalog, so it gets no page until it's settled.
@@ -68,6 +110,7 @@ pub fn Ledger.publish(edit self, entries: [Entry]) -> Publication {
     photo_rules,
     gallery_rules: vanished.rules,
     photo_addresses: @addresses.by_photo(pages),
+    held: doubts.held,
     newly_withdrawn,
     picture_questions: doubts.questions,
     gallery_questions: vanished.questions,
