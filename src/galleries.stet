@@ -125,7 +125,11 @@ fn choose_successors(
   claim lead_to_live(result.rules, live)
 
   var rules = Map<Address, Rule>(), questions = List<Question>()
-  addresses = known.keys()
+
+  // A gallery whose chosen successor has vanished too comes last, as it follows that one's rule.
+  addresses = known.keys().sorted_by(
+    address => known[address].answer is some(:successor(target)) and not live.has(target)
+  )
   for at, address in addresses {
     invariant every other: Address { known.has(other) == (old known).has(other) }
     invariant every done in addresses[..at] { live.has(done) or rules.has(done) }
@@ -143,7 +147,7 @@ fn choose_successors(
 
     votes = gallery.votes(homes)
     undecided = gallery.members.count(member => held.has(member.photo))
-    rule = gallery.answered_rule(live) else gallery.rule(votes, undecided, homes)
+    rule = gallery.answered_rule(live, rules) else gallery.rule(votes, undecided, homes)
     match rule {
       :moved(target) => gallery.successor = target
       :gone => gallery.successor = none
@@ -179,11 +183,12 @@ fn Gallery.votes(self, homes: Homes) -> Votes {
   votes
 }
 
-// An answer lapses if the successor that it names vanishes too.
-fn Gallery.answered_rule(self, live: Set<Address>) -> Rule? {
+// An answer lapses if the successor that it names has vanished and leads nowhere itself.
+fn Gallery.answered_rule(self, live: Set<Address>, rules: Map<Address, Rule>) -> Rule? {
   match try @answer {
     :gone => :gone
-    :successor(target) => if live.has(target) { :moved(target) } else { none }
+    :successor(target) if live.has(target) => :moved(target)
+    :successor(target) => if rules.get(target) is some(:moved(next)) { :moved(next) } else { none }
   }
 }
 

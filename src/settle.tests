@@ -58,6 +58,17 @@ test "a gallery's answer holds while its successor is live" {
   expect state.publish(samples.layout("North:abc")).gallery_rules["/sea/"] == :moved("/north/")
 }
 
+test "a gallery's answer follows its successor's renaming, and lapses if that one is gone" {
+  var state = after(["Sea:ab", "North:a West:b"])
+  answer(edit state, "/sea/=/west/")
+  for name in ["one", "two"] {
+    expect state.publish(samples.layout("North:a {name}:b")).gallery_rules["/sea/"]
+      == :moved("/{name}/")
+  }
+
+  expect state.publish(samples.layout("North:a")).gallery_rules["/sea/"] == :moved("/north/")
+}
+
 test "a gallery can be declared gone, until it returns" {
   var state = after(["Sea:ab", "Coast:ab"])
   answer(edit state, "/sea/=gone")
