@@ -122,7 +122,7 @@ fn World.answer_truthfully(edit self, publication: Publication) {
   for question in publication.picture_questions {
     checksum = question.picture.checksum
     address = @used_for.keys().first_where(used => @used_for[used] == shot_of(checksum))
-    settle.answer(edit @state, "{checksum}={address else panic("every shot was published")}")
+    settle.answer(edit @state, ["{checksum}={address else panic("every shot was published")}"])
   }
 }
 

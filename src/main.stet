@@ -60,7 +60,7 @@ fn publish(links: Path, listing_file: Path, is_dry_run: Bool) -> u8 {
 fn settle_questions(links: Path, answers: [Text]) -> u8 {
   _lock = folder.lock(links)
   var ledger = folder.load_ledger(links)
-  for answer in answers { settle.answer(edit ledger, answer) }
+  settle.answer(edit ledger, answers)
   folder.save_ledger(links, ledger)
   Console.print("Recorded. Run publish again to update the tables.")
   exit_ready

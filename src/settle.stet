@@ -8,18 +8,21 @@ import ./listing { Checksum }
 
 pub data Refused { reason: Text }
 
-// Records an answer that's written as QUESTION=ANSWER.
-pub fn answer(edit state: Ledger, written: Str) {
+// Records answers that are written as QUESTION=ANSWER.
+pub fn answer(edit state: Ledger, answers: [Text]) {
   // An answer alone changes nobody's address.
   claim identical(state.addresses, old state.addresses)
 
-  (question, some(reply)) = written.cut('=')
-    else fail Refused { reason: "\"{written}\" isn't in the form QUESTION=ANSWER" }
-  if question.starts_with("/") {
-    answer_gallery(edit state, as_address(question), reply)
-  } else {
-    checksum = find_picture(state, question)
-    state.answers[checksum] = if reply == "new" { :new } else { :same_as(owner(state, reply)) }
+  uncertain = state.answers.keys().sorted()
+  for written in answers {
+    (question, some(reply)) = written.cut('=')
+      else fail Refused { reason: "\"{written}\" isn't in the form QUESTION=ANSWER" }
+    if question.starts_with("/") {
+      answer_gallery(edit state, as_address(question), reply)
+    } else {
+      checksum = find_picture(uncertain, question)
+      state.answers[checksum] = if reply == "new" { :new } else { :same_as(owner(state, reply)) }
+    }
   }
 }
 
@@ -31,12 +34,13 @@ fn owner(state: Ledger, typed: Str) -> PhotoId {
     else fail Refused { reason: "no photograph has had the address \"{typed}\"" }
 }
 
-fn find_picture(state: Ledger, typed: Str) -> Checksum {
+fn find_picture(sorted: [Checksum], typed: Str) -> Checksum {
   start = typed.lower_ascii()
-  if Checksum.of(start) is some(whole) and state.answers.has(whole) { return whole }
-  match state.answers.keys().filter(checksum => start != "" and checksum.starts_with(start)) {
-    [only] => only
+  nearest = sorted[sorted.partition_point(checksum => checksum < start)..].first_items(2)
+  match nearest.filter(checksum => start != "" and checksum.starts_with(start)) {
     [] => fail Refused { reason: "no uncertain picture's checksum starts with \"{typed}\"" }
+    [first, ..] if first == start => first
+    [only] => only
     else => fail Refused { reason: "several uncertain pictures' checksums start with \"{typed}\"" }
   }
 }

@@ -14,15 +14,15 @@ fn publish_edits(edit state: Ledger) -> Publication {
 }
 
 fn refusal(take state: Ledger, written: Str) -> Text {
-  answer(edit state, written) catch e { return e.reason }
+  answer(edit state, [written]) catch e { return e.reason }
   "accepted"
 }
 
 test "the same photograph keeps its address, and a new one doesn't inherit it" {
   var state = after(["Sea:ab"])
   _ = publish_edits(edit state)
-  answer(edit state, "F1=/sea/a")
-  answer(edit state, "f200000000000000=new")
+  answer(edit state, ["F1=/sea/a"])
+  answer(edit state, ["f200000000000000=new"])
   for _ in 0..2 {
     publication = publish_edits(edit state)
     expect publication.pages.keys() == ["/sea/a/", "/sea/b-2/"]
@@ -34,8 +34,8 @@ test "the same photograph keeps its address, and a new one doesn't inherit it" {
 test "an answer can be changed, and waits for its picture, but is final once published" {
   var state = after(["Sea:ab"])
   _ = publish_edits(edit state)
-  answer(edit state, "f1=new")
-  answer(edit state, "f1=/sea/b/")
+  answer(edit state, ["f1=new"])
+  answer(edit state, ["f1=/sea/b/"])
   _ = state.publish(samples.layout("Sea:c"))
   expect publish_edits(edit state).photo_rules["/sea/b/"] == :moved("/sea/a-2/")
   expect refusal(state, "f1=new") == `no uncertain picture's checksum starts with "f1"`
@@ -52,7 +52,7 @@ test "an answer about a picture has to name one question and a known address" {
 
 test "a gallery's answer holds while its successor is live" {
   var state = after(["Sea:ab", "North:a West:b Other:c"])
-  answer(edit state, "/sea=/other")
+  answer(edit state, ["/sea=/other"])
   expect state.publish(samples.layout("North:ab Other:c")).gallery_rules["/sea/"]
     == :moved("/other/")
   expect state.publish(samples.layout("North:abc")).gallery_rules["/sea/"] == :moved("/north/")
@@ -60,7 +60,7 @@ test "a gallery's answer holds while its successor is live" {
 
 test "a gallery's answer follows its successor's renaming, and lapses if that one is gone" {
   var state = after(["Sea:ab", "North:a West:b"])
-  answer(edit state, "/sea/=/west/")
+  answer(edit state, ["/sea/=/west/"])
   for name in ["one", "two"] {
     expect state.publish(samples.layout("North:a {name}:b")).gallery_rules["/sea/"]
       == :moved("/{name}/")
@@ -71,7 +71,7 @@ test "a gallery's answer follows its successor's renaming, and lapses if that on
 
 test "a gallery can be declared gone, until it returns" {
   var state = after(["Sea:ab", "Coast:ab"])
-  answer(edit state, "/sea/=gone")
+  answer(edit state, ["/sea/=gone"])
   expect state.publish(samples.layout("Coast:ab")).gallery_rules["/sea/"] == :gone
   _ = state.publish(samples.layout("Sea:ab"))
   expect state.publish(samples.layout("Coast:ab")).gallery_rules["/sea/"] == :moved("/coast/")

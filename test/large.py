@@ -1,0 +1,74 @@
+#!/usr/bin/env python3
+# Takes the built program, $PROGRAM, through the rearrangements of a very large portfolio, and
+# follows every address that it ever handed out. It runs in an empty folder.
+import csv
+import datetime
+import hashlib
+import os
+import subprocess
+import time
+
+PHOTOS = int(os.environ.get("PHOTOS", 50_000))
+used_for = {}
+
+
+def run(*arguments, code=0):
+    started = time.time()
+    done = subprocess.run([os.environ["PROGRAM"], *arguments], capture_output=True, text=True)
+    assert done.returncode == code, (done.returncode, done.stderr)
+    print(f"{time.time() - started:.1f} s: {''.join(done.stdout.splitlines()[-1:])}")
+
+
+def table(name):
+    with open(f"links/{name}.csv", encoding="utf-8") as file:
+        return list(csv.DictReader(file))
+
+
+def checksum(photo, export):
+    return hashlib.sha256(f"{photo} {export}".encode()).hexdigest()
+
+
+# All have one title, and their file names come round again every 100.
+def publish(photos, gallery_of, export, has_times=True, code=0):
+    with open("listing.csv", "w", encoding="utf-8") as file:
+        file.write("gallery,file,title,checksum,taken,camera\n")
+        for photo in photos:
+            taken = datetime.datetime(2015, 1, 1) + datetime.timedelta(minutes=photo)
+            file.write(f"{gallery_of(photo)},{photo % 100}.jpg,Untitled,{checksum(photo, export)},")
+            file.write(f"{taken if has_times else ''},X100V\n")
+    run("publish", "listing.csv", code=code)
+
+    photo_of = {checksum(photo, export): photo for photo in photos}
+    live = {row["address"]: photo_of[row["checksum"]] for row in table("addresses")}
+    for address, photo in live.items():
+        assert used_for.setdefault(address, photo) == photo, address
+    if code != 0:
+        return
+
+    assert len(live) == len(photos)
+    shown = set(photos)
+    rules = {row["from"]: row for row in table("redirects")}
+    for address, photo in used_for.items():
+        if address in live:
+            assert address not in rules, address
+        elif photo in shown:
+            assert rules[address]["status"] == "301" and live[rules[address]["to"]] == photo, address
+        else:
+            assert rules[address]["status"] == "410", address
+
+
+everything = range(PHOTOS)
+most = [photo for photo in everything if photo % 10]
+run("init")
+publish(everything, lambda photo: "Archive", export=1)
+publish(everything, lambda photo: f"Trip {photo // 100}", export=2, code=1)
+run("settle", "/archive/=/trip-0/")
+publish(most, lambda photo: f"Été {photo // 100}", export=2)
+
+# An export that strips the capture details makes a question of every picture.
+publish(most, lambda photo: f"Été {photo // 100}", export=3, has_times=False, code=1)
+address_of = {photo: address for address, photo in used_for.items()}
+for start in range(0, len(most), 10_000):
+    batch = most[start : start + 10_000]
+    run("settle", *(f"{checksum(photo, 3)[:16]}={address_of[photo]}" for photo in batch))
+publish(most, lambda photo: f"Été {photo // 100}", export=3, has_times=False)
