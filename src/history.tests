@@ -122,13 +122,16 @@ fn World.answer_truthfully(edit self, publication: Publication) {
   for question in publication.picture_questions {
     checksum = question.picture.checksum
     address = @used_for.keys().first_where(used => @used_for[used] == shot_of(checksum))
-    settle.answer(edit @state, ["{checksum}={address else panic("every shot was published")}"])
+    settle.answer(edit @state, ["{checksum}={address else "new"}"])
   }
 }
 
 test "the links stay true through any history" (visits: List<Visit>) {
   var world = World {}
-  _ = world.publish()
+
+  // The frames start out with one name, so she has to say that they're two photographs.
+  world.answer_truthfully(world.publish())
+  expect world.publish().pages.size == Shot.all.size
   for visit in visits {
     for change in visit.edits { world.apply(change) }
     publication = world.publish()

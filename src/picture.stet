@@ -37,4 +37,8 @@ pub fn gather(entries: [Entry]) -> List<Picture> {
   pictures.values()
 }
 
+pub fn Picture.shares_name(self, other: Picture) -> Bool {
+  (@names + @former_names).any(name => other.names.has(name) or other.former_names.has(name))
+}
+
 fn name_of(file: Str) -> Name { unicode.name_key(address.file_stem(file)) }

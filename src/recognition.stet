@@ -64,6 +64,7 @@ pub fn recognize(
   }
 
   record_sure_matches(edit known, pictures)
+  record_plainly_new(edit known, pictures)
   doubts = record_new_or_ask(edit known, pictures)
 
   // An answer whose picture wasn't listed this time is kept for when it is.
@@ -118,6 +119,21 @@ fn sure_match(
       none
     } else {
       id
+    }
+  }
+}
+
+// Of several new pictures with the same capture details and name, this records just the first. The
+// others may be further exports of it, and are then asked about as they would be a week later.
+fn record_plainly_new(edit known: Catalog, pictures: [Picture]) {
+  archive = Archive.new(known, pictures)
+  strangers = unknown(known, pictures)
+  rivals = CaptureIndex.new(strangers.map(picture => picture.capture))
+  for at, picture in strangers {
+    has_twin = picture.capture is some(details)
+      and rivals.matches(details).any(other => other < at and picture.shares_name(strangers[other]))
+    if not has_twin and candidates(picture, known.photos, archive).is_empty() {
+      known.record(picture)
     }
   }
 }

@@ -67,6 +67,12 @@ test "a second export beside the first is asked about, and a neighbouring frame 
   expect verdict([first, ["Sea,dawn,a", "Sea,wave,f,06:00:00"]]) == "is new"
 }
 
+test "two exports that arrive together are asked about too" {
+  expect verdict([["Sea,dawn,a,06:00:00", "Best,dawn,f,06:00:00"]]) == "may be a"
+  expect verdict([["Sea,dawn,a,06:00:00", "Sea,wave,f,06:00:00"]]) == "is new"
+  expect verdict([["Sea,dawn,a,06:00:00", "Best,dawn,f,07:00:00"]]) == "is new"
+}
+
 test "a common name isn't a clue to a photograph that's accounted for" {
   expect verdict([["Sea,01,a"], ["Sea,01,a", "Sky,01,f"]]) == "is new"
   expect verdict([["Sea,01,a,06:00:00"], [], ["Sea,01,f,07:00:00"]]) == "is new"
