@@ -5,6 +5,8 @@
 - **Which web server reads the redirect table?** The spec names none, so the table is a plain CSV of address, HTTP status and target.
 - **What about addresses from before the first run?** They aren't imported. Only the addresses that this command assigned are remembered.
 - **Does a publication wait for its uncertain matches?** Only the part in doubt does. An uncertain picture gets no address until it's settled, and the links that depend on the answer are on hold meanwhile.
+- **Should a published mistake be correctable?** Once a picture has been published as new, or as an earlier photograph, that's final, since a change would move addresses between photographs. So a file that's edited and renamed, with no capture details and no former name, loses its old links. A dry run shows that as a withdrawal beforehand.
+- **Is one second and one name enough?** If a published frame is replaced by a never-published frame of the same burst, under the same file name and with no fractions of a second, it can't be told from a new export, and is taken for one.
 
 ## Rules that must always hold
 1. An address once used for a photograph is never given to a different one.
@@ -13,3 +15,19 @@
 4. A withdrawn photograph is marked gone, and one that's still shown never is.
 5. An ambiguous match is never guessed, whether of a picture or of a gallery.
 6. An address is on record before it's handed out, whatever crashes.
+
+## Other rules
+- An address is /gallery/ or /gallery/picture/, in lower case and without Latin accents. Other scripts are kept, and the tables don't percent-encode them. Each name is cut at 120 bytes.
+- A picture whose address is taken gets -2, -3 and so on, and keeps its number.
+- A gallery is known by its address, so an old gallery's name can be used again. Galleries don't nest.
+- A listing is refused if two galleries in it would share an address, or if one checksum has two capture times or cameras. One with a header and no rows withdraws everything.
+- File names are compared without folder, extension or case. A capture time's zone is ignored, and so is a camera or a fraction of a second that only one side has.
+- A photograph may be in several galleries. Its old link leads to its page in the same gallery, or else in that gallery's successor, or else to the first in the listing.
+- A withdrawn photograph that returns gets its addresses back. While its return is only a question, it stays gone.
+- A shared name alone raises no question about a photograph that's still listed, unless there are no capture details to compare and it's a former name or in one of that photograph's galleries. Nor does a shared file name about one that was already gone and has other capture details.
+- A picture with the capture details of a photograph that's still listed is new, unless they share a name too. Then it's asked about, even if both are first listed together.
+- A question shows its five likeliest candidates, but every missing candidate is on hold, and any photograph's address is accepted as the answer.
+- An answer about a picture can be changed until it's published, and waits if the picture isn't listed.
+- A vanished gallery keeps its successor while that shows any of its pictures. It's on hold if its photographs on hold could change the choice. So is a listed gallery that has only uncertain pictures.
+- `settle` can override any vanished gallery's successor. The answer follows that successor's own redirect, and is forgotten if the gallery returns.
+- Runs in one folder take turns. If `publish` is cut short, the tables may be out of date until it's run again.

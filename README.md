@@ -1,3 +1,90 @@
 # Portfolio Links That Last
 
-Remembers every address a photograph has been published under, and writes redirects as galleries are renamed, divided or retired.
+`portfolio-links` remembers every address a photograph has been published under, and writes redirects as galleries are renamed, divided or retired. Run it on the gallery listing before each publication.
+
+Build it with `stet release -o out/portfolio-links`, and put that folder on your PATH.
+
+## Example
+
+```sh
+portfolio-links init
+
+cat > listing.csv <<END
+gallery,file,title,checksum,taken
+Iceland,IMG_1.jpg,Harbour at Dawn,9f86d081884c7d65,2019-06-01 04:10:07
+Iceland,IMG_2.jpg,Black Sand,60303ae22b998861,2019-06-02 15:30:41
+Iceland,IMG_3.jpg,Puffins,fd61a03af4f77d87,2019-06-03 11:02:19
+END
+portfolio-links publish listing.csv
+
+# Years later: the gallery is renamed, one picture is edited and renamed, and one is withdrawn.
+cat > listing.csv <<END
+gallery,file,title,checksum,taken
+Far North,IMG_1.jpg,Harbour at Dawn,9f86d081884c7d65,2019-06-01 04:10:07
+Far North,beach.jpg,Black Sand,a4e624d686e03ed2,2019-06-02 15:30:41
+END
+portfolio-links publish listing.csv || cat links/uncertain.csv
+
+portfolio-links settle a4e6=/iceland/black-sand/
+portfolio-links publish listing.csv
+cat links/redirects.csv
+```
+
+The last command prints:
+
+```csv
+from,status,to
+/iceland/,301,/far-north/
+/iceland/black-sand/,301,/far-north/black-sand/
+/iceland/harbour-at-dawn/,301,/far-north/harbour-at-dawn/
+/iceland/puffins/,410,
+```
+
+## The listing
+
+A UTF-8 CSV with a row for each picture in each gallery. Other columns are ignored.
+
+| Column | |
+|-|-|
+| `gallery`, `file` | Required. |
+| `checksum` | Required: 16 or more hex digits, such as the file's SHA-256. |
+| `title` | Names the address. Without one, the file's name does. |
+| `taken`, `camera` | The capture details. A time is written as `2019-06-01 04:10:07`, or as EXIF has it. Include fractions of a second if you have them, since they tell a burst's frames apart. |
+| `former_name` | What the file used to be called. |
+
+## Commands and files
+
+| Command | |
+|-|-|
+| `init` | Starts a ledger in `links/`. Every command takes `--folder DIR` for another folder. |
+| `publish LISTING` | Updates the ledger and writes the tables. `--dry-run` prints the withdrawals and questions, and writes nothing. |
+| `settle QUESTION=ANSWER...` | Records answers for the next `publish`. For a picture, give the start of its checksum, and `new` or any address that the photograph has had. For a vanished gallery, give its address, and `gone` or its successor's address. |
+
+The exit code is 0 for success, 1 if `publish` did its work but has questions, and 2 for an error.
+
+| File | |
+|-|-|
+| `addresses.csv` | Where your site has to put each picture and gallery. |
+| `redirects.csv` | What your web server should answer at each old address: 301 (moved), 410 (gone) or 503 (on hold until a question is settled). |
+| `uncertain.csv` | The questions, with the likeliest answers and the evidence for each. An uncertain picture is left out of `addresses.csv` until it's settled. |
+| `ledger.json` | The memory of every address. **Back it up.** The tables can be made again, but this can't. |
+
+## How it decides
+
+- **A picture** with a known checksum is that photograph. A new checksum is an earlier photograph if their capture details match each other and nothing else, and a file name or former name agrees too. Weaker or conflicting clues make a question, and no clue makes a new photograph.
+- **A vanished gallery** leads to the gallery that most of its pictures moved to. A picture that moved nowhere new counts for the other galleries that it was already in. A tie is a question, and a gallery with no pictures left is gone.
+
+## What's proved, and what's only tested
+
+Proved, for the publication that's worked out from any ledger and listing:
+- An address stays with its photograph, and only shows pictures that are recorded as that photograph. A recorded picture never becomes another photograph.
+- Every address in the ledger is live or has a rule, and never both.
+- A photograph's redirect goes straight to a live page of that photograph, and a gallery's to a gallery with a live page.
+- A photograph's old address is gone exactly when the photograph has no page and isn't on hold.
+- A new checksum is matched unasked only to the one photograph whose capture details agree, and only if they share a name. Comparing two sets of details, and applying the match, are only tested.
+- A gallery wins the count for successor only if it leads however the photographs on hold turn out. Counting the pictures, and keeping or overriding a successor, are only tested.
+- `publish` saves the ledger before the tables, and a dry run saves nothing.
+
+Only tested: reading the listing, spelling addresses (and so that no gallery's is a photograph's), which pictures are asked about and which photographs are held, applying answers, writing and reading back the files, kills and power cuts, and two runs at once. One test checks random editing histories against what the photographer really did, and another takes 50,000 photographs through the built program, where a publication typically takes a second.
+
+Checked on every run: that the ledger is readable and that its parts list the same photographs.

@@ -1,8 +1,15 @@
 #!/bin/sh
-# Runs the built program, $PROGRAM, in an empty folder.
+# Runs README.md's example with the built program, $PROGRAM, in an empty folder.
 set -eu
 
-printf 'gallery,file,checksum\nAnna & Ben,Vows.jpg,0123456789abcdef\n' > listing.csv
-"$PROGRAM" init
-"$PROGRAM" publish listing.csv
-grep -q '^/anna-ben/vows/,' links/addresses.csv
+readme="$(dirname "$0")/../README.md"
+block() { sed -n "/^\`\`\`$1\$/,/^\`\`\`\$/p" "$readme" | sed '1d;$d'; }
+
+mkdir commands
+ln -s "$PROGRAM" commands/portfolio-links
+block sh > example.sh
+PATH="$PWD/commands:$PATH" sh -e example.sh > printed
+
+block csv | diff - links/redirects.csv
+grep -qF 'withdrawn: /iceland/puffins/' printed
+grep -qF '"a4e624d686e03ed2","beach.jpg in Far North (line 3)","/iceland/black-sand/"' printed
