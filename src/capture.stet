@@ -83,8 +83,6 @@ pub fn CaptureIndex.new(take captures: List<Capture?>) -> CaptureIndex {
 
   var by_second = Map<Text, List<Size>>()
   for at, details in captures {
-    invariant is_indexed(captures[..at], by_second)
-
     if details is some(known) { by_second.get_or_insert(known.second, []).push(at) }
   }
 

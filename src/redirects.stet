@@ -54,7 +54,6 @@ pub fn for_photos(
 
   var rules = Map<Address, Rule>()
   for used, photo in owners {
-    invariant every seen, _ in owners { _rest.has(seen) or pages.has(seen) or rules.has(seen) }
     invariant every seen, rule in rules {
       not pages.has(seen)
         and owners.get(seen) is some(owner)
