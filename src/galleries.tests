@@ -49,6 +49,10 @@ test "a merged gallery follows its own pictures when the merger is divided" {
   expect sea_after(["Sea:a Sky:bcd", "Sky:abcd", "Day:bcd Night:a"]) == :moved("/night/")
 }
 
+test "pictures that left earlier count when the last ones are withdrawn" {
+  expect sea_after(["Sea:abcd", "Coast:abc Sea:d", "Coast:abc"]) == :moved("/coast/")
+}
+
 test "a photograph's link prefers its gallery's successor" {
   var state = Ledger.empty()
   _ = state.publish(samples.layout("Best:a Sea:ab"))

@@ -115,6 +115,77 @@ test "a dry run shows the withdrawals and questions, and changes nothing" with s
   })
 }
 
+// Publishes a layout such as "Sea:abc Best:a".
+fn publish_layout(layout: Str, options: Str = "") -> CommandResult {
+  write_file("listing.csv", samples.layout_text(layout))
+  run_command("publish listing.csv {options}")
+}
+
+fn has_redirect(row: Str) -> Bool {
+  read_file("links/redirects.csv")?.contains("\n{row}\n") == true
+}
+
+test "a gallery that's emptied in stages leads to where its pictures went" with scenarios {
+  scenarios.run(main, autostart: false, () => {
+    expect run_command("init") == CommandResult {}
+    expect publish_layout("Iceland:abcd") == CommandResult {
+      stdout: "4 picture pages, 0 redirects, 0 gone, 0 on hold, 0 questions to settle\n",
+    }
+
+    expect publish_layout("Coast:abc Iceland:d") == CommandResult {
+      stdout: "4 picture pages, 3 redirects, 0 gone, 0 on hold, 0 questions to settle\n",
+    }
+
+    expect publish_layout("Coast:abc Misc:d", "--dry-run") == CommandResult {
+      exit_code: 1,
+      stdout: """
+        question,about,candidate,evidence
+        "/iceland/","vanished gallery","/coast/","took 3 of its pictures"
+        "/iceland/","vanished gallery","/misc/","took 1 of its pictures"
+        4 picture pages, 4 redirects, 0 gone, 1 on hold, 1 question to settle
+
+        """,
+    }
+
+    expect publish_layout("Hills:b Coast:a", "--dry-run") == CommandResult {
+      exit_code: 1,
+      stdout: """
+        question,about,candidate,evidence
+        "/iceland/","vanished gallery","/coast/","took 1 of its pictures"
+        "/iceland/","vanished gallery","/hills/","took 1 of its pictures"
+        withdrawn: /coast/c/
+        withdrawn: /iceland/d/
+        2 picture pages, 3 redirects, 3 gone, 1 on hold, 1 question to settle
+
+        """,
+    }
+
+    expect publish_layout("Coast:abc") == CommandResult {
+      stdout: """
+        withdrawn: /iceland/d/
+        3 picture pages, 4 redirects, 1 gone, 0 on hold, 0 questions to settle
+
+        """,
+    }
+
+    expect has_redirect("/iceland/,301,/coast/")
+    expect publish_layout("Shore:abc") == CommandResult {
+      stdout: "3 picture pages, 8 redirects, 1 gone, 0 on hold, 0 questions to settle\n",
+    }
+
+    expect has_redirect("/iceland/,301,/shore/")
+    expect publish_layout("") == CommandResult {
+      stdout: """
+        withdrawn: /shore/a/
+        withdrawn: /shore/b/
+        withdrawn: /shore/c/
+        0 picture pages, 0 redirects, 13 gone, 0 on hold, 0 questions to settle
+
+        """,
+    }
+  })
+}
+
 test "a ledger is never started by accident, or over another" with scenarios {
   with_portfolio(() => {
     no_ledger = "there's no ledger here. Name its folder with --folder, or start one with init"

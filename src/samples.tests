@@ -19,12 +19,14 @@ pub fn listing_text(rows: [Str]) -> Text {
 pub fn entries(rows: [Str]) -> List<Entry> { listing.parse(listing_text(rows)) }
 
 // In a layout such as "Sea:abc Best:a", each letter or digit after a gallery's name is a picture.
-pub fn layout(text: Str) -> List<Entry> {
+pub fn layout_text(text: Str) -> Text {
   var rows = List<Text>()
   for part in text.words() {
     (gallery, some(pictures)) = part.cut(':') else panic("a gallery needs a colon")
     for picture in pictures.chars { rows.push("{gallery},{picture},{picture}") }
   }
 
-  entries(rows.map(row => row[..]))
+  listing_text(rows.map(row => row[..]))
 }
+
+pub fn layout(text: Str) -> List<Entry> { listing.parse(layout_text(text)) }
