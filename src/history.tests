@@ -42,6 +42,8 @@ type World {
   exports: List<Int> = Shot.all.map(_ => 0),
   used_for: Map<Text, Shot> = Map(),
   galleries_used: Set<Text> = Set(),
+  // The galleries that a shot was in when a given gallery last showed it.
+  seen_with: Map<(Text, Shot), List<Text>> = Map(),
 }
 
 fn World.apply(edit self, change: Edit) {
@@ -74,6 +76,7 @@ fn World.publish(edit self) -> Publication {
   entries = samples.entries(rows.map(row => row[..]))
   publication = @state.publish(entries)
   @check(publication)
+  @check_gone_galleries(publication)
 
   // The ledger reads back, and running the command again changes nothing that the site serves.
   @state = json.decode_saved<Ledger>(json.encode(@state))
@@ -115,6 +118,21 @@ fn World.check(edit self, publication: Publication) {
   for photo in publication.newly_withdrawn {
     shot = @used_for[publication.photo_addresses[photo]]
     expect not @shown.any(place => place.0 == shot)
+  }
+}
+
+// No gallery is marked gone while a picture that moved out of it is shown where it moved to.
+fn World.check_gone_galleries(edit self, publication: Publication) {
+  places = body(reports.addresses(publication)).map(row => (row[1], shot_of(row[5])))
+  for place in places {
+    @seen_with[place] = places.filter(other => other.1 == place.1).map(other => other.0)
+  }
+
+  for rule in body(reports.redirects(publication)) {
+    if rule[1] != "410" { continue }
+    for (gallery, shot) in places {
+      if @seen_with.get((rule[0], shot)) is some(earlier) { expect earlier.has(gallery) }
+    }
   }
 }
 
