@@ -7,6 +7,7 @@
 - **Does a publication wait for its uncertain matches?** Only the part in doubt does. An uncertain picture gets no address until it's settled, and the links that depend on the answer are on hold meanwhile.
 - **Should a published mistake be correctable?** Once a picture has been published as new, or as an earlier photograph, that's final, since a change would move addresses between photographs. So a file that's edited and renamed, with no capture details and no former name, loses its old links. A dry run shows that as a withdrawal beforehand.
 - **Is one second and one name enough?** If a published frame is replaced by a never-published frame of the same burst, under the same file name and with no fractions of a second, it can't be told from a new export, and is taken for one.
+- **Is a copy that's later removed from its gallery a move?** No. A photograph that was put in Coast in one publication and taken out of Iceland in a later one looks just like one in an "All work" gallery, so as an earlier photograph it doesn't count for Coast. Nor does one that moved to Coast, came back while staying there too, and left again. If nothing else counts, Iceland is gone, and `settle` can redirect it.
 
 ## Rules that must always hold
 1. An address once used for a photograph is never given to a different one.
@@ -15,11 +16,12 @@
 4. A withdrawn photograph is marked gone, and one that's still shown never is.
 5. An ambiguous match is never guessed, whether of a picture or of a gallery.
 6. An address is on record before it's handed out, whatever crashes.
+7. A vanished gallery is never marked gone unasked while a picture that moved out of it is still shown where it moved to.
 
 ## Other rules
 - An address is /gallery/ or /gallery/picture/, in lower case and without Latin accents. Other scripts are kept, and the tables don't percent-encode them. Each name is cut at 120 bytes.
 - A picture whose address is taken gets -2, -3 and so on, and keeps its number.
-- A gallery is known by its address, so an old gallery's name can be used again. Galleries don't nest.
+- A gallery is known by its address, so an old gallery's name can be used again, and the photographs that it had before then count as having left it. Galleries don't nest.
 - A listing is refused if two galleries in it would share an address, or if one checksum has two capture times or cameras. One with a header and no rows withdraws everything.
 - File names are compared without folder, extension or case. A capture time's zone is ignored, and so is a camera or a fraction of a second that only one side has.
 - A photograph may be in several galleries. Its old link leads to its page in the same gallery, or else in that gallery's successor, or else to the first in the listing.
@@ -28,6 +30,8 @@
 - A picture with the capture details of a photograph that's still listed is new, unless they share a name too. Then it's asked about, even if both are first listed together.
 - A question shows its five likeliest candidates, but every missing candidate is on hold, and any photograph's address is accepted as the answer.
 - An answer about a picture can be changed until it's published, and waits if the picture isn't listed.
-- A vanished gallery keeps its successor while that shows any of its pictures. It's on hold if its photographs on hold could change the choice. So is a listed gallery that has only uncertain pictures.
+- A vanished gallery keeps its successor while that shows any of its pictures, last or earlier, even if none of them counts.
+- A vanished gallery is on hold if its photographs on hold, last or earlier, could change the choice by all counting for any one gallery. That includes giving another gallery more of the last pictures. A listed gallery that has only uncertain pictures is on hold too.
+- One of a gallery's last pictures stays so while it's on hold, even if the gallery's name is used again meanwhile. A withdrawn photograph has left, and counts if it's shown again.
 - `settle` can override any vanished gallery's successor. The answer follows that successor's own redirect, and is forgotten if the gallery returns.
 - Runs in one folder take turns. If `publish` is cut short, the tables may be out of date until it's run again.

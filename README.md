@@ -72,7 +72,12 @@ The exit code is 0 for success, 1 if `publish` did its work but has questions, a
 ## How it decides
 
 - **A picture** with a known checksum is that photograph. A new checksum is an earlier photograph if their capture details match each other and nothing else, and a file name or former name agrees too. Weaker or conflicting clues make a question, and no clue makes a new photograph.
-- **A vanished gallery** leads to the gallery that most of its pictures moved to. A picture that moved nowhere new counts for the other galleries that it was already in. A tie is a question, and a gallery with no pictures left is gone.
+- **A vanished gallery** leads to where its pictures went, even if they left a few at a time.
+  - Each of its last pictures counts for the galleries that it moved to. One that moved nowhere new counts for the other galleries that it was already in.
+  - Each photograph that left in an earlier publication counts once for every gallery that shows it now, and didn't when the vanished gallery last showed it.
+  - The gallery that leads this whole count outright is the successor, unless another took more of the last pictures. That's a question, as a tie is, since it can't be told from a rename. A question gives the whole count.
+  - If nothing counts and nothing is on hold, the gallery is gone.
+  - A ledger from a version that didn't record departures still opens, with its addresses, answers and successors. But photographs that had already left a gallery under that version don't count for it.
 
 ## What's proved, and what's only tested
 

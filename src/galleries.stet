@@ -5,7 +5,7 @@ import ./address_book { Page }
 import ./catalog { PhotoId }
 import ./redirects { Rule }
 
-// `also_in` has the other galleries that showed the photograph at the same time.
+// `also_in` has the other galleries that showed the photograph when this one last did.
 pub data Member { photo: PhotoId, also_in: List<Address> = [] }
 
 // What the photographer has said about a vanished gallery.
@@ -13,7 +13,8 @@ pub type Answer = successor(Address) | gone
 
 pub data Gallery {
   is_live: Bool,
-  members: List<Member>,  // As of the last publication in which it was live.
+  members: List<Member>,        // As of the last publication in which it was live.
+  departed: List<Member> = [],  // Those that had left it by then.
   successor: Address? = none,
   answer: Answer? = none,
 }
@@ -23,8 +24,11 @@ pub Gallery is Json
 // How many of a vanished gallery's photographs went to each live gallery.
 pub type Votes = Map<Address, Int>
 
-// A vanished gallery with no clear successor. `undecided` counts its photographs that are on hold.
-pub data Question { gallery: Address, votes: Votes, undecided: Int }
+// `undecided` counts the photographs that are on hold.
+pub data Tally { votes: Votes, undecided: Int }
+
+// A vanished gallery with no clear successor.
+pub data Question { gallery: Address, tally: Tally }
 
 pub data Outcome { rules: Map<Address, Rule>, questions: List<Question> }
 
@@ -99,9 +103,8 @@ fn record_members(
   }
 
   for address in live {
-    // A photograph on hold may turn out never to have left.
-    waiting = known.get(address)?.members.filter(member => held.has(member.photo)) else []
-    known[address] = Gallery { is_live: true, members: waiting }
+    edit gallery = known.get_or_insert(address, Gallery { is_live: true, members: [] })
+    gallery.record_departures(address, homes, held)
   }
 
   for photo, addresses in homes {
@@ -110,6 +113,15 @@ fn record_members(
       known[address].members.push(Member { photo, also_in })
     }
   }
+}
+
+// Readies a live gallery for the photographs that it shows now, and keeps all of its others.
+fn Gallery.record_departures(edit self, address: Address, homes: Homes, held: Set<PhotoId>) {
+  // A photograph on hold may turn out never to have left.
+  waiting = @members.filter(member => held.has(member.photo))
+  leaving = @members.filter(member => not held.has(member.photo))
+  departed = (@departed + leaving).filter(member => not member.is_shown_in(address, homes))
+  self = Gallery { is_live: true, members: waiting, departed }
 }
 
 fn choose_successors(
@@ -145,13 +157,13 @@ fn choose_successors(
       continue
     }
 
-    votes = gallery.votes(homes)
-    undecided = gallery.members.count(member => held.has(member.photo))
-    rule = gallery.answered_rule(live, rules) else gallery.rule(votes, undecided, homes)
+    last = gallery.last_tally(homes, held)
+    whole = gallery.whole_tally(last, homes, held)
+    rule = gallery.answered_rule(live, rules) else gallery.rule(last, whole, homes)
     match rule {
       :moved(target) => gallery.successor = target
       :gone => gallery.successor = none
-      :on_hold => questions.push(Question { gallery: address, votes, undecided })
+      :on_hold => questions.push(Question { gallery: address, tally: whole })
     }
 
     rules[address] = rule
@@ -166,10 +178,10 @@ spec fn lead_to_live(rules: Map<Address, Rule>, live: Set<Address>) -> Bool {
   }
 }
 
-// A photograph counts for the galleries that it moved to. It only counts for those that it was in
+// A last picture counts for the galleries that it moved to. It only counts for those that it was in
 // already if it moved nowhere, or an "All work" gallery would tie with every renamed one.
-fn Gallery.votes(self, homes: Homes) -> Votes {
-  claim every address, _ in result { is_home(address, homes) }
+fn Gallery.last_tally(self, homes: Homes, held: Set<PhotoId>) -> Tally {
+  claim every address, _ in result.votes { is_home(address, homes) }
 
   var votes = Votes()
   for member in @members {
@@ -180,7 +192,22 @@ fn Gallery.votes(self, homes: Homes) -> Votes {
     }
   }
 
-  votes
+  Tally { votes, undecided: @members.count(member => held.has(member.photo)) }
+}
+
+// Adds the photographs that left earlier, which only count for the galleries that they moved to.
+fn Gallery.whole_tally(self, last: Tally, homes: Homes, held: Set<PhotoId>) -> Tally {
+  claim every address, _ in result.votes { last.votes.has(address) or is_home(address, homes) }
+
+  var votes = copy last.votes
+  for member in @departed {
+    addresses = homes.get(member.photo) else continue
+    for address in addresses {
+      if not member.also_in.has(address) { votes.increment(address) }
+    }
+  }
+
+  Tally { votes, undecided: last.undecided + @departed.count(member => held.has(member.photo)) }
 }
 
 // An answer lapses if the successor that it names has vanished and leads nowhere itself.
@@ -192,17 +219,31 @@ fn Gallery.answered_rule(self, live: Set<Address>, rules: Map<Address, Rule>) ->
   }
 }
 
-fn Gallery.rule(self, votes: Votes, undecided: Int, homes: Homes) -> Rule {
-  claim if result is :moved(target) { is_home(target, homes) or votes.has(target) }
+fn Gallery.rule(self, last: Tally, whole: Tally, homes: Homes) -> Rule {
+  claim if result is :moved(target) { is_home(target, homes) or whole.votes.has(target) }
 
   // Browsers remember a redirect, so one that still leads to some of the pictures is kept.
   if @successor is some(chosen) and @is_shown_in(chosen, homes) { return :moved(chosen) }
-  if votes.is_empty() and undecided == 0 { return :gone }
-  if clear_leader(votes, undecided) is some(leader) { :moved(leader) } else { :on_hold }
+  if whole.votes.is_empty() and whole.undecided == 0 { return :gone }
+  leader = clear_leader(whole.votes, whole.undecided) else return :on_hold
+
+  // A gallery that took more of the last pictures may be this one under a new name.
+  if last.could_outdo(leader) { :on_hold } else { :moved(leader) }
 }
 
 fn Gallery.is_shown_in(self, other: Address, homes: Homes) -> Bool {
-  @members.any(member => homes.get(member.photo) is some(addresses) and addresses.has(other))
+  @members.any(member => member.is_shown_in(other, homes))
+    or @departed.any(member => member.is_shown_in(other, homes))
+}
+
+fn Member.is_shown_in(self, gallery: Address, homes: Homes) -> Bool {
+  homes.get(@photo) is some(addresses) and addresses.has(gallery)
+}
+
+// Whether another gallery has more votes, or could have if the undecided photographs went to it.
+fn Tally.could_outdo(self, leader: Address) -> Bool {
+  margin = (@votes.get(leader) else 0) - @undecided
+  margin < 0 or @votes.any((address, count) => address != leader and count > margin)
 }
 
 // Returns the gallery that has the most votes however the undecided photographs turn out.

@@ -53,6 +53,40 @@ test "pictures that left earlier count when the last ones are withdrawn" {
   expect sea_after(["Sea:abcd", "Coast:abc Sea:d", "Coast:abc"]) == :moved("/coast/")
 }
 
+test "the whole count's leader is asked about if another took more of the last pictures" {
+  expect sea_after(["Sea:abcd", "Coast:abc Sea:d", "Coast:abc Misc:d"]) == :on_hold
+  expect sea_after(["Sea:abcd", "Coast:ab Sea:cd", "Coast:abc Misc:d"]) == :moved("/coast/")
+  expect sea_after(["Sea:abc", "Coast:a Sea:bc", "Coast:a Misc:bc"]) == :moved("/misc/")
+}
+
+test "an earlier photograph doesn't count for a gallery that it was already in" {
+  expect sea_after(["Sea:ab All:a", "Sea:b All:a Coast:a", "All:a Coast:a"]) == :moved("/coast/")
+  expect sea_after(["Sea:ab All:a", "Sea:b All:a", "All:a"]) == :gone
+}
+
+test "a photograph that left and came back counts once, from when it was last shown" {
+  expect sea_after(["Sea:ab", "Sea:b North:a", "Sea:ab", "North:a West:b"]) == :on_hold
+  expect sea_after([
+    "Sea:abc",
+    "Sea:bc North:a",
+    "Sea:abc",
+    "Sea:c North:a West:b",
+    "North:a West:b",
+  ]) == :on_hold
+  expect sea_after(["Sea:ab", "Sea:b Best:a", "Sea:ab Best:a", "Sea:b Best:a", "Best:a"]) == :gone
+}
+
+test "a photograph counts after a withdrawal, and after its gallery's name is used again" {
+  expect sea_after(["Sea:ab", "Sea:b", "", "Coast:a"]) == :moved("/coast/")
+  expect sea_after(["Sea:ab", "Coast:ab", "Coast:ab Sea:c", "Coast:ab"]) == :moved("/coast/")
+}
+
+test "a successor is kept while it shows an earlier photograph" {
+  expect sea_after(["Sea:abcd", "Coast:abc Sea:d", "Coast:abcd", "Coast:a Best:bcd"])
+    == :moved("/coast/")
+  expect sea_after(["Sea:ab All:ab", "Sea:b All:ab", "All:ab", "All:a"]) == :moved("/all/")
+}
+
 test "a photograph's link prefers its gallery's successor" {
   var state = Ledger.empty()
   _ = state.publish(samples.layout("Best:a Sea:ab"))
@@ -60,11 +94,12 @@ test "a photograph's link prefers its gallery's successor" {
     == :moved("/coast/a/")
 }
 
-// Like `sea_after`, from "Sea:abcd", with more rows in the last listing. The row Sea,a,f is an
-// uncertain match for the photograph a.
-fn sea_with_doubts(layout: Str, doubtful: [Str]) -> Rule? {
+// Like `sea_after`, from "Sea:abcd" and then `before`, with more rows in the last listing. The row
+// Sea,a,f is an uncertain match for the photograph a.
+fn sea_with_doubts(layout: Str, doubtful: [Str], before: Str = "Sea:abcd") -> Rule? {
   var state = Ledger.empty()
   _ = state.publish(samples.layout("Sea:abcd"))
+  _ = state.publish(samples.layout(before))
   state.publish(samples.layout(layout) + samples.entries(doubtful)).gallery_rules.get("/sea/")
 }
 
@@ -73,6 +108,17 @@ test "a successor is only chosen if no uncertain picture could change it" {
   expect sea_with_doubts("North:bc West:d", ["West,a,f"]) == :on_hold
   expect sea_with_doubts("North:b", ["West,a,f"]) == :on_hold
   expect sea_with_doubts("", ["West,a,f"]) == :on_hold
+}
+
+test "an earlier photograph on hold could change the whole count" {
+  expect sea_with_doubts("", ["West,a,f"], before: "North:abc Sea:d") == :on_hold
+  expect sea_with_doubts("North:b", ["West,a,f"], before: "North:abc Sea:d") == :on_hold
+  expect sea_with_doubts("North:bc", ["West,a,f"], before: "North:abc Sea:d") == :moved("/north/")
+}
+
+test "a last picture on hold could give another gallery more of the last pictures" {
+  expect sea_with_doubts("North:bcd", ["West,a,f"], before: "North:bcd Sea:a") == :on_hold
+  expect sea_with_doubts("North:bcd", ["West,a,f"], before: "North:cd Sea:ab") == :moved("/north/")
 }
 
 test "a listed gallery is on hold while it has only uncertain pictures" {

@@ -48,6 +48,7 @@ pub fn Ledger.is_consistent(self) -> Bool {
   Set.of(@catalog.pictures.values()) == all
     and Set.of(@addresses.owners.values()) == all
     and @galleries.all((_, gallery) => gallery.members.all(member => all.has(member.photo)))
+    and @galleries.all((_, gallery) => gallery.departed.all(member => all.has(member.photo)))
     and @answers.all((_, answer) => if answer is :same_as(id) { all.has(id) } else { true })
 }
 

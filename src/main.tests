@@ -197,6 +197,30 @@ test "a ledger is never started by accident, or over another" with scenarios {
   })
 }
 
+// Saved before departures were recorded. The picture a has left Sea, Sky keeps Day as its successor
+// although Best ties with it, and Old has an answer.
+const ledger_without_departures: [u8] = embed "ledger_without_departures.json"
+
+test "an older ledger keeps its links, and counts departures from then on" with scenarios {
+  with_portfolio(() => {
+    write_file("links/ledger.json", ledger_without_departures)
+    expect publish_layout("Sea:c Coast:a Hills:b Day:d Best:d").exit_code == 0
+    expect publish_layout("Coast:a Hills:b Day:d Best:d").exit_code == 0
+    expect read_file("links/redirects.csv") == """
+      from,status,to
+      /old/,301,/coast/
+      /old/e/,410,
+      /sea/,301,/hills/
+      /sea/a/,301,/coast/a/
+      /sea/b/,301,/hills/b/
+      /sea/c/,410,
+      /sky/,301,/day/
+      /sky/d/,301,/day/d/
+
+      """
+  })
+}
+
 test "a damaged ledger is left as it is" with scenarios {
   with_portfolio(() => {
     saved = read_file("links/ledger.json") else panic("there's no ledger")
@@ -209,6 +233,7 @@ test "a damaged ledger is left as it is" with scenarios {
       saved.replace(`"/sea/dusk/": 1`, `"/sea/dusk/": 0`),
       saved.replace(`"b000000000000000": 1`, `"b000000000000000": 2`),
       saved.replace(`"photo": 1`, `"photo": 2`),
+      saved.replace(`"departed": []`, `"departed": [{"photo": 2}]`),
       saved.replace(`"answers": {}`, `"answers": {"f000000000000000": {"same_as": 2}}`),
     )
 

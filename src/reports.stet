@@ -81,12 +81,13 @@ fn write_picture_question(
 
 fn write_gallery_question(edit table: csv.Writer, question: galleries.Question) {
   about = "vanished gallery"
-  for vote in question.votes.entry_list().sorted_by(vote => (-vote.value, vote.key[..])) {
+  tally = question.tally
+  for vote in tally.votes.entry_list().sorted_by(vote => (-vote.value, vote.key[..])) {
     table.write_row([question.gallery, about, vote.key, "took {vote.value} of its pictures"])
   }
 
-  if question.undecided > 0 {
-    evidence = "settle the pictures first: {question.undecided} of its own still uncertain"
+  if tally.undecided > 0 {
+    evidence = "settle the pictures first: {tally.undecided} of its own still uncertain"
     table.write_row([question.gallery, about, "", evidence])
   }
 }

@@ -69,6 +69,14 @@ test "a gallery's answer follows its successor's renaming, and lapses if that on
   expect state.publish(samples.layout("North:a")).gallery_rules["/sea/"] == :moved("/north/")
 }
 
+test "an answer overrides the photographs that left earlier" {
+  var state = after(["Sea:abc", "Coast:ab Sea:c", "Coast:ab Misc:c"])
+  answer(edit state, ["/sea/=/misc/"])
+  expect state.publish(samples.layout("Coast:ab Misc:c")).gallery_rules["/sea/"] == :moved("/misc/")
+  answer(edit state, ["/sea/=gone"])
+  expect state.publish(samples.layout("Coast:ab")).gallery_rules["/sea/"] == :gone
+}
+
 test "a gallery can be declared gone, until it returns" {
   var state = after(["Sea:ab", "Coast:ab"])
   answer(edit state, ["/sea/=gone"])

@@ -118,9 +118,9 @@ fn check_room(room: Room, history: [Site], successor: Room?, publication: Public
   question = publication.gallery_questions.first_where(asked => asked.gallery == "/{room}/")
   expect (question is not none) == (rule == :on_hold)
   asked = question else return Room.all.first_where(other => rule == :moved("/{other}/"))
-  expect asked.undecided == traces.count(each => now.held.has(each.print))
+  expect asked.tally.undecided == traces.count(each => now.held.has(each.print))
   candidates = Room.all.filter(other => score(other, traces) > 0)
-  expect asked.votes == Map.of(candidates, other => ("/{other}/", score(other, traces)))
+  expect asked.tally.votes == Map.of(candidates, other => ("/{other}/", score(other, traces)))
   successor
 }
 
