@@ -69,6 +69,14 @@ test "a gallery's answer follows its successor's renaming, and lapses if that on
   expect state.publish(samples.layout("North:a")).gallery_rules["/sea/"] == :moved("/north/")
 }
 
+test "a gallery's answer follows its successor's own answer" {
+  var state = after(["Sea:a Sky:b Home:c", "Sky:b Home:c"])
+  answer(edit state, ["/sea/=/sky/"])
+  _ = state.publish(samples.layout("Home:c"))
+  answer(edit state, ["/sky/=/home/"])
+  expect state.publish(samples.layout("House:c")).gallery_rules["/sea/"] == :moved("/house/")
+}
+
 test "an answer overrides the photographs that left earlier" {
   var state = after(["Sea:abc", "Coast:ab Sea:c", "Coast:ab Misc:c"])
   answer(edit state, ["/sea/=/misc/"])
