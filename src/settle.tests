@@ -99,3 +99,29 @@ test "only a vanished gallery can be answered for, and only with a live one" {
   expect refusal(state, "/moon/=gone") == "/moon/ isn't a gallery that has vanished"
   expect refusal(state, "/sea/=/sky/") == `"/sky/" is neither gone nor a live gallery's address`
 }
+
+type Room = sea | sky | best | home | away
+
+// She publishes one gallery, and may then name it as the successor of any that have vanished.
+data Visit { room: Room, answers_for: List<Room> }
+
+test "an answered gallery leads wherever its successor does" (visits: List<Visit>) {
+  var state = Ledger.empty(), chosen = Map<Text, Text>()
+  for at, visit in visits {
+    live = "/{visit.room}/"
+    _ = chosen.swap_remove(live)
+
+    // It shares a picture with the gallery before it, and so inherits just that one's link unasked.
+    rules = state.publish(samples.layout("{visit.room}:{at % 10}{(at + 1) % 10}")).gallery_rules
+    for vanished, successor in chosen {
+      if successor == live { expect rules[vanished] == :moved(live) }
+      if rules.get(successor) is some(:moved(target)) { expect rules[vanished] == :moved(target) }
+    }
+
+    for room in visit.answers_for {
+      if not rules.has("/{room}/") { continue }
+      answer(edit state, ["/{room}/={live}"])
+      chosen["/{room}/"] = live
+    }
+  }
+}
