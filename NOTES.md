@@ -33,5 +33,5 @@
 - A vanished gallery keeps its successor while that shows any of its pictures, last or earlier, even if none of them counts.
 - A vanished gallery is on hold if its photographs on hold, last or earlier, could change the choice by all counting for any one gallery. That includes giving another gallery more of the last pictures. A listed gallery that has only uncertain pictures is on hold too.
 - One of a gallery's last pictures stays so while it's on hold, even if the gallery's name is used again meanwhile. A withdrawn photograph has left, and counts if it's shown again.
-- `settle` can override any vanished gallery's successor. The answer follows that successor's own redirect, and is forgotten if the gallery returns.
+- `settle` can override any vanished gallery's successor. The answer follows that successor's own redirect, gives way to the count while that successor is gone or on hold, and is forgotten if the gallery returns.
 - Runs in one folder take turns. If `publish` is cut short, the tables may be out of date until it's run again.

@@ -138,10 +138,8 @@ fn choose_successors(
 
   var rules = Map<Address, Rule>(), questions = List<Question>()
 
-  // A gallery whose chosen successor has vanished too comes last, as it follows that one's rule.
-  addresses = known.keys().sorted_by(
-    address => known[address].answer is some(:successor(target)) and not live.has(target)
-  )
+  // A gallery whose chosen successor has vanished too comes after that one, as it follows its rule.
+  addresses = known.keys().sorted_by(address => answers_to_follow(address, known, live))
   for at, address in addresses {
     invariant every other: Address { known.has(other) == (old known).has(other) }
     invariant every done in addresses[..at] { live.has(done) or rules.has(done) }
@@ -170,6 +168,18 @@ fn choose_successors(
   }
 
   Outcome { rules, questions }
+}
+
+// Counts the answers that lead on from a gallery, each to another that has vanished.
+fn answers_to_follow(start: Address, known: Map<Address, Gallery>, live: Set<Address>) -> Int {
+  var address = copy start, count = 0
+  while known.get(address)?.answer is some(:successor(target)) and not live.has(target) {
+    if count == known.size { break }  // Only a ledger that was edited by hand can have a circle.
+    address = target
+    count += 1
+  }
+
+  count
 }
 
 spec fn lead_to_live(rules: Map<Address, Rule>, live: Set<Address>) -> Bool {

@@ -77,6 +77,13 @@ test "a gallery's answer follows its successor's own answer" {
   expect state.publish(samples.layout("House:c")).gallery_rules["/sea/"] == :moved("/house/")
 }
 
+test "answers that were edited by hand into a circle lapse" {
+  var state = after(["Sea:a Sky:b", "Coast:a"])
+  state.galleries["/sea/"].answer = :successor("/sky/")
+  state.galleries["/sky/"].answer = :successor("/sea/")
+  expect state.publish(samples.layout("Coast:a")).gallery_rules["/sea/"] == :moved("/coast/")
+}
+
 test "an answer overrides the photographs that left earlier" {
   var state = after(["Sea:abc", "Coast:ab Sea:c", "Coast:ab Misc:c"])
   answer(edit state, ["/sea/=/misc/"])
