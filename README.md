@@ -87,9 +87,10 @@ Proved, for the publication that's worked out from any ledger and listing:
 - A photograph's redirect goes straight to a live page of that photograph, and a gallery's to a gallery with a live page.
 - A photograph's old address is gone exactly when the photograph has no page and isn't on hold.
 - A new checksum is matched unasked only to the one photograph whose capture details agree, and only if they share a name. Comparing two sets of details, and applying the match, are only tested.
-- A gallery wins the count for successor only if it leads however the photographs on hold turn out. Counting the pictures, and keeping or overriding a successor, are only tested.
+- A gallery wins the count for successor only if it leads the whole count and no other has more of the last pictures, however the photographs on hold turn out. Counting the pictures, and keeping or overriding a successor, are only tested.
+- A gallery is never marked gone unasked while a photograph on its record, last or earlier, is on hold or is shown in a gallery that it moved to. Keeping that record from one publication to the next is only tested.
 - `publish` saves the ledger before the tables, and a dry run saves nothing.
 
-Only tested: reading the listing, spelling addresses (and so that no gallery's is a photograph's), which pictures are asked about and which photographs are held, applying answers, writing and reading back the files, kills and power cuts, and two runs at once. One test checks random editing histories against what the photographer really did, and another takes 50,000 photographs through the built program, where a publication typically takes a second.
+Only tested: reading the listing, spelling addresses (and so that no gallery's is a photograph's), which pictures are asked about and which photographs are held, applying answers, writing and reading back the files, kills and power cuts, and two runs at once. Random editing histories are checked against what the photographer really did, and against a model of the rule for successors. A script takes 50,000 photographs through the built program, where a publication typically takes a second.
 
 Checked on every run: that the ledger is readable and that its parts list the same photographs.

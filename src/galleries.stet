@@ -50,6 +50,26 @@ pub spec fn has_page(gallery: Address, pages: Map<Address, Page>) -> Bool {
   any _, page in pages { page.entry.gallery_address == gallery }
 }
 
+// Whether a gallery may be marked gone: the photographer said so, or else none of its photographs
+// is on hold or is shown anywhere that it moved to.
+pub spec fn may_be_gone(gallery: Gallery, pages: Map<Address, Page>, held: Set<PhotoId>) -> Bool {
+  gallery.answer is some(:gone) or every member in gallery.members + gallery.departed {
+    not held.has(member.photo) and every _, page in pages {
+      if page.photo == member.photo { member.also_in.has(page.entry.gallery_address) }
+    }
+  }
+}
+
+spec fn Member.went_nowhere(self, homes: Homes) -> Bool {
+  if homes.get(@photo) is some(addresses) {
+    every address in addresses { @also_in.has(address) }
+  }
+}
+
+spec fn none_could_count(members: [Member], homes: Homes, held: Set<PhotoId>) -> Bool {
+  every member in members { not held.has(member.photo) and member.went_nowhere(homes) }
+}
+
 // Records what the live galleries hold, and makes a rule for each of the others.
 pub fn update(
   edit known: Map<Address, Gallery>,
@@ -62,6 +82,12 @@ pub fn update(
   claim every address, _ in known { has_page(address, pages) or result.rules.has(address) }
   claim every address, rule in result.rules {
     not has_page(address, pages) and if rule is :moved(target) { has_page(target, pages) }
+  }
+
+  claim every address, rule in result.rules {
+    if rule is :gone {
+      (old known).get(address) is some(gallery) and may_be_gone(gallery, pages, held)
+    }
   }
 
   live = live_galleries(pages)
@@ -81,6 +107,10 @@ fn live_galleries(pages: Map<Address, Page>) -> Set<Address> {
 fn homes_of(pages: Map<Address, Page>) -> Homes {
   claim every _, addresses in result {
     every address in addresses { has_page(address, pages) }
+  }
+
+  claim every _, page in pages {
+    result.get(page.photo) is some(addresses) and addresses.has(page.entry.gallery_address)
   }
 
   var homes = Homes()
@@ -117,6 +147,10 @@ fn record_members(
 
 // Readies a live gallery for the photographs that it shows now, and keeps all of its others.
 fn Gallery.record_departures(edit self, address: Address, homes: Homes, held: Set<PhotoId>) {
+  claim every member in (old @members) + (old @departed) {
+    @members.has(member) or @departed.has(member) or member.is_shown_in(address, homes)
+  }
+
   // A photograph on hold may turn out never to have left.
   waiting = @members.filter(member => held.has(member.photo))
   leaving = @members.filter(member => not held.has(member.photo))
@@ -135,6 +169,7 @@ fn choose_successors(
   claim every address: Address { known.has(address) == (old known).has(address) }
   claim every address, _ in known { live.has(address) or result.rules.has(address) }
   claim lead_to_live(result.rules, live)
+  claim are_rightly_gone(result.rules, old known, homes, held)
 
   var rules = Map<Address, Rule>(), questions = List<Question>()
 
@@ -144,6 +179,12 @@ fn choose_successors(
     invariant every other: Address { known.has(other) == (old known).has(other) }
     invariant every done in addresses[..at] { live.has(done) or rules.has(done) }
     invariant lead_to_live(rules, live)
+    invariant are_rightly_gone(rules, old known, homes, held)
+    invariant every other, was in old known {
+      known[other].members == was.members
+        and known[other].departed == was.departed
+        and known[other].answer == was.answer
+    }
 
     if live.has(address) { continue }
     edit gallery = known[address]
@@ -188,16 +229,43 @@ spec fn lead_to_live(rules: Map<Address, Rule>, live: Set<Address>) -> Bool {
   }
 }
 
+spec fn are_rightly_gone(
+  rules: Map<Address, Rule>,
+  known: Map<Address, Gallery>,
+  homes: Homes,
+  held: Set<PhotoId>,
+) -> Bool {
+  every address, rule in rules {
+    if rule is :gone {
+      known.get(address) is some(gallery)
+        and (gallery.answer is some(:gone)
+          or (none_could_count(gallery.members, homes, held)
+            and none_could_count(gallery.departed, homes, held)))
+    }
+  }
+}
+
 // A last picture counts for the galleries that it moved to. It only counts for those that it was in
 // already if it moved nowhere, or an "All work" gallery would tie with every renamed one.
 fn Gallery.last_tally(self, homes: Homes, held: Set<PhotoId>) -> Tally {
   claim every address, _ in result.votes { is_home(address, homes) }
+  claim result.undecided >= 0
+  claim if result.is_empty() { none_could_count(@members, homes, held) }
 
   var votes = Votes()
-  for member in @members {
+  for at, member in @members {
+    invariant if votes.is_empty() {
+      every done in @members[..at] { done.went_nowhere(homes) }
+    }
+
     addresses = homes.get(member.photo) else continue
     has_moved = addresses.any(address => not member.also_in.has(address))
-    for address in addresses {
+    spec was_empty = votes.is_empty()
+    for seen, address in addresses {
+      invariant if votes.is_empty() {
+        was_empty and every done in addresses[..seen] { member.also_in.has(done) }
+      }
+
       if not (has_moved and member.also_in.has(address)) { votes.increment(address) }
     }
   }
@@ -208,11 +276,23 @@ fn Gallery.last_tally(self, homes: Homes, held: Set<PhotoId>) -> Tally {
 // Adds the photographs that left earlier, which only count for the galleries that they moved to.
 fn Gallery.whole_tally(self, last: Tally, homes: Homes, held: Set<PhotoId>) -> Tally {
   claim every address, _ in result.votes { last.votes.has(address) or is_home(address, homes) }
+  claim if result.is_empty() and last.undecided >= 0 {
+    last.is_empty() and none_could_count(@departed, homes, held)
+  }
 
   var votes = copy last.votes
-  for member in @departed {
+  for at, member in @departed {
+    invariant if votes.is_empty() {
+      last.votes.is_empty() and every done in @departed[..at] { done.went_nowhere(homes) }
+    }
+
     addresses = homes.get(member.photo) else continue
-    for address in addresses {
+    spec was_empty = votes.is_empty()
+    for seen, address in addresses {
+      invariant if votes.is_empty() {
+        was_empty and every done in addresses[..seen] { member.also_in.has(done) }
+      }
+
       if not member.also_in.has(address) { votes.increment(address) }
     }
   }
@@ -231,10 +311,19 @@ fn Gallery.answered_rule(self, live: Set<Address>, rules: Map<Address, Rule>) ->
 
 fn Gallery.rule(self, last: Tally, whole: Tally, homes: Homes) -> Rule {
   claim if result is :moved(target) { is_home(target, homes) or whole.votes.has(target) }
+  claim if result is :gone { whole.is_empty() }
+
+  // A new successor is never guessed.
+  claim if result is :moved(target) and @successor != target {
+    wins_anyway(target, whole.votes, whole.undecided) and every other: Address {
+      other == target
+        or (last.votes.get(other) else 0) + last.undecided <= (last.votes.get(target) else 0)
+    }
+  }
 
   // Browsers remember a redirect, so one that still leads to some of the pictures is kept.
   if @successor is some(chosen) and @is_shown_in(chosen, homes) { return :moved(chosen) }
-  if whole.votes.is_empty() and whole.undecided == 0 { return :gone }
+  if whole.is_empty() { return :gone }
   leader = clear_leader(whole.votes, whole.undecided) else return :on_hold
 
   // A gallery that took more of the last pictures may be this one under a new name.
@@ -249,6 +338,8 @@ fn Gallery.is_shown_in(self, other: Address, homes: Homes) -> Bool {
 fn Member.is_shown_in(self, gallery: Address, homes: Homes) -> Bool {
   homes.get(@photo) is some(addresses) and addresses.has(gallery)
 }
+
+fn Tally.is_empty(self) -> Bool { @votes.is_empty() and @undecided == 0 }
 
 // Whether another gallery has more votes, or could have if the undecided photographs went to it.
 fn Tally.could_outdo(self, leader: Address) -> Bool {

@@ -94,6 +94,14 @@ pub fn Ledger.publish(edit self, entries: [Entry]) -> Publication {
       and if rule is :moved(target) { galleries.has_page(target, result.pages) }
   }
 
+  // No gallery is marked gone unasked while a picture is shown where it moved to.
+  claim every used, rule in result.gallery_rules {
+    if rule is :gone {
+      (old @galleries).get(used) is some(gallery)
+        and galleries.may_be_gone(gallery, result.pages, result.held)
+    }
+  }
+
   doubts = recognition.recognize(edit @catalog, edit @answers, picture.gather(entries))
 
   // An uncertain picture isn't in the catalog, so it gets no page until it's settled.
