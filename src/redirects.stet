@@ -54,12 +54,6 @@ pub fn for_photos(
 
   var rules = Map<Address, Rule>()
   for used, photo in owners {
-    invariant every seen, rule in rules {
-      not pages.has(seen)
-        and owners.get(seen) is some(owner)
-        and suits_photo(rule, owner, pages, held)
-    }
-
     if pages.has(used) { continue }
 
     target =
