@@ -73,9 +73,10 @@ for start in range(0, len(most), 10_000):
     run("settle", *(f"{checksum(photo, 3)[:16]}={address_of[photo]}" for photo in batch))
 publish(most, lambda photo: f"Été {photo // 100}", export=3, has_times=False)
 
-# Each gallery is emptied in stages: all but one of its pictures move, and then that one is withdrawn.
+# Each gallery is emptied in stages: all but one of its pictures move, and that one is withdrawn.
 publish(most, lambda photo: f"{'Été' if photo % 100 == 1 else 'Coast'} {photo // 100}", export=2)
-publish([photo for photo in most if photo % 100 != 1], lambda photo: f"Coast {photo // 100}", export=2)
+moved = [photo for photo in most if photo % 100 != 1]
+publish(moved, lambda photo: f"Coast {photo // 100}", export=2)
 targets = {row["from"]: row["to"] for row in table("redirects")}
 for number in range(PHOTOS // 100):
     assert targets[f"/ete-{number}/"] == f"/coast-{number}/", number
