@@ -259,14 +259,28 @@ test "a listing that can't be used changes nothing" with scenarios {
 table Concurrent | arguments: Str {
   renamed        | "publish renamed"
   rival          | "publish rival"
-  settle         | "settle /sea/=gone"
+  settle_gallery | "settle /sea/=gone"
+  settle_picture | "settle f=new"
 }
 
-test "two commands at once act as if one ran after the other" (
-  first: Concurrent,
-  second: Concurrent,
-) with scenarios {
+test "two commands at once act as if one ran after the other" with scenarios {
+  first = each(Concurrent.all)
+  second = each(Concurrent.all)
   with_portfolio(() => check_concurrent(first.arguments, second.arguments))
+}
+
+// A refused answer saves nothing, so it can only lose an update while there's a question to answer.
+test "an answer that's given during another command loses nothing" with scenarios {
+  answer = each(Concurrent.settle_gallery, Concurrent.settle_picture)
+  other = each(Concurrent.all)
+  with_portfolio(() => {
+    expect run_command("publish edited").exit_code == 1
+    check_concurrent(answer.arguments, other.arguments)
+  })
+}
+
+test "a ledger that's started twice at once is started once" with scenarios {
+  scenarios.run(main, autostart: false, () => check_concurrent("init", "init"))
 }
 
 // A dry run shows the ledger's state. The tables are compared once the command has been run again.
