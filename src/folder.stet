@@ -12,22 +12,26 @@ table Table | file_name: Str {
   uncertain | "uncertain.csv"
 }
 
+// Other runs are kept out for as long as this exists. The folder's files are only read and written
+// through it, so no command can leave out the lock or let go of it early.
+pub type LockedFolder { path: Path, lock: io.Lock }
+
+pub fn lock(folder: Path) -> LockedFolder {
+  turn = io.lock("{folder}/") catch io.Error { reason: :missing, .. } { fail Problem.no_ledger }
+  LockedFolder { path: folder, lock: turn }
+}
+
 // Starting is a step of its own, since a run in the wrong folder that began a new ledger would hand
 // out addresses that other photographs have had.
 pub fn start(folder: Path) {
   io.make_folders(folder)
-  _lock = io.lock("{folder}/")
+  locked = lock(folder)
   if io.exists("{folder}/ledger.json") { fail Problem.already_started }
-  save_ledger(folder, Ledger.empty())
+  locked.save_ledger(Ledger.empty())
 }
 
-// Keeps other runs out until the result is dropped.
-pub fn lock(folder: Path) -> io.Lock {
-  io.lock("{folder}/") catch io.Error { reason: :missing, .. } { fail Problem.no_ledger }
-}
-
-pub fn load_ledger(folder: Path) -> Ledger {
-  saved = io.read("{folder}/ledger.json") catch io.Error { reason: :missing, .. } {
+pub fn LockedFolder.load_ledger(self) -> Ledger {
+  saved = io.read("{@path}/ledger.json") catch io.Error { reason: :missing, .. } {
     fail Problem.no_ledger
   }
 
@@ -36,10 +40,10 @@ pub fn load_ledger(folder: Path) -> Ledger {
   ledger
 }
 
-pub fn save_ledger(folder: Path, ledger: Ledger) {
+pub fn LockedFolder.save_ledger(self, ledger: Ledger) {
   claim if succeeds { io.save returned _ }
 
-  io.save("{folder}/ledger.json", "{json.pretty(json.encode(ledger))}\n")
+  io.save("{@path}/ledger.json", "{json.pretty(json.encode(ledger))}\n")
 }
 
 pub fn check_is_not_output(folder: Path, listing: Path) {
@@ -48,7 +52,7 @@ pub fn check_is_not_output(folder: Path, listing: Path) {
   }
 }
 
-pub fn save_tables(folder: Path, publication: Publication) {
+pub fn LockedFolder.save_tables(self, publication: Publication) {
   for table in Table.all {
     text = match table {
       :addresses => reports.addresses(publication)
@@ -56,6 +60,6 @@ pub fn save_tables(folder: Path, publication: Publication) {
       :uncertain => reports.uncertain(publication)
     }
 
-    io.save("{folder}/{table.file_name}", text)
+    io.save("{@path}/{table.file_name}", text)
   }
 }

@@ -52,17 +52,26 @@ pub fn Ledger.is_consistent(self) -> Bool {
     and @answers.all((_, answer) => if answer is :same_as(id) { all.has(id) } else { true })
 }
 
-pub fn Ledger.publish(edit self, entries: [Entry]) -> Publication {
-  // An address stays with its photograph, and only ever shows a picture of that photograph.
-  claim every used, photo in (old @addresses).owners { @addresses.owners.get(used) == photo }
-  claim every checksum, photo in (old @catalog).pictures {
-    @catalog.pictures.get(checksum) == photo
-  }
+// Whether it has all of an earlier ledger's addresses and pictures, for the same photographs.
+pub spec fn Ledger.remembers(self, earlier: Ledger) -> Bool {
+  (every used, photo in earlier.addresses.owners { @addresses.owners.get(used) == photo })
+    and (every checksum, photo in earlier.catalog.pictures {
+      @catalog.pictures.get(checksum) == photo
+    })
+    and every used, _ in earlier.galleries { @galleries.has(used) }
+}
 
-  claim every live, page in result.pages {
+pub spec fn Ledger.has_on_record(self, publication: Publication) -> Bool {
+  every live, page in publication.pages {
     @addresses.owners.get(live) == page.photo
       and @catalog.pictures.get(page.entry.checksum) == page.photo
+      and @galleries.has(page.entry.gallery_address)
   }
+}
+
+pub fn Ledger.publish(edit self, entries: [Entry]) -> Publication {
+  // An address stays with its photograph, and only ever shows a picture of that photograph.
+  claim @remembers(old self), @has_on_record(result)
 
   // Every row of the listing has a page, unless its picture isn't in the catalog yet.
   claim every entry in entries {
@@ -76,8 +85,6 @@ pub fn Ledger.publish(edit self, entries: [Entry]) -> Publication {
     result.pages.has(used) or result.photo_rules.has(used)
   }
 
-  claim every used, _ in old @galleries { @galleries.has(used) }
-  claim every _, page in result.pages { @galleries.has(page.entry.gallery_address) }
   claim every used, _ in @galleries {
     galleries.has_page(used, result.pages) or result.gallery_rules.has(used)
   }

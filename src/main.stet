@@ -3,7 +3,7 @@ import cli
 import io
 import printf
 import system
-import ./folder
+import ./folder { LockedFolder }
 import ./listing
 import ./reports
 import ./settle
@@ -33,19 +33,39 @@ const exit_ready: u8 = 0
 const exit_unsettled: u8 = 1
 const exit_failed: u8 = 2
 
+// A run takes one turn in the folder, so no other run comes between its loading and its saving.
+claim before io.lock(_, _, _) { not io.lock called }
+
+claim never uses files except [
+  files.read,
+  io.make_folders,
+  folder.lock,
+  LockedFolder.save_ledger,
+  LockedFolder.save_tables,
+]
+
+// No command saves a ledger that has lost an address, or has given one to another photograph.
+claim before LockedFolder.save_ledger(_, now) {
+  (last LockedFolder.load_ledger returned was and now.remembers(was))
+    or (last io.exists returned false and LockedFolder.load_ledger never called)
+}
+
+// An address is on record before it's handed out.
+claim before LockedFolder.save_tables(_, publication) {
+  last LockedFolder.save_ledger(_, saved) returned _ and saved.has_on_record(publication)
+}
+
 fn publish(links: Path, listing_file: Path, is_dry_run: Bool) -> u8 {
-  // An address is on record before it's handed out.
-  claim before folder.save_tables(_, _) { folder.save_ledger returned _ }
   claim if is_dry_run { io.save never called }
 
   folder.check_is_not_output(links, listing_file)
   entries = listing.parse(io.read_text(listing_file))
-  _lock = folder.lock(links)
-  var ledger = folder.load_ledger(links)
+  locked = folder.lock(links)
+  var ledger = locked.load_ledger()
   publication = ledger.publish(entries)
   if not is_dry_run {
-    folder.save_ledger(links, ledger)
-    folder.save_tables(links, publication)
+    locked.save_ledger(ledger)
+    locked.save_tables(publication)
   } else if publication.question_count() > 0 {
     for row in reports.uncertain(publication).lines() {
       Console.print(printf.replace_control_chars(row))
@@ -58,10 +78,10 @@ fn publish(links: Path, listing_file: Path, is_dry_run: Bool) -> u8 {
 
 // Saves all of the answers or none.
 fn settle_questions(links: Path, answers: [Text]) -> u8 {
-  _lock = folder.lock(links)
-  var ledger = folder.load_ledger(links)
+  locked = folder.lock(links)
+  var ledger = locked.load_ledger()
   settle.answer(edit ledger, answers)
-  folder.save_ledger(links, ledger)
+  locked.save_ledger(ledger)
   Console.print("Recorded. Run publish again to update the tables.")
   exit_ready
 }

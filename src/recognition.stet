@@ -55,6 +55,8 @@ pub fn recognize(
   edit answers: Map<Checksum, Answer>,
   pictures: [Picture],
 ) -> Doubts {
+  claim every checksum, photo in (old known).pictures { known.pictures.get(checksum) == photo }
+
   for picture in pictures {
     match answers.get(picture.checksum) {
       some(:new) => known.record(picture)

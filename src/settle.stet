@@ -3,6 +3,7 @@
 import unicode
 import ./address { Address }
 import ./catalog { PhotoId }
+import ./galleries { Gallery }
 import ./ledger { Ledger }
 import ./listing { Checksum }
 
@@ -10,8 +11,12 @@ pub data Refused { reason: Text }
 
 // Records answers that are written as QUESTION=ANSWER.
 pub fn answer(edit state: Ledger, answers: [Text]) {
-  // An answer alone changes nobody's address.
+  // An answer alone changes nobody's address, and nothing that's recorded of a gallery.
   claim identical(state.addresses, old state.addresses)
+  claim identical(state.catalog, old state.catalog)
+  claim every used, was in old state.galleries {
+    state.galleries.get(used) is some(now) and now == Gallery { ..was, answer: now.answer }
+  }
 
   uncertain = state.answers.keys().sorted()
   for written in answers {
