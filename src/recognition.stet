@@ -102,17 +102,24 @@ fn sure_match(
 ) -> PhotoId? {
   proved require archive.captures.captures == photos.map(photo => photo.capture)
   claim if result is some(id) {
-    picture.capture is some(details)
-      and every other, photo in photos { capture.agrees(photo.capture, details) == (other == id) }
+    picture.capture is some(taken)
+      and every other, photo in photos { capture.agrees(photo.capture, taken) == (other == id) }
   }
 
   claim if result is some(id) {
     any name in photos[id].names { picture.names.has(name) or picture.former_names.has(name) }
   }
 
-  id = try archive.captures.only_match(try picture.capture)
+  details = try picture.capture
+  id = try archive.captures.only_match(details)
   photo = photos[id]
-  if archive.listed.has(id) or rivals.only_match(try photo.capture) is none { return none }
+  if archive.listed.has(id) { return none }
+
+  // One side may lack the fraction or the camera, so each can have rivals that the other doesn't.
+  if rivals.only_match(details) is none or rivals.only_match(try photo.capture) is none {
+    return none
+  }
+
   match Clues.between(picture, photo).name {
     :former => id
     :other => none
