@@ -67,7 +67,7 @@ pub fn recognize(
 
   record_sure_matches(edit known, pictures)
   record_plainly_new(edit known, pictures)
-  doubts = record_new_or_ask(edit known, pictures)
+  doubts = ask_about_the_rest(known, pictures)
 
   // An answer whose picture wasn't listed this time is kept for when it is.
   answers.retain((checksum, answer) => answer is not :awaited and not known.pictures.has(checksum))
@@ -138,25 +138,22 @@ fn record_plainly_new(edit known: Catalog, pictures: [Picture]) {
   archive = Archive.new(known, pictures)
   strangers = unknown(known, pictures)
   rivals = CaptureIndex.new(strangers.map(picture => picture.capture))
-  for at, picture in strangers {
-    has_twin = picture.capture is some(details)
-      and rivals.matches(details).any(other => other < at and picture.shares_name(strangers[other]))
+  for picture in strangers {
+    has_twin = picture.capture is some(details) and rivals.matches(details).any(other => {
+      known.pictures.has(strangers[other].checksum) and picture.shares_name(strangers[other])
+    })
+
     if not has_twin and candidates(picture, known.photos, archive).is_empty() {
       known.record(picture)
     }
   }
 }
 
-fn record_new_or_ask(edit known: Catalog, pictures: [Picture]) -> Doubts {
+fn ask_about_the_rest(known: Catalog, pictures: [Picture]) -> Doubts {
   archive = Archive.new(known, pictures)
   var doubts = Doubts {}
   for picture in unknown(known, pictures) {
     var found = candidates(picture, known.photos, archive)
-    if found.is_empty() {
-      known.record(picture)
-      continue
-    }
-
     for candidate in found {
       id = candidate.photo
       if archive.standing(id, known.photos[id]) is :missing { doubts.held.add(id) }

@@ -80,6 +80,11 @@ test "two exports that arrive together are asked about too" {
   expect verdict([["Sea,dawn,a,06:00:00", "Best,dawn,f,07:00:00"]]) == "is new"
 }
 
+test "two exports that arrive together are asked about, even after an uncertain third" {
+  exports: List<Str> = ["Sea,dawn,e,06:00:00,raw", "Sky,dawn,b,06:00:00", "Best,dawn,f,06:00:00"]
+  expect verdict([["Sea,raw,a"], exports]) == "may be b"
+}
+
 test "a common name isn't a clue to a photograph that's accounted for" {
   expect verdict([["Sea,01,a"], ["Sea,01,a", "Sky,01,f"]]) == "is new"
   expect verdict([["Sea,01,a,06:00:00"], [], ["Sea,01,f,07:00:00"]]) == "is new"
