@@ -24,11 +24,34 @@ pub type Catalog { pub readonly photos: List<Photo>, pub readonly pictures: Map<
 
 pub Catalog is Json
 
+// Whether one of a listing's pictures is recorded as this photograph.
+pub spec fn Catalog.is_listed(self, id: PhotoId, listed: [Picture]) -> Bool {
+  any picture in listed { @pictures.get(picture.checksum) == id }
+}
+
+// Whether it differs from an earlier catalog only by what some of these pictures added to it.
+pub spec fn Catalog.adds_to(self, earlier: Catalog, listed: [Picture]) -> Bool {
+  (every checksum, id in earlier.pictures { @pictures.get(checksum) == id })
+    and earlier.photos.size <= @photos.size
+    and every id, photo in @photos { earlier.photos.get(id) == photo or @is_listed(id, listed) }
+}
+
 pub fn Catalog.empty() -> Catalog { Catalog { photos: [], pictures: Map() } }
 
 // Notes a picture's details. One that isn't known yet becomes an export of `same_as`, or else a new
 // photograph.
 pub fn Catalog.record(edit self, picture: Picture, same_as: PhotoId? = none) {
+  claim @pictures.get(picture.checksum)
+    == ((old @pictures).get(picture.checksum) else same_as else (old @photos).size)
+  claim every other: Checksum {
+    other == picture.checksum or @pictures.get(other) == (old @pictures).get(other)
+  }
+
+  claim (old @photos).size <= @photos.size
+  claim every other, photo in @photos {
+    (old @photos).get(other) == photo or @pictures.get(picture.checksum) == other
+  }
+
   id = @pictures.get(picture.checksum) else same_as else @photos.size
   if id == @photos.size { @photos.push(Photo {}) }
   @pictures[picture.checksum] = id

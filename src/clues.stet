@@ -1,4 +1,5 @@
 // How a picture with a new checksum compares with an earlier photograph.
+import ./capture
 import ./catalog { Photo }
 import ./picture { Picture }
 
@@ -18,7 +19,22 @@ pub table NameClue | weight: Int | description: Str {
 
 pub data Clues { capture: CaptureClue, name: NameClue }
 
+pub spec fn share_details(picture: Picture, photo: Photo) -> Bool {
+  picture.capture is some(details) and capture.agrees(photo.capture, details)
+}
+
+pub spec fn share_name(picture: Picture, photo: Photo) -> Bool {
+  any name in photo.names { picture.names.has(name) or picture.former_names.has(name) }
+}
+
+pub spec fn resembles(picture: Picture, photo: Photo) -> Bool {
+  share_details(picture, photo) or share_name(picture, photo)
+}
+
 pub fn Clues.between(picture: Picture, photo: Photo) -> Clues {
+  claim (result.capture is :agrees) == share_details(picture, photo)
+  claim (result.name is not :other) == share_name(picture, photo)
+
   Clues { capture: capture_clue(picture, photo), name: name_clue(picture, photo) }
 }
 

@@ -80,6 +80,25 @@ pub fn Ledger.publish(edit self, entries: [Entry]) -> Publication {
     }
   }
 
+  // Any other row has a question that's waiting for its answer, and no other picture has one.
+  claim every entry in entries {
+    recognition.is_asked(entry.checksum, result.picture_questions)
+      != @catalog.pictures.has(entry.checksum)
+  }
+
+  claim every question in result.picture_questions {
+    @answers.get(question.picture.checksum) == :awaited
+      and picture.gather(entries).has(question.picture)
+  }
+
+  // A photograph without a page is held for just as long as an uncertain picture resembles it.
+  claim every id: PhotoId {
+    result.held.has(id)
+      == ((old @catalog).photos.get(id) is some(photo)
+        and not redirects.is_shown(id, result.pages)
+        and recognition.is_in_question(photo, result.picture_questions))
+  }
+
   // No address is forgotten.
   claim every used, _ in @addresses.owners {
     result.pages.has(used) or result.photo_rules.has(used)

@@ -16,10 +16,32 @@ pub data Picture {
   galleries: List<Address> = [],
 }
 
+pub spec fn are_distinct(pictures: [Picture]) -> Bool {
+  every at, picture in pictures {
+    every other in 0..at { pictures[other].checksum != picture.checksum }
+  }
+}
+
 // Returns one picture for each checksum in the listing.
 pub fn gather(entries: [Entry]) -> List<Picture> {
+  claim every entry in entries {
+    any picture in result { picture.checksum == entry.checksum }
+  }
+
+  claim every picture in result {
+    any entry in entries { picture.checksum == entry.checksum }
+  }
+
+  claim are_distinct(result)
+
   var pictures = Map<Checksum, Picture>()
-  for entry in entries {
+  for at, entry in entries {
+    invariant every checksum, gathered in pictures { gathered.checksum == checksum }
+    invariant every done in entries[..at] { pictures.has(done.checksum) }
+    invariant every checksum, _ in pictures {
+      any done in entries { done.checksum == checksum }
+    }
+
     edit picture = pictures.get_or_insert(entry.checksum, Picture {
       checksum: entry.checksum,
       label: "{entry.file} in {entry.gallery} (line {entry.line})",

@@ -24,6 +24,15 @@ pub data Doubts {
   held: Set<PhotoId> = Set(),  // The missing photographs that an answer could save from being gone.
 }
 
+pub spec fn is_asked(checksum: Checksum, questions: [Question]) -> Bool {
+  any question in questions { question.picture.checksum == checksum }
+}
+
+// Whether a photograph was on the site or on hold, and an uncertain picture resembles it.
+pub spec fn is_in_question(photo: Photo, questions: [Question]) -> Bool {
+  not photo.is_withdrawn and any question in questions { clues.resembles(question.picture, photo) }
+}
+
 // The catalog's photographs, arranged for looking up.
 type Archive {
   captures: CaptureIndex,
@@ -31,7 +40,16 @@ type Archive {
   listed: Set<PhotoId>,  // Those that have been recognized in this listing.
 }
 
+spec fn Archive.indexes(self, photos: [Photo]) -> Bool {
+  @captures.captures == photos.map(photo => photo.capture) and every id, photo in photos {
+    every name in photo.names { @by_name.get(name) is some(ids) and ids.has(id) }
+  }
+}
+
 fn Archive.new(known: Catalog, pictures: [Picture]) -> Archive {
+  claim result.indexes(known.photos)
+  claim every id: PhotoId { result.listed.has(id) == known.is_listed(id, pictures) }
+
   var by_name = Map<Name, List<PhotoId>>()
   for id, photo in known.photos {
     for name in photo.names { by_name.get_or_insert(name, []).push(id) }
@@ -55,16 +73,12 @@ pub fn recognize(
   edit answers: Map<Checksum, Answer>,
   pictures: [Picture],
 ) -> Doubts {
-  claim every checksum, photo in (old known).pictures { known.pictures.get(checksum) == photo }
+  claim known.adds_to(old known, pictures)
+  claim result.questions.map(question => question.picture) == unknown(known, pictures)
+  claim every question in result.questions { answers.get(question.picture.checksum) == :awaited }
+  claim are_rightly_held(result, (old known).photos, known, pictures)
 
-  for picture in pictures {
-    match answers.get(picture.checksum) {
-      some(:new) => known.record(picture)
-      some(:same_as(id)) => known.record(picture, same_as: id)
-      some(:awaited) | none => if known.pictures.has(picture.checksum) { known.record(picture) }
-    }
-  }
-
+  record_known_and_answered(edit known, answers, pictures)
   record_sure_matches(edit known, pictures)
   record_plainly_new(edit known, pictures)
   doubts = ask_about_the_rest(known, pictures)
@@ -75,11 +89,43 @@ pub fn recognize(
   doubts
 }
 
+spec fn are_rightly_held(
+  doubts: Doubts,
+  photos: [Photo],
+  known: Catalog,
+  pictures: [Picture],
+) -> Bool {
+  every id: PhotoId {
+    doubts.held.has(id)
+      == (photos.get(id) is some(photo)
+        and not known.is_listed(id, pictures)
+        and is_in_question(photo, doubts.questions))
+  }
+}
+
 fn unknown(known: Catalog, pictures: [Picture]) -> List<Picture> {
   pictures.filter(picture => not known.pictures.has(picture.checksum))
 }
 
+fn record_known_and_answered(
+  edit known: Catalog,
+  answers: Map<Checksum, Answer>,
+  pictures: [Picture],
+) {
+  claim known.adds_to(old known, pictures)
+
+  for picture in pictures {
+    match answers.get(picture.checksum) {
+      some(:new) => known.record(picture)
+      some(:same_as(id)) => known.record(picture, same_as: id)
+      some(:awaited) | none => if known.pictures.has(picture.checksum) { known.record(picture) }
+    }
+  }
+}
+
 fn record_sure_matches(edit known: Catalog, pictures: [Picture]) {
+  claim known.adds_to(old known, pictures)
+
   archive = Archive.new(known, pictures)
   strangers = unknown(known, pictures)
   rivals = CaptureIndex.new(strangers.map(picture => picture.capture))
@@ -135,6 +181,8 @@ fn sure_match(
 // Of several new pictures with the same capture details and name, this records just the first. The
 // others may be further exports of it, and are then asked about as they would be a week later.
 fn record_plainly_new(edit known: Catalog, pictures: [Picture]) {
+  claim known.adds_to(old known, pictures)
+
   archive = Archive.new(known, pictures)
   strangers = unknown(known, pictures)
   rivals = CaptureIndex.new(strangers.map(picture => picture.capture))
@@ -150,11 +198,25 @@ fn record_plainly_new(edit known: Catalog, pictures: [Picture]) {
 }
 
 fn ask_about_the_rest(known: Catalog, pictures: [Picture]) -> Doubts {
+  claim result.questions.map(question => question.picture) == unknown(known, pictures)
+  claim are_rightly_held(result, known.photos, known, pictures)
+
   archive = Archive.new(known, pictures)
   var doubts = Doubts {}
   for picture in unknown(known, pictures) {
+    invariant are_rightly_held(doubts, known.photos, known, pictures)
+
     var found = candidates(picture, known.photos, archive)
-    for candidate in found {
+    spec held_before = doubts.held
+    for at, candidate in found {
+      invariant every other: PhotoId {
+        doubts.held.has(other)
+          == (held_before.has(other)
+            or (known.photos.get(other) is some(photo)
+              and archive.standing(other, photo) is :missing
+              and any done in found[..at] { done.photo == other }))
+      }
+
       id = candidate.photo
       if archive.standing(id, known.photos[id]) is :missing { doubts.held.add(id) }
     }
@@ -168,9 +230,32 @@ fn ask_about_the_rest(known: Catalog, pictures: [Picture]) -> Doubts {
 }
 
 fn candidates(picture: Picture, photos: [Photo], archive: Archive) -> List<Candidate> {
+  claim every found in result {
+    photos.get(found.photo) is some(photo) and clues.resembles(picture, photo)
+  }
+
+  claim if archive.indexes(photos) {
+    every id, photo in photos {
+      if archive.standing(id, photo) is :missing and clues.resembles(picture, photo) {
+        any found in result { found.photo == id }
+      }
+    }
+  }
+
   var related = Set<PhotoId>()
   if picture.capture is some(details) { related.extend(archive.captures.matches(details)) }
-  for name in picture.names + picture.former_names {
+  names = picture.names + picture.former_names
+  for at, name in names {
+    invariant if picture.capture is some(taken) {
+      every id in archive.captures.matches(taken) { related.has(id) }
+    }
+
+    invariant every done in names[..at] {
+      if archive.by_name.get(done) is some(ids) {
+        every id in ids { related.has(id) }
+      }
+    }
+
     if archive.by_name.get(name) is some(namesakes) { related.extend(namesakes) }
   }
 
