@@ -56,6 +56,10 @@ fn same_if_known(a: Text?, b: Text?) -> Bool { a is none or b is none or a == b 
 
 // The later details win, as after a camera's clock is corrected, but what they leave out is kept.
 pub fn updated(earlier: Capture?, later: Capture?) -> Capture? {
+  claim every other: Capture {
+    if agrees(result, other) { agrees(earlier, other) or agrees(later, other) }
+  }
+
   now = later else return earlier
   was = earlier else return later
   if not was.agrees_with(now) { return later }
@@ -96,10 +100,17 @@ pub fn CaptureIndex.matches(self, wanted: Capture) -> List<Size> {
   positions.filter(at => @captures[at] is some(known) and known.agrees_with(wanted))
 }
 
+pub spec fn CaptureIndex.has_one_match(self, wanted: Capture) -> Bool {
+  any only in 0..@captures.size {
+    every at, details in @captures { agrees(details, wanted) == (at == only) }
+  }
+}
+
 // Returns none unless exactly one agrees.
 pub fn CaptureIndex.only_match(self, wanted: Capture) -> Size? {
   claim if result is some(only) {
-    every at, details in @captures { agrees(details, wanted) == (at == only) }
+    only < @captures.size
+      and every at, details in @captures { agrees(details, wanted) == (at == only) }
   }
 
   [only] = @matches(wanted) else return none

@@ -17,6 +17,8 @@ pub data Photo {
 }
 
 pub type Catalog { pub readonly photos: List<Photo>, pub readonly pictures: Map<Checksum, PhotoId> }
+  claim every _, id in @pictures { id < @photos.size }
+
   // A picture that has been recognized as one photograph is never taken for another.
   claim every method {
     every checksum, photo in (old self).pictures { @pictures.get(checksum) == photo }
@@ -52,6 +54,11 @@ pub fn Catalog.record(edit self, picture: Picture, same_as: PhotoId? = none) {
     (old @photos).get(other) == photo or @pictures.get(picture.checksum) == other
   }
 
+  claim @pictures.get(picture.checksum) is some(recorded)
+    and @photos.size == max((old @photos).size, recorded + 1)
+    and @photos[recorded].capture
+      == capture.updated((old @photos).get(recorded)?.capture, picture.capture)
+
   id = @pictures.get(picture.checksum) else same_as else @photos.size
   if id == @photos.size { @photos.push(Photo {}) }
   @pictures[picture.checksum] = id
@@ -64,6 +71,12 @@ pub fn Catalog.record(edit self, picture: Picture, same_as: PhotoId? = none) {
 
 // Returns the photographs that weren't withdrawn already.
 pub fn Catalog.withdraw_all_but(edit self, kept: Set<PhotoId>) -> List<PhotoId> {
+  claim identical(@pictures, old @pictures)
+  claim @photos.size == (old @photos).size
+  claim every id, photo in @photos {
+    photo == Photo { ..(old @photos)[id], is_withdrawn: not kept.has(id) }
+  }
+
   var newly_withdrawn = List<PhotoId>()
   for id, edit photo in @photos {
     if not photo.is_withdrawn and not kept.has(id) { newly_withdrawn.push(id) }

@@ -5,7 +5,7 @@ import ./address_book { AddressBook, Page }
 import ./catalog { Catalog, PhotoId }
 import ./galleries { Gallery }
 import ./listing { Checksum, Entry }
-import ./picture
+import ./picture { gather }
 import ./recognition
 import ./redirects { Rule }
 
@@ -87,8 +87,16 @@ pub fn Ledger.publish(edit self, entries: [Entry]) -> Publication {
   }
 
   claim every question in result.picture_questions {
-    @answers.get(question.picture.checksum) == :awaited
-      and picture.gather(entries).has(question.picture)
+    @answers.get(question.picture.checksum) == :awaited and gather(entries).has(question.picture)
+  }
+
+  // No picture is taken for an earlier photograph, or for a new one, by a guess.
+  claim every picture in gather(entries) {
+    if @catalog.pictures.get(picture.checksum) is some(id) {
+      recognition.is_no_guess(picture, id, old @catalog, @catalog, old @answers, gather(entries))
+    } else {
+      recognition.is_stranger(picture, old @catalog, old @answers)
+    }
   }
 
   // A photograph without a page is held for just as long as an uncertain picture resembles it.
@@ -128,7 +136,7 @@ pub fn Ledger.publish(edit self, entries: [Entry]) -> Publication {
     }
   }
 
-  doubts = recognition.recognize(edit @catalog, edit @answers, picture.gather(entries))
+  doubts = recognition.recognize(edit @catalog, edit @answers, gather(entries))
 
   // An uncertain picture isn't in the catalog, so it gets no page until it's settled.
   recognized =

@@ -1,10 +1,12 @@
 // Works out which photograph each picture in a listing is.
+part recognition_rules, proofs/recognition
+
 import json { Json }
 import ./capture { CaptureIndex }
 import ./catalog { Catalog, Photo, PhotoId }
 import ./clues { Clues, Standing }
 import ./listing { Checksum }
-import ./picture { Name, Picture }
+import ./picture { Name, Picture, are_distinct }
 
 // Hundreds of photographs may share a name such as 01.jpg, so a question shows just the likeliest.
 const candidates_shown = 5
@@ -24,15 +26,6 @@ pub data Doubts {
   held: Set<PhotoId> = Set(),  // The missing photographs that an answer could save from being gone.
 }
 
-pub spec fn is_asked(checksum: Checksum, questions: [Question]) -> Bool {
-  any question in questions { question.picture.checksum == checksum }
-}
-
-// Whether a photograph was on the site or on hold, and an uncertain picture resembles it.
-pub spec fn is_in_question(photo: Photo, questions: [Question]) -> Bool {
-  not photo.is_withdrawn and any question in questions { clues.resembles(question.picture, photo) }
-}
-
 // The catalog's photographs, arranged for looking up.
 type Archive {
   captures: CaptureIndex,
@@ -40,26 +33,34 @@ type Archive {
   listed: Set<PhotoId>,  // Those that have been recognized in this listing.
 }
 
-spec fn Archive.indexes(self, photos: [Photo]) -> Bool {
-  @captures.captures == photos.map(photo => photo.capture) and every id, photo in photos {
-    every name in photo.names { @by_name.get(name) is some(ids) and ids.has(id) }
-  }
-}
-
 fn Archive.new(known: Catalog, pictures: [Picture]) -> Archive {
-  claim result.indexes(known.photos)
+  claim result.captures.captures == known.photos.map(photo => photo.capture)
+  claim every id, photo in known.photos { result.can_find(id, photo) }
   claim every id: PhotoId { result.listed.has(id) == known.is_listed(id, pictures) }
-
-  var by_name = Map<Name, List<PhotoId>>()
-  for id, photo in known.photos {
-    for name in photo.names { by_name.get_or_insert(name, []).push(id) }
-  }
 
   Archive {
     captures: CaptureIndex.new(known.photos.map(photo => photo.capture)),
-    by_name,
+    by_name: index_by_name(known.photos),
     listed: Set.of(pictures.filter_map(picture => known.pictures.get(picture.checksum))),
   }
+}
+
+fn index_by_name(photos: [Photo]) -> Map<Name, List<PhotoId>> {
+  claim every id, photo in photos { is_under_names(id, photo.names, result) }
+
+  var by_name = Map<Name, List<PhotoId>>()
+  for id, photo in photos {
+    invariant every done in 0..id { is_under_names(done, photos[done].names, by_name) }
+
+    for at, name in photo.names {
+      invariant every done in 0..id { is_under_names(done, photos[done].names, by_name) }
+      invariant is_under_names(id, photo.names[..at], by_name)
+
+      by_name.get_or_insert(name, []).push(id)
+    }
+  }
+
+  by_name
 }
 
 fn Archive.standing(self, id: PhotoId, photo: Photo) -> Standing {
@@ -73,7 +74,16 @@ pub fn recognize(
   edit answers: Map<Checksum, Answer>,
   pictures: [Picture],
 ) -> Doubts {
+  proved require are_distinct(pictures)
   claim known.adds_to(old known, pictures)
+  claim every picture in pictures {
+    if known.pictures.get(picture.checksum) is some(id) {
+      is_no_guess(picture, id, old known, known, old answers, pictures)
+    } else {
+      is_stranger(picture, old known, old answers)
+    }
+  }
+
   claim result.questions.map(question => question.picture) == unknown(known, pictures)
   claim every question in result.questions { answers.get(question.picture.checksum) == :awaited }
   claim are_rightly_held(result, (old known).photos, known, pictures)
@@ -89,20 +99,6 @@ pub fn recognize(
   doubts
 }
 
-spec fn are_rightly_held(
-  doubts: Doubts,
-  photos: [Photo],
-  known: Catalog,
-  pictures: [Picture],
-) -> Bool {
-  every id: PhotoId {
-    doubts.held.has(id)
-      == (photos.get(id) is some(photo)
-        and not known.is_listed(id, pictures)
-        and is_in_question(photo, doubts.questions))
-  }
-}
-
 fn unknown(known: Catalog, pictures: [Picture]) -> List<Picture> {
   pictures.filter(picture => not known.pictures.has(picture.checksum))
 }
@@ -112,9 +108,16 @@ fn record_known_and_answered(
   answers: Map<Checksum, Answer>,
   pictures: [Picture],
 ) {
+  proved require are_distinct(pictures)
   claim known.adds_to(old known, pictures)
+  claim every picture in pictures { is_as_answered(picture, old known, known, answers) }
 
-  for picture in pictures {
+  for at, picture in pictures {
+    invariant every done in pictures[..at] { is_as_answered(done, old known, known, answers) }
+    invariant every other in pictures[at..] {
+      known.pictures.get(other.checksum) == (old known).pictures.get(other.checksum)
+    }
+
     match answers.get(picture.checksum) {
       some(:new) => known.record(picture)
       some(:same_as(id)) => known.record(picture, same_as: id)
@@ -124,7 +127,14 @@ fn record_known_and_answered(
 }
 
 fn record_sure_matches(edit known: Catalog, pictures: [Picture]) {
+  proved require are_distinct(pictures)
   claim known.adds_to(old known, pictures)
+  claim has_no_other_details(known, old known, pictures)
+  claim every picture in pictures {
+    if known.pictures.get(picture.checksum) is some(id) {
+      (old known).pictures.has(picture.checksum) or is_sure(picture, id, old known, pictures)
+    }
+  }
 
   archive = Archive.new(known, pictures)
   strangers = unknown(known, pictures)
@@ -132,7 +142,18 @@ fn record_sure_matches(edit known: Catalog, pictures: [Picture]) {
 
   // All are decided before any is recorded, so the order of the listing doesn't matter.
   matches = strangers.map(picture => sure_match(picture, known.photos, archive, rivals))
+  prove every at, picture in strangers {
+    if matches[at] is some(id) { is_sure(picture, id, known, pictures) }
+  }
+
   for at, picture in strangers {
+    invariant has_no_other_details(known, old known, pictures)
+    invariant every other in pictures {
+      if known.pictures.get(other.checksum) is some(id) {
+        (old known).pictures.has(other.checksum) or is_sure(other, id, old known, pictures)
+      }
+    }
+
     if matches[at] is some(id) { known.record(picture, same_as: id) }
   }
 }
@@ -153,7 +174,13 @@ fn sure_match(
   }
 
   claim if result is some(id) {
-    any name in photos[id].names { picture.names.has(name) or picture.former_names.has(name) }
+    clues.share_name(picture, photos[id]) and not archive.listed.has(id)
+  }
+
+  claim if result is some(id)
+      and picture.capture is some(taken)
+      and photos[id].capture is some(was) {
+    rivals.has_one_match(taken) and rivals.has_one_match(was)
   }
 
   details = try picture.capture
@@ -181,12 +208,20 @@ fn sure_match(
 // Of several new pictures with the same capture details and name, this records just the first. The
 // others may be further exports of it, and are then asked about as they would be a week later.
 fn record_plainly_new(edit known: Catalog, pictures: [Picture]) {
+  proved require are_distinct(pictures)
   claim known.adds_to(old known, pictures)
+  claim has_no_other_details(known, old known, pictures)
+  claim are_new_apart(known, old known, pictures)
 
   archive = Archive.new(known, pictures)
   strangers = unknown(known, pictures)
   rivals = CaptureIndex.new(strangers.map(picture => picture.capture))
   for picture in strangers {
+    invariant known.adds_to(old known, pictures)
+    invariant every id, photo in (old known).photos { known.photos[id] == photo }
+    invariant has_no_other_details(known, old known, pictures)
+    invariant are_new_apart(known, old known, pictures)
+
     has_twin = picture.capture is some(details) and rivals.matches(details).any(other => {
       known.pictures.has(strangers[other].checksum) and picture.shares_name(strangers[other])
     })
@@ -234,11 +269,11 @@ fn candidates(picture: Picture, photos: [Photo], archive: Archive) -> List<Candi
     photos.get(found.photo) is some(photo) and clues.resembles(picture, photo)
   }
 
-  claim if archive.indexes(photos) {
-    every id, photo in photos {
-      if archive.standing(id, photo) is :missing and clues.resembles(picture, photo) {
-        any found in result { found.photo == id }
-      }
+  claim every id, photo in photos {
+    if archive.can_find(id, photo)
+        and not archive.listed.has(id)
+        and calls_for_question(picture, photo) {
+      any found in result { found.photo == id }
     }
   }
 

@@ -1,0 +1,95 @@
+// What recognizing pictures promises, in terms that don't depend on how it's done.
+part of recognition
+
+pub spec fn is_asked(checksum: Checksum, questions: [Question]) -> Bool {
+  any question in questions { question.picture.checksum == checksum }
+}
+
+// Whether a photograph was on the site or on hold, and an uncertain picture resembles it.
+pub spec fn is_in_question(photo: Photo, questions: [Question]) -> Bool {
+  not photo.is_withdrawn and any question in questions { clues.resembles(question.picture, photo) }
+}
+
+// Whether a listed picture has a new checksum, and no answer says which photograph it is.
+pub spec fn is_stranger(picture: Picture, known: Catalog, answers: Map<Checksum, Answer>) -> Bool {
+  not known.pictures.has(picture.checksum)
+    and answers.get(picture.checksum) is none | some(:awaited)
+}
+
+// Whether a listing's picture may be recorded as the photograph `id`, as the catalog goes from
+// `was` to `now`.
+pub spec fn is_no_guess(
+  picture: Picture,
+  id: PhotoId,
+  was: Catalog,
+  now: Catalog,
+  answers: Map<Checksum, Answer>,
+  pictures: [Picture],
+) -> Bool {
+  if was.pictures.get(picture.checksum) is some(earlier) { return id == earlier }
+  match answers.get(picture.checksum) {
+    some(:same_as(chosen)) => id == chosen
+    some(:new) => id >= was.photos.size
+    some(:awaited) | none => stands_alone(picture, id, now, pictures)
+      and if id < was.photos.size {
+        clues.share_details(picture, was.photos[id])
+          and clues.share_name(picture, was.photos[id])
+          and matches_no_other(picture, id, now.photos)
+          and every other in pictures {
+            if is_stranger(other, was, answers) { not is_rival(other, picture, was.photos[id]) }
+          }
+      } else {
+        is_plainly_new(picture, was.photos, now, pictures)
+      }
+  }
+}
+
+// No other listed picture is that photograph.
+spec fn stands_alone(picture: Picture, id: PhotoId, known: Catalog, pictures: [Picture]) -> Bool {
+  every other in pictures {
+    if known.pictures.get(other.checksum) == id { other.checksum == picture.checksum }
+  }
+}
+
+spec fn matches_no_other(picture: Picture, id: PhotoId, photos: [Photo]) -> Bool {
+  every other, photo in photos { other == id or not clues.share_details(picture, photo) }
+}
+
+// Whether another picture has the capture details of either side of a match.
+spec fn is_rival(other: Picture, picture: Picture, photo: Photo) -> Bool {
+  other.checksum != picture.checksum
+    and (clues.share_details(other, photo)
+      or (picture.capture is some(details) and capture.agrees(other.capture, details)))
+}
+
+// No photograph that's left without a picture has its capture details, or its name unless that one
+// was already gone.
+spec fn is_plainly_new(
+  picture: Picture,
+  photos: [Photo],
+  known: Catalog,
+  pictures: [Picture],
+) -> Bool {
+  every id, photo in photos {
+    known.is_listed(id, pictures) or not calls_for_question(picture, photo)
+  }
+}
+
+spec fn calls_for_question(picture: Picture, photo: Photo) -> Bool {
+  clues.share_details(picture, photo)
+    or (clues.share_name(picture, photo) and not photo.is_withdrawn)
+}
+
+spec fn are_rightly_held(
+  doubts: Doubts,
+  photos: [Photo],
+  known: Catalog,
+  pictures: [Picture],
+) -> Bool {
+  every id: PhotoId {
+    doubts.held.has(id)
+      == (photos.get(id) is some(photo)
+        and not known.is_listed(id, pictures)
+        and is_in_question(photo, doubts.questions))
+  }
+}
