@@ -95,6 +95,7 @@ pub fn CaptureIndex.new(take captures: List<Capture?>) -> CaptureIndex {
 
 pub fn CaptureIndex.matches(self, wanted: Capture) -> List<Size> {
   claim every at, details in @captures { result.has(at) == agrees(details, wanted) }
+  claim every at in result { at < @captures.size }
 
   positions = @by_second.get(wanted.second) else return []
   positions.filter(at => @captures[at] is some(known) and known.agrees_with(wanted))

@@ -16,6 +16,16 @@ pub data Photo {
   is_withdrawn: Bool = false,
 }
 
+// Whether it's what a new photograph's first picture makes it.
+pub spec fn Photo.describes(self, picture: Picture) -> Bool {
+  @capture == picture.capture and has_names_of(picture, @names)
+}
+
+spec fn has_names_of(picture: Picture, names: [Name]) -> Bool {
+  (every name in picture.names { names.has(name) })
+    and every name in picture.former_names { names.has(name) }
+}
+
 pub type Catalog { pub readonly photos: List<Photo>, pub readonly pictures: Map<Checksum, PhotoId> }
   claim every _, id in @pictures { id < @photos.size }
 
@@ -58,6 +68,7 @@ pub fn Catalog.record(edit self, picture: Picture, same_as: PhotoId? = none) {
     and @photos.size == max((old @photos).size, recorded + 1)
     and @photos[recorded].capture
       == capture.updated((old @photos).get(recorded)?.capture, picture.capture)
+    and has_names_of(picture, @photos[recorded].names)
 
   id = @pictures.get(picture.checksum) else same_as else @photos.size
   if id == @photos.size { @photos.push(Photo {}) }

@@ -87,8 +87,13 @@ pub fn Ledger.publish(edit self, entries: [Entry]) -> Publication {
   }
 
   claim every question in result.picture_questions {
-    @answers.get(question.picture.checksum) == :awaited and gather(entries).has(question.picture)
+    @answers.get(question.picture.checksum) == :awaited
+      and gather(entries).has(question.picture)
+      and recognition.has_grounds(question, @catalog.photos)
   }
+
+  // No answer is made up, and none is dropped before it's used.
+  claim recognition.keeps_answers(@answers, old @answers, @catalog)
 
   // No picture is taken for an earlier photograph, or for a new one, by a guess.
   claim every picture in gather(entries) {
@@ -105,6 +110,10 @@ pub fn Ledger.publish(edit self, entries: [Entry]) -> Publication {
       == ((old @catalog).photos.get(id) is some(photo)
         and not redirects.is_shown(id, result.pages)
         and recognition.is_in_question(photo, result.picture_questions))
+  }
+
+  claim every id, photo in @catalog.photos {
+    photo.is_withdrawn == not (redirects.is_shown(id, result.pages) or result.held.has(id))
   }
 
   // No address is forgotten.

@@ -36,6 +36,10 @@ type Archive {
 fn Archive.new(known: Catalog, pictures: [Picture]) -> Archive {
   claim result.captures.captures == known.photos.map(photo => photo.capture)
   claim every id, photo in known.photos { result.can_find(id, photo) }
+  claim every id: PhotoId {
+    if result.has_indexed(id) { id < known.photos.size }
+  }
+
   claim every id: PhotoId { result.listed.has(id) == known.is_listed(id, pictures) }
 
   Archive {
@@ -47,6 +51,9 @@ fn Archive.new(known: Catalog, pictures: [Picture]) -> Archive {
 
 fn index_by_name(photos: [Photo]) -> Map<Name, List<PhotoId>> {
   claim every id, photo in photos { is_under_names(id, photo.names, result) }
+  claim every _, ids in result {
+    every id in ids { id < photos.size }
+  }
 
   var by_name = Map<Name, List<PhotoId>>()
   for id, photo in photos {
@@ -85,7 +92,11 @@ pub fn recognize(
   }
 
   claim result.questions.map(question => question.picture) == unknown(known, pictures)
-  claim every question in result.questions { answers.get(question.picture.checksum) == :awaited }
+  claim every question in result.questions {
+    answers.get(question.picture.checksum) == :awaited and has_grounds(question, known.photos)
+  }
+
+  claim keeps_answers(answers, old answers, known)
   claim are_rightly_held(result, (old known).photos, known, pictures)
 
   record_known_and_answered(edit known, answers, pictures)
@@ -212,28 +223,69 @@ fn record_plainly_new(edit known: Catalog, pictures: [Picture]) {
   claim known.adds_to(old known, pictures)
   claim has_no_other_details(known, old known, pictures)
   claim are_new_apart(known, old known, pictures)
+  claim have_candidates(known, pictures)
 
   archive = Archive.new(known, pictures)
   strangers = unknown(known, pictures)
   rivals = CaptureIndex.new(strangers.map(picture => picture.capture))
-  for picture in strangers {
+  for at, picture in strangers {
     invariant known.adds_to(old known, pictures)
+    invariant are_described(strangers, known)
+    invariant every later in strangers[at..] { not known.pictures.has(later.checksum) }
+    invariant every done in strangers[..at] {
+      known.pictures.has(done.checksum)
+        or has_candidate(done, old known, pictures)
+        or has_recorded_twin(done, strangers, known.pictures)
+    }
+
     invariant every id, photo in (old known).photos { known.photos[id] == photo }
-    invariant has_no_other_details(known, old known, pictures)
     invariant are_new_apart(known, old known, pictures)
 
     has_twin = picture.capture is some(details) and rivals.matches(details).any(other => {
       known.pictures.has(strangers[other].checksum) and picture.shares_name(strangers[other])
     })
 
-    if not has_twin and candidates(picture, known.photos, archive).is_empty() {
-      known.record(picture)
+    prove if has_twin { has_recorded_twin(picture, strangers, known.pictures) }
+    if has_twin { continue }
+    found = candidates(picture, known.photos, archive)
+    prove if found.first() is some(first) {
+      first.photo < (old known).photos.size
+        and is_candidate(
+          picture,
+          (old known).photos[first.photo],
+          (old known).is_listed(first.photo, pictures),
+        )
+    }
+
+    prove found.is_empty() or has_candidate(picture, old known, pictures)
+    spec before = known.pictures
+    if found.is_empty() { known.record(picture) }
+    prove every done in strangers {
+      if has_recorded_twin(done, strangers, before) {
+        has_recorded_twin(done, strangers, known.pictures)
+      }
+    }
+  }
+
+  proof new_photos_add_their_own_details(known, old known, pictures, strangers)
+
+  prove every picture in strangers {
+    known.pictures.has(picture.checksum) or has_candidate(picture, known, pictures)
+  } by {
+    if has_recorded_twin(picture, strangers, known.pictures) {
+      twin_is_candidate(picture, strangers, known, pictures)
+    }
+
+    if has_candidate(picture, old known, pictures) {
+      candidate_stays(picture, old known, known, pictures)
     }
   }
 }
 
 fn ask_about_the_rest(known: Catalog, pictures: [Picture]) -> Doubts {
+  proved require have_candidates(known, pictures)
   claim result.questions.map(question => question.picture) == unknown(known, pictures)
+  claim every question in result.questions { has_grounds(question, known.photos) }
   claim are_rightly_held(result, known.photos, known, pictures)
 
   archive = Archive.new(known, pictures)
@@ -266,13 +318,13 @@ fn ask_about_the_rest(known: Catalog, pictures: [Picture]) -> Doubts {
 
 fn candidates(picture: Picture, photos: [Photo], archive: Archive) -> List<Candidate> {
   claim every found in result {
-    photos.get(found.photo) is some(photo) and clues.resembles(picture, photo)
+    photos.get(found.photo) is some(photo)
+      and is_candidate(picture, photo, archive.listed.has(found.photo))
+      and archive.has_indexed(found.photo)
   }
 
   claim every id, photo in photos {
-    if archive.can_find(id, photo)
-        and not archive.listed.has(id)
-        and calls_for_question(picture, photo) {
+    if archive.can_find(id, photo) and is_candidate(picture, photo, archive.listed.has(id)) {
       any found in result { found.photo == id }
     }
   }

@@ -5,6 +5,24 @@ pub spec fn is_asked(checksum: Checksum, questions: [Question]) -> Bool {
   any question in questions { question.picture.checksum == checksum }
 }
 
+// A question offers at least one photograph, and only those that the picture resembles.
+pub spec fn has_grounds(question: Question, photos: [Photo]) -> Bool {
+  not question.likeliest.is_empty() and every candidate in question.likeliest {
+    photos.get(candidate.photo) is some(photo) and clues.resembles(question.picture, photo)
+  }
+}
+
+pub spec fn keeps_answers(
+  now: Map<Checksum, Answer>,
+  was: Map<Checksum, Answer>,
+  known: Catalog,
+) -> Bool {
+  (every checksum, answer in now { answer is :awaited or was.get(checksum) == answer })
+    and every checksum, answer in was {
+      answer is :awaited or known.pictures.has(checksum) or now.get(checksum) == answer
+    }
+}
+
 // Whether a photograph was on the site or on hold, and an uncertain picture resembles it.
 pub spec fn is_in_question(photo: Photo, questions: [Question]) -> Bool {
   not photo.is_withdrawn and any question in questions { clues.resembles(question.picture, photo) }

@@ -61,3 +61,86 @@ spec fn are_new_apart(now: Catalog, was: Catalog, pictures: [Picture]) -> Bool {
     }
   }
 }
+
+spec fn is_candidate(picture: Picture, photo: Photo, is_listed: Bool) -> Bool {
+  claim if result { clues.resembles(picture, photo) }
+  claim if not is_listed and calls_for_question(picture, photo) { result }
+  claim if clues.share_details(picture, photo) and clues.share_name(picture, photo) { result }
+
+  found = Clues.between(picture, photo)
+  standing: Standing = if is_listed {
+    :listed
+  } else if photo.is_withdrawn {
+    :withdrawn
+  } else {
+    :missing
+  }
+
+  clues.is_candidate(standing, found.capture, found.name)
+}
+
+spec fn has_candidate(picture: Picture, known: Catalog, pictures: [Picture]) -> Bool {
+  opaque
+  any id, photo in known.photos { is_candidate(picture, photo, known.is_listed(id, pictures)) }
+}
+
+spec fn have_candidates(known: Catalog, pictures: [Picture]) -> Bool {
+  every picture in pictures {
+    known.pictures.has(picture.checksum) or has_candidate(picture, known, pictures)
+  }
+}
+
+spec fn are_described(pictures: [Picture], known: Catalog) -> Bool {
+  every picture in pictures {
+    if known.pictures.get(picture.checksum) is some(id) {
+      known.photos.get(id) is some(photo) and photo.describes(picture)
+    }
+  }
+}
+
+spec fn has_recorded_twin(
+  picture: Picture,
+  others: [Picture],
+  recorded: Map<Checksum, PhotoId>,
+) -> Bool {
+  opaque
+  picture.capture is some(details) and any other in others {
+    recorded.has(other.checksum)
+      and capture.agrees(other.capture, details)
+      and picture.shares_name(other)
+  }
+}
+
+proof fn twin_is_candidate(
+  picture: Picture,
+  others: [Picture],
+  known: Catalog,
+  pictures: [Picture],
+) {
+  require are_described(others, known), has_recorded_twin(picture, others, known.pictures)
+  claim has_candidate(picture, known, pictures)
+}
+
+proof fn candidate_stays(picture: Picture, was: Catalog, now: Catalog, pictures: [Picture]) {
+  require has_candidate(picture, was, pictures),
+    now.adds_to(was, pictures),
+    are_new_apart(now, was, pictures)
+  require every id, photo in was.photos { now.photos[id] == photo }
+  claim has_candidate(picture, now, pictures)
+}
+
+spec fn Archive.has_indexed(self, id: PhotoId) -> Bool {
+  id < @captures.captures.size or any _, ids in @by_name { ids.has(id) }
+}
+
+proof fn new_photos_add_their_own_details(
+  now: Catalog,
+  was: Catalog,
+  pictures: [Picture],
+  strangers: [Picture],
+) {
+  require now.adds_to(was, pictures), are_described(strangers, now)
+  require every picture in pictures { was.pictures.has(picture.checksum) or strangers.has(picture) }
+  require every id, photo in was.photos { now.photos[id] == photo }
+  claim has_no_other_details(now, was, pictures)
+}
