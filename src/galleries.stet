@@ -1,4 +1,6 @@
 // Every gallery that was ever published, and the choice of a successor for one that has vanished.
+part galleries_rules
+
 import json { Json }
 import ./address { Address }
 import ./address_book { Page }
@@ -21,6 +23,8 @@ pub data Gallery {
 
 pub Gallery is Json
 
+fn Gallery.empty() -> Gallery { Gallery { is_live: true, members: [] } }
+
 // How many of a vanished gallery's photographs went to each live gallery.
 pub type Votes = Map<Address, Int>
 
@@ -33,30 +37,21 @@ pub data Question { gallery: Address, tally: Tally }
 pub data Outcome { rules: Map<Address, Rule>, questions: List<Question> }
 
 // The galleries that each live photograph is in.
-type Homes = Map<PhotoId, List<Address>>
+pub type Homes = Map<PhotoId, List<Address>>
 
 spec fn is_home(gallery: Address, homes: Homes) -> Bool {
   any _, addresses in homes { addresses.has(gallery) }
 }
 
-spec fn are_live(homes: Homes, live: Set<Address>) -> Bool {
+spec fn has_no_repeats(homes: Homes) -> Bool {
   every _, addresses in homes {
-    every address in addresses { live.has(address) }
+    every at, address in addresses { not addresses[..at].has(address) }
   }
 }
 
-// A gallery is live if it has a picture to show.
-pub spec fn has_page(gallery: Address, pages: Map<Address, Page>) -> Bool {
-  any _, page in pages { page.entry.gallery_address == gallery }
-}
-
-// Whether a gallery may be marked gone: the photographer said so, or else none of its photographs
-// is on hold or is shown anywhere that it moved to.
-pub spec fn may_be_gone(gallery: Gallery, pages: Map<Address, Page>, held: Set<PhotoId>) -> Bool {
-  gallery.answer is some(:gone) or every member in gallery.members + gallery.departed {
-    not held.has(member.photo) and every _, page in pages {
-      if page.photo == member.photo { member.also_in.has(page.entry.gallery_address) }
-    }
+spec fn are_live(homes: Homes, live: Set<Address>) -> Bool {
+  every _, addresses in homes {
+    every address in addresses { live.has(address) }
   }
 }
 
@@ -77,8 +72,13 @@ pub fn update(
   listed: Set<Address>,
   held: Set<PhotoId>,
 ) -> Outcome {
-  claim every address, _ in old known { known.has(address) }
-  claim every _, page in pages { known.has(page.entry.gallery_address) }
+  proved require every _, page in pages { not held.has(page.photo) }
+  claim are_recorded(known, old known, pages, homes_of(pages), held)
+  claim every address, was in old known { known.get(address) is some(now) and now.remembers(was) }
+  claim every _, page in pages {
+    known.get(page.entry.gallery_address) is some(gallery) and gallery.has_shown(page.photo)
+  }
+
   claim every address, _ in known { has_page(address, pages) or result.rules.has(address) }
   claim every address, rule in result.rules {
     not has_page(address, pages) and if rule is :moved(target) { has_page(target, pages) }
@@ -93,8 +93,26 @@ pub fn update(
   live = live_galleries(pages)
   homes = homes_of(pages)
   outcome = choose_successors(edit known, live, homes, listed, held)
+  spec chosen = known
   record_members(edit known, live, homes, held)
+  prove every address, was in chosen { known[address].remembers(was) } by {
+    if live.has(address) {
+      next_record_remembers(known[address], was, address, homes, held)
+    }
+  }
+
   outcome
+}
+
+proof fn next_record_remembers(
+  now: Gallery,
+  was: Gallery,
+  address: Address,
+  homes: Homes,
+  held: Set<PhotoId>,
+) {
+  require now.is_next_record(was, address, homes, held)
+  claim now.remembers(was)
 }
 
 fn live_galleries(pages: Map<Address, Page>) -> Set<Address> {
@@ -104,9 +122,14 @@ fn live_galleries(pages: Map<Address, Page>) -> Set<Address> {
   Set.of(pages.map((_, page) => page.entry.gallery_address))
 }
 
-fn homes_of(pages: Map<Address, Page>) -> Homes {
-  claim every _, addresses in result {
-    every address in addresses { has_page(address, pages) }
+pub fn homes_of(pages: Map<Address, Page>) -> Homes {
+  claim has_no_repeats(result)
+  claim every photo, addresses in result {
+    every address in addresses {
+      any _, page in pages {
+        page.photo == photo and page.entry.gallery_address == address
+      }
+    }
   }
 
   claim every _, page in pages {
@@ -127,35 +150,86 @@ fn record_members(
   homes: Homes,
   held: Set<PhotoId>,
 ) {
-  proved require are_live(homes, live)
+  proved require has_no_repeats(homes), every photo, _ in homes { not held.has(photo) }
   claim every address: Address {
-    known.has(address) == ((old known).has(address) or live.has(address))
-  }
-
-  for address in live {
-    edit gallery = known.get_or_insert(address, Gallery { is_live: true, members: [] })
-    gallery.record_departures(address, homes, held)
-  }
-
-  for photo, addresses in homes {
-    for address in addresses {
-      also_in = addresses.filter(other => other != address)
-      known[address].members.push(Member { photo, also_in })
+    if live.has(address) {
+      known.get(address) is some(gallery)
+        and gallery.is_next_record(
+          (old known).get(address) else Gallery.empty(),
+          address,
+          homes,
+          held,
+        )
+    } else {
+      known.get(address) == (old known).get(address)
     }
+  }
+
+  shown = members_by_gallery(homes)
+  for address in live {
+    edit gallery = known.get_or_insert(address, Gallery.empty())
+    gallery.record(shown.get(address) else [], address, homes, held)
   }
 }
 
-// Readies a live gallery for the photographs that it shows now, and keeps all of its others.
-fn Gallery.record_departures(edit self, address: Address, homes: Homes, held: Set<PhotoId>) {
-  claim every member in (old @members) + (old @departed) {
-    @members.has(member) or @departed.has(member) or member.is_shown_in(address, homes)
+spec fn are_members(members: [Member], address: Address, homes: Homes) -> Bool {
+  has_each_once(members)
+    and (every member in members { member.is_up_to_date(address, homes) })
+    and every photo, addresses in homes {
+      if addresses.has(address) { has_photo(members, photo) }
+    }
+}
+
+fn members_by_gallery(homes: Homes) -> Map<Address, List<Member>> {
+  proved require has_no_repeats(homes)
+  claim every address: Address { are_members(result.get(address) else [], address, homes) }
+
+  var shown = Map<Address, List<Member>>()
+  for photo, addresses in homes {
+    invariant every address, members in shown {
+      has_each_once(members) and every member in members {
+        member.is_up_to_date(address, homes) and not _rest.has(member.photo)
+      }
+    }
+
+    invariant every done, galleries in homes {
+      _rest.has(done) or every address in galleries {
+        shown.get(address) is some(members) and has_photo(members, done)
+      }
+    }
+
+    spec before = shown
+    for at, address in addresses {
+      invariant every other: Address {
+        if addresses[..at].has(other) {
+          shown.get(other) is some(members)
+            and members == (before.get(other) else []) + [Member.of(photo, other, addresses)]
+        } else {
+          shown.get(other) == before.get(other)
+        }
+      }
+
+      shown.get_or_insert(address, []).push(Member.of(photo, address, addresses))
+    }
   }
+
+  shown
+}
+
+fn Member.of(photo: PhotoId, gallery: Address, addresses: [Address]) -> Member {
+  Member { photo, also_in: addresses.filter(other => other != gallery) }
+}
+
+// Notes the photographs that a live gallery shows now, and keeps all of its others.
+fn Gallery.record(edit self, shown: [Member], address: Address, homes: Homes, held: Set<PhotoId>) {
+  proved require are_members(shown, address, homes), every photo, _ in homes { not held.has(photo) }
+  claim @is_next_record(old self, address, homes, held)
 
   // A photograph on hold may turn out never to have left.
   waiting = @members.filter(member => held.has(member.photo))
   leaving = @members.filter(member => not held.has(member.photo))
   departed = (@departed + leaving).filter(member => not member.is_shown_in(address, homes))
-  self = Gallery { is_live: true, members: waiting, departed }
+  self = Gallery { is_live: true, members: waiting + shown, departed }
 }
 
 fn choose_successors(
@@ -168,6 +242,10 @@ fn choose_successors(
   proved require are_live(homes, live)
   claim every address: Address { known.has(address) == (old known).has(address) }
   claim every address, _ in known { live.has(address) or result.rules.has(address) }
+  claim every address, was in old known {
+    known[address].has_record_of(was) and (live.has(address) or not known[address].is_live)
+  }
+
   claim lead_to_live(result.rules, live)
   claim are_rightly_gone(result.rules, old known, homes, held)
 
@@ -180,11 +258,8 @@ fn choose_successors(
     invariant every done in addresses[..at] { live.has(done) or rules.has(done) }
     invariant lead_to_live(rules, live)
     invariant are_rightly_gone(rules, old known, homes, held)
-    invariant every other, was in old known {
-      known[other].members == was.members
-        and known[other].departed == was.departed
-        and known[other].answer == was.answer
-    }
+    invariant every other, was in old known { known[other].has_record_of(was) }
+    invariant every done in addresses[..at] { live.has(done) or not known[done].is_live }
 
     if live.has(address) { continue }
     edit gallery = known[address]

@@ -52,20 +52,24 @@ pub fn Ledger.is_consistent(self) -> Bool {
     and @answers.all((_, answer) => if answer is :same_as(id) { all.has(id) } else { true })
 }
 
-// Whether it has all of an earlier ledger's addresses and pictures, for the same photographs.
+// Whether it has all of an earlier ledger's addresses and pictures, for the same photographs, and
+// every photograph that each gallery has shown.
 pub spec fn Ledger.remembers(self, earlier: Ledger) -> Bool {
   (every used, photo in earlier.addresses.owners { @addresses.owners.get(used) == photo })
     and (every checksum, photo in earlier.catalog.pictures {
       @catalog.pictures.get(checksum) == photo
     })
-    and every used, _ in earlier.galleries { @galleries.has(used) }
+    and every used, was in earlier.galleries {
+      @galleries.get(used) is some(now) and now.remembers(was)
+    }
 }
 
 pub spec fn Ledger.has_on_record(self, publication: Publication) -> Bool {
   every live, page in publication.pages {
     @addresses.owners.get(live) == page.photo
       and @catalog.pictures.get(page.entry.checksum) == page.photo
-      and @galleries.has(page.entry.gallery_address)
+      and @galleries.get(page.entry.gallery_address) is some(gallery)
+      and gallery.has_shown(page.photo)
   }
 }
 
@@ -136,6 +140,16 @@ pub fn Ledger.publish(edit self, entries: [Entry]) -> Publication {
     not galleries.has_page(used, result.pages)
       and if rule is :moved(target) { galleries.has_page(target, result.pages) }
   }
+
+  // A gallery's record says which photographs it showed last, and where each of the others was
+  // then.
+  claim galleries.are_recorded(
+    @galleries,
+    old @galleries,
+    result.pages,
+    galleries.homes_of(result.pages),
+    result.held,
+  )
 
   // No gallery is marked gone unasked while a picture is shown where it moved to.
   claim every used, rule in result.gallery_rules {

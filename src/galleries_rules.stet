@@ -1,0 +1,103 @@
+// What's promised of galleries, in terms that don't depend on how it's worked out.
+part of galleries
+
+// A gallery is live if it has a picture to show.
+pub spec fn has_page(gallery: Address, pages: Map<Address, Page>) -> Bool {
+  any _, page in pages { page.entry.gallery_address == gallery }
+}
+
+// Whether a gallery may be marked gone: the photographer said so, or else none of its photographs
+// is on hold or is shown anywhere that it moved to.
+pub spec fn may_be_gone(gallery: Gallery, pages: Map<Address, Page>, held: Set<PhotoId>) -> Bool {
+  gallery.answer is some(:gone) or every member in gallery.members + gallery.departed {
+    not held.has(member.photo) and every _, page in pages {
+      if page.photo == member.photo { member.also_in.has(page.entry.gallery_address) }
+    }
+  }
+}
+
+spec fn is_in(photo: PhotoId, gallery: Address, homes: Homes) -> Bool {
+  homes.get(photo) is some(addresses) and addresses.has(gallery)
+}
+
+spec fn has_photo(members: [Member], photo: PhotoId) -> Bool {
+  any member in members { member.photo == photo }
+}
+
+pub spec fn Gallery.has_shown(self, photo: PhotoId) -> Bool {
+  has_photo(@members, photo) or has_photo(@departed, photo)
+}
+
+pub spec fn Gallery.remembers(self, earlier: Gallery) -> Bool {
+  every member in earlier.members + earlier.departed { @has_shown(member.photo) }
+}
+
+spec fn has_each_once(members: [Member]) -> Bool {
+  every at, member in members {
+    every other in 0..at { members[other].photo != member.photo }
+  }
+}
+
+spec fn Gallery.counts_each_once(self) -> Bool {
+  has_each_once(@members)
+    and has_each_once(@departed)
+    and every member in @members { not has_photo(@departed, member.photo) }
+}
+
+// Whether a gallery shows it now, beside just the others that it names.
+spec fn Member.is_up_to_date(self, gallery: Address, homes: Homes) -> Bool {
+  is_in(@photo, gallery, homes) and every other: Address {
+    @also_in.has(other) == (other != gallery and is_in(@photo, other, homes))
+  }
+}
+
+// Whether this is a live gallery's record, given what it was before this publication.
+spec fn Gallery.is_next_record(
+  self,
+  was: Gallery,
+  address: Address,
+  homes: Homes,
+  held: Set<PhotoId>,
+) -> Bool {
+  @is_live
+    and @successor is none
+    and @answer is none
+    and (every photo, addresses in homes {
+      if addresses.has(address) { has_photo(@members, photo) }
+    })
+    and (every member in was.members {
+      if held.has(member.photo) { @members.has(member) }
+    })
+    and (every member in @members {
+      member.is_up_to_date(address, homes) or (held.has(member.photo) and was.members.has(member))
+    })
+    and (every member: Member {
+      @departed.has(member)
+        == (not is_in(member.photo, address, homes)
+          and (was.departed.has(member)
+            or (was.members.has(member) and not held.has(member.photo))))
+    })
+    and if was.counts_each_once() { @counts_each_once() }
+}
+
+spec fn Gallery.has_record_of(self, was: Gallery) -> Bool {
+  @members == was.members and @departed == was.departed and @answer == was.answer
+}
+
+// A live gallery's record follows what it shows, and a vanished one's stays as it was.
+pub spec fn are_recorded(
+  now: Map<Address, Gallery>,
+  was: Map<Address, Gallery>,
+  pages: Map<Address, Page>,
+  homes: Homes,
+  held: Set<PhotoId>,
+) -> Bool {
+  opaque
+  every address, gallery in now {
+    if has_page(address, pages) {
+      gallery.is_next_record(was.get(address) else Gallery.empty(), address, homes, held)
+    } else {
+      was.get(address) is some(earlier) and gallery.has_record_of(earlier) and not gallery.is_live
+    }
+  }
+}
