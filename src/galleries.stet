@@ -239,7 +239,7 @@ fn choose_successors(
   listed: Set<Address>,
   held: Set<PhotoId>,
 ) -> Outcome {
-  proved require are_live(homes, live)
+  proved require are_live(homes, live), has_no_repeats(homes)
   claim every address: Address { known.has(address) == (old known).has(address) }
   claim every address, _ in known { live.has(address) or result.rules.has(address) }
   claim every address, was in old known {
@@ -323,22 +323,37 @@ spec fn are_rightly_gone(
 // A last picture counts for the galleries that it moved to. It only counts for those that it was in
 // already if it moved nowhere, or an "All work" gallery would tie with every renamed one.
 fn Gallery.last_tally(self, homes: Homes, held: Set<PhotoId>) -> Tally {
+  proved require has_no_repeats(homes)
+  claim result.is_last_of(self, homes, held)
   claim every address, _ in result.votes { is_home(address, homes) }
   claim result.undecided >= 0
   claim if result.is_empty() { none_could_count(@members, homes, held) }
 
   var votes = Votes()
   for at, member in @members {
+    invariant every _, count in votes { count > 0 }
+    invariant every other: Address {
+      (votes.get(other) else 0)
+        == @members[..at].count(done => done.counts_as_last_for(other, homes))
+    }
+
     invariant if votes.is_empty() {
       every done in @members[..at] { done.went_nowhere(homes) }
     }
 
     addresses = homes.get(member.photo) else continue
     has_moved = addresses.any(address => not member.also_in.has(address))
-    spec was_empty = votes.is_empty()
+    spec before = votes
     for seen, address in addresses {
+      invariant every _, count in votes { count > 0 }
+      invariant every other: Address {
+        (votes.get(other) else 0)
+          == (before.get(other) else 0)
+            + Int(addresses[..seen].has(other) and member.counts_as_last_for(other, homes))
+      }
+
       invariant if votes.is_empty() {
-        was_empty and every done in addresses[..seen] { member.also_in.has(done) }
+        before.is_empty() and every done in addresses[..seen] { member.also_in.has(done) }
       }
 
       if not (has_moved and member.also_in.has(address)) { votes.increment(address) }
@@ -350,6 +365,8 @@ fn Gallery.last_tally(self, homes: Homes, held: Set<PhotoId>) -> Tally {
 
 // Adds the photographs that left earlier, which only count for the galleries that they moved to.
 fn Gallery.whole_tally(self, last: Tally, homes: Homes, held: Set<PhotoId>) -> Tally {
+  proved require has_no_repeats(homes), last.is_last_of(self, homes, held)
+  claim result.is_whole_of(self, homes, held)
   claim every address, _ in result.votes { last.votes.has(address) or is_home(address, homes) }
   claim if result.is_empty() and last.undecided >= 0 {
     last.is_empty() and none_could_count(@departed, homes, held)
@@ -357,15 +374,28 @@ fn Gallery.whole_tally(self, last: Tally, homes: Homes, held: Set<PhotoId>) -> T
 
   var votes = copy last.votes
   for at, member in @departed {
+    invariant every _, count in votes { count > 0 }
+    invariant every other: Address {
+      (votes.get(other) else 0)
+        == last.votes_for(other) + @departed[..at].count(done => done.moved_to(other, homes))
+    }
+
     invariant if votes.is_empty() {
       last.votes.is_empty() and every done in @departed[..at] { done.went_nowhere(homes) }
     }
 
     addresses = homes.get(member.photo) else continue
-    spec was_empty = votes.is_empty()
+    spec before = votes
     for seen, address in addresses {
+      invariant every _, count in votes { count > 0 }
+      invariant every other: Address {
+        (votes.get(other) else 0)
+          == (before.get(other) else 0)
+            + Int(addresses[..seen].has(other) and member.moved_to(other, homes))
+      }
+
       invariant if votes.is_empty() {
-        was_empty and every done in addresses[..seen] { member.also_in.has(done) }
+        before.is_empty() and every done in addresses[..seen] { member.also_in.has(done) }
       }
 
       if not member.also_in.has(address) { votes.increment(address) }

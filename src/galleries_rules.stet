@@ -101,3 +101,37 @@ pub spec fn are_recorded(
     }
   }
 }
+
+spec fn Member.moved_to(self, gallery: Address, homes: Homes) -> Bool {
+  is_in(@photo, gallery, homes) and not @also_in.has(gallery)
+}
+
+spec fn Member.counts_as_last_for(self, gallery: Address, homes: Homes) -> Bool {
+  @moved_to(gallery, homes) or (is_in(@photo, gallery, homes) and @went_nowhere(homes))
+}
+
+spec fn Gallery.last_count(self, other: Address, homes: Homes) -> Int {
+  @members.count(member => member.counts_as_last_for(other, homes))
+}
+
+spec fn Gallery.whole_count(self, other: Address, homes: Homes) -> Int {
+  @last_count(other, homes) + @departed.count(member => member.moved_to(other, homes))
+}
+
+spec fn count_held(members: [Member], held: Set<PhotoId>) -> Int {
+  members.count(member => held.has(member.photo))
+}
+
+spec fn Tally.votes_for(self, gallery: Address) -> Int { @votes.get(gallery) else 0 }
+
+spec fn Tally.is_last_of(self, gallery: Gallery, homes: Homes, held: Set<PhotoId>) -> Bool {
+  @undecided == count_held(gallery.members, held)
+    and (every _, count in @votes { count > 0 })
+    and every other: Address { @votes_for(other) == gallery.last_count(other, homes) }
+}
+
+spec fn Tally.is_whole_of(self, gallery: Gallery, homes: Homes, held: Set<PhotoId>) -> Bool {
+  @undecided == count_held(gallery.members, held) + count_held(gallery.departed, held)
+    and (every _, count in @votes { count > 0 })
+    and every other: Address { @votes_for(other) == gallery.whole_count(other, homes) }
+}
