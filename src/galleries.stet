@@ -73,6 +73,8 @@ pub fn update(
   held: Set<PhotoId>,
 ) -> Outcome {
   proved require every _, page in pages { not held.has(page.photo) }
+  claim are_decided(result.rules, known, old known, listed, homes_of(pages), held)
+  claim are_asked_about(result.questions, result.rules, old known, listed, homes_of(pages), held)
   claim are_recorded(known, old known, pages, homes_of(pages), held)
   claim every address, was in old known { known.get(address) is some(now) and now.remembers(was) }
   claim every _, page in pages {
@@ -240,12 +242,15 @@ fn choose_successors(
   held: Set<PhotoId>,
 ) -> Outcome {
   proved require are_live(homes, live), has_no_repeats(homes)
+  proved require every address in live { is_home(address, homes) }
   claim every address: Address { known.has(address) == (old known).has(address) }
   claim every address, _ in known { live.has(address) or result.rules.has(address) }
   claim every address, was in old known {
     known[address].has_record_of(was) and (live.has(address) or not known[address].is_live)
   }
 
+  claim are_decided(result.rules, known, old known, listed, homes, held)
+  claim are_asked_about(result.questions, result.rules, old known, listed, homes, held)
   claim lead_to_live(result.rules, live)
   claim are_rightly_gone(result.rules, old known, homes, held)
 
@@ -257,11 +262,16 @@ fn choose_successors(
     invariant every other: Address { known.has(other) == (old known).has(other) }
     invariant every done in addresses[..at] { live.has(done) or rules.has(done) }
     invariant lead_to_live(rules, live)
+    invariant every other, _ in rules { addresses[..at].has(other) }
+    invariant every other, was in old known { rules.has(other) or known[other] == was }
+    invariant are_decided(rules, known, old known, listed, homes, held)
+    invariant are_asked_about(questions, rules, old known, listed, homes, held)
     invariant are_rightly_gone(rules, old known, homes, held)
     invariant every other, was in old known { known[other].has_record_of(was) }
     invariant every done in addresses[..at] { live.has(done) or not known[done].is_live }
 
     if live.has(address) { continue }
+    prove not rules.has(address)
     edit gallery = known[address]
     gallery.is_live = false
 
@@ -273,7 +283,8 @@ fn choose_successors(
 
     last = gallery.last_tally(homes, held)
     whole = gallery.whole_tally(last, homes, held)
-    rule = gallery.answered_rule(live, rules) else gallery.rule(last, whole, homes)
+    rule =
+      gallery.answered_rule(live, rules) else gallery.rule(last, whole, homes, proof_only(held))
     match rule {
       :moved(target) => gallery.successor = target
       :gone => gallery.successor = none
@@ -414,7 +425,15 @@ fn Gallery.answered_rule(self, live: Set<Address>, rules: Map<Address, Rule>) ->
   }
 }
 
-fn Gallery.rule(self, last: Tally, whole: Tally, homes: Homes) -> Rule {
+fn Gallery.rule(
+  self,
+  last: Tally,
+  whole: Tally,
+  homes: Homes,
+  held: ProofOnly<Set<PhotoId>>,
+) -> Rule {
+  proved require last.is_last_of(self, homes, held), whole.is_whole_of(self, homes, held)
+  claim @has_counted_rule(result, homes, held)
   claim if result is :moved(target) { is_home(target, homes) or whole.votes.has(target) }
   claim if result is :gone { whole.is_empty() }
 

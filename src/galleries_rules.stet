@@ -135,3 +135,108 @@ spec fn Tally.is_whole_of(self, gallery: Gallery, homes: Homes, held: Set<PhotoI
     and (every _, count in @votes { count > 0 })
     and every other: Address { @votes_for(other) == gallery.whole_count(other, homes) }
 }
+
+// Whether another gallery leads the whole count, and none has more of the last pictures, however
+// the photographs on hold turn out.
+spec fn Gallery.is_won_by(self, target: Address, homes: Homes, held: Set<PhotoId>) -> Bool {
+  last_held = count_held(@members, held)
+  all_held = last_held + count_held(@departed, held)
+  all_held < @whole_count(target, homes)
+    and last_held <= @last_count(target, homes)
+    and every other: Address {
+      other == target
+        or (@whole_count(other, homes) + all_held < @whole_count(target, homes)
+          and @last_count(other, homes) + last_held <= @last_count(target, homes))
+    }
+}
+
+spec fn Gallery.has_nothing_to_count(self, homes: Homes, held: Set<PhotoId>) -> Bool {
+  count_held(@members, held) + count_held(@departed, held) == 0
+    and every other: Address { @whole_count(other, homes) == 0 }
+}
+
+// Whether this is the rule for a vanished gallery that has no answer.
+spec fn Gallery.has_counted_rule(self, rule: Rule, homes: Homes, held: Set<PhotoId>) -> Bool {
+  opaque
+  if @successor is some(kept)
+      and any member in @members + @departed { is_in(member.photo, kept, homes) } {
+    return rule == :moved(kept)
+  }
+
+  match rule {
+    :moved(target) => @is_won_by(target, homes, held)
+    :gone => @has_nothing_to_count(homes, held)
+    :on_hold => not @has_nothing_to_count(homes, held)
+      and every other: Address { not @is_won_by(other, homes, held) }
+  }
+}
+
+// An answer comes before the count. If it names a gallery that has vanished too, it may follow that
+// one's redirect.
+spec fn Gallery.has_rule(
+  self,
+  rule: Rule,
+  rules: Map<Address, Rule>,
+  homes: Homes,
+  held: Set<PhotoId>,
+) -> Bool {
+  match @answer {
+    some(:gone) => rule is :gone
+    some(:successor(target)) if is_home(target, homes) => rule == :moved(target)
+    some(:successor(target)) =>
+      (rule is :moved(_) and rules.get(target) == rule) or @has_counted_rule(rule, homes, held)
+    none => @has_counted_rule(rule, homes, held)
+  }
+}
+
+// Whether each vanished gallery has its rule, and remembers it as its successor. One that's still
+// listed has only uncertain pictures, and waits for them.
+pub spec fn are_decided(
+  rules: Map<Address, Rule>,
+  now: Map<Address, Gallery>,
+  was: Map<Address, Gallery>,
+  listed: Set<Address>,
+  homes: Homes,
+  held: Set<PhotoId>,
+) -> Bool {
+  every address, rule in rules {
+    was.get(address) is some(gallery)
+      and now.get(address) is some(decided)
+      and decided.successor == successor_after(rule, gallery.successor)
+      and if listed.has(address) {
+        rule is :on_hold
+      } else {
+        gallery.has_rule(rule, rules, homes, held)
+      }
+  }
+}
+
+spec fn successor_after(rule: Rule, earlier: Address?) -> Address? {
+  match rule {
+    :moved(target) => target
+    :gone => none
+    :on_hold => earlier
+  }
+}
+
+// Whether there's a question, with the whole count, for just the galleries that wait for an answer.
+pub spec fn are_asked_about(
+  questions: [Question],
+  rules: Map<Address, Rule>,
+  was: Map<Address, Gallery>,
+  listed: Set<Address>,
+  homes: Homes,
+  held: Set<PhotoId>,
+) -> Bool {
+  (every address, rule in rules {
+    if rule is :on_hold {
+      listed.has(address) or any question in questions { question.gallery == address }
+    }
+  })
+    and every question in questions {
+      rules.get(question.gallery) == :on_hold
+        and not listed.has(question.gallery)
+        and was.get(question.gallery) is some(gallery)
+        and question.tally.is_whole_of(gallery, homes, held)
+    }
+}

@@ -151,6 +151,24 @@ pub fn Ledger.publish(edit self, entries: [Entry]) -> Publication {
     result.held,
   )
 
+  // A vanished gallery's rule comes from an answer or from where its pictures are, never a guess.
+  claim galleries.are_decided(
+    result.gallery_rules,
+    @galleries,
+    old @galleries,
+    listed_galleries(entries),
+    galleries.homes_of(result.pages),
+    result.held,
+  )
+  claim galleries.are_asked_about(
+    result.gallery_questions,
+    result.gallery_rules,
+    old @galleries,
+    listed_galleries(entries),
+    galleries.homes_of(result.pages),
+    result.held,
+  )
+
   // No gallery is marked gone unasked while a picture is shown where it moved to.
   claim every used, rule in result.gallery_rules {
     if rule is :gone {
@@ -168,8 +186,7 @@ pub fn Ledger.publish(edit self, entries: [Entry]) -> Publication {
   newly_withdrawn =
     @catalog.withdraw_all_but(Set.of(recognized.map(page => page.photo)).union(doubts.held))
 
-  listed = Set.of(entries.map(entry => entry.gallery_address))
-  vanished = galleries.update(edit @galleries, pages, listed, doubts.held)
+  vanished = galleries.update(edit @galleries, pages, listed_galleries(entries), doubts.held)
   photo_rules = redirects.for_photos(@addresses.owners, pages, doubts.held, vanished.rules)
   Publication {
     pages,
@@ -181,4 +198,12 @@ pub fn Ledger.publish(edit self, entries: [Entry]) -> Publication {
     picture_questions: doubts.questions,
     gallery_questions: vanished.questions,
   }
+}
+
+fn listed_galleries(entries: [Entry]) -> Set<Address> {
+  claim every used: Address {
+    result.has(used) == any entry in entries { entry.gallery_address == used }
+  }
+
+  Set.of(entries.map(entry => entry.gallery_address))
 }
