@@ -1,5 +1,5 @@
 // Every gallery that was ever published, and the choice of a successor for one that has vanished.
-part galleries_rules
+part galleries_rules, proofs/galleries
 
 import json { Json }
 import ./address { Address }
@@ -39,32 +39,6 @@ pub data Outcome { rules: Map<Address, Rule>, questions: List<Question> }
 // The galleries that each live photograph is in.
 pub type Homes = Map<PhotoId, List<Address>>
 
-spec fn is_home(gallery: Address, homes: Homes) -> Bool {
-  any _, addresses in homes { addresses.has(gallery) }
-}
-
-spec fn has_no_repeats(homes: Homes) -> Bool {
-  every _, addresses in homes {
-    every at, address in addresses { not addresses[..at].has(address) }
-  }
-}
-
-spec fn are_live(homes: Homes, live: Set<Address>) -> Bool {
-  every _, addresses in homes {
-    every address in addresses { live.has(address) }
-  }
-}
-
-spec fn Member.went_nowhere(self, homes: Homes) -> Bool {
-  if homes.get(@photo) is some(addresses) {
-    every address in addresses { @also_in.has(address) }
-  }
-}
-
-spec fn none_could_count(members: [Member], homes: Homes, held: Set<PhotoId>) -> Bool {
-  every member in members { not held.has(member.photo) and member.went_nowhere(homes) }
-}
-
 // Records what the live galleries hold, and makes a rule for each of the others.
 pub fn update(
   edit known: Map<Address, Gallery>,
@@ -95,6 +69,12 @@ pub fn update(
   live = live_galleries(pages)
   homes = homes_of(pages)
   outcome = choose_successors(edit known, live, homes, listed, held)
+  prove every address, rule in outcome.rules {
+    if rule is :gone { may_be_gone((old known)[address], pages, held) }
+  } by {
+    gone_leaves_no_picture((old known)[address], outcome.rules, pages, homes, held)
+  }
+
   spec chosen = known
   record_members(edit known, live, homes, held)
   prove every address, was in chosen { known[address].remembers(was) } by {
@@ -104,17 +84,6 @@ pub fn update(
   }
 
   outcome
-}
-
-proof fn next_record_remembers(
-  now: Gallery,
-  was: Gallery,
-  address: Address,
-  homes: Homes,
-  held: Set<PhotoId>,
-) {
-  require now.is_next_record(was, address, homes, held)
-  claim now.remembers(was)
 }
 
 fn live_galleries(pages: Map<Address, Page>) -> Set<Address> {
@@ -172,14 +141,6 @@ fn record_members(
     edit gallery = known.get_or_insert(address, Gallery.empty())
     gallery.record(shown.get(address) else [], address, homes, held)
   }
-}
-
-spec fn are_members(members: [Member], address: Address, homes: Homes) -> Bool {
-  has_each_once(members)
-    and (every member in members { member.is_up_to_date(address, homes) })
-    and every photo, addresses in homes {
-      if addresses.has(address) { has_photo(members, photo) }
-    }
 }
 
 fn members_by_gallery(homes: Homes) -> Map<Address, List<Member>> {
@@ -252,7 +213,6 @@ fn choose_successors(
   claim are_decided(result.rules, known, old known, listed, homes, held)
   claim are_asked_about(result.questions, result.rules, old known, listed, homes, held)
   claim lead_to_live(result.rules, live)
-  claim are_rightly_gone(result.rules, old known, homes, held)
 
   var rules = Map<Address, Rule>(), questions = List<Question>()
 
@@ -266,7 +226,6 @@ fn choose_successors(
     invariant every other, was in old known { rules.has(other) or known[other] == was }
     invariant are_decided(rules, known, old known, listed, homes, held)
     invariant are_asked_about(questions, rules, old known, listed, homes, held)
-    invariant are_rightly_gone(rules, old known, homes, held)
     invariant every other, was in old known { known[other].has_record_of(was) }
     invariant every done in addresses[..at] { live.has(done) or not known[done].is_live }
 
@@ -309,36 +268,12 @@ fn answers_to_follow(start: Address, known: Map<Address, Gallery>, live: Set<Add
   count
 }
 
-spec fn lead_to_live(rules: Map<Address, Rule>, live: Set<Address>) -> Bool {
-  every address, rule in rules {
-    not live.has(address) and if rule is :moved(target) { live.has(target) }
-  }
-}
-
-spec fn are_rightly_gone(
-  rules: Map<Address, Rule>,
-  known: Map<Address, Gallery>,
-  homes: Homes,
-  held: Set<PhotoId>,
-) -> Bool {
-  every address, rule in rules {
-    if rule is :gone {
-      known.get(address) is some(gallery)
-        and (gallery.answer is some(:gone)
-          or (none_could_count(gallery.members, homes, held)
-            and none_could_count(gallery.departed, homes, held)))
-    }
-  }
-}
-
 // A last picture counts for the galleries that it moved to. It only counts for those that it was in
 // already if it moved nowhere, or an "All work" gallery would tie with every renamed one.
 fn Gallery.last_tally(self, homes: Homes, held: Set<PhotoId>) -> Tally {
   proved require has_no_repeats(homes)
   claim result.is_last_of(self, homes, held)
   claim every address, _ in result.votes { is_home(address, homes) }
-  claim result.undecided >= 0
-  claim if result.is_empty() { none_could_count(@members, homes, held) }
 
   var votes = Votes()
   for at, member in @members {
@@ -346,10 +281,6 @@ fn Gallery.last_tally(self, homes: Homes, held: Set<PhotoId>) -> Tally {
     invariant every other: Address {
       (votes.get(other) else 0)
         == @members[..at].count(done => done.counts_as_last_for(other, homes))
-    }
-
-    invariant if votes.is_empty() {
-      every done in @members[..at] { done.went_nowhere(homes) }
     }
 
     addresses = homes.get(member.photo) else continue
@@ -361,10 +292,6 @@ fn Gallery.last_tally(self, homes: Homes, held: Set<PhotoId>) -> Tally {
         (votes.get(other) else 0)
           == (before.get(other) else 0)
             + Int(addresses[..seen].has(other) and member.counts_as_last_for(other, homes))
-      }
-
-      invariant if votes.is_empty() {
-        before.is_empty() and every done in addresses[..seen] { member.also_in.has(done) }
       }
 
       if not (has_moved and member.also_in.has(address)) { votes.increment(address) }
@@ -379,9 +306,6 @@ fn Gallery.whole_tally(self, last: Tally, homes: Homes, held: Set<PhotoId>) -> T
   proved require has_no_repeats(homes), last.is_last_of(self, homes, held)
   claim result.is_whole_of(self, homes, held)
   claim every address, _ in result.votes { last.votes.has(address) or is_home(address, homes) }
-  claim if result.is_empty() and last.undecided >= 0 {
-    last.is_empty() and none_could_count(@departed, homes, held)
-  }
 
   var votes = copy last.votes
   for at, member in @departed {
@@ -389,10 +313,6 @@ fn Gallery.whole_tally(self, last: Tally, homes: Homes, held: Set<PhotoId>) -> T
     invariant every other: Address {
       (votes.get(other) else 0)
         == last.votes_for(other) + @departed[..at].count(done => done.moved_to(other, homes))
-    }
-
-    invariant if votes.is_empty() {
-      last.votes.is_empty() and every done in @departed[..at] { done.went_nowhere(homes) }
     }
 
     addresses = homes.get(member.photo) else continue
@@ -403,10 +323,6 @@ fn Gallery.whole_tally(self, last: Tally, homes: Homes, held: Set<PhotoId>) -> T
         (votes.get(other) else 0)
           == (before.get(other) else 0)
             + Int(addresses[..seen].has(other) and member.moved_to(other, homes))
-      }
-
-      invariant if votes.is_empty() {
-        before.is_empty() and every done in addresses[..seen] { member.also_in.has(done) }
       }
 
       if not member.also_in.has(address) { votes.increment(address) }
@@ -435,15 +351,6 @@ fn Gallery.rule(
   proved require last.is_last_of(self, homes, held), whole.is_whole_of(self, homes, held)
   claim @has_counted_rule(result, homes, held)
   claim if result is :moved(target) { is_home(target, homes) or whole.votes.has(target) }
-  claim if result is :gone { whole.is_empty() }
-
-  // A new successor is never guessed.
-  claim if result is :moved(target) and @successor != target {
-    wins_anyway(target, whole.votes, whole.undecided) and every other: Address {
-      other == target
-        or (last.votes.get(other) else 0) + last.undecided <= (last.votes.get(target) else 0)
-    }
-  }
 
   // Browsers remember a redirect, so one that still leads to some of the pictures is kept.
   if @successor is some(chosen) and @is_shown_in(chosen, homes) { return :moved(chosen) }

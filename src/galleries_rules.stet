@@ -102,6 +102,16 @@ pub spec fn are_recorded(
   }
 }
 
+spec fn Member.went_nowhere(self, homes: Homes) -> Bool {
+  if homes.get(@photo) is some(addresses) {
+    every address in addresses { @also_in.has(address) }
+  }
+}
+
+spec fn is_home(gallery: Address, homes: Homes) -> Bool {
+  any _, addresses in homes { addresses.has(gallery) }
+}
+
 spec fn Member.moved_to(self, gallery: Address, homes: Homes) -> Bool {
   is_in(@photo, gallery, homes) and not @also_in.has(gallery)
 }

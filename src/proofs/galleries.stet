@@ -1,0 +1,56 @@
+// What the steps of updating the galleries rely on, and why their rules do no harm.
+part of galleries
+
+spec fn has_no_repeats(homes: Homes) -> Bool {
+  every _, addresses in homes {
+    every at, address in addresses { not addresses[..at].has(address) }
+  }
+}
+
+spec fn are_live(homes: Homes, live: Set<Address>) -> Bool {
+  every _, addresses in homes {
+    every address in addresses { live.has(address) }
+  }
+}
+
+spec fn lead_to_live(rules: Map<Address, Rule>, live: Set<Address>) -> Bool {
+  every address, rule in rules {
+    not live.has(address) and if rule is :moved(target) { live.has(target) }
+  }
+}
+
+spec fn are_members(members: [Member], address: Address, homes: Homes) -> Bool {
+  has_each_once(members)
+    and (every member in members { member.is_up_to_date(address, homes) })
+    and every photo, addresses in homes {
+      if addresses.has(address) { has_photo(members, photo) }
+    }
+}
+
+proof fn next_record_remembers(
+  now: Gallery,
+  was: Gallery,
+  address: Address,
+  homes: Homes,
+  held: Set<PhotoId>,
+) {
+  require now.is_next_record(was, address, homes, held)
+  claim now.remembers(was)
+}
+
+proof fn gone_leaves_no_picture(
+  gallery: Gallery,
+  rules: Map<Address, Rule>,
+  pages: Map<Address, Page>,
+  homes: Homes,
+  held: Set<PhotoId>,
+) {
+  require gallery.has_rule(:gone, rules, homes, held)
+  require every _, page in pages { is_in(page.photo, page.entry.gallery_address, homes) }
+  claim may_be_gone(gallery, pages, held)
+
+  if gallery.answer is not some(:gone) {
+    prove gallery.has_nothing_to_count(homes, held)
+    prove every _, page in pages { gallery.whole_count(page.entry.gallery_address, homes) == 0 }
+  }
+}
