@@ -7,17 +7,32 @@ pub type Address = Text
 // A static site makes a folder of each name in an address, and most disks allow 255 bytes for one.
 const max_slug_bytes = 120
 
-pub fn of_gallery(name: Str) -> Address { "/{slug(name) else "gallery"}/" }
+// A gallery's address has two slashes, and a photograph's has three.
+pub fn is_gallery(address: Str) -> Bool { slash_count(address) == 2 }
+
+pub fn slash_count(address: Str) -> Int { address.bytes.count(byte => byte == '/') }
+
+pub fn of_gallery(name: Str) -> Address {
+  claim is_gallery(result)
+
+  "/{slug(name) else "gallery"}/"
+}
 
 // The address that a picture gets unless another photograph has had it.
 pub fn of_picture(gallery: Str, title: Str, file: Str) -> Address {
+  claim slash_count(result) == slash_count(gallery) + 1
+
   "{gallery}{slug(title) else slug(file_stem(file)) else "photo"}/"
 }
 
 // Returns the address of the gallery that a photograph's address is in.
 pub fn gallery_of(photo: Str) -> Address { "{photo.trim_suffix("/").cut_last('/').0}/" }
 
-pub fn with_number(plain: Str, number: Int) -> Address { "{plain.trim_suffix("/")}-{number}/" }
+pub fn with_number(plain: Str, number: Int) -> Address {
+  claim slash_count(result) >= slash_count(plain)
+
+  "{plain.trim_suffix("/")}-{number}/"
+}
 
 // Undoes `with_number`. Returns none if the address doesn't end in a number.
 pub fn without_number(numbered: Str) -> Address? {
@@ -38,6 +53,8 @@ pub fn file_stem(file: Str) -> Str {
 // Returns the words of a name in lower case and joined by hyphens, or none if it has no words.
 // Latin letters lose their accents. Other scripts are kept, since their marks are part of a word.
 fn slug(name: Str) -> Text? {
+  claim if result is some(text) { not text.bytes.has('/') }
+
   var spelled = "", takes_marks = false
   for char in unicode.nfkd(unicode.fold_full(unicode.nfkd(name))).chars {
     if unicode.is_default_ignorable(char) or char is '\'' | '’' { continue }
@@ -52,12 +69,13 @@ fn slug(name: Str) -> Text? {
 
       takes_marks = unicode.is_letter(char) and unicode.script(char) is not :latin
     } else {
-      spelled.push(' ')
+      spelled.push('/')
       takes_marks = false
     }
   }
 
-  words = unicode.nfc(spelled).words().list().join("-")
+  // The words are parted at slashes, so that none can hold one.
+  words = unicode.nfc(spelled).split('/').filter(word => not word.is_empty()).join("-")
   if words.is_empty() { none } else { shortened(words) }
 }
 

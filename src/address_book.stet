@@ -17,16 +17,34 @@ pub AddressBook is Json
 
 pub fn AddressBook.empty() -> AddressBook { AddressBook { owners: Map() } }
 
+pub fn AddressBook.has_no_gallery_address(self) -> Bool {
+  every used, _ in @owners { not address.is_gallery(used) }
+}
+
 // Gives each page an address of its own, and returns the pages by address.
 pub fn AddressBook.assign(edit self, pages: [Page]) -> Map<Address, Page> {
   claim result.values() == pages
   claim every given, page in result { @owners.get(given) == page.photo }
+  claim if (old self).has_no_gallery_address()
+      and every page in pages { address.is_gallery(page.entry.gallery_address) } {
+    @has_no_gallery_address()
+  }
 
   var numbering = Numbering.new(@owners), live = Map<Address, Page>()
+  spec is_proper = @has_no_gallery_address()
+    and every page in pages { address.is_gallery(page.entry.gallery_address) }
   for page in pages {
+    invariant if is_proper {
+      @has_no_gallery_address() and numbering.has_no_gallery_address()
+    }
+
     wanted = address.of_picture(page.entry.gallery_address, page.entry.title, page.entry.file)
     var given = copy wanted
     while live.has(given) or (@owners.get(given) is some(owner) and owner != page.photo) {
+      invariant if is_proper {
+        not address.is_gallery(given) and numbering.has_no_gallery_address()
+      }
+
       given = numbering.next(wanted, page.photo)
     }
 
@@ -52,7 +70,17 @@ type Numbering {
   last_numbers: Map<Address, Int> = Map(),
 }
 
+spec fn Numbering.has_no_gallery_address(self) -> Bool {
+  every _, own in @earlier {
+    every used in own { not address.is_gallery(used) }
+  }
+}
+
 fn Numbering.new(owners: Map<Address, PhotoId>) -> Numbering {
+  claim every _, own in result.earlier {
+    every used in own { owners.has(used) }
+  }
+
   var earlier = Map<(Address, PhotoId), Deque<Address>>()
   for used, photo in owners {
     plain = address.without_number(used) else continue
@@ -64,6 +92,10 @@ fn Numbering.new(owners: Map<Address, PhotoId>) -> Numbering {
 
 // A number that the photograph has had comes first, so that its address doesn't change.
 fn Numbering.next(edit self, wanted: Address, photo: PhotoId) -> Address {
+  claim if (old self).has_no_gallery_address() and address.slash_count(wanted) == 3 {
+    @has_no_gallery_address() and not address.is_gallery(result)
+  }
+
   if edit @earlier.get((wanted, photo)) is some(own) and own.pop_front() is some(numbered) {
     return numbered
   }

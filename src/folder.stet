@@ -31,12 +31,18 @@ pub fn start(folder: Path) {
 }
 
 pub fn LockedFolder.load_ledger(self) -> Ledger {
+  claim if succeeds { result.has_proper_addresses() }
+
   saved = io.read("{@path}/ledger.json") catch io.Error { reason: :missing, .. } {
     fail Problem.no_ledger
   }
 
   ledger = json.decode_saved<Ledger>(saved) catch e { fail Problem.damaged("{e}") }
   if not ledger.is_consistent() { fail Problem.damaged("its parts list different photographs") }
+  if not ledger.has_proper_addresses() {
+    fail Problem.damaged("it mixes up the addresses of galleries and photographs")
+  }
+
   ledger
 }
 

@@ -52,6 +52,12 @@ pub fn Ledger.is_consistent(self) -> Bool {
     and @answers.all((_, answer) => if answer is :same_as(id) { all.has(id) } else { true })
 }
 
+// Whether galleries and photographs each have their own kind of address, so that they can't share
+// one.
+pub fn Ledger.has_proper_addresses(self) -> Bool {
+  @addresses.has_no_gallery_address() and every used, _ in @galleries { address.is_gallery(used) }
+}
+
 // Whether it has all of an earlier ledger's addresses and pictures, for the same photographs, and
 // every photograph that each gallery has shown.
 pub spec fn Ledger.remembers(self, earlier: Ledger) -> Bool {
@@ -76,6 +82,10 @@ pub spec fn Ledger.has_on_record(self, publication: Publication) -> Bool {
 pub fn Ledger.publish(edit self, entries: [Entry]) -> Publication {
   // An address stays with its photograph, and only ever shows a picture of that photograph.
   claim @remembers(old self), @has_on_record(result)
+
+  claim if (old self).has_proper_addresses() and listing.have_gallery_addresses(entries) {
+    @has_proper_addresses()
+  }
 
   // Every row of the listing has a page, unless its picture isn't in the catalog yet.
   claim every entry in entries {

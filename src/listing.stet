@@ -20,7 +20,13 @@ pub data Entry {
 
 pub data Invalid { line: Int, reason: Text }
 
+pub spec fn have_gallery_addresses(entries: [Entry]) -> Bool {
+  every entry in entries { address.is_gallery(entry.gallery_address) }
+}
+
 pub fn parse(text: Str) -> List<Entry> {
+  claim if succeeds { have_gallery_addresses(result) }
+
   entries = read_rows(text) catch csv.ParseError(e) {
     fail Invalid { line: e.line, reason: "{e.kind.message()}" }
   }

@@ -50,6 +50,12 @@ claim before LockedFolder.save_ledger(_, now) {
     or (last io.exists returned false and LockedFolder.load_ledger never called)
 }
 
+// No gallery's address is a photograph's.
+claim before LockedFolder.save_ledger(_, now) {
+  now.has_proper_addresses()
+    and every used, _ in now.galleries { not now.addresses.owners.has(used) }
+}
+
 // An address is on record before it's handed out.
 claim before LockedFolder.save_tables(_, publication) {
   last LockedFolder.save_ledger(_, saved) returned _ and saved.has_on_record(publication)

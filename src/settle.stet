@@ -14,6 +14,7 @@ pub fn answer(edit state: Ledger, answers: [Text]) {
   // An answer alone changes nobody's address, and nothing that's recorded of a gallery.
   claim identical(state.addresses, old state.addresses)
   claim identical(state.catalog, old state.catalog)
+  claim every used, _ in state.galleries { (old state.galleries).has(used) }
   claim every used, was in old state.galleries {
     state.galleries.get(used) is some(now) and now == Gallery { ..was, answer: now.answer }
   }
