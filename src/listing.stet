@@ -105,15 +105,20 @@ fn check_galleries(entries: [Entry]) {
 
 // One file can't have been taken twice, so that's a checksum in the wrong row.
 fn check_checksums(entries: [Entry]) {
-  var first_captures = Map<Checksum, (Int, Capture)>()
+  // A row may leave out the fraction or the camera, so it isn't enough to agree with the first.
+  var first_lines = Map<Checksum, Map<Capture, Int>>()
   for entry in entries {
     details = entry.capture else continue
-    (line, first) = first_captures.get_or_insert(entry.checksum, (entry.line, details))
-    if not first.agrees_with(details) {
-      fail Invalid {
-        line: entry.line,
-        reason: "line {line} has the same checksum, but other capture details",
+    edit lines = first_lines.get_or_insert(entry.checksum, Map())
+    for earlier, line in lines {
+      if not earlier.agrees_with(details) {
+        fail Invalid {
+          line: entry.line,
+          reason: "line {line} has the same checksum, but other capture details",
+        }
       }
     }
+
+    _ = lines.get_or_insert(details, entry.line)
   }
 }

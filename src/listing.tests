@@ -50,6 +50,15 @@ test "one checksum can't have two capture times" {
     == "3: line 2 has the same checksum, but other capture details"
 }
 
+test "one checksum can't be two frames or have two cameras, even after a row that names neither" {
+  (first, second) = each((".1,", ".4,"), (",X100V", ",EOS R5"))
+  row = "Sea,a.jpg,{sum},2019-06-01 14:03:22"
+  start = "gallery,file,checksum,taken,camera\n{row},\n{row}{first}\n"
+  expect problem("{start}{row}{first}") == "none"
+  expect problem("{start}{row}{second}")
+    == "4: line 3 has the same checksum, but other capture details"
+}
+
 test "a damaged listing is read or refused, and never panics" (position: u16, inserted: Text) {
   text = "gallery,file,checksum,taken,camera\n\"Sea\",a.jpg,{sum},2019-06-01 14:03:22.5+01:00,X\n"
   at = Int(position) % text.size
