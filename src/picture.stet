@@ -22,6 +22,35 @@ pub spec fn are_distinct(pictures: [Picture]) -> Bool {
   }
 }
 
+// Whether it has all of its rows' clues, and no name or capture details that they don't give.
+spec fn Picture.is_made_of(self, entries: [Entry]) -> Bool {
+  (every entry in entries {
+    if entry.checksum == @checksum { @covers(entry) }
+  })
+    and (every name in @names {
+      any entry in entries { entry.checksum == @checksum and name_of(entry.file) == name }
+    })
+    and (every name in @former_names {
+      any entry in entries {
+        entry.checksum == @checksum
+          and not entry.former_name.is_empty()
+          and name_of(entry.former_name) == name
+      }
+    })
+    and if @capture is some(details) {
+      any entry in entries {
+        entry.checksum == @checksum and capture.agrees(entry.capture, details)
+      }
+    }
+}
+
+spec fn Picture.covers(self, entry: Entry) -> Bool {
+  @names.has(name_of(entry.file))
+    and (entry.former_name.is_empty() or @former_names.has(name_of(entry.former_name)))
+    and @galleries.has(entry.gallery_address)
+    and (entry.capture is none or @capture is not none)
+}
+
 // Returns one picture for each checksum in the listing.
 pub fn gather(entries: [Entry]) -> List<Picture> {
   claim every entry in entries {
@@ -33,10 +62,12 @@ pub fn gather(entries: [Entry]) -> List<Picture> {
   }
 
   claim are_distinct(result)
+  claim every picture in result { picture.is_made_of(entries) }
 
   var pictures = Map<Checksum, Picture>()
   for at, entry in entries {
     invariant every checksum, gathered in pictures { gathered.checksum == checksum }
+    invariant every _, gathered in pictures { gathered.is_made_of(entries[..at]) }
     invariant every done in entries[..at] { pictures.has(done.checksum) }
     invariant every checksum, _ in pictures {
       any done in entries { done.checksum == checksum }
