@@ -8,6 +8,7 @@ test "Latin letters lose their accents, and other scripts are kept" {
   expect of_gallery("Été à Þórsmörk") == "/ete-a-thorsmork/"
   expect of_gallery("E\u{301}te\u{301}") == "/ete/"
   expect of_gallery("Straße in Łódź") == "/strasse-in-lodz/"
+  expect of_gallery("Ærø Œuvre Viðey Đakovo Işık") == "/aero-oeuvre-videy-dakovo-isik/"
   expect of_gallery("Зимний Байкал") == "/зимний-байкал/"
   expect of_gallery("東京 ガイド") == "/東京-ガイド/"
 }

@@ -65,6 +65,13 @@ test "all of a withdrawn photograph's addresses are gone, until it returns" {
   expect ledger.rules_after(["Sea,two,a", "Sea,other,b"]) == "/sea/one/,301,/sea/two/"
 }
 
+test "a photograph is called by its live address, even if it had a newer one" {
+  var ledger = Ledger.empty()
+  _ = ledger.live_after(["Sea,one,a"])
+  _ = ledger.live_after(["Sea,two,a"])
+  expect ledger.publish(samples.entries(["Sea,one,a"])).photo_addresses[0] == "/sea/one/"
+}
+
 test "a link stays in its own gallery if the photograph is still there" {
   var ledger = Ledger.empty()
   _ = ledger.rules_after(["Best,one,a", "Sea,one,a"])

@@ -252,7 +252,7 @@ test "a listing that can't be used changes nothing" with scenarios {
     write_file("bad", samples.listing_text(["Sky,cloud,e", "Sky,,f"]))
     expect run_command("publish bad") == refused("line 3 of the listing: the file is blank")
     expect run_command("publish nothing") == refused(`"nothing": no such file or folder`)
-    expect run_command("publish links/addresses.csv")
+    expect run_command("publish links/{each("addresses", "redirects", "uncertain")}.csv")
       == refused("the listing is one of the files that publish writes")
     expect read_file("links/ledger.json") == saved
   })

@@ -1,4 +1,5 @@
 import ./ledger { Ledger }
+import ./reports
 import ./samples
 
 // Publishes each listing in turn, and says what became of the last one's picture f.
@@ -90,6 +91,35 @@ test "a common name isn't a clue to a photograph that's accounted for" {
   expect verdict([["Sea,01,a,06:00:00"], [], ["Sea,01,f,07:00:00"]]) == "is new"
 }
 
+test "two exports that arrive together may share just a former name" {
+  expect verdict([["Sea,dawn,a,06:00:00", "Sea,sunrise,f,06:00:00,dawn"]]) == "may be a"
+  expect verdict([["Sea,dawn,a,06:00:00,raw", "Sea,raw,f,06:00:00"]]) == "may be a"
+}
+
+test "a name asks about a listed photograph only if it's close, and no details say otherwise" {
+  first: List<Str> = ["Sea,dawn,a,06:00:00"]
+  expect verdict([first, ["Sea,dawn,a", "Sea,dawn,f"]]) == "may be a"
+  expect verdict([first, ["Sea,dawn,a", "Sky,sunrise,f,,dawn"]]) == "may be a"
+  expect verdict([first, ["Sky,dawn,a", "Sea,dawn,f"]]) == "may be a"
+  expect verdict([first, ["Sea,dawn,a", "Sea,dawn,f,07:00:00,dawn"]]) == "is new"
+}
+
+test "a name asks about a withdrawn photograph, unless it's a file name with other details" {
+  first: List<Str> = ["Sea,dawn,a,06:00:00"]
+  expect verdict([first, [], ["{each("Sea", "Sky")},dawn,f"]]) == "may be a"
+  expect verdict([first, [], ["Sea,sunrise,f,07:00:00,dawn"]]) == "may be a"
+  expect verdict([first, [], ["Sky,dawn,f,07:00:00"]]) == "is new"
+}
+
+test "a picture has the clues of all its rows" {
+  first: List<Str> = ["Sea,dawn,a,06:00:00"]
+  expect verdict([first, ["Sea,dawn,f,06:00:00", "Sky,other,f"]]) == "is a"
+  expect verdict([first, ["Sea,one,f,,dawn", "Sky,two,f,06:00:00,three"]]) == "is a"
+  expect verdict([first, ["Sea,dawn,a", "Sea,dawn,f", "Sky,dawn,f"]]) == "may be a"
+  expect verdict([["Sea,dawn,a,06:00:00.1"], ["Sea,dawn,f,06:00:00.4", "Sky,dawn,f,06:00:00"]])
+    == "may be a"
+}
+
 test "an uncertain picture has no page, and the links that it might inherit are on hold" {
   var state = Ledger.empty()
   _ = state.publish(samples.entries(["Sea,dawn,a", "Sea,dusk,b", "Sea,noon,c"]))
@@ -112,4 +142,6 @@ test "every candidate is held, though only the likeliest are shown" {
     == [6, 0, 1, 2, 3]
   expect doubtful.picture_questions[0].candidate_count == 8
   expect doubtful.photo_rules.count((_, rule) => rule is :on_hold) == 8
+  expect reports.uncertain(doubtful).lines()[6]
+    == "f000000000000000,01 in Day 6 (line 2),,3 more with no better evidence"
 }

@@ -50,6 +50,22 @@ test "an answer about a picture has to name one question and a known address" {
   expect refusal(state, "f1=/sea/") == `no photograph has had the address "/sea/"`
 }
 
+test "an address may be typed with its marks apart from their letters" {
+  var state = after(["Sea:a Край:b", "Край:b"])
+  answer(edit state, ["/sea/=/краи\u{306}/"])
+  expect state.publish(samples.layout("Край:b")).gallery_rules["/sea/"] == :moved("/край/")
+}
+
+test "a checksum that starts another can still be answered" {
+  var state = after(["Sea:ab"])
+  short = samples.checksum("f")
+  rows: List<Text> = ["Sea,a,{short}", "Sea,b,{short}1"]
+  entries = samples.entries(rows.map(row => row[..]))
+  _ = state.publish(entries)
+  answer(edit state, ["{short}=/sea/a/"])
+  expect state.publish(entries).pages.keys() == ["/sea/a/"]
+}
+
 test "a gallery's answer holds while its successor is live" {
   var state = after(["Sea:ab", "North:a West:b Other:c"])
   answer(edit state, ["/sea=/other"])
