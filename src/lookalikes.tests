@@ -1,0 +1,117 @@
+// Listings in which anything may share a name or a second with anything else, and details come and
+// go. There's no truth to compare with here, so this checks what has to hold whatever the truth is.
+import json
+import ./ledger { Ledger, Publication }
+import ./listing { Entry }
+import ./reports
+import ./samples
+import ./settle
+
+type Room = sea | sky
+type Name = x | y | z
+
+table Taken | time: Str               | camera: Str {
+  unknown   | ""                      | ""
+  second    | "2019-06-01 06:00:00"   | ""
+  early     | "2019-06-01 06:00:00.1" | ""
+  late      | "2019-06-01 06:00:00.4" | ""
+  by_fuji   | "2019-06-01 06:00:00"   | "X100V"
+  by_canon  | "2019-06-01 06:00:00"   | "EOS R5"
+  noon      | "2019-06-01 12:00:00"   | ""
+}
+
+data File { room: Room, name: Name, former_name: Name?, taken: Taken }
+
+// She removes some of the files, adds new ones and publishes.
+data Visit { removed: List<u8>, added: Files }
+
+type Files = List<File> where it.size <= 5
+type Visits = List<Visit> where it.size <= 6
+
+fn checksum(number: Int) -> Text { samples.checksum("{number}f") }
+
+fn entries_for(listed: [Int], files: [File]) -> List<Entry> {
+  var text = "gallery,file,former_name,checksum,taken,camera\n"
+  for number in listed {
+    file = files[number]
+    text.add("{file.room},{file.name},{file.former_name?.name else ""},{checksum(number)},")
+    text.add("{file.taken.time},{file.taken.camera}\n")
+  }
+
+  listing.parse(text)
+}
+
+fn could_be_one_exposure(a: Taken, b: Taken) -> Bool {
+  if a is :unknown or b is :unknown { return false }
+  if a is :noon or b is :noon { return a == b }
+  (a, b) is not (:early, :late) | (:late, :early) | (:by_fuji, :by_canon) | (:by_canon, :by_fuji)
+}
+
+fn File.names(self) -> List<Name> {
+  Name.all.filter(name => name == @name or name == @former_name)
+}
+
+// Two files with the same capture details and a name in common are never both published unasked.
+// Details that an export dropped still count, so all the exports of their photographs are compared.
+fn check_twins(listed: [Int], files: [File], state: Ledger) {
+  published = listed.filter(number => state.catalog.pictures.has(checksum(number)))
+  for at, number in published {
+    for other in published[..at] {
+      if not files[number].names().any(name => files[other].names().has(name)) { continue }
+      theirs = exports_of(other, files, state)
+      expect exports_of(number, files, state)
+        .any(file => theirs.any(their => not could_be_one_exposure(file.taken, their.taken)))
+    }
+  }
+}
+
+fn exports_of(number: Int, files: [File], state: Ledger) -> List<File> {
+  photo = state.catalog.pictures[checksum(number)]
+  var exports = List<File>()
+  for other, file in files {
+    if state.catalog.pictures.get(checksum(other)) == photo { exports.push(file) }
+  }
+
+  exports
+}
+
+fn check_rerun(take state: Ledger, entries: [Entry], first: Publication) {
+  again = state.publish(entries)
+  expect reports.addresses(again) == reports.addresses(first)
+  expect reports.redirects(again) == reports.redirects(first)
+  expect reports.uncertain(again) == reports.uncertain(first)
+}
+
+// Whatever is asked, the answers leave every row with a page and no photograph on hold.
+fn check_settling(take state: Ledger, entries: [Entry], first: Publication) {
+  for question in first.picture_questions {
+    candidate = first.photo_addresses[question.likeliest[0].photo]
+    settle.answer(edit state, ["{question.picture.checksum}={candidate}"])
+  }
+
+  settled = state.publish(entries)
+  expect settled.pages.size == entries.size and settled.held.is_empty()
+  expect state.is_consistent()
+}
+
+test "any run of listings is published the same way twice, and can be settled" (visits: Visits) {
+  var state = Ledger.empty(), files = List<File>(), listed = List<Int>()
+  for visit in visits {
+    for at in visit.removed {
+      if not listed.is_empty() { _ = listed.remove(Int(at) % listed.size) }
+    }
+
+    for file in visit.added {
+      listed.push(files.size)
+      files.push(file)
+    }
+
+    entries = entries_for(listed, files)
+    publication = state.publish(entries)
+    state = json.decode_saved<Ledger>(json.encode(state))
+    expect state.is_consistent()
+    check_twins(listed, files, state)
+    check_rerun(state, entries, publication)
+    check_settling(state, entries, publication)
+  }
+}
