@@ -17,6 +17,8 @@
 5. An ambiguous match is never guessed, whether of a picture or of a gallery.
 6. An address is on record before it's handed out, whatever crashes.
 7. A vanished gallery is never marked gone unasked while a picture that moved out of it is still shown where it moved to.
+8. Every listed picture has a page or a question, and a link is on hold only while there's a question to settle.
+9. No gallery's address is a photograph's.
 
 ## Other rules
 - An address is /gallery/ or /gallery/picture/, in lower case and without Latin accents. Other scripts are kept, and the tables don't percent-encode them. Each name is cut at 120 bytes.
@@ -28,6 +30,7 @@
 - A withdrawn photograph that returns gets its addresses back. While its return is only a question, it stays gone.
 - A shared name alone raises no question about a photograph that's still listed, unless there are no capture details to compare and it's a former name or in one of that photograph's galleries. Nor does a shared file name about one that was already gone and has other capture details.
 - A picture with the capture details of a photograph that's still listed is new, unless they share a name too. Then it's asked about, even if both are first listed together.
+- A picture that lacks its fraction of a second or its camera is asked about, and not matched, if it could as well be another new picture in the same listing.
 - A question shows its five likeliest candidates, but every missing candidate is on hold, and any photograph's address is accepted as the answer.
 - An answer about a picture can be changed until it's published, and waits if the picture isn't listed.
 - A vanished gallery keeps its successor while that shows any of its pictures, last or earlier, even if none of them counts.

@@ -81,16 +81,38 @@ The exit code is 0 for success, 1 if `publish` did its work but has questions, a
 
 ## What's proved, and what's only tested
 
-Proved, for the publication that's worked out from any ledger and listing:
+The proofs about a publication are of what's worked out from any ledger and any listing's rows. Reading those from their files, and writing the result to the ledger and the tables, are only tested.
+
+**Addresses**
 - An address stays with its photograph, and only shows pictures that are recorded as that photograph. A recorded picture never becomes another photograph.
-- Every address in the ledger is live or has a rule, and never both.
+- Every address in the ledger is live or has a rule, and never both. No gallery's address is a photograph's.
 - A photograph's redirect goes straight to a live page of that photograph, and a gallery's to a gallery with a live page.
 - A photograph's old address is gone exactly when the photograph has no page and isn't on hold.
-- A new checksum is matched unasked only to the one photograph whose capture details agree, and only if they share a name. Comparing two sets of details, and applying the match, are only tested.
-- A gallery wins the count for successor only if it leads the whole count and no other has more of the last pictures, however the photographs on hold turn out. Counting the pictures, and keeping or overriding a successor, are only tested.
-- A gallery is never marked gone unasked while a photograph on its record, last or earlier, is on hold or is shown in a gallery that it moved to. Keeping that record from one publication to the next is only tested.
-- `publish` saves the ledger before the tables, and a dry run saves nothing.
 
-Only tested: reading the listing, spelling addresses (and so that no gallery's is a photograph's), which pictures are asked about and which photographs are held, applying answers, writing and reading back the files, kills and power cuts, and two runs at once. Random editing histories are checked against what the photographer really did, and against a model of the rule for successors. A script takes 50,000 photographs through the built program, where a publication typically takes a second.
+Only tested: how an address is spelled and numbered, and which of a photograph's pages a link prefers.
 
-Checked on every run: that the ledger is readable and that its parts list the same photographs.
+**Pictures**
+- Every row of the listing has a page or a question, and never both. A question offers at least one photograph, and only those that share the picture's capture details or a name.
+- A photograph is on hold exactly when it has no page, wasn't already gone, and shares capture details or a name with a picture that's being asked about.
+- A new checksum is taken unasked for an earlier photograph only if they share capture details and a name, and no other listed picture is that photograph. No other photograph has the picture's details, and no other new, unanswered picture has those of either.
+- It's taken unasked for a new photograph only if no photograph that's left without a page has its capture details, or has its name and wasn't already gone.
+- An answer is used when its picture is listed, and kept until then. A publication makes none up.
+
+Only tested: when two names or two sets of details count as the same, which details are kept from several rows or exports, that a photograph's earlier names are remembered, that a clear case is settled without a question, and the further cases that raise one, such as two exports side by side.
+
+**Galleries**
+- A gallery's record keeps every photograph that it has shown, once each, as one of its last pictures or as one that left, with the other galleries that showed it then. A record from a version that didn't note departures starts from its last pictures.
+- A vanished gallery with no answer keeps its successor while that shows any photograph on its record. Otherwise it gets exactly what the count under "How it decides" gives, however the photographs on hold turn out: a successor, gone, or on hold.
+- A gallery is never marked gone unasked while a photograph on its record is on hold or is shown in a gallery that it moved to.
+- A gallery on hold has a question with its true whole count, unless it's still listed and waits for its own pictures.
+- An answer of `gone`, or one that names a live gallery, is obeyed unless the gallery is still listed. One that names a gallery that has vanished too gives either that one's redirect or the rule for no answer. That it gives the redirect whenever there is one is only tested.
+
+**Saving, by any command**
+- A ledger is only saved if it has every address, picture and gallery's photograph of the one that the run loaded, or if the run found that there was none.
+- The tables are only written after a ledger with all their live addresses has been saved, and a dry run saves nothing.
+- The ledger is only loaded and saved, and the tables written, under a lock that a run takes once. That the lock keeps other runs out is only tested.
+- `settle` changes no address, photograph or gallery's record. That it notes the answers as they were typed is only tested.
+
+**Tests** also cover kills and power cuts, and pairs of commands at once. Random editing histories are checked against what the photographer really did, and against a model of the rule for successors. Random listings of lookalikes have to give the same tables when they're published again, and be settled by answering their questions. A script takes 50,000 photographs through the built program, where a publication typically takes a second.
+
+**Checked on every run:** that the ledger is readable, that its parts list the same photographs, and that it doesn't mix up the addresses of galleries and photographs.
