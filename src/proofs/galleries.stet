@@ -50,7 +50,6 @@ proof fn gone_leaves_no_picture(
   claim may_be_gone(gallery, pages, held)
 
   if gallery.answer is not some(:gone) {
-    prove gallery.has_nothing_to_count(homes, held)
     prove every _, page in pages { gallery.whole_count(page.entry.gallery_address, homes) == 0 }
   }
 }
