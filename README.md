@@ -84,7 +84,7 @@ The exit code is 0 for success, 1 if `publish` did its work but has questions, a
 The proofs about a publication are of what's worked out from any ledger and any listing's rows. Reading those from their files, and writing the result to the ledger and the tables, are only tested.
 
 **Addresses**
-- An address stays with its photograph, and only shows pictures that are recorded as that photograph. A recorded picture never becomes another photograph.
+- An address stays with its photograph, and only shows listed pictures that are recorded as that photograph. A recorded picture never becomes another photograph.
 - Every address in the ledger is live or has a rule, and never both. No gallery's address is a photograph's.
 - A photograph's redirect goes straight to a live page of that photograph, and a gallery's to a gallery with a live page.
 - A photograph's old address is gone exactly when the photograph has no page and isn't on hold.
@@ -101,7 +101,7 @@ Only tested: how an address is spelled and numbered, and which of a photograph's
 Only tested: when two names or two sets of details count as the same, which details are kept from several rows or exports, that a photograph's earlier names are remembered, that a clear case is settled without a question, and the further cases that raise one, such as two exports side by side.
 
 **Galleries**
-- A gallery's record keeps every photograph that it has shown, once each, as one of its last pictures or as one that left, with the other galleries that showed it then. A record from a version that didn't note departures starts from its last pictures.
+- A gallery's record keeps every photograph that it has shown, as one of its last pictures or as one that left, with the other galleries that showed it then. No publication puts a photograph on it twice. A record from a version that didn't note departures starts from its last pictures.
 - A vanished gallery with no answer keeps its successor while that shows any photograph on its record. Otherwise it gets exactly what the count under "How it decides" gives, however the photographs on hold turn out: a successor, gone, or on hold.
 - A gallery is never marked gone unasked while a photograph on its record is on hold or is shown in a gallery that it moved to.
 - A gallery on hold has a question with its true whole count, unless it's still listed and waits for its own pictures.

@@ -95,6 +95,7 @@ fn live_galleries(pages: Map<Address, Page>) -> Set<Address> {
 
 pub fn homes_of(pages: Map<Address, Page>) -> Homes {
   claim has_no_repeats(result)
+  claim every photo, _ in result { redirects.is_shown(photo, pages) }
   claim every photo, addresses in result {
     every address in addresses {
       any _, page in pages {

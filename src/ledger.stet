@@ -83,6 +83,7 @@ pub fn Ledger.publish(edit self, entries: [Entry]) -> Publication {
   // An address stays with its photograph, and only ever shows a picture of that photograph.
   claim @remembers(old self), @has_on_record(result)
 
+  // Galleries and photographs keep to their own kinds of address.
   claim if (old self).has_proper_addresses() and listing.have_gallery_addresses(entries) {
     @has_proper_addresses()
   }
@@ -93,6 +94,9 @@ pub fn Ledger.publish(edit self, entries: [Entry]) -> Publication {
       any _, page in result.pages { page.entry == entry }
     }
   }
+
+  // Nothing has a page unless it's listed, so a withdrawn photograph has none.
+  claim every _, page in result.pages { entries.has(page.entry) }
 
   // Any other row has a question that's waiting for its answer, and no other picture has one.
   claim every entry in entries {
@@ -151,8 +155,7 @@ pub fn Ledger.publish(edit self, entries: [Entry]) -> Publication {
       and if rule is :moved(target) { galleries.has_page(target, result.pages) }
   }
 
-  // A gallery's record says which photographs it showed last, and where each of the others was
-  // then.
+  // A gallery's record tells its last pictures from those that left, and says where else each was.
   claim galleries.are_recorded(
     @galleries,
     old @galleries,

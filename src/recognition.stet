@@ -292,8 +292,13 @@ fn ask_about_the_rest(known: Catalog, pictures: [Picture]) -> Doubts {
   var doubts = Doubts {}
   for picture in unknown(known, pictures) {
     invariant are_rightly_held(doubts, known.photos, known, pictures)
+    invariant every question in doubts.questions { has_grounds(question, known.photos) }
 
     var found = candidates(picture, known.photos, archive)
+
+    // A picture with no candidate has been recorded as new.
+    prove has_candidate(picture, known, pictures)
+    prove not found.is_empty() by { unfold has_candidate(picture, known, pictures) 1 }
     spec held_before = doubts.held
     for at, candidate in found {
       invariant every other: PhotoId {
