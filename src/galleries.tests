@@ -1,6 +1,7 @@
 import ./ledger { Ledger }
 import ./listing { Entry }
 import ./samples
+import ./settle
 
 // Publishes each layout in turn, and returns the last one's rule for /sea/.
 fn sea_after(layouts: [Str]) -> Rule? {
@@ -130,6 +131,39 @@ test "a photograph on hold still counts as part of its gallery" {
   _ = state.publish(samples.layout("Sea:ab"))
   _ = state.publish(samples.entries(["Sea,a,f", "Sea,b,b"]))
   expect state.publish(samples.layout("Coast:a")).gallery_rules["/sea/"] == :moved("/coast/")
+}
+
+// Publishes the layouts, the last with some uncertain rows, and again once they're settled. Returns
+// the rules for /sea/ before and after that.
+fn sea_around_answers(layouts: [Str], doubtful: [Str], answers: [Text]) -> (Rule, Rule) {
+  var state = Ledger.empty()
+  for layout in layouts[..layouts.size - 1] { _ = state.publish(samples.layout(layout)) }
+  entries = samples.layout(layouts[layouts.size - 1]) + samples.entries(doubtful)
+  before = state.publish(entries).gallery_rules["/sea/"]
+  settle.answer(edit state, answers)
+  (before, state.publish(entries).gallery_rules["/sea/"])
+}
+
+test "a successor waits for a second export of a photograph that's still listed" {
+  expect sea_around_answers(
+    ["Sea:ab All:ab", "All:ab"],
+    ["Coast,a,e,,a", "Coast,b,f,,b"],
+    ["e=/sea/a/", "f=/sea/b/"],
+  ) == (:on_hold, :moved("/coast/"))
+}
+
+test "a successor waits for withdrawn photographs that may have returned" {
+  expect sea_around_answers(
+    ["Sea:abc", "", "North:c"],
+    ["West,a,e", "West,b,f"],
+    ["e=/sea/a/", "f=/sea/b/"],
+  ) == (:on_hold, :moved("/west/"))
+}
+
+test "a successor isn't given up while it may still show one of the pictures" {
+  layouts: List<Str> = ["Sea:abcd", "Coast:abcd1", "Coast:1 Best:bcd"]
+  expect sea_around_answers(layouts, ["Coast,a,f"], ["f=/sea/a/"]) == (:on_hold, :moved("/coast/"))
+  expect sea_around_answers(layouts, ["Coast,a,f"], ["f=new"]) == (:on_hold, :moved("/best/"))
 }
 
 type Room = sea | sky | best | home
