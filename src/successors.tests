@@ -3,6 +3,7 @@
 import json
 import ./ledger { Ledger, Publication }
 import ./listing { Entry }
+import ./recognition { Answer }
 import ./redirects { Rule }
 import ./samples
 
@@ -124,10 +125,14 @@ fn check_room(room: Room, history: [Site], successor: Room?, publication: Public
   successor
 }
 
-test "successors match the model through any history" (visits: List<List<Edit>>) {
+fn history_of(visits: [List<Edit>]) -> List<Site> {
   var history: List<Site> = [Site { shown: Print.all.map(print => (Room.sea, print)) }]
   for edits in visits { history.push(history[history.size - 1].after(edits)) }
+  history
+}
 
+test "successors match the model through any history" (visits: List<List<Edit>>) {
+  history = history_of(visits)
   var state = Ledger.empty(), successors: List<Room?> = Room.all.map(_ => none)
   for at, site in history {
     publication = state.publish(site.entries())
@@ -137,4 +142,43 @@ test "successors match the model through any history" (visits: List<List<Edit>>)
         check_room(room, history[..at + 1], successors[Int(room)], publication)
     }
   }
+}
+
+// A new file with a print's former name, which is asked about. She knows whether it's that print.
+data Lookalike { room: Room, print: Print, is_same: Bool }
+
+type Lookalikes = List<Lookalike> where it.size <= 3
+
+// This uses no model. The truth is what the program does when it has the answers beforehand.
+test "no successor depends on an open question" (visits: List<List<Edit>>, lookalikes: Lookalikes) {
+  rows = List.filled_by(lookalikes.size, at => {
+    "{lookalikes[at].room},export,1{at},,{lookalikes[at].print}"
+  })
+
+  var state = Ledger.empty()
+  for at, site in history_of(visits) {
+    if at > 0 {
+      entries = Site { shown: site.shown }.entries() + samples.entries(rows.map(row => row[..]))
+      check_late_answers(state, entries, lookalikes)
+    }
+
+    _ = state.publish(site.entries())
+  }
+}
+
+fn check_late_answers(take state: Ledger, entries: [Entry], lookalikes: [Lookalike]) {
+  answers = Map.of(List.filled_by(lookalikes.size, at => at), at => {
+    photo = state.catalog.pictures[samples.checksum("{lookalikes[at].print}")]
+    answer: Answer = if lookalikes[at].is_same { :same_as(photo) } else { :new }
+    (samples.checksum("1{at}"), answer)
+  })
+
+  var informed = Ledger { ..state, answers }
+  truth = informed.publish(entries).gallery_rules
+  for vanished, rule in state.publish(entries).gallery_rules {
+    if rule is :moved(_) { expect truth.get(vanished) == rule }
+  }
+
+  state.answers = answers
+  expect state.publish(entries).gallery_rules == truth
 }
