@@ -14,7 +14,7 @@
 2. Every redirect reaches a live page in one step, and a photograph's redirect reaches that same photograph.
 3. No published address is forgotten: it's live, redirected, marked gone or on hold.
 4. A withdrawn photograph is marked gone, and one that's still shown never is.
-5. An ambiguous match is never guessed, whether of a picture or of a gallery.
+5. An ambiguous match is never guessed, whether of a picture or of a gallery. So the count never gives a successor that an open question could change.
 6. An address is on record before it's handed out, whatever crashes.
 7. A vanished gallery is never marked gone unasked while a picture that moved out of it is still shown where it moved to.
 8. Every listed picture has a page or a question, and a link is on hold only while there's a question to settle.
@@ -33,8 +33,8 @@
 - A picture that lacks its fraction of a second or its camera is asked about, and not matched, if it could as well be another new picture in the same listing.
 - A question shows its five likeliest candidates, but every missing candidate is on hold, and any photograph's address is accepted as the answer.
 - An answer about a picture can be changed until it's published, and waits if the picture isn't listed.
-- A vanished gallery keeps its successor while that shows any of its pictures, last or earlier, even if none of them counts.
-- A vanished gallery is on hold if its photographs on hold, last or earlier, could change the choice by all counting for any one gallery. That includes giving another gallery more of the last pictures. A listed gallery that has only uncertain pictures is on hold too.
+- A vanished gallery keeps its successor while that shows any of its pictures, last or earlier, even if none of them counts. It waits if the successor is still listed and one of them is in doubt.
+- A vanished gallery is on hold if its photographs in doubt, last or earlier, could change the choice by all moving to any one gallery. That includes giving another gallery more of the last pictures. But if nothing counts, it's gone unless one of them is on hold, and gets a successor once an answer makes one count. A listed gallery that has only uncertain pictures is on hold too.
 - One of a gallery's last pictures stays so while it's on hold, even if the gallery's name is used again meanwhile. A withdrawn photograph has left, and counts if it's shown again.
 - `settle` can override any vanished gallery's successor. The answer follows that successor's own redirect, gives way to the count while that successor is gone or on hold, and is forgotten if the gallery returns.
 - Runs in one folder take turns. If `publish` is cut short, the tables may be out of date until it's run again.

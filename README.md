@@ -76,6 +76,7 @@ The exit code is 0 for success, 1 if `publish` did its work but has questions, a
   - Each of its last pictures counts for the galleries that it moved to. One that moved nowhere new counts for the other galleries that it was already in.
   - Each photograph that left in an earlier publication counts once for every gallery that shows it now, and didn't when the vanished gallery last showed it.
   - The gallery that leads this whole count outright is the successor, unless another took more of the last pictures. That's a question, as a tie is, since it can't be told from a rename. A question gives the whole count.
+  - A photograph is *in doubt* while an uncertain picture may be that photograph. If such photographs could change the choice, the gallery is on hold until their questions are settled.
   - If nothing counts and nothing is on hold, the gallery is gone.
   - A ledger from a version that didn't record departures still opens, with its addresses, answers and successors. But photographs that had already left a gallery under that version don't count for it.
 
@@ -94,6 +95,7 @@ Only tested: how an address is spelled and numbered, and which of a photograph's
 **Pictures**
 - Every row of the listing has a page or a question, and never both. A question offers at least one photograph, and only those that share the picture's capture details or a name.
 - A photograph is on hold exactly when it has no page, wasn't already gone, and shares capture details or a name with a picture that's being asked about.
+- A photograph is in doubt if it's on hold or a question offers it, and only if it shares capture details or a name with a picture that's being asked about.
 - A new checksum is taken unasked for an earlier photograph only if they share capture details and a name, and no other listed picture is that photograph. No other photograph has the picture's details, and no other new, unanswered picture has those of either.
 - It's taken unasked for a new photograph only if no photograph that's left without a page has its capture details, or has its name and wasn't already gone.
 - An answer is used when its picture is listed, and kept until then. A publication makes none up.
@@ -102,7 +104,7 @@ Only tested: when two names or two sets of details count as the same, which deta
 
 **Galleries**
 - A gallery's record keeps every photograph that it has shown, as one of its last pictures or as one that left, with the other galleries that showed it then. No publication puts a photograph on it twice. A record from a version that didn't note departures starts from its last pictures.
-- A vanished gallery with no answer keeps its successor while that shows any photograph on its record. Otherwise it gets exactly what the count under "How it decides" gives, however the photographs on hold turn out: a successor, gone, or on hold.
+- A vanished gallery with no answer keeps its successor while that shows any photograph on its record, and is on hold while the successor is listed and one of them is in doubt. Otherwise it's gone exactly when nothing counts and nothing is on hold, and gets a successor exactly when that wins the count under "How it decides" by more than the photographs in doubt could take from its lead. That no answer could have given another successor is only tested.
 - A gallery is never marked gone unasked while a photograph on its record is on hold or is shown in a gallery that it moved to.
 - A gallery on hold has a question with its true whole count, unless it's still listed and waits for its own pictures.
 - An answer of `gone`, or one that names a live gallery, is obeyed unless the gallery is still listed. One that names a gallery that has vanished too gives either that one's redirect or the rule for no answer. That it gives the redirect whenever there is one is only tested.
@@ -113,6 +115,6 @@ Only tested: when two names or two sets of details count as the same, which deta
 - The ledger is only loaded and saved, and the tables written, under a lock that a run takes once. That the lock keeps other runs out is only tested.
 - `settle` changes no address, photograph or gallery's record. That it notes the answers as they were typed is only tested.
 
-**Tests** also cover kills and power cuts, and pairs of commands at once. Random editing histories are checked against what the photographer really did, and against a model of the rule for successors. Random listings of lookalikes have to give the same tables when they're published again, and be settled by answering their questions. A script takes 50,000 photographs through the built program, where a publication typically takes a second.
+**Tests** also cover kills and power cuts, and pairs of commands at once. Random editing histories are checked against what the photographer really did, and against a model of the rule for successors, and their successors against those that the answers would have given beforehand. Random listings of lookalikes have to give the same tables when they're published again, and be settled by answering their questions. A script takes 50,000 photographs through the built program, where a publication typically takes a second.
 
 **Checked on every run:** that the ledger is readable, that its parts list the same photographs, and that it doesn't mix up the addresses of galleries and photographs.

@@ -28,8 +28,11 @@ fn Gallery.empty() -> Gallery { Gallery { is_live: true, members: [] } }
 // How many of a vanished gallery's photographs went to each live gallery.
 pub type Votes = Map<Address, Int>
 
-// `undecided` counts the photographs that are on hold.
-pub data Tally { votes: Votes, undecided: Int }
+pub data Tally {
+  votes: Votes,
+  undecided: Int,  // The photographs in doubt, each of which may yet count for any gallery.
+  shaky: Int,      // Those of them whose votes are lost if they turn out to have moved.
+}
 
 // A vanished gallery with no clear successor.
 pub data Question { gallery: Address, tally: Tally }
@@ -45,10 +48,11 @@ pub fn update(
   pages: Map<Address, Page>,
   listed: Set<Address>,
   held: Set<PhotoId>,
+  doubted: Set<PhotoId>,
 ) -> Outcome {
   proved require every _, page in pages { not held.has(page.photo) }
-  claim are_decided(result.rules, known, old known, listed, homes_of(pages), held)
-  claim are_asked_about(result.questions, result.rules, old known, listed, homes_of(pages), held)
+  claim are_decided(result.rules, known, old known, listed, homes_of(pages), held, doubted)
+  claim are_asked_about(result.questions, result.rules, old known, listed, homes_of(pages), doubted)
   claim are_recorded(known, old known, pages, homes_of(pages), held)
   claim every address, was in old known { known.get(address) is some(now) and now.remembers(was) }
   claim every _, page in pages {
@@ -68,11 +72,11 @@ pub fn update(
 
   live = live_galleries(pages)
   homes = homes_of(pages)
-  outcome = choose_successors(edit known, live, homes, listed, held)
+  outcome = choose_successors(edit known, live, homes, listed, held, doubted)
   prove every address, rule in outcome.rules {
     if rule is :gone { may_be_gone((old known)[address], pages, held) }
   } by {
-    gone_leaves_no_picture((old known)[address], outcome.rules, pages, homes, held)
+    gone_leaves_no_picture((old known)[address], outcome.rules, pages, listed, homes, held, doubted)
   }
 
   spec chosen = known
@@ -202,6 +206,7 @@ fn choose_successors(
   homes: Homes,
   listed: Set<Address>,
   held: Set<PhotoId>,
+  doubted: Set<PhotoId>,
 ) -> Outcome {
   proved require are_live(homes, live), has_no_repeats(homes)
   proved require every address in live { is_home(address, homes) }
@@ -211,8 +216,8 @@ fn choose_successors(
     known[address].has_record_of(was) and (live.has(address) or not known[address].is_live)
   }
 
-  claim are_decided(result.rules, known, old known, listed, homes, held)
-  claim are_asked_about(result.questions, result.rules, old known, listed, homes, held)
+  claim are_decided(result.rules, known, old known, listed, homes, held, doubted)
+  claim are_asked_about(result.questions, result.rules, old known, listed, homes, doubted)
   claim lead_to_live(result.rules, live)
 
   var rules = Map<Address, Rule>(), questions = List<Question>()
@@ -225,8 +230,8 @@ fn choose_successors(
     invariant lead_to_live(rules, live)
     invariant every other, _ in rules { addresses[..at].has(other) }
     invariant every other, was in old known { rules.has(other) or known[other] == was }
-    invariant are_decided(rules, known, old known, listed, homes, held)
-    invariant are_asked_about(questions, rules, old known, listed, homes, held)
+    invariant are_decided(rules, known, old known, listed, homes, held, doubted)
+    invariant are_asked_about(questions, rules, old known, listed, homes, doubted)
     invariant every other, was in old known { known[other].has_record_of(was) }
     invariant every done in addresses[..at] { live.has(done) or not known[done].is_live }
 
@@ -241,10 +246,10 @@ fn choose_successors(
       continue
     }
 
-    last = gallery.last_tally(homes, held)
-    whole = gallery.whole_tally(last, homes, held)
-    rule =
-      gallery.answered_rule(live, rules) else gallery.rule(last, whole, homes, proof_only(held))
+    last = gallery.last_tally(homes, doubted)
+    whole = gallery.whole_tally(last, homes, doubted)
+    rule = gallery.answered_rule(live, rules)
+      else gallery.rule(last, whole, listed, homes, held, proof_only(doubted))
     match rule {
       :moved(target) => gallery.successor = target
       :gone => gallery.successor = none
@@ -271,9 +276,9 @@ fn answers_to_follow(start: Address, known: Map<Address, Gallery>, live: Set<Add
 
 // A last picture counts for the galleries that it moved to. It only counts for those that it was in
 // already if it moved nowhere, or an "All work" gallery would tie with every renamed one.
-fn Gallery.last_tally(self, homes: Homes, held: Set<PhotoId>) -> Tally {
+fn Gallery.last_tally(self, homes: Homes, doubted: Set<PhotoId>) -> Tally {
   proved require has_no_repeats(homes)
-  claim result.is_last_of(self, homes, held)
+  claim result.is_last_of(self, homes, doubted)
   claim every address, _ in result.votes { is_home(address, homes) }
 
   var votes = Votes()
@@ -285,7 +290,7 @@ fn Gallery.last_tally(self, homes: Homes, held: Set<PhotoId>) -> Tally {
     }
 
     addresses = homes.get(member.photo) else continue
-    has_moved = addresses.any(address => not member.also_in.has(address))
+    has_moved = not member.has_stayed(homes)
     spec before = votes
     for seen, address in addresses {
       invariant every _, count in votes { count > 0 }
@@ -299,13 +304,22 @@ fn Gallery.last_tally(self, homes: Homes, held: Set<PhotoId>) -> Tally {
     }
   }
 
-  Tally { votes, undecided: @members.count(member => held.has(member.photo)) }
+  Tally {
+    votes,
+    undecided: @members.count(member => doubted.has(member.photo)),
+    shaky: @members.count(member => doubted.has(member.photo) and member.has_stayed(homes)),
+  }
+}
+
+// Whether it's still shown, but only in galleries that it was in already.
+fn Member.has_stayed(self, homes: Homes) -> Bool {
+  homes.get(@photo) is some(addresses) and addresses.all(address => @also_in.has(address))
 }
 
 // Adds the photographs that left earlier, which only count for the galleries that they moved to.
-fn Gallery.whole_tally(self, last: Tally, homes: Homes, held: Set<PhotoId>) -> Tally {
-  proved require has_no_repeats(homes), last.is_last_of(self, homes, held)
-  claim result.is_whole_of(self, homes, held)
+fn Gallery.whole_tally(self, last: Tally, homes: Homes, doubted: Set<PhotoId>) -> Tally {
+  proved require has_no_repeats(homes), last.is_last_of(self, homes, doubted)
+  claim result.is_whole_of(self, homes, doubted)
   claim every address, _ in result.votes { last.votes.has(address) or is_home(address, homes) }
 
   var votes = copy last.votes
@@ -330,7 +344,8 @@ fn Gallery.whole_tally(self, last: Tally, homes: Homes, held: Set<PhotoId>) -> T
     }
   }
 
-  Tally { votes, undecided: last.undecided + @departed.count(member => held.has(member.photo)) }
+  undecided = last.undecided + @departed.count(member => doubted.has(member.photo))
+  Tally { votes, undecided, shaky: last.shaky }
 }
 
 // An answer lapses if the successor that it names has vanished and leads nowhere itself.
@@ -346,17 +361,23 @@ fn Gallery.rule(
   self,
   last: Tally,
   whole: Tally,
+  listed: Set<Address>,
   homes: Homes,
-  held: ProofOnly<Set<PhotoId>>,
+  held: Set<PhotoId>,
+  doubted: ProofOnly<Set<PhotoId>>,
 ) -> Rule {
-  proved require last.is_last_of(self, homes, held), whole.is_whole_of(self, homes, held)
-  claim @has_counted_rule(result, homes, held)
+  proved require last.is_last_of(self, homes, doubted), whole.is_whole_of(self, homes, doubted)
+  claim @has_counted_rule(result, listed, homes, held, doubted)
   claim if result is :moved(target) { is_home(target, homes) or whole.votes.has(target) }
 
   // Browsers remember a redirect, so one that still leads to some of the pictures is kept.
-  if @successor is some(chosen) and @is_shown_in(chosen, homes) { return :moved(chosen) }
-  if whole.is_empty() { return :gone }
-  leader = clear_leader(whole.votes, whole.undecided) else return :on_hold
+  if @successor is some(chosen) {
+    if @is_shown_in(chosen, homes) { return :moved(chosen) }
+    if listed.has(chosen) and whole.undecided > 0 { return :on_hold }
+  }
+
+  if whole.votes.is_empty() and not @has_any(held) { return :gone }
+  leader = clear_leader(whole.votes, whole.sway()) else return :on_hold
 
   // A gallery that took more of the last pictures may be this one under a new name.
   if last.could_outdo(leader) { :on_hold } else { :moved(leader) }
@@ -367,33 +388,39 @@ fn Gallery.is_shown_in(self, other: Address, homes: Homes) -> Bool {
     or @departed.any(member => member.is_shown_in(other, homes))
 }
 
+fn Gallery.has_any(self, photos: Set<PhotoId>) -> Bool {
+  @members.any(member => photos.has(member.photo))
+    or @departed.any(member => photos.has(member.photo))
+}
+
 fn Member.is_shown_in(self, gallery: Address, homes: Homes) -> Bool {
   homes.get(@photo) is some(addresses) and addresses.has(gallery)
 }
 
-fn Tally.is_empty(self) -> Bool { @votes.is_empty() and @undecided == 0 }
+// The most that answers could take off one gallery's lead over another.
+fn Tally.sway(self) -> Int { @undecided + @shaky }
 
 // Whether another gallery has more votes, or could have if the undecided photographs went to it.
 fn Tally.could_outdo(self, leader: Address) -> Bool {
-  margin = (@votes.get(leader) else 0) - @undecided
+  margin = (@votes.get(leader) else 0) - @sway()
   margin < 0 or @votes.any((address, count) => address != leader and count > margin)
 }
 
 // Returns the gallery that has the most votes however the undecided photographs turn out.
-fn clear_leader(votes: Votes, undecided: Int) -> Address? {
-  claim if result is some(chosen) { wins_anyway(chosen, votes, undecided) }
-  claim if result is none and undecided >= 0 {
-    every address, _ in votes { not wins_anyway(address, votes, undecided) }
+fn clear_leader(votes: Votes, sway: Int) -> Address? {
+  claim if result is some(chosen) { wins_anyway(chosen, votes, sway) }
+  claim if result is none and sway >= 0 {
+    every address, _ in votes { not wins_anyway(address, votes, sway) }
   }
 
   leader = try votes.entry_list().max_by(vote => vote.value)
-  margin = leader.value - undecided
+  margin = leader.value - sway
   is_clear = margin > 0 and votes.all((address, count) => address == leader.key or count < margin)
   if is_clear { leader.key } else { none }
 }
 
-spec fn wins_anyway(chosen: Address, votes: Votes, undecided: Int) -> Bool {
+spec fn wins_anyway(chosen: Address, votes: Votes, sway: Int) -> Bool {
   votes.get(chosen) is some(won)
-    and won > undecided
-    and every other, count in votes { other == chosen or count + undecided < won }
+    and won > sway
+    and every other, count in votes { other == chosen or count + sway < won }
 }

@@ -166,6 +166,26 @@ test "a successor isn't given up while it may still show one of the pictures" {
   expect sea_around_answers(layouts, ["Coast,a,f"], ["f=new"]) == (:on_hold, :moved("/best/"))
 }
 
+test "a second export can take a vote from one gallery as it gives one to another" {
+  second: List<Str> = ["Coast,a,f,,a"]
+  expect sea_around_answers(["Sea:ab All:ab", "All:ab"], second, ["f=/sea/a/"])
+    == (:on_hold, :on_hold)
+  expect sea_around_answers(["Sea:abc All:abc", "All:abc"], second, ["f=/sea/a/"])
+    == (:moved("/all/"), :moved("/all/"))
+  expect sea_around_answers(["Sea:ab", "North:ab"], second, ["f=/sea/a/"])
+    == (:moved("/north/"), :moved("/north/"))
+}
+
+test "a gallery stays gone while its photograph's return is only a question" {
+  expect sea_around_answers(["Sea:a", "", ""], ["Coast,a,f"], ["f=/sea/a/"])
+    == (:gone, :moved("/coast/"))
+}
+
+test "a successor that has vanished isn't waited for" {
+  expect sea_around_answers(["Sea:abc", "Coast:abc", "Shore:bc"], ["Shore,a,f"], ["f=/sea/a/"])
+    == (:moved("/shore/"), :moved("/shore/"))
+}
+
 type Room = sea | sky | best | home
 type Print = a | b | c | d
 type Layout = List<(Room, Print)>

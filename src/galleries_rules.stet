@@ -128,56 +128,78 @@ spec fn Gallery.whole_count(self, other: Address, homes: Homes) -> Int {
   @last_count(other, homes) + @departed.count(member => member.moved_to(other, homes))
 }
 
-spec fn count_held(members: [Member], held: Set<PhotoId>) -> Int {
-  members.count(member => held.has(member.photo))
+spec fn count_among(members: [Member], photos: Set<PhotoId>) -> Int {
+  members.count(member => photos.has(member.photo))
+}
+
+// The last pictures in doubt that only count because they haven't been seen to move.
+spec fn Gallery.shaky_count(self, homes: Homes, doubted: Set<PhotoId>) -> Int {
+  @members.count(
+    member => doubted.has(member.photo) and homes.has(member.photo) and member.went_nowhere(homes)
+  )
 }
 
 spec fn Tally.votes_for(self, gallery: Address) -> Int { @votes.get(gallery) else 0 }
 
-spec fn Tally.is_last_of(self, gallery: Gallery, homes: Homes, held: Set<PhotoId>) -> Bool {
-  @undecided == count_held(gallery.members, held)
+spec fn Tally.is_last_of(self, gallery: Gallery, homes: Homes, doubted: Set<PhotoId>) -> Bool {
+  @undecided == count_among(gallery.members, doubted)
+    and @shaky == gallery.shaky_count(homes, doubted)
     and (every _, count in @votes { count > 0 })
     and every other: Address { @votes_for(other) == gallery.last_count(other, homes) }
 }
 
-spec fn Tally.is_whole_of(self, gallery: Gallery, homes: Homes, held: Set<PhotoId>) -> Bool {
-  @undecided == count_held(gallery.members, held) + count_held(gallery.departed, held)
+spec fn Tally.is_whole_of(self, gallery: Gallery, homes: Homes, doubted: Set<PhotoId>) -> Bool {
+  @undecided == count_among(gallery.members, doubted) + count_among(gallery.departed, doubted)
+    and @shaky == gallery.shaky_count(homes, doubted)
     and (every _, count in @votes { count > 0 })
     and every other: Address { @votes_for(other) == gallery.whole_count(other, homes) }
 }
 
 // Whether another gallery leads the whole count, and none has more of the last pictures, however
-// the photographs on hold turn out.
-spec fn Gallery.is_won_by(self, target: Address, homes: Homes, held: Set<PhotoId>) -> Bool {
-  last_held = count_held(@members, held)
-  all_held = last_held + count_held(@departed, held)
-  all_held < @whole_count(target, homes)
-    and last_held <= @last_count(target, homes)
+// the photographs in doubt turn out.
+spec fn Gallery.is_won_by(self, target: Address, homes: Homes, doubted: Set<PhotoId>) -> Bool {
+  last_sway = count_among(@members, doubted) + @shaky_count(homes, doubted)
+  whole_sway = last_sway + count_among(@departed, doubted)
+  whole_sway < @whole_count(target, homes)
+    and last_sway <= @last_count(target, homes)
     and every other: Address {
       other == target
-        or (@whole_count(other, homes) + all_held < @whole_count(target, homes)
-          and @last_count(other, homes) + last_held <= @last_count(target, homes))
+        or (@whole_count(other, homes) + whole_sway < @whole_count(target, homes)
+          and @last_count(other, homes) + last_sway <= @last_count(target, homes))
     }
 }
 
 spec fn Gallery.has_nothing_to_count(self, homes: Homes, held: Set<PhotoId>) -> Bool {
-  count_held(@members, held) + count_held(@departed, held) == 0
+  count_among(@members, held) + count_among(@departed, held) == 0
     and every other: Address { @whole_count(other, homes) == 0 }
 }
 
 // Whether this is the rule for a vanished gallery that has no answer.
-spec fn Gallery.has_counted_rule(self, rule: Rule, homes: Homes, held: Set<PhotoId>) -> Bool {
+spec fn Gallery.has_counted_rule(
+  self,
+  rule: Rule,
+  listed: Set<Address>,
+  homes: Homes,
+  held: Set<PhotoId>,
+  doubted: Set<PhotoId>,
+) -> Bool {
   opaque
   if @successor is some(kept)
       and any member in @members + @departed { is_in(member.photo, kept, homes) } {
     return rule == :moved(kept)
   }
 
+  if @successor is some(kept)
+      and listed.has(kept)
+      and count_among(@members, doubted) + count_among(@departed, doubted) > 0 {
+    return rule is :on_hold
+  }
+
   match rule {
-    :moved(target) => @is_won_by(target, homes, held)
+    :moved(target) => @is_won_by(target, homes, doubted)
     :gone => @has_nothing_to_count(homes, held)
     :on_hold => not @has_nothing_to_count(homes, held)
-      and every other: Address { not @is_won_by(other, homes, held) }
+      and every other: Address { not @is_won_by(other, homes, doubted) }
   }
 }
 
@@ -187,15 +209,17 @@ spec fn Gallery.has_rule(
   self,
   rule: Rule,
   rules: Map<Address, Rule>,
+  listed: Set<Address>,
   homes: Homes,
   held: Set<PhotoId>,
+  doubted: Set<PhotoId>,
 ) -> Bool {
   match @answer {
     some(:gone) => rule is :gone
     some(:successor(target)) if is_home(target, homes) => rule == :moved(target)
-    some(:successor(target)) =>
-      (rule is :moved(_) and rules.get(target) == rule) or @has_counted_rule(rule, homes, held)
-    none => @has_counted_rule(rule, homes, held)
+    some(:successor(target)) => (rule is :moved(_) and rules.get(target) == rule)
+      or @has_counted_rule(rule, listed, homes, held, doubted)
+    none => @has_counted_rule(rule, listed, homes, held, doubted)
   }
 }
 
@@ -208,6 +232,7 @@ pub spec fn are_decided(
   listed: Set<Address>,
   homes: Homes,
   held: Set<PhotoId>,
+  doubted: Set<PhotoId>,
 ) -> Bool {
   every address, rule in rules {
     was.get(address) is some(gallery)
@@ -216,7 +241,7 @@ pub spec fn are_decided(
       and if listed.has(address) {
         rule is :on_hold
       } else {
-        gallery.has_rule(rule, rules, homes, held)
+        gallery.has_rule(rule, rules, listed, homes, held, doubted)
       }
   }
 }
@@ -236,7 +261,7 @@ pub spec fn are_asked_about(
   was: Map<Address, Gallery>,
   listed: Set<Address>,
   homes: Homes,
-  held: Set<PhotoId>,
+  doubted: Set<PhotoId>,
 ) -> Bool {
   (every address, rule in rules {
     if rule is :on_hold {
@@ -247,6 +272,6 @@ pub spec fn are_asked_about(
       rules.get(question.gallery) == :on_hold
         and not listed.has(question.gallery)
         and was.get(question.gallery) is some(gallery)
-        and question.tally.is_whole_of(gallery, homes, held)
+        and question.tally.is_whole_of(gallery, homes, doubted)
     }
 }

@@ -24,6 +24,7 @@ pub data Publication {
   photo_rules: Map<Address, Rule>,
   gallery_rules: Map<Address, Rule>,
   photo_addresses: Map<PhotoId, Address>,  // An address to call each photograph by.
+  doubted: Set<PhotoId>,
   held: Set<PhotoId>,
   newly_withdrawn: List<PhotoId>,
   picture_questions: List<recognition.Question>,
@@ -130,6 +131,10 @@ pub fn Ledger.publish(edit self, entries: [Entry]) -> Publication {
         and recognition.is_in_question(photo, result.picture_questions))
   }
 
+  // Those are in doubt, and so is any other photograph that a question offers.
+  claim every id in result.held { result.doubted.has(id) }
+  claim recognition.are_rightly_doubted(result.doubted, result.picture_questions, @catalog.photos)
+
   claim every id, photo in @catalog.photos {
     photo.is_withdrawn == not (redirects.is_shown(id, result.pages) or result.held.has(id))
   }
@@ -172,6 +177,7 @@ pub fn Ledger.publish(edit self, entries: [Entry]) -> Publication {
     listed_galleries(entries),
     galleries.homes_of(result.pages),
     result.held,
+    result.doubted,
   )
   claim galleries.are_asked_about(
     result.gallery_questions,
@@ -179,7 +185,7 @@ pub fn Ledger.publish(edit self, entries: [Entry]) -> Publication {
     old @galleries,
     listed_galleries(entries),
     galleries.homes_of(result.pages),
-    result.held,
+    result.doubted,
   )
 
   // No gallery is marked gone unasked while a picture is shown where it moved to.
@@ -199,13 +205,15 @@ pub fn Ledger.publish(edit self, entries: [Entry]) -> Publication {
   newly_withdrawn =
     @catalog.withdraw_all_but(Set.of(recognized.map(page => page.photo)).union(doubts.held))
 
-  vanished = galleries.update(edit @galleries, pages, listed_galleries(entries), doubts.held)
+  listed = listed_galleries(entries)
+  vanished = galleries.update(edit @galleries, pages, listed, doubts.held, doubts.doubted)
   photo_rules = redirects.for_photos(@addresses.owners, pages, doubts.held, vanished.rules)
   Publication {
     pages,
     photo_rules,
     gallery_rules: vanished.rules,
     photo_addresses: @addresses.by_photo(pages),
+    doubted: doubts.doubted,
     held: doubts.held,
     newly_withdrawn,
     picture_questions: doubts.questions,

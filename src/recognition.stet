@@ -23,7 +23,8 @@ pub Answer is Json
 
 pub data Doubts {
   questions: List<Question> = [],
-  held: Set<PhotoId> = Set(),  // The missing photographs that an answer could save from being gone.
+  doubted: Set<PhotoId> = Set(),  // Every photograph that an uncertain picture may be.
+  held: Set<PhotoId> = Set(),     // Those of them that an answer could save from being gone.
 }
 
 // The catalog's photographs, arranged for looking up.
@@ -98,6 +99,8 @@ pub fn recognize(
 
   claim keeps_answers(answers, old answers, known)
   claim are_rightly_held(result, (old known).photos, known, pictures)
+  claim are_rightly_doubted(result.doubted, result.questions, known.photos)
+  claim every id in result.held { result.doubted.has(id) }
 
   record_known_and_answered(edit known, answers, pictures)
   record_sure_matches(edit known, pictures)
@@ -287,11 +290,20 @@ fn ask_about_the_rest(known: Catalog, pictures: [Picture]) -> Doubts {
   claim result.questions.map(question => question.picture) == unknown(known, pictures)
   claim every question in result.questions { has_grounds(question, known.photos) }
   claim are_rightly_held(result, known.photos, known, pictures)
+  claim are_rightly_doubted(result.doubted, result.questions, known.photos)
+  claim every id in result.held { result.doubted.has(id) }
 
   archive = Archive.new(known, pictures)
   var doubts = Doubts {}
   for picture in unknown(known, pictures) {
-    invariant are_rightly_held(doubts, known.photos, known, pictures)
+    invariant every id: PhotoId {
+      doubts.doubted.has(id)
+        == (known.photos.get(id) is some(photo) and any question in doubts.questions {
+          is_candidate(question.picture, photo, archive.listed.has(id))
+        })
+    }
+
+    invariant are_rightly_doubted(doubts.doubted, doubts.questions, known.photos)
     invariant every question in doubts.questions { has_grounds(question, known.photos) }
 
     var found = candidates(picture, known.photos, archive)
@@ -299,25 +311,13 @@ fn ask_about_the_rest(known: Catalog, pictures: [Picture]) -> Doubts {
     // A picture with no candidate has been recorded as new.
     prove has_candidate(picture, known, pictures)
     prove not found.is_empty() by { unfold has_candidate(picture, known, pictures) 1 }
-    spec held_before = doubts.held
-    for at, candidate in found {
-      invariant every other: PhotoId {
-        doubts.held.has(other)
-          == (held_before.has(other)
-            or (known.photos.get(other) is some(photo)
-              and archive.standing(other, photo) is :missing
-              and any done in found[..at] { done.photo == other }))
-      }
-
-      id = candidate.photo
-      if archive.standing(id, known.photos[id]) is :missing { doubts.held.add(id) }
-    }
-
+    doubts.doubted.extend(found.map(candidate => candidate.photo))
     found.sort_by_int(candidate => -candidate.clues.weight())
     likeliest = copy found.first_items(candidates_shown)
     doubts.questions.push(Question { picture, likeliest, candidate_count: found.size })
   }
 
+  doubts.held = doubts.doubted.filter(id => archive.standing(id, known.photos[id]) is :missing)
   doubts
 }
 

@@ -28,6 +28,22 @@ pub spec fn is_in_question(photo: Photo, questions: [Question]) -> Bool {
   not photo.is_withdrawn and any question in questions { clues.resembles(question.picture, photo) }
 }
 
+// The photographs in doubt include all that a question offers, and each resembles an uncertain
+// picture.
+pub spec fn are_rightly_doubted(
+  doubted: Set<PhotoId>,
+  questions: [Question],
+  photos: [Photo],
+) -> Bool {
+  (every question in questions {
+    every candidate in question.likeliest { doubted.has(candidate.photo) }
+  })
+    and every id in doubted {
+      photos.get(id) is some(photo)
+        and any question in questions { clues.resembles(question.picture, photo) }
+    }
+}
+
 // Whether a listed picture has a new checksum, and no answer says which photograph it is.
 pub spec fn is_stranger(picture: Picture, known: Catalog, answers: Map<Checksum, Answer>) -> Bool {
   not known.pictures.has(picture.checksum)

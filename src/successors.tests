@@ -92,6 +92,13 @@ fn modelled_rule(traces: [Trace], now: Site, successor: Room?) -> Rule {
     return :moved("/{room}/")
   }
 
+  // A photograph on hold may turn out to be in the successor, which would then be kept.
+  if successor is some(room)
+      and now.is_live(room)
+      and traces.any(each => now.held.has(each.print)) {
+    return :on_hold
+  }
+
   // The photographs on hold may be withdrawn, or may count for any gallery. The vanished gallery's
   // own room has no votes, so it stands for a new one.
   rule = rule_by_count(traces)

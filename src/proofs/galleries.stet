@@ -42,10 +42,12 @@ proof fn gone_leaves_no_picture(
   gallery: Gallery,
   rules: Map<Address, Rule>,
   pages: Map<Address, Page>,
+  listed: Set<Address>,
   homes: Homes,
   held: Set<PhotoId>,
+  doubted: Set<PhotoId>,
 ) {
-  require gallery.has_rule(:gone, rules, homes, held)
+  require gallery.has_rule(:gone, rules, listed, homes, held, doubted)
   require every _, page in pages { is_in(page.photo, page.entry.gallery_address, homes) }
   claim may_be_gone(gallery, pages, held)
 
