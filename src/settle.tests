@@ -85,6 +85,16 @@ test "a gallery's answer follows its successor's renaming, and lapses if that on
   expect state.publish(samples.layout("North:a")).gallery_rules["/sea/"] == :moved("/north/")
 }
 
+test "a gallery's answer waits while its successor is on hold" {
+  var state = after([each("Sea:a West:bc", "Sea:1 West:bc"), "North:1 West:bc"])
+  answer(edit state, ["/sea/=/west/"])
+  doubtful = each(samples.entries(["West,b,f"]), samples.layout("Up:b Down:c"))
+  publication = state.publish(samples.layout("North:1") + doubtful)
+  expect publication.gallery_rules["/west/"] == :on_hold
+  expect publication.gallery_rules["/sea/"] == :on_hold
+  expect publication.question_count() == 1
+}
+
 test "a gallery's answer follows its successor's own answer" {
   var state = after(["Sea:a Sky:b Home:c", "Sky:b Home:c"])
   answer(edit state, ["/sea/=/sky/"])
