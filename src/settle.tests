@@ -138,6 +138,14 @@ type Room = sea | sky | best | home | away
 // She publishes one gallery, and may then name it as the successor of any that have vanished.
 data Visit { room: Room, answers_for: List<Room> }
 
+// Only a successor that's gone lets anything else decide.
+fn check_answers(chosen: Map<Text, Text>, rules: Map<Address, Rule>) {
+  for vanished, successor in chosen {
+    followed = rules.get(successor) else :moved(successor)
+    if followed is not :gone { expect rules[vanished] == followed }
+  }
+}
+
 test "an answered gallery leads wherever its successor does" (visits: List<Visit>) {
   var state = Ledger.empty(), chosen = Map<Text, Text>()
   for at, visit in visits {
@@ -146,15 +154,18 @@ test "an answered gallery leads wherever its successor does" (visits: List<Visit
 
     // It shares a picture with the gallery before it, and so inherits just that one's link unasked.
     rules = state.publish(samples.layout("{visit.room}:{at % 10}{(at + 1) % 10}")).gallery_rules
-    for vanished, successor in chosen {
-      if successor == live { expect rules[vanished] == :moved(live) }
-      if rules.get(successor) is some(:moved(target)) { expect rules[vanished] == :moved(target) }
-    }
-
+    check_answers(chosen, rules)
     for room in visit.answers_for {
       if not rules.has("/{room}/") { continue }
       answer(edit state, ["/{room}/={live}"])
       chosen["/{room}/"] = live
+    }
+
+    // Suppose that it's next divided evenly, or has only an uncertain picture.
+    divided = samples.layout("up:{at % 10} down:{(at + 1) % 10}")
+    for entries in [divided, samples.entries(["{visit.room},{at % 10},f"])] {
+      var supposed = copy state
+      check_answers(chosen, supposed.publish(entries).gallery_rules)
     }
   }
 }
