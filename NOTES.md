@@ -36,5 +36,5 @@
 - A vanished gallery keeps its successor while that shows any of its pictures, last or earlier, even if none of them counts. It waits if the successor is still listed and one of them is in doubt.
 - A vanished gallery is on hold if its photographs in doubt, last or earlier, could change the choice by all moving to any one gallery. That includes giving another gallery more of the last pictures. But if nothing counts, it's gone unless one of them is on hold, and gets a successor once an answer makes one count. A listed gallery that has only uncertain pictures is on hold too.
 - One of a gallery's last pictures stays so while it's on hold, even if the gallery's name is used again meanwhile. A withdrawn photograph has left, and counts if it's shown again.
-- `settle` can override any vanished gallery's successor. The answer follows that successor's own redirect, gives way to the count while that successor is gone or on hold, and is forgotten if the gallery returns.
+- `settle` can override any vanished gallery's successor. The answer follows that successor's own redirect, is on hold while that successor is, gives way to the count while that successor is gone, and is forgotten if the gallery returns.
 - Runs in one folder take turns. If `publish` is cut short, the tables may be out of date until it's run again.

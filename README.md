@@ -106,8 +106,8 @@ Only tested: when two names or two sets of details count as the same, which deta
 - A gallery's record keeps every photograph that it has shown, as one of its last pictures or as one that left, with the other galleries that showed it then. No publication puts a photograph on it twice. A record from a version that didn't note departures starts from its last pictures.
 - A vanished gallery with no answer keeps its successor while that shows any photograph on its record, and is on hold while the successor is listed and one of them is in doubt. Otherwise it's gone exactly when nothing counts and nothing is on hold, and gets a successor exactly when that wins the count under "How it decides" by more than the photographs in doubt could take from its lead. That no answer could have given another successor is only tested.
 - A gallery is never marked gone unasked while a photograph on its record is on hold or is shown in a gallery that it moved to.
-- A gallery on hold has a question with its true whole count, unless it's still listed and waits for its own pictures.
-- An answer of `gone`, or one that names a live gallery, is obeyed unless the gallery is still listed. One that names a gallery that has vanished too gives either that one's redirect or the rule for no answer. That it gives the redirect whenever there is one is only tested.
+- A gallery on hold has a question with its true whole count, unless it's still listed and waits for its own pictures, or was answered with a successor that's on hold too. None is on hold with nothing to settle.
+- An answer of `gone`, or one that names a live gallery, is obeyed unless the gallery is still listed. One that names a gallery that has vanished too gives either that one's redirect or hold, or the rule for no answer. That it only gives the last while that gallery is gone is only tested.
 
 **Saving, by any command**
 - A ledger is only saved if it has every address, picture and gallery's photograph of the one that the run loaded, or if the run found that there was none.

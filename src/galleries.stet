@@ -248,12 +248,15 @@ fn choose_successors(
 
     last = gallery.last_tally(homes, doubted)
     whole = gallery.whole_tally(last, homes, doubted)
-    rule = gallery.answered_rule(live, rules)
-      else gallery.rule(last, whole, listed, homes, held, proof_only(doubted))
+    answered = gallery.answered_rule(live, rules)
+    rule = answered else gallery.rule(last, whole, listed, homes, held, proof_only(doubted))
     match rule {
       :moved(target) => gallery.successor = target
       :gone => gallery.successor = none
-      :on_hold => questions.push(Question { gallery: address, tally: whole })
+      // One that waits for its chosen successor has nothing of its own to ask.
+      :on_hold => if answered is none {
+        questions.push(Question { gallery: address, tally: whole })
+      }
     }
 
     rules[address] = rule
@@ -348,12 +351,16 @@ fn Gallery.whole_tally(self, last: Tally, homes: Homes, doubted: Set<PhotoId>) -
   Tally { votes, undecided, shaky: last.shaky }
 }
 
-// An answer lapses if the successor that it names has vanished and leads nowhere itself.
+// An answer that names a vanished gallery shares its rule, and lapses while that one is gone.
 fn Gallery.answered_rule(self, live: Set<Address>, rules: Map<Address, Rule>) -> Rule? {
   match try @answer {
     :gone => :gone
     :successor(target) if live.has(target) => :moved(target)
-    :successor(target) => if rules.get(target) is some(:moved(next)) { :moved(next) } else { none }
+    :successor(target) => if rules.get(target) is some(rule) and rule is not :gone {
+      rule
+    } else {
+      none
+    }
   }
 }
 

@@ -203,8 +203,8 @@ spec fn Gallery.has_counted_rule(
   }
 }
 
-// An answer comes before the count. If it names a gallery that has vanished too, it may follow that
-// one's redirect.
+// An answer comes before the count. If it names a gallery that has vanished too, it may share that
+// one's redirect or hold.
 spec fn Gallery.has_rule(
   self,
   rule: Rule,
@@ -217,7 +217,7 @@ spec fn Gallery.has_rule(
   match @answer {
     some(:gone) => rule is :gone
     some(:successor(target)) if is_home(target, homes) => rule == :moved(target)
-    some(:successor(target)) => (rule is :moved(_) and rules.get(target) == rule)
+    some(:successor(target)) => (rule is not :gone and rules.get(target) == rule)
       or @has_counted_rule(rule, listed, homes, held, doubted)
     none => @has_counted_rule(rule, listed, homes, held, doubted)
   }
@@ -255,6 +255,7 @@ spec fn successor_after(rule: Rule, earlier: Address?) -> Address? {
 }
 
 // Whether there's a question, with the whole count, for just the galleries that wait for an answer.
+// The others on hold wait for their pictures, or for the successor that an answer gave them.
 pub spec fn are_asked_about(
   questions: [Question],
   rules: Map<Address, Rule>,
@@ -265,7 +266,11 @@ pub spec fn are_asked_about(
 ) -> Bool {
   (every address, rule in rules {
     if rule is :on_hold {
-      listed.has(address) or any question in questions { question.gallery == address }
+      listed.has(address)
+        or (any question in questions { question.gallery == address })
+        or (was.get(address)?.answer is some(:successor(target))
+          and rules.get(target) == :on_hold
+          and has_something_to_settle(questions, rules, listed))
     }
   })
     and every question in questions {
@@ -274,4 +279,13 @@ pub spec fn are_asked_about(
         and was.get(question.gallery) is some(gallery)
         and question.tally.is_whole_of(gallery, homes, doubted)
     }
+}
+
+// This rules out galleries that only wait for each other.
+spec fn has_something_to_settle(
+  questions: [Question],
+  rules: Map<Address, Rule>,
+  listed: Set<Address>,
+) -> Bool {
+  not questions.is_empty() or any address, _ in rules { listed.has(address) }
 }
