@@ -1,6 +1,7 @@
 // These tests run the real main on a simulated machine.
 import server/scenarios {
-  CommandResult, check_all_or_nothing, check_concurrent, read_file, run_command, write_file,
+  CommandResult, check_all_or_nothing, check_concurrent, main_host, read_file, run_command,
+  write_file,
 }
 import ./samples
 
@@ -194,6 +195,22 @@ test "a ledger is never started by accident, or over another" with scenarios {
     expect run_command("init") == refused("this folder already has a ledger")
     expect run_command("init --folder other") == CommandResult {}
     expect run_command("publish first --folder other").exit_code == 0
+  })
+}
+
+fn lose(name: Str) {
+  main_host().edit_disk(disk => { _ = disk.files.swap_remove("links/{name}") })
+}
+
+test "a lost ledger isn't replaced by an empty one" with scenarios {
+  with_portfolio(() => {
+    lose("ledger.json")
+    expect read_file("links/ledger.json") is none
+    expect run_command("init") == refused(
+      "this folder has tables but no ledger. Restore ledger.json from a backup, "
+        + "or move the tables away to start afresh"
+    )
+    expect read_file("links/ledger.json") is none
   })
 }
 
