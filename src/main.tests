@@ -5,6 +5,8 @@ import server/scenarios {
 }
 import ./samples
 
+const folder_files: List<Text> = ["ledger.json", "addresses.csv", "redirects.csv", "uncertain.csv"]
+
 // Runs a scene after one publication, with more listings to choose from.
 fn with_portfolio(scene: fn()) {
   scenarios.run(main, autostart: false, () => {
@@ -98,8 +100,7 @@ test "answers are saved together or not at all, and used by the next publication
 
 test "a dry run shows the withdrawals and questions, and changes nothing" with scenarios {
   with_portfolio(() => {
-    files = ["ledger.json", "addresses.csv", "redirects.csv", "uncertain.csv"]
-    before = files.map(name => read_file("links/{name}"))
+    before = folder_files.map(name => read_file("links/{name}"))
     expect run_command("publish --dry-run renamed").stdout.starts_with("withdrawn: /sea/dusk/\n")
     expect run_command("publish --dry-run divided") == CommandResult {
       exit_code: 1,
@@ -112,7 +113,7 @@ test "a dry run shows the withdrawals and questions, and changes nothing" with s
         """,
     }
 
-    expect files.map(name => read_file("links/{name}")) == before
+    expect folder_files.map(name => read_file("links/{name}")) == before
   })
 }
 
@@ -211,6 +212,17 @@ test "a lost ledger isn't replaced by an empty one" with scenarios {
         + "or move the tables away to start afresh"
     )
     expect read_file("links/ledger.json") is none
+  })
+}
+
+test "no address is reused while any file shows that the folder was in use" with scenarios {
+  kept = each(folder_files)
+  lost = folder_files.filter(name => name != kept and each(true, false))
+  with_portfolio(() => {
+    for name in lost { lose(name) }
+    write_file("other", samples.listing_text(["Sea,dawn,e,09:00:00", "Sea,dawn,a"]))
+    for command in ["publish other", "init", "publish other"] { _ = run_command(command) }
+    expect read_file("links/addresses.csv")?.contains("/sea/dawn/,/sea/,Sea,dawn,,e") != true
   })
 }
 
