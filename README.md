@@ -56,7 +56,7 @@ A UTF-8 CSV with a row for each picture in each gallery. Other columns are ignor
 
 | Command | |
 |-|-|
-| `init` | Starts a ledger in `links/`. Every command takes `--folder DIR` for another folder. |
+| `init` | Starts a ledger in `links/`, unless there's a ledger or a table there already. Every command takes `--folder DIR` for another folder. |
 | `publish LISTING` | Updates the ledger and writes the tables. `--dry-run` prints the withdrawals and questions, and writes nothing. |
 | `settle QUESTION=ANSWER...` | Records answers for the next `publish`. For a picture, give the start of its checksum, and `new` or any address that the photograph has had. For a vanished gallery, give its address, and `gone` or its successor's address. |
 
@@ -110,7 +110,7 @@ Only tested: when two names or two sets of details count as the same, which deta
 - An answer of `gone`, or one that names a live gallery, is obeyed unless the gallery is still listed. One that names a gallery that has vanished too gives either that one's redirect or hold, or the rule for no answer. That it only gives the last while that gallery is gone is only tested.
 
 **Saving, by any command**
-- A ledger is only saved if it has every address, picture and gallery's photograph of the one that the run loaded, or if the run found that there was none.
+- A ledger is only saved if it has every address, picture and gallery's photograph of the one that the run loaded, or if the run found neither a ledger nor a table. Looking for those is only tested.
 - The tables are only written after a ledger with all their live addresses has been saved, and a dry run saves nothing.
 - The ledger is only loaded and saved, and the tables written, under a lock that a run takes once. That the lock keeps other runs out is only tested.
 - `settle` changes no address, photograph or gallery's record. That it notes the answers as they were typed is only tested.

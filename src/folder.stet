@@ -4,7 +4,7 @@ import json
 import ./ledger { Ledger, Publication }
 import ./reports
 
-pub type Problem = no_ledger | already_started | damaged(Text) | listing_is_output
+pub type Problem = no_ledger | already_started | ledger_lost | damaged(Text) | listing_is_output
 
 table Table | file_name: Str {
   addresses | "addresses.csv"
@@ -26,8 +26,19 @@ pub fn lock(folder: Path) -> LockedFolder {
 pub fn start(folder: Path) {
   io.make_folders(folder)
   locked = lock(folder)
-  if io.exists("{folder}/ledger.json") { fail Problem.already_started }
+  if locked.has_ledger() { fail Problem.already_started }
+  if locked.has_tables() { fail Problem.ledger_lost }
   locked.save_ledger(Ledger.empty())
+}
+
+pub fn LockedFolder.has_ledger(self) -> Bool {
+  claim if succeeds and not result { io.exists returned false }
+
+  io.exists("{@path}/ledger.json")
+}
+
+pub fn LockedFolder.has_tables(self) -> Bool {
+  Table.all.any(table => io.exists("{@path}/{table.file_name}"))
 }
 
 pub fn LockedFolder.load_ledger(self) -> Ledger {

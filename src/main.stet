@@ -47,7 +47,9 @@ claim never uses files except [
 // No command saves a ledger that has lost an address, or has given one to another photograph.
 claim before LockedFolder.save_ledger(_, now) {
   (last LockedFolder.load_ledger returned was and now.remembers(was))
-    or (last io.exists returned false and LockedFolder.load_ledger never called)
+    or (last LockedFolder.has_ledger returned false
+      and last LockedFolder.has_tables returned false
+      and LockedFolder.load_ledger never called)
 }
 
 // No gallery's address is a photograph's.
@@ -108,6 +110,8 @@ fn describe(problem: folder.Problem) -> Text {
   match problem {
     :no_ledger => "there's no ledger here. Name its folder with --folder, or start one with init"
     :already_started => "this folder already has a ledger"
+    :ledger_lost => "this folder has tables but no ledger. Restore ledger.json from a backup, "
+      + "or move the tables away to start afresh"
     :damaged(reason) => "ledger.json is damaged, so restore it from a backup: {reason}"
     :listing_is_output => "the listing is one of the files that publish writes"
   }
