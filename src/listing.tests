@@ -38,6 +38,14 @@ test "a bad row is reported by its line" {
   expect problem("{header}Sea,a.jpg,{sum},\nSea,b.jpg").starts_with("3: ")
 }
 
+fn capture_in(taken: Str) -> Capture? {
+  parse("gallery,file,checksum,taken\nSea,a.jpg,{sum},{taken}")[0].capture
+}
+
+test "a time that EXIF leaves as spaces is unknown" {
+  expect capture_in("    :  :     :  :  ") is none
+}
+
 test "two galleries can't share an address" {
   expect problem("gallery,file,checksum\nB&W,a.jpg,{sum}\nb w,a.jpg,{sum}")
     == `3: the galleries "b w" and "B&W" (line 2) would both be at /b-w/`
