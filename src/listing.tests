@@ -1,3 +1,5 @@
+import time
+
 const sum = "0123456789abcdef"
 
 fn problem(text: Str) -> Text {
@@ -44,6 +46,18 @@ fn capture_in(taken: Str) -> Capture? {
 
 test "a time that EXIF leaves as spaces is unknown" {
   expect capture_in("    :  :     :  :  ") is none
+}
+
+// EXIF writes YYYY:MM:DD HH:MM:SS. For an unknown time, every digit is a space or else a zero.
+test "any time that EXIF can hold is read" (seconds: u32) {
+  moment = Moment.from_seconds(Int(seconds))
+  written = "{time.date(moment)} {time.format(moment)[11..19]}"
+  exif = written.replace("-", ":")
+  expect capture_in(exif)?.second == written
+
+  filler: u8 = each(' ', '0')
+  unknown = exif.bytes.map(byte => if byte.is_digit() { filler } else { byte })
+  expect capture_in(unknown.utf8_lossy()) is none
 }
 
 test "two galleries can't share an address" {
