@@ -11,9 +11,10 @@ pub data Capture {
 
 pub data NotATime {}
 
-// Reads a time in ISO or EXIF form. Returns none if it's blank, which EXIF writes as zeros.
+// Reads a trimmed time in ISO or EXIF form. Returns none if it's blank, or if it has zeros or
+// spaces for all its digits, as EXIF's unknown time does.
 pub fn parse(taken: Str, camera: Str) -> Capture? {
-  if taken.is_empty() or taken == "0000:00:00 00:00:00" { return none }
+  if taken is "" | "0000:00:00 00:00:00" | ":  :     :  :" { return none }
   if not taken.bytes.is_ascii() or taken.size < 19 or taken[10] is not ' ' | 'T' {
     fail NotATime {}
   }
