@@ -98,7 +98,7 @@ Only tested: how an address is spelled and numbered, and which of a photograph's
 - A photograph is in doubt if it's on hold or a question offers it, and only if it shares capture details or a name with a picture that's being asked about.
 - A new checksum is taken unasked for an earlier photograph only if they share capture details and a name, and no other listed picture is that photograph. No other photograph has the picture's details, and no other new, unanswered picture has those of either.
 - It's taken unasked for a new photograph only if no photograph that's left without a page has its capture details, or has its name and wasn't already gone.
-- An answer is used when its picture is listed, and kept until then. A publication makes none up.
+- An answer is used when its picture is listed, and kept until then. A publication makes none up. A picture that's answered `new` is a photograph of its own, unless another answer says that it's the same.
 
 Only tested: when two names or two sets of details count as the same, which details are kept from several rows or exports, that a photograph's earlier names are remembered, that a clear case is settled without a question, and the further cases that raise one, such as two exports side by side.
 

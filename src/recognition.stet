@@ -125,9 +125,11 @@ fn record_known_and_answered(
   proved require are_distinct(pictures)
   claim known.adds_to(old known, pictures)
   claim every picture in pictures { is_as_answered(picture, old known, known, answers) }
+  claim are_answered_apart(known, old known, answers, pictures)
 
   for at, picture in pictures {
     invariant every done in pictures[..at] { is_as_answered(done, old known, known, answers) }
+    invariant are_answered_apart(known, old known, answers, pictures)
     invariant every other in pictures[at..] {
       known.pictures.get(other.checksum) == (old known).pictures.get(other.checksum)
     }

@@ -63,7 +63,7 @@ pub spec fn is_no_guess(
   if was.pictures.get(picture.checksum) is some(earlier) { return id == earlier }
   match answers.get(picture.checksum) {
     some(:same_as(chosen)) => id == chosen
-    some(:new) => id >= was.photos.size
+    some(:new) => id >= was.photos.size and is_kept_apart(picture, id, now, answers, pictures)
     some(:awaited) | none => stands_alone(picture, id, now, pictures)
       and if id < was.photos.size {
         clues.share_details(picture, was.photos[id])
@@ -82,6 +82,21 @@ pub spec fn is_no_guess(
 spec fn stands_alone(picture: Picture, id: PhotoId, known: Catalog, pictures: [Picture]) -> Bool {
   every other in pictures {
     if known.pictures.get(other.checksum) == id { other.checksum == picture.checksum }
+  }
+}
+
+// The same, unless an answer says so.
+spec fn is_kept_apart(
+  picture: Picture,
+  id: PhotoId,
+  known: Catalog,
+  answers: Map<Checksum, Answer>,
+  pictures: [Picture],
+) -> Bool {
+  every other in pictures {
+    if known.pictures.get(other.checksum) == id {
+      other.checksum == picture.checksum or answers.get(other.checksum) == :same_as(id)
+    }
   }
 }
 

@@ -26,6 +26,21 @@ spec fn is_as_answered(
   }
 }
 
+spec fn are_answered_apart(
+  now: Catalog,
+  was: Catalog,
+  answers: Map<Checksum, Answer>,
+  pictures: [Picture],
+) -> Bool {
+  every picture in pictures {
+    if not was.pictures.has(picture.checksum)
+        and answers.get(picture.checksum) is some(:new)
+        and now.pictures.get(picture.checksum) is some(id) {
+      is_kept_apart(picture, id, now, answers, pictures)
+    }
+  }
+}
+
 // A photograph only comes to match a picture's capture details by a new picture that does.
 spec fn has_no_other_details(now: Catalog, was: Catalog, pictures: [Picture]) -> Bool {
   every id, photo in now.photos {
