@@ -1,12 +1,16 @@
 # Notes
 
 ## Open questions
+- **Should an out-of-date ledger be refused?** One that's restored from an older backup is taken as it is, so the addresses given since then are forgotten and can go to other photographs. `publish` could instead refuse a ledger that lacks an address in the tables beside it. But restoring only the ledger would then no longer undo a mistaken publication.
+- **Should a photograph keep all the capture details that it has had?** It keeps every name, but only its latest details. So after a clock is corrected, an export with the old time and another name is a new photograph, and one with the old time and the name of another frame of its burst is taken for that frame. Keeping them all would make questions of both, and needs a new field in the ledger.
+- **Should details that are nearly the same raise a question?** `.123` and `.12` are different fractions, and `Canon EOS R5` and `EOS R5` are different cameras. So an export that shortens either and is renamed, with no former name, loses its old links.
+- **Can thousands of pictures share one file name or one second?** Each new picture is compared with every photograph that shares either, so the time grows with the square. 10,000 that are all called `original.jpg`, or are all dated to one second, take 5 to 15 s. Doing better means comparing them in groups.
 - **What does the gallery listing look like?** The spec doesn't say. It's read as a CSV that already holds each picture's checksum and capture details, and no picture is opened.
 - **Which web server reads the redirect table?** The spec names none, so the table is a plain CSV of address, HTTP status and target.
 - **What about addresses from before the first run?** They aren't imported. Only the addresses that this command assigned are remembered.
 - **Does a publication wait for its uncertain matches?** Only the part in doubt does. An uncertain picture gets no address until it's settled, and the links that depend on the answer are on hold meanwhile.
 - **Should a published mistake be correctable?** Once a picture has been published as new, or as an earlier photograph, that's final, since a change would move addresses between photographs. So a file that's edited and renamed, with no capture details and no former name, loses its old links. A dry run shows that as a withdrawal beforehand.
-- **Is one second and one name enough?** If a published frame is replaced by a never-published frame of the same burst, under the same file name and with no fractions of a second, it can't be told from a new export, and is taken for one.
+- **Is one second and one name enough?** If a published frame is replaced by a never-published frame of the same burst, under the same file name and with no fractions of a second, it can't be told from a new export, and is taken for one. That's so even if both were asked about in an earlier listing, and only that frame is listed now. Remembering the rival would keep the question open.
 - **Is a copy that's later removed from its gallery a move?** No. A photograph that was put in Coast in one publication and taken out of Iceland in a later one looks just like one in an "All work" gallery, so as an earlier photograph it doesn't count for Coast. Nor does one that moved to Coast, came back while staying there too, and left again. If nothing else counts, Iceland is gone, and `settle` can redirect it.
 
 ## Rules that must always hold
@@ -24,12 +28,12 @@
 - An address is /gallery/ or /gallery/picture/, in lower case and without Latin accents. Other scripts are kept, and the tables don't percent-encode them. Each name is cut at 120 bytes.
 - A picture whose address is taken gets -2, -3 and so on, and keeps its number.
 - A gallery is known by its address, so an old gallery's name can be used again, and the photographs that it had before then count as having left it. Galleries don't nest.
-- A listing is refused if two galleries in it would share an address, or if one checksum has two capture times or cameras. One with a header and no rows withdraws everything.
+- A listing is refused if two galleries in it would share an address, if two columns have one name, even one that's ignored, or if one checksum has two capture times or cameras. One with a header and no rows withdraws everything.
 - File names are compared without folder, extension or case. A capture time's zone is ignored, and so is a camera or a fraction of a second that only one side has.
 - A photograph may be in several galleries. Its old link leads to its page in the same gallery, or else in that gallery's successor, or else to the first in the listing.
 - A withdrawn photograph that returns gets its addresses back. While its return is only a question, it stays gone.
 - A shared name alone raises no question about a photograph that's still listed, unless there are no capture details to compare and it's a former name or in one of that photograph's galleries. Nor does a shared file name about one that was already gone and has other capture details.
-- A picture with the capture details of a photograph that's still listed is new, unless they share a name too. Then it's asked about, even if both are first listed together.
+- A picture with the capture details of a photograph that's still listed is new, unless they share a name too. Then it's asked about, even if both are first listed together. Two that are first listed together with no capture details to compare are two photographs, whatever their names.
 - A picture that lacks its fraction of a second or its camera is asked about, and not matched, if it could as well be another new picture in the same listing.
 - A question shows its five likeliest candidates, but every missing candidate is on hold, and any photograph's address is accepted as the answer.
 - An answer about a picture can be changed until it's published, and waits if the picture isn't listed.

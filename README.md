@@ -60,14 +60,14 @@ A UTF-8 CSV with a row for each picture in each gallery. Other columns are ignor
 | `publish LISTING` | Updates the ledger and writes the tables. `--dry-run` prints the withdrawals and questions, and writes nothing. |
 | `settle QUESTION=ANSWER...` | Records answers for the next `publish`. For a picture, give the start of its checksum, and `new` or any address that the photograph has had. For a vanished gallery, give its address, and `gone` or its successor's address. |
 
-The exit code is 0 for success, 1 if `publish` did its work but has questions, and 2 for an error.
+The exit code is 0 for success, 1 if `publish` did its work but has questions, and 2 for an error. If only the printing fails, it's 101, or 141 for a closed pipe, and the files have been saved.
 
 | File | |
 |-|-|
 | `addresses.csv` | Where your site has to put each picture and gallery. |
 | `redirects.csv` | What your web server should answer at each old address: 301 (moved), 410 (gone) or 503 (on hold until a question is settled). |
 | `uncertain.csv` | The questions, with the likeliest answers and the evidence for each. An uncertain picture is left out of `addresses.csv` until it's settled. |
-| `ledger.json` | The memory of every address. **Back it up.** The tables can be made again, but this can't. |
+| `ledger.json` | The memory of every address. **Back it up after every publication.** The tables can be made again, but this can't, and an older copy would give the newer addresses out again. |
 
 ## How it decides
 
@@ -100,7 +100,7 @@ Only tested: how an address is spelled and numbered, and which of a photograph's
 - It's taken unasked for a new photograph only if no photograph that's left without a page has its capture details, or has its name and wasn't already gone.
 - An answer is used when its picture is listed, and kept until then. A publication makes none up. A picture that's answered `new` is a photograph of its own, unless another answer says that it's the same.
 
-Only tested: when two names or two sets of details count as the same, which details are kept from several rows or exports, that a photograph's earlier names are remembered, that a clear case is settled without a question, and the further cases that raise one, such as two exports side by side.
+A photograph's capture details are its latest ones. Only tested: when two names or two sets of details count as the same, which details are kept from several rows or exports, that a photograph's earlier names are remembered, that a clear case is settled without a question, and the further cases that raise one, such as two exports side by side.
 
 **Galleries**
 - A gallery's record keeps every photograph that it has shown, as one of its last pictures or as one that left, with the other galleries that showed it then. No publication puts a photograph on it twice. A record from a version that didn't note departures starts from its last pictures.
@@ -115,6 +115,6 @@ Only tested: when two names or two sets of details count as the same, which deta
 - The ledger is only loaded and saved, and the tables written, under a lock that a run takes once. That the lock keeps other runs out is only tested.
 - `settle` changes no address, photograph or gallery's record. That it notes the answers as they were typed is only tested.
 
-**Tests** also cover kills and power cuts, and pairs of commands at once. Random editing histories are checked against what the photographer really did, and against a model of the rule for successors, and their successors against those that the answers would have given beforehand. Random listings of lookalikes have to give the same tables when they're published again, and be settled by answering their questions. A script takes 50,000 photographs through the built program, where a publication typically takes a second.
+**Tests** also cover kills and power cuts, and pairs of commands at once. Random editing histories are checked against what the photographer really did, and against a model of the rule for successors, and their successors against those that the answers would have given beforehand. Random listings of lookalikes have to give the same tables when they're published again, and be settled by answering their questions. A script takes 50,000 photographs through the built program, where a publication typically takes a second. It takes about ten when every picture is a question, and far longer if thousands share one file name or one second.
 
 **Checked on every run:** that the ledger is readable, that its parts list the same photographs, and that it doesn't mix up the addresses of galleries and photographs.
