@@ -226,6 +226,34 @@ test "no address is reused while any file shows that the folder was in use" with
   })
 }
 
+fn read_ledger() -> Text {
+  read_file("links/ledger.json") else panic("there's no ledger")
+}
+
+fn out_of_date(address: Str) -> CommandResult {
+  refused(
+    "the tables have {address}, which ledger.json lacks. Restore the newer ledger, "
+      + "or move the tables away to go on with this one"
+  )
+}
+
+test "an older ledger is refused until the tables are moved away" with scenarios {
+  with_portfolio(() => {
+    backup = read_ledger()
+    write_file("later", samples.listing_text(["Sea,dawn,a", "Sea,noon,c,12:00:00"]))
+    write_file("other", samples.listing_text(["Sea,dawn,a", "Sea,noon,d,12:30:00"]))
+    expect run_command("publish later").exit_code == 0
+    write_file("links/ledger.json", backup)
+    before = folder_files.map(name => read_file("links/{name}"))
+    expect run_command("publish other {each("", "--dry-run")}") == out_of_date("/sea/noon/")
+    expect folder_files.map(name => read_file("links/{name}")) == before
+
+    lose("addresses.csv")
+    lose("redirects.csv")
+    expect run_command("publish other").exit_code == 0
+  })
+}
+
 // Saved before departures were recorded. The picture a has left Sea, Sky keeps Day as its successor
 // although Best ties with it, and Old has an answer.
 const ledger_without_departures: [u8] = embed "ledger_without_departures.json"
@@ -252,7 +280,7 @@ test "an older ledger keeps its links, and counts departures from then on" with 
 
 test "a damaged ledger is left as it is" with scenarios {
   with_portfolio(() => {
-    saved = read_file("links/ledger.json") else panic("there's no ledger")
+    saved = read_ledger()
     damaged: Text = each(
       "",
       "\{}",
