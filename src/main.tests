@@ -254,6 +254,50 @@ test "an older ledger is refused until the tables are moved away" with scenarios
   })
 }
 
+type Room = sea | sky
+type Print = a | b
+type Layouts = List<List<(Room, Print)>> where 1 <= it.size <= 4
+type Table = addresses | redirects
+
+// Any cell that starts with a slash, whichever column it's in.
+fn addresses_in_tables() -> List<Text> {
+  Table.all.flat_map(table => {
+    text = read_file("links/{table}.csv") else ""
+    text.split_in(ascii_set(",\n")).filter(cell => cell.starts_with("/")).map(cell => Text(cell))
+  })
+}
+
+test "a restored ledger is used only if the tables have nothing newer" (
+  layouts: Layouts,
+  restored: u8,
+  lost: Table?,
+) with scenarios {
+  scenarios.run(main, autostart: false, () => {
+    expect run_command("init") == CommandResult {}
+    var backups: List<(Text, List<Text>)> = [(read_ledger(), [])]
+    for layout in layouts {
+      text = layout.map(((room, print)) => "{room}:{print}").join(" ")
+      expect publish_layout(text).exit_code <= 1
+      backups.push((read_ledger(), addresses_in_tables()))
+    }
+
+    (backup, used_by_then) = backups[Int(restored) % backups.size]
+    write_file("links/ledger.json", backup)
+    if lost is some(table) { lose("{table}.csv") }
+    newer = addresses_in_tables().filter(address => not used_by_then.has(address))
+    before = folder_files.map(name => read_file("links/{name}"))
+    for options in ["--dry-run", ""] {
+      outcome = publish_layout("sea:c", options)
+      if newer.is_empty() {
+        expect outcome.exit_code == 0
+      } else {
+        expect newer.any(address => outcome == out_of_date(address))
+        expect folder_files.map(name => read_file("links/{name}")) == before
+      }
+    }
+  })
+}
+
 // Saved before departures were recorded. The picture a has left Sea, Sky keeps Day as its successor
 // although Best ties with it, and Old has an answer.
 const ledger_without_departures: [u8] = embed "ledger_without_departures.json"
