@@ -1,7 +1,6 @@
 # Notes
 
 ## Open questions
-- **Should an out-of-date ledger be refused?** One that's restored from an older backup is taken as it is, so the addresses given since then are forgotten and can go to other photographs. `publish` could instead refuse a ledger that lacks an address in the tables beside it. But restoring only the ledger would then no longer undo a mistaken publication.
 - **Should a photograph keep all the capture details that it has had?** It keeps every name, but only its latest details. So after a clock is corrected, an export with the old time and another name is a new photograph, and one with the old time and the name of another frame of its burst is taken for that frame. Keeping them all would make questions of both, and needs a new field in the ledger.
 - **Should details that are nearly the same raise a question?** `.123` and `.12` are different fractions, and `Canon EOS R5` and `EOS R5` are different cameras. So an export that shortens either and is renamed, with no former name, loses its old links.
 - **Can thousands of pictures share one file name or one second?** Each new picture is compared with every photograph that shares either, so the time grows with the square. 10,000 that are all called `original.jpg`, or are all dated to one second, take 5 to 15 s. Doing better means comparing them in groups.
@@ -23,6 +22,7 @@
 7. A vanished gallery is never marked gone unasked while a picture that moved out of it is still shown where it moved to.
 8. Every listed picture has a page or a question, and a link is on hold only while there's a question to settle.
 9. No gallery's address is a photograph's.
+10. A ledger that's older than its tables never hands out an address.
 
 ## Other rules
 - An address is /gallery/ or /gallery/picture/, in lower case and without Latin accents. Other scripts are kept, and the tables don't percent-encode them. Each name is cut at 120 bytes.
@@ -41,4 +41,5 @@
 - A vanished gallery is on hold if its photographs in doubt, last or earlier, could change the choice by all moving to any one gallery. That includes giving another gallery more of the last pictures. But if nothing counts, it's gone unless one of them is on hold, and gets a successor once an answer makes one count. A listed gallery that has only uncertain pictures is on hold too.
 - One of a gallery's last pictures stays so while it's on hold, even if the gallery's name is used again meanwhile. A withdrawn photograph has left, and counts if it's shown again.
 - `settle` can override any vanished gallery's successor. The answer follows that successor's own redirect, is on hold while that successor is, gives way to the count while that successor is gone, and is forgotten if the gallery returns.
+- A table is in its usual form if it's UTF-8 CSV with its usual header and that many cells in every row. Only its columns of addresses are compared with the ledger, and only the cells there that look like /gallery/ or /gallery/picture/. A table that can't be opened stops `publish`.
 - Runs in one folder take turns. If `publish` is cut short, the tables may be out of date until it's run again.

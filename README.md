@@ -67,7 +67,9 @@ The exit code is 0 for success, 1 if `publish` did its work but has questions, a
 | `addresses.csv` | Where your site has to put each picture and gallery. |
 | `redirects.csv` | What your web server should answer at each old address: 301 (moved), 410 (gone) or 503 (on hold until a question is settled). |
 | `uncertain.csv` | The questions, with the likeliest answers and the evidence for each. An uncertain picture is left out of `addresses.csv` until it's settled. |
-| `ledger.json` | The memory of every address. **Back it up after every publication.** The tables can be made again, but this can't, and an older copy would give the newer addresses out again. |
+| `ledger.json` | The memory of every address. **Back it up after every publication.** The tables can be made again, but this can't. |
+
+An older ledger would give the newer addresses out again. So `publish`, even as a dry run, refuses a ledger that lacks an address in `addresses.csv` or `redirects.csv`. Restore the newer ledger, or move the tables away to go on with the older one. A table that's missing, older than the ledger or not in its usual form is written afresh.
 
 ## How it decides
 
@@ -111,6 +113,7 @@ A photograph's capture details are its latest ones. Only tested: when two names 
 
 **Saving, by any command**
 - A ledger is only saved if it has every address, picture and gallery's photograph of the one that the run loaded, or if the run found neither a ledger nor a table. Looking for those is only tested.
+- A publication, even a dry run, is only worked out from a ledger that has every address that was read from the tables. Reading them is only tested.
 - The tables are only written after a ledger with all their live addresses has been saved, and a dry run saves nothing.
 - The ledger is only loaded and saved, and the tables written, under a lock that a run takes once. That the lock keeps other runs out is only tested.
 - `settle` changes no address, photograph or gallery's record. That it notes the answers as they were typed is only tested.

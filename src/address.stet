@@ -10,6 +10,10 @@ const max_slug_bytes = 120
 // A gallery's address has two slashes, and a photograph's has three.
 pub fn is_gallery(address: Str) -> Bool { slash_count(address) == 2 }
 
+pub fn is_address(text: Str) -> Bool {
+  text.starts_with("/") and text.ends_with("/") and slash_count(text) is 2 | 3
+}
+
 pub fn slash_count(address: Str) -> Int { address.bytes.count(byte => byte == '/') }
 
 pub fn of_gallery(name: Str) -> Address {

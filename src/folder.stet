@@ -1,10 +1,17 @@
 // The folder that holds a portfolio's ledger and the tables that are made from it.
 import io
 import json
+import ./address { Address }
 import ./ledger { Ledger, Publication }
 import ./reports
 
-pub type Problem = no_ledger | already_started | ledger_lost | damaged(Text) | listing_is_output
+pub type Problem =
+  | no_ledger
+  | already_started
+  | ledger_lost
+  | damaged(Text)
+  | out_of_date(lacks: Address)
+  | listing_is_output
 
 table Table | file_name: Str {
   addresses | "addresses.csv"
@@ -55,6 +62,23 @@ pub fn LockedFolder.load_ledger(self) -> Ledger {
   }
 
   ledger
+}
+
+// A ledger from an older backup would give the newer addresses to other photographs.
+pub fn LockedFolder.check_is_up_to_date(self, ledger: Ledger) {
+  for used in @addresses_in_tables() {
+    if not ledger.has_address(used) { fail Problem.out_of_date(used) }
+  }
+}
+
+fn LockedFolder.addresses_in_tables(self) -> List<Address> {
+  reports.addresses_in(@read_table(:addresses), @read_table(:redirects))
+}
+
+fn LockedFolder.read_table(self, table: Table) -> Text {
+  io.read_text("{@path}/{table.file_name}") catch io.Error { reason: :missing | :not_utf8, .. } {
+    ""
+  }
 }
 
 pub fn LockedFolder.save_ledger(self, ledger: Ledger) {

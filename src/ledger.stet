@@ -59,6 +59,10 @@ pub fn Ledger.has_proper_addresses(self) -> Bool {
   @addresses.has_no_gallery_address() and every used, _ in @galleries { address.is_gallery(used) }
 }
 
+pub fn Ledger.has_address(self, used: Address) -> Bool {
+  @addresses.owners.has(used) or @galleries.has(used)
+}
+
 // Whether it has all of an earlier ledger's addresses and pictures, for the same photographs, and
 // every photograph that each gallery has shown.
 pub spec fn Ledger.remembers(self, earlier: Ledger) -> Bool {

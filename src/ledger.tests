@@ -78,3 +78,18 @@ test "a link stays in its own gallery if the photograph is still there" {
   expect ledger.rules_after(["Best,two,a", "Sea,two,a"])
     == "/best/one/,301,/best/two/ /sea/one/,301,/sea/two/"
 }
+
+test "the tables' addresses read back, whatever the names" (
+  gallery: Text,
+  file: Text,
+  title: Text,
+) {
+  var ledger = Ledger.empty()
+  plain = samples.entries(["Sea,one,a"])
+  _ = ledger.publish(plain)
+  named = Entry { ..plain[0], gallery, gallery_address: address.of_gallery(gallery), file, title }
+  publication = ledger.publish([named])
+  expect Set.of(
+    reports.addresses_in(reports.addresses(publication), reports.redirects(publication))
+  ) == Set.of(ledger.addresses.owners.keys() + ledger.galleries.keys())
+}

@@ -4,6 +4,7 @@ import io
 import printf
 import system
 import ./folder { LockedFolder }
+import ./ledger { Ledger }
 import ./listing
 import ./reports
 import ./settle
@@ -58,6 +59,12 @@ claim before LockedFolder.save_ledger(_, now) {
     and every used, _ in now.galleries { not now.addresses.owners.has(used) }
 }
 
+// A ledger that's older than its tables hands out no address, even in a dry run.
+claim before Ledger.publish(was, _) {
+  last LockedFolder.addresses_in_tables returned in_tables
+    and every used in in_tables { was.addresses.owners.has(used) or was.galleries.has(used) }
+}
+
 // An address is on record before it's handed out.
 claim before LockedFolder.save_tables(_, publication) {
   last LockedFolder.save_ledger(_, saved) returned _ and saved.has_on_record(publication)
@@ -70,6 +77,7 @@ fn publish(links: Path, listing_file: Path, is_dry_run: Bool) -> u8 {
   entries = listing.parse(io.read_text(listing_file))
   locked = folder.lock(links)
   var ledger = locked.load_ledger()
+  locked.check_is_up_to_date(ledger)
   publication = ledger.publish(entries)
   if not is_dry_run {
     locked.save_ledger(ledger)
@@ -113,6 +121,9 @@ fn describe(problem: folder.Problem) -> Text {
     :ledger_lost => "this folder has tables but no ledger. Restore ledger.json from a backup, "
       + "or move the tables away to start afresh"
     :damaged(reason) => "ledger.json is damaged, so restore it from a backup: {reason}"
+    :out_of_date(used) =>
+      "the tables have {used}, which ledger.json lacks. Restore the newer ledger, "
+        + "or move the tables away to go on with this one"
     :listing_is_output => "the listing is one of the files that publish writes"
   }
 }

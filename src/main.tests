@@ -254,6 +254,43 @@ test "an older ledger is refused until the tables are moved away" with scenarios
   })
 }
 
+const address_header = "address,gallery_address,gallery,file,title,checksum"
+
+test "an address that the ledger lacks is found in any column of addresses" with scenarios {
+  (table, text, lacked) = each(
+    ("addresses", "{address_header}\n/sea/noon/,/sea/,Sea,noon,,c0\n", "/sea/noon/"),
+    ("addresses", "{address_header}\n/sea/dawn/,/sky/,Sky,dawn,,a0\n", "/sky/"),
+    ("redirects", "from,status,to\n/sea/noon/,410,\n", "/sea/noon/"),
+    ("redirects", "from,status,to\n/été/,503,\n", "/été/"),
+    ("redirects", "\u{feff}from,status,to\r\n\"/sea/\",301,\"/sky/\"\r\n", "/sky/"),
+  )
+
+  with_portfolio(() => {
+    write_file("links/{table}.csv", text)
+    expect run_command("publish first") == out_of_date(lacked)
+  })
+}
+
+test "a table that's older or not in its usual form is written afresh" with scenarios {
+  (table, bytes) = each(
+    ("addresses", concat([address_header, "\n/sea/dawn/,/sea/,/a/,/b/,/c/,a0\n"])),
+    ("addresses", concat(["from,status,to\n/sky/,410,\n"])),
+    ("redirects", concat(["from,status,to\n/sea/,301,/sk"])),
+    ("redirects", concat(["from,status,to\n/sky/,410\n"])),
+    ("redirects", concat(["from,status,to\n/sky/,410,\n\""])),
+    ("redirects", concat(["from,status,to\n/sky/,410,\n", [0xff]])),
+    ("redirects", concat(["\""])),
+    ("redirects", concat([""])),
+  )
+
+  with_portfolio(() => {
+    before = folder_files.map(name => read_file("links/{name}"))
+    write_file("links/{table}.csv", bytes)
+    expect run_command("publish first").exit_code == 0
+    expect folder_files.map(name => read_file("links/{name}")) == before
+  })
+}
+
 type Room = sea | sky
 type Print = a | b
 type Layouts = List<List<(Room, Print)>> where 1 <= it.size <= 4
@@ -305,6 +342,7 @@ const ledger_without_departures: [u8] = embed "ledger_without_departures.json"
 test "an older ledger keeps its links, and counts departures from then on" with scenarios {
   with_portfolio(() => {
     write_file("links/ledger.json", ledger_without_departures)
+    for table in Table.all { lose("{table}.csv") }
     expect publish_layout("Sea:c Coast:a Hills:b Day:d Best:d").exit_code == 0
     expect publish_layout("Coast:a Hills:b Day:d Best:d").exit_code == 0
     expect read_file("links/redirects.csv") == """

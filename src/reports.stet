@@ -1,17 +1,24 @@
 // The files that a publication hands to the site and to the photographer.
 import csv
+import ./address { Address }
 import ./galleries
 import ./ledger { Publication }
 import ./recognition
 
+const address_columns: List<Text> = [
+  "address", "gallery_address", "gallery", "file", "title", "checksum",
+]
+
+const redirect_columns: List<Text> = ["from", "status", "to"]
+
 // Where the site should put each row of the listing.
 pub fn addresses(publication: Publication) -> Text {
   var table = csv.Writer.for_programs(',', line_ending: :lf)
-  table.write_row(["address", "gallery_address", "gallery", "file", "title", "checksum"])
-  for address, page in publication.pages {
+  table.write_row(address_columns)
+  for live, page in publication.pages {
     entry = page.entry
     table.write_row([
-      address,
+      live,
       entry.gallery_address,
       entry.gallery,
       entry.file,
@@ -26,7 +33,7 @@ pub fn addresses(publication: Publication) -> Text {
 // Sorted by address, so that one publication's table can be compared with the last.
 pub fn redirects(publication: Publication) -> Text {
   var table = csv.Writer.for_programs(',', line_ending: :lf)
-  table.write_row(["from", "status", "to"])
+  table.write_row(redirect_columns)
   var rules = publication.gallery_rules.entry_list() + publication.photo_rules.entry_list()
   rules.sort_by(rule => rule.key[..])
   for rule in rules {
@@ -38,6 +45,26 @@ pub fn redirects(publication: Publication) -> Text {
   }
 
   table.take_text()
+}
+
+// Reads back the addresses in the tables that `addresses` and `redirects` wrote.
+pub fn addresses_in(address_table: Str, redirect_table: Str) -> List<Address> {
+  read_addresses(address_table, address_columns, ["address", "gallery_address"])
+    + read_addresses(redirect_table, redirect_columns, ["from", "to"])
+}
+
+// A table that isn't in its usual form has none.
+fn read_addresses(text: Str, columns: [Text], wanted: [Str]) -> List<Address> {
+  var found = List<Address>()
+  var reader = csv.named_reader(text, ',') catch _ { return [] }
+  if reader.names != columns { return [] }
+  while (reader.next() catch _ { return [] }) {
+    for column in wanted {
+      if reader.get(column) is some(cell) and address.is_address(cell) { found.push(cell) }
+    }
+  }
+
+  found
 }
 
 // A row for each possible answer to each question, likeliest first.
