@@ -64,6 +64,27 @@ test "a new frame of the burst is a rival, just as it would be if it were publis
   expect verdict([first, ["Sea,1,f,06:00:00.1", "Sea,2,b,06:00:00.4"]]) == "is a"
 }
 
+// In each of these, the picture f is asked about, and then the reason for the doubt is dropped.
+fn asked_about() -> List<List<Str>> {
+  rock: List<Str> = ["Sea,rock,a,06:00:00"]
+  doubtful: List<Str> = [each("Sea,wave,e,06:00:00", "Sea,rock,a"), "Sea,rock,f,06:00:00"]
+  if each(false, true) { [rock, doubtful, []] } else { [rock, doubtful] }
+}
+
+test "a question stays open when its rival is dropped, even after a listing without it" {
+  expect verdict(asked_about() + [["Sea,rock,f,06:00:00"]]) == "may be a"
+}
+
+test "a former name answers a question, if it would have made the match unasked" {
+  expect verdict(asked_about() + [["Sea,rock,f,06:00:00,rock"]]) == "is a"
+  expect verdict(asked_about() + [["Sea,rock,f,06:00:00,other"]]) == "may be a"
+  expect verdict(asked_about() + [["Sea,rock,f,,rock"]]) == "may be a"
+}
+
+test "a picture that was asked about is new once it has no candidate" {
+  expect verdict(asked_about() + [["Sea,rock,a", "Sea,gull,f,06:00:00"]]) == "is new"
+}
+
 test "a former name that points elsewhere casts doubt on a match" {
   expect verdict([["Sea,dawn,a,06:00:00", "Sea,dusk,b"], ["Sea,dawn,f,06:00:00,dusk"]])
     == "may be a or b"
