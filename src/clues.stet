@@ -27,6 +27,10 @@ pub spec fn share_name(picture: Picture, photo: Photo) -> Bool {
   any name in photo.names { picture.names.has(name) or picture.former_names.has(name) }
 }
 
+pub spec fn is_former_name(picture: Picture, photo: Photo) -> Bool {
+  any name in picture.former_names { photo.names.has(name) }
+}
+
 pub spec fn resembles(picture: Picture, photo: Photo) -> Bool {
   share_details(picture, photo) or share_name(picture, photo)
 }

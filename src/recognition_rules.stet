@@ -68,6 +68,7 @@ pub spec fn is_no_guess(
       and if id < was.photos.size {
         clues.share_details(picture, was.photos[id])
           and clues.share_name(picture, was.photos[id])
+          and is_confirmed_if_asked(picture, was.photos[id], answers)
           and matches_no_other(picture, id, now.photos)
           and every other in pictures {
             if is_stranger(other, was, answers) { not is_rival(other, picture, was.photos[id]) }
@@ -76,6 +77,15 @@ pub spec fn is_no_guess(
         is_plainly_new(picture, was.photos, now, pictures)
       }
   }
+}
+
+// Once a picture has been asked about, only its former name can stand in for an answer.
+spec fn is_confirmed_if_asked(
+  picture: Picture,
+  photo: Photo,
+  answers: Map<Checksum, Answer>,
+) -> Bool {
+  not answers.has(picture.checksum) or clues.is_former_name(picture, photo)
 }
 
 // No other listed picture is that photograph.
