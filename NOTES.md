@@ -9,7 +9,7 @@
 - **What about addresses from before the first run?** They aren't imported. Only the addresses that this command assigned are remembered.
 - **Does a publication wait for its uncertain matches?** Only the part in doubt does. An uncertain picture gets no address until it's settled, and the links that depend on the answer are on hold meanwhile.
 - **Should a published mistake be correctable?** Once a picture has been published as new, or as an earlier photograph, that's final, since a change would move addresses between photographs. So a file that's edited and renamed, with no capture details and no former name, loses its old links. A dry run shows that as a withdrawal beforehand.
-- **Is one second and one name enough?** If a published frame is replaced by a never-published frame of the same burst, under the same file name and with no fractions of a second, it can't be told from a new export, and is taken for one. That's so even if both were asked about in an earlier listing, and only that frame is listed now. Remembering the rival would keep the question open.
+- **Should a former name confirm a match if it was there all along?** It does. If two frames that both give one former name are asked about, and one is dropped, the other is matched. Telling these apart means remembering each question's former names.
 - **Is a copy that's later removed from its gallery a move?** No. A photograph that was put in Coast in one publication and taken out of Iceland in a later one looks just like one in an "All work" gallery, so as an earlier photograph it doesn't count for Coast. Nor does one that moved to Coast, came back while staying there too, and left again. If nothing else counts, Iceland is gone, and `settle` can redirect it.
 
 ## Rules that must always hold
@@ -23,6 +23,7 @@
 8. Every listed picture has a page or a question, and a link is on hold only while there's a question to settle.
 9. No gallery's address is a photograph's.
 10. A ledger that's older than its tables never hands out an address.
+11. A picture that was asked about is matched only by an answer or its former name.
 
 ## Other rules
 - An address is /gallery/ or /gallery/picture/, in lower case and without Latin accents. Other scripts are kept, and the tables don't percent-encode them. Each name is cut at 120 bytes.
@@ -36,7 +37,7 @@
 - A picture with the capture details of a photograph that's still listed is new, unless they share a name too. Then it's asked about, even if both are first listed together. Two that are first listed together with no capture details to compare are two photographs, whatever their names.
 - A picture that lacks its fraction of a second or its camera is asked about, and not matched, if it could as well be another new picture in the same listing.
 - A question shows its five likeliest candidates, but every missing candidate is on hold, and any photograph's address is accepted as the answer.
-- An answer about a picture can be changed until it's published, and waits if the picture isn't listed.
+- An answer about a picture can be changed until it's published, and waits if the picture isn't listed. An unanswered picture that has left the listing can't be settled until it's back.
 - A vanished gallery keeps its successor while that shows any of its pictures, last or earlier, even if none of them counts. It waits if the successor is still listed and one of them is in doubt.
 - A vanished gallery is on hold if its photographs in doubt, last or earlier, could change the choice by all moving to any one gallery. That includes giving another gallery more of the last pictures. But if nothing counts, it's gone unless one of them is on hold, and gets a successor once an answer makes one count. A listed gallery that has only uncertain pictures is on hold too.
 - One of a gallery's last pictures stays so while it's on hold, even if the gallery's name is used again meanwhile. A withdrawn photograph has left, and counts if it's shown again.

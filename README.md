@@ -74,6 +74,8 @@ An older ledger would give the newer addresses out again. So `publish`, even as 
 ## How it decides
 
 - **A picture** with a known checksum is that photograph. A new checksum is an earlier photograph if their capture details match each other and nothing else, and a file name or former name agrees too. Weaker or conflicting clues make a question, and no clue makes a new photograph.
+  - Once it has been asked about, it's only matched by an answer, or if all of that holds and the name that agrees is its `former_name`. That's so even if it misses some listings. If it has no candidate left, it's new. A dry run's questions aren't remembered.
+  - A frame that was never seen before, with a photograph's second and name, still passes for a new export of it, unless a fraction or a camera tells them apart.
 - **A vanished gallery** leads to where its pictures went, even if they left a few at a time.
   - Each of its last pictures counts for the galleries that it moved to. One that moved nowhere new counts for the other galleries that it was already in.
   - Each photograph that left in an earlier publication counts once for every gallery that shows it now, and didn't when the vanished gallery last showed it.
@@ -99,6 +101,7 @@ Only tested: how an address is spelled and numbered, and which of a photograph's
 - A photograph is on hold exactly when it has no page, wasn't already gone, and shares capture details or a name with a picture that's being asked about.
 - A photograph is in doubt if it's on hold or a question offers it, and only if it shares capture details or a name with a picture that's being asked about.
 - A new checksum is taken unasked for an earlier photograph only if they share capture details and a name, and no other listed picture is that photograph. No other photograph has the picture's details, and no other new, unanswered picture has those of either.
+- If it has been asked about, that name has to be its former name.
 - It's taken unasked for a new photograph only if no photograph that's left without a page has its capture details, or has its name and wasn't already gone.
 - An answer is used when its picture is listed, and kept until then. A publication makes none up. A picture that's answered `new` is a photograph of its own, unless another answer says that it's the same.
 
@@ -112,7 +115,7 @@ A photograph's capture details are its latest ones. Only tested: when two names 
 - An answer of `gone`, or one that names a live gallery, is obeyed unless the gallery is still listed. One that names a gallery that has vanished too gives either that one's redirect or hold, or the rule for no answer. That it only gives the last while that gallery is gone is only tested.
 
 **Saving, by any command**
-- A ledger is only saved if it has every address, picture and gallery's photograph of the one that the run loaded, or if the run found neither a ledger nor a table. Looking for those is only tested.
+- A ledger is only saved if it has every address, picture, picture that was asked about and gallery's photograph of the one that the run loaded, or if the run found neither a ledger nor a table. Looking for those is only tested.
 - A publication, even a dry run, is only worked out from a ledger that has every address that was read from the tables. Reading them is only tested.
 - The tables are only written after a ledger with all their live addresses has been saved, and a dry run saves nothing.
 - The ledger is only loaded and saved, and the tables written, under a lock that a run takes once. That the lock keeps other runs out is only tested.

@@ -38,6 +38,7 @@ pub spec fn resembles(picture: Picture, photo: Photo) -> Bool {
 pub fn Clues.between(picture: Picture, photo: Photo) -> Clues {
   claim (result.capture is :agrees) == share_details(picture, photo)
   claim (result.name is not :other) == share_name(picture, photo)
+  claim (result.name is :former) == is_former_name(picture, photo)
 
   Clues { capture: capture_clue(picture, photo), name: name_clue(picture, photo) }
 }

@@ -360,6 +360,45 @@ test "an older ledger keeps its links, and counts departures from then on" with 
   })
 }
 
+// The parts of a ledger as earlier versions wrote them.
+fn write_ledger(catalog: Str, owners: Str, galleries: Str, answers: Str = "") {
+  write_file(
+    "links/ledger.json",
+    "\{\"catalog\":\{{catalog}},\"addresses\":\{\"owners\":\{{owners}}},"
+      + "\"galleries\":\{{galleries}},\"answers\":\{{answers}}}",
+  )
+}
+
+test "a question from an earlier version stays open until a former name is given" with scenarios {
+  scenarios.run(main, autostart: false, () => {
+    expect run_command("init") == CommandResult {}
+    write_ledger(
+      `"photos":[{"capture":{"second":"2019-06-01 04:00:00"},"names":["a"],"galleries":["/sea/"]}],`
+        + `"pictures":{"a000000000000000":0}`,
+      `"/sea/rock/":0`,
+      `"/sea/":{"is_live":false,"members":[{"photo":0}]}`,
+      `"b000000000000000":"awaited","c000000000000000":"awaited"`,
+    )
+
+    write_file("wrong", samples.listing_text(["Sea,a.jpg,b,04:00:00"]))
+    expect run_command("publish wrong --dry-run") == CommandResult {
+      exit_code: 1,
+      stdout: """
+        question,about,candidate,evidence
+        "b000000000000000","a.jpg in Sea (line 2)","/sea/rock/","same capture details and same name in the same gallery"
+        0 picture pages, 0 redirects, 0 gone, 2 on hold, 1 question to settle
+
+        """,
+    }
+
+    expect run_command("publish wrong").exit_code == 1
+    write_file("right", samples.listing_text(["Sea,rock.jpg,c,04:00:00,a.jpg"]))
+    expect run_command("publish right") == CommandResult {
+      stdout: "1 picture page, 0 redirects, 0 gone, 0 on hold, 0 questions to settle\n",
+    }
+  })
+}
+
 test "a damaged ledger is left as it is" with scenarios {
   with_portfolio(() => {
     saved = read_ledger()

@@ -16,8 +16,9 @@ pub data Candidate { photo: PhotoId, clues: Clues }
 // A picture that may or may not be an earlier photograph.
 pub data Question { picture: Picture, likeliest: List<Candidate>, candidate_count: Size }
 
-// What the photographer has said about an uncertain picture.
-pub type Answer = awaited | new | same_as(PhotoId)
+// What the photographer has said about an uncertain picture. Its question has lapsed if it left the
+// listing unanswered.
+pub type Answer = awaited | lapsed | new | same_as(PhotoId)
 
 pub Answer is Json
 
@@ -103,14 +104,26 @@ pub fn recognize(
   claim every id in result.held { result.doubted.has(id) }
 
   record_known_and_answered(edit known, answers, pictures)
-  record_sure_matches(edit known, pictures)
+  record_sure_matches(edit known, answers, pictures)
   record_plainly_new(edit known, pictures)
   doubts = ask_about_the_rest(known, pictures)
 
-  // An answer whose picture wasn't listed this time is kept for when it is.
-  answers.retain((checksum, answer) => answer is not :awaited and not known.pictures.has(checksum))
-  for question in doubts.questions { answers[question.picture.checksum] = :awaited }
+  note_questions(edit answers, known, doubts.questions)
   doubts
+}
+
+// A question or an answer whose picture wasn't listed this time is kept for when it is.
+fn note_questions(edit answers: Map<Checksum, Answer>, known: Catalog, questions: [Question]) {
+  proved require every question in questions { is_stranger(question.picture, known, answers) }
+  claim keeps_answers(answers, old answers, known)
+  claim every question in questions { answers.get(question.picture.checksum) == :awaited }
+
+  answers.retain((checksum, _) => not known.pictures.has(checksum))
+  for _, edit answer in answers {
+    if answer is :awaited { answer = :lapsed }
+  }
+
+  for question in questions { answers[question.picture.checksum] = :awaited }
 }
 
 fn unknown(known: Catalog, pictures: [Picture]) -> List<Picture> {
@@ -137,18 +150,21 @@ fn record_known_and_answered(
     match answers.get(picture.checksum) {
       some(:new) => known.record(picture)
       some(:same_as(id)) => known.record(picture, same_as: id)
-      some(:awaited) | none => if known.pictures.has(picture.checksum) { known.record(picture) }
+      some(:awaited | :lapsed) | none => if known.pictures.has(picture.checksum) {
+        known.record(picture)
+      }
     }
   }
 }
 
-fn record_sure_matches(edit known: Catalog, pictures: [Picture]) {
+fn record_sure_matches(edit known: Catalog, answers: Map<Checksum, Answer>, pictures: [Picture]) {
   proved require are_distinct(pictures)
   claim known.adds_to(old known, pictures)
   claim has_no_other_details(known, old known, pictures)
   claim every picture in pictures {
     if known.pictures.get(picture.checksum) is some(id) {
-      (old known).pictures.has(picture.checksum) or is_sure(picture, id, old known, pictures)
+      (old known).pictures.has(picture.checksum)
+        or is_sure(picture, id, old known, answers, pictures)
     }
   }
 
@@ -157,16 +173,18 @@ fn record_sure_matches(edit known: Catalog, pictures: [Picture]) {
   rivals = CaptureIndex.new(strangers.map(picture => picture.capture))
 
   // All are decided before any is recorded, so the order of the listing doesn't matter.
-  matches = strangers.map(picture => sure_match(picture, known.photos, archive, rivals))
+  matches = strangers.map(
+    picture => sure_match(picture, answers.has(picture.checksum), known.photos, archive, rivals)
+  )
   prove every at, picture in strangers {
-    if matches[at] is some(id) { is_sure(picture, id, known, pictures) }
+    if matches[at] is some(id) { is_sure(picture, id, known, answers, pictures) }
   }
 
   for at, picture in strangers {
     invariant has_no_other_details(known, old known, pictures)
     invariant every other in pictures {
       if known.pictures.get(other.checksum) is some(id) {
-        (old known).pictures.has(other.checksum) or is_sure(other, id, old known, pictures)
+        (old known).pictures.has(other.checksum) or is_sure(other, id, old known, answers, pictures)
       }
     }
 
@@ -179,6 +197,7 @@ fn record_sure_matches(edit known: Catalog, pictures: [Picture]) {
 // export may number them afresh.
 fn sure_match(
   picture: Picture,
+  was_asked: Bool,
   photos: [Photo],
   archive: Archive,
   rivals: CaptureIndex,
@@ -190,7 +209,9 @@ fn sure_match(
   }
 
   claim if result is some(id) {
-    clues.share_name(picture, photos[id]) and not archive.listed.has(id)
+    clues.share_name(picture, photos[id])
+      and not archive.listed.has(id)
+      and (not was_asked or clues.is_former_name(picture, photos[id]))
   }
 
   claim if result is some(id)
@@ -212,6 +233,8 @@ fn sure_match(
   match Clues.between(picture, photo).name {
     :former => id
     :other => none
+    // Whatever cast doubt on it is no less true for having left the listing.
+    :same | :same_in_gallery if was_asked => none
     // A former name that belongs to another photograph contradicts the match.
     :same | :same_in_gallery => if picture.former_names.any(name => archive.by_name.has(name)) {
       none

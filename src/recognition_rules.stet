@@ -17,9 +17,15 @@ pub spec fn keeps_answers(
   was: Map<Checksum, Answer>,
   known: Catalog,
 ) -> Bool {
-  (every checksum, answer in now { answer is :awaited or was.get(checksum) == answer })
+  (every checksum, answer in now {
+    answer is :awaited
+      or was.get(checksum) == answer
+      or (answer is :lapsed and was.get(checksum) == :awaited)
+  })
     and every checksum, answer in was {
-      answer is :awaited or known.pictures.has(checksum) or now.get(checksum) == answer
+      known.pictures.has(checksum)
+        or now.get(checksum) == answer
+        or (answer is :awaited | :lapsed and now.get(checksum) is some(:awaited | :lapsed))
     }
 }
 
@@ -47,7 +53,7 @@ pub spec fn are_rightly_doubted(
 // Whether a listed picture has a new checksum, and no answer says which photograph it is.
 pub spec fn is_stranger(picture: Picture, known: Catalog, answers: Map<Checksum, Answer>) -> Bool {
   not known.pictures.has(picture.checksum)
-    and answers.get(picture.checksum) is none | some(:awaited)
+    and answers.get(picture.checksum) is none | some(:awaited | :lapsed)
 }
 
 // Whether a listing's picture may be recorded as the photograph `id`, as the catalog goes from
@@ -64,7 +70,7 @@ pub spec fn is_no_guess(
   match answers.get(picture.checksum) {
     some(:same_as(chosen)) => id == chosen
     some(:new) => id >= was.photos.size and is_kept_apart(picture, id, now, answers, pictures)
-    some(:awaited) | none => stands_alone(picture, id, now, pictures)
+    some(:awaited | :lapsed) | none => stands_alone(picture, id, now, pictures)
       and if id < was.photos.size {
         clues.share_details(picture, was.photos[id])
           and clues.share_name(picture, was.photos[id])

@@ -14,12 +14,14 @@ pub fn answer(edit state: Ledger, answers: [Text]) {
   // An answer alone changes nobody's address, and nothing that's recorded of a gallery.
   claim identical(state.addresses, old state.addresses)
   claim identical(state.catalog, old state.catalog)
+  claim every checksum, _ in old state.answers { state.answers.has(checksum) }
   claim every used, _ in state.galleries { (old state.galleries).has(used) }
   claim every used, was in old state.galleries {
     state.galleries.get(used) is some(now) and now == Gallery { ..was, answer: now.answer }
   }
 
-  uncertain = state.answers.keys().sorted()
+  uncertain =
+    state.answers.keys().filter(checksum => state.answers[checksum] is not :lapsed).sorted()
   for written in answers {
     (question, some(reply)) = written.cut('=')
       else fail Refused { reason: "\"{written}\" isn't in the form QUESTION=ANSWER" }

@@ -41,6 +41,16 @@ test "an answer can be changed, and waits for its picture, but is final once pub
   expect refusal(state, "f1=new") == `no uncertain picture's checksum starts with "f1"`
 }
 
+test "a question whose picture has left the listing isn't answered by mistake" {
+  var state = after(["Sea:ab"])
+  _ = publish_edits(edit state)
+  _ = state.publish(samples.entries(["Sea,b,f2"]))
+  expect refusal(state, "f1=new") == `no uncertain picture's checksum starts with "f1"`
+  expect refusal(state, "f=new") == "accepted"
+  _ = publish_edits(edit state)
+  expect refusal(state, "f1=new") == "accepted"
+}
+
 test "an answer about a picture has to name one question and a known address" {
   var state = after(["Sea:ab"])
   _ = publish_edits(edit state)

@@ -22,7 +22,7 @@ spec fn is_as_answered(
   match answers.get(picture.checksum) {
     some(:same_as(chosen)) => recorded == chosen
     some(:new) => recorded is some(id) and id >= was.photos.size
-    some(:awaited) | none => recorded is none
+    some(:awaited | :lapsed) | none => recorded is none
   }
 }
 
@@ -56,10 +56,17 @@ spec fn has_no_other_details(now: Catalog, was: Catalog, pictures: [Picture]) ->
   }
 }
 
-spec fn is_sure(picture: Picture, id: PhotoId, known: Catalog, pictures: [Picture]) -> Bool {
+spec fn is_sure(
+  picture: Picture,
+  id: PhotoId,
+  known: Catalog,
+  answers: Map<Checksum, Answer>,
+  pictures: [Picture],
+) -> Bool {
   known.photos.get(id) is some(photo)
     and clues.share_details(picture, photo)
     and clues.share_name(picture, photo)
+    and is_confirmed_if_asked(picture, photo, answers)
     and not known.is_listed(id, pictures)
     and matches_no_other(picture, id, known.photos)
     and every other in pictures {
