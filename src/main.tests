@@ -399,6 +399,48 @@ test "a question from an earlier version stays open until a former name is given
   })
 }
 
+// Each row is file,title,checksum,taken,camera, with a letter for the checksum and a time of day.
+fn publish_to_sea(rows: [Str], options: Str = "") -> CommandResult {
+  var text = "gallery,file,title,checksum,taken,camera\n"
+  for row in rows {
+    [file, title, letter, time, camera] = row.split(',').list() else panic("a row has five cells")
+    text.add("Sea,{file},{title},{letter.repeat(16)},2019-06-01 {time},{camera}\n")
+  }
+
+  write_file("listing.csv", text)
+  run_command("publish listing.csv {options}")
+}
+
+test "a shortened fraction or camera is asked about, and a burst isn't" with scenarios {
+  scenarios.run(main, autostart: false, () => {
+    expect run_command("init") == CommandResult {}
+    expect publish_to_sea([
+      "a.jpg,Rock,a,04:00:00.123,",
+      "b.jpg,Dawn,b,05:00:00,Canon EOS R5",
+      "1.jpg,One,c,06:00:00.1,",
+      "2.jpg,Two,d,06:00:00.4,",
+    ]).exit_code == 0
+
+    exports: List<Str> = [
+      "y.jpg,Rock,e,04:00:00.12,",
+      "z.jpg,Dawn,f,05:00:00,EOS R5",
+      "1.jpg,One,1,06:00:00.1,",
+      "2.jpg,Two,2,06:00:00.4,",
+    ]
+
+    expect publish_to_sea(exports, "--dry-run") == CommandResult {
+      exit_code: 1,
+      stdout: """
+        question,about,candidate,evidence
+        "eeeeeeeeeeeeeeee","y.jpg in Sea (line 2)","/sea/rock/","same second and another name"
+        "ffffffffffffffff","z.jpg in Sea (line 3)","/sea/dawn/","same second and another name"
+        2 picture pages, 0 redirects, 0 gone, 2 on hold, 2 questions to settle
+
+        """,
+    }
+  })
+}
+
 test "a damaged ledger is left as it is" with scenarios {
   with_portfolio(() => {
     saved = read_ledger()

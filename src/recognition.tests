@@ -46,6 +46,20 @@ test "one clue is only enough for a question" {
   expect verdict([["Sea,dawn,a,06:00:00"], ["Sea,dawn,f,07:00:00"]]) == "may be a"
 }
 
+test "a photograph with no page is a candidate for any picture from its second" {
+  first: List<Str> = ["Sea,dawn,a,06:00:00.123"]
+  export: List<Str> = [each("Sky,sunrise,f,06:00:00.12", "Sky,dawn,f,06:00:00.12")]
+  expect verdict([first, export]) == "may be a"
+  expect verdict([first, [], export]) == "may be a"
+  expect verdict([first, ["Sea,dawn,a"] + export]) == "is new"
+}
+
+test "the same second ranks below the same capture details, and above any name" {
+  expect verdict([["Sea,1,a,06:00:00.1", "Sea,2,b,06:00:00.4"], ["Sea,1,f,06:00:00.4,1"]])
+    == "may be b or a"
+  expect verdict([["Sea,1,a", "Sea,2,b,06:00:00.4"], ["Sea,3,f,06:00:00.1,1"]]) == "may be b or a"
+}
+
 test "a name doesn't decide between the frames of a burst" {
   burst: List<Str> = ["Sea,1,a,06:00:00", "Sea,2,b,06:00:00"]
   expect verdict([burst, ["Sea,2,f,06:00:00"]]) == "may be b or a"
