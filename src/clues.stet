@@ -23,6 +23,10 @@ pub spec fn share_details(picture: Picture, photo: Photo) -> Bool {
   picture.capture is some(details) and capture.agrees(photo.capture, details)
 }
 
+pub spec fn share_second(picture: Picture, photo: Photo) -> Bool {
+  picture.capture is some(details) and photo.capture is some(was) and was.second == details.second
+}
+
 pub spec fn share_name(picture: Picture, photo: Photo) -> Bool {
   any name in photo.names { picture.names.has(name) or picture.former_names.has(name) }
 }

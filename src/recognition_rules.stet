@@ -127,7 +127,7 @@ spec fn is_rival(other: Picture, picture: Picture, photo: Photo) -> Bool {
       or (picture.capture is some(details) and capture.agrees(other.capture, details)))
 }
 
-// No photograph that's left without a picture has its capture details, or its name unless that one
+// No photograph that's left without a picture has its second, or its name unless that one
 // was already gone.
 spec fn is_plainly_new(
   picture: Picture,
@@ -141,7 +141,7 @@ spec fn is_plainly_new(
 }
 
 spec fn calls_for_question(picture: Picture, photo: Photo) -> Bool {
-  clues.share_details(picture, photo)
+  clues.share_second(picture, photo)
     or (clues.share_name(picture, photo) and not photo.is_withdrawn)
 }
 
