@@ -2,7 +2,6 @@
 
 ## Open questions
 - **Should a photograph keep all the capture details that it has had?** It keeps every name, but only its latest details. So after a clock is corrected, an export with the old time and another name is a new photograph, and one with the old time and the name of another frame of its burst is taken for that frame. Keeping them all would make questions of both, and needs a new field in the ledger.
-- **Should details that are nearly the same raise a question?** `.123` and `.12` are different fractions, and `Canon EOS R5` and `EOS R5` are different cameras. So an export that shortens either and is renamed, with no former name, loses its old links.
 - **Can thousands of pictures share one file name or one second?** Each new picture is compared with every photograph that shares either, so the time grows with the square. 10,000 that are all called `original.jpg`, or are all dated to one second, take 5 to 15 s. Doing better means comparing them in groups.
 - **What does the gallery listing look like?** The spec doesn't say. It's read as a CSV that already holds each picture's checksum and capture details, and no picture is opened.
 - **Which web server reads the redirect table?** The spec names none, so the table is a plain CSV of address, HTTP status and target.
@@ -24,6 +23,7 @@
 9. No gallery's address is a photograph's.
 10. A ledger that's older than its tables never hands out an address.
 11. A picture that was asked about is matched only by an answer or its former name.
+12. No picture is taken unasked for new while a photograph that has had its second has no page.
 
 ## Other rules
 - An address is /gallery/ or /gallery/picture/, in lower case and without Latin accents. Other scripts are kept, and the tables don't percent-encode them. Each name is cut at 120 bytes.
@@ -33,9 +33,10 @@
 - File names are compared without folder, extension or case. A capture time's zone is ignored, and so is a camera or a fraction of a second that only one side has.
 - A photograph may be in several galleries. Its old link leads to its page in the same gallery, or else in that gallery's successor, or else to the first in the listing.
 - A withdrawn photograph that returns gets its addresses back. While its return is only a question, it stays gone.
-- A shared name alone raises no question about a photograph that's still listed, unless there are no capture details to compare and it's a former name or in one of that photograph's galleries. Nor does a shared file name about one that was already gone and has other capture details.
+- A shared name alone raises no question about a photograph that's still listed, unless there are no capture details to compare and it's a former name or in one of that photograph's galleries. Nor does a shared file name about one that was already gone and is dated to another second.
 - A picture with the capture details of a photograph that's still listed is new, unless they share a name too. Then it's asked about, even if both are first listed together. Two that are first listed together with no capture details to compare are two photographs, whatever their names.
 - A picture that lacks its fraction of a second or its camera is asked about, and not matched, if it could as well be another new picture in the same listing.
+- A candidate with the `same second` comes after all those with the `same capture details` and before all others, whatever their names.
 - A question shows its five likeliest candidates, but every missing candidate is on hold, and any photograph's address is accepted as the answer.
 - An answer about a picture can be changed until it's published, and waits if the picture isn't listed. An unanswered picture that has left the listing can't be settled until it's back.
 - A vanished gallery keeps its successor while that shows any of its pictures, last or earlier, even if none of them counts. It waits if the successor is still listed and one of them is in doubt.

@@ -74,6 +74,7 @@ An older ledger would give the newer addresses out again. So `publish`, even as 
 ## How it decides
 
 - **A picture** with a known checksum is that photograph. A new checksum is an earlier photograph if their capture details match each other and nothing else, and a file name or former name agrees too. Weaker or conflicting clues make a question, and no clue makes a new photograph.
+  - A photograph that isn't recognized in the listing, gone or not, is a candidate for any new, unmatched picture from its second, whatever the name, fraction or camera. If the details differ, the evidence is `same second`.
   - Once it has been asked about, it's only matched by an answer, or if all of that holds and the name that agrees is its `former_name`. That's so even if it misses some listings. If it has no candidate left, it's new. A dry run's questions aren't remembered.
   - A frame that was never seen before, with a photograph's second and name, still passes for a new export of it, unless a fraction or a camera tells them apart.
 - **A vanished gallery** leads to where its pictures went, even if they left a few at a time.
@@ -97,12 +98,12 @@ The proofs about a publication are of what's worked out from any ledger and any 
 Only tested: how an address is spelled and numbered, and which of a photograph's pages a link prefers.
 
 **Pictures**
-- Every row of the listing has a page or a question, and never both. A question offers at least one photograph, and only those that share the picture's capture details or a name.
-- A photograph is on hold exactly when it has no page, wasn't already gone, and shares capture details or a name with a picture that's being asked about.
-- A photograph is in doubt if it's on hold or a question offers it, and only if it shares capture details or a name with a picture that's being asked about.
+- Every row of the listing has a page or a question, and never both. A question offers at least one photograph, and only those that share the picture's second or a name.
+- A photograph is on hold exactly when it has no page, wasn't already gone, and shares a second or a name with a picture that's being asked about.
+- A photograph is in doubt if it's on hold or a question offers it, and only if it shares a second or a name with a picture that's being asked about.
 - A new checksum is taken unasked for an earlier photograph only if they share capture details and a name, and no other listed picture is that photograph. No other photograph has the picture's details, and no other new, unanswered picture has those of either.
 - If it has been asked about, that name has to be its former name.
-- It's taken unasked for a new photograph only if no photograph that's left without a page has its capture details, or has its name and wasn't already gone.
+- It's taken unasked for a new photograph only if no photograph that's left without a page has its second, or has its name and wasn't already gone.
 - An answer is used when its picture is listed, and kept until then. A publication makes none up. A picture that's answered `new` is a photograph of its own, unless another answer says that it's the same.
 
 A photograph's capture details are its latest ones. Only tested: when two names or two sets of details count as the same, which details are kept from several rows or exports, that a photograph's earlier names are remembered, that a clear case is settled without a question, and the further cases that raise one, such as two exports side by side.

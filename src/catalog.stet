@@ -16,6 +16,10 @@ pub data Photo {
   is_withdrawn: Bool = false,
 }
 
+pub fn Photo.seconds(self) -> List<Text> {
+  if @capture is some(details) { [details.second] } else { [] }
+}
+
 // Whether it's what a new photograph's first picture makes it.
 pub spec fn Photo.describes(self, picture: Picture) -> Bool {
   @capture == picture.capture and has_names_of(picture, @names)

@@ -5,7 +5,8 @@ import ./picture { Picture }
 
 // The weights only order the candidates for the photographer. They never decide a match.
 pub table CaptureClue | weight: Int | description: Str {
-  agrees              | 4           | "same capture details"
+  agrees              | 8           | "same capture details"
+  same_second         | 4           | "same second"
   unknown             | 0           | "no capture details to compare"
   conflicts           | -2          | "other capture details"
 }
@@ -36,11 +37,12 @@ pub spec fn is_former_name(picture: Picture, photo: Photo) -> Bool {
 }
 
 pub spec fn resembles(picture: Picture, photo: Photo) -> Bool {
-  share_details(picture, photo) or share_name(picture, photo)
+  share_second(picture, photo) or share_name(picture, photo)
 }
 
 pub fn Clues.between(picture: Picture, photo: Photo) -> Clues {
   claim (result.capture is :agrees) == share_details(picture, photo)
+  claim (result.capture is :agrees | :same_second) == share_second(picture, photo)
   claim (result.name is not :other) == share_name(picture, photo)
   claim (result.name is :former) == is_former_name(picture, photo)
 
@@ -52,7 +54,8 @@ pub fn Clues.weight(self) -> Int { @capture.weight + @name.weight }
 fn capture_clue(picture: Picture, photo: Photo) -> CaptureClue {
   now = picture.capture else return :unknown
   was = photo.capture else return :unknown
-  if was.agrees_with(now) { :agrees } else { :conflicts }
+  if was.second != now.second { return :conflicts }
+  if was.agrees_with(now) { :agrees } else { :same_second }
 }
 
 fn name_clue(picture: Picture, photo: Photo) -> NameClue {
@@ -71,16 +74,22 @@ pub type Standing =
 // Whether to ask if a picture is this photograph. Names such as IMG_0001 come round again, so a
 // name alone counts for most when a link is about to be given up.
 pub table is_candidate(standing: Standing, capture: CaptureClue, name: NameClue) -> Bool {
-  :listed    | :agrees    | :other                      => false
-  _          | :agrees    | _                           => true
-  _          | _          | :other                      => false
-  :listed    | :unknown   | :former or :same_in_gallery => true
-  :listed    | _          | _                           => false
-  :withdrawn | :conflicts | :same or :same_in_gallery   => false
-  _          | _          | _                           => true
+  :listed    | :agrees                 | :other                      => false
+  :listed    | :same_second            | _                           => false
+  _          | :agrees or :same_second | _                           => true
+  _          | _                       | :other                      => false
+  :listed    | :unknown                | :former or :same_in_gallery => true
+  :listed    | _                       | _                           => false
+  :withdrawn | :conflicts              | :same or :same_in_gallery   => false
+  _          | _                       | _                           => true
 }
 
 // Any clue at all is enough to keep a photograph from being marked gone unasked.
 claim every capture: CaptureClue, name: NameClue {
-  is_candidate(:missing, capture, name) == (capture is :agrees or name is not :other)
+  is_candidate(:missing, capture, name) == (capture is :agrees | :same_second or name is not :other)
+}
+
+// A photograph that's still listed is only offered for a name, and if its details allow.
+claim every capture: CaptureClue, name: NameClue {
+  if is_candidate(:listed, capture, name) { capture is :agrees | :unknown and name is not :other }
 }

@@ -6,7 +6,7 @@ import ./capture { CaptureIndex }
 import ./catalog { Catalog, Photo, PhotoId }
 import ./clues { Clues, Standing }
 import ./listing { Checksum }
-import ./picture { Name, Picture, are_distinct }
+import ./picture { Picture, are_distinct }
 
 // Hundreds of photographs may share a name such as 01.jpg, so a question shows just the likeliest.
 const candidates_shown = 5
@@ -28,11 +28,15 @@ pub data Doubts {
   held: Set<PhotoId> = Set(),     // Those of them that an answer could save from being gone.
 }
 
+// The photographs that are filed under each key.
+type Index = Map<Text, List<PhotoId>>
+
 // The catalog's photographs, arranged for looking up.
 type Archive {
   captures: CaptureIndex,
-  by_name: Map<Name, List<PhotoId>>,
+  by_name: Index,
   listed: Set<PhotoId>,  // Those that have been recognized in this listing.
+  unlisted_by_second: Index,
 }
 
 fn Archive.new(known: Catalog, pictures: [Picture]) -> Archive {
@@ -44,32 +48,37 @@ fn Archive.new(known: Catalog, pictures: [Picture]) -> Archive {
 
   claim every id: PhotoId { result.listed.has(id) == known.is_listed(id, pictures) }
 
+  listed = Set.of(pictures.filter_map(picture => known.pictures.get(picture.checksum)))
   Archive {
     captures: CaptureIndex.new(known.photos.map(photo => photo.capture)),
-    by_name: index_by_name(known.photos),
-    listed: Set.of(pictures.filter_map(picture => known.pictures.get(picture.checksum))),
+    by_name: index_by(known.photos.map(photo => photo.names)),
+    listed,
+    unlisted_by_second: index_by(List.filled_by(known.photos.size, id => {
+      if listed.has(id) { [] } else { known.photos[id].seconds() }
+    })),
   }
 }
 
-fn index_by_name(photos: [Photo]) -> Map<Name, List<PhotoId>> {
-  claim every id, photo in photos { is_under_names(id, photo.names, result) }
+// Takes each photograph's keys.
+fn index_by(keys: [List<Text>]) -> Index {
+  claim every id, own in keys { is_filed(id, own, result) }
   claim every _, ids in result {
-    every id in ids { id < photos.size }
+    every id in ids { id < keys.size }
   }
 
-  var by_name = Map<Name, List<PhotoId>>()
-  for id, photo in photos {
-    invariant every done in 0..id { is_under_names(done, photos[done].names, by_name) }
+  var index = Index()
+  for id, own in keys {
+    invariant every done in 0..id { is_filed(done, keys[done], index) }
 
-    for at, name in photo.names {
-      invariant every done in 0..id { is_under_names(done, photos[done].names, by_name) }
-      invariant is_under_names(id, photo.names[..at], by_name)
+    for at, key in own {
+      invariant every done in 0..id { is_filed(done, keys[done], index) }
+      invariant is_filed(id, own[..at], index)
 
-      by_name.get_or_insert(name, []).push(id)
+      index.get_or_insert(key, []).push(id)
     }
   }
 
-  by_name
+  index
 }
 
 fn Archive.standing(self, id: PhotoId, photo: Photo) -> Standing {
@@ -360,11 +369,18 @@ fn candidates(picture: Picture, photos: [Photo], archive: Archive) -> List<Candi
   }
 
   var related = Set<PhotoId>()
-  if picture.capture is some(details) { related.extend(archive.captures.matches(details)) }
+  if picture.capture is some(details) {
+    related.extend(archive.captures.matches(details))
+    if archive.unlisted_by_second.get(details.second) is some(unlisted) { related.extend(unlisted) }
+  }
+
   names = picture.names + picture.former_names
   for at, name in names {
     invariant if picture.capture is some(taken) {
-      every id in archive.captures.matches(taken) { related.has(id) }
+      (every id in archive.captures.matches(taken) { related.has(id) })
+        and if archive.unlisted_by_second.get(taken.second) is some(ids) {
+          every id in ids { related.has(id) }
+        }
     }
 
     invariant every done in names[..at] {

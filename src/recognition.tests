@@ -74,7 +74,8 @@ test "two pictures that could be one photograph are both asked about" {
 test "a new frame of the burst is a rival, just as it would be if it were published first" {
   first: List<Str> = ["Sea,1,a,06:00:00.1"]
   expect verdict([first, ["Sea,1,f,06:00:00", "Sea,2,b,06:00:00.4"]]) == "may be a"
-  expect verdict([first, ["Sea,2,b,06:00:00.4"], ["Sea,1,f,06:00:00", "Sea,2,b"]]) == "may be a"
+  expect verdict([first, first + ["Sea,2,b,06:00:00.4"], ["Sea,1,f,06:00:00", "Sea,2,b"]])
+    == "may be a"
   expect verdict([first, ["Sea,1,f,06:00:00.1", "Sea,2,b,06:00:00.4"]]) == "is a"
 }
 

@@ -4,11 +4,12 @@ part of recognition
 spec fn Archive.can_find(self, id: PhotoId, photo: Photo) -> Bool {
   id < @captures.captures.size
     and @captures.captures[id] == photo.capture
-    and is_under_names(id, photo.names, @by_name)
+    and is_filed(id, photo.names, @by_name)
+    and (@listed.has(id) or is_filed(id, photo.seconds(), @unlisted_by_second))
 }
 
-spec fn is_under_names(id: PhotoId, names: [Name], by_name: Map<Name, List<PhotoId>>) -> Bool {
-  every name in names { by_name.get(name) is some(ids) and ids.has(id) }
+spec fn is_filed(id: PhotoId, keys: [Text], index: Index) -> Bool {
+  every key in keys { index.get(key) is some(ids) and ids.has(id) }
 }
 
 spec fn is_as_answered(
@@ -152,7 +153,9 @@ proof fn candidate_stays(picture: Picture, was: Catalog, now: Catalog, pictures:
 }
 
 spec fn Archive.has_indexed(self, id: PhotoId) -> Bool {
-  id < @captures.captures.size or any _, ids in @by_name { ids.has(id) }
+  id < @captures.captures.size
+    or (any _, ids in @by_name { ids.has(id) })
+    or any _, ids in @unlisted_by_second { ids.has(id) }
 }
 
 proof fn new_photos_add_their_own_details(
