@@ -441,6 +441,34 @@ test "a shortened fraction or camera is asked about, and a burst isn't" with sce
   })
 }
 
+test "a ledger from an earlier version remembers details from then on" with scenarios {
+  scenarios.run(main, autostart: false, () => {
+    expect run_command("init") == CommandResult {}
+    write_ledger(
+      `"photos":[{"capture":{"second":"2019-06-01 04:00:00"},"names":["1"],"galleries":["/sea/"]},`
+        + `{"capture":{"second":"2019-06-01 04:00:00"},"names":["2"],"galleries":["/sea/"]}],`
+        + `"pictures":{"aaaaaaaaaaaaaaaa":0,"bbbbbbbbbbbbbbbb":1}`,
+      `"/sea/one/":0,"/sea/two/":1`,
+      `"/sea/":{"is_live":true,"members":[{"photo":0},{"photo":1}]}`,
+    )
+
+    expect publish_to_sea(["1.jpg,One,a,05:00:00,", "2.jpg,Two,b,04:00:00,"]) == CommandResult {
+      stdout: "2 picture pages, 0 redirects, 0 gone, 0 on hold, 0 questions to settle\n",
+    }
+
+    expect publish_to_sea(["2.jpg,One,c,04:00:00,"], "--dry-run") == CommandResult {
+      exit_code: 1,
+      stdout: """
+        question,about,candidate,evidence
+        "cccccccccccccccc","2.jpg in Sea (line 2)","/sea/two/","same capture details and same name in the same gallery"
+        "cccccccccccccccc","2.jpg in Sea (line 2)","/sea/one/","same second and another name"
+        0 picture pages, 0 redirects, 0 gone, 3 on hold, 1 question to settle
+
+        """,
+    }
+  })
+}
+
 test "a damaged ledger is left as it is" with scenarios {
   with_portfolio(() => {
     saved = read_ledger()

@@ -60,6 +60,45 @@ test "the same second ranks below the same capture details, and above any name" 
   expect verdict([["Sea,1,a", "Sea,2,b,06:00:00.4"], ["Sea,3,f,06:00:00.1,1"]]) == "may be b or a"
 }
 
+test "a time from before a clock was corrected makes a question, and never a match" {
+  corrected: List<List<Str>> = [
+    ["Sea,dawn,a,06:00:00"],
+    ["Sea,dawn,a,07:00:00"],
+    ["Sea,dawn,a,08:00:00"],
+  ]
+  export: List<Str> = [each("Sea,sunrise,f,06:00:00", "Sea,dawn,f,06:00:00", "Sky,x,f,07:00:00.5")]
+  expect verdict(corrected + [export]) == "may be a"
+  expect verdict(corrected + [[], export]) == "may be a"
+  expect verdict(corrected + [["Sea,dawn,a"] + export]) == "is new"
+  expect verdict(corrected + [["Sea,dawn,f,08:00:00"]]) == "is a"
+}
+
+test "a frame's earlier details keep a picture from being taken for another frame" {
+  burst: List<Str> = ["Sea,1,a,06:00:00", "Sea,2,b,06:00:00"]
+  export: List<Str> = [each("Sea,2,f,06:00:00", "Sea,2,f,06:00:00,2")]
+  expect verdict([burst, ["Sea,1,a,07:00:00", "Sea,2,b"], export]) == "may be b or a"
+  expect verdict([burst, ["Sea,1,a,07:00:00"] + export]) == "may be b"
+}
+
+test "fractions still tell frames apart, if they were corrected or only added later" {
+  burst: List<Str> = ["Sea,1,a,06:00:00.1", "Sea,2,b,06:00:00.4"]
+  expect verdict([burst, ["Sea,1,a,07:00:00.1", "Sea,2,f,06:00:00.4"]]) == "is b"
+  expect verdict([
+    ["Sea,1,a,06:00:00", "Sea,2,b,06:00:00"],
+    burst,
+    ["Sea,1,e,06:00:00.1", "Sea,2,f,06:00:00.4"],
+  ]) == "is b"
+}
+
+test "a photograph's own earlier details don't count against it" {
+  expect verdict([
+    ["Sea,dawn,a,06:00:00"],
+    ["Sea,dawn,a,07:00:00"],
+    ["Sea,dawn,a,06:00:00"],
+    ["Sea,dawn,f,06:00:00"],
+  ]) == "is a"
+}
+
 test "a name doesn't decide between the frames of a burst" {
   burst: List<Str> = ["Sea,1,a,06:00:00", "Sea,2,b,06:00:00"]
   expect verdict([burst, ["Sea,2,f,06:00:00"]]) == "may be b or a"
