@@ -1,6 +1,7 @@
 // Listings in which anything may share a name or a second with anything else, and details come and
 // go. There's no truth to compare with here, so this checks what has to hold whatever the truth is.
 import json
+import ./catalog { PhotoId }
 import ./ledger { Ledger, Publication }
 import ./listing { Entry }
 import ./reports
@@ -113,5 +114,63 @@ test "any run of listings is published the same way twice, and can be settled" (
     check_twins(listed, files, state)
     check_rerun(state, entries, publication)
     check_settling(state, entries, publication)
+  }
+}
+
+// She publishes after each of these. A retimed file keeps its checksum.
+type Change = add(File) | remove(u8) | retime(u8, Taken) | export(u8, Name, Taken)
+
+type Changes = List<Change> where it.size <= 12
+
+fn share_second(a: Taken, b: Taken) -> Bool {
+  a is not :unknown and b is not :unknown and (a is :noon) == (b is :noon)
+}
+
+// `times` has all that each photograph was ever listed with.
+fn check_unasked(taken: Taken, photo: PhotoId, times: Map<PhotoId, List<Taken>>, shown: [PhotoId]) {
+  for other, theirs in times {
+    in_its_second = theirs.filter(time => share_second(time, taken))
+    if other == photo or in_its_second.is_empty() { continue }
+    if times.has(photo) {
+      expect not in_its_second.all(time => could_be_one_exposure(time, taken))
+    } else {
+      expect shown.has(other)
+    }
+  }
+}
+
+test "nothing is decided unasked against a time that a photograph has had" (changes: Changes) {
+  var state = Ledger.empty(), files = List<File>(), listed = List<Int>()
+  var times = Map<PhotoId, List<Taken>>()
+  for change in changes {
+    match change {
+      :add(file) => {
+        listed.push(files.size)
+        files.push(file)
+      }
+      _ if listed.is_empty() => continue
+      :remove(at) => _ = listed.remove(Int(at) % listed.size)
+      :retime(at, taken) => files[listed[Int(at) % listed.size]].taken = taken
+      :export(at, name, taken) => {
+        replaced = replace(edit listed[Int(at) % listed.size], files.size)
+        files.push(File { ..files[replaced], name, taken })
+      }
+    }
+
+    strangers = listed.filter(number => not state.catalog.pictures.has(checksum(number)))
+    entries = entries_for(listed, files)
+    publication = state.publish(entries)
+    state = json.decode_saved<Ledger>(json.encode(state))
+    check_rerun(state, entries, publication)
+    shown = publication.pages.map((_, page) => page.photo)
+    for number in strangers {
+      photo = state.catalog.pictures.get(checksum(number)) else continue
+      check_unasked(files[number].taken, photo, times, shown)
+    }
+
+    for number in listed {
+      photo = state.catalog.pictures.get(checksum(number)) else continue
+      times.get_or_insert(photo, []).push_unique(files[number].taken)
+    }
   }
 }
