@@ -1,7 +1,6 @@
 # Notes
 
 ## Open questions
-- **Should a photograph keep all the capture details that it has had?** It keeps every name, but only its latest details. So after a clock is corrected, an export with the old time and another name is a new photograph, and one with the old time and the name of another frame of its burst is taken for that frame. Keeping them all would make questions of both, and needs a new field in the ledger.
 - **Can thousands of pictures share one file name or one second?** Each new picture is compared with every photograph that shares either, so the time grows with the square. 10,000 that are all called `original.jpg`, or are all dated to one second, take 5 to 15 s. Doing better means comparing them in groups.
 - **What does the gallery listing look like?** The spec doesn't say. It's read as a CSV that already holds each picture's checksum and capture details, and no picture is opened.
 - **Which web server reads the redirect table?** The spec names none, so the table is a plain CSV of address, HTTP status and target.
@@ -9,6 +8,7 @@
 - **Does a publication wait for its uncertain matches?** Only the part in doubt does. An uncertain picture gets no address until it's settled, and the links that depend on the answer are on hold meanwhile.
 - **Should a published mistake be correctable?** Once a picture has been published as new, or as an earlier photograph, that's final, since a change would move addresses between photographs. So a file that's edited and renamed, with no capture details and no former name, loses its old links. A dry run shows that as a withdrawal beforehand.
 - **Should a former name confirm a match if it was there all along?** It does. If two frames that both give one former name are asked about, and one is dropped, the other is matched. Telling these apart means remembering each question's former names.
+- **Is filling in a fraction or a camera a change of capture details?** It's taken not to be, so the barer details aren't remembered. Otherwise a burst that was first listed without fractions would be asked about at every export, even after they were added.
 - **Is a copy that's later removed from its gallery a move?** No. A photograph that was put in Coast in one publication and taken out of Iceland in a later one looks just like one in an "All work" gallery, so as an earlier photograph it doesn't count for Coast. Nor does one that moved to Coast, came back while staying there too, and left again. If nothing else counts, Iceland is gone, and `settle` can redirect it.
 
 ## Rules that must always hold
@@ -33,8 +33,8 @@
 - File names are compared without folder, extension or case. A capture time's zone is ignored, and so is a camera or a fraction of a second that only one side has.
 - A photograph may be in several galleries. Its old link leads to its page in the same gallery, or else in that gallery's successor, or else to the first in the listing.
 - A withdrawn photograph that returns gets its addresses back. While its return is only a question, it stays gone.
-- A shared name alone raises no question about a photograph that's still listed, unless there are no capture details to compare and it's a former name or in one of that photograph's galleries. Nor does a shared file name about one that was already gone and is dated to another second.
-- A picture with the capture details of a photograph that's still listed is new, unless they share a name too. Then it's asked about, even if both are first listed together. Two that are first listed together with no capture details to compare are two photographs, whatever their names.
+- A shared name alone raises no question about a photograph that's still listed, unless there are no capture details to compare and it's a former name or in one of that photograph's galleries. Nor does a shared file name about one that was already gone and has only been dated to other seconds.
+- A picture with the capture details of a photograph that's still listed is new, unless they share a name too. Then it's asked about, even if both are first listed together. One that only has its earlier details is new, whatever its name. Two that are first listed together with no capture details to compare are two photographs, whatever their names.
 - A picture that lacks its fraction of a second or its camera is asked about, and not matched, if it could as well be another new picture in the same listing.
 - A candidate with the `same second` comes after all those with the `same capture details` and before all others, whatever their names.
 - A question shows its five likeliest candidates, but every missing candidate is on hold, and any photograph's address is accepted as the answer.

@@ -74,7 +74,8 @@ An older ledger would give the newer addresses out again. So `publish`, even as 
 ## How it decides
 
 - **A picture** with a known checksum is that photograph. A new checksum is an earlier photograph if their capture details match each other and nothing else, and a file name or former name agrees too. Weaker or conflicting clues make a question, and no clue makes a new photograph.
-  - A photograph that isn't recognized in the listing, gone or not, is a candidate for any new, unmatched picture from its second, whatever the name, fraction or camera. If the details differ, the evidence is `same second`.
+  - When a photograph's capture details change, the earlier ones are remembered. They never make a match, but a picture isn't matched unasked if another photograph has ever had details that agree with its own. A ledger from an earlier version starts from the details that it has.
+  - A photograph that isn't recognized in the listing, gone or not, is a candidate for any new, unmatched picture dated to a second that it has ever had, whatever the name, fraction or camera. If its latest details differ, the evidence is `same second`.
   - Once it has been asked about, it's only matched by an answer, or if all of that holds and the name that agrees is its `former_name`. That's so even if it misses some listings. If it has no candidate left, it's new. A dry run's questions aren't remembered.
   - A frame that was never seen before, with a photograph's second and name, still passes for a new export of it, unless a fraction or a camera tells them apart.
 - **A vanished gallery** leads to where its pictures went, even if they left a few at a time.
@@ -101,12 +102,12 @@ Only tested: how an address is spelled and numbered, and which of a photograph's
 - Every row of the listing has a page or a question, and never both. A question offers at least one photograph, and only those that share the picture's second or a name.
 - A photograph is on hold exactly when it has no page, wasn't already gone, and shares a second or a name with a picture that's being asked about.
 - A photograph is in doubt if it's on hold or a question offers it, and only if it shares a second or a name with a picture that's being asked about.
-- A new checksum is taken unasked for an earlier photograph only if they share capture details and a name, and no other listed picture is that photograph. No other photograph has the picture's details, and no other new, unanswered picture has those of either.
+- A new checksum is taken unasked for an earlier photograph only if they share capture details and a name, and no other listed picture is that photograph. No other photograph has ever had the picture's details, and no other new, unanswered picture has those of either.
 - If it has been asked about, that name has to be its former name.
-- It's taken unasked for a new photograph only if no photograph that's left without a page has its second, or has its name and wasn't already gone.
+- It's taken unasked for a new photograph only if no photograph that's left without a page has had its second, or has its name and wasn't already gone.
 - An answer is used when its picture is listed, and kept until then. A publication makes none up. A picture that's answered `new` is a photograph of its own, unless another answer says that it's the same.
 
-A photograph's capture details are its latest ones. Only tested: when two names or two sets of details count as the same, which details are kept from several rows or exports, that a photograph's earlier names are remembered, that a clear case is settled without a question, and the further cases that raise one, such as two exports side by side.
+A photograph's capture details are its latest ones, and it shares a second with a picture if any details on its record do. Only tested: when two names or two sets of details count as the same, which details go on the record from its rows and exports, that a photograph's earlier names are remembered, that a clear case is settled without a question, and the further cases that raise one, such as two exports side by side.
 
 **Galleries**
 - A gallery's record keeps every photograph that it has shown, as one of its last pictures or as one that left, with the other galleries that showed it then. No publication puts a photograph on it twice. A record from a version that didn't note departures starts from its last pictures.
@@ -116,7 +117,7 @@ A photograph's capture details are its latest ones. Only tested: when two names 
 - An answer of `gone`, or one that names a live gallery, is obeyed unless the gallery is still listed. One that names a gallery that has vanished too gives either that one's redirect or hold, or the rule for no answer. That it only gives the last while that gallery is gone is only tested.
 
 **Saving, by any command**
-- A ledger is only saved if it has every address, picture, picture that was asked about and gallery's photograph of the one that the run loaded, or if the run found neither a ledger nor a table. Looking for those is only tested.
+- A ledger is only saved if it has all that the loaded one had: every address, every picture that was recorded or asked about, every photograph's capture details (perhaps filled in) and every gallery's photographs. Otherwise the run found neither a ledger nor a table. Looking for those is only tested.
 - A publication, even a dry run, is only worked out from a ledger that has every address that was read from the tables. Reading them is only tested.
 - The tables are only written after a ledger with all their live addresses has been saved, and a dry run saves nothing.
 - The ledger is only loaded and saved, and the tables written, under a lock that a run takes once. That the lock keeps other runs out is only tested.

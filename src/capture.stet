@@ -55,6 +55,13 @@ pub fn Capture.agrees_with(self, other: Capture) -> Bool {
 
 fn same_if_known(a: Text?, b: Text?) -> Bool { a is none or b is none or a == b }
 
+// Whether it says all that the other does.
+pub spec fn Capture.includes(self, other: Capture) -> Bool {
+  @second == other.second
+    and (other.fraction is none or @fraction == other.fraction)
+    and (other.camera is none or @camera == other.camera)
+}
+
 // The later details win, as after a camera's clock is corrected, but what they leave out is kept.
 pub fn updated(earlier: Capture?, later: Capture?) -> Capture? {
   claim every other: Capture {

@@ -11,18 +11,36 @@ pub type PhotoId = Size
 
 pub data Photo {
   capture: Capture? = none,
-  names: List<Name> = [],         // All that it has ever had.
-  galleries: List<Address> = [],  // All that it has ever been in.
+  earlier_captures: List<Capture> = [],  // Those that later details contradicted.
+  names: List<Name> = [],                // All that it has ever had.
+  galleries: List<Address> = [],         // All that it has ever been in.
   is_withdrawn: Bool = false,
 }
 
+pub fn Photo.earlier_seconds(self) -> List<Text> { @earlier_captures.map(was => was.second) }
+
+// Every second that it has been dated to.
 pub fn Photo.seconds(self) -> List<Text> {
-  if @capture is some(details) { [details.second] } else { [] }
+  if @capture is some(details) { @earlier_seconds() + [details.second] } else { @earlier_seconds() }
+}
+
+// Whether it has ever had capture details that agree with these.
+pub spec fn Photo.ever_agreed(self, wanted: Capture) -> Bool {
+  capture.agrees(@capture, wanted) or any was in @earlier_captures { was.agrees_with(wanted) }
+}
+
+// Whether it has all of an earlier record's capture details, which may have been filled in since.
+pub spec fn Photo.remembers(self, earlier: Photo) -> Bool {
+  (every was in earlier.earlier_captures { @earlier_captures.has(was) })
+    and if earlier.capture is some(was) {
+      (@capture is some(now) and now.includes(was))
+        or any kept in @earlier_captures { kept.includes(was) }
+    }
 }
 
 // Whether it's what a new photograph's first picture makes it.
 pub spec fn Photo.describes(self, picture: Picture) -> Bool {
-  @capture == picture.capture and has_names_of(picture, @names)
+  @capture == picture.capture and @earlier_captures.is_empty() and has_names_of(picture, @names)
 }
 
 spec fn has_names_of(picture: Picture, names: [Name]) -> Bool {
@@ -45,10 +63,15 @@ pub spec fn Catalog.is_listed(self, id: PhotoId, listed: [Picture]) -> Bool {
   any picture in listed { @pictures.get(picture.checksum) == id }
 }
 
+pub spec fn Catalog.remembers_details(self, earlier: Catalog) -> Bool {
+  earlier.photos.size <= @photos.size
+    and every id, photo in earlier.photos { @photos[id].remembers(photo) }
+}
+
 // Whether it differs from an earlier catalog only by what some of these pictures added to it.
 pub spec fn Catalog.adds_to(self, earlier: Catalog, listed: [Picture]) -> Bool {
   (every checksum, id in earlier.pictures { @pictures.get(checksum) == id })
-    and earlier.photos.size <= @photos.size
+    and @remembers_details(earlier)
     and every id, photo in @photos { earlier.photos.get(id) == photo or @is_listed(id, listed) }
 }
 
@@ -63,7 +86,7 @@ pub fn Catalog.record(edit self, picture: Picture, same_as: PhotoId? = none) {
     other == picture.checksum or @pictures.get(other) == (old @pictures).get(other)
   }
 
-  claim (old @photos).size <= @photos.size
+  claim @remembers_details(old self)
   claim every other, photo in @photos {
     (old @photos).get(other) == photo or @pictures.get(picture.checksum) == other
   }
@@ -74,11 +97,23 @@ pub fn Catalog.record(edit self, picture: Picture, same_as: PhotoId? = none) {
       == capture.updated((old @photos).get(recorded)?.capture, picture.capture)
     and has_names_of(picture, @photos[recorded].names)
 
+  claim @pictures.get(picture.checksum) is some(recorded)
+    and every was in @photos[recorded].earlier_captures {
+      (old @photos).get(recorded) is some(photo)
+        and (photo.capture == was or photo.earlier_captures.has(was))
+    }
+
   id = @pictures.get(picture.checksum) else same_as else @photos.size
   if id == @photos.size { @photos.push(Photo {}) }
   @pictures[picture.checksum] = id
 
   edit photo = @photos[id]
+
+  // Details that are only filled in aren't kept, or they'd agree with every frame of a burst.
+  if photo.capture is some(was) and picture.capture is some(now) and not was.agrees_with(now) {
+    photo.earlier_captures.push_unique(was)
+  }
+
   photo.capture = capture.updated(photo.capture, picture.capture)
   for name in picture.names + picture.former_names { photo.names.push_unique(name) }
   for gallery in picture.galleries { photo.galleries.push_unique(gallery) }

@@ -24,8 +24,11 @@ pub spec fn share_details(picture: Picture, photo: Photo) -> Bool {
   picture.capture is some(details) and capture.agrees(photo.capture, details)
 }
 
+// Whether the photograph has ever been dated to the picture's second.
 pub spec fn share_second(picture: Picture, photo: Photo) -> Bool {
-  picture.capture is some(details) and photo.capture is some(was) and was.second == details.second
+  picture.capture is some(details)
+    and (photo.capture?.second == details.second
+      or any was in photo.earlier_captures { was.second == details.second })
 }
 
 pub spec fn share_name(picture: Picture, photo: Photo) -> Bool {
@@ -53,9 +56,12 @@ pub fn Clues.weight(self) -> Int { @capture.weight + @name.weight }
 
 fn capture_clue(picture: Picture, photo: Photo) -> CaptureClue {
   now = picture.capture else return :unknown
-  was = photo.capture else return :unknown
-  if was.second != now.second { return :conflicts }
-  if was.agrees_with(now) { :agrees } else { :same_second }
+  if photo.capture is some(latest) and latest.second == now.second {
+    return if latest.agrees_with(now) { :agrees } else { :same_second }
+  }
+
+  if photo.earlier_captures.any(was => was.second == now.second) { return :same_second }
+  if photo.capture is none { :unknown } else { :conflicts }
 }
 
 fn name_clue(picture: Picture, photo: Photo) -> NameClue {

@@ -63,13 +63,15 @@ pub fn Ledger.has_address(self, used: Address) -> Bool {
   @addresses.owners.has(used) or @galleries.has(used)
 }
 
-// Whether it has all of an earlier ledger's addresses and pictures, for the same photographs, every
-// picture that was asked about, and every photograph that each gallery has shown.
+// Whether it has all of an earlier ledger's addresses and pictures, for the same photographs, their
+// capture details, every picture that was asked about, and every photograph that each gallery has
+// shown.
 pub spec fn Ledger.remembers(self, earlier: Ledger) -> Bool {
   (every used, photo in earlier.addresses.owners { @addresses.owners.get(used) == photo })
     and (every checksum, photo in earlier.catalog.pictures {
       @catalog.pictures.get(checksum) == photo
     })
+    and @catalog.remembers_details(earlier.catalog)
     and (every checksum, _ in earlier.answers {
       @answers.has(checksum) or @catalog.pictures.has(checksum)
     })

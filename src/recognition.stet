@@ -2,7 +2,7 @@
 part recognition_rules, proofs/recognition
 
 import json { Json }
-import ./capture { CaptureIndex }
+import ./capture { Capture, CaptureIndex }
 import ./catalog { Catalog, Photo, PhotoId }
 import ./clues { Clues, Standing }
 import ./listing { Checksum }
@@ -35,6 +35,7 @@ type Index = Map<Text, List<PhotoId>>
 type Archive {
   captures: CaptureIndex,
   by_name: Index,
+  by_earlier_second: Index,
   listed: Set<PhotoId>,  // Those that have been recognized in this listing.
   unlisted_by_second: Index,
 }
@@ -42,6 +43,7 @@ type Archive {
 fn Archive.new(known: Catalog, pictures: [Picture]) -> Archive {
   claim result.captures.captures == known.photos.map(photo => photo.capture)
   claim every id, photo in known.photos { result.can_find(id, photo) }
+  claim result.has_earlier_seconds(known.photos)
   claim every id: PhotoId {
     if result.has_indexed(id) { id < known.photos.size }
   }
@@ -52,6 +54,7 @@ fn Archive.new(known: Catalog, pictures: [Picture]) -> Archive {
   Archive {
     captures: CaptureIndex.new(known.photos.map(photo => photo.capture)),
     by_name: index_by(known.photos.map(photo => photo.names)),
+    by_earlier_second: index_by(known.photos.map(photo => photo.earlier_seconds())),
     listed,
     unlisted_by_second: index_by(List.filled_by(known.photos.size, id => {
       if listed.has(id) { [] } else { known.photos[id].seconds() }
@@ -83,6 +86,19 @@ fn index_by(keys: [List<Text>]) -> Index {
 
 fn Archive.standing(self, id: PhotoId, photo: Photo) -> Standing {
   if @listed.has(id) { :listed } else if photo.is_withdrawn { :withdrawn } else { :missing }
+}
+
+// Whether a photograph other than this one used to have details that agree with these.
+fn Archive.another_once_had(self, details: Capture, id: PhotoId, photos: [Photo]) -> Bool {
+  proved require @has_earlier_seconds(photos)
+  claim result or every other, photo in photos {
+    other == id or every was in photo.earlier_captures { not was.agrees_with(details) }
+  }
+
+  others = @by_earlier_second.get(details.second) else return false
+  others.any(
+    other => other != id and photos[other].earlier_captures.any(was => was.agrees_with(details))
+  )
 }
 
 // Records each picture in the catalog, apart from those that the photographer has to be asked
@@ -212,9 +228,11 @@ fn sure_match(
   rivals: CaptureIndex,
 ) -> PhotoId? {
   proved require archive.captures.captures == photos.map(photo => photo.capture)
+  proved require archive.has_earlier_seconds(photos)
   claim if result is some(id) {
-    picture.capture is some(taken)
-      and every other, photo in photos { capture.agrees(photo.capture, taken) == (other == id) }
+    photos.get(id) is some(photo)
+      and clues.share_details(picture, photo)
+      and matches_no_other(picture, id, photos)
   }
 
   claim if result is some(id) {
@@ -232,7 +250,7 @@ fn sure_match(
   details = try picture.capture
   id = try archive.captures.only_match(details)
   photo = photos[id]
-  if archive.listed.has(id) { return none }
+  if archive.listed.has(id) or archive.another_once_had(details, id, photos) { return none }
 
   // One side may lack the fraction or the camera, so each can have rivals that the other doesn't.
   if rivals.only_match(details) is none or rivals.only_match(try photo.capture) is none {

@@ -116,8 +116,11 @@ spec fn is_kept_apart(
   }
 }
 
+// No other photograph has ever had details that agree with the picture's.
 spec fn matches_no_other(picture: Picture, id: PhotoId, photos: [Photo]) -> Bool {
-  every other, photo in photos { other == id or not clues.share_details(picture, photo) }
+  if picture.capture is some(details) {
+    every other, photo in photos { other == id or not photo.ever_agreed(details) }
+  }
 }
 
 // Whether another picture has the capture details of either side of a match.
@@ -127,7 +130,7 @@ spec fn is_rival(other: Picture, picture: Picture, photo: Photo) -> Bool {
       or (picture.capture is some(details) and capture.agrees(other.capture, details)))
 }
 
-// No photograph that's left without a picture has its second, or its name unless that one
+// No photograph that's left without a picture has had its second, or its name unless that one
 // was already gone.
 spec fn is_plainly_new(
   picture: Picture,

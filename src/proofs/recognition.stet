@@ -8,6 +8,10 @@ spec fn Archive.can_find(self, id: PhotoId, photo: Photo) -> Bool {
     and (@listed.has(id) or is_filed(id, photo.seconds(), @unlisted_by_second))
 }
 
+spec fn Archive.has_earlier_seconds(self, photos: [Photo]) -> Bool {
+  every id, photo in photos { is_filed(id, photo.earlier_seconds(), @by_earlier_second) }
+}
+
 spec fn is_filed(id: PhotoId, keys: [Text], index: Index) -> Bool {
   every key in keys { index.get(key) is some(ids) and ids.has(id) }
 }
@@ -46,12 +50,13 @@ spec fn are_answered_apart(
 spec fn has_no_other_details(now: Catalog, was: Catalog, pictures: [Picture]) -> Bool {
   every id, photo in now.photos {
     every picture in pictures {
-      if picture.capture is some(details) and capture.agrees(photo.capture, details) {
-        capture.agrees(was.photos.get(id)?.capture, details) or any other in pictures {
-          not was.pictures.has(other.checksum)
-            and now.pictures.get(other.checksum) == id
-            and capture.agrees(other.capture, details)
-        }
+      if picture.capture is some(details) and photo.ever_agreed(details) {
+        (was.photos.get(id) is some(earlier) and earlier.ever_agreed(details))
+          or any other in pictures {
+            not was.pictures.has(other.checksum)
+              and now.pictures.get(other.checksum) == id
+              and capture.agrees(other.capture, details)
+          }
       }
     }
   }
