@@ -62,7 +62,15 @@ test "the whole count's leader is asked about if another took more of the last p
 
 test "an earlier photograph doesn't count for a gallery that it was already in" {
   expect sea_after(["Sea:ab All:a", "Sea:b All:a Coast:a", "All:a Coast:a"]) == :moved("/coast/")
-  expect sea_after(["Sea:ab All:a", "Sea:b All:a", "All:a"]) == :gone
+  expect sea_after(["Sea:ab All:a", "Sea:b All:a", "All:a"]) == :on_hold
+}
+
+test "a gallery that was moved by copying is on hold while any of the copies is shown" {
+  copied: List<Str> = ["Sea:abc", "Sea:abc Coast:ab", "Sea:c Coast:ab"]
+  expect sea_after(copied + ["Coast:ab"]) == :on_hold
+  expect sea_after(copied + ["Coast:ab", "Coast:d"]) == :gone
+  expect sea_after(copied + ["", "Coast:b"]) == :on_hold
+  expect sea_after(copied + ["Coast:ab Misc:c"]) == :moved("/misc/")
 }
 
 test "a photograph that left and came back counts once, from when it was last shown" {
@@ -74,7 +82,8 @@ test "a photograph that left and came back counts once, from when it was last sh
     "Sea:c North:a West:b",
     "North:a West:b",
   ]) == :on_hold
-  expect sea_after(["Sea:ab", "Sea:b Best:a", "Sea:ab Best:a", "Sea:b Best:a", "Best:a"]) == :gone
+  expect sea_after(["Sea:ab", "Sea:b Best:a", "Sea:ab Best:a", "Sea:b Best:a", "Best:a"])
+    == :on_hold
 }
 
 test "a photograph counts after a withdrawal, and after its gallery's name is used again" {

@@ -188,6 +188,40 @@ test "a gallery that's emptied in stages leads to where its pictures went" with 
   })
 }
 
+test "a gallery that's moved by copying is asked about, even if it was gone" with scenarios {
+  scenarios.run(main, autostart: false, () => {
+    expect run_command("init") == CommandResult {}
+    expect publish_layout("Iceland:abc Best:a Coast:ab").exit_code == 0
+    expect publish_layout("Iceland:c Best:a Coast:ab").exit_code == 0
+    expect publish_layout("Best:a Coast:ab", "--dry-run") == CommandResult {
+      exit_code: 1,
+      stdout: """
+        question,about,candidate,evidence
+        "/iceland/","vanished gallery","/coast/","shows 2 of its earlier pictures"
+        "/iceland/","vanished gallery","/best/","shows 1 of its earlier pictures"
+        withdrawn: /iceland/c/
+        3 picture pages, 2 redirects, 1 gone, 1 on hold, 1 question to settle
+
+        """,
+    }
+
+    expect publish_layout("").exit_code == 0
+    expect has_redirect("/iceland/,410,")
+    expect publish_layout("Coast:a Best:a").exit_code == 1
+    expect has_redirect("/iceland/,503,")
+    expect read_file("links/uncertain.csv") == """
+      question,about,candidate,evidence
+      "/iceland/","vanished gallery","/best/","shows 1 of its earlier pictures"
+      "/iceland/","vanished gallery","/coast/","shows 1 of its earlier pictures"
+
+      """
+    (answer, row) = each(("/coast/", "/iceland/,301,/coast/"), ("gone", "/iceland/,410,"))
+    expect run_command("settle /iceland/={answer}").exit_code == 0
+    expect publish_layout("Coast:a Best:a").exit_code == 0
+    expect has_redirect(row)
+  })
+}
+
 test "a ledger is never started by accident, or over another" with scenarios {
   with_portfolio(() => {
     no_ledger = "there's no ledger here. Name its folder with --folder, or start one with init"
