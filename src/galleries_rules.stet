@@ -7,12 +7,10 @@ pub spec fn has_page(gallery: Address, pages: Map<Address, Page>) -> Bool {
 }
 
 // Whether a gallery may be marked gone: the photographer said so, or else none of its photographs
-// is on hold or is shown anywhere that it moved to.
+// is on hold or is shown anywhere.
 pub spec fn may_be_gone(gallery: Gallery, pages: Map<Address, Page>, held: Set<PhotoId>) -> Bool {
   gallery.answer is some(:gone) or every member in gallery.members + gallery.departed {
-    not held.has(member.photo) and every _, page in pages {
-      if page.photo == member.photo { member.also_in.has(page.entry.gallery_address) }
-    }
+    not held.has(member.photo) and not redirects.is_shown(member.photo, pages)
   }
 }
 

@@ -42,8 +42,7 @@ type World {
   exports: List<Int> = Shot.all.map(_ => 0),
   used_for: Map<Text, Shot> = Map(),
   galleries_used: Set<Text> = Set(),
-  // The galleries that a shot was in when a given gallery last showed it.
-  seen_with: Map<(Text, Shot), List<Text>> = Map(),
+  ever_shown: Set<(Text, Shot)> = Set(),
 }
 
 fn World.apply(edit self, change: Edit) {
@@ -121,18 +120,13 @@ fn World.check(edit self, publication: Publication) {
   }
 }
 
-// No gallery is marked gone while a picture that moved out of it is shown where it moved to.
+// No gallery is marked gone while a picture that it has shown is shown anywhere.
 fn World.check_gone_galleries(edit self, publication: Publication) {
   places = body(reports.addresses(publication)).map(row => (row[1], shot_of(row[5])))
-  for place in places {
-    @seen_with[place] = places.filter(other => other.1 == place.1).map(other => other.0)
-  }
-
+  @ever_shown.extend(places)
   for rule in body(reports.redirects(publication)) {
     if rule[1] != "410" { continue }
-    for (gallery, shot) in places {
-      if @seen_with.get((rule[0], shot)) is some(earlier) { expect earlier.has(gallery) }
-    }
+    for (_, shot) in places { expect not @ever_shown.has((rule[0], shot)) }
   }
 }
 

@@ -197,7 +197,7 @@ pub fn Ledger.publish(edit self, entries: [Entry]) -> Publication {
     result.doubted,
   )
 
-  // No gallery is marked gone unasked while a picture is shown where it moved to.
+  // No gallery is marked gone unasked while any of its photographs is shown.
   claim every used, rule in result.gallery_rules {
     if rule is :gone {
       (old @galleries).get(used) is some(gallery)
