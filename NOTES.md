@@ -9,7 +9,6 @@
 - **Should a published mistake be correctable?** Once a picture has been published as new, or as an earlier photograph, that's final, since a change would move addresses between photographs. So a file that's edited and renamed, with no capture details and no former name, loses its old links. A dry run shows that as a withdrawal beforehand.
 - **Should a former name confirm a match if it was there all along?** It does. If two frames that both give one former name are asked about, and one is dropped, the other is matched. Telling these apart means remembering each question's former names.
 - **Is filling in a fraction or a camera a change of capture details?** It's taken not to be, so the barer details aren't remembered. Otherwise a burst that was first listed without fractions would be asked about at every export, even after they were added.
-- **Is a copy that's later removed from its gallery a move?** No. A photograph that was put in Coast in one publication and taken out of Iceland in a later one looks just like one in an "All work" gallery, so as an earlier photograph it doesn't count for Coast. Nor does one that moved to Coast, came back while staying there too, and left again. If nothing else counts, Iceland is gone, and `settle` can redirect it.
 
 ## Rules that must always hold
 1. An address once used for a photograph is never given to a different one.
@@ -18,7 +17,7 @@
 4. A withdrawn photograph is marked gone, and one that's still shown never is.
 5. An ambiguous match is never guessed, whether of a picture or of a gallery. So the count never gives a successor that an open question could change.
 6. An address is on record before it's handed out, whatever crashes.
-7. A vanished gallery is never marked gone unasked while a picture that moved out of it is still shown where it moved to.
+7. A vanished gallery is never marked gone unasked while a photograph on its record is still shown anywhere.
 8. Every listed picture has a page or a question, and a link is on hold only while there's a question to settle.
 9. No gallery's address is a photograph's.
 10. A ledger that's older than its tables never hands out an address.
@@ -40,7 +39,8 @@
 - A question shows its five likeliest candidates, but every missing candidate is on hold, and any photograph's address is accepted as the answer.
 - An answer about a picture can be changed until it's published, and waits if the picture isn't listed. An unanswered picture that has left the listing can't be settled until it's back.
 - A vanished gallery keeps its successor while that shows any of its pictures, last or earlier, even if none of them counts. It waits if the successor is still listed and one of them is in doubt.
-- A vanished gallery is on hold if its photographs in doubt, last or earlier, could change the choice by all moving to any one gallery. That includes giving another gallery more of the last pictures. But if nothing counts, it's gone unless one of them is on hold, and gets a successor once an answer makes one count. A listed gallery that has only uncertain pictures is on hold too.
+- A vanished gallery is on hold if its photographs in doubt, last or earlier, could change the choice by all moving to any one gallery. That includes giving another gallery more of the last pictures. But if nothing counts, it's gone unless one of them is on hold or an earlier photograph is shown, and gets a successor once an answer makes one count. A listed gallery that has only uncertain pictures is on hold too.
+- A photograph that moved to another gallery, came back while staying there too, and left again is a copy, and doesn't count for that gallery.
 - One of a gallery's last pictures stays so while it's on hold, even if the gallery's name is used again meanwhile. A withdrawn photograph has left, and counts if it's shown again.
 - `settle` can override any vanished gallery's successor. The answer follows that successor's own redirect, is on hold while that successor is, gives way to the count while that successor is gone, and is forgotten if the gallery returns.
 - A table is in its usual form if it's UTF-8 CSV with its usual header and that many cells in every row. Only its columns of addresses are compared with the ledger, and only the cells there that look like /gallery/ or /gallery/picture/. A table that can't be opened stops `publish`.

@@ -83,8 +83,9 @@ An older ledger would give the newer addresses out again. So `publish`, even as 
   - Each photograph that left in an earlier publication counts once for every gallery that shows it now, and didn't when the vanished gallery last showed it.
   - The gallery that leads this whole count outright is the successor, unless another took more of the last pictures. That's a question, as a tie is, since it can't be told from a rename. A question gives the whole count.
   - A photograph is *in doubt* while an uncertain picture may be that photograph. If such photographs could change the choice, the gallery is on hold until their questions are settled.
-  - If nothing counts and nothing is on hold, the gallery is gone.
-  - A ledger from a version that didn't record departures still opens, with its addresses, answers and successors. But photographs that had already left a gallery under that version don't count for it.
+  - So one that was copied elsewhere before it left doesn't count. But if nothing counts, and a photograph that left is still shown anywhere, that's a question, even if the gallery was already marked gone unasked. It lists each gallery that `shows N of its earlier pictures`. An answer or a kept successor comes first.
+  - If nothing counts, nothing is on hold and no photograph that left is shown, the gallery is gone.
+  - A ledger from a version that didn't record departures still opens, with its addresses, answers and successors. But photographs that had already left a gallery under that version don't count for it, and raise no question about it.
 
 ## What's proved, and what's only tested
 
@@ -111,9 +112,9 @@ A photograph's capture details are its latest ones, and it shares a second with 
 
 **Galleries**
 - A gallery's record keeps every photograph that it has shown, as one of its last pictures or as one that left, with the other galleries that showed it then. No publication puts a photograph on it twice. A record from a version that didn't note departures starts from its last pictures.
-- A vanished gallery with no answer keeps its successor while that shows any photograph on its record, and is on hold while the successor is listed and one of them is in doubt. Otherwise it's gone exactly when nothing counts and nothing is on hold, and gets a successor exactly when that wins the count under "How it decides" by more than the photographs in doubt could take from its lead. That no answer could have given another successor is only tested.
-- A gallery is never marked gone unasked while a photograph on its record is on hold or is shown in a gallery that it moved to.
-- A gallery on hold has a question with its true whole count, unless it's still listed and waits for its own pictures, or was answered with a successor that's on hold too. None is on hold with nothing to settle.
+- A vanished gallery with no answer keeps its successor while that shows any photograph on its record, and is on hold while the successor is listed and one of them is in doubt. Otherwise it's gone exactly when nothing counts, nothing is on hold and no photograph that left it is shown, and gets a successor exactly when that wins the count under "How it decides" by more than the photographs in doubt could take from its lead. That no answer could have given another successor is only tested.
+- A gallery is never marked gone unasked while a photograph on its record is on hold or is shown anywhere.
+- A gallery on hold has a question with its true whole count, unless it's still listed and waits for its own pictures, or was answered with a successor that's on hold too. None is on hold with nothing to settle. If nothing counts, the question has how many of its earlier photographs each gallery shows.
 - An answer of `gone`, or one that names a live gallery, is obeyed unless the gallery is still listed. One that names a gallery that has vanished too gives either that one's redirect or hold, or the rule for no answer. That it only gives the last while that gallery is gone is only tested.
 
 **Saving, by any command**

@@ -35,7 +35,12 @@ pub data Tally {
 }
 
 // A vanished gallery with no clear successor.
-pub data Question { gallery: Address, tally: Tally }
+pub data Question {
+  gallery: Address,
+  tally: Tally,
+  // If nothing counts, how many of its earlier photographs each gallery shows.
+  earlier_shown: Votes,
+}
 
 pub data Outcome { rules: Map<Address, Rule>, questions: List<Question> }
 
@@ -255,7 +260,8 @@ fn choose_successors(
       :gone => gallery.successor = none
       // One that waits for its chosen successor has nothing of its own to ask.
       :on_hold => if answered is none {
-        questions.push(Question { gallery: address, tally: whole })
+        earlier_shown = if whole.votes.is_empty() { gallery.earlier_shown(homes) } else { Votes() }
+        questions.push(Question { gallery: address, tally: whole, earlier_shown })
       }
     }
 
@@ -351,6 +357,32 @@ fn Gallery.whole_tally(self, last: Tally, homes: Homes, doubted: Set<PhotoId>) -
   Tally { votes, undecided, shaky: last.shaky }
 }
 
+fn Gallery.earlier_shown(self, homes: Homes) -> Votes {
+  proved require has_no_repeats(homes)
+  claim @has_earlier_shown(result, homes)
+
+  var shown = Votes()
+  for at, member in @departed {
+    invariant every _, count in shown { count > 0 }
+    invariant every other: Address {
+      (shown.get(other) else 0) == @departed[..at].count(done => is_in(done.photo, other, homes))
+    }
+
+    addresses = homes.get(member.photo) else continue
+    spec before = shown
+    for seen, address in addresses {
+      invariant every _, count in shown { count > 0 }
+      invariant every other: Address {
+        (shown.get(other) else 0) == (before.get(other) else 0) + Int(addresses[..seen].has(other))
+      }
+
+      shown.increment(address)
+    }
+  }
+
+  shown
+}
+
 // An answer that names a vanished gallery shares its rule, and lapses while that one is gone.
 fn Gallery.answered_rule(self, live: Set<Address>, rules: Map<Address, Rule>) -> Rule? {
   match try @answer {
@@ -383,7 +415,11 @@ fn Gallery.rule(
     if listed.has(chosen) and whole.undecided > 0 { return :on_hold }
   }
 
-  if whole.votes.is_empty() and not @has_any(held) { return :gone }
+  // A photograph that was copied before it left doesn't count, but may show where the gallery went.
+  if whole.votes.is_empty() and not @has_any(held) {
+    return if @departed.any(member => homes.has(member.photo)) { :on_hold } else { :gone }
+  }
+
   leader = clear_leader(whole.votes, whole.sway()) else return :on_hold
 
   // A gallery that took more of the last pictures may be this one under a new name.

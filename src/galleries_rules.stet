@@ -167,8 +167,18 @@ spec fn Gallery.is_won_by(self, target: Address, homes: Homes, doubted: Set<Phot
     }
 }
 
-spec fn Gallery.has_nothing_to_count(self, homes: Homes, held: Set<PhotoId>) -> Bool {
+// Whether these are how many of the photographs that left it each gallery shows.
+spec fn Gallery.has_earlier_shown(self, counts: Votes, homes: Homes) -> Bool {
+  opaque
+  (every _, count in counts { count > 0 }) and every other: Address {
+    (counts.get(other) else 0) == @departed.count(member => is_in(member.photo, other, homes))
+  }
+}
+
+// Nothing is on hold, nothing counts, and no photograph that left it is shown.
+spec fn Gallery.has_nothing_left(self, homes: Homes, held: Set<PhotoId>) -> Bool {
   count_among(@members, held) + count_among(@departed, held) == 0
+    and (every member in @departed { not homes.has(member.photo) })
     and every other: Address { @whole_count(other, homes) == 0 }
 }
 
@@ -195,8 +205,8 @@ spec fn Gallery.has_counted_rule(
 
   match rule {
     :moved(target) => @is_won_by(target, homes, doubted)
-    :gone => @has_nothing_to_count(homes, held)
-    :on_hold => not @has_nothing_to_count(homes, held)
+    :gone => @has_nothing_left(homes, held)
+    :on_hold => not @has_nothing_left(homes, held)
       and every other: Address { not @is_won_by(other, homes, doubted) }
   }
 }
@@ -276,6 +286,11 @@ pub spec fn are_asked_about(
         and not listed.has(question.gallery)
         and was.get(question.gallery) is some(gallery)
         and question.tally.is_whole_of(gallery, homes, doubted)
+        and if question.tally.votes.is_empty() {
+          gallery.has_earlier_shown(question.earlier_shown, homes)
+        } else {
+          question.earlier_shown.is_empty()
+        }
     }
 }
 

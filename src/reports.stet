@@ -109,14 +109,27 @@ fn write_picture_question(
 fn write_gallery_question(edit table: csv.Writer, question: galleries.Question) {
   about = "vanished gallery"
   tally = question.tally
-  for vote in tally.votes.entry_list().sorted_by(vote => (-vote.value, vote.key[..])) {
+  for vote in most_first(tally.votes) {
     table.write_row([question.gallery, about, vote.key, "took {vote.value} of its pictures"])
+  }
+
+  for shown in most_first(question.earlier_shown) {
+    table.write_row([
+      question.gallery,
+      about,
+      shown.key,
+      "shows {shown.value} of its earlier pictures",
+    ])
   }
 
   if tally.undecided > 0 {
     evidence = "settle the pictures first: {tally.undecided} of its own still uncertain"
     table.write_row([question.gallery, about, "", evidence])
   }
+}
+
+fn most_first(counts: galleries.Votes) -> List<MapEntry<Address, Int>> {
+  counts.entry_list().sorted_by(count => (-count.value, count.key[..]))
 }
 
 // Names each withdrawal, so that one that's a mistake is noticed before the site changes.

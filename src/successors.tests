@@ -59,7 +59,7 @@ fn Site.entries(self) -> List<Entry> {
 }
 
 // What's known of one of a vanished gallery's photographs.
-data Trace { print: Print, is_last: Bool, counts_for: List<Room> }
+data Trace { print: Print, is_last: Bool, is_shown: Bool, counts_for: List<Room> }
 
 fn trace_of(print: Print, vanished: Room, history: [Site]) -> Trace? {
   at = try history.find_last_where(site => site.shows(vanished, print))
@@ -69,6 +69,7 @@ fn trace_of(print: Print, vanished: Room, history: [Site]) -> Trace? {
   Trace {
     print,
     is_last,
+    is_shown: not homes.is_empty(),
     counts_for: if is_last and new_homes.is_empty() { homes } else { new_homes },
   }
 }
@@ -77,7 +78,10 @@ fn score(room: Room, traces: [Trace]) -> Int { traces.count(each => each.counts_
 
 fn rule_by_count(traces: [Trace]) -> Rule {
   last = traces.filter(each => each.is_last)
-  if traces.all(each => each.counts_for.is_empty()) { return :gone }
+  if traces.all(each => each.counts_for.is_empty()) {
+    return if traces.any(each => not each.is_last and each.is_shown) { :on_hold } else { :gone }
+  }
+
   winner = Room.all.first_where(
     room => Room.all.all(
       other => other == room
@@ -129,6 +133,12 @@ fn check_room(room: Room, history: [Site], successor: Room?, publication: Public
   expect asked.tally.undecided == traces.count(each => now.held.has(each.print))
   candidates = Room.all.filter(other => score(other, traces) > 0)
   expect asked.tally.votes == Map.of(candidates, other => ("/{other}/", score(other, traces)))
+  for other in Room.all {
+    shown = traces.count(each => not each.is_last and now.shows(other, each.print))
+    expect asked.earlier_shown.get("/{other}/")
+      == if candidates.is_empty() and shown > 0 { shown } else { none }
+  }
+
   successor
 }
 

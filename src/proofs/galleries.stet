@@ -52,6 +52,11 @@ proof fn gone_leaves_no_picture(
   claim may_be_gone(gallery, pages, held)
 
   if gallery.answer is not some(:gone) {
+    prove every _, addresses in homes {
+      every address in addresses { gallery.whole_count(address, homes) == 0 }
+    }
+
+    prove every member in gallery.members { member.went_nowhere(homes) }
     prove every _, page in pages { gallery.whole_count(page.entry.gallery_address, homes) == 0 }
   }
 }
