@@ -19,8 +19,14 @@ pub data Photo {
 
 pub fn Photo.earlier_seconds(self) -> List<Text> { @earlier_captures.map(was => was.second) }
 
-// Every second that it has been dated to.
+pub spec fn Photo.has_had_second(self, second: Text) -> Bool {
+  opaque
+  @capture?.second == second or any was in @earlier_captures { was.second == second }
+}
+
 pub fn Photo.seconds(self) -> List<Text> {
+  claim every second: Text { result.has(second) == @has_had_second(second) }
+
   if @capture is some(details) { @earlier_seconds() + [details.second] } else { @earlier_seconds() }
 }
 

@@ -24,11 +24,8 @@ pub spec fn share_details(picture: Picture, photo: Photo) -> Bool {
   picture.capture is some(details) and capture.agrees(photo.capture, details)
 }
 
-// Whether the photograph has ever been dated to the picture's second.
 pub spec fn share_second(picture: Picture, photo: Photo) -> Bool {
-  picture.capture is some(details)
-    and (photo.capture?.second == details.second
-      or any was in photo.earlier_captures { was.second == details.second })
+  picture.capture is some(details) and photo.has_had_second(details.second)
 }
 
 pub spec fn share_name(picture: Picture, photo: Photo) -> Bool {

@@ -49,6 +49,12 @@ fn Archive.new(known: Catalog, pictures: [Picture]) -> Archive {
   }
 
   claim every id: PhotoId { result.listed.has(id) == known.is_listed(id, pictures) }
+  claim every second, ids in result.unlisted_by_second {
+    ids.first() is some(id)
+      and not result.listed.has(id)
+      and known.photos.get(id) is some(photo)
+      and photo.has_had_second(second)
+  }
 
   listed = Set.of(pictures.filter_map(picture => known.pictures.get(picture.checksum)))
   Archive {
@@ -65,8 +71,8 @@ fn Archive.new(known: Catalog, pictures: [Picture]) -> Archive {
 // Takes each photograph's keys.
 fn index_by(keys: [List<Text>]) -> Index {
   claim every id, own in keys { is_filed(id, own, result) }
-  claim every _, ids in result {
-    every id in ids { id < keys.size }
+  claim every key, ids in result {
+    not ids.is_empty() and every id in ids { id < keys.size and keys[id].has(key) }
   }
 
   var index = Index()
@@ -302,6 +308,19 @@ fn record_plainly_new(edit known: Catalog, pictures: [Picture]) {
 
     prove if has_twin { has_recorded_twin(picture, strangers, known.pictures) }
     if has_twin { continue }
+
+    // One candidate is enough here, and thousands may share its second.
+    if picture.capture is some(taken)
+        and archive.unlisted_by_second.get(taken.second) is some(ids) {
+      prove is_candidate(
+        picture,
+        (old known).photos[ids[0]],
+        (old known).is_listed(ids[0], pictures),
+      )
+      prove has_candidate(picture, old known, pictures)
+      continue
+    }
+
     found = candidates(picture, known.photos, archive)
     prove if found.first() is some(first) {
       first.photo < (old known).photos.size
@@ -386,34 +405,49 @@ fn candidates(picture: Picture, photos: [Photo], archive: Archive) -> List<Candi
     }
   }
 
-  var related = Set<PhotoId>()
-  if picture.capture is some(details) {
-    related.extend(archive.captures.matches(details))
-    if archive.unlisted_by_second.get(details.second) is some(unlisted) { related.extend(unlisted) }
-  }
-
-  names = picture.names + picture.former_names
-  for at, name in names {
-    invariant if picture.capture is some(taken) {
-      (every id in archive.captures.matches(taken) { related.has(id) })
-        and if archive.unlisted_by_second.get(taken.second) is some(ids) {
-          every id in ids { related.has(id) }
-        }
-    }
-
-    invariant every done in names[..at] {
-      if archive.by_name.get(done) is some(ids) {
-        every id in ids { related.has(id) }
-      }
-    }
-
-    if archive.by_name.get(name) is some(namesakes) { related.extend(namesakes) }
-  }
-
-  related.filter_map(id => {
+  archive.related_to(picture).filter_map(id => {
     found = Clues.between(picture, photos[id])
     standing = archive.standing(id, photos[id])
     if not clues.is_candidate(standing, found.capture, found.name) { return none }
     Candidate { photo: id, clues: found }
   })
+}
+
+// The photographs that are worth comparing with a picture.
+fn Archive.related_to(self, picture: Picture) -> Set<PhotoId> {
+  claim every id in result { @has_indexed(id) }
+  claim if picture.capture is some(taken) and @unlisted_by_second.get(taken.second) is some(ids) {
+    every id in ids { result.has(id) }
+  }
+
+  claim every name in picture.names + picture.former_names {
+    if @by_name.get(name) is some(ids) {
+      every id in ids { result.has(id) }
+    }
+  }
+
+  var related = Set<PhotoId>()
+  if picture.capture is some(details) {
+    related.extend(@captures.matches(details))
+    if @unlisted_by_second.get(details.second) is some(unlisted) { related.extend(unlisted) }
+  }
+
+  names = picture.names + picture.former_names
+  for at, name in names {
+    invariant every id in related { @has_indexed(id) }
+    invariant if picture.capture is some(taken)
+        and @unlisted_by_second.get(taken.second) is some(ids) {
+      every id in ids { related.has(id) }
+    }
+
+    invariant every done in names[..at] {
+      if @by_name.get(done) is some(ids) {
+        every id in ids { related.has(id) }
+      }
+    }
+
+    if @by_name.get(name) is some(namesakes) { related.extend(namesakes) }
+  }
+
+  related
 }

@@ -5,7 +5,11 @@ spec fn Archive.can_find(self, id: PhotoId, photo: Photo) -> Bool {
   id < @captures.captures.size
     and @captures.captures[id] == photo.capture
     and is_filed(id, photo.names, @by_name)
-    and (@listed.has(id) or is_filed(id, photo.seconds(), @unlisted_by_second))
+    and (@listed.has(id) or every second: Text {
+      if photo.has_had_second(second) {
+        @unlisted_by_second.get(second) is some(ids) and ids.has(id)
+      }
+    })
 }
 
 spec fn Archive.has_earlier_seconds(self, photos: [Photo]) -> Bool {
@@ -91,7 +95,10 @@ spec fn are_new_apart(now: Catalog, was: Catalog, pictures: [Picture]) -> Bool {
 }
 
 spec fn is_candidate(picture: Picture, photo: Photo, is_listed: Bool) -> Bool {
+  opaque
+
   claim if result { clues.resembles(picture, photo) }
+  claim if result and is_listed { clues.share_name(picture, photo) }
   claim if not is_listed and calls_for_question(picture, photo) { result }
   claim if clues.share_details(picture, photo) and clues.share_name(picture, photo) { result }
 
