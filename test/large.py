@@ -5,6 +5,7 @@ import csv
 import datetime
 import hashlib
 import os
+import shutil
 import subprocess
 import time
 
@@ -29,11 +30,11 @@ def checksum(photo, export):
 
 
 # All have one title, and their file names come round again every 100.
-def publish(photos, gallery_of, export, has_times=True, code=0):
+def publish(photos, gallery_of, export, has_times=True, code=0, clock_error=0):
     with open("listing.csv", "w", encoding="utf-8") as file:
         file.write("gallery,file,title,checksum,taken,camera\n")
         for photo in photos:
-            taken = datetime.datetime(2015, 1, 1) + datetime.timedelta(minutes=photo)
+            taken = datetime.datetime(2015, 1, 1) + datetime.timedelta(minutes=photo, seconds=clock_error)
             file.write(f"{gallery_of(photo)},{photo % 100}.jpg,Untitled,{checksum(photo, export)},")
             file.write(f"{taken if has_times else ''},X100V\n")
     run("publish", "listing.csv", code=code)
@@ -80,3 +81,14 @@ publish(moved, lambda photo: f"Coast {photo // 100}", export=2)
 targets = {row["from"]: row["to"] for row in table("redirects")}
 for number in range(PHOTOS // 100):
     assert targets[f"/ete-{number}/"] == f"/coast-{number}/", number
+
+# The clock is corrected, and then a new export has the old time.
+publish(moved, lambda photo: f"Coast {photo // 100}", export=2, clock_error=30)
+publish(moved, lambda photo: f"Coast {photo // 100}", export=4, code=1)
+assert len(table("uncertain")) >= len(moved) and not table("addresses")
+
+# A ledger from before the last renaming is refused.
+shutil.copy("links/ledger.json", "backup.json")
+publish(moved, lambda photo: f"Shore {photo // 100}", export=2)
+shutil.copy("backup.json", "links/ledger.json")
+run("publish", "listing.csv", code=2)
