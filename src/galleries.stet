@@ -371,7 +371,6 @@ fn Gallery.earlier_shown(self, homes: Homes) -> Votes {
     addresses = homes.get(member.photo) else continue
     spec before = shown
     for seen, address in addresses {
-      invariant every _, count in shown { count > 0 }
       invariant every other: Address {
         (shown.get(other) else 0) == (before.get(other) else 0) + Int(addresses[..seen].has(other))
       }

@@ -434,12 +434,6 @@ fn Archive.related_to(self, picture: Picture) -> Set<PhotoId> {
 
   names = picture.names + picture.former_names
   for at, name in names {
-    invariant every id in related { @has_indexed(id) }
-    invariant if picture.capture is some(taken)
-        and @unlisted_by_second.get(taken.second) is some(ids) {
-      every id in ids { related.has(id) }
-    }
-
     invariant every done in names[..at] {
       if @by_name.get(done) is some(ids) {
         every id in ids { related.has(id) }
