@@ -1,7 +1,6 @@
 # Notes
 
 ## Open questions
-- **Can thousands of pictures share one file name or one second?** Each new picture is compared with every photograph that shares either, so the time grows with the square. 10,000 that are all called `original.jpg`, or are all dated to one second, take 5 to 15 s. Doing better means comparing them in groups.
 - **What does the gallery listing look like?** The spec doesn't say. It's read as a CSV that already holds each picture's checksum and capture details, and no picture is opened.
 - **Which web server reads the redirect table?** The spec names none, so the table is a plain CSV of address, HTTP status and target.
 - **What about addresses from before the first run?** They aren't imported. Only the addresses that this command assigned are remembered.

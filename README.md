@@ -76,14 +76,14 @@ An older ledger would give the newer addresses out again. So `publish`, even as 
 - **A picture** with a known checksum is that photograph. A new checksum is an earlier photograph if their capture details match each other and nothing else, and a file name or former name agrees too. Weaker or conflicting clues make a question, and no clue makes a new photograph.
   - When a photograph's capture details change, the earlier ones are remembered. They never make a match, but a picture isn't matched unasked if another photograph has ever had details that agree with its own. A ledger from an earlier version starts from the details that it has.
   - A photograph that isn't recognized in the listing, gone or not, is a candidate for any new, unmatched picture dated to a second that it has ever had, whatever the name, fraction or camera. If its latest details differ, the evidence is `same second`.
-  - Once it has been asked about, it's only matched by an answer, or if all of that holds and the name that agrees is its `former_name`. That's so even if it misses some listings. If it has no candidate left, it's new. A dry run's questions aren't remembered.
+  - A picture that has been asked about is only matched by an answer, or if these rules match it and its `former_name` confirms that. That's so even if it misses some listings. If it has no candidate left, it's new. A dry run's questions aren't remembered.
   - A frame that was never seen before, with a photograph's second and name, still passes for a new export of it, unless a fraction or a camera tells them apart.
 - **A vanished gallery** leads to where its pictures went, even if they left a few at a time.
   - Each of its last pictures counts for the galleries that it moved to. One that moved nowhere new counts for the other galleries that it was already in.
   - Each photograph that left in an earlier publication counts once for every gallery that shows it now, and didn't when the vanished gallery last showed it.
   - The gallery that leads this whole count outright is the successor, unless another took more of the last pictures. That's a question, as a tie is, since it can't be told from a rename. A question gives the whole count.
   - A photograph is *in doubt* while an uncertain picture may be that photograph. If such photographs could change the choice, the gallery is on hold until their questions are settled.
-  - So one that was copied elsewhere before it left doesn't count. But if nothing counts, and a photograph that left is still shown anywhere, that's a question, even if the gallery was already marked gone unasked. It lists each gallery that `shows N of its earlier pictures`. An answer or a kept successor comes first.
+  - A photograph that was copied to a gallery before it left doesn't count for that one. But if nothing counts, and a photograph that left is still shown anywhere, that's a question, even if the gallery was already marked gone unasked. It lists each gallery that `shows N of its earlier pictures`. An answer or a kept successor comes first.
   - If nothing counts, nothing is on hold and no photograph that left is shown, the gallery is gone.
   - A ledger from a version that didn't record departures still opens, with its addresses, answers and successors. But photographs that had already left a gallery under that version don't count for it, and raise no question about it.
 
@@ -103,7 +103,7 @@ Only tested: how an address is spelled and numbered, and which of a photograph's
 - Every row of the listing has a page or a question, and never both. A question offers at least one photograph, and only those that share the picture's second or a name.
 - A photograph is on hold exactly when it has no page, wasn't already gone, and shares a second or a name with a picture that's being asked about.
 - A photograph is in doubt if it's on hold or a question offers it, and only if it shares a second or a name with a picture that's being asked about.
-- A new checksum is taken unasked for an earlier photograph only if they share capture details and a name, and no other listed picture is that photograph. No other photograph has ever had the picture's details, and no other new, unanswered picture has those of either.
+- A new checksum is taken unasked for an earlier photograph only if they share capture details and a name, and no other listed picture is that photograph. No other photograph has the picture's details on its record, latest or earlier, and no other new, unanswered picture has those of either.
 - If it has been asked about, that name has to be its former name.
 - It's taken unasked for a new photograph only if no photograph that's left without a page has had its second, or has its name and wasn't already gone.
 - An answer is used when its picture is listed, and kept until then. A publication makes none up. A picture that's answered `new` is a photograph of its own, unless another answer says that it's the same.
@@ -124,6 +124,6 @@ A photograph's capture details are its latest ones, and it shares a second with 
 - The ledger is only loaded and saved, and the tables written, under a lock that a run takes once. That the lock keeps other runs out is only tested.
 - `settle` changes no address, photograph or gallery's record. That it notes the answers as they were typed is only tested.
 
-**Tests** also cover kills and power cuts, and pairs of commands at once. Random editing histories are checked against what the photographer really did, and against a model of the rule for successors, and their successors against those that the answers would have given beforehand. Random listings of lookalikes have to give the same tables when they're published again, and be settled by answering their questions. A script takes 50,000 photographs through the built program, where a publication typically takes a second. It takes about ten when every picture is a question, and far longer if thousands share one file name or one second.
+**Tests** also cover kills and power cuts, and pairs of commands at once. Random editing histories are checked against what the photographer really did, and against a model of the rule for successors, and their successors against those that the answers would have given beforehand. Random listings of lookalikes have to give the same tables when they're published again, and be settled by answering their questions. Others have their clocks corrected, and are checked against every time that each photograph was listed with. Ledgers are restored from any point in a random history. A script takes 50,000 photographs through the built program, where a publication typically takes a second. It takes about ten when every picture is a question, and far longer if thousands share one file name or one second.
 
 **Checked on every run:** that the ledger is readable, that its parts list the same photographs, and that it doesn't mix up the addresses of galleries and photographs.
