@@ -126,7 +126,14 @@ fn share_second(a: Taken, b: Taken) -> Bool {
   a is not :unknown and b is not :unknown and (a is :noon) == (b is :noon)
 }
 
-// `times` has all that each photograph was ever listed with.
+fn note_times(edit times: Map<PhotoId, List<Taken>>, listed: [Int], files: [File], state: Ledger) {
+  for number in listed {
+    photo = state.catalog.pictures.get(checksum(number)) else continue
+    times.get_or_insert(photo, []).push_unique(files[number].taken)
+  }
+}
+
+// `times` has all that each photograph was ever listed with, in this listing too.
 fn check_unasked(taken: Taken, photo: PhotoId, times: Map<PhotoId, List<Taken>>, shown: [PhotoId]) {
   for other, theirs in times {
     in_its_second = theirs.filter(time => share_second(time, taken))
@@ -158,6 +165,7 @@ test "nothing is decided unasked against a time that a photograph has had" (chan
     }
 
     strangers = listed.filter(number => not state.catalog.pictures.has(checksum(number)))
+    note_times(edit times, listed, files, state)
     entries = entries_for(listed, files)
     publication = state.publish(entries)
     state = json.decode_saved<Ledger>(json.encode(state))
@@ -168,9 +176,6 @@ test "nothing is decided unasked against a time that a photograph has had" (chan
       check_unasked(files[number].taken, photo, times, shown)
     }
 
-    for number in listed {
-      photo = state.catalog.pictures.get(checksum(number)) else continue
-      times.get_or_insert(photo, []).push_unique(files[number].taken)
-    }
+    note_times(edit times, strangers, files, state)
   }
 }

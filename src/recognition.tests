@@ -90,6 +90,13 @@ test "fractions still tell frames apart, if they were corrected or only added la
   ]) == "is b"
 }
 
+test "a fraction that's added to another frame tells it apart in that same listing" {
+  burst: List<Str> = ["Sea,1,a,06:00:00", "Sea,2,b,06:00:00"]
+  export: List<Str> = ["Sea,3,f,06:00:00.1,1"]
+  expect verdict([burst, export + ["Sea,2,b,06:00:00"]]) == "may be a"
+  expect verdict([burst, export + ["Sea,2,b,06:00:00"], export + ["Sea,2,b,06:00:00.4"]]) == "is a"
+}
+
 test "a photograph's own earlier details don't count against it" {
   expect verdict([
     ["Sea,dawn,a,06:00:00"],
