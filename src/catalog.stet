@@ -33,6 +33,7 @@ pub fn Photo.seconds(self) -> List<Text> {
 // Whether it has ever had capture details that agree with these.
 pub spec fn Photo.ever_agreed(self, wanted: Capture) -> Bool {
   opaque
+
   claim if capture.agrees(@capture, wanted) { result }
 
   capture.agrees(@capture, wanted) or any was in @earlier_captures { was.agrees_with(wanted) }

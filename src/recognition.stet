@@ -212,6 +212,7 @@ fn record_sure_matches(edit known: Catalog, answers: Map<Checksum, Answer>, pict
   }
 
   for at, picture in strangers {
+    invariant known.adds_to(old known, pictures)
     invariant has_no_other_details(known, old known, pictures)
     invariant every other in pictures {
       if known.pictures.get(other.checksum) is some(id) {
@@ -219,7 +220,12 @@ fn record_sure_matches(edit known: Catalog, answers: Map<Checksum, Answer>, pict
       }
     }
 
-    if matches[at] is some(id) { known.record(picture, same_as: id) }
+    spec before = known
+    id = matches[at] else continue
+    known.record(picture, same_as: id)
+
+    // This keeps the proof quick.
+    proof a_match_adds_its_own_details(known, before, old known, picture, pictures)
   }
 }
 

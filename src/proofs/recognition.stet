@@ -181,3 +181,28 @@ proof fn new_photos_add_their_own_details(
   require every id, photo in was.photos { now.photos[id] == photo }
   claim has_no_other_details(now, was, pictures)
 }
+
+proof fn a_match_adds_its_own_details(
+  now: Catalog,
+  before: Catalog,
+  first: Catalog,
+  picture: Picture,
+  pictures: [Picture],
+) {
+  require before.adds_to(first, pictures), has_no_other_details(before, first, pictures)
+  require pictures.has(picture),
+    not first.pictures.has(picture.checksum),
+    now.remembers_details(before)
+  require every checksum, id in before.pictures { now.pictures.get(checksum) == id }
+  require every id, photo in now.photos {
+    before.photos.get(id) == photo
+      or (now.pictures.get(picture.checksum) == id and every details: Capture {
+        if photo.ever_agreed(details) {
+          capture.agrees(picture.capture, details)
+            or (before.photos.get(id) is some(was) and was.ever_agreed(details))
+        }
+      })
+  }
+
+  claim now.adds_to(first, pictures), has_no_other_details(now, first, pictures)
+}
