@@ -1,13 +1,8 @@
 # Notes
 
 ## Open questions
-- **What does the gallery listing look like?** The spec doesn't say. It's read as a CSV that already holds each picture's checksum and capture details, and no picture is opened.
-- **Which web server reads the redirect table?** The spec names none, so the table is a plain CSV of address, HTTP status and target.
-- **What about addresses from before the first run?** They aren't imported. Only the addresses that this command assigned are remembered.
-- **Does a publication wait for its uncertain matches?** Only the part in doubt does. An uncertain picture gets no address until it's settled, and the links that depend on the answer are on hold meanwhile.
-- **Should a published mistake be correctable?** Once a picture has been published as new, or as an earlier photograph, that's final, since a change would move addresses between photographs. So a file that's edited and renamed, with no capture details and no former name, loses its old links. A dry run shows that as a withdrawal beforehand.
-- **Should a former name confirm a match if it was there all along?** It does. If two frames that both give one former name are asked about, and one is dropped, the other is matched. Telling these apart means remembering each question's former names.
-- **Is filling in a fraction or a camera a change of capture details?** It's taken not to be, so the barer details aren't remembered. Otherwise a burst that was first listed without fractions would be asked about at every export, even after they were added.
+- **Does mending `/a` also mend `/a/`?** It does, if both were imported, even when the file only names one of them. They can't have different owners, and the other choice is to refuse the file until it has both.
+- **Is an address that was imported for a gallery "a gallery's address"?** It's taken not to be. So with `/albums/` imported for `/sea/`, `/albums/42.html` leads to its photograph's first page, and not to the one in Sea.
 
 ## Rules that must always hold
 1. An address once used for a photograph is never given to a different one.
@@ -22,10 +17,17 @@
 10. A ledger that's older than its tables never hands out an address.
 11. A picture that was asked about is matched only by an answer or its former name.
 12. No picture is taken unasked for new while a photograph that has had its second has no page.
+13. An imported address never shows or leads to any photograph but the one that it was imported for.
+14. Every imported address is live, gone, on hold, or one step from a live page.
+15. A refused import changes nothing.
+16. Two addresses that differ only by a last slash never have different owners.
 
 ## Other rules
 - An address is /gallery/ or /gallery/picture/, in lower case and without Latin accents. Other scripts are kept, and the tables don't percent-encode them. Each name is cut at 120 bytes.
 - A picture whose address is taken gets -2, -3 and so on, and keeps its number.
+- Once a picture has been published as new, or as an earlier photograph, that's final. So a file that's edited and renamed, with no capture details and no former name, loses its old links. A dry run shows that as a withdrawal beforehand.
+- A former name confirms a match even if it was there when the question was asked.
+- Filling in a fraction or a camera isn't a change of capture details, so the barer details aren't remembered.
 - A gallery is known by its address, so an old gallery's name can be used again, and the photographs that it had before then count as having left it. Galleries don't nest.
 - A listing is refused if two galleries in it would share an address, if two columns have one name, even one that's ignored, or if one checksum has two capture times or cameras. One with a header and no rows withdraws everything.
 - File names are compared without folder, extension or case. A capture time's zone is ignored, and so is a camera or a fraction of a second that only one side has.
@@ -42,5 +44,11 @@
 - A photograph that moved to another gallery, came back while staying there too, and left again is a copy, and doesn't count for that gallery.
 - One of a gallery's last pictures stays so while it's on hold, even if the gallery's name is used again meanwhile. A withdrawn photograph has left, and counts if it's shown again.
 - `settle` can override any vanished gallery's successor. The answer follows that successor's own redirect, is on hold while that successor is, gives way to the count while that successor is gone, and is forgotten if the gallery returns.
-- A table is in its usual form if it's UTF-8 CSV with its usual header and that many cells in every row. Only its columns of addresses are compared with the ledger, and only the cells there that look like /gallery/ or /gallery/picture/. A table that can't be opened stops `publish`.
+- A table is in its usual form if it's UTF-8 CSV with its usual header and that many cells in every row. Only its columns of addresses are compared with the ledger, and only the cells there that look like /gallery/ or /gallery/picture/, or in `from` like an imported address. A table that can't be opened stops `publish` and `import`.
+- A ledger is also older than its tables if it has only imported an address that they have as a page or a destination, or if an address that they redirect is waiting or was imported as gone.
+- In an imported address, `http://` and `https://` may be in any case. An escape that isn't part of a non-ASCII character's UTF-8, like `%20` or `%E9`, is kept. Spaces and control characters include Unicode's, and those that come from decoding.
+- A target's host and escapes are read as an address's are, but it needs its last slash. A gallery's has to be one that `publish` could give, so `/Sea/` is refused. An address that was only imported isn't a target.
+- Two targets are the same if they name one photograph, by any of its published checksums or addresses.
+- An imported number, like `/sea/dawn-5` with or without its last slash, comes after the numbers that `publish` gave the photograph, and before a new one.
+- A gallery takes an imported address when it first has a page, and then owns it with and without the last slash. It's refused one that was imported for a picture as soon as it's listed.
 - Runs in one folder take turns. If `publish` is cut short, the tables may be out of date until it's run again.
