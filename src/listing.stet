@@ -3,6 +3,7 @@ import csv
 import unicode
 import ./address { Address }
 import ./capture { Capture }
+import ./sheet { Invalid, cell, required_cell }
 
 // Hex digits in lower case. With fewer than 64 bits, two pictures could share one by chance.
 pub type Checksum = Text where it.size >= 16 and it.bytes.all(byte => byte is '0'..='9' | 'a'..='f')
@@ -18,8 +19,6 @@ pub data Entry {
   capture: Capture?,
 }
 
-pub data Invalid { line: Int, reason: Text }
-
 pub spec fn have_gallery_addresses(entries: [Entry]) -> Bool {
   every entry in entries { address.is_gallery(entry.gallery_address) }
 }
@@ -27,30 +26,9 @@ pub spec fn have_gallery_addresses(entries: [Entry]) -> Bool {
 pub fn parse(text: Str) -> List<Entry> {
   claim if succeeds { have_gallery_addresses(result) }
 
-  entries = read_rows(text) catch csv.ParseError(e) {
-    fail Invalid { line: e.line, reason: "{e.kind.message()}" }
-  }
-
+  entries = sheet.read(text, ["gallery", "file", "checksum"], read_entry)
   check_galleries(entries)
   check_checksums(entries)
-  entries
-}
-
-fn read_rows(text: Str) -> List<Entry> {
-  var reader = csv.named_reader(text, csv.guess_separator(text))
-  reader.rename_columns(name => name.trim().lower_ascii().replace(" ", "_"))
-  for column in ["gallery", "file", "checksum"] {
-    if not reader.names.has(column) {
-      fail Invalid { line: 1, reason: "there's no column named {column}" }
-    }
-  }
-
-  var entries = List<Entry>()
-  while reader.next() {
-    // Spreadsheets write an empty row as a line of separators.
-    if reader.row.any(value => not value.is_blank()) { entries.push(read_entry(reader)) }
-  }
-
   entries
 }
 
@@ -74,18 +52,6 @@ fn read_entry(row: csv.Reader) -> Entry {
     checksum,
     capture: details,
   }
-}
-
-// An optional column that's left out counts as blank.
-fn cell(row: csv.Reader, column: Str) -> Str { unicode.trim(row.get(column) else "") }
-
-fn required_cell(row: csv.Reader, column: Str) -> Str {
-  text = cell(row, column)
-  if text.is_empty() {
-    fail Invalid { line: row.line, reason: "the {column} is blank" }
-  }
-
-  text
 }
 
 // A gallery is known by its address, so two that share one would silently become one.

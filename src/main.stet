@@ -8,6 +8,7 @@ import ./ledger { Ledger }
 import ./listing
 import ./reports
 import ./settle
+import ./sheet
 
 // Keeps old links to a photo portfolio working as its galleries change.
 data Options {
@@ -132,7 +133,7 @@ fn main() -> u8 {
   options = cli.read<Options>("portfolio-links") catch e { return cli.report(e) }
   run(options) catch failure {
     message: Text = match failure {
-      listing.Invalid(invalid) => "line {invalid.line} of the listing: {invalid.reason}"
+      sheet.Invalid(invalid) => "line {invalid.line} of the listing: {invalid.reason}"
       folder.Problem(problem) => describe(problem)
       settle.Refused(refused) => refused.reason
       io.Error(error) => "{error}"
