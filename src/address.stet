@@ -1,11 +1,15 @@
 // Readable addresses, made from the names that the photographer gave her galleries and pictures.
 import unicode
 
-// A path on the site: /iceland/ for a gallery, and /iceland/harbour-at-dawn/ for a photograph.
+// A path on the site: /iceland/ for a gallery, and /iceland/harbour-at-dawn/ for a photograph. One
+// that's imported from an earlier site may have any form, such as /Photos/42.html or /?p=7.
 pub type Address = Text
 
 // A static site makes a folder of each name in an address, and most disks allow 255 bytes for one.
 const max_slug_bytes = 120
+
+// A character has up to four bytes in UTF-8, and each is escaped as three.
+const max_escaped_char_bytes = 12
 
 // A gallery's address has two slashes, and a photograph's has three.
 pub fn is_gallery(address: Str) -> Bool { slash_count(address) == 2 }
@@ -42,6 +46,40 @@ pub fn with_number(plain: Str, number: Int) -> Address {
 pub fn without_number(numbered: Str) -> Address? {
   (plain, some(number)) = numbered.trim_suffix("/").cut_last('-') else return none
   if number.to_u64() is none { none } else { "{plain}/" }
+}
+
+// Reads a link to an earlier site. Returns none if it has no address that can be imported.
+pub fn of_link(link: Str) -> Address? {
+  decoded = decode_non_ascii(link)
+  if decoded.has('#') or decoded.has_controls() or decoded.chars.any(char => char.is_space()) {
+    return none
+  }
+
+  path = without_host(decoded)
+  if path.starts_with("/") and path != "/" { path } else { none }
+}
+
+fn without_host(link: Str) -> Str {
+  (scheme, some(rest)) = link.cut_text("://") else return link
+  if scheme.lower_ascii() is not "http" | "https" { return link }
+  rest[(rest.bytes.find_in(ascii_set("/?")) else rest.size)..]
+}
+
+// Other escapes are kept, since %2F or %3F doesn't mean the same as its character.
+fn decode_non_ascii(link: Str) -> Text {
+  var decoded = "", rest = link
+  while rest.find('%') is some(at) {
+    escapes = rest[at..].first_bytes(max_escaped_char_bytes)
+    if escapes.percent_decode_lenient().decode_char(0) is some((char, size)) and size > 1 {
+      decoded.add("{rest[..at]}{char}")
+      rest = rest[at + 3 * size..]
+    } else {
+      decoded.add(rest[..at + 1])
+      rest = rest[at + 1..]
+    }
+  }
+
+  decoded + rest
 }
 
 // Returns a file's name without its folder and its extension.

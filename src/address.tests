@@ -36,3 +36,30 @@ test "no name can add a folder, or anything that needs quoting" (name: Text) {
   expect not inner.is_empty()
   expect inner.bytes.all(byte => byte is 'a'..='z' | '0'..='9' | '-' or byte >= 128)
 }
+
+test "a link loses its host, and is otherwise kept as written" {
+  path = each("/Photos/42.html", "/?p=7", "/a//b/", "/go?to=http://b/c", "/e\u{301}", `/a,"b";c+d`)
+  host = each("", "http://example.com", "HTTPS://me@Example.com:8080")
+  expect of_link("{host}{path}") == path
+}
+
+test "only the UTF-8 escapes of non-ASCII characters are decoded" {
+  expect of_link("/%C3%A9t%c3%a9%20%E6%9D%B1%F0%9F%93%B7") == "/été%20東📷"
+  expect of_link("/%C3%C3%A9%A9%") == "/%C3é%A9%"
+  kept = each("/%41%2F%23%0A", "/%E9t%E9", "/%25C3%25A9", "/%C3é", "/%é", "/%C0%AF", "/%ED%A0%80")
+  expect of_link(kept) == kept
+}
+
+test "a link needs a path, with no fragment, space or control character" {
+  expect of_link(each("", "/", "a/b", "?p=7", "example.com/a", "ftp://example.com/a")) is none
+  expect of_link("https://example.com{each("", "/", "?to=/a", "#/a", " http://b/c")}") is none
+  expect of_link("/a{each("#", " ", "\t", "\u{7f}", "\u{a0}", "%C2%A0", "%C2%85", "%C2%9B")}b")
+    is none
+}
+
+test "a link has the same address when it's escaped, or read again" (text: Text) {
+  link = "/{text.replace("%", "")}"
+  escaped = link.percent_encode(keep: ascii_set_where(_ => true))
+  expect of_link(escaped) == of_link(link)
+  if of_link("/{text}") is some(path) { expect of_link(path) == path }
+}
