@@ -36,6 +36,9 @@ pub fn of_picture(gallery: Str, title: Str, file: Str) -> Address {
 // Returns the address of the gallery that a photograph's address is in.
 pub fn gallery_of(photo: Str) -> Address { "{photo.trim_suffix("/").cut_last('/').0}/" }
 
+// Addresses that differ only by last slashes share this form, which is the one that publish gives.
+pub fn with_last_slash(address: Str) -> Address { "{address.trim_end_chars("/")}/" }
+
 pub fn with_number(plain: Str, number: Int) -> Address {
   claim slash_count(result) >= slash_count(plain)
 

@@ -4,6 +4,7 @@ import ./address { Address }
 import ./address_book { AddressBook, Page }
 import ./catalog { Catalog, PhotoId }
 import ./galleries { Gallery }
+import ./imports { Imports, Target }
 import ./listing { Checksum, Entry }
 import ./picture { gather }
 import ./recognition
@@ -14,6 +15,7 @@ pub data Ledger {
   addresses: AddressBook,
   galleries: Map<Address, Gallery>,
   answers: Map<Checksum, recognition.Answer>,
+  imports: Imports = Imports.empty(),
 }
 
 pub Ledger is Json { is_saved = true }
@@ -51,6 +53,7 @@ pub fn Ledger.is_consistent(self) -> Bool {
     and @galleries.all((_, gallery) => gallery.members.all(member => all.has(member.photo)))
     and @galleries.all((_, gallery) => gallery.departed.all(member => all.has(member.photo)))
     and @answers.all((_, answer) => if answer is :same_as(id) { all.has(id) } else { true })
+    and @imports.targets.all((_, target) => if target is :photo(id) { all.has(id) } else { true })
 }
 
 // Whether galleries and photographs each have their own kind of address, so that they can't share
@@ -59,8 +62,32 @@ pub fn Ledger.has_proper_addresses(self) -> Bool {
   @addresses.has_no_gallery_address() and every used, _ in @galleries { address.is_gallery(used) }
 }
 
+// Whether a publication has given it to a photograph or a gallery.
 pub fn Ledger.has_address(self, used: Address) -> Bool {
   @addresses.owners.has(used) or @galleries.has(used)
+}
+
+// What an address stands for now, with or without its last slash. A gallery that has taken an
+// imported address owns it, whatever it was imported for.
+pub fn Ledger.owner_of(self, used: Address) -> Target? {
+  slashed = address.with_last_slash(used)
+  if @addresses.owners.get(slashed) is some(photo) { return :photo(photo) }
+  if @galleries.has(slashed) { return :gallery(slashed) }
+  @imports.targets.get(slashed)?.resolved(@catalog)
+}
+
+// Whether it's a picture or a gallery that has never been published.
+pub fn Ledger.is_waiting(self, target: Target) -> Bool {
+  match target {
+    :picture(checksum) => not @catalog.pictures.has(checksum)
+    :gallery(gallery) => not @galleries.has(gallery)
+    :photo(_) | :gone => false
+  }
+}
+
+// Whether an address that has this owner can't be imported for another.
+pub fn Ledger.is_final(self, owner: Target) -> Bool {
+  owner is not :gone and not @is_waiting(owner)
 }
 
 // Whether it has all of an earlier ledger's addresses and pictures, for the same photographs, their

@@ -519,6 +519,8 @@ test "a damaged ledger is left as it is" with scenarios {
       saved.replace(`"photo": 1`, `"photo": 2`),
       saved.replace(`"departed": []`, `"departed": [{"photo": 2}]`),
       saved.replace(`"answers": {}`, `"answers": {"f000000000000000": {"same_as": 2}}`),
+      saved.replace(`"targets": {}`, `"targets": {"/old/": {"photo": 2}}`),
+      saved.replace(`"addresses": []`, `"addresses": ["/old"]`),
     )
 
     write_file("links/ledger.json", damaged)

@@ -1,4 +1,5 @@
 // Listings for tests, in which a short word such as a1 stands for a checksum.
+import ./importing
 import ./listing { Checksum, Entry }
 
 pub fn checksum(word: Str) -> Checksum { word.pad_end(16, '0') }
@@ -30,3 +31,8 @@ pub fn layout_text(text: Str) -> Text {
 }
 
 pub fn layout(text: Str) -> List<Entry> { listing.parse(layout_text(text)) }
+
+// The rows of an import file have spaces between them, as in "/old.html,/sea/ /?p=7,gone".
+pub fn import_text(rows: Str) -> Text { "address,target\n{rows.replace(" ", "\n")}\n" }
+
+pub fn import_rows(rows: Str) -> List<importing.Row> { importing.parse(import_text(rows)) }
