@@ -2,6 +2,7 @@
 import json { Json }
 import ./address { Address }
 import ./catalog { PhotoId }
+import ./imports { Target }
 import ./listing { Entry }
 
 // A photograph's page in one gallery.
@@ -21,8 +22,13 @@ pub fn AddressBook.has_no_gallery_address(self) -> Bool {
   every used, _ in @owners { not address.is_gallery(used) }
 }
 
-// Gives each page an address of its own, and returns the pages by address.
-pub fn AddressBook.assign(edit self, pages: [Page]) -> Map<Address, Page> {
+// Gives each page an address of its own, and returns the pages by address. One that's reserved
+// is only given to the photograph that it's reserved for.
+pub fn AddressBook.assign(
+  edit self,
+  pages: [Page],
+  reserved: Map<Address, Target>,
+) -> Map<Address, Page> {
   claim result.values() == pages
   claim every given, page in result { @owners.get(given) == page.photo }
   claim if (old self).has_no_gallery_address()
@@ -30,7 +36,7 @@ pub fn AddressBook.assign(edit self, pages: [Page]) -> Map<Address, Page> {
     @has_no_gallery_address()
   }
 
-  var numbering = Numbering.new(@owners), live = Map<Address, Page>()
+  var numbering = Numbering.new(@owners, reserved), live = Map<Address, Page>()
   spec is_proper = @has_no_gallery_address()
     and every page in pages { address.is_gallery(page.entry.gallery_address) }
   for page in pages {
@@ -40,7 +46,9 @@ pub fn AddressBook.assign(edit self, pages: [Page]) -> Map<Address, Page> {
 
     wanted = address.of_picture(page.entry.gallery_address, page.entry.title, page.entry.file)
     var given = copy wanted
-    while live.has(given) or (@owners.get(given) is some(owner) and owner != page.photo) {
+    while live.has(given)
+        or (@owners.get(given) is some(owner) and owner != page.photo)
+        or (reserved.get(given) is some(target) and target != :photo(page.photo)) {
       invariant if is_proper {
         not address.is_gallery(given) and numbering.has_no_gallery_address()
       }
@@ -76,13 +84,20 @@ spec fn Numbering.has_no_gallery_address(self) -> Bool {
   }
 }
 
-fn Numbering.new(owners: Map<Address, PhotoId>) -> Numbering {
+fn Numbering.new(owners: Map<Address, PhotoId>, reserved: Map<Address, Target>) -> Numbering {
   claim every _, own in result.earlier {
-    every used in own { owners.has(used) }
+    every used in own { owners.has(used) or reserved.has(used) }
   }
 
   var earlier = Map<(Address, PhotoId), Deque<Address>>()
   for used, photo in owners {
+    plain = address.without_number(used) else continue
+    earlier.get_or_insert((plain, photo), Deque()).push_back(used)
+  }
+
+  // These come last, so that an import doesn't change a number that's in use.
+  for used, target in reserved {
+    :photo(photo) = target else continue
     plain = address.without_number(used) else continue
     earlier.get_or_insert((plain, photo), Deque()).push_back(used)
   }

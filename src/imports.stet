@@ -30,3 +30,7 @@ pub fn Imports.add(edit self, imported: Address, target: Target) {
   @addresses.add(imported)
   @targets[address.with_last_slash(imported)] = target
 }
+
+pub fn Imports.resolved_targets(self, known: Catalog) -> Map<Address, Target> {
+  Map.of_pairs(@targets.map((slashed, target) => (slashed, target.resolved(known))))
+}

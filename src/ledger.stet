@@ -9,6 +9,7 @@ import ./listing { Checksum, Entry }
 import ./picture { gather }
 import ./recognition
 import ./redirects { Rule }
+import ./sheet
 
 pub data Ledger {
   catalog: Catalog,
@@ -113,6 +114,19 @@ pub spec fn Ledger.has_on_record(self, publication: Publication) -> Bool {
       and @catalog.pictures.get(page.entry.checksum) == page.photo
       and @galleries.get(page.entry.gallery_address) is some(gallery)
       and gallery.has_shown(page.photo)
+  }
+}
+
+// A gallery can't be numbered, so one that would take a picture's imported address is refused.
+pub fn Ledger.check_has_room_for(self, entries: [Entry]) {
+  for entry in entries {
+    if @owner_of(entry.gallery_address) is some(:photo(_) | :picture(_)) {
+      fail sheet.Invalid {
+        line: entry.line,
+        reason: "the gallery \"{entry.gallery}\" would be at {entry.gallery_address}, "
+          + "which was imported for a picture",
+      }
+    }
   }
 }
 
@@ -237,7 +251,7 @@ pub fn Ledger.publish(edit self, entries: [Entry]) -> Publication {
   // An uncertain picture isn't in the catalog, so it gets no page until it's settled.
   recognized =
     entries.filter_map(entry => Page { photo: try @catalog.pictures.get(entry.checksum), entry })
-  pages = @addresses.assign(recognized)
+  pages = @addresses.assign(recognized, @imports.resolved_targets(@catalog))
   newly_withdrawn =
     @catalog.withdraw_all_but(Set.of(recognized.map(page => page.photo)).union(doubts.held))
 

@@ -79,6 +79,7 @@ fn publish(links: Path, listing_file: Path, is_dry_run: Bool) -> u8 {
   locked = folder.lock(links)
   var ledger = locked.load_ledger()
   locked.check_is_up_to_date(ledger)
+  ledger.check_has_room_for(entries)
   publication = ledger.publish(entries)
   if not is_dry_run {
     locked.save_ledger(ledger)
