@@ -26,6 +26,7 @@ pub data Publication {
   pages: Map<Address, Page>,
   photo_rules: Map<Address, Rule>,
   gallery_rules: Map<Address, Rule>,
+  import_rules: Map<Address, Rule>,  // For the imported addresses that no publication has given.
   photo_addresses: Map<PhotoId, Address>,  // An address to call each photograph by.
   doubted: Set<PhotoId>,
   held: Set<PhotoId>,
@@ -258,10 +259,13 @@ pub fn Ledger.publish(edit self, entries: [Entry]) -> Publication {
   listed = listed_galleries(entries)
   vanished = galleries.update(edit @galleries, pages, listed, doubts.held, doubts.doubted)
   photo_rules = redirects.for_photos(@addresses.owners, pages, doubts.held, vanished.rules)
+  asked = Set.of(doubts.questions.map(question => question.picture.checksum))
+  import_rules = @import_rules(pages, doubts.held, vanished.rules, asked, listed)
   Publication {
     pages,
     photo_rules,
     gallery_rules: vanished.rules,
+    import_rules,
     photo_addresses: @addresses.by_photo(pages),
     doubted: doubts.doubted,
     held: doubts.held,
@@ -269,6 +273,31 @@ pub fn Ledger.publish(edit self, entries: [Entry]) -> Publication {
     picture_questions: doubts.questions,
     gallery_questions: vanished.questions,
   }
+}
+
+fn Ledger.import_rules(
+  self,
+  pages: Map<Address, Page>,
+  held: Set<PhotoId>,
+  gallery_rules: Map<Address, Rule>,
+  asked: Set<Checksum>,
+  listed: Set<Address>,
+) -> Map<Address, Rule> {
+  var photos = Map<Address, PhotoId>(), rules = Map<Address, Rule>()
+  for used in @imports.addresses {
+    if @has_address(used) { continue }
+    match @owner_of(used) else panic("an imported address has a target") {
+      :photo(photo) => photos[used] = photo
+      :gallery(gallery) if @galleries.has(gallery) =>
+        rules[used] = gallery_rules.get(gallery) else :moved(gallery)
+      :gallery(gallery) => rules[used] = if listed.has(gallery) { :on_hold } else { :gone }
+      :picture(checksum) => rules[used] = if asked.has(checksum) { :on_hold } else { :gone }
+      :gone => rules[used] = :gone
+    }
+  }
+
+  for used, rule in redirects.for_photos(photos, pages, held, gallery_rules) { rules[used] = rule }
+  rules
 }
 
 fn listed_galleries(entries: [Entry]) -> Set<Address> {

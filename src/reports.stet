@@ -34,7 +34,9 @@ pub fn addresses(publication: Publication) -> Text {
 pub fn redirects(publication: Publication) -> Text {
   var table = csv.Writer.for_programs(',', line_ending: :lf)
   table.write_row(redirect_columns)
-  var rules = publication.gallery_rules.entry_list() + publication.photo_rules.entry_list()
+  var rules = publication.gallery_rules.entry_list()
+    + publication.photo_rules.entry_list()
+    + publication.import_rules.entry_list()
   rules.sort_by(rule => rule.key[..])
   for rule in rules {
     match rule.value {
@@ -136,7 +138,9 @@ fn most_first(counts: galleries.Votes) -> List<MapEntry<Address, Int>> {
 pub fn summary(publication: Publication) -> Text {
   withdrawals =
     publication.newly_withdrawn.map(photo => "withdrawn: {publication.photo_addresses[photo]}\n")
-  rules = publication.gallery_rules.values() + publication.photo_rules.values()
+  rules = publication.gallery_rules.values()
+    + publication.photo_rules.values()
+    + publication.import_rules.values()
   counts: List<Text> = [
     publication.pages.size.with_noun("picture page", "picture pages"),
     rules.count(rule => rule is :moved(_)).with_noun("redirect", "redirects"),
