@@ -66,12 +66,24 @@ pub fn LockedFolder.load_ledger(self) -> Ledger {
 
 // A ledger from an older backup would give the newer addresses to other photographs.
 pub fn LockedFolder.check_is_up_to_date(self, ledger: Ledger) {
-  for used in @addresses_in_tables() {
-    if not ledger.has_address(used) { fail Problem.out_of_date(used) }
+  for mention in @addresses_in_tables() {
+    if not accounts_for(ledger, mention) { fail Problem.out_of_date(mention.address) }
   }
 }
 
-fn LockedFolder.addresses_in_tables(self) -> List<Address> {
+// Having imported an address isn't always enough. One that has shown or led to a page since the
+// backup could be mended, and so go to another photograph.
+fn accounts_for(ledger: Ledger, mention: reports.Mention) -> Bool {
+  used = mention.address
+  if ledger.has_address(used) { return true }
+  ledger.imports.addresses.has(used) and match mention.status {
+    :live => false
+    :moved => ledger.owner_of(used) is some(owner) and ledger.is_final(owner)
+    :gone_or_held => true
+  }
+}
+
+fn LockedFolder.addresses_in_tables(self) -> List<reports.Mention> {
   reports.addresses_in(@read_table(:addresses), @read_table(:redirects))
 }
 

@@ -79,6 +79,11 @@ test "a link stays in its own gallery if the photograph is still there" {
     == "/best/one/,301,/best/two/ /sea/one/,301,/sea/two/"
 }
 
+fn addresses_in_tables(publication: Publication) -> Set<Address> {
+  mentions = reports.addresses_in(reports.addresses(publication), reports.redirects(publication))
+  Set.of(mentions.map(mention => mention.address))
+}
+
 test "the tables' addresses read back, whatever the names" (
   gallery: Text,
   file: Text,
@@ -89,7 +94,13 @@ test "the tables' addresses read back, whatever the names" (
   _ = ledger.publish(plain)
   named = Entry { ..plain[0], gallery, gallery_address: address.of_gallery(gallery), file, title }
   publication = ledger.publish([named])
-  expect Set.of(
-    reports.addresses_in(reports.addresses(publication), reports.redirects(publication))
-  ) == Set.of(ledger.addresses.owners.keys() + ledger.galleries.keys())
+  expect addresses_in_tables(publication)
+    == Set.of(ledger.addresses.owners.keys() + ledger.galleries.keys())
+}
+
+test "an imported address reads back, whatever its form" (text: Text) {
+  imported = address.of_link("/{text}{each("", `,"/`)}") else return
+  var ledger = Ledger.empty()
+  ledger.imports.add(imported, :gone)
+  expect addresses_in_tables(ledger.publish([])) == Set.of([imported])
 }

@@ -62,8 +62,15 @@ claim before LockedFolder.save_ledger(_, now) {
 
 // A ledger that's older than its tables hands out no address, even in a dry run.
 claim before Ledger.publish(was, _) {
-  last LockedFolder.addresses_in_tables returned in_tables
-    and every used in in_tables { was.addresses.owners.has(used) or was.galleries.has(used) }
+  last LockedFolder.addresses_in_tables returned in_tables and has_all_of(was, in_tables)
+}
+
+spec fn has_all_of(ledger: Ledger, in_tables: [reports.Mention]) -> Bool {
+  every mention in in_tables {
+    ledger.addresses.owners.has(mention.address)
+      or ledger.galleries.has(mention.address)
+      or (mention.status is not :live and ledger.imports.addresses.has(mention.address))
+  }
 }
 
 // An address is on record before it's handed out.

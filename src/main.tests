@@ -296,6 +296,8 @@ test "an address that the ledger lacks is found in any column of addresses" with
     ("addresses", "{address_header}\n/sea/dawn/,/sky/,Sky,dawn,,a0\n", "/sky/"),
     ("redirects", "from,status,to\n/sea/noon/,410,\n", "/sea/noon/"),
     ("redirects", "from,status,to\n/été/,503,\n", "/été/"),
+    ("redirects", "from,status,to\n/?p=7,410,\n", "/?p=7"),
+    ("redirects", "from,status,to\n/sea/dawn,301,/sea/dawn/\n", "/sea/dawn"),
     ("redirects", "\u{feff}from,status,to\r\n\"/sea/\",301,\"/sky/\"\r\n", "/sky/"),
   )
 

@@ -11,6 +11,10 @@ const address_columns: List<Text> = [
 
 const redirect_columns: List<Text> = ["from", "status", "to"]
 
+// An address in the tables, and what they have the site answer there.
+pub data Mention { address: Address, status: Status }
+pub type Status = live | moved | gone_or_held
+
 // Where the site should put each row of the listing.
 pub fn addresses(publication: Publication) -> Text {
   var table = csv.Writer.for_programs(',', line_ending: :lf)
@@ -50,19 +54,25 @@ pub fn redirects(publication: Publication) -> Text {
 }
 
 // Reads back the addresses in the tables that `addresses` and `redirects` wrote.
-pub fn addresses_in(address_table: Str, redirect_table: Str) -> List<Address> {
+pub fn addresses_in(address_table: Str, redirect_table: Str) -> List<Mention> {
   read_addresses(address_table, address_columns, ["address", "gallery_address"])
     + read_addresses(redirect_table, redirect_columns, ["from", "to"])
 }
 
 // A table that isn't in its usual form has none.
-fn read_addresses(text: Str, columns: [Text], wanted: [Str]) -> List<Address> {
-  var found = List<Address>()
+fn read_addresses(text: Str, columns: [Text], wanted: [Str]) -> List<Mention> {
+  var found = List<Mention>()
   var reader = csv.named_reader(text, ',') catch _ { return [] }
   if reader.names != columns { return [] }
   while (reader.next() catch _ { return [] }) {
     for column in wanted {
-      if reader.get(column) is some(cell) and address.is_address(cell) { found.push(cell) }
+      cell = reader.get(column) else continue
+      if column != "from" {
+        if address.is_address(cell) { found.push(Mention { address: cell, status: :live }) }
+      } else if address.is_address(cell) or address.of_link(cell) == cell {
+        status = if reader.get("status") == "301" { Status.moved } else { Status.gone_or_held }
+        found.push(Mention { address: cell, status })
+      }
     }
   }
 
