@@ -4,6 +4,7 @@ import io
 import printf
 import system
 import ./folder { LockedFolder }
+import ./importing
 import ./ledger { Ledger }
 import ./listing
 import ./reports
@@ -21,15 +22,21 @@ type Command =
   | publish(listing: cli.File, Publish)  // read the gallery listing, and write the tables
   // answer questions: CHECKSUM=ADDRESS, CHECKSUM=new, GALLERY=GALLERY, GALLERY=gone
   | settle(answers: Answers)
+  | import(file: cli.File, Import)  // read an earlier site's addresses from a CSV
 
 data Publish {
   dry_run: Bool,  // print the summary and the questions, and write nothing
+}
+
+data Import {
+  dry_run: Bool,  // print the summary, and write nothing
 }
 
 type Answers = List<Text> where it.size > 0
 
 Options is cli.Cli { folder as "-f --folder DIR", command as "COMMAND" }
 Publish is cli.Cli { dry_run as "-n --dry-run" }
+Import is cli.Cli { dry_run as "-n --dry-run" }
 
 const exit_ready: u8 = 0
 const exit_unsettled: u8 = 1
@@ -111,6 +118,17 @@ fn settle_questions(links: Path, answers: [Text]) -> u8 {
   exit_ready
 }
 
+fn import_addresses(links: Path, file: Path, is_dry_run: Bool) -> u8 {
+  rows = importing.parse(io.read_text(file))
+  locked = folder.lock(links)
+  var ledger = locked.load_ledger()
+  locked.check_is_up_to_date(ledger)
+  outcome = importing.record(edit ledger, rows)
+  if not is_dry_run { locked.save_ledger(ledger) }
+  Console.print(reports.import_summary(outcome))
+  exit_ready
+}
+
 fn run(options: Options) -> u8 {
   links: Path = options.folder?.path() else "links"
   match options.command {
@@ -120,6 +138,7 @@ fn run(options: Options) -> u8 {
     }
     :publish(listing_file, how) => publish(links, listing_file.path(), how.dry_run)
     :settle(answers) => settle_questions(links, answers)
+    :import(file, how) => import_addresses(links, file.path(), how.dry_run)
   }
 }
 
@@ -141,7 +160,10 @@ fn main() -> u8 {
   options = cli.read<Options>("portfolio-links") catch e { return cli.report(e) }
   run(options) catch failure {
     message: Text = match failure {
-      sheet.Invalid(invalid) => "line {invalid.line} of the listing: {invalid.reason}"
+      sheet.Invalid(invalid) => {
+        file = if options.command is :import(_, _) { "the import file" } else { "the listing" }
+        "line {invalid.line} of {file}: {invalid.reason}"
+      }
       folder.Problem(problem) => describe(problem)
       settle.Refused(refused) => refused.reason
       io.Error(error) => "{error}"

@@ -15,6 +15,7 @@ fn with_portfolio(scene: fn()) {
     write_file("rival", samples.listing_text(["Coast,noon,d,12:30:00"]))
     write_file("divided", samples.listing_text(["Early,dawn,a", "Late,dusk,b"]))
     write_file("edited", samples.listing_text(["Coast,dawn,a", "Coast,night,f,21:00:00"]))
+    write_file("links.csv", samples.import_text("/coast/noon,/sea/dusk/ /?p=7,gone"))
     expect run_command("init") == CommandResult {}
     expect run_command("publish first").exit_code == 0
     scene()
@@ -544,11 +545,147 @@ test "a listing that can't be used changes nothing" with scenarios {
   })
 }
 
+// In these rows, "@a" stands for the checksum aaaaaaaaaaaaaaaa.
+fn spell_checksums(rows: Str) -> Text {
+  parts = rows.split('@').list()
+  parts[0] + parts[1..].map(part => part[..1].repeat(15) + part).join("")
+}
+
+fn import_rows(rows: Str, options: Str = "") -> CommandResult {
+  write_file("old.csv", samples.import_text(spell_checksums(rows)))
+  run_command("import old.csv {options}")
+}
+
+fn publish_rows(rows: [Str], options: Str = "") -> CommandResult {
+  write_file("listing.csv", "gallery,file,title,checksum,taken\n{spell_checksums(rows.join("\n"))}")
+  run_command("publish listing.csv {options}")
+}
+
+test "an earlier site's links are brought in, mended and kept working" with scenarios {
+  scenarios.run(main, autostart: false, () => {
+    expect run_command("init") == CommandResult {}
+    write_ledger(`"photos":[],"pictures":{}`, "", "")
+    expect import_rows(
+      "https://example.com/Photos/42.html,@a /sea/dawn,@a /sea/gull/,@c "
+        + "/albums/%C3%A9t%C3%A9.html,/sea/ /?p=7,gone /first-light/,@b "
+        + "/Photos/43.html,ccccccccccccccc0 /Photos/42.html,@a"
+    )
+      == CommandResult {
+        stdout: """
+          waiting: /Photos/42.html
+          waiting: /sea/dawn
+          waiting: /sea/gull/
+          waiting: /albums/été.html
+          waiting: /first-light/
+          waiting: /Photos/43.html
+          7 imported, 0 unchanged
+
+          """,
+      }
+
+    expect publish_rows([
+      "Sea,a.jpg,Rock,@a,2019-06-01 10:00:00",
+      "Sea,b.jpg,Dawn,@b,2019-06-01 11:00:00",
+      "Sea,c.jpg,Gull,@c,2019-06-01 12:00:00",
+    ])
+      == CommandResult {
+        stdout: "3 picture pages, 4 redirects, 2 gone, 0 on hold, 0 questions to settle\n",
+      }
+
+    expect read_file("links/redirects.csv") == """
+      from,status,to
+      /?p=7,410,
+      /Photos/42.html,301,/sea/rock/
+      /Photos/43.html,410,
+      /albums/été.html,301,/sea/
+      /first-light/,301,/sea/dawn-2/
+      /sea/dawn,301,/sea/rock/
+
+      """
+    rock = "Coast,a.jpg,Rock,@a,2019-06-01 10:00:00"
+    gull = "Coast,c.jpg,Gull,@c,2019-06-01 12:00:00"
+    expect publish_rows([rock, gull]) == CommandResult {
+      stdout: """
+        withdrawn: /sea/dawn-2/
+        2 picture pages, 6 redirects, 4 gone, 0 on hold, 0 questions to settle
+
+        """,
+    }
+
+    expect import_rows("/Photos/44.html,@a /coast/gull,/sea/rock/") == refused(
+      "line 3 of the import file: /coast/gull is already used or imported for something else"
+    )
+    expect import_rows(
+      "/Photos/44.html,/sea/rock/ /Photos/43.html,@c /Photos/42.html,/coast/rock/ "
+        + "/Photos/45.html,@d /albums/cliffs.html,/cliffs/"
+    )
+      == CommandResult {
+        stdout: "waiting: /Photos/45.html\nwaiting: /albums/cliffs.html\n4 imported, 1 unchanged\n",
+      }
+
+    mist = "First Light,e.jpg,Mist,@e,2020-01-01 08:00:00"
+    expect publish_rows([rock, gull, mist], each("", "--dry-run")) == refused(
+      `line 4 of the listing: the gallery "First Light" would be at /first-light/, `
+        + "which was imported for a picture"
+    )
+    expect publish_rows([gull, "Cliffs,stone.jpg,Rock,@d,2019-06-01 10:00:00"]) == CommandResult {
+      exit_code: 1,
+      stdout: "1 picture page, 4 redirects, 3 gone, 7 on hold, 1 question to settle\n",
+    }
+  })
+}
+
+test "an import changes only the ledger, and nothing if it's refused or a dry run" with scenarios {
+  with_portfolio(() => {
+    before = folder_files.map(name => read_file("links/{name}"))
+    rows = "/one,/sea/dawn/ /two,/sky/"
+    expect import_rows("{rows} {each("/,gone", "/x,dawn", "/one/,gone", "/sea,gone")}").exit_code
+      == 2
+    printed = CommandResult { stdout: "waiting: /two\n2 imported, 0 unchanged\n" }
+    expect import_rows(rows, "--dry-run") == printed
+    expect folder_files.map(name => read_file("links/{name}")) == before
+    expect import_rows(rows) == printed
+    expect folder_files.filter(name => not before.has(read_file("links/{name}"))) == ["ledger.json"]
+  })
+}
+
+test "a ledger that only lacks an imported address is refused" with scenarios {
+  with_portfolio(() => {
+    expect import_rows("/old/a,/sea/dawn/").exit_code == 0
+    backup = read_ledger()
+    lacked = each("/Photos/42.html", "/?p=7", "/a/b/c/", "/old/a/", "/sea/dawn")
+    expect import_rows("{lacked},/sea/dawn/").exit_code == 0
+    expect run_command("publish first").exit_code == 0
+    write_file("links/ledger.json", backup)
+    options = each("", "--dry-run")
+    expect run_command("publish first {options}") == out_of_date(lacked)
+    expect import_rows("{lacked},/sea/dusk/", options) == out_of_date(lacked)
+    expect read_ledger() == backup
+  })
+}
+
+test "a ledger from before an address was mended and published is refused" with scenarios {
+  with_portfolio(() => {
+    mended = each("/old", "/sea/noon/")
+    expect import_rows("{mended},{each("@f", "/sky/", "gone")}").exit_code == 0
+    backup = read_ledger()
+    expect import_rows("{mended},/sea/dawn/").exit_code == 0
+    write_file("later", samples.listing_text([
+      if mended == "/old" { "Sea,dawn,a" } else { "Sea,noon,a" },
+    ]))
+    expect run_command("publish later").exit_code == 0
+    write_file("links/ledger.json", backup)
+    expect import_rows("{mended},/sea/dusk/") == out_of_date(mended)
+    expect run_command("publish first") == out_of_date(mended)
+  })
+}
+
 table Concurrent | arguments: Str {
   renamed        | "publish renamed"
   rival          | "publish rival"
   settle_gallery | "settle /sea/=gone"
   settle_picture | "settle f=new"
+  import_links   | "import links.csv"
 }
 
 test "two commands at once act as if one ran after the other" with scenarios {
@@ -581,4 +718,8 @@ test "answers that are cut short are all saved or all lost" with scenarios {
     expect run_command("publish edited").exit_code == 1
     check_all_or_nothing("settle f=new /sea/=gone", reads: ["publish -n edited"])
   })
+}
+
+test "an import that's cut short is all saved or all lost" with scenarios {
+  with_portfolio(() => check_all_or_nothing("import links.csv", reads: ["import -n links.csv"]))
 }

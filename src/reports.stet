@@ -2,6 +2,7 @@
 import csv
 import ./address { Address }
 import ./galleries
+import ./importing
 import ./ledger { Publication }
 import ./recognition
 
@@ -160,4 +161,10 @@ pub fn summary(publication: Publication) -> Text {
   ]
 
   withdrawals.join("") + counts.join(", ")
+}
+
+// Names each waiting address, so that a mistyped target is noticed.
+pub fn import_summary(outcome: importing.Outcome) -> Text {
+  outcome.waiting.map(used => "waiting: {used}\n").join("")
+    + "{outcome.imported} imported, {outcome.unchanged} unchanged"
 }
