@@ -38,8 +38,16 @@ pub fn answer(edit state: Ledger, answers: [Text]) {
 fn as_address(typed: Str) -> Address { "{unicode.nfc(typed).trim_suffix("/")}/" }
 
 fn owner(state: Ledger, typed: Str) -> PhotoId {
-  state.addresses.owners.get(as_address(typed))
+  // An imported address is kept as it was written, which may be with its marks apart.
+  imported_owner(state, typed)
+    else imported_owner(state, unicode.nfc(typed))
+    else state.addresses.owners.get(as_address(typed))
     else fail Refused { reason: "no photograph has had the address \"{typed}\"" }
+}
+
+fn imported_owner(state: Ledger, typed: Str) -> PhotoId? {
+  target = try state.imports.targets.get(address.with_last_slash(try address.of_link(typed)))
+  if target.resolved(state.catalog) is :photo(photo) { photo } else { none }
 }
 
 fn find_picture(sorted: [Checksum], typed: Str) -> Checksum {

@@ -1,3 +1,4 @@
+import ./importing
 import ./ledger { Publication }
 import ./redirects { Rule }
 import ./samples
@@ -64,6 +65,32 @@ test "an address may be typed with its marks apart from their letters" {
   var state = after(["Sea:a Край:b", "Край:b"])
   answer(edit state, ["/sea/=/краи\u{306}/"])
   expect state.publish(samples.layout("Край:b")).gallery_rules["/sea/"] == :moved("/край/")
+}
+
+test "a photograph can be named by an address that was imported for it" {
+  (imported, typed) = each(
+    ("/Photos/42.html", "/Photos/42.html"),
+    ("/?p=7", "/?p=7"),
+    ("/old/", "/old"),
+    ("/e\u{301}", "/e\u{301}"),
+    ("/é", "/e\u{301}"),
+    ("/é", "https://example.com/%C3%A9"),
+  )
+
+  var state = Ledger.empty()
+  _ = importing.record(edit state, samples.import_rows("{imported},{samples.checksum("b")}"))
+  _ = state.publish(samples.layout("Sea:ab"))
+  _ = publish_edits(edit state)
+  answer(edit state, ["f1={typed}"])
+  expect publish_edits(edit state).photo_rules["/sea/b/"] == :moved("/sea/a-2/")
+}
+
+test "an imported address that no photograph has is no answer" {
+  var state = after(["Sea:ab"])
+  target = each(samples.checksum("f1"), "/sea/", "gone")
+  _ = importing.record(edit state, samples.import_rows("/old,{target}"))
+  _ = publish_edits(edit state)
+  expect refusal(state, "f1=/old") == `no photograph has had the address "/old"`
 }
 
 test "a checksum that starts another can still be answered" {
