@@ -8,6 +8,7 @@ import os
 import shutil
 import subprocess
 import time
+import urllib.parse
 
 PHOTOS = int(os.environ.get("PHOTOS", 50_000))
 used_for = {}
@@ -58,6 +59,15 @@ def publish(photos, gallery_of, export, has_times=True, code=0, clock_error=0):
             assert rules[address]["status"] == "410", address
 
 
+def bring_in(photo_at):
+    with open("old.csv", "w", encoding="utf-8") as file:
+        file.write("address,target\n")
+        for address, photo in photo_at.items():
+            file.write(f"https://example.com{urllib.parse.quote(address, '/?=')},{checksum(photo, 1)}\n")
+    run("import", "old.csv")
+    used_for.update(photo_at)
+
+
 everything = range(PHOTOS)
 most = [photo for photo in everything if photo % 10]
 run("init")
@@ -92,3 +102,18 @@ shutil.copy("links/ledger.json", "backup.json")
 publish(moved, lambda photo: f"Shore {photo // 100}", export=2)
 shutil.copy("backup.json", "links/ledger.json")
 run("publish", "listing.csv", code=2)
+
+# An earlier site is brought into a new ledger. It numbered its pages in the other direction.
+shutil.rmtree("links")
+used_for.clear()
+run("init")
+bring_in({f"/archive/untitled-{PHOTOS + 1 - photo}/": photo for photo in everything})
+publish(everything, lambda photo: "Archive", export=1)
+assert sum(row["status"] == "301" for row in table("redirects")) == 1
+bring_in({f"/Photos/été.php?p={photo}": photo for photo in everything})
+shutil.copy("links/ledger.json", "backup.json")
+publish(most, lambda photo: f"Trip {photo // 100}", export=2, code=1)
+run("settle", "/archive/=/trip-0/")
+publish(most, lambda photo: f"Trip {photo // 100}", export=2)
+shutil.copy("backup.json", "links/ledger.json")
+run("import", "old.csv", code=2)
