@@ -292,7 +292,8 @@ fn World.expected_rule(
     :shot(shot) => {
       own = pages.filter(page => shot_of(page[5]) == shot)
       folder = address.first_bytes("/sea/".size)
-      home = rules.first_where(rule => rule[0] == folder and rule[1] == "301")?.last() else folder
+      moved = rules.first_where(rule => rule[0] == folder and rule[1] == "301")
+      home = if @galleries_used.has(folder) { moved?.last() else folder } else { "" }
       if (own.first_where(page => page[1] == home) else own.first()) is some(page) {
         return "301,{page[0]}"
       }
