@@ -14,6 +14,12 @@ const max_escaped_char_bytes = 12
 // A gallery's address has two slashes, and a photograph's has three.
 pub fn is_gallery(address: Str) -> Bool { slash_count(address) == 2 }
 
+pub fn is_photo(address: Str) -> Bool { not is_gallery(address) and has_one_last_slash(address) }
+
+pub fn has_one_last_slash(address: Str) -> Bool {
+  address.bytes.last() == '/' and address.get(address.size - 2) != '/'
+}
+
 pub fn is_address(text: Str) -> Bool {
   text.starts_with("/") and text.ends_with("/") and slash_count(text) is 2 | 3
 }
@@ -21,14 +27,14 @@ pub fn is_address(text: Str) -> Bool {
 pub fn slash_count(address: Str) -> Int { address.bytes.count(byte => byte == '/') }
 
 pub fn of_gallery(name: Str) -> Address {
-  claim is_gallery(result)
+  claim is_gallery(result), has_one_last_slash(result)
 
   "/{slug(name) else "gallery"}/"
 }
 
 // The address that a picture gets unless another photograph has had it.
 pub fn of_picture(gallery: Str, title: Str, file: Str) -> Address {
-  claim slash_count(result) == slash_count(gallery) + 1
+  claim slash_count(result) == slash_count(gallery) + 1, has_one_last_slash(result)
 
   "{gallery}{slug(title) else slug(file_stem(file)) else "photo"}/"
 }
@@ -37,10 +43,20 @@ pub fn of_picture(gallery: Str, title: Str, file: Str) -> Address {
 pub fn gallery_of(photo: Str) -> Address { "{photo.trim_suffix("/").cut_last('/').0}/" }
 
 // Addresses that differ only by last slashes share this form, which is the one that publish gives.
-pub fn with_last_slash(address: Str) -> Address { "{address.trim_end_chars("/")}/" }
+pub fn with_last_slash(address: Str) -> Address {
+  claim has_one_last_slash(result)
+  claim if has_one_last_slash(address) { result == address }
+
+  "{address.trim_end_chars("/")}/"
+}
+
+pub proof fn a_last_slash_makes_no_difference(address: Text, longer: Text) {
+  require longer.bytes == address.bytes + ['/']
+  claim with_last_slash(longer) == with_last_slash(address)
+}
 
 pub fn with_number(plain: Str, number: Int) -> Address {
-  claim slash_count(result) >= slash_count(plain)
+  claim slash_count(result) >= slash_count(plain), has_one_last_slash(result)
 
   "{plain.trim_suffix("/")}-{number}/"
 }
@@ -98,7 +114,7 @@ pub fn file_stem(file: Str) -> Str {
 // Returns the words of a name in lower case and joined by hyphens, or none if it has no words.
 // Latin letters lose their accents. Other scripts are kept, since their marks are part of a word.
 fn slug(name: Str) -> Text? {
-  claim if result is some(text) { not text.bytes.has('/') }
+  claim if result is some(text) { not text.is_empty() and not text.bytes.has('/') }
 
   var spelled = "", takes_marks = false
   for char in unicode.nfkd(unicode.fold_full(unicode.nfkd(name))).chars {
@@ -121,7 +137,8 @@ fn slug(name: Str) -> Text? {
 
   // The words are parted at slashes, so that none can hold one.
   words = unicode.nfc(spelled).split('/').filter(word => not word.is_empty()).join("-")
-  if words.is_empty() { none } else { shortened(words) }
+  short = shortened(words)
+  if short.is_empty() { none } else { short }
 }
 
 // Cuts a long slug between two words if it can.

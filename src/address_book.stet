@@ -18,8 +18,8 @@ pub AddressBook is Json
 
 pub fn AddressBook.empty() -> AddressBook { AddressBook { owners: Map() } }
 
-pub fn AddressBook.has_no_gallery_address(self) -> Bool {
-  every used, _ in @owners { not address.is_gallery(used) }
+pub fn AddressBook.has_photo_addresses(self) -> Bool {
+  every used, _ in @owners { address.is_photo(used) }
 }
 
 // Gives each page an address of its own, and returns the pages by address. One that's reserved
@@ -29,29 +29,30 @@ pub fn AddressBook.assign(
   pages: [Page],
   reserved: Map<Address, Target>,
 ) -> Map<Address, Page> {
+  proved require every used, _ in reserved { address.has_one_last_slash(used) }
   claim result.values() == pages
+  claim every used, photo in @owners {
+    (old @owners).has(used) or if reserved.get(used) is some(target) { target == :photo(photo) }
+  }
+
   claim every given, page in result { @owners.get(given) == page.photo }
-  claim if (old self).has_no_gallery_address()
+  claim if (old self).has_photo_addresses()
       and every page in pages { address.is_gallery(page.entry.gallery_address) } {
-    @has_no_gallery_address()
+    @has_photo_addresses()
   }
 
   var numbering = Numbering.new(@owners, reserved), live = Map<Address, Page>()
-  spec is_proper = @has_no_gallery_address()
+  spec is_proper = @has_photo_addresses()
     and every page in pages { address.is_gallery(page.entry.gallery_address) }
   for page in pages {
-    invariant if is_proper {
-      @has_no_gallery_address() and numbering.has_no_gallery_address()
-    }
+    invariant if is_proper { @has_photo_addresses() and numbering.has_photo_addresses() }
 
     wanted = address.of_picture(page.entry.gallery_address, page.entry.title, page.entry.file)
     var given = copy wanted
     while live.has(given)
         or (@owners.get(given) is some(owner) and owner != page.photo)
         or (reserved.get(given) is some(target) and target != :photo(page.photo)) {
-      invariant if is_proper {
-        not address.is_gallery(given) and numbering.has_no_gallery_address()
-      }
+      invariant if is_proper { address.is_photo(given) and numbering.has_photo_addresses() }
 
       given = numbering.next(wanted, page.photo)
     }
@@ -78,15 +79,17 @@ type Numbering {
   last_numbers: Map<Address, Int> = Map(),
 }
 
-spec fn Numbering.has_no_gallery_address(self) -> Bool {
+spec fn Numbering.has_photo_addresses(self) -> Bool {
   every _, own in @earlier {
-    every used in own { not address.is_gallery(used) }
+    every used in own { address.is_photo(used) }
   }
 }
 
 fn Numbering.new(owners: Map<Address, PhotoId>, reserved: Map<Address, Target>) -> Numbering {
   claim every _, own in result.earlier {
-    every used in own { owners.has(used) or reserved.has(used) }
+    every used in own {
+      owners.has(used) or (reserved.has(used) and not address.is_gallery(used))
+    }
   }
 
   var earlier = Map<(Address, PhotoId), Deque<Address>>()
@@ -98,6 +101,7 @@ fn Numbering.new(owners: Map<Address, PhotoId>, reserved: Map<Address, Target>) 
   // These come last, so that an import doesn't change a number that's in use.
   for used, target in reserved {
     :photo(photo) = target else continue
+    if address.is_gallery(used) { continue }
     plain = address.without_number(used) else continue
     earlier.get_or_insert((plain, photo), Deque()).push_back(used)
   }
@@ -107,8 +111,8 @@ fn Numbering.new(owners: Map<Address, PhotoId>, reserved: Map<Address, Target>) 
 
 // A number that the photograph has had comes first, so that its address doesn't change.
 fn Numbering.next(edit self, wanted: Address, photo: PhotoId) -> Address {
-  claim if (old self).has_no_gallery_address() and address.slash_count(wanted) == 3 {
-    @has_no_gallery_address() and not address.is_gallery(result)
+  claim if (old self).has_photo_addresses() and address.slash_count(wanted) == 3 {
+    @has_photo_addresses() and address.is_photo(result)
   }
 
   if edit @earlier.get((wanted, photo)) is some(own) and own.pop_front() is some(numbered) {

@@ -21,6 +21,7 @@ pub type Imports {
   pub readonly targets: Map<Address, Target>,
 }
   claim every imported in @addresses { @targets.has(address.with_last_slash(imported)) }
+  claim every slashed, _ in @targets { address.has_one_last_slash(slashed) }
 
 pub Imports is Json
 
@@ -32,5 +33,9 @@ pub fn Imports.add(edit self, imported: Address, target: Target) {
 }
 
 pub fn Imports.resolved_targets(self, known: Catalog) -> Map<Address, Target> {
+  claim every slashed: Address {
+    result.get(slashed) == @targets.get(slashed)?.resolved(known)
+  }
+
   Map.of_pairs(@targets.map((slashed, target) => (slashed, target.resolved(known))))
 }

@@ -1,4 +1,6 @@
 // All that's remembered from one publication to the next, and the step that adds a publication.
+part ledger_rules, proofs/ledger
+
 import json { Json }
 import ./address { Address }
 import ./address_book { AddressBook, Page }
@@ -59,9 +61,11 @@ pub fn Ledger.is_consistent(self) -> Bool {
 }
 
 // Whether galleries and photographs each have their own kind of address, so that they can't share
-// one.
+// one, even with or without its last slash.
 pub fn Ledger.has_proper_addresses(self) -> Bool {
-  @addresses.has_no_gallery_address() and every used, _ in @galleries { address.is_gallery(used) }
+  @addresses.has_photo_addresses() and every used, _ in @galleries {
+    address.is_gallery(used) and address.has_one_last_slash(used)
+  }
 }
 
 // Whether a publication has given it to a photograph or a gallery.
@@ -94,7 +98,7 @@ pub fn Ledger.is_final(self, owner: Target) -> Bool {
 
 // Whether it has all of an earlier ledger's addresses and pictures, for the same photographs, their
 // capture details, every picture that was asked about, and every photograph that each gallery has
-// shown.
+// shown, and its imports.
 pub spec fn Ledger.remembers(self, earlier: Ledger) -> Bool {
   (every used, photo in earlier.addresses.owners { @addresses.owners.get(used) == photo })
     and (every checksum, photo in earlier.catalog.pictures {
@@ -104,9 +108,10 @@ pub spec fn Ledger.remembers(self, earlier: Ledger) -> Bool {
     and (every checksum, _ in earlier.answers {
       @answers.has(checksum) or @catalog.pictures.has(checksum)
     })
-    and every used, was in earlier.galleries {
+    and (every used, was in earlier.galleries {
       @galleries.get(used) is some(now) and now.remembers(was)
-    }
+    })
+    and @remembers_imports(earlier)
 }
 
 pub spec fn Ledger.has_on_record(self, publication: Publication) -> Bool {
@@ -120,6 +125,8 @@ pub spec fn Ledger.has_on_record(self, publication: Publication) -> Bool {
 
 // A gallery can't be numbered, so one that would take a picture's imported address is refused.
 pub fn Ledger.check_has_room_for(self, entries: [Entry]) {
+  claim succeeds == @has_room_for(entries)
+
   for entry in entries {
     if @owner_of(entry.gallery_address) is some(:photo(_) | :picture(_)) {
       fail sheet.Invalid {
@@ -247,6 +254,20 @@ pub fn Ledger.publish(edit self, entries: [Entry]) -> Publication {
     }
   }
 
+  // An imported address has a rule of its own just until a publication gives it.
+  claim identical(@imports, old @imports)
+  claim @are_import_rules(
+    result.import_rules, result.pages, result.held, result.gallery_rules, entries,
+  )
+
+  // Every imported address is live, gone, on hold, or one step from a live page.
+  claim result.answers_at_all(@imports.addresses)
+
+  // It keeps its owner, and never shows or leads to a photograph that it wasn't imported for.
+  claim if (old self).can_publish(entries) {
+    @keeps_import_owners(old self) and result.reaches_only_owners(old self, @catalog)
+  }
+
   doubts = recognition.recognize(edit @catalog, edit @answers, gather(entries))
 
   // An uncertain picture isn't in the catalog, so it gets no page until it's settled.
@@ -259,9 +280,8 @@ pub fn Ledger.publish(edit self, entries: [Entry]) -> Publication {
   listed = listed_galleries(entries)
   vanished = galleries.update(edit @galleries, pages, listed, doubts.held, doubts.doubted)
   photo_rules = redirects.for_photos(@addresses.owners, pages, doubts.held, vanished.rules)
-  asked = Set.of(doubts.questions.map(question => question.picture.checksum))
-  import_rules = @import_rules(pages, doubts.held, vanished.rules, asked, listed)
-  Publication {
+  import_rules = @import_rules(pages, doubts.held, vanished.rules, entries)
+  publication = Publication {
     pages,
     photo_rules,
     gallery_rules: vanished.rules,
@@ -273,6 +293,17 @@ pub fn Ledger.publish(edit self, entries: [Entry]) -> Publication {
     picture_questions: doubts.questions,
     gallery_questions: vanished.questions,
   }
+
+  proof every_import_is_answered(self, publication, entries)
+  prove if (old self).can_publish(entries) {
+    @keeps_import_owners(old self) and publication.reaches_only_owners(old self, @catalog)
+  } by {
+    prove @has_proper_addresses()
+    imports_keep_their_owners(self, old self, entries)
+    imports_reach_their_owners(self, old self, publication, entries)
+  }
+
+  publication
 }
 
 fn Ledger.import_rules(
@@ -280,23 +311,57 @@ fn Ledger.import_rules(
   pages: Map<Address, Page>,
   held: Set<PhotoId>,
   gallery_rules: Map<Address, Rule>,
-  asked: Set<Checksum>,
-  listed: Set<Address>,
+  entries: [Entry],
 ) -> Map<Address, Rule> {
+  proved require every live, _ in pages { @addresses.owners.has(live) }
+  proved require every used, _ in @galleries {
+    galleries.has_page(used, pages) != gallery_rules.has(used)
+  }
+
+  proved require every _, page in pages { @galleries.has(page.entry.gallery_address) }
+  claim @are_import_rules(result, pages, held, gallery_rules, entries)
+
+  listed = listed_galleries(entries)
+  checksums = Set.of(entries.map(entry => entry.checksum))
   var photos = Map<Address, PhotoId>(), rules = Map<Address, Rule>()
   for used in @imports.addresses {
+    invariant every other: Address {
+      (photos.has(other) or rules.has(other))
+        == (@imports.addresses.has(other) and not _rest.has(other) and not @has_address(other))
+    }
+
+    invariant every other, photo in photos { @owner_of(other) == :photo(photo) }
+    invariant every other, rule in rules {
+      @owner_of(other) is some(owner)
+        and @suits_import(rule, owner, pages, held, gallery_rules, entries)
+    }
+
     if @has_address(used) { continue }
     match @owner_of(used) else panic("an imported address has a target") {
       :photo(photo) => photos[used] = photo
       :gallery(gallery) if @galleries.has(gallery) =>
         rules[used] = gallery_rules.get(gallery) else :moved(gallery)
       :gallery(gallery) => rules[used] = if listed.has(gallery) { :on_hold } else { :gone }
-      :picture(checksum) => rules[used] = if asked.has(checksum) { :on_hold } else { :gone }
+      :picture(checksum) => rules[used] = if checksums.has(checksum) { :on_hold } else { :gone }
       :gone => rules[used] = :gone
     }
   }
 
-  for used, rule in redirects.for_photos(photos, pages, held, gallery_rules) { rules[used] = rule }
+  photo_rules = redirects.for_photos(photos, pages, held, gallery_rules)
+  spec others = rules
+  for used, rule in photo_rules {
+    invariant every other: Address {
+      rules.get(other)
+        == if _rest.has(other) {
+          others.get(other)
+        } else {
+          photo_rules.get(other) else others.get(other)
+        }
+    }
+
+    rules[used] = rule
+  }
+
   rules
 }
 

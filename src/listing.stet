@@ -20,7 +20,9 @@ pub data Entry {
 }
 
 pub spec fn have_gallery_addresses(entries: [Entry]) -> Bool {
-  every entry in entries { address.is_gallery(entry.gallery_address) }
+  every entry in entries {
+    address.is_gallery(entry.gallery_address) and address.has_one_last_slash(entry.gallery_address)
+  }
 }
 
 pub fn parse(text: Str) -> List<Entry> {

@@ -72,6 +72,11 @@ claim before Ledger.publish(was, _) {
   last LockedFolder.addresses_in_tables returned in_tables and has_all_of(was, in_tables)
 }
 
+// Nor does it take an import.
+claim before importing.record(was, _) {
+  last LockedFolder.addresses_in_tables returned in_tables and has_all_of(was, in_tables)
+}
+
 spec fn has_all_of(ledger: Ledger, in_tables: [reports.Mention]) -> Bool {
   every mention in in_tables {
     ledger.addresses.owners.has(mention.address)
@@ -79,6 +84,9 @@ spec fn has_all_of(ledger: Ledger, in_tables: [reports.Mention]) -> Bool {
       or (mention.status is not :live and ledger.imports.addresses.has(mention.address))
   }
 }
+
+// No gallery takes an address that was imported for a picture.
+claim before Ledger.publish(was, entries) { was.can_publish(entries) }
 
 // An address is on record before it's handed out.
 claim before LockedFolder.save_tables(_, publication) {
@@ -119,6 +127,12 @@ fn settle_questions(links: Path, answers: [Text]) -> u8 {
 }
 
 fn import_addresses(links: Path, file: Path, is_dry_run: Bool) -> u8 {
+  claim if is_dry_run { io.save never called }
+  claim LockedFolder.save_tables never called
+
+  // A refused import changes nothing.
+  claim before io.save(_, _) { importing.record returned _ }
+
   rows = importing.parse(io.read_text(file))
   locked = folder.lock(links)
   var ledger = locked.load_ledger()

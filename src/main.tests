@@ -517,12 +517,14 @@ test "a damaged ledger is left as it is" with scenarios {
       saved.replace(`"/sea/dusk/": 1`, `"/sea/dusk/": 2`),
       saved.replace(`"/sea/dusk/": 1`, `"/sea/dusk/": 0`),
       saved.replace(`"/sea/dusk/": 1`, `"/dusk/": 1`),
+      saved.replace(`"/sea/dusk/": 1`, `"/sea/dusk/1.html": 1`),
       saved.replace(`"/sea/": {`, `"/sea/noon/": {`),
       saved.replace(`"b000000000000000": 1`, `"b000000000000000": 2`),
       saved.replace(`"photo": 1`, `"photo": 2`),
       saved.replace(`"departed": []`, `"departed": [{"photo": 2}]`),
       saved.replace(`"answers": {}`, `"answers": {"f000000000000000": {"same_as": 2}}`),
       saved.replace(`"targets": {}`, `"targets": {"/old/": {"photo": 2}}`),
+      saved.replace(`"targets": {}`, `"targets": {"/old": "gone"}`),
       saved.replace(`"addresses": []`, `"addresses": ["/old"]`),
     )
 

@@ -14,6 +14,7 @@ pub fn answer(edit state: Ledger, answers: [Text]) {
   // An answer alone changes nobody's address, and nothing that's recorded of a gallery.
   claim identical(state.addresses, old state.addresses)
   claim identical(state.catalog, old state.catalog)
+  claim identical(state.imports, old state.imports)
   claim every checksum, _ in old state.answers { state.answers.has(checksum) }
   claim every used, _ in state.galleries { (old state.galleries).has(used) }
   claim every used, was in old state.galleries {
