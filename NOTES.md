@@ -49,6 +49,6 @@
 - In an imported address, `http://` and `https://` may be in any case. An escape that isn't part of a non-ASCII character's UTF-8, like `%20` or `%E9`, is kept. Spaces and control characters include Unicode's, and those that come from decoding.
 - A target's host and escapes are read as an address's are, but it needs its last slash. A gallery's has to be one that `publish` could give, so `/Sea/` is refused. An address that was only imported isn't a target.
 - Two targets are the same if they name one photograph, by any of its published checksums or addresses.
-- An imported number, like `/sea/dawn-5` with or without its last slash, comes after the numbers that `publish` gave the photograph, and before a new one.
+- An imported number, like `/sea/dawn-5` with or without its last slash, comes after the numbers that `publish` gave the photograph, and before a new one. A numbered picture moves to its plain address if that's mended to be its own.
 - A gallery takes an imported address when it first has a page, and then owns it with and without the last slash. It's refused one that was imported for a picture as soon as it's listed.
 - Runs in one folder take turns. If `publish` is cut short, the tables may be out of date until it's run again.

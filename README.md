@@ -40,6 +40,58 @@ from,status,to
 /iceland/puffins/,410,
 ```
 
+## Bringing in an existing site
+
+List the links that clients already have in a CSV, and import it. Do that before the first publication if you can, since an address that `publish` has given to something else can't be imported.
+
+```sh
+portfolio-links init
+
+cat > old.csv <<END
+address,target
+https://example.com/Photos/42.html,9f86d081884c7d65
+/iceland/puffins,60303ae22b998861
+/albums/%C3%A9t%C3%A9.html,/iceland/
+/?p=7,gone
+END
+portfolio-links import old.csv
+
+cat > listing.csv <<END
+gallery,file,title,checksum
+Iceland,IMG_1.jpg,Harbour at Dawn,9f86d081884c7d65
+Iceland,IMG_2.jpg,Black Sand,60303ae22b998861
+Iceland,IMG_3.jpg,Puffins,fd61a03af4f77d87
+END
+portfolio-links publish listing.csv
+
+# This now prints a `waiting:` line only for a target that wasn't published, as after a typo.
+portfolio-links import old.csv --dry-run
+cat links/redirects.csv
+```
+
+Puffins is at `/iceland/puffins-2/`, since the old site used its name for Black Sand. The last command prints:
+
+```csv
+from,status,to
+/?p=7,410,
+/Photos/42.html,301,/iceland/harbour-at-dawn/
+/albums/été.html,301,/iceland/
+/iceland/puffins,301,/iceland/black-sand/
+```
+
+The file is read like a listing. An `address` starts with `/`, once any `http://` or `https://` and host are dropped. UTF-8 escapes of non-ASCII characters are decoded, and the rest is kept as written. `/` alone, `#`, spaces and control characters are refused.
+
+| `target` | From the next `publish`, the address |
+|-|-|
+| A picture's whole checksum, or an address that `publish` gave a photograph | Is one that the photograph has had. Unless it's directly under a gallery's address, it leads to the photograph's first page in the listing. |
+| A gallery's address, like `/sea/` | Redirects to the gallery while that's live, and otherwise has its status and destination. |
+| `gone` | Is gone. |
+
+- An address for a checksum or a gallery that has never been published is *waiting*. It's on hold while that's listed but uncertain, and otherwise gone. It goes to whichever photograph the picture turns out to be. An import is no clue to that, nor to a gallery's successor.
+- No other picture gets an imported address, even a waiting or gone one. A gallery may take one that was imported for a gallery or as gone, and then owns it. A listing whose gallery would take one that was imported for a picture is refused.
+- Addresses that differ only by a last slash have one owner. Importing `/sea/dawn` reserves `/sea/dawn/` too, but adds no row for it.
+- A bad row, a second target for one address, or an address that's used or imported for something else refuses the whole file. But an address that's waiting, or was imported as gone, may be given another target. **Any other import is final.**
+
 ## The listing
 
 A UTF-8 CSV with a row for each picture in each gallery. Other columns are ignored.
@@ -58,6 +110,7 @@ A UTF-8 CSV with a row for each picture in each gallery. Other columns are ignor
 |-|-|
 | `init` | Starts a ledger in `links/`, unless there's a ledger or a table there already. Every command takes `--folder DIR` for another folder. |
 | `publish LISTING` | Updates the ledger and writes the tables. `--dry-run` prints the withdrawals and questions, and writes nothing. |
+| `import FILE` | Adds an earlier site's addresses to the ledger, all or none. Prints those that are waiting, and how many were imported or unchanged. `--dry-run` prints the same, and writes nothing. |
 | `settle QUESTION=ANSWER...` | Records answers for the next `publish`. For a picture, give the start of its checksum, and `new` or any address that the photograph has had. For a vanished gallery, give its address, and `gone` or its successor's address. |
 
 The exit code is 0 for success, 1 if `publish` did its work but has questions, and 2 for an error. If only the printing fails, it's 101, or 141 for a closed pipe, and the files have been saved.
@@ -67,9 +120,9 @@ The exit code is 0 for success, 1 if `publish` did its work but has questions, a
 | `addresses.csv` | Where your site has to put each picture and gallery. |
 | `redirects.csv` | What your web server should answer at each old address: 301 (moved), 410 (gone) or 503 (on hold until a question is settled). |
 | `uncertain.csv` | The questions, with the likeliest answers and the evidence for each. An uncertain picture is left out of `addresses.csv` until it's settled. |
-| `ledger.json` | The memory of every address. **Back it up after every publication.** The tables can be made again, but this can't. |
+| `ledger.json` | The memory of every address. **Back it up after every publication and import.** The tables can be made again, but this can't. |
 
-An older ledger would give the newer addresses out again. So `publish`, even as a dry run, refuses a ledger that lacks an address in `addresses.csv` or `redirects.csv`. Restore the newer ledger, or move the tables away to go on with the older one. A table that's missing, older than the ledger or not in its usual form is written afresh.
+An older ledger would give the newer addresses out again. So `publish` and `import`, even as dry runs, refuse a ledger that lacks an address in `addresses.csv` or `redirects.csv`, imported or not. Restore the newer ledger, or move the tables away to go on with the older one. A table that's missing, older than the ledger or not in its usual form is written afresh.
 
 ## How it decides
 
@@ -93,11 +146,20 @@ The proofs about a publication are of what's worked out from any ledger and any 
 
 **Addresses**
 - An address stays with its photograph, and only shows listed pictures that are recorded as that photograph. A recorded picture never becomes another photograph.
-- Every address in the ledger is live or has a rule, and never both. No gallery's address is a photograph's.
+- Every address that `publish` has given is live or has a rule, and never both. No gallery's address is a photograph's.
 - A photograph's redirect goes straight to a live page of that photograph, and a gallery's to a gallery with a live page.
 - A photograph's old address is gone exactly when the photograph has no page and isn't on hold.
 
 Only tested: how an address is spelled and numbered, and which of a photograph's pages a link prefers.
+
+**Imported addresses**
+- An imported address never shows or leads to any photograph but the one that it was imported for, or that its picture turned out to be. A publication doesn't change its owner, unless a gallery takes one that was imported for a gallery or as gone.
+- Every imported address is live, gone, on hold, or one step from a live page. Until `publish` gives it to a photograph or a gallery, it has the rule that its target calls for under "Bringing in an existing site".
+- Addresses that differ only by a last slash have the same owner.
+- An import is accepted exactly when each row names a target, no two rows disagree, and each address is free, has that target, is waiting or is gone by an import. Then each address has its row's target, no other is added, and no other changes its owner unless it differs from one of them only by last slashes.
+- An import changes nothing in the ledger but its imports, and writes no table. A refused one saves nothing.
+
+Only tested: how a row's address and target are read, which page a link prefers, and what `import` prints.
 
 **Pictures**
 - Every row of the listing has a page or a question, and never both. A question offers at least one photograph, and only those that share the picture's second or a name.
@@ -118,12 +180,12 @@ A photograph's capture details are its latest ones, and it shares a second with 
 - An answer of `gone`, or one that names a live gallery, is obeyed unless the gallery is still listed. One that names a gallery that has vanished too gives either that one's redirect or hold, or the rule for no answer. That it only gives the last while that gallery is gone is only tested.
 
 **Saving, by any command**
-- A ledger is only saved if it has all that the loaded one had: every address, every picture that was recorded or asked about, every photograph's capture details (perhaps filled in) and every gallery's photographs. Otherwise the run found neither a ledger nor a table. Looking for those is only tested.
-- A publication, even a dry run, is only worked out from a ledger that has every address that was read from the tables. Reading them is only tested.
+- A ledger is only saved if it has all that the loaded one had: every address, every picture that was recorded or asked about, every photograph's capture details (perhaps filled in) and every gallery's photographs. Otherwise the run found neither a ledger nor a table. Looking for those is only tested. An imported address only gets another target while it's waiting or was imported as gone, or when a gallery has taken it.
+- A publication or an import, even a dry run, is only worked out from a ledger that has every address that was read from the tables, and has published those that are live there. Reading them is only tested, and so is refusing a ledger from before a redirected address was mended.
 - The tables are only written after a ledger with all their live addresses has been saved, and a dry run saves nothing.
 - The ledger is only loaded and saved, and the tables written, under a lock that a run takes once. That the lock keeps other runs out is only tested.
-- `settle` changes no address, photograph or gallery's record. That it notes the answers as they were typed is only tested.
+- `settle` changes no address, import, photograph or gallery's record. That it notes the answers as they were typed is only tested.
 
-**Tests** also cover kills and power cuts, and pairs of commands at once. Random editing histories are checked against what the photographer really did, and against a model of the rule for successors, and their successors against those that the answers would have given beforehand. Random listings of lookalikes have to give the same tables when they're published again, and be settled by answering their questions. Others have their clocks corrected, and are checked against every time that each photograph was listed with. Ledgers are restored from any point in a random history. A script takes 50,000 photographs through the built program, where a publication typically takes a second. It takes about ten when every picture is a question, and far longer if thousands share one file name or one second.
+**Tests** also cover kills and power cuts, and pairs of commands at once. Random editing histories are checked against what the photographer really did, and against models of importing and of the rule for successors, and their successors against those that the answers would have given beforehand. Random listings of lookalikes have to give the same tables when they're published again, and be settled by answering their questions. Others have their clocks corrected, and are checked against every time that each photograph was listed with. Ledgers are restored from any point in a random history. A script takes 50,000 photographs through the built program, where a publication typically takes a second, and importing 50,000 addresses less. A publication takes about ten when every picture is a question, and far longer if thousands share one file name or one second.
 
-**Checked on every run:** that the ledger is readable, that its parts list the same photographs, and that it doesn't mix up the addresses of galleries and photographs.
+**Checked on every run:** that the ledger is readable, that its parts list the same photographs, that it doesn't mix up the addresses of galleries and photographs, and that each imported address has a target.

@@ -48,6 +48,13 @@ test "a photograph keeps its number when another is imported for it" {
   expect state.addresses_after(rows) == "/sea/dawn/ /sea/dawn-2/"
 }
 
+test "a numbered picture gets its plain address once that's mended to be its own" {
+  var state = with_imports("/sea/dawn/,{f}")
+  expect state.addresses_after(["Sea,dawn,a"]) == "/sea/dawn-2/"
+  state.bring_in("/sea/dawn/,{a}")
+  expect state.rules_after(samples.entries(["Sea,dawn,a"])) == "/sea/dawn-2/,301,/sea/dawn/"
+}
+
 test "an address that was imported for a new export goes to the same photograph" {
   var state = Ledger.empty()
   expect state.addresses_after(["Sea,one,a,06:00:00"]) == "/sea/one/"

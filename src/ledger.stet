@@ -321,6 +321,7 @@ fn Ledger.import_rules(
   proved require every _, page in pages { @galleries.has(page.entry.gallery_address) }
   claim @are_import_rules(result, pages, held, gallery_rules, entries)
 
+  if @imports.addresses.is_empty() { return Map() }
   listed = listed_galleries(entries)
   checksums = Set.of(entries.map(entry => entry.checksum))
   var photos = Map<Address, PhotoId>(), rules = Map<Address, Rule>()
