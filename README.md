@@ -120,7 +120,7 @@ The exit code is 0 for success, 1 if `publish` did its work but has questions, a
 | `addresses.csv` | Where your site has to put each picture and gallery. |
 | `redirects.csv` | What your web server should answer at each old address: 301 (moved), 410 (gone) or 503 (on hold until a question is settled). |
 | `uncertain.csv` | The questions, with the likeliest answers and the evidence for each. An uncertain picture is left out of `addresses.csv` until it's settled. |
-| `ledger.json` | The memory of every address. **Back it up after every publication and import.** The tables can be made again, but this can't. |
+| `ledger.json` | The memory of every address. **Back it up after every publication and import.** The tables can be made again, but this can't. Once it has an import, earlier versions can't open it. |
 
 An older ledger would give the newer addresses out again. So `publish` and `import`, even as dry runs, refuse a ledger that lacks an address in `addresses.csv` or `redirects.csv`, imported or not. Restore the newer ledger, or move the tables away to go on with the older one. A table that's missing, older than the ledger or not in its usual form is written afresh.
 

@@ -2,6 +2,7 @@
 import io
 import json
 import ./address { Address }
+import ./imports { Imports }
 import ./ledger { Ledger, Publication }
 import ./reports
 
@@ -96,7 +97,13 @@ fn LockedFolder.read_table(self, table: Table) -> Text {
 pub fn LockedFolder.save_ledger(self, ledger: Ledger) {
   claim if succeeds { io.save returned _ }
 
-  io.save("{@path}/ledger.json", "{json.pretty(json.encode(ledger))}\n")
+  io.save("{@path}/ledger.json", "{json.pretty(encode(ledger))}\n")
+}
+
+// Until something is imported, the ledger has no field that an earlier version would refuse.
+// `omits_defaults` doesn't leave out a record.
+fn encode(ledger: Ledger) -> Text {
+  json.encode(ledger).replace(",\"imports\":{json.encode(Imports.empty())}", "")
 }
 
 pub fn check_is_not_output(folder: Path, listing: Path) {

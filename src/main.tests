@@ -506,6 +506,23 @@ test "a ledger from an earlier version remembers details from then on" with scen
   })
 }
 
+fn with_imports(saved: Str, members: Str) -> Text {
+  saved.replace(`"answers": {}`, "\"answers\": \{}, \"imports\": \{{members}}")
+}
+
+test "the ledger says nothing of imports until there's one" with scenarios {
+  with_portfolio(() => {
+    saved = read_ledger()
+    expect not saved.contains("imports")
+    write_file(
+      "links/ledger.json",
+      with_imports(saved, `"addresses": ["/old"], "targets": {"/old/": {"photo": 1}}`),
+    )
+    expect run_command("publish first").exit_code == 0
+    expect has_redirect("/old,301,/sea/dusk/") and read_ledger().contains("imports")
+  })
+}
+
 test "a damaged ledger is left as it is" with scenarios {
   with_portfolio(() => {
     saved = read_ledger()
@@ -523,9 +540,9 @@ test "a damaged ledger is left as it is" with scenarios {
       saved.replace(`"photo": 1`, `"photo": 2`),
       saved.replace(`"departed": []`, `"departed": [{"photo": 2}]`),
       saved.replace(`"answers": {}`, `"answers": {"f000000000000000": {"same_as": 2}}`),
-      saved.replace(`"targets": {}`, `"targets": {"/old/": {"photo": 2}}`),
-      saved.replace(`"targets": {}`, `"targets": {"/old": "gone"}`),
-      saved.replace(`"addresses": []`, `"addresses": ["/old"]`),
+      with_imports(saved, `"addresses": ["/old"], "targets": {"/old/": {"photo": 2}}`),
+      with_imports(saved, `"addresses": [], "targets": {"/old": "gone"}`),
+      with_imports(saved, `"addresses": ["/old"], "targets": {}`),
     )
 
     write_file("links/ledger.json", damaged)
