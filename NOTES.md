@@ -1,8 +1,7 @@
 # Notes
 
 ## Open questions
-- **Does mending `/a` also mend `/a/`?** It does, if both were imported, even when the file only names one of them. They can't have different owners, and the other choice is to refuse the file until it has both.
-- **Is an address that was imported for a gallery "a gallery's address"?** It's taken not to be. So with `/albums/` imported for `/sea/`, `/albums/42.html` leads to its photograph's first page, and not to the one in Sea.
+- **Should `likeliest` refuse a tie, or two pictures with one likeliest candidate?** It doesn't. It's taken as the photographer's own answer and not a guess, so each picture gets the candidate that uncertain.csv lists first, and two that get the same one become exports of one photograph. That's final once it's published. The other choice is to have her answer those by checksum.
 
 ## Rules that must always hold
 1. An address once used for a photograph is never given to a different one.
@@ -21,6 +20,8 @@
 14. Every imported address is live, gone, on hold, or one step from a live page.
 15. A refused import changes nothing.
 16. Two addresses that differ only by a last slash never have different owners.
+17. An answer for a gallery never answers a picture that wasn't listed in it.
+18. A refused `settle` records nothing.
 
 ## Other rules
 - An address is /gallery/ or /gallery/picture/, in lower case and without Latin accents. Other scripts are kept, and the tables don't percent-encode them. Each name is cut at 120 bytes.
@@ -39,6 +40,8 @@
 - A candidate with the `same second` comes after all those with the `same capture details` and before all others, whatever their names.
 - A question shows its five likeliest candidates, but every missing candidate is on hold, and any photograph's address is accepted as the answer.
 - An answer about a picture can be changed until it's published, and waits if the picture isn't listed. An unanswered picture that has left the listing can't be settled until it's back.
+- `GALLERY=new` and `GALLERY=likeliest` also cover the pictures that have been answered since the last `publish`, and count a picture once however many rows it has there. They leave alone an answer that's waiting for a picture that wasn't in that listing. `likeliest` is no answer for a single checksum.
+- A ledger from an earlier version needs another `publish` before those two forms only if it has an open question about a picture, or an answer that hasn't been used.
 - A vanished gallery keeps its successor while that shows any of its pictures, last or earlier, even if none of them counts. It waits if the successor is still listed and one of them is in doubt.
 - A vanished gallery is on hold if its photographs in doubt, last or earlier, could change the choice by all moving to any one gallery. That includes giving another gallery more of the last pictures. But if nothing counts, it's gone unless one of them is on hold or an earlier photograph is shown, and gets a successor once an answer makes one count. A listed gallery that has only uncertain pictures is on hold too.
 - A photograph that moved to another gallery, came back while staying there too, and left again is a copy, and doesn't count for that gallery.
@@ -49,6 +52,8 @@
 - In an imported address, `http://` and `https://` may be in any case. An escape that isn't part of a non-ASCII character's UTF-8, like `%20` or `%E9`, is kept. Spaces and control characters include Unicode's, and those that come from decoding.
 - A target's host and escapes are read as an address's are, but it needs its last slash. A gallery's has to be one that `publish` could give, so `/Sea/` is refused. An address that was only imported isn't a target.
 - Two targets are the same if they name one photograph, by any of its published checksums or addresses.
+- Mending `/a` also mends `/a/` if both were imported, even when the file only names one of them.
+- An address that was imported for a gallery isn't a gallery's address. So with `/albums/` imported for `/sea/`, `/albums/42.html` leads to its photograph's first page, and not to the one in Sea.
 - An imported number, like `/sea/dawn-5` with or without its last slash, comes after the numbers that `publish` gave the photograph, and before a new one. A numbered picture moves to its plain address if that's mended to be its own.
 - A gallery takes an imported address when it first has a page, and then owns it with and without the last slash. It's refused one that was imported for a picture as soon as it's listed.
 - Runs in one folder take turns. If `publish` is cut short, the tables may be out of date until it's run again.
