@@ -13,12 +13,17 @@ import ./recognition
 import ./redirects { Rule }
 import ./sheet
 
+// The pictures that a publication asked about, under each gallery that its listing had them in, and
+// the likeliest candidate for each.
+pub type Asked = Map<Address, Map<Checksum, PhotoId>>
+
 pub data Ledger {
   catalog: Catalog,
   addresses: AddressBook,
   galleries: Map<Address, Gallery>,
   answers: Map<Checksum, recognition.Answer>,
   imports: Imports = Imports.empty(),
+  last_asked: Asked? = none,  // None if an earlier version published last, or nothing is uncertain.
 }
 
 pub Ledger is Json { is_saved = true }
@@ -58,6 +63,12 @@ pub fn Ledger.is_consistent(self) -> Bool {
     and @galleries.all((_, gallery) => gallery.departed.all(member => all.has(member.photo)))
     and @answers.all((_, answer) => if answer is :same_as(id) { all.has(id) } else { true })
     and @imports.targets.all((_, target) => if target is :photo(id) { all.has(id) } else { true })
+    and @last_asked?.all((_, pictures) => pictures.all((_, id) => all.has(id))) != false
+}
+
+// Whether any picture has an open question, or an answer that hasn't been used.
+pub fn Ledger.has_uncertain_pictures(self) -> Bool {
+  @answers.any((_, answer) => answer is not :lapsed)
 }
 
 // Whether galleries and photographs each have their own kind of address, so that they can't share
@@ -270,6 +281,9 @@ pub fn Ledger.publish(edit self, entries: [Entry]) -> Publication {
 
   doubts = recognition.recognize(edit @catalog, edit @answers, gather(entries))
 
+  // An earlier version can't open a ledger that has this, so it's left out unless it's needed.
+  @last_asked = if @has_uncertain_pictures() { by_gallery(doubts.questions, entries) } else { none }
+
   // An uncertain picture isn't in the catalog, so it gets no page until it's settled.
   recognized =
     entries.filter_map(entry => Page { photo: try @catalog.pictures.get(entry.checksum), entry })
@@ -304,6 +318,18 @@ pub fn Ledger.publish(edit self, entries: [Entry]) -> Publication {
   }
 
   publication
+}
+
+fn by_gallery(questions: [recognition.Question], entries: [Entry]) -> Asked {
+  likeliest =
+    Map.of(questions, question => (question.picture.checksum, question.likeliest[0].photo))
+  var asked = Asked()
+  for entry in entries {
+    photo = likeliest.get(entry.checksum) else continue
+    asked.get_or_insert(entry.gallery_address, Map())[entry.checksum] = photo
+  }
+
+  asked
 }
 
 fn Ledger.import_rules(

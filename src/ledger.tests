@@ -79,6 +79,22 @@ test "a link stays in its own gallery if the photograph is still there" {
     == "/best/one/,301,/best/two/ /sea/one/,301,/sea/two/"
 }
 
+test "the last questions are remembered under each gallery that listed their pictures" {
+  var ledger = Ledger.empty()
+  _ = ledger.live_after(["Sea,one,a,06:00:00", "Sea,two,b,07:00:00"])
+
+  // Each has one photograph's name, and the other's capture details, which count for more.
+  _ = ledger.live_after(["Sea,one,c,07:00:00", "Sea,two,d,06:00:00", "Best,two,d", "Sky,three,e"])
+  c = samples.checksum("c")
+  d = samples.checksum("d")
+  expect ledger.last_asked?.keys() == ["/sea/", "/best/"]
+  expect ledger.last_asked?.get("/sea/") == Map.of_pairs([(c, PhotoId(1)), (d, PhotoId(0))])
+  expect ledger.last_asked?.get("/best/") == Map.of_pairs([(d, PhotoId(0))])
+
+  _ = ledger.live_after(["Coast,one,c,07:00:00"])
+  expect ledger.last_asked?.keys() == ["/coast/"]
+}
+
 fn addresses_in_tables(publication: Publication) -> Set<Address> {
   mentions = reports.addresses_in(reports.addresses(publication), reports.redirects(publication))
   Set.of(mentions.map(mention => mention.address))

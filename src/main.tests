@@ -523,6 +523,22 @@ test "the ledger says nothing of imports until there's one" with scenarios {
   })
 }
 
+test "the ledger has its last questions only while a picture is uncertain" with scenarios {
+  with_portfolio(() => {
+    expect not read_ledger().contains("last_asked")
+    expect run_command("publish edited").exit_code == 1
+    expect read_ledger().contains("last_asked")
+    if each(true, false) {
+      expect run_command("settle f=/sea/dusk/").exit_code == 0
+      expect run_command("publish edited").exit_code == 0
+    } else {
+      expect run_command("publish first").exit_code == 0
+    }
+
+    expect not read_ledger().contains("last_asked")
+  })
+}
+
 test "a damaged ledger is left as it is" with scenarios {
   with_portfolio(() => {
     saved = read_ledger()
@@ -540,6 +556,7 @@ test "a damaged ledger is left as it is" with scenarios {
       saved.replace(`"photo": 1`, `"photo": 2`),
       saved.replace(`"departed": []`, `"departed": [{"photo": 2}]`),
       saved.replace(`"answers": {}`, `"answers": {"f000000000000000": {"same_as": 2}}`),
+      saved.replace(`"answers"`, `"last_asked": {"/sea/": {"f000000000000000": 2}}, "answers"`),
       with_imports(saved, `"addresses": ["/old"], "targets": {"/old/": {"photo": 2}}`),
       with_imports(saved, `"addresses": [], "targets": {"/old": "gone"}`),
       with_imports(saved, `"addresses": ["/old"], "targets": {}`),
