@@ -20,7 +20,8 @@ data Options {
 type Command =
   | init                                 // start the ledger of a new portfolio
   | publish(listing: cli.File, Publish)  // read the gallery listing, and write the tables
-  // answer questions: CHECKSUM=ADDRESS, CHECKSUM=new, GALLERY=GALLERY, GALLERY=gone
+  // answer questions: CHECKSUM=ADDRESS, CHECKSUM=new, GALLERY=GALLERY, GALLERY=gone,
+  // or all of a gallery's pictures at once: GALLERY=new, GALLERY=likeliest
   | settle(answers: Answers)
   | import(file: cli.File, Import)  // read an earlier site's addresses from a CSV
 
@@ -120,9 +121,9 @@ fn publish(links: Path, listing_file: Path, is_dry_run: Bool) -> u8 {
 fn settle_questions(links: Path, answers: [Text]) -> u8 {
   locked = folder.lock(links)
   var ledger = locked.load_ledger()
-  settle.answer(edit ledger, answers)
+  answered = settle.answer(edit ledger, answers)
   locked.save_ledger(ledger)
-  Console.print("Recorded. Run publish again to update the tables.")
+  Console.print(reports.settle_summary(answered))
   exit_ready
 }
 

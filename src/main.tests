@@ -716,6 +716,136 @@ test "a ledger from before an address was mended and published is refused" with 
   })
 }
 
+fn recorded(lines: Str) -> CommandResult {
+  CommandResult { stdout: "{lines}Recorded. Run publish again to update the tables.\n" }
+}
+
+fn asked_nothing_in(gallery: Str) -> CommandResult {
+  refused("the last publish asked about no picture in {gallery}")
+}
+
+test "whole galleries are answered at once, with exceptions" with scenarios {
+  scenarios.run(main, autostart: false, () => {
+    expect run_command("init") == CommandResult {}
+    home = "Home,h.jpg,,@8,2021-01-01 12:00:00"
+    expect publish_rows([
+      "Smith,001.jpg,,@a,2019-06-01 10:00:00",
+      "Smith,002.jpg,,@b,2019-06-01 10:05:00",
+      "Scans,s1.jpg,,@c,",
+      "Scans,s2.jpg,,@d,",
+      "Scans,s3.jpg,,@e,",
+      "Sea,1.jpg,Rock,@f,2020-07-01 08:00:00",
+      "Sea,2.jpg,Gull,@9,2020-07-01 09:00:00",
+      home,
+    ]).exit_code == 0
+
+    rows: List<Str> = [
+      "Jones,001.jpg,,@1,2024-05-04 14:00:00",
+      "Jones,002.jpg,,@2,2024-05-04 14:05:00",
+      "Scans,s1.jpg,,@3,",
+      "Scans,s2.jpg,,@4,",
+      "Scans,s3.jpg,,@5,",
+      "Sea,2.jpg,Rock,@6,2020-07-01 08:00:00",
+      "Sea,1.jpg,Gull,@7,2020-07-01 09:00:00",
+      home,
+      "Home,s1.jpg,,@3,",
+    ]
+
+    expect publish_rows(rows) == CommandResult {
+      exit_code: 1,
+      stdout: "1 picture page, 0 redirects, 0 gone, 10 on hold, 8 questions to settle\n",
+    }
+
+    saved = read_ledger()
+    expect run_command("settle /jones/=new /smith/=likeliest") == asked_nothing_in("/smith/")
+    expect read_ledger() == saved
+    expect run_command("settle /home/=likeliest") == recorded("/home/: 1 answered\n")
+    expect run_command("settle /scans=likeliest 5555=new") == recorded("/scans/: 3 answered\n")
+    expect publish_rows(rows) == CommandResult {
+      exit_code: 1,
+      stdout: """
+        withdrawn: /scans/s3/
+        5 picture pages, 0 redirects, 1 gone, 6 on hold, 5 questions to settle
+
+        """,
+    }
+
+    expect run_command("settle /sea/=new /jones/=new /sea/=likeliest")
+      == recorded("/sea/: 2 answered\n/jones/: 2 answered\n/sea/: 2 answered\n")
+    expect publish_rows(rows) == CommandResult {
+      stdout: """
+        withdrawn: /smith/001/
+        withdrawn: /smith/002/
+        9 picture pages, 0 redirects, 4 gone, 0 on hold, 0 questions to settle
+
+        """,
+    }
+
+    expect read_file("links/addresses.csv") == spell_checksums("""
+      {address_header}
+      /jones/001/,/jones/,Jones,001.jpg,,@1
+      /jones/002/,/jones/,Jones,002.jpg,,@2
+      /scans/s1/,/scans/,Scans,s1.jpg,,@3
+      /scans/s2/,/scans/,Scans,s2.jpg,,@4
+      /scans/s3-2/,/scans/,Scans,s3.jpg,,@5
+      /sea/rock/,/sea/,Sea,2.jpg,Rock,@6
+      /sea/gull/,/sea/,Sea,1.jpg,Gull,@7
+      /home/h/,/home/,Home,h.jpg,,@8
+      /home/s1/,/home/,Home,s1.jpg,,@3
+
+      """)
+    expect run_command("settle /sea/=likeliest") == asked_nothing_in("/sea/")
+  })
+}
+
+test "a gallery's questions outlast an import, a dry run and a refused listing" with scenarios {
+  with_portfolio(() => {
+    expect run_command("publish edited --dry-run").exit_code == 1
+    expect run_command("settle /coast/=new") == asked_nothing_in("/coast/")
+    expect run_command("publish edited").exit_code == 1
+    expect import_rows("/old,/sea/dawn/").exit_code == 0
+    expect publish_rows(["Sky,dusk,,@e,"], "--dry-run").exit_code == 1
+    expect publish_rows(["Sky,dusk,,@e,", "Old,dawn,,@d,"]).exit_code == 2
+    expect run_command("settle /sky/=new") == asked_nothing_in("/sky/")
+    expect run_command("settle /coast/=likeliest /sea/=gone") == recorded("/coast/: 1 answered\n")
+    expect run_command("publish edited").exit_code == 0
+    expect has_redirect("/sea/dusk/,301,/coast/night/") and has_redirect("/sea/,410,")
+  })
+}
+
+test "a ledger from an earlier version needs a publication before a gallery is answered"
+    with scenarios {
+  (answer, needs_publishing) = each(("awaited", true), ("new", true), ("lapsed", false))
+  scenarios.run(main, autostart: false, () => {
+    expect run_command("init") == CommandResult {}
+    write_ledger(
+      `"photos":[{"names":["a"],"galleries":["/sea/"]}],"pictures":{"aaaaaaaaaaaaaaaa":0}`,
+      `"/sea/a/":0`,
+      `"/sea/":{"is_live":false,"members":[{"photo":0}]}`,
+      "\"bbbbbbbbbbbbbbbb\":\"{answer}\"",
+    )
+
+    // Saving the ledger for another answer doesn't hide that.
+    expect run_command("settle /sea/=gone") == recorded("")
+    too_early = refused(
+      "this ledger is from an earlier version, "
+        + "so run publish again before you answer for all of /sea/"
+    )
+    expect run_command("settle /sea/=new")
+      == if needs_publishing { too_early } else { asked_nothing_in("/sea/") }
+    expect publish_rows(["Sea,a,,@c,"]).exit_code == 1
+    expect run_command("settle /sea/=new") == recorded("/sea/: 1 answered\n")
+  })
+}
+
+test "the help has every form of answer" with scenarios {
+  scenarios.run(main, autostart: false, () => {
+    help = run_command(each("--help", "settle --help")).stdout
+    for reply in ["GALLERY", "gone", "new", "likeliest"] { expect help.contains("GALLERY={reply}") }
+    for reply in ["ADDRESS", "new"] { expect help.contains("CHECKSUM={reply}") }
+  })
+}
+
 table Concurrent | arguments: Str {
   renamed        | "publish renamed"
   rival          | "publish rival"

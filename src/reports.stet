@@ -5,6 +5,7 @@ import ./galleries
 import ./importing
 import ./ledger { Publication }
 import ./recognition
+import ./settle
 
 const address_columns: List<Text> = [
   "address", "gallery_address", "gallery", "file", "title", "checksum",
@@ -167,4 +168,9 @@ pub fn summary(publication: Publication) -> Text {
 pub fn import_summary(outcome: importing.Outcome) -> Text {
   outcome.waiting.map(used => "waiting: {used}\n").join("")
     + "{outcome.imported} imported, {outcome.unchanged} unchanged"
+}
+
+pub fn settle_summary(answered: [settle.Answered]) -> Text {
+  answered.map(batch => "{batch.gallery}: {batch.count} answered\n").join("")
+    + "Recorded. Run publish again to update the tables."
 }

@@ -9,8 +9,11 @@ import ./listing { Checksum }
 
 pub data Refused { reason: Text }
 
+// How many pictures were answered at once for a gallery.
+pub data Answered { gallery: Address, count: Size }
+
 // Records answers that are written as QUESTION=ANSWER.
-pub fn answer(edit state: Ledger, answers: [Text]) {
+pub fn answer(edit state: Ledger, answers: [Text]) -> ignorable List<Answered> {
   // An answer alone changes nobody's address, and nothing that's recorded of a gallery.
   claim identical(state.addresses, old state.addresses)
   claim identical(state.catalog, old state.catalog)
@@ -23,16 +26,21 @@ pub fn answer(edit state: Ledger, answers: [Text]) {
 
   uncertain =
     state.answers.keys().filter(checksum => state.answers[checksum] is not :lapsed).sorted()
+  var answered = List<Answered>()
   for written in answers {
     (question, some(reply)) = written.cut('=')
       else fail Refused { reason: "\"{written}\" isn't in the form QUESTION=ANSWER" }
-    if question.starts_with("/") {
+    if question.starts_with("/") and reply is "new" | "likeliest" {
+      answered.push(answer_pictures_in(edit state, as_address(question), reply))
+    } else if question.starts_with("/") {
       answer_gallery(edit state, as_address(question), reply)
     } else {
       checksum = find_picture(uncertain, question)
       state.answers[checksum] = if reply == "new" { :new } else { :same_as(owner(state, reply)) }
     }
   }
+
+  answered
 }
 
 // Addresses are typed by hand, so the last slash may be left off.
@@ -60,6 +68,23 @@ fn find_picture(sorted: [Checksum], typed: Str) -> Checksum {
     [only] => only
     else => fail Refused { reason: "several uncertain pictures' checksums start with \"{typed}\"" }
   }
+}
+
+fn answer_pictures_in(edit state: Ledger, gallery: Address, reply: Str) -> Answered {
+  if state.last_asked is none and state.has_uncertain_pictures() {
+    fail Refused {
+      reason: "this ledger is from an earlier version, "
+        + "so run publish again before you answer for all of {gallery}",
+    }
+  }
+
+  pictures = state.last_asked?.get(gallery)
+    else fail Refused { reason: "the last publish asked about no picture in {gallery}" }
+  for checksum, likeliest in pictures {
+    state.answers[checksum] = if reply == "new" { :new } else { :same_as(likeliest) }
+  }
+
+  Answered { gallery, count: pictures.size }
 }
 
 // This also overrides a successor that was chosen without a question.

@@ -103,6 +103,52 @@ test "a checksum that starts another can still be answered" {
   expect state.publish(entries).pages.keys() == ["/sea/a/"]
 }
 
+test "all of a gallery's pictures are answered, however its address is typed" {
+  var state = after(["Sea:ab"])
+  entries = samples.entries(["Край,a,f1", "Край,b,f2", "Край,a,f1"])
+  _ = state.publish(entries)
+  expect answer(edit state, ["{each("/край/", "/край", "/краи\u{306}/")}=likeliest"])
+    == [Answered { gallery: "/край/", count: 2 }]
+  expect state.publish(entries).photo_rules
+    == Map.of_pairs([("/sea/a/", Rule.moved("/край/a/")), ("/sea/b/", Rule.moved("/край/b/"))])
+}
+
+test "a gallery's pictures are those in the last listing, and other answers go on waiting" {
+  var state = after(["Sea:abc"])
+  _ = state.publish(samples.entries(["Sea,a,f1", "Sea,b,f2", "Sea,c,f3"]))
+  answer(edit state, ["f1=/sea/a/"])
+  _ = state.publish(samples.entries(["Sky,c,f3", "Sea,b,f4"]))
+  expect answer(edit state, ["/sea/=new"]) == [Answered { gallery: "/sea/", count: 1 }]
+  expect ["f1", "f2", "f3", "f4"].map(word => state.answers[samples.checksum(word)])
+    == [:same_as(0), :lapsed, :awaited, :new]
+
+  _ = state.publish([])
+  expect refusal(state, "/sea/=new") == "the last publish asked about no picture in /sea/"
+}
+
+test "pictures with one likeliest candidate become exports of it" {
+  var state = after(["Sea:a"])
+  entries = samples.entries(["Sea,a,f1", "Sea,a,f2"])
+  _ = state.publish(entries)
+  answer(edit state, ["/sea/=likeliest"])
+  expect state.publish(entries).pages.map((_, page) => page.photo) == [0, 0]
+}
+
+test "only a gallery with an uncertain picture can have its pictures answered" {
+  var state = after(["Sea:ab Sky:c"])
+  _ = state.publish(samples.entries(["Coast,a,f1", "Sky,c,c"]))
+  gallery = each("/sea/", "/sky/", "/moon/", "/Coast/", "/coast/a/", "/")
+  expect refusal(state, "{gallery}={each("new", "likeliest")}")
+    == "the last publish asked about no picture in {gallery}"
+  expect refusal(state, "f1=likeliest") == `no photograph has had the address "likeliest"`
+}
+
+test "a gallery that's called New can still be a successor" {
+  var state = after(["Sea:ab", "New:a West:b"])
+  expect answer(edit state, ["/sea/=/new"]).is_empty()
+  expect state.publish(samples.layout("New:a West:b")).gallery_rules["/sea/"] == :moved("/new/")
+}
+
 test "a gallery's answer holds while its successor is live" {
   var state = after(["Sea:ab", "North:a West:b Other:c"])
   answer(edit state, ["/sea=/other"])
