@@ -1,5 +1,6 @@
 // Listings in which anything may share a name or a second with anything else, and details come and
 // go. There's no truth to compare with here, so this checks what has to hold whatever the truth is.
+import csv
 import json
 import ./catalog { PhotoId }
 import ./ledger { Ledger, Publication }
@@ -28,6 +29,17 @@ data Visit { removed: List<u8>, added: Files }
 
 type Files = List<File> where it.size <= 5
 type Visits = List<Visit> where it.size <= 6
+
+fn Visit.apply(self, edit listed: List<Int>, edit files: List<File>) {
+  for at in @removed {
+    if not listed.is_empty() { _ = listed.remove(Int(at) % listed.size) }
+  }
+
+  for file in @added {
+    listed.push(files.size)
+    files.push(file)
+  }
+}
 
 fn checksum(number: Int) -> Text { samples.checksum("{number}f") }
 
@@ -98,15 +110,7 @@ fn check_settling(take state: Ledger, entries: [Entry], first: Publication) {
 test "any run of listings is published the same way twice, and can be settled" (visits: Visits) {
   var state = Ledger.empty(), files = List<File>(), listed = List<Int>()
   for visit in visits {
-    for at in visit.removed {
-      if not listed.is_empty() { _ = listed.remove(Int(at) % listed.size) }
-    }
-
-    for file in visit.added {
-      listed.push(files.size)
-      files.push(file)
-    }
-
+    visit.apply(edit listed, edit files)
     entries = entries_for(listed, files)
     publication = state.publish(entries)
     state = json.decode_saved<Ledger>(json.encode(state))
@@ -114,6 +118,53 @@ test "any run of listings is published the same way twice, and can be settled" (
     check_twins(listed, files, state)
     check_rerun(state, entries, publication)
     check_settling(state, entries, publication)
+  }
+}
+
+type Reply = new | likeliest
+
+// Some files are in Best too, or in it twice. She publishes, and then answers for whole galleries.
+data Round { visit: Visit, best: List<u8>, replies: List<(Room?, Reply)> }
+
+type Rounds = List<Round> where it.size <= 6
+
+// What she'd have had to type, with the listing and uncertain.csv in front of her.
+fn by_checksum(gallery: Str, reply: Reply, entries: [Entry], uncertain: Str) -> List<Text> {
+  rows = csv.rows(uncertain, ',')
+  own = entries.filter(entry => entry.gallery_address == gallery).map(entry => entry.checksum)
+  Set.of(own).keys().filter_map(picture => {
+    first = try rows.first_where(row => row[0] == picture)
+    if reply is :new { "{picture}=new" } else { "{picture}={first[2]}" }
+  })
+}
+
+test "an answer for a gallery is the same as one for each of its pictures" (rounds: Rounds) {
+  var state = Ledger.empty(), files = List<File>(), listed = List<Int>()
+  for round in rounds {
+    round.visit.apply(edit listed, edit files)
+    own = entries_for(listed, files)
+    entries = own + round.best.first_items(own.size).map(at => {
+      Entry { ..own[Int(at) % own.size], gallery: "best", gallery_address: "/best/" }
+    })
+
+    uncertain = reports.uncertain(state.publish(entries))
+    for (room, reply) in round.replies {
+      state = json.decode_saved<Ledger>(json.encode(state))
+      gallery = "/{room?.name else "best"}/"
+      typed = by_checksum(gallery, reply, entries, uncertain)
+      var by_hand = copy state
+      settle.answer(edit by_hand, typed)
+      if typed.is_empty() {
+        expect settle.answer(edit state, ["{gallery}={reply}"]) fails settle.Refused {
+          reason: "the last publish asked about no picture in {gallery}",
+        }
+      } else {
+        expect settle.answer(edit state, ["{gallery}={reply}"])
+          == [settle.Answered { gallery, count: typed.size }]
+      }
+
+      expect json.encode(state) == json.encode(by_hand)
+    }
   }
 }
 

@@ -871,6 +871,14 @@ test "an answer that's given during another command loses nothing" with scenario
   })
 }
 
+test "a gallery that's answered during another command loses nothing" with scenarios {
+  other = each(Concurrent.all)
+  with_portfolio(() => {
+    expect run_command("publish edited").exit_code == 1
+    check_concurrent("settle /coast/=likeliest", other.arguments)
+  })
+}
+
 test "a ledger that's started twice at once is started once" with scenarios {
   scenarios.run(main, autostart: false, () => check_concurrent("init", "init"))
 }
@@ -883,7 +891,8 @@ test "a publication that's cut short is finished by running it again" with scena
 test "answers that are cut short are all saved or all lost" with scenarios {
   with_portfolio(() => {
     expect run_command("publish edited").exit_code == 1
-    check_all_or_nothing("settle f=new /sea/=gone", reads: ["publish -n edited"])
+    answer = each("f=new", "/coast/=likeliest")
+    check_all_or_nothing("settle {answer} /sea/=gone", reads: ["publish -n edited"])
   })
 }
 

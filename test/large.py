@@ -97,6 +97,10 @@ publish(moved, lambda photo: f"Coast {photo // 100}", export=2, clock_error=30)
 publish(moved, lambda photo: f"Coast {photo // 100}", export=4, code=1)
 assert len(table("uncertain")) >= len(moved) and not table("addresses")
 
+# Those questions are answered a gallery at a time, and every picture is found again.
+run("settle", *(f"/coast-{number}/=likeliest" for number in range(PHOTOS // 100)))
+publish(moved, lambda photo: f"Coast {photo // 100}", export=4)
+
 # A ledger from before the last renaming is refused.
 shutil.copy("links/ledger.json", "backup.json")
 publish(moved, lambda photo: f"Shore {photo // 100}", export=2)
