@@ -180,6 +180,12 @@ pub fn Ledger.publish(edit self, entries: [Entry]) -> Publication {
       and recognition.has_grounds(question, @catalog.photos)
   }
 
+  // The questions are remembered under just the galleries that list their pictures.
+  claim match @last_asked {
+    some(asked) => are_by_gallery(asked, result.picture_questions, entries)
+    none => result.picture_questions.is_empty() and not @has_uncertain_pictures()
+  }
+
   // No answer is made up, and none is dropped before it's used.
   claim recognition.keeps_answers(@answers, old @answers, @catalog)
 
@@ -321,10 +327,25 @@ pub fn Ledger.publish(edit self, entries: [Entry]) -> Publication {
 }
 
 fn by_gallery(questions: [recognition.Question], entries: [Entry]) -> Asked {
+  claim are_by_gallery(result, questions, entries)
+
   likeliest =
     Map.of(questions, question => (question.picture.checksum, question.likeliest[0].photo))
+  prove every checksum, photo in likeliest {
+    any question in questions {
+      question.picture.checksum == checksum and question.likeliest.first()?.photo == photo
+    }
+  }
+
   var asked = Asked()
   for entry in entries {
+    invariant every gallery, pictures in asked {
+      every checksum, photo in pictures {
+        likeliest.get(checksum) == photo
+          and any row in entries { row.checksum == checksum and row.gallery_address == gallery }
+      }
+    }
+
     photo = likeliest.get(entry.checksum) else continue
     asked.get_or_insert(entry.gallery_address, Map())[entry.checksum] = photo
   }

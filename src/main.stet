@@ -119,6 +119,9 @@ fn publish(links: Path, listing_file: Path, is_dry_run: Bool) -> u8 {
 
 // Saves all of the answers or none.
 fn settle_questions(links: Path, answers: [Text]) -> u8 {
+  // A refused settle records nothing.
+  claim before io.save(_, _) { settle.answer returned _ }
+
   locked = folder.lock(links)
   var ledger = locked.load_ledger()
   answered = settle.answer(edit ledger, answers)

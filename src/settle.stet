@@ -4,7 +4,7 @@ import unicode
 import ./address { Address }
 import ./catalog { PhotoId }
 import ./galleries { Gallery }
-import ./ledger { Ledger }
+import ./ledger { Asked, Ledger }
 import ./listing { Checksum }
 
 pub data Refused { reason: Text }
@@ -18,10 +18,17 @@ pub fn answer(edit state: Ledger, answers: [Text]) -> ignorable List<Answered> {
   claim identical(state.addresses, old state.addresses)
   claim identical(state.catalog, old state.catalog)
   claim identical(state.imports, old state.imports)
+  claim identical(state.last_asked, old state.last_asked)
   claim every checksum, _ in old state.answers { state.answers.has(checksum) }
   claim every used, _ in state.galleries { (old state.galleries).has(used) }
   claim every used, was in old state.galleries {
     state.galleries.get(used) is some(now) and now == Gallery { ..was, answer: now.answer }
+  }
+
+  // No picture is answered unless its checksum is named, or a gallery that it was asked about in.
+  claim every checksum, now in state.answers {
+    (old state.answers).get(checksum) == now
+      or any written in answers { names(written, checksum, state.last_asked) }
   }
 
   uncertain =
@@ -41,6 +48,15 @@ pub fn answer(edit state: Ledger, answers: [Text]) -> ignorable List<Answered> {
   }
 
   answered
+}
+
+spec fn names(written: Str, checksum: Checksum, asked: Asked?) -> Bool {
+  (question, reply) = written.cut('=')
+  if question.starts_with("/") {
+    reply is some("new" | "likeliest") and asked?.get(as_address(question))?.has(checksum) == true
+  } else {
+    question != "" and checksum.starts_with(question.lower_ascii())
+  }
 }
 
 // Addresses are typed by hand, so the last slash may be left off.
@@ -71,6 +87,19 @@ fn find_picture(sorted: [Checksum], typed: Str) -> Checksum {
 }
 
 fn answer_pictures_in(edit state: Ledger, gallery: Address, reply: Str) -> Answered {
+  claim identical(state, Ledger { ..old state, answers: state.answers })
+  claim if state.last_asked?.get(gallery) is some(asked) {
+    succeeds and result == Answered { gallery, count: asked.size } and every checksum: Checksum {
+      state.answers.get(checksum) == match asked.get(checksum) {
+        some(_) if reply == "new" => :new
+        some(likeliest) => :same_as(likeliest)
+        none => (old state.answers).get(checksum)
+      }
+    }
+  } else {
+    fails and identical(state.answers, old state.answers)
+  }
+
   if state.last_asked is none and state.has_uncertain_pictures() {
     fail Refused {
       reason: "this ledger is from an earlier version, "
