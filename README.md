@@ -40,6 +40,50 @@ from,status,to
 /iceland/puffins/,410,
 ```
 
+## Answering a whole gallery at once
+
+`GALLERY=new` answers `new` for each uncertain picture in a gallery. `GALLERY=likeliest` answers each with the candidate that `uncertain.csv` lists first. A later answer replaces an earlier one, so exceptions can follow.
+
+```sh
+portfolio-links init
+
+cat > listing.csv <<END
+gallery,file,checksum
+Smith,001.jpg,9f86d081884c7d65
+Scans,s1.jpg,60303ae22b998861
+Scans,s2.jpg,fd61a03af4f77d87
+END
+portfolio-links publish listing.csv
+
+# Another wedding replaces the first, s1 is exported again, and s2 is now another negative.
+cat > listing.csv <<END
+gallery,file,checksum
+Jones,001.jpg,a4e624d686e03ed2
+Old Scans,s1.jpg,a140c0c1eda2def2
+Old Scans,s2.jpg,ed0cb90bdfa4f939
+END
+portfolio-links publish listing.csv || cat links/uncertain.csv
+
+portfolio-links settle /jones/=new /old-scans/=likeliest ed0c=new
+portfolio-links publish listing.csv
+cat links/redirects.csv
+```
+
+`settle` prints `/jones/: 1 answered` and `/old-scans/: 2 answered`, and the last command prints:
+
+```csv
+from,status,to
+/scans/,301,/old-scans/
+/scans/s1/,301,/old-scans/s1/
+/scans/s2/,410,
+/smith/,410,
+/smith/001/,410,
+```
+
+- These cover the pictures that the last `publish` asked about and that its listing had in that gallery, even if they're in others too. A dry run doesn't count. The gallery needn't have a page yet, and its last slash may be left off.
+- If there's no such picture, as in a vanished gallery, the whole command is refused. If an earlier version asked the questions, the error says to `publish` again first.
+- **Look through `uncertain.csv` before you use `likeliest`.** The first candidate may only tie with the next, and two pictures with the same one become one photograph. An answer is final once it's published.
+
 ## Bringing in an existing site
 
 List the links that clients already have in a CSV, and import it. Do that before the first publication if you can, since an address that `publish` has given to something else can't be imported.
@@ -111,7 +155,7 @@ A UTF-8 CSV with a row for each picture in each gallery. Other columns are ignor
 | `init` | Starts a ledger in `links/`, unless there's a ledger or a table there already. Every command takes `--folder DIR` for another folder. |
 | `publish LISTING` | Updates the ledger and writes the tables. `--dry-run` prints the withdrawals and questions, and writes nothing. |
 | `import FILE` | Adds an earlier site's addresses to the ledger, all or none. Prints those that are waiting, and how many were imported or unchanged. `--dry-run` prints the same, and writes nothing. |
-| `settle QUESTION=ANSWER...` | Records answers for the next `publish`. For a picture, give the start of its checksum, and `new` or any address that the photograph has had. For a vanished gallery, give its address, and `gone` or its successor's address. |
+| `settle QUESTION=ANSWER...` | Records answers for the next `publish`. For a picture, give the start of its checksum, and `new` or any address that the photograph has had. For a vanished gallery, give its address, and `gone` or its successor's address. For all of a gallery's uncertain pictures, give its address, and `new` or `likeliest`. If any answer is refused, none is recorded. |
 
 The exit code is 0 for success, 1 if `publish` did its work but has questions, and 2 for an error. If only the printing fails, it's 101, or 141 for a closed pipe, and the files have been saved.
 
@@ -120,7 +164,7 @@ The exit code is 0 for success, 1 if `publish` did its work but has questions, a
 | `addresses.csv` | Where your site has to put each picture and gallery. |
 | `redirects.csv` | What your web server should answer at each old address: 301 (moved), 410 (gone) or 503 (on hold until a question is settled). |
 | `uncertain.csv` | The questions, with the likeliest answers and the evidence for each. An uncertain picture is left out of `addresses.csv` until it's settled. |
-| `ledger.json` | The memory of every address. **Back it up after every publication and import.** The tables can be made again, but this can't. Once it has an import, earlier versions can't open it. |
+| `ledger.json` | The memory of every address. **Back it up after every publication and import.** The tables can be made again, but this can't. Once it has an import, and while a picture has an open question or an unused answer, earlier versions can't open it. |
 
 An older ledger would give the newer addresses out again. So `publish` and `import`, even as dry runs, refuse a ledger that lacks an address in `addresses.csv` or `redirects.csv`, imported or not. Restore the newer ledger, or move the tables away to go on with the older one. A table that's missing, older than the ledger or not in its usual form is written afresh.
 
@@ -172,6 +216,13 @@ Only tested: how a row's address and target are read, which page a link prefers,
 
 A photograph's capture details are its latest ones, and it shares a second with a picture if any details on its record do. Only tested: when two names or two sets of details count as the same, which details go on the record from its rows and exports, that a photograph's earlier names are remembered, that a clear case is settled without a question, and the further cases that raise one, such as two exports side by side.
 
+**Answers for a whole gallery**
+- A publication remembers, for each gallery, exactly the pictures that it asked about and that are listed there, each with its question's first candidate.
+- An answer for a gallery gives each of those pictures `new` or that candidate, counts them, and touches no other picture. It's refused exactly when none is remembered for that gallery.
+- `settle` changes a picture's answer only if it's given the start of its checksum, or `new` or `likeliest` for a gallery that it's remembered under. If it refuses an answer, it saves nothing.
+
+Only tested: how a gallery's address is read from what's typed, that the answers are all taken in the order given, which candidate comes first, and what `settle` prints.
+
 **Galleries**
 - A gallery's record keeps every photograph that it has shown, as one of its last pictures or as one that left, with the other galleries that showed it then. No publication puts a photograph on it twice. A record from a version that didn't note departures starts from its last pictures.
 - A vanished gallery with no answer keeps its successor while that shows any photograph on its record, and is on hold while the successor is listed and one of them is in doubt. Otherwise it's gone exactly when nothing counts, nothing is on hold and no photograph that left it is shown, and gets a successor exactly when that wins the count under "How it decides" by more than the photographs in doubt could take from its lead. That no answer could have given another successor is only tested.
@@ -186,6 +237,6 @@ A photograph's capture details are its latest ones, and it shares a second with 
 - The ledger is only loaded and saved, and the tables written, under a lock that a run takes once. That the lock keeps other runs out is only tested.
 - `settle` changes no address, import, photograph or gallery's record. That it notes the answers as they were typed is only tested.
 
-**Tests** also cover kills and power cuts, and pairs of commands at once. Random editing histories are checked against what the photographer really did, and against models of importing and of the rule for successors, and their successors against those that the answers would have given beforehand. Random listings of lookalikes have to give the same tables when they're published again, and be settled by answering their questions. Others have their clocks corrected, and are checked against every time that each photograph was listed with. Ledgers are restored from any point in a random history. A script takes 50,000 photographs through the built program, where a publication typically takes a second, and importing 50,000 addresses less. A publication takes about ten when every picture is a question, and far longer if thousands share one file name or one second.
+**Tests** also cover kills and power cuts, and pairs of commands at once. Random editing histories are checked against what the photographer really did, and against models of importing and of the rule for successors, and their successors against those that the answers would have given beforehand. Random listings of lookalikes have to give the same tables when they're published again, and be settled by answering their questions. Answers for whole galleries in them are compared with answers typed by checksum from `uncertain.csv`. Other listings have their clocks corrected, and are checked against every time that each photograph was listed with. Ledgers are restored from any point in a random history. A script takes 50,000 photographs through the built program, where a publication typically takes a second, and importing 50,000 addresses less. A publication takes about ten when every picture is a question, and far longer if thousands share one file name or one second.
 
 **Checked on every run:** that the ledger is readable, that its parts list the same photographs, that it doesn't mix up the addresses of galleries and photographs, and that each imported address has a target.

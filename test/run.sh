@@ -20,6 +20,10 @@ run_example 'Example'
 grep -qF 'withdrawn: /iceland/puffins/' printed
 grep -qF '"a4e624d686e03ed2","beach.jpg in Far North (line 3)","/iceland/black-sand/"' printed
 
+run_example 'Answering a whole gallery at once'
+grep -qxF '/jones/: 1 answered' printed
+grep -qxF '/old-scans/: 2 answered' printed
+
 run_example 'Bringing in an existing site'
 grep -qF '0 imported, 4 unchanged' printed
 grep -qF '/iceland/puffins-2/,/iceland/,Iceland,IMG_3.jpg' links/addresses.csv
