@@ -186,7 +186,9 @@ An older ledger would give the newer addresses out again. So `publish` and `impo
 
 ## What's proved, and what's only tested
 
-The proofs about a publication are of what's worked out from any ledger and any listing's rows. Reading those from their files, and writing the result to the ledger and the tables, are only tested.
+The proofs cover what the commands work out, from any ledger and any listing. Reading those from their files, and writing the result to the ledger and the tables, are only tested.
+
+A *picture* is one exported file, and a *photograph* is all the pictures that the ledger records as the same. **The proofs take every answer as true, including `likeliest`.** A wrong answer sends a photograph's links to the wrong picture, and breaks none of the rules below.
 
 **Addresses**
 - An address stays with its photograph, and only shows listed pictures that are recorded as that photograph. A recorded picture never becomes another photograph.
@@ -209,9 +211,12 @@ Only tested: how a row's address and target are read, which page a link prefers,
 - Every row of the listing has a page or a question, and never both. A question offers at least one photograph, and only those that share the picture's second or a name.
 - A photograph is on hold exactly when it has no page, wasn't already gone, and shares a second or a name with a picture that's being asked about.
 - A photograph is in doubt if it's on hold or a question offers it, and only if it shares a second or a name with a picture that's being asked about.
-- A new checksum is taken unasked for an earlier photograph only if they share capture details and a name, and no other listed picture is that photograph. No other photograph has the picture's details on its record, latest or earlier, and no other new, unanswered picture has those of either.
-- If it has been asked about, that name has to be its former name.
-- It's taken unasked for a new photograph only if no photograph that's left without a page has had its second, or has its name and wasn't already gone.
+- Without an answer, a new picture is matched to an earlier photograph only if all of these hold:
+  - They share capture details and a name. If the picture has been asked about, that has to be its former name.
+  - No other listed picture is that photograph.
+  - No other photograph has the picture's details on its record, latest or earlier.
+  - No other new, unanswered picture has the details of either.
+- Without an answer, a picture never becomes a new photograph while one that has no page shares its second, or shares its name and wasn't already gone.
 - An answer is used when its picture is listed, and kept until then. A publication makes none up. A picture that's answered `new` is a photograph of its own, unless another answer says that it's the same.
 
 A photograph's capture details are its latest ones, and it shares a second with a picture if any details on its record do. Only tested: when two names or two sets of details count as the same, which details go on the record from its rows and exports, that a photograph's earlier names are remembered, that a clear case is settled without a question, and the further cases that raise one, such as two exports side by side.
@@ -221,21 +226,30 @@ A photograph's capture details are its latest ones, and it shares a second with 
 - An answer for a gallery gives each of those pictures `new` or that candidate, counts them, and touches no other picture. It's refused exactly when none is remembered for that gallery.
 - `settle` changes a picture's answer only if it's given the start of its checksum, or `new` or `likeliest` for a gallery that it's remembered under. If it refuses an answer, it saves nothing.
 
-Only tested: how a gallery's address is read from what's typed, that the answers are all taken in the order given, which candidate comes first, and what `settle` prints.
+Only tested: that `settle` reads each answer as it was typed and records them all in the order given, what it prints, and the order of a question's candidates. Nothing proves that the first candidate is the right photograph.
+
+`settle` goes by the questions that the ledger remembers, and doesn't read `uncertain.csv`. That the two agree is only tested. They can differ after you restore a ledger or a `publish` is cut short, so `publish` again before you answer.
 
 **Galleries**
 - A gallery's record keeps every photograph that it has shown, as one of its last pictures or as one that left, with the other galleries that showed it then. No publication puts a photograph on it twice. A record from a version that didn't note departures starts from its last pictures.
-- A vanished gallery with no answer keeps its successor while that shows any photograph on its record, and is on hold while the successor is listed and one of them is in doubt. Otherwise it's gone exactly when nothing counts, nothing is on hold and no photograph that left it is shown, and gets a successor exactly when that wins the count under "How it decides" by more than the photographs in doubt could take from its lead. That no answer could have given another successor is only tested.
+- A vanished gallery with no answer follows the first of these that fits:
+  - It keeps its successor, if that shows any photograph on the vanished gallery's record.
+  - It's on hold, if its successor is listed and one of those photographs is in doubt.
+  - It's gone, if nothing counts under "How it decides", none of its photographs is on hold, and none that left it is shown.
+  - It leads to the gallery that wins that count, if the photographs in doubt couldn't take away its lead. That no answer could have given another successor is only tested.
+  - Otherwise it's on hold.
 - A gallery is never marked gone unasked while a photograph on its record is on hold or is shown anywhere.
 - A gallery on hold has a question with its true whole count, unless it's still listed and waits for its own pictures, or was answered with a successor that's on hold too. None is on hold with nothing to settle. If nothing counts, the question has how many of its earlier photographs each gallery shows.
-- An answer of `gone`, or one that names a live gallery, is obeyed unless the gallery is still listed. One that names a gallery that has vanished too gives either that one's redirect or hold, or the rule for no answer. That it only gives the last while that gallery is gone is only tested.
+- An answer of `gone`, or one that names a live gallery, is obeyed unless the gallery is still listed. If the named gallery has vanished too, the answer either follows that gallery's redirect or hold, or is ignored. That it's ignored just while that gallery is gone is only tested.
 
 **Saving, by any command**
-- A ledger is only saved if it has all that the loaded one had: every address, every picture that was recorded or asked about, every photograph's capture details (perhaps filled in) and every gallery's photographs. Otherwise the run found neither a ledger nor a table. Looking for those is only tested. An imported address only gets another target while it's waiting or was imported as gone, or when a gallery has taken it.
+- A saved ledger keeps the loaded one's addresses, every picture that was recorded or asked about, every photograph's capture details (perhaps filled in) and every gallery's photographs.
+- A new ledger is only started if the run found neither a ledger nor a table. Looking for those is only tested.
+- An imported address only gets another target while it's waiting or was imported as gone, or when a gallery has taken it.
 - A publication or an import, even a dry run, is only worked out from a ledger that has every address that was read from the tables, and has published those that are live there. Reading them is only tested, and so is refusing a ledger from before a redirected address was mended.
 - The tables are only written after a ledger with all their live addresses has been saved, and a dry run saves nothing.
 - The ledger is only loaded and saved, and the tables written, under a lock that a run takes once. That the lock keeps other runs out is only tested.
-- `settle` changes no address, import, photograph or gallery's record. That it notes the answers as they were typed is only tested.
+- `settle` changes no address, import, photograph or gallery's record.
 
 **Tests** also cover kills and power cuts, and pairs of commands at once. Random editing histories are checked against what the photographer really did, and against models of importing and of the rule for successors, and their successors against those that the answers would have given beforehand. Random listings of lookalikes have to give the same tables when they're published again, and be settled by answering their questions. Answers for whole galleries in them are compared with answers typed by checksum from `uncertain.csv`. Other listings have their clocks corrected, and are checked against every time that each photograph was listed with. Ledgers are restored from any point in a random history. A script takes 50,000 photographs through the built program, where a publication typically takes a second, and importing 50,000 addresses less. A publication takes about ten when every picture is a question, and far longer if thousands share one file name or one second.
 
