@@ -19,6 +19,15 @@ pub fn listing_text(rows: [Str]) -> Text {
 
 pub fn entries(rows: [Str]) -> List<Entry> { listing.parse(listing_text(rows)) }
 
+// The same, but each row begins gallery,file,title,checksum.
+pub fn titled(rows: [Str]) -> List<Entry> {
+  rows.map(row => {
+    var cells = row.split(',').list()
+    title = cells.remove(2)
+    Entry { ..entries([cells.join(",")])[0], title }
+  })
+}
+
 // In a layout such as "Sea:abc Best:a", each letter or digit after a gallery's name is a picture.
 pub fn layout_text(text: Str) -> Text {
   var rows = List<Text>()

@@ -126,6 +126,61 @@ test "a gallery's pictures are those in the last listing, and other answers go o
   expect refusal(state, "/sea/=new") == "the last publish asked about no picture in /sea/"
 }
 
+// Publishes the listings, settles, and publishes the last one again.
+fn settled(listings: [List<Str>], answers: [Text]) -> Publication {
+  var state = Ledger.empty()
+  for rows in listings { _ = state.publish(samples.titled(rows)) }
+  answer(edit state, answers)
+  state.publish(samples.titled(listings[listings.size - 1]))
+}
+
+test "scans that were renumbered keep their addresses when they're exported again" {
+  publication = settled(
+    [
+      ["Scans,1,Anna,a", "Scans,2,Ben,b", "Scans,3,Cleo,c"],
+      ["Scans,1,Ben,b", "Scans,2,Cleo,c"],
+      ["Scans,1,Ben,d", "Scans,2,Cleo,e"],
+    ],
+    ["/scans/=likeliest"],
+  )
+  expect publication.pages.keys() == ["/scans/ben/", "/scans/cleo/"]
+  expect publication.photo_rules == Map.of_pairs([("/scans/anna/", Rule.gone)])
+}
+
+test "a photograph on hold is likelier than any number that are still listed" {
+  rolls = List.filled_by(5, n => "Scans,roll{n}/01,Roll {n},a{n}")
+  unchanged = rolls.map(row => row[..])
+  publication = settled(
+    [unchanged + ["Scans,last/01,Last,b"], unchanged + ["Scans,last/01,Last,f"]],
+    ["/scans/=likeliest"],
+  )
+  expect publication.pages.has("/scans/last/") and publication.photo_rules.is_empty()
+}
+
+test "a former name doesn't hide which gallery a photograph was in" {
+  publication = settled(
+    [
+      ["Paris,001,Louvre,a", "Rome,001,Forum,b"],
+      ["Paris,paris-001,Louvre,c,,001", "Rome,rome-001,Forum,d,,001"],
+    ],
+    ["/paris/=likeliest", "/rome/=likeliest"],
+  )
+  expect publication.pages.keys() == ["/paris/louvre/", "/rome/forum/"]
+}
+
+test "a corrected clock doesn't lose to an undated namesake" {
+  publication = settled(
+    [
+      ["Scans,001,Old,a", "Jones,001,Vows,b,07:00:00"],
+      ["Jones,001,Vows,b,07:00:00"],
+      ["Jones,001,Vows,c,06:00:00"],
+    ],
+    ["/jones/=likeliest"],
+  )
+  expect publication.pages.keys() == ["/jones/vows/"]
+  expect publication.photo_rules == Map.of_pairs([("/scans/old/", Rule.gone)])
+}
+
 test "pictures with one likeliest candidate become exports of it" {
   var state = after(["Sea:a"])
   entries = samples.entries(["Sea,a,f1", "Sea,a,f2"])
