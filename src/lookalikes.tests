@@ -5,6 +5,7 @@ import json
 import ./catalog { PhotoId }
 import ./ledger { Ledger, Publication }
 import ./listing { Entry }
+import ./ranking
 import ./reports
 import ./samples
 import ./settle
@@ -123,10 +124,65 @@ test "any run of listings is published the same way twice, and can be settled" (
 
 type Reply = new | likeliest
 
-// Some files are in Best too, or in it twice. She publishes, and then answers for whole galleries.
-data Round { visit: Visit, best: List<u8>, replies: List<(Room?, Reply)> }
+// Some files are renamed, and some are in Best too, or in it twice. She publishes, and then answers
+// for whole galleries.
+data Round {
+  visit: Visit,
+  renamed: List<(u8, Name)>,
+  best: List<u8>,
+  replies: List<(Room?, Reply)>,
+}
 
 type Rounds = List<Round> where it.size <= 6
+
+fn Round.next_listing(self, edit listed: List<Int>, edit files: List<File>) -> List<Entry> {
+  @visit.apply(edit listed, edit files)
+  for (at, name) in @renamed.first_items(listed.size) {
+    files[listed[Int(at) % listed.size]].name = name
+  }
+
+  own = entries_for(listed, files)
+  own + @best.first_items(own.size).map(at => {
+    Entry { ..own[Int(at) % own.size], gallery: "best", gallery_address: "/best/" }
+  })
+}
+
+fn check_order(state: Ledger, history: [Publication]) {
+  publication = history[history.size - 1]
+  rows = csv.rows(reports.uncertain(publication), ',')
+  for question in publication.picture_questions {
+    modelled = ranking.candidates(question.picture, state, history)
+    offered = rows.filter(row => row[0] == question.picture.checksum and row[2] != "")
+    expect offered.size == min(modelled.size, 5)
+    for at, row in offered {
+      candidate = modelled.first_where(other => other.photo == state.addresses.owners[row[2]])
+        else panic("it's a candidate")
+      expect candidate.key == modelled[at].key
+      expect row[3].ends_with(" (gone)") == (candidate.standing is :withdrawn)
+      expect row[3].ends_with(" (still listed)") == (candidate.standing is :listed)
+    }
+  }
+}
+
+test "candidates come in the model's order, and say if they're gone or listed" (rounds: Rounds) {
+  var state = Ledger.empty(), files = List<File>(), listed = List<Int>()
+  var history = List<Publication>()
+  for round in rounds {
+    entries = round.next_listing(edit listed, edit files)
+    publication = state.publish(entries)
+    history.push(publication)
+    check_order(state, history)
+
+    // Calling them all new leaves the most lookalikes for the next round.
+    if round.replies.is_empty() { continue }
+    settle.answer(
+      edit state,
+      publication.picture_questions.map(open => "{open.picture.checksum}=new"),
+    )
+    history.push(state.publish(entries))
+    state = json.decode_saved<Ledger>(json.encode(state))
+  }
+}
 
 // What she'd have had to type, with the listing and uncertain.csv in front of her.
 fn by_checksum(gallery: Str, reply: Reply, entries: [Entry], uncertain: Str) -> List<Text> {
@@ -141,12 +197,7 @@ fn by_checksum(gallery: Str, reply: Reply, entries: [Entry], uncertain: Str) -> 
 test "an answer for a gallery is the same as one for each of its pictures" (rounds: Rounds) {
   var state = Ledger.empty(), files = List<File>(), listed = List<Int>()
   for round in rounds {
-    round.visit.apply(edit listed, edit files)
-    own = entries_for(listed, files)
-    entries = own + round.best.first_items(own.size).map(at => {
-      Entry { ..own[Int(at) % own.size], gallery: "best", gallery_address: "/best/" }
-    })
-
+    entries = round.next_listing(edit listed, edit files)
     uncertain = reports.uncertain(state.publish(entries))
     for (room, reply) in round.replies {
       state = json.decode_saved<Ledger>(json.encode(state))
