@@ -37,7 +37,7 @@
 - A shared name alone raises no question about a photograph that's still listed, unless there are no capture details to compare and it's a former name or in one of that photograph's galleries. Nor does a shared file name about one that was already gone and has only been dated to other seconds.
 - A picture with the capture details of a photograph that's still listed is new, unless they share a name too. Then it's asked about, even if both are first listed together. One that only has its earlier details is new, whatever its name. Two that are first listed together with no capture details to compare are two photographs, whatever their names.
 - A picture that lacks its fraction of a second or its camera is asked about, and not matched, if it could as well be another new picture in the same listing.
-- A candidate with the `same second` comes after all those with the `same capture details` and before all others, whatever their names.
+- A photograph was last shown under the file names of all its rows in the last publication that gave it a page, which for one that's still listed is this one. If only an earlier version has shown it, it counts as last shown under no name.
 - A question shows its five likeliest candidates, but every missing candidate is on hold, and any photograph's address is accepted as the answer.
 - An answer about a picture can be changed until it's published, and waits if the picture isn't listed. An unanswered picture that has left the listing can't be settled until it's back.
 - `GALLERY=new` and `GALLERY=likeliest` also cover the pictures that have been answered since the last `publish`, and count a picture once however many rows it has there. They leave alone an answer that's waiting for a picture that wasn't in that listing. `likeliest` is no answer for a single checksum.

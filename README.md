@@ -164,7 +164,7 @@ The exit code is 0 for success, 1 if `publish` did its work but has questions, a
 | `addresses.csv` | Where your site has to put each picture and gallery. |
 | `redirects.csv` | What your web server should answer at each old address: 301 (moved), 410 (gone) or 503 (on hold until a question is settled). |
 | `uncertain.csv` | The questions, with the likeliest answers and the evidence for each. An uncertain picture is left out of `addresses.csv` until it's settled. |
-| `ledger.json` | The memory of every address. **Back it up after every publication and import.** The tables can be made again, but this can't. Once it has an import, and while a picture has an open question or an unused answer, earlier versions can't open it. |
+| `ledger.json` | The memory of every address. **Back it up after every publication and import.** The tables can be made again, but this can't. An earlier version's ledger opens, and learns what was last shown from its next publication. Once this version has saved it, earlier versions can't open it. |
 
 An older ledger would give the newer addresses out again. So `publish` and `import`, even as dry runs, refuse a ledger that lacks an address in `addresses.csv` or `redirects.csv`, imported or not. Restore the newer ledger, or move the tables away to go on with the older one. A table that's missing, older than the ledger or not in its usual form is written afresh.
 
@@ -175,6 +175,13 @@ An older ledger would give the newer addresses out again. So `publish` and `impo
   - A photograph that isn't recognized in the listing, gone or not, is a candidate for any new, unmatched picture dated to a second that it has ever had, whatever the name, fraction or camera. If its latest details differ, the evidence is `same second`.
   - A picture that has been asked about is only matched by an answer, or if these rules match it and its `former_name` confirms that. That's so even if it misses some listings. If it has no candidate left, it's new. A dry run's questions aren't remembered.
   - A frame that was never seen before, with a photograph's second and name, still passes for a new export of it, unless a fraction or a camera tells them apart.
+- **A question's candidates** are ordered by the first of these that differs, and otherwise tie. The evidence ends with `(gone)` or `(still listed)` where that's so.
+  1. Same capture details, same second, neither.
+  2. Former name, same name, another name.
+  3. Has been in one of the picture's galleries, or hasn't.
+  4. On hold, gone, still listed.
+  5. Was last shown under the picture's file name or former name, or wasn't.
+  6. No capture details to compare, other capture details.
 - **A vanished gallery** leads to where its pictures went, even if they left a few at a time.
   - Each of its last pictures counts for the galleries that it moved to. One that moved nowhere new counts for the other galleries that it was already in.
   - Each photograph that left in an earlier publication counts once for every gallery that shows it now, and didn't when the vanished gallery last showed it.

@@ -13,6 +13,7 @@ pub data Photo {
   capture: Capture? = none,
   earlier_captures: List<Capture> = [],  // Those that later details contradicted.
   names: List<Name> = [],                // All that it has ever had.
+  last_names: List<Name> = [],           // Its files' names when it last had a page.
   galleries: List<Address> = [],         // All that it has ever been in.
   is_withdrawn: Bool = false,
 }
@@ -127,6 +128,19 @@ pub fn Catalog.record(edit self, picture: Picture, same_as: PhotoId? = none) {
   photo.capture = capture.updated(photo.capture, picture.capture)
   for name in picture.names + picture.former_names { photo.names.push_unique(name) }
   for gallery in picture.galleries { photo.galleries.push_unique(gallery) }
+}
+
+// A photograph with no recorded picture in this listing keeps the last names that it has.
+pub fn Catalog.note_last_names(edit self, listed: [Picture]) {
+  var shown = Map<PhotoId, List<Name>>()
+  for picture in listed {
+    id = @pictures.get(picture.checksum) else continue
+    for name in picture.names { shown.get_or_insert(id, []).push_unique(name) }
+  }
+
+  for id, edit photo in @photos {
+    if shown.get(id) is some(names) { photo.last_names = names }
+  }
 }
 
 // Returns the photographs that weren't withdrawn already.

@@ -3,22 +3,33 @@ import ./capture
 import ./catalog { Photo }
 import ./picture { Picture }
 
-// The weights only order the candidates for the photographer. They never decide a match.
-pub table CaptureClue | weight: Int | description: Str {
-  agrees              | 8           | "same capture details"
-  same_second         | 4           | "same second"
-  unknown             | 0           | "no capture details to compare"
-  conflicts           | -2          | "other capture details"
+// The ranks only order a question's candidates, lowest first. They never make a match unasked.
+pub table CaptureClue | rank: Int | description: Str {
+  agrees              | 0         | "same capture details"
+  same_second         | 1         | "same second"
+  unknown             | 2         | "no capture details to compare"
+  conflicts           | 2         | "other capture details"
 }
 
-pub table NameClue | weight: Int | description: Str {
-  former           | 3           | "its former name"
-  same_in_gallery  | 2           | "same name in the same gallery"
-  same             | 1           | "same name"
-  other            | 0           | "another name"
+pub table NameClue | rank: Int | description: Str {
+  former           | 0         | "its former name"
+  same_in_gallery  | 1         | "same name in the same gallery"
+  same             | 1         | "same name"
+  other            | 2         | "another name"
 }
 
-pub data Clues { capture: CaptureClue, name: NameClue }
+pub table Standing | rank: Int | remark: Str {
+  missing          | 0         | ""  // It isn't in this listing, and would be marked gone now.
+  withdrawn        | 1         | " (gone)"
+  listed           | 2         | " (still listed)"
+}
+
+pub data Clues {
+  capture: CaptureClue,
+  name: NameClue,
+  shares_gallery: Bool,
+  shares_last_name: Bool,  // Whether it was last shown under the picture's name or former name.
+}
 
 pub spec fn share_details(picture: Picture, photo: Photo) -> Bool {
   picture.capture is some(details) and capture.agrees(photo.capture, details)
@@ -46,10 +57,25 @@ pub fn Clues.between(picture: Picture, photo: Photo) -> Clues {
   claim (result.name is not :other) == share_name(picture, photo)
   claim (result.name is :former) == is_former_name(picture, photo)
 
-  Clues { capture: capture_clue(picture, photo), name: name_clue(picture, photo) }
+  shares_gallery = shares_any(picture.galleries, photo.galleries)
+  Clues {
+    capture: capture_clue(picture, photo),
+    name: name_clue(picture, photo, shares_gallery),
+    shares_gallery,
+    shares_last_name: shares_any(picture.names, photo.last_names)
+      or shares_any(picture.former_names, photo.last_names),
+  }
 }
 
-pub fn Clues.weight(self) -> Int { @capture.weight + @name.weight }
+// Each test has a digit of its own, so the first one that differs decides. Equal ranks tie.
+pub fn Clues.rank(self, standing: Standing) -> Int {
+  100_000 * @capture.rank
+    + 10_000 * @name.rank
+    + 1000 * Int(not @shares_gallery)
+    + 100 * standing.rank
+    + 10 * Int(not @shares_last_name)
+    + Int(@capture is :conflicts)
+}
 
 fn capture_clue(picture: Picture, photo: Photo) -> CaptureClue {
   now = picture.capture else return :unknown
@@ -61,18 +87,13 @@ fn capture_clue(picture: Picture, photo: Photo) -> CaptureClue {
   if photo.capture is none { :unknown } else { :conflicts }
 }
 
-fn name_clue(picture: Picture, photo: Photo) -> NameClue {
+fn name_clue(picture: Picture, photo: Photo, shares_gallery: Bool) -> NameClue {
   if shares_any(picture.former_names, photo.names) { return :former }
   if not shares_any(picture.names, photo.names) { return :other }
-  if shares_any(picture.galleries, photo.galleries) { :same_in_gallery } else { :same }
+  if shares_gallery { :same_in_gallery } else { :same }
 }
 
 fn shares_any(these: [Text], those: [Text]) -> Bool { these.any(text => those.has(text)) }
-
-pub type Standing =
-  | listed     // It's been recognized elsewhere in this listing.
-  | missing    // It hasn't, and would be marked gone now.
-  | withdrawn  // It hasn't, and was marked gone earlier.
 
 // Whether to ask if a picture is this photograph. Names such as IMG_0001 come round again, so a
 // name alone counts for most when a link is about to be given up.

@@ -100,8 +100,8 @@ pub fn LockedFolder.save_ledger(self, ledger: Ledger) {
   io.save("{@path}/ledger.json", "{json.pretty(encode(ledger))}\n")
 }
 
-// Until something is imported, the ledger has no field that an earlier version would refuse.
-// `omits_defaults` doesn't leave out a record.
+// The ledger says nothing of imports until there's one. `omits_defaults` doesn't leave out a
+// record.
 fn encode(ledger: Ledger) -> Text {
   json.encode(ledger).replace(",\"imports\":{json.encode(Imports.empty())}", "")
 }

@@ -39,7 +39,11 @@ pub fn candidates(asked: Picture, state: Ledger, history: [Publication]) -> List
 
 fn standing_of(id: PhotoId, publication: Publication) -> Standing {
   if publication.pages.any((_, page) => page.photo == id) { return :listed }
-  if publication.photo_rules[publication.photo_addresses[id]] is :gone { :withdrawn } else { :missing }
+  if publication.photo_rules[publication.photo_addresses[id]] is :gone {
+    :withdrawn
+  } else {
+    :missing
+  }
 }
 
 fn first_true(tests: [Bool]) -> Int { tests.find(true) else tests.size }

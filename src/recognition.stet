@@ -11,7 +11,9 @@ import ./picture { Picture, are_distinct }
 // Hundreds of photographs may share a name such as 01.jpg, so a question shows just the likeliest.
 const candidates_shown = 5
 
-pub data Candidate { photo: PhotoId, clues: Clues }
+pub data Candidate { photo: PhotoId, clues: Clues, standing: Standing }
+
+fn Candidate.rank(self) -> Int { @clues.rank(@standing) }
 
 // A picture that may or may not be an earlier photograph.
 pub data Question { picture: Picture, likeliest: List<Candidate>, candidate_count: Size }
@@ -137,6 +139,7 @@ pub fn recognize(
   record_known_and_answered(edit known, answers, pictures)
   record_sure_matches(edit known, answers, pictures)
   record_plainly_new(edit known, pictures)
+  known.note_last_names(pictures)
   doubts = ask_about_the_rest(known, pictures)
 
   note_questions(edit answers, known, doubts.questions)
@@ -389,7 +392,7 @@ fn ask_about_the_rest(known: Catalog, pictures: [Picture]) -> Doubts {
     prove has_candidate(picture, known, pictures)
     prove not found.is_empty() by { unfold has_candidate(picture, known, pictures) 1 }
     doubts.doubted.extend(found.map(candidate => candidate.photo))
-    found.sort_by_int(candidate => -candidate.clues.weight())
+    found.sort_by_int(candidate => candidate.rank())
     likeliest = copy found.first_items(candidates_shown)
     doubts.questions.push(Question { picture, likeliest, candidate_count: found.size })
   }
@@ -415,7 +418,7 @@ fn candidates(picture: Picture, photos: [Photo], archive: Archive) -> List<Candi
     found = Clues.between(picture, photos[id])
     standing = archive.standing(id, photos[id])
     if not clues.is_candidate(standing, found.capture, found.name) { return none }
-    Candidate { photo: id, clues: found }
+    Candidate { photo: id, clues: found, standing }
   })
 }
 

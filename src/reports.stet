@@ -105,7 +105,7 @@ fn write_picture_question(
       picture.checksum,
       picture.label,
       publication.photo_addresses[candidate.photo],
-      evidence,
+      evidence + candidate.standing.remark,
     ])
   }
 
