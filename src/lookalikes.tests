@@ -2,6 +2,7 @@
 // go. There's no truth to compare with here, so this checks what has to hold whatever the truth is.
 import csv
 import json
+import random
 import ./catalog { PhotoId }
 import ./ledger { Ledger, Publication }
 import ./listing { Entry }
@@ -135,6 +136,27 @@ data Round {
 
 type Rounds = List<Round> where it.size <= 6
 
+// Generated rounds are seldom crowded enough for two candidates to differ in just one way.
+fn crowded_rounds(seed: u64?) -> List<Round> {
+  var rng = random.new(seed else return [])
+  List.filled_by(6, _ => Round {
+    visit: Visit {
+      removed: List.filled_by(4, _ => u8(rng.below(256))),
+      added: List.filled_by(5, _ => File {
+        room: any_of(Room.all, edit rng),
+        name: any_of(Name.all, edit rng),
+        former_name: Name.all.get(rng.below(12)),
+        taken: any_of(Taken.all, edit rng),
+      }),
+    },
+    renamed: List.filled_by(2, _ => (u8(rng.below(256)), any_of(Name.all, edit rng))),
+    best: [u8(rng.below(256))],
+    replies: List.filled_by(3, _ => (Room.all.get(rng.below(3)), any_of(Reply.all, edit rng))),
+  })
+}
+
+fn any_of<T: Copy>(choices: [T], edit rng: random.Rng) -> T { choices[rng.below(choices.size)] }
+
 fn Round.next_listing(self, edit listed: List<Int>, edit files: List<File>) -> List<Entry> {
   @visit.apply(edit listed, edit files)
   for (at, name) in @renamed.first_items(listed.size) {
@@ -164,10 +186,13 @@ fn check_order(state: Ledger, history: [Publication]) {
   }
 }
 
-test "candidates come in the model's order, and say if they're gone or listed" (rounds: Rounds) {
+test "candidates come in the model's order, and say if they're gone or listed" (
+  rounds: Rounds,
+  seed: u64?,
+) {
   var state = Ledger.empty(), files = List<File>(), listed = List<Int>()
   var history = List<Publication>()
-  for round in rounds {
+  for round in rounds + crowded_rounds(seed) {
     entries = round.next_listing(edit listed, edit files)
     publication = state.publish(entries)
     history.push(publication)
