@@ -181,12 +181,47 @@ test "a corrected clock doesn't lose to an undated namesake" {
   expect publication.photo_rules == Map.of_pairs([("/scans/old/", Rule.gone)])
 }
 
-test "pictures with one likeliest candidate become exports of it" {
-  var state = after(["Sea:a"])
-  entries = samples.entries(["Sea,a,f1", "Sea,a,f2"])
-  _ = state.publish(entries)
-  answer(edit state, ["/sea/=likeliest"])
-  expect state.publish(entries).pages.map((_, page) => page.photo) == [0, 0]
+test "likeliest doesn't guess between the frames of a burst" {
+  publication = settled(
+    [
+      ["Sea,x,One,a,08:00:00", "Sea,y,Two,b,08:00:00"],
+      ["Sea,p,One,c,08:00:00", "Sea,q,Two,d,08:00:00"],
+    ],
+    ["/sea/=likeliest"],
+  )
+  expect publication.picture_questions.size == 2 and publication.held.size == 2
+}
+
+test "likeliest doesn't take a picture for a photograph that's still listed" {
+  publication =
+    settled([["Sea,h,House,a"], ["Sea,h,House,a", "Sea,b/h,Hut,b"]], ["/sea/=likeliest"])
+  expect publication.pages.keys() == ["/sea/house/"]
+}
+
+test "likeliest doesn't give one photograph to two pictures, in any galleries" {
+  publication = settled(
+    [["Sea,1,Rock,a"], ["Sea,1,Rock,b", each("Sea,1,Gull,c", "Sky,1,Gull,c")]],
+    ["/sea/=likeliest"],
+  )
+  expect publication.pages.is_empty()
+}
+
+test "a photograph that ties for another picture is skipped, even if it isn't shown there" {
+  days = List.filled_by(7, n => "Day {n},01,,a{n}")
+  publication = settled(
+    [days.map(row => row[..]), ["Day 6,01,,e", "Other,01,,f"]],
+    ["f=new", "/day-6/=likeliest"],
+  )
+  expect publication.pages.keys() == ["/other/01/"]
+}
+
+test "a skipped picture keeps the answer that it has" {
+  publication = settled(
+    [["Sea,1,Rock,a"], ["Sea,1,Gull,b", "Sea,1,Rock,c"]],
+    ["b=new", "c=/sea/rock/", "/sea/=likeliest"],
+  )
+  expect publication.pages.keys() == ["/sea/gull/", "/sea/rock/"]
+  expect publication.pages.map((_, page) => page.photo) == [1, 0]
 }
 
 test "only a gallery with an uncertain picture can have its pictures answered" {
