@@ -209,34 +209,60 @@ test "candidates come in the model's order, and say if they're gone or listed" (
   }
 }
 
-// What she'd have had to type, with the listing and uncertain.csv in front of her.
-fn by_checksum(gallery: Str, reply: Reply, entries: [Entry], uncertain: Str) -> List<Text> {
+// The first row in uncertain.csv for each of a gallery's pictures that has one.
+fn first_rows(gallery: Str, entries: [Entry], uncertain: Str) -> List<List<Text>> {
   rows = csv.rows(uncertain, ',')
   own = entries.filter(entry => entry.gallery_address == gallery).map(entry => entry.checksum)
-  Set.of(own).keys().filter_map(picture => {
-    first = try rows.first_where(row => row[0] == picture)
-    if reply is :new { "{picture}=new" } else { "{picture}={first[2]}" }
-  })
+  Set.of(own).keys().filter_map(picture => rows.first_where(row => row[0] == picture))
 }
 
-test "an answer for a gallery is the same as one for each of its pictures" (rounds: Rounds) {
+// With only `likeliest` said, every picture that gets a page is a photograph of its own.
+fn check_no_merging(take state: Ledger, entries: [Entry], first: Publication) {
+  asked = first.picture_questions.map(question => question.picture)
+  galleries = Set.of(asked.flat_map(picture => picture.galleries)).keys()
+  settle.answer(edit state, galleries.map(gallery => "{gallery}=likeliest"))
+  shown = state.publish(entries).pages.values()
+  for page in shown {
+    if not asked.any(picture => picture.checksum == page.entry.checksum) { continue }
+    expect shown.all(
+      other => other.photo != page.photo or other.entry.checksum == page.entry.checksum
+    )
+  }
+}
+
+test "an answer for a gallery is the same as one for each picture that it should cover" (
+  rounds: Rounds,
+  seed: u64?,
+) {
   var state = Ledger.empty(), files = List<File>(), listed = List<Int>()
-  for round in rounds {
+  var history = List<Publication>()
+  for round in rounds + crowded_rounds(seed) {
     entries = round.next_listing(edit listed, edit files)
-    uncertain = reports.uncertain(state.publish(entries))
+    publication = state.publish(entries)
+    history.push(publication)
+    check_no_merging(state, entries, publication)
+    uncertain = reports.uncertain(publication)
+    clear = ranking.clear_pictures(state, history)
     for (room, reply) in round.replies {
       state = json.decode_saved<Ledger>(json.encode(state))
       gallery = "/{room?.name else "best"}/"
-      typed = by_checksum(gallery, reply, entries, uncertain)
+      asked = first_rows(gallery, entries, uncertain)
+      typed = if reply is :new {
+        asked.map(row => "{row[0]}=new")
+      } else {
+        asked.filter(row => clear.any(picture => picture == row[0])).map(row => "{row[0]}={row[2]}")
+      }
+
       var by_hand = copy state
       settle.answer(edit by_hand, typed)
-      if typed.is_empty() {
+      if asked.is_empty() {
         expect settle.answer(edit state, ["{gallery}={reply}"]) fails settle.Refused {
           reason: "the last publish asked about no picture in {gallery}",
         }
       } else {
-        expect settle.answer(edit state, ["{gallery}={reply}"])
-          == [settle.Answered { gallery, count: typed.size }]
+        skipped = if typed.size == asked.size { "" } else { ", {asked.size - typed.size} skipped" }
+        expect reports.settle_summary(settle.answer(edit state, ["{gallery}={reply}"])).lines()[0]
+          == "{gallery}: {typed.size} answered{skipped}"
       }
 
       expect json.encode(state) == json.encode(by_hand)

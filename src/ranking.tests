@@ -3,6 +3,7 @@
 import ./catalog { PhotoId }
 import ./clues { Clues, Standing }
 import ./ledger { Ledger, Publication }
+import ./listing { Checksum }
 import ./picture { Picture }
 
 // Likelier candidates have smaller keys.
@@ -35,6 +36,20 @@ pub fn candidates(asked: Picture, state: Ledger, history: [Publication]) -> List
   }
 
   found.sorted_by(candidate => candidate.key)
+}
+
+// Returns the pictures that `likeliest` may answer after the last publication.
+pub fn clear_pictures(state: Ledger, history: [Publication]) -> List<Checksum> {
+  firsts = Map.of(history[history.size - 1].picture_questions, question => {
+    all = candidates(question.picture, state, history)
+    (question.picture.checksum, all.filter(candidate => candidate.key == all[0].key))
+  })
+
+  firsts.keys().filter(checksum => {
+    [only] = firsts[checksum] else return false
+    only.standing is not :listed
+      and firsts.count((_, theirs) => theirs.any(their => their.photo == only.photo)) == 1
+  })
 }
 
 fn standing_of(id: PhotoId, publication: Publication) -> Standing {
