@@ -1,7 +1,7 @@
 # Notes
 
 ## Open questions
-- **Should `likeliest` refuse a tie, or two pictures with one likeliest candidate?** It doesn't. It's taken as the photographer's own answer and not a guess, so each picture gets the candidate that uncertain.csv lists first, and two that get the same one become exports of one photograph. That's final once it's published. The other choice is to have her answer those by checksum.
+- **Should `likeliest` skip a picture whose first candidate she has given to another picture by checksum?** It only does if that photograph is the other picture's first candidate too, since it goes by the last `publish` and not by the answers since. Otherwise the two become exports of one photograph, one by her own answer.
 
 ## Rules that must always hold
 1. An address once used for a photograph is never given to a different one.
@@ -22,6 +22,7 @@
 16. Two addresses that differ only by a last slash never have different owners.
 17. An answer for a gallery never answers a picture that wasn't listed in it.
 18. A refused `settle` records nothing.
+19. `likeliest` never picks between tied candidates, or gives one photograph to two pictures that a publication asked about.
 
 ## Other rules
 - An address is /gallery/ or /gallery/picture/, in lower case and without Latin accents. Other scripts are kept, and the tables don't percent-encode them. Each name is cut at 120 bytes.
@@ -38,10 +39,10 @@
 - A picture with the capture details of a photograph that's still listed is new, unless they share a name too. Then it's asked about, even if both are first listed together. One that only has its earlier details is new, whatever its name. Two that are first listed together with no capture details to compare are two photographs, whatever their names.
 - A picture that lacks its fraction of a second or its camera is asked about, and not matched, if it could as well be another new picture in the same listing.
 - A photograph was last shown under the file names of all its rows in the last publication that gave it a page, which for one that's still listed is this one. If only an earlier version has shown it, it counts as last shown under no name.
-- A question shows its five likeliest candidates, but every missing candidate is on hold, and any photograph's address is accepted as the answer.
+- A question shows its five likeliest candidates, but every missing candidate is on hold, every tie counts for `likeliest`, and any photograph's address is accepted as the answer.
 - An answer about a picture can be changed until it's published, and waits if the picture isn't listed. An unanswered picture that has left the listing can't be settled until it's back.
 - `GALLERY=new` and `GALLERY=likeliest` also cover the pictures that have been answered since the last `publish`, and count a picture once however many rows it has there. They leave alone an answer that's waiting for a picture that wasn't in that listing. `likeliest` is no answer for a single checksum.
-- A ledger from an earlier version needs another `publish` before those two forms only if it has an open question about a picture, or an answer that hasn't been used.
+- A ledger from an earlier version needs another `publish` before those two forms only if it has an open question about a picture, or an answer that hasn't been used. If that version had `GALLERY=new`, only `likeliest` needs one.
 - A vanished gallery keeps its successor while that shows any of its pictures, last or earlier, even if none of them counts. It waits if the successor is still listed and one of them is in doubt.
 - A vanished gallery is on hold if its photographs in doubt, last or earlier, could change the choice by all moving to any one gallery. That includes giving another gallery more of the last pictures. But if nothing counts, it's gone unless one of them is on hold or an earlier photograph is shown, and gets a successor once an answer makes one count. A listed gallery that has only uncertain pictures is on hold too.
 - A photograph that moved to another gallery, came back while staying there too, and left again is a copy, and doesn't count for that gallery.

@@ -42,7 +42,7 @@ from,status,to
 
 ## Answering a whole gallery at once
 
-`GALLERY=new` answers `new` for each uncertain picture in a gallery. `GALLERY=likeliest` answers each with the candidate that `uncertain.csv` lists first. A later answer replaces an earlier one, so exceptions can follow.
+`GALLERY=new` answers `new` for each uncertain picture in a gallery. `GALLERY=likeliest` answers each with the candidate that `uncertain.csv` lists first, unless that would be a guess. A later answer replaces an earlier one, so exceptions can follow.
 
 ```sh
 portfolio-links init
@@ -82,7 +82,8 @@ from,status,to
 
 - These cover the pictures that the last `publish` asked about and that its listing had in that gallery, even if they're in others too. A dry run doesn't count. The gallery needn't have a page yet, and its last slash may be left off.
 - If there's no such picture, as in a vanished gallery, the whole command is refused. If an earlier version asked the questions, the error says to `publish` again first.
-- **Look through `uncertain.csv` before you use `likeliest`.** The first candidate may only tie with the next, and two pictures with the same one become one photograph. An answer is final once it's published.
+- `likeliest` skips a picture if its first candidate ties, is still listed, or is also first, alone or tied, for another picture that the last `publish` asked about, in any gallery, answered or not. A skipped picture keeps any answer that it has. `settle` then prints a line like `/rolls/: 1 answered, 1 skipped`, and exits with 0 even if all are skipped.
+- **Look through `uncertain.csv` before you use `likeliest`.** A clear first candidate can still be the wrong one, and an answer is final once it's published.
 
 ## Bringing in an existing site
 

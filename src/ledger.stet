@@ -24,6 +24,9 @@ pub data Ledger {
   answers: Map<Checksum, recognition.Answer>,
   imports: Imports = Imports.empty(),
   last_asked: Asked? = none,  // None if an earlier version published last, or nothing is uncertain.
+
+  // Those of them that `likeliest` may answer. Some earlier versions kept `last_asked` without it.
+  last_clear: Set<Checksum>? = none,
 }
 
 pub Ledger is Json { is_saved = true }
@@ -287,8 +290,9 @@ pub fn Ledger.publish(edit self, entries: [Entry]) -> Publication {
 
   doubts = recognition.recognize(edit @catalog, edit @answers, gather(entries))
 
-  // An earlier version can't open a ledger that has this, so it's left out unless it's needed.
-  @last_asked = if @has_uncertain_pictures() { by_gallery(doubts.questions, entries) } else { none }
+  is_uncertain = @has_uncertain_pictures()
+  @last_asked = if is_uncertain { by_gallery(doubts.questions, entries) } else { none }
+  @last_clear = if is_uncertain { doubts.clear } else { none }
 
   // An uncertain picture isn't in the catalog, so it gets no page until it's settled.
   recognized =

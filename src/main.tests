@@ -838,6 +838,24 @@ test "a ledger from an earlier version needs a publication before a gallery is a
   })
 }
 
+test "questions that an earlier version ordered can only be answered new" with scenarios {
+  scenarios.run(main, autostart: false, () => {
+    expect run_command("init") == CommandResult {}
+    expect publish_rows(["Sea,a,,@a,"]).exit_code == 0
+    expect publish_rows(["Sea,a,,@b,"]).exit_code == 1
+    saved = read_ledger().cut_text(`"last_clear"`).0
+    write_file("links/ledger.json", "{saved.trim().trim_suffix(",")}}")
+
+    expect run_command("settle /sea/=new") == recorded("/sea/: 1 answered\n")
+    expect run_command("settle /sea/=likeliest") == refused(
+      "this ledger is from an earlier version, "
+        + "so run publish again before you answer for all of /sea/"
+    )
+    expect publish_rows(["Sea,a,,@c,"]).exit_code == 1
+    expect run_command("settle /sea/=likeliest") == recorded("/sea/: 1 answered\n")
+  })
+}
+
 test "the help has every form of answer" with scenarios {
   scenarios.run(main, autostart: false, () => {
     help = run_command(each("--help", "settle --help")).stdout

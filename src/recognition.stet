@@ -28,6 +28,7 @@ pub data Doubts {
   questions: List<Question> = [],
   doubted: Set<PhotoId> = Set(),  // Every photograph that an uncertain picture may be.
   held: Set<PhotoId> = Set(),     // Those of them that an answer could save from being gone.
+  clear: Set<Checksum> = Set(),   // The uncertain pictures that `likeliest` may answer.
 }
 
 // The photographs that are filed under each key.
@@ -375,6 +376,9 @@ fn ask_about_the_rest(known: Catalog, pictures: [Picture]) -> Doubts {
 
   archive = Archive.new(known, pictures)
   var doubts = Doubts {}
+
+  // Ties are counted among all the candidates, and not just those that are shown.
+  var outright = Map<Checksum, PhotoId>(), times_first = Map<PhotoId, Int>()
   for picture in unknown(known, pictures) {
     invariant every id: PhotoId {
       doubts.doubted.has(id)
@@ -393,11 +397,16 @@ fn ask_about_the_rest(known: Catalog, pictures: [Picture]) -> Doubts {
     prove not found.is_empty() by { unfold has_candidate(picture, known, pictures) 1 }
     doubts.doubted.extend(found.map(candidate => candidate.photo))
     found.sort_by_int(candidate => candidate.rank())
+    firsts = found[..found.partition_point(candidate => candidate.rank() == found[0].rank())]
+    for first in firsts { times_first.increment(first.photo) }
+    if firsts is [only] and only.standing is not :listed { outright[picture.checksum] = only.photo }
+
     likeliest = copy found.first_items(candidates_shown)
     doubts.questions.push(Question { picture, likeliest, candidate_count: found.size })
   }
 
   doubts.held = doubts.doubted.filter(id => archive.standing(id, known.photos[id]) is :missing)
+  doubts.clear = Set.of(outright.filter((_, id) => times_first[id] == 1).keys())
   doubts
 }
 

@@ -171,6 +171,10 @@ pub fn import_summary(outcome: importing.Outcome) -> Text {
 }
 
 pub fn settle_summary(answered: [settle.Answered]) -> Text {
-  answered.map(batch => "{batch.gallery}: {batch.count} answered\n").join("")
-    + "Recorded. Run publish again to update the tables."
+  lines = answered.map(batch => {
+    skipped = if batch.skipped > 0 { ", {batch.skipped} skipped" } else { "" }
+    "{batch.gallery}: {batch.count} answered{skipped}\n"
+  })
+
+  lines.join("") + "Recorded. Run publish again to update the tables."
 }

@@ -9,8 +9,8 @@ import ./listing { Checksum }
 
 pub data Refused { reason: Text }
 
-// How many pictures were answered at once for a gallery.
-pub data Answered { gallery: Address, count: Size }
+// How many of a gallery's pictures were answered at once, and how many were left as they were.
+pub data Answered { gallery: Address, count: Size, skipped: Size = 0 }
 
 // Records answers that are written as QUESTION=ANSWER.
 pub fn answer(edit state: Ledger, answers: [Text]) -> ignorable List<Answered> {
@@ -19,6 +19,7 @@ pub fn answer(edit state: Ledger, answers: [Text]) -> ignorable List<Answered> {
   claim identical(state.catalog, old state.catalog)
   claim identical(state.imports, old state.imports)
   claim identical(state.last_asked, old state.last_asked)
+  claim identical(state.last_clear, old state.last_clear)
   claim every checksum, _ in old state.answers { state.answers.has(checksum) }
   claim every used, _ in state.galleries { (old state.galleries).has(used) }
   claim every used, was in old state.galleries {
@@ -88,19 +89,24 @@ fn find_picture(sorted: [Checksum], typed: Str) -> Checksum {
 
 fn answer_pictures_in(edit state: Ledger, gallery: Address, reply: Str) -> Answered {
   claim identical(state, Ledger { ..old state, answers: state.answers })
-  claim if state.last_asked?.get(gallery) is some(asked) {
-    succeeds and result == Answered { gallery, count: asked.size } and every checksum: Checksum {
-      state.answers.get(checksum) == match asked.get(checksum) {
-        some(_) if reply == "new" => :new
-        some(likeliest) => :same_as(likeliest)
-        none => (old state.answers).get(checksum)
+  claim if state.last_asked?.get(gallery) is some(asked)
+      and not needs_publishing(old state, reply) {
+    succeeds
+      and result.gallery == gallery
+      and result.count == asked.count((checksum, _) => covers(reply, checksum, old state))
+      and result.count + result.skipped == asked.size
+      and every checksum: Checksum {
+        state.answers.get(checksum) == match asked.get(checksum) {
+          some(_) if reply == "new" => :new
+          some(likeliest) if state.last_clear?.has(checksum) == true => :same_as(likeliest)
+          some(_) | none => (old state.answers).get(checksum)
+        }
       }
-    }
   } else {
     fails and identical(state.answers, old state.answers)
   }
 
-  if state.last_asked is none and state.has_uncertain_pictures() {
+  if needs_publishing(state, reply) {
     fail Refused {
       reason: "this ledger is from an earlier version, "
         + "so run publish again before you answer for all of {gallery}",
@@ -109,11 +115,22 @@ fn answer_pictures_in(edit state: Ledger, gallery: Address, reply: Str) -> Answe
 
   pictures = state.last_asked?.get(gallery)
     else fail Refused { reason: "the last publish asked about no picture in {gallery}" }
-  for checksum, likeliest in pictures {
+  covered = pictures.filter((checksum, _) => covers(reply, checksum, state))
+  for checksum, likeliest in covered {
     state.answers[checksum] = if reply == "new" { :new } else { :same_as(likeliest) }
   }
 
-  Answered { gallery, count: pictures.size }
+  Answered { gallery, count: covered.size, skipped: pictures.size - covered.size }
+}
+
+// Whether an earlier version asked the questions, and didn't record all that this reply needs.
+fn needs_publishing(state: Ledger, reply: Str) -> Bool {
+  state.has_uncertain_pictures()
+    and (state.last_asked is none or (reply != "new" and state.last_clear is none))
+}
+
+fn covers(reply: Str, checksum: Checksum, state: Ledger) -> Bool {
+  reply == "new" or state.last_clear?.has(checksum) == true
 }
 
 // This also overrides a successor that was chosen without a question.
