@@ -41,6 +41,15 @@ test "a gallery that already had the pictures only counts for those that didn't 
   expect sea_after(["Sea:abc All:abc", "All:abc Coast:a"]) == :moved("/all/")
 }
 
+// Every client's gallery has the title card f.
+test "a retired gallery doesn't lead to another client's for sharing its card" {
+  expect sea_after(["Sea:af Brown:bf Green:cf", "Brown:bf Green:cf Jones:df"]) == :on_hold
+  expect sea_after(["Sea:af Brown:bf Green:cf", "Brown:bf Green:cf", "Brown:bf Green:cf Jones:df"])
+    == :on_hold
+  expect sea_after(["Sea:af Brown:bf", "Brown:bf"]) == :on_hold
+  expect sea_after(["Sea:af Brown:bf", "Brown:bf Coast:af"]) == :moved("/coast/")
+}
+
 test "a successor is kept while it shows any of the pictures" {
   expect sea_after(["Sea:abc", "Coast:abc", "Coast:a Best:abc"]) == :moved("/coast/")
   expect sea_after(["Sea:abc", "Coast:abc", "Coast:d Best:abc"]) == :moved("/best/")
