@@ -217,9 +217,10 @@ fn modelled_rule(vanished: Room, before: Layout, now: Layout) -> Rule {
     now.has((room, print)) and not (went_anywhere and before.has((room, print)))
   }))
 
+  withdrawn = prints.count(print => not now.any(place => place.1 == print))
   match Room.all.filter(room => scores[Int(room)] == scores.max()) {
     _ if scores.sum() == 0 => :gone
-    [winner] => :moved("/{winner}/")
+    [winner] if scores[Int(winner)] > withdrawn => :moved("/{winner}/")
     else => :on_hold
   }
 }

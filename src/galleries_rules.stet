@@ -153,12 +153,29 @@ spec fn Tally.is_whole_of(self, gallery: Gallery, homes: Homes, doubted: Set<Pho
     and every other: Address { @votes_for(other) == gallery.whole_count(other, homes) }
 }
 
-// Whether another gallery leads the whole count, and none has more of the last pictures, however
-// the photographs in doubt turn out.
+// Whether another gallery's count is above the number of last pictures with no page, even without
+// those that it could lose to an answer.
+spec fn Gallery.is_carried_on_by(
+  self,
+  target: Address,
+  homes: Homes,
+  doubted: Set<PhotoId>,
+) -> Bool {
+  at_risk = @members.count(
+    member => doubted.has(member.photo)
+      and is_in(member.photo, target, homes)
+      and member.went_nowhere(homes)
+  )
+  @members.count(member => not homes.has(member.photo)) < @whole_count(target, homes) - at_risk
+}
+
+// Whether another gallery carries this one on and leads the whole count, and none has more of the
+// last pictures, however the photographs in doubt turn out.
 spec fn Gallery.is_won_by(self, target: Address, homes: Homes, doubted: Set<PhotoId>) -> Bool {
   last_sway = count_among(@members, doubted) + @shaky_count(homes, doubted)
   whole_sway = last_sway + count_among(@departed, doubted)
-  whole_sway < @whole_count(target, homes)
+  @is_carried_on_by(target, homes, doubted)
+    and whole_sway < @whole_count(target, homes)
     and last_sway <= @last_count(target, homes)
     and every other: Address {
       other == target

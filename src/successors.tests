@@ -88,7 +88,12 @@ fn rule_by_count(traces: [Trace]) -> Rule {
         or (score(other, traces) < score(room, traces) and score(other, last) <= score(room, last))
     )
   )
-  if winner is some(room) { :moved("/{room}/") } else { :on_hold }
+  pageless = last.count(each => not each.is_shown)
+  if winner is some(room) and score(room, traces) > pageless {
+    :moved("/{room}/")
+  } else {
+    :on_hold
+  }
 }
 
 fn modelled_rule(traces: [Trace], now: Site, successor: Room?) -> Rule {
@@ -108,7 +113,7 @@ fn modelled_rule(traces: [Trace], now: Site, successor: Room?) -> Rule {
   rule = rule_by_count(traces)
   is_sure = Room.all.all(
     room => rule == rule_by_count(traces.map(each => if now.held.has(each.print) {
-      Trace { ..each, counts_for: [room] }
+      Trace { ..each, is_shown: true, counts_for: [room] }
     } else {
       each
     }))
