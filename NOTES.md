@@ -44,7 +44,7 @@
 - `GALLERY=new` and `GALLERY=likeliest` also cover the pictures that have been answered since the last `publish`, and count a picture once however many rows it has there. They leave alone an answer that's waiting for a picture that wasn't in that listing. `likeliest` is no answer for a single checksum.
 - A ledger from an earlier version needs another `publish` before those two forms only if it has an open question about a picture, or an answer that hasn't been used. If that version had `GALLERY=new`, only `likeliest` needs one.
 - A vanished gallery keeps its successor while that shows any of its pictures, last or earlier, even if none of them counts. It waits if the successor is still listed and one of them is in doubt.
-- A vanished gallery is on hold if its photographs in doubt, last or earlier, could change the choice by all moving to any one gallery. That includes giving another gallery more of the last pictures. But if nothing counts, it's gone unless one of them is on hold or an earlier photograph is shown, and gets a successor once an answer makes one count. A listed gallery that has only uncertain pictures is on hold too.
+- A vanished gallery is on hold if its photographs in doubt, last or earlier, could change the choice by all moving to any one gallery. That includes giving another gallery more of the last pictures. It's also on hold if the leader's count is only above the last pictures with no page by copies that it had already and that are in doubt. But if nothing counts, it's gone unless one of them is on hold or an earlier photograph is shown, and gets a successor once an answer makes one count. A listed gallery that has only uncertain pictures is on hold too.
 - A photograph that moved to another gallery, came back while staying there too, and left again is a copy, and doesn't count for that gallery.
 - One of a gallery's last pictures stays so while it's on hold, even if the gallery's name is used again meanwhile. A withdrawn photograph has left, and counts if it's shown again.
 - `settle` can override any vanished gallery's successor. The answer follows that successor's own redirect, is on hold while that successor is, gives way to the count while that successor is gone, and is forgotten if the gallery returns.

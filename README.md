@@ -52,15 +52,17 @@ gallery,file,checksum
 Smith,001.jpg,9f86d081884c7d65
 Scans,s1.jpg,60303ae22b998861
 Scans,s2.jpg,fd61a03af4f77d87
+Scans,s3.jpg,1b4f0e9851971998
 END
 portfolio-links publish listing.csv
 
-# Another wedding replaces the first, s1 is exported again, and s2 is now another negative.
+# Another wedding replaces the first, s1 and s3 are exported again, and s2 is now another negative.
 cat > listing.csv <<END
 gallery,file,checksum
 Jones,001.jpg,a4e624d686e03ed2
 Old Scans,s1.jpg,a140c0c1eda2def2
 Old Scans,s2.jpg,ed0cb90bdfa4f939
+Old Scans,s3.jpg,bd7c911264aae15b
 END
 portfolio-links publish listing.csv || cat links/uncertain.csv
 
@@ -69,13 +71,14 @@ portfolio-links publish listing.csv
 cat links/redirects.csv
 ```
 
-`settle` prints `/jones/: 1 answered` and `/old-scans/: 2 answered`, and the last command prints:
+`settle` prints `/jones/: 1 answered` and `/old-scans/: 3 answered`, and the last command prints:
 
 ```csv
 from,status,to
 /scans/,301,/old-scans/
 /scans/s1/,301,/old-scans/s1/
 /scans/s2/,410,
+/scans/s3/,301,/old-scans/s3/
 /smith/,410,
 /smith/001/,410,
 ```
@@ -187,6 +190,7 @@ An older ledger would give the newer addresses out again. So `publish` and `impo
   - Each of its last pictures counts for the galleries that it moved to. One that moved nowhere new counts for the other galleries that it was already in.
   - Each photograph that left in an earlier publication counts once for every gallery that shows it now, and didn't when the vanished gallery last showed it.
   - The gallery that leads this whole count outright is the successor, unless another took more of the last pictures. That's a question, as a tie is, since it can't be told from a rename. A question gives the whole count.
+  - It's also a question unless the leader's count is greater than the number of the vanished gallery's last pictures that have no page. A retired gallery may share no more than a title card with it.
   - A photograph is *in doubt* while an uncertain picture may be that photograph. If such photographs could change the choice, the gallery is on hold until their questions are settled.
   - A photograph that was copied to a gallery before it left doesn't count for that one. But if nothing counts, and a photograph that left is still shown anywhere, that's a question, even if the gallery was already marked gone unasked. It lists each gallery that `shows N of its earlier pictures`. An answer or a kept successor comes first.
   - If nothing counts, nothing is on hold and no photograph that left is shown, the gallery is gone.
@@ -244,7 +248,7 @@ Only tested: that `settle` reads each answer as it was typed and records them al
   - It keeps its successor, if that shows any photograph on the vanished gallery's record.
   - It's on hold, if its successor is listed and one of those photographs is in doubt.
   - It's gone, if nothing counts under "How it decides", none of its photographs is on hold, and none that left it is shown.
-  - It leads to the gallery that wins that count, if the photographs in doubt couldn't take away its lead. That no answer could have given another successor is only tested.
+  - It leads to the gallery that wins that count, if that one's count is greater than the number of last pictures with no page, and the photographs in doubt couldn't take away its lead or that margin. That no answer could have given another successor is only tested.
   - Otherwise it's on hold.
 - A gallery is never marked gone unasked while a photograph on its record is on hold or is shown anywhere.
 - A gallery on hold has a question with its true whole count, unless it's still listed and waits for its own pictures, or was answered with a successor that's on hold too. None is on hold with nothing to settle. If nothing counts, the question has how many of its earlier photographs each gallery shows.

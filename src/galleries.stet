@@ -254,7 +254,7 @@ fn choose_successors(
     last = gallery.last_tally(homes, doubted)
     whole = gallery.whole_tally(last, homes, doubted)
     answered = gallery.answered_rule(live, rules)
-    rule = answered else gallery.rule(last, whole, listed, homes, held, proof_only(doubted))
+    rule = answered else gallery.rule(last, whole, listed, homes, held, doubted)
     match rule {
       :moved(target) => gallery.successor = target
       :gone => gallery.successor = none
@@ -402,7 +402,7 @@ fn Gallery.rule(
   listed: Set<Address>,
   homes: Homes,
   held: Set<PhotoId>,
-  doubted: ProofOnly<Set<PhotoId>>,
+  doubted: Set<PhotoId>,
 ) -> Rule {
   proved require last.is_last_of(self, homes, doubted), whole.is_whole_of(self, homes, doubted)
   claim @has_counted_rule(result, listed, homes, held, doubted)
@@ -421,8 +421,21 @@ fn Gallery.rule(
 
   leader = clear_leader(whole.votes, whole.sway()) else return :on_hold
 
+  // What a retired gallery shares with another may be no more than a title card.
+  pageless = @members.count(member => not homes.has(member.photo))
+  if whole.votes[leader] - @shaky_votes_for(leader, homes, doubted) <= pageless { return :on_hold }
+
   // A gallery that took more of the last pictures may be this one under a new name.
   if last.could_outdo(leader) { :on_hold } else { :moved(leader) }
+}
+
+// The votes that another gallery loses if the last pictures in doubt turn out to have moved.
+fn Gallery.shaky_votes_for(self, other: Address, homes: Homes, doubted: Set<PhotoId>) -> Int {
+  @members.count(
+    member => doubted.has(member.photo)
+      and member.is_shown_in(other, homes)
+      and member.has_stayed(homes)
+  )
 }
 
 fn Gallery.is_shown_in(self, other: Address, homes: Homes) -> Bool {

@@ -32,7 +32,8 @@ test "an even split is on hold, and a second run doesn't break the tie" {
 test "a gallery is gone when all its pictures are" {
   expect sea_after(["Sea:ab Sky:c", "Sky:c"]) == :gone
   expect sea_after(["Sea:ab", "Coast:ab", "Coast:c"]) == :gone
-  expect sea_after(["Sea:ab", "", "Coast:a"]) == :moved("/coast/")
+  expect sea_after(["Sea:ab", "", "Coast:a"]) == :on_hold
+  expect sea_after(["Sea:abc", "", "Coast:ab"]) == :moved("/coast/")
 }
 
 test "a gallery that already had the pictures only counts for those that didn't move" {
@@ -70,7 +71,9 @@ test "the whole count's leader is asked about if another took more of the last p
 }
 
 test "an earlier photograph doesn't count for a gallery that it was already in" {
-  expect sea_after(["Sea:ab All:a", "Sea:b All:a Coast:a", "All:a Coast:a"]) == :moved("/coast/")
+  expect sea_after(["Sea:ab All:a", "Sea:b All:a Coast:a", "All:a Coast:a"]) == :on_hold
+  expect sea_after(["Sea:abc All:ac", "Sea:b All:ac Coast:ac", "All:ac Coast:ac"])
+    == :moved("/coast/")
   expect sea_after(["Sea:ab All:a", "Sea:b All:a", "All:a"]) == :on_hold
 }
 
@@ -96,7 +99,8 @@ test "a photograph that left and came back counts once, from when it was last sh
 }
 
 test "a photograph counts after a withdrawal, and after its gallery's name is used again" {
-  expect sea_after(["Sea:ab", "Sea:b", "", "Coast:a"]) == :moved("/coast/")
+  expect sea_after(["Sea:ab", "Sea:b", "", "Coast:a"]) == :on_hold
+  expect sea_after(["Sea:abc", "Sea:b", "", "Coast:ac"]) == :moved("/coast/")
   expect sea_after(["Sea:ab", "Coast:ab", "Coast:ab Sea:c", "Coast:ab"]) == :moved("/coast/")
 }
 
@@ -146,9 +150,9 @@ test "a listed gallery is on hold while it has only uncertain pictures" {
 
 test "a photograph on hold still counts as part of its gallery" {
   var state = Ledger.empty()
-  _ = state.publish(samples.layout("Sea:ab"))
-  _ = state.publish(samples.entries(["Sea,a,f", "Sea,b,b"]))
-  expect state.publish(samples.layout("Coast:a")).gallery_rules["/sea/"] == :moved("/coast/")
+  _ = state.publish(samples.layout("Sea:abc"))
+  _ = state.publish(samples.entries(["Sea,a,f", "Sea,b,b", "Sea,c,c"]))
+  expect state.publish(samples.layout("Coast:ac")).gallery_rules["/sea/"] == :moved("/coast/")
 }
 
 // Publishes the layouts, the last with some uncertain rows, and again once they're settled. Returns
@@ -192,6 +196,18 @@ test "a second export can take a vote from one gallery as it gives one to anothe
     == (:moved("/all/"), :moved("/all/"))
   expect sea_around_answers(["Sea:ab", "North:ab"], second, ["f=/sea/a/"])
     == (:moved("/north/"), :moved("/north/"))
+}
+
+test "a count that's only just above the withdrawn pictures waits if an answer could lower it" {
+  expect sea_around_answers(["Sea:abc12 All:abc", "All:abc"], ["Coast,a,f,,a"], ["f=/sea/a/"])
+    == (:on_hold, :on_hold)
+  expect sea_around_answers(["Sea:abc12 All:abc", "All:abc"], ["Coast,a,f,,a"], ["f=new"])
+    == (:on_hold, :moved("/all/"))
+  expect sea_around_answers(
+    ["Sea:abcde123 Best:a", "Coast:bcde Best:a"],
+    ["West,a,f,,a"],
+    ["f=/sea/a/"],
+  ) == (:moved("/coast/"), :moved("/coast/"))
 }
 
 test "a gallery stays gone while its photograph's return is only a question" {

@@ -89,7 +89,8 @@ test "an imported address has one row unless it's live, and one that's only rese
   var state = with_imports("/sea/a/,{a} /sea/b,{b} /sea/,/sea/ /?p=7,gone")
   expect state.rules_after(samples.layout("Sea:ab")) == "/?p=7,410, /sea/b,301,/sea/b/"
   expect state.rules_after(samples.layout("Sky:a"))
-    == "/?p=7,410, /sea/,301,/sky/ /sea/a/,301,/sky/a/ /sea/b,410, /sea/b/,410,"
+    == "/?p=7,410, /sea/,503, /sea/a/,301,/sky/a/ /sea/b,410, /sea/b/,410,"
+  expect state.rules_after(samples.layout("Sky:ab"), "/sea/,") == "/sea/,301,/sky/"
 }
 
 test "a photograph's imported address is held, withdrawn and brought back with it" {

@@ -28,8 +28,8 @@ fn refused(message: Str) -> CommandResult {
 
 test "addresses are remembered from one run to the next" with scenarios {
   with_portfolio(() => {
-    expect run_command("publish renamed").exit_code == 0
-    expect run_command("publish first").exit_code == 0
+    expect run_command("publish renamed").exit_code == 1
+    expect run_command("publish first").exit_code == 1
     expect run_command("publish rival").exit_code == 0
     expect read_file("links/addresses.csv") == """
       address,gallery_address,gallery,file,title,checksum
@@ -41,8 +41,10 @@ test "addresses are remembered from one run to the next" with scenarios {
 
 test "a clear rearrangement is ready to publish" with scenarios {
   with_portfolio(() => {
+    write_file("more", samples.listing_text(["Sea,dawn,a", "Sea,dusk,b", "Sea,noon,c,12:00:00"]))
+    expect run_command("publish more").exit_code == 0
     expect run_command("publish renamed") == CommandResult {
-      stdout: "withdrawn: /sea/dusk/\n2 picture pages, 2 redirects, 1 gone, 0 on hold, 0 questions to settle\n",
+      stdout: "withdrawn: /sea/dusk/\n2 picture pages, 3 redirects, 1 gone, 0 on hold, 0 questions to settle\n",
     }
 
     expect read_file("links/uncertain.csv") == "question,about,candidate,evidence\n"
@@ -51,6 +53,7 @@ test "a clear rearrangement is ready to publish" with scenarios {
       /sea/,301,/coast/
       /sea/dawn/,301,/coast/dawn/
       /sea/dusk/,410,
+      /sea/noon/,301,/coast/noon/
 
       """
   })
@@ -102,7 +105,8 @@ test "answers are saved together or not at all, and used by the next publication
 test "a dry run shows the withdrawals and questions, and changes nothing" with scenarios {
   with_portfolio(() => {
     before = folder_files.map(name => read_file("links/{name}"))
-    expect run_command("publish --dry-run renamed").stdout.starts_with("withdrawn: /sea/dusk/\n")
+    expect run_command("publish --dry-run rival").stdout
+      .starts_with("withdrawn: /sea/dawn/\nwithdrawn: /sea/dusk/\n")
     expect run_command("publish --dry-run divided") == CommandResult {
       exit_code: 1,
       stdout: """
@@ -381,12 +385,17 @@ test "an older ledger keeps its links, and counts departures from then on" with 
     write_file("links/ledger.json", ledger_without_departures)
     for table in Table.all { lose("{table}.csv") }
     expect publish_layout("Sea:c Coast:a Hills:b Day:d Best:d").exit_code == 0
-    expect publish_layout("Coast:a Hills:b Day:d Best:d").exit_code == 0
+    expect publish_layout("Coast:a Hills:b Day:d Best:d").exit_code == 1
+    expect read_file("links/uncertain.csv") == """
+      question,about,candidate,evidence
+      "/sea/","vanished gallery","/hills/","took 1 of its pictures"
+
+      """
     expect read_file("links/redirects.csv") == """
       from,status,to
       /old/,301,/coast/
       /old/e/,410,
-      /sea/,301,/hills/
+      /sea/,503,
       /sea/a/,301,/coast/a/
       /sea/b/,301,/hills/b/
       /sea/c/,410,

@@ -248,14 +248,14 @@ test "a gallery's answer holds while its successor is live" {
 }
 
 test "a gallery's answer follows its successor's renaming, and lapses if that one is gone" {
-  var state = after(["Sea:ab", "North:a West:b"])
+  var state = after(["Sea:abc", "North:ac West:b"])
   answer(edit state, ["/sea/=/west/"])
   for name in ["one", "two"] {
-    expect state.publish(samples.layout("North:a {name}:b")).gallery_rules["/sea/"]
+    expect state.publish(samples.layout("North:ac {name}:b")).gallery_rules["/sea/"]
       == :moved("/{name}/")
   }
 
-  expect state.publish(samples.layout("North:a")).gallery_rules["/sea/"] == :moved("/north/")
+  expect state.publish(samples.layout("North:ac")).gallery_rules["/sea/"] == :moved("/north/")
 }
 
 test "a gallery's answer waits while its successor is on hold" {

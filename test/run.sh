@@ -22,7 +22,7 @@ grep -qF '"a4e624d686e03ed2","beach.jpg in Far North (line 3)","/iceland/black-s
 
 run_example 'Answering a whole gallery at once'
 grep -qxF '/jones/: 1 answered' printed
-grep -qxF '/old-scans/: 2 answered' printed
+grep -qxF '/old-scans/: 3 answered' printed
 
 run_example 'Bringing in an existing site'
 grep -qF '0 imported, 4 unchanged' printed
