@@ -1,5 +1,9 @@
 // Several exports of one photograph, such as a colour and a mono one, that are shown side by side.
-import ./ledger { Ledger }
+import json
+import ./address { Address }
+import ./ledger { Ledger, Publication }
+import ./listing { Entry }
+import ./reports
 import ./samples
 import ./settle
 
@@ -57,4 +61,90 @@ test "the number that an export has moved up from still leads to it" {
   publication = state.publish(samples.titled(["Sea,1,Dawn,a", "Sea,1,Dawn,b"]))
   expect publication.pages.keys() == ["/sea/dawn-3/", "/sea/dawn/"]
   expect publication.photo_rules["/sea/dawn-2/"] == :moved("/sea/dawn/")
+}
+
+type Room = sea | sky | best
+
+// The first three are exports of one photograph.
+type File = a | b | c | f
+
+table Title | text: Str {
+  dawn      | "Dawn"
+  dawn_2    | "Dawn 2"
+  mono      | "Mono"
+}
+
+data Row { room: Room, title: Title, file: File }
+
+// She moves some rows to the end, removes some, adds others at the top and publishes.
+data Visit { moved: List<u8>, removed: Removed, added: Rows }
+
+type Removed = List<u8> where it.size <= 4
+type Rows = List<Row> where it.size <= 6
+type Visits = List<Visit> where it.size <= 8
+
+fn Visit.apply(self, edit rows: List<Row>) {
+  for at in @moved.first_items(rows.size) { rows.push(rows.remove(Int(at) % rows.size)) }
+  for at in @removed.first_items(rows.size) { _ = rows.remove(Int(at) % rows.size) }
+  rows = @added + rows
+}
+
+fn entries_for(rows: [Row]) -> List<Entry> {
+  rows.flat_map(row => samples.titled(["{row.room},{row.file},{row.title.text},{row.file}"]))
+}
+
+// `last_rows` has the row that each address showed before this publication.
+fn check_nothing_taken(publication: Publication, last_rows: Map<Address, Entry>, entries: [Entry]) {
+  for live, page in publication.pages {
+    was = last_rows.get(live) else continue
+    is_unchanged = entries.any(
+      row => row.checksum == was.checksum and row.gallery == was.gallery and row.title == was.title
+    )
+    if is_unchanged { expect page.entry.checksum == was.checksum }
+  }
+}
+
+fn check_redirects(publication: Publication, last_rows: Map<Address, Entry>, state: Ledger) {
+  for used, rule in publication.photo_rules {
+    was = last_rows[used]
+    photo = state.catalog.pictures[was.checksum]
+    of_photo = publication.pages.entry_list().filter(page => page.value.photo == photo)
+    of_file = of_photo.filter(page => page.value.entry.checksum == was.checksum)
+    choices = if of_file.is_empty() { of_photo } else { of_file }
+    home = match publication.gallery_rules.get(was.gallery_address) {
+      some(:moved(successor)) => successor
+      else => was.gallery_address
+    }
+
+    best =
+      choices.first_where(page => page.value.entry.gallery_address == home) else choices.first()
+    expect rule == if best is some(page) { :moved(page.key) } else { :gone }
+  }
+}
+
+test "a link stays with the file that it last showed, through any history" (visits: Visits) {
+  exports: List<Str> = ["Sea,1,Dawn,a", "Sea,1,Dawn,b", "Sea,1,Mono,c"]
+  var state = with_exports(exports), last_rows = Map<Address, Entry>()
+  var publication = state.publish(samples.titled(exports))
+  var rows: List<Row> = [
+    Row { room: :sea, title: :dawn, file: :a },
+    Row { room: :sea, title: :dawn, file: :b },
+  ]
+
+  for visit in visits {
+    for live, page in publication.pages { last_rows[live] = page.entry }
+    visit.apply(edit rows)
+    entries = entries_for(rows)
+    publication = state.publish(entries)
+    expect publication.pages.size == entries.size
+    check_nothing_taken(publication, last_rows, entries)
+    check_redirects(publication, last_rows, state)
+
+    state = json.decode_saved<Ledger>(json.encode(state))
+    expect state.is_consistent()
+    var rerun = copy state
+    again = rerun.publish(entries)
+    expect reports.addresses(again) == reports.addresses(publication)
+    expect reports.redirects(again) == reports.redirects(publication)
+  }
 }
