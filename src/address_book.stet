@@ -3,12 +3,17 @@ import json { Json }
 import ./address { Address }
 import ./catalog { PhotoId }
 import ./imports { Target }
-import ./listing { Entry }
+import ./listing { Checksum, Entry }
 
 // A photograph's page in one gallery.
 pub data Page { photo: PhotoId, entry: Entry }
 
-pub type AddressBook { pub readonly owners: Map<Address, PhotoId> }
+pub type AddressBook {
+  pub readonly owners: Map<Address, PhotoId>,
+
+  // Which of its photograph's exports each address last showed. Earlier versions didn't note that.
+  pub readonly last_shown: Map<Address, Checksum> = Map(),
+}
   // An address once used for a photograph is never given to a different one.
   claim every method {
     every used, photo in (old self).owners { @owners.get(used) == photo }
@@ -20,6 +25,13 @@ pub fn AddressBook.empty() -> AddressBook { AddressBook { owners: Map() } }
 
 pub fn AddressBook.has_photo_addresses(self) -> Bool {
   every used, _ in @owners { address.is_photo(used) }
+}
+
+// Whether it has each live page's file, and the same as before for every other address.
+pub spec fn AddressBook.has_noted(self, live: Map<Address, Page>, earlier: AddressBook) -> Bool {
+  every used: Address {
+    @last_shown.get(used) == (live.get(used)?.entry.checksum else earlier.last_shown.get(used))
+  }
 }
 
 // Gives each page an address of its own, and returns the pages by address. One that's reserved
@@ -36,6 +48,7 @@ pub fn AddressBook.assign(
   }
 
   claim every given, page in result { @owners.get(given) == page.photo }
+  claim @has_noted(result, old self)
   claim if (old self).has_photo_addresses()
       and every page in pages { address.is_gallery(page.entry.gallery_address) } {
     @has_photo_addresses()
@@ -58,6 +71,7 @@ pub fn AddressBook.assign(
     }
 
     @owners[given] = page.photo
+    @last_shown[given] = page.entry.checksum
     live[given] = page
   }
 

@@ -62,6 +62,9 @@ pub fn Ledger.is_consistent(self) -> Bool {
   all = Set.of(List.filled_by(@catalog.photos.size, id => PhotoId(id)))
   Set.of(@catalog.pictures.values()) == all
     and Set.of(@addresses.owners.values()) == all
+    and @addresses.last_shown.all(
+      (used, file) => @catalog.pictures.get(file) is some(id) and @addresses.owners.get(used) == id
+    )
     and @galleries.all((_, gallery) => gallery.members.all(member => all.has(member.photo)))
     and @galleries.all((_, gallery) => gallery.departed.all(member => all.has(member.photo)))
     and @answers.all((_, answer) => if answer is :same_as(id) { all.has(id) } else { true })
@@ -155,6 +158,9 @@ pub fn Ledger.check_has_room_for(self, entries: [Entry]) {
 pub fn Ledger.publish(edit self, entries: [Entry]) -> Publication {
   // An address stays with its photograph, and only ever shows a picture of that photograph.
   claim @remembers(old self), @has_on_record(result)
+
+  // Each address remembers the file that it last showed.
+  claim @addresses.has_noted(result.pages, old @addresses)
 
   // Galleries and photographs keep to their own kinds of address.
   claim if (old self).has_proper_addresses() and listing.have_gallery_addresses(entries) {

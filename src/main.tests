@@ -560,6 +560,8 @@ test "a damaged ledger is left as it is" with scenarios {
       saved.replace(`"/sea/dusk/": 1`, `"/sea/dusk/": 0`),
       saved.replace(`"/sea/dusk/": 1`, `"/dusk/": 1`),
       saved.replace(`"/sea/dusk/": 1`, `"/sea/dusk/1.html": 1`),
+      saved.replace(`"/sea/dusk/": "b`, `"/sea/dusk/": "a`),
+      saved.replace(`"/sea/dusk/": "b`, `"/sea/noon/": "c`),
       saved.replace(`"/sea/": {`, `"/sea/noon/": {`),
       saved.replace(`"b000000000000000": 1`, `"b000000000000000": 2`),
       saved.replace(`"photo": 1`, `"photo": 2`),
