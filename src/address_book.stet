@@ -8,6 +8,15 @@ import ./listing { Checksum, Entry }
 // A photograph's page in one gallery.
 pub data Page { photo: PhotoId, entry: Entry }
 
+fn Page.plain_address(self) -> Address {
+  address.of_picture(@entry.gallery_address, @entry.title, @entry.file)
+}
+
+// Whether its gallery and title give this address, with or without a number.
+spec fn Page.fits(self, used: Address) -> Bool {
+  @plain_address() == used or @plain_address() == address.without_number(used)
+}
+
 pub type AddressBook {
   pub readonly owners: Map<Address, PhotoId>,
 
@@ -34,6 +43,17 @@ pub spec fn AddressBook.has_noted(self, live: Map<Address, Page>, earlier: Addre
   }
 }
 
+// Whether no page has taken its address from another file, which has a page that it still fits.
+pub spec fn AddressBook.is_respected_by(self, live: Map<Address, Page>) -> Bool {
+  every given, page in live {
+    every _, other in live {
+      if @last_shown.get(given) == other.entry.checksum and other.fits(given) {
+        page.entry.checksum == other.entry.checksum
+      }
+    }
+  }
+}
+
 // Gives each page an address of its own, and returns the pages by address. One that's reserved
 // is only given to the photograph that it's reserved for.
 pub fn AddressBook.assign(
@@ -48,7 +68,7 @@ pub fn AddressBook.assign(
   }
 
   claim every given, page in result { @owners.get(given) == page.photo }
-  claim @has_noted(result, old self)
+  claim @has_noted(result, old self), (old self).is_respected_by(result)
   claim if (old self).has_photo_addresses()
       and every page in pages { address.is_gallery(page.entry.gallery_address) } {
     @has_photo_addresses()
@@ -60,7 +80,7 @@ pub fn AddressBook.assign(
   for page in pages {
     invariant if is_proper { @has_photo_addresses() and numbering.has_photo_addresses() }
 
-    wanted = address.of_picture(page.entry.gallery_address, page.entry.title, page.entry.file)
+    wanted = page.plain_address()
     var given = copy wanted
     while live.has(given)
         or (@owners.get(given) is some(owner) and owner != page.photo)

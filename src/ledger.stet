@@ -159,8 +159,16 @@ pub fn Ledger.publish(edit self, entries: [Entry]) -> Publication {
   // An address stays with its photograph, and only ever shows a picture of that photograph.
   claim @remembers(old self), @has_on_record(result)
 
-  // Each address remembers the file that it last showed.
+  // Each address remembers the file that it last showed, and no other export takes it while that
+  // file is listed with the same gallery and title.
   claim @addresses.has_noted(result.pages, old @addresses)
+  claim (old @addresses).is_respected_by(result.pages)
+
+  // While that file has a page, the address redirects to no other.
+  claim every used, rule in result.photo_rules {
+    @addresses.owners.get(used) is some(photo)
+      and redirects.follows_file(rule, photo, @addresses.last_shown.get(used), result.pages)
+  }
 
   // Galleries and photographs keep to their own kinds of address.
   claim if (old self).has_proper_addresses() and listing.have_gallery_addresses(entries) {

@@ -3,6 +3,7 @@
 import ./address { Address }
 import ./address_book { Page }
 import ./catalog { PhotoId }
+import ./listing { Checksum }
 
 // A link is on hold while its rule depends on a question that the photographer has yet to settle.
 pub type Rule = moved(Address) | gone | on_hold
@@ -26,6 +27,18 @@ pub spec fn suits_photo(
     :moved(target) => shows(pages, target, photo)
     :gone => not is_shown(photo, pages) and not held.has(photo)
     :on_hold => not is_shown(photo, pages) and held.has(photo)
+  }
+}
+
+// Whether a rule leads to this export of a photograph, if that has any page.
+pub spec fn follows_file(
+  rule: Rule,
+  photo: PhotoId,
+  file: Checksum?,
+  pages: Map<Address, Page>,
+) -> Bool {
+  if (any _, page in pages { page.photo == photo and page.entry.checksum == file }) {
+    rule is :moved(target) and pages.get(target)?.entry.checksum == file
   }
 }
 
