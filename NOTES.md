@@ -1,6 +1,7 @@
 # Notes
 
 ## Open questions
+- **Should an export keep its number when the plain address falls free?** Colour is at /sea/dawn/ and mono at /sea/dawn-2/. If the colour one is retitled, misses a listing or is exported again, the mono one moves to /sea/dawn/, as it always did. Now it also stays there when the colour one is back. Keeping the number would prevent that, but the ticket only protects an export that's still listed with the same gallery and title.
 - **Should `likeliest` skip a picture whose first candidate she has given to another picture by checksum?** It only does if that photograph is the other picture's first candidate too, since it goes by the last `publish` and not by the answers since. Otherwise the two become exports of one photograph, one by her own answer.
 
 ## Rules that must always hold
@@ -23,17 +24,19 @@
 17. An answer for a gallery never answers a picture that wasn't listed in it.
 18. A refused `settle` records nothing.
 19. `likeliest` never picks between tied candidates, or gives one photograph to two pictures that a publication asked about.
+20. While the file that an address last showed has a page, that address redirects to no other file.
 
 ## Other rules
 - An address is /gallery/ or /gallery/picture/, in lower case and without Latin accents. Other scripts are kept, and the tables don't percent-encode them. Each name is cut at 120 bytes.
-- A picture whose address is taken gets -2, -3 and so on, and keeps its number.
+- A picture whose address is taken gets -2, -3 and so on, and keeps its number. But it moves up to an address that another export of its photograph has given up. The number that it leaves goes on leading to it.
+- An export counts as having the same gallery and title if they still give its address, with or without a number. So one that's retitled from Dawn 2 to Dawn still keeps other exports from /sea/dawn-2/.
 - Once a picture has been published as new, or as an earlier photograph, that's final. So a file that's edited and renamed, with no capture details and no former name, loses its old links. A dry run shows that as a withdrawal beforehand.
 - A former name confirms a match even if it was there when the question was asked.
 - Filling in a fraction or a camera isn't a change of capture details, so the barer details aren't remembered.
 - A gallery is known by its address, so an old gallery's name can be used again, and the photographs that it had before then count as having left it. Galleries don't nest.
 - A listing is refused if two galleries in it would share an address, if two columns have one name, even one that's ignored, or if one checksum has two capture times or cameras. One with a header and no rows withdraws everything.
 - File names are compared without folder, extension or case. A capture time's zone is ignored, and so is a camera or a fraction of a second that only one side has.
-- A photograph may be in several galleries. Its old link leads to its page in the same gallery, or else in that gallery's successor, or else to the first in the listing.
+- A photograph may be in several galleries. Of the pages that an old link may lead to, it takes the one in the same gallery, or else in that gallery's successor, or else the first in the listing.
 - A withdrawn photograph that returns gets its addresses back. While its return is only a question, it stays gone.
 - A shared name alone raises no question about a photograph that's still listed, unless there are no capture details to compare and it's a former name or in one of that photograph's galleries. Nor does a shared file name about one that was already gone and has only been dated to other seconds.
 - A picture with the capture details of a photograph that's still listed is new, unless they share a name too. Then it's asked about, even if both are first listed together. One that only has its earlier details is new, whatever its name. Two that are first listed together with no capture details to compare are two photographs, whatever their names.

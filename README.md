@@ -186,6 +186,7 @@ An older ledger would give the newer addresses out again. So `publish` and `impo
   4. On hold, gone, still listed.
   5. Was last shown under the picture's file name or former name, or wasn't.
   6. No capture details to compare, other capture details.
+- **Exports of one photograph,** such as a colour and a mono one, keep their own links. A redirect leads to a page of the file that its address last showed, or to another export's if that file has none. An export never takes the address of another that's still listed with the same gallery and title.
 - **A vanished gallery** leads to where its pictures went, even if they left a few at a time.
   - Each of its last pictures counts for the galleries that it moved to. One that moved nowhere new counts for the other galleries that it was already in.
   - Each photograph that left in an earlier publication counts once for every gallery that shows it now, and didn't when the vanished gallery last showed it.

@@ -74,6 +74,7 @@ pub fn AddressBook.assign(
     @has_photo_addresses()
   }
 
+  wishes = Set.of(pages.map(page => (page.entry.checksum, page.plain_address())))
   var numbering = Numbering.new(@owners, reserved), live = Map<Address, Page>()
   spec is_proper = @has_photo_addresses()
     and every page in pages { address.is_gallery(page.entry.gallery_address) }
@@ -81,21 +82,37 @@ pub fn AddressBook.assign(
     invariant if is_proper { @has_photo_addresses() and numbering.has_photo_addresses() }
 
     wanted = page.plain_address()
+    file = page.entry.checksum
     var given = copy wanted
     while live.has(given)
+        or is_kept_from(file, given, @last_shown, wishes)
         or (@owners.get(given) is some(owner) and owner != page.photo)
         or (reserved.get(given) is some(target) and target != :photo(page.photo)) {
       invariant if is_proper { address.is_photo(given) and numbering.has_photo_addresses() }
 
-      given = numbering.next(wanted, page.photo)
+      given =
+        numbering.next(wanted, page.photo, own => is_kept_from(file, own, @last_shown, wishes))
     }
 
     @owners[given] = page.photo
-    @last_shown[given] = page.entry.checksum
+    @last_shown[given] = file
     live[given] = page
   }
 
   live
+}
+
+// Whether an address last showed another file, which still wishes for it or for its plain form.
+fn is_kept_from(
+  file: Checksum,
+  used: Address,
+  last_shown: Map<Address, Checksum>,
+  wishes: Set<(Checksum, Address)>,
+) -> Bool {
+  last_shown.get(used) is some(other)
+    and other != file
+    and (wishes.has((other, used))
+      or (address.without_number(used) is some(plain) and wishes.has((other, plain))))
 }
 
 // Returns one address for each photograph: a live one, or else the newest.
@@ -143,14 +160,22 @@ fn Numbering.new(owners: Map<Address, PhotoId>, reserved: Map<Address, Target>) 
   Numbering { earlier }
 }
 
-// A number that the photograph has had comes first, so that its address doesn't change.
-fn Numbering.next(edit self, wanted: Address, photo: PhotoId) -> Address {
+// A number that the photograph has had comes first, so that its address doesn't change. One that's
+// kept for another of its exports is left for that one.
+fn Numbering.next(
+  edit self,
+  wanted: Address,
+  photo: PhotoId,
+  is_kept: fn(Address) -> Bool,
+) -> Address {
   claim if (old self).has_photo_addresses() and address.slash_count(wanted) == 3 {
     @has_photo_addresses() and address.is_photo(result)
   }
 
-  if edit @earlier.get((wanted, photo)) is some(own) and own.pop_front() is some(numbered) {
-    return numbered
+  if edit @earlier.get((wanted, photo)) is some(own) {
+    for at in 0..own.size {
+      if not is_kept(own[at]) { return own.remove(at) }
+    }
   }
 
   edit number = @last_numbers.get_or_insert(wanted, 1)

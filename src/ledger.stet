@@ -317,7 +317,9 @@ pub fn Ledger.publish(edit self, entries: [Entry]) -> Publication {
 
   listed = listed_galleries(entries)
   vanished = galleries.update(edit @galleries, pages, listed, doubts.held, doubts.doubted)
-  photo_rules = redirects.for_photos(@addresses.owners, pages, doubts.held, vanished.rules)
+  photo_rules = redirects.for_photos(
+    @addresses.owners, @addresses.last_shown, pages, doubts.held, vanished.rules,
+  )
   import_rules = @import_rules(pages, doubts.held, vanished.rules, entries)
   publication = Publication {
     pages,
@@ -413,7 +415,7 @@ fn Ledger.import_rules(
     }
   }
 
-  photo_rules = redirects.for_photos(photos, pages, held, gallery_rules)
+  photo_rules = redirects.for_photos(photos, @addresses.last_shown, pages, held, gallery_rules)
   spec others = rules
   for used, rule in photo_rules {
     invariant every other: Address {

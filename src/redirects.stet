@@ -42,8 +42,36 @@ pub spec fn follows_file(
   }
 }
 
+// The first page of each photograph, or of one of its files, anywhere or in one gallery.
+type FirstPages = Map<(PhotoId, Checksum?, Address?), Address>
+
+fn first_pages(pages: Map<Address, Page>) -> FirstPages {
+  claim every key, first in result {
+    pages.get(first) is some(page)
+      and page.photo == key.0
+      and (key.1 is none or page.entry.checksum == key.1)
+  }
+
+  claim every _, page in pages {
+    result.has((page.photo, none, none)) and result.has((page.photo, page.entry.checksum, none))
+  }
+
+  var firsts = FirstPages()
+  for live, page in pages {
+    file = page.entry.checksum
+    gallery = page.entry.gallery_address
+    _ = firsts.get_or_insert((page.photo, file, gallery), live)
+    _ = firsts.get_or_insert((page.photo, file, none), live)
+    _ = firsts.get_or_insert((page.photo, none, gallery), live)
+    _ = firsts.get_or_insert((page.photo, none, none), live)
+  }
+
+  firsts
+}
+
 pub fn for_photos(
   owners: Map<Address, PhotoId>,
+  last_shown: Map<Address, Checksum>,
   pages: Map<Address, Page>,
   held: Set<PhotoId>,
   gallery_rules: Map<Address, Rule>,
@@ -53,24 +81,20 @@ pub fn for_photos(
     not pages.has(used)
       and owners.get(used) is some(photo)
       and suits_photo(rule, photo, pages, held)
+      and follows_file(rule, photo, last_shown.get(used), pages)
   }
 
-  var first_pages = Map<PhotoId, Address>(), gallery_pages = Map<(PhotoId, Address), Address>()
-  for live, page in pages {
-    invariant every photo, first in first_pages { shows(pages, first, photo) }
-    invariant every key, first in gallery_pages { shows(pages, first, key.0) }
-    invariant every seen, other in pages { _rest.has(seen) or first_pages.has(other.photo) }
-
-    _ = first_pages.get_or_insert(page.photo, live)
-    _ = gallery_pages.get_or_insert((page.photo, page.entry.gallery_address), live)
-  }
-
+  firsts = first_pages(pages)
   var rules = Map<Address, Rule>()
   for used, photo in owners {
     if pages.has(used) { continue }
 
-    target =
-      gallery_pages.get((photo, preferred_gallery(used, gallery_rules))) else first_pages.get(photo)
+    file = last_shown.get(used)
+    gallery = preferred_gallery(used, gallery_rules)
+    target = firsts.get((photo, file, gallery))
+      else firsts.get((photo, file, none))
+      else firsts.get((photo, none, gallery))
+      else firsts.get((photo, none, none))
     rules[used] = if target is some(live) {
       :moved(live)
     } else if held.has(photo) {
