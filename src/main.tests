@@ -867,6 +867,61 @@ test "questions that an earlier version ordered can only be answered new" with s
   })
 }
 
+fn not_shown(gallery: Str) -> CommandResult {
+  refused(
+    "uncertain.csv doesn't show the ledger's last questions, "
+      + "so run publish again before you answer for all of {gallery}"
+  )
+}
+
+test "a restored ledger doesn't answer with a candidate that the table hasn't first"
+    with scenarios {
+  scenarios.run(main, autostart: false, () => {
+    expect run_command("init") == CommandResult {}
+    expect publish_rows(["Sea,1,Rock,@a,", "Sea,2,Gull,@b,"]).exit_code == 0
+    expect publish_rows(["Sea,1,Gull,@c,"]).exit_code == 1
+    backup = read_ledger()
+    expect publish_rows(["Sea,2,Gull,@c,"]).exit_code == 1
+    write_file("links/ledger.json", backup)
+    expect run_command("settle /sea/=likeliest") == not_shown("/sea/")
+    expect read_ledger() == backup
+
+    expect run_command("publish listing.csv").exit_code == 1
+    expect run_command("settle /sea/=likeliest") == recorded("/sea/: 1 answered\n")
+    expect run_command("publish listing.csv").exit_code == 0
+    expect read_file("links/redirects.csv") == "from,status,to\n/sea/rock/,410,\n"
+  })
+}
+
+test "only the answers for a whole gallery need uncertain.csv" with scenarios {
+  with_portfolio(() => {
+    expect run_command("publish edited").exit_code == 1
+    table = read_file("links/uncertain.csv") else panic("it was written")
+    lose("uncertain.csv")
+    if each(true, false) {
+      write_file(
+        "links/uncertain.csv",
+        each(
+          concat([""]),
+          concat([table.lines()[0]]),
+          concat([table, "\""]),
+          concat([table, [0xff]]),
+          concat([table, "e000000000000000,,/sea/dawn/,\n"]),
+          concat([table.replace("/sea/dusk/", "/sea/noon/")]),
+        ),
+      )
+    }
+
+    saved = read_ledger()
+    for reply in ["new", "likeliest"] {
+      expect run_command("settle f=new /coast/={reply}") == not_shown("/coast/")
+    }
+
+    expect read_ledger() == saved
+    expect run_command("settle f=new /sea/=gone") == recorded("")
+  })
+}
+
 test "the help has every form of answer" with scenarios {
   scenarios.run(main, autostart: false, () => {
     help = run_command(each("--help", "settle --help")).stdout
