@@ -922,6 +922,52 @@ test "only the answers for a whole gallery need uncertain.csv" with scenarios {
   })
 }
 
+// An uncertain picture has the name of Rock, of Gull or of both.
+type Stranger = c | d
+type Namesake = rock | gull
+type Strangers = List<(Room, Namesake, Stranger)> where it.size <= 3
+type Listings = List<Strangers> where 1 <= it.size <= 3
+
+// The first candidate that uncertain.csv has for each stranger, if it asks about it.
+fn first_candidates(table: Str) -> List<Text?> {
+  Stranger.all.map(stranger => {
+    row = try table.lines().first_where(line => line.starts_with("\"{stranger}"))
+    Text(row.split(',').list()[2])
+  })
+}
+
+test "a gallery is answered only if the ledger and the table ask the same" (
+  listings: Listings,
+  ledger_from: u8,
+  table_from: u8,
+  is_new: Bool,
+) with scenarios {
+  scenarios.run(main, autostart: false, () => {
+    expect run_command("init") == CommandResult {}
+    expect publish_rows(["Sea,rock,,@a,", "Sea,gull,,@b,"]).exit_code == 0
+    var ledgers = List<Text>(), tables = List<Text>()
+    for strangers in listings {
+      rows = strangers.map(((room, name, stranger)) => "{room},{name},,@{stranger},")
+      expect publish_rows(rows.map(row => row[..])).exit_code <= 1
+      ledgers.push(read_ledger())
+      tables.push(read_file("links/uncertain.csv") else panic("it was written"))
+    }
+
+    restored = Int(ledger_from) % listings.size
+    table = tables[Int(table_from) % listings.size]
+    write_file("links/ledger.json", ledgers[restored])
+    write_file("links/uncertain.csv", table)
+    outcome = run_command("settle /sea/={if is_new { "new" } else { "likeliest" }}")
+    if first_candidates(table) != first_candidates(tables[restored]) {
+      expect outcome == not_shown("/sea/") and read_ledger() == ledgers[restored]
+    } else if listings[restored].any(row => row.0 is :sea) {
+      expect outcome.exit_code == 0
+    } else {
+      expect outcome == asked_nothing_in("/sea/")
+    }
+  })
+}
+
 test "the help has every form of answer" with scenarios {
   scenarios.run(main, autostart: false, () => {
     help = run_command(each("--help", "settle --help")).stdout
