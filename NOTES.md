@@ -25,6 +25,7 @@
 18. A refused `settle` records nothing.
 19. `likeliest` never picks between tied candidates, or gives one photograph to two pictures that a publication asked about.
 20. While the file that an address last showed has a page, that address redirects to no other file.
+21. An answer for a gallery is only taken while uncertain.csv has just the ledger's picture questions and first candidates.
 
 ## Other rules
 - An address is /gallery/ or /gallery/picture/, in lower case and without Latin accents. Other scripts are kept, and the tables don't percent-encode them. Each name is cut at 120 bytes.
@@ -45,6 +46,7 @@
 - A question shows its five likeliest candidates, but every missing candidate is on hold, every tie counts for `likeliest`, and any photograph's address is accepted as the answer.
 - An answer about a picture can be changed until it's published, and waits if the picture isn't listed. An unanswered picture that has left the listing can't be settled until it's back.
 - `GALLERY=new` and `GALLERY=likeliest` also cover the pictures that have been answered since the last `publish`, and count a picture once however many rows it has there. They leave alone an answer that's waiting for a picture that wasn't in that listing. `likeliest` is no answer for a single checksum.
+- Those two forms read uncertain.csv like a listing, and only its `question` and `candidate` columns. Rows about galleries don't matter, nor do a picture's rows after its first. That one may name the candidate by any address that `publish` gave it. A file that isn't such a CSV counts as missing.
 - A ledger from an earlier version needs another `publish` before those two forms only if it has an open question about a picture, or an answer that hasn't been used. If that version had `GALLERY=new`, only `likeliest` needs one.
 - A vanished gallery keeps its successor while that shows any of its pictures, last or earlier, even if none of them counts. It waits if the successor is still listed and one of them is in doubt.
 - A vanished gallery is on hold if its photographs in doubt, last or earlier, could change the choice by all moving to any one gallery. That includes giving another gallery more of the last pictures. It's also on hold if the leader's count is only above the last pictures with no page by copies that it had already and that are in doubt. But if nothing counts, it's gone unless one of them is on hold or an earlier photograph is shown, and gets a successor once an answer makes one count. A listed gallery that has only uncertain pictures is on hold too.

@@ -85,6 +85,7 @@ from,status,to
 
 - These cover the pictures that the last `publish` asked about and that its listing had in that gallery, even if they're in others too. A dry run doesn't count. The gallery needn't have a page yet, and its last slash may be left off.
 - If there's no such picture, as in a vanished gallery, the whole command is refused. If an earlier version asked the questions, the error says to `publish` again first.
+- It's also refused, with an error that says to `publish` again, unless `uncertain.csv` has just the picture questions and first candidates of the ledger's last publication. They can differ after you restore a ledger or a `publish` is cut short. Other answers don't need that file.
 - `likeliest` skips a picture if its first candidate ties, is still listed, or is also first, alone or tied, for another picture that the last `publish` asked about, in any gallery, answered or not. A skipped picture keeps any answer that it has. `settle` then prints a line like `/rolls/: 1 answered, 1 skipped`, and exits with 0 even if all are skipped.
 - **Look through `uncertain.csv` before you use `likeliest`.** A clear first candidate can still be the wrong one, and an answer is final once it's published.
 

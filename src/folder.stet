@@ -5,6 +5,7 @@ import ./address { Address }
 import ./imports { Imports }
 import ./ledger { Ledger, Publication }
 import ./reports
+import ./settle { FirstCandidates }
 
 pub type Problem =
   | no_ledger
@@ -86,6 +87,10 @@ fn accounts_for(ledger: Ledger, mention: reports.Mention) -> Bool {
 
 fn LockedFolder.addresses_in_tables(self) -> List<reports.Mention> {
   reports.addresses_in(@read_table(:addresses), @read_table(:redirects))
+}
+
+pub fn LockedFolder.first_candidates(self) -> FirstCandidates? {
+  reports.first_candidates_in(@read_table(:uncertain))
 }
 
 fn LockedFolder.read_table(self, table: Table) -> Text {

@@ -220,7 +220,8 @@ fn first_rows(gallery: Str, entries: [Entry], uncertain: Str) -> List<List<Text>
 fn check_no_merging(take state: Ledger, entries: [Entry], first: Publication) {
   asked = first.picture_questions.map(question => question.picture)
   galleries = Set.of(asked.flat_map(picture => picture.galleries)).keys()
-  settle.answer(edit state, galleries.map(gallery => "{gallery}=likeliest"))
+  table = reports.first_candidates_in(reports.uncertain(first))
+  settle.answer(edit state, galleries.map(gallery => "{gallery}=likeliest"), table)
   shown = state.publish(entries).pages.values()
   for page in shown {
     if not asked.any(picture => picture.checksum == page.entry.checksum) { continue }
@@ -242,6 +243,7 @@ test "an answer for a gallery is the same as one for each picture that it should
     history.push(publication)
     check_no_merging(state, entries, publication)
     uncertain = reports.uncertain(publication)
+    table = reports.first_candidates_in(uncertain)
     clear = ranking.clear_pictures(state, history)
     for (room, reply) in round.replies {
       state = json.decode_saved<Ledger>(json.encode(state))
@@ -256,12 +258,13 @@ test "an answer for a gallery is the same as one for each picture that it should
       var by_hand = copy state
       settle.answer(edit by_hand, typed)
       if asked.is_empty() {
-        expect settle.answer(edit state, ["{gallery}={reply}"]) fails settle.Refused {
+        expect settle.answer(edit state, ["{gallery}={reply}"], table) fails settle.Refused {
           reason: "the last publish asked about no picture in {gallery}",
         }
       } else {
         skipped = if typed.size == asked.size { "" } else { ", {asked.size - typed.size} skipped" }
-        expect reports.settle_summary(settle.answer(edit state, ["{gallery}={reply}"])).lines()[0]
+        expect reports.settle_summary(settle.answer(edit state, ["{gallery}={reply}"], table))
+            .lines()[0]
           == "{gallery}: {typed.size} answered{skipped}"
       }
 

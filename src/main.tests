@@ -836,6 +836,8 @@ test "a ledger from an earlier version needs a publication before a gallery is a
       "\"bbbbbbbbbbbbbbbb\":\"{answer}\"",
     )
 
+    write_file("links/uncertain.csv", "question,about,candidate,evidence\n")
+
     // Saving the ledger for another answer doesn't hide that.
     expect run_command("settle /sea/=gone") == recorded("")
     too_early = refused(

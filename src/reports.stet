@@ -4,8 +4,10 @@ import ./address { Address }
 import ./galleries
 import ./importing
 import ./ledger { Publication }
+import ./listing { Checksum }
 import ./recognition
-import ./settle
+import ./settle { FirstCandidates }
+import ./sheet
 
 const address_columns: List<Text> = [
   "address", "gallery_address", "gallery", "file", "title", "checksum",
@@ -91,6 +93,24 @@ pub fn uncertain(publication: Publication) -> Text {
 
   for question in publication.gallery_questions { write_gallery_question(edit table, question) }
   table.take_text()
+}
+
+// Reads back what `uncertain` wrote, even if a spreadsheet has saved it since. Returns none if it
+// can't be read.
+pub fn first_candidates_in(table: Str) -> FirstCandidates? {
+  rows = sheet.read(table, ["question", "candidate"], row => {
+    (Text(sheet.cell(row, "question")), Text(sheet.cell(row, "candidate")))
+  }) catch _ {
+    return none
+  }
+
+  var firsts = FirstCandidates()
+  for (question, candidate) in rows {
+    if question.starts_with("/") { continue }
+    _ = firsts.get_or_insert(try Checksum.of(csv.unescape_formula(question)), candidate)
+  }
+
+  firsts
 }
 
 fn write_picture_question(

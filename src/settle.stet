@@ -4,7 +4,7 @@ import unicode
 import ./address { Address }
 import ./catalog { PhotoId }
 import ./galleries { Gallery }
-import ./ledger { Asked, Ledger }
+import ./ledger { Ledger }
 import ./listing { Checksum }
 
 pub data Refused { reason: Text }
@@ -12,8 +12,15 @@ pub data Refused { reason: Text }
 // How many of a gallery's pictures were answered at once, and how many were left as they were.
 pub data Answered { gallery: Address, count: Size, skipped: Size = 0 }
 
-// Records answers that are written as QUESTION=ANSWER.
-pub fn answer(edit state: Ledger, answers: [Text]) -> ignorable List<Answered> {
+// The pictures that uncertain.csv asks about, and the candidate that it lists first for each.
+pub type FirstCandidates = Map<Checksum, Address>
+
+// Records answers that are written as QUESTION=ANSWER. Only those for a whole gallery need `table`.
+pub fn answer(
+  edit state: Ledger,
+  answers: [Text],
+  table: FirstCandidates? = none,
+) -> ignorable List<Answered> {
   // An answer alone changes nobody's address, and nothing that's recorded of a gallery.
   claim identical(state.addresses, old state.addresses)
   claim identical(state.catalog, old state.catalog)
@@ -26,20 +33,22 @@ pub fn answer(edit state: Ledger, answers: [Text]) -> ignorable List<Answered> {
     state.galleries.get(used) is some(now) and now == Gallery { ..was, answer: now.answer }
   }
 
-  // No picture is answered unless its checksum is named, or a gallery that it was asked about in.
+  // No picture is answered unless its checksum is named, or a gallery that it was asked about in
+  // while the table shows the ledger's questions.
   claim every checksum, now in state.answers {
     (old state.answers).get(checksum) == now
-      or any written in answers { names(written, checksum, state.last_asked) }
+      or any written in answers { names(written, checksum, old state, table) }
   }
 
   uncertain =
     state.answers.keys().filter(checksum => state.answers[checksum] is not :lapsed).sorted()
+  is_shown = table is some(firsts) and shows_last_questions(firsts, state)
   var answered = List<Answered>()
   for written in answers {
     (question, some(reply)) = written.cut('=')
       else fail Refused { reason: "\"{written}\" isn't in the form QUESTION=ANSWER" }
-    if question.starts_with("/") and reply is "new" | "likeliest" {
-      answered.push(answer_pictures_in(edit state, as_address(question), reply))
+    if is_for_whole_gallery(written) {
+      answered.push(answer_pictures_in(edit state, as_address(question), reply, is_shown))
     } else if question.starts_with("/") {
       answer_gallery(edit state, as_address(question), reply)
     } else {
@@ -51,10 +60,18 @@ pub fn answer(edit state: Ledger, answers: [Text]) -> ignorable List<Answered> {
   answered
 }
 
-spec fn names(written: Str, checksum: Checksum, asked: Asked?) -> Bool {
+pub fn is_for_whole_gallery(written: Str) -> Bool {
+  (question, reply) = written.cut('=')
+  question.starts_with("/") and reply is some("new" | "likeliest")
+}
+
+spec fn names(written: Str, checksum: Checksum, state: Ledger, table: FirstCandidates?) -> Bool {
   (question, reply) = written.cut('=')
   if question.starts_with("/") {
-    reply is some("new" | "likeliest") and asked?.get(as_address(question))?.has(checksum) == true
+    reply is some("new" | "likeliest")
+      and state.last_asked?.get(as_address(question))?.has(checksum) == true
+      and table is some(firsts)
+      and shows_last_questions(firsts, state)
   } else {
     question != "" and checksum.starts_with(question.lower_ascii())
   }
@@ -87,10 +104,43 @@ fn find_picture(sorted: [Checksum], typed: Str) -> Checksum {
   }
 }
 
-fn answer_pictures_in(edit state: Ledger, gallery: Address, reply: Str) -> Answered {
+// The two can differ after a ledger is restored, or a publication is cut short.
+fn shows_last_questions(table: FirstCandidates, state: Ledger) -> Bool {
+  claim result == match state.last_asked {
+    none => table.is_empty()
+    some(asked) => (every _, pictures in asked {
+      every checksum, likeliest in pictures {
+        table.get(checksum) is some(first) and state.addresses.owners.get(first) == likeliest
+      }
+    })
+      and every checksum, _ in table {
+        any _, pictures in asked { pictures.has(checksum) }
+      }
+  }
+
+  asked = state.last_asked else return table.is_empty()
+  var found = Set<Checksum>()
+  for _, pictures in asked {
+    for checksum, likeliest in pictures {
+      first = table.get(checksum) else return false
+      if state.addresses.owners.get(first) != likeliest { return false }
+      found.add(checksum)
+    }
+  }
+
+  table.all((checksum, _) => found.has(checksum))
+}
+
+fn answer_pictures_in(
+  edit state: Ledger,
+  gallery: Address,
+  reply: Str,
+  is_shown: Bool,
+) -> Answered {
   claim identical(state, Ledger { ..old state, answers: state.answers })
   claim if state.last_asked?.get(gallery) is some(asked)
-      and not needs_publishing(old state, reply) {
+      and not needs_publishing(old state, reply)
+      and is_shown {
     succeeds
       and result.gallery == gallery
       and result.count == asked.count((checksum, _) => covers(reply, checksum, old state))
@@ -107,10 +157,11 @@ fn answer_pictures_in(edit state: Ledger, gallery: Address, reply: Str) -> Answe
   }
 
   if needs_publishing(state, reply) {
-    fail Refused {
-      reason: "this ledger is from an earlier version, "
-        + "so run publish again before you answer for all of {gallery}",
-    }
+    fail publish_again("this ledger is from an earlier version", gallery)
+  }
+
+  if not is_shown {
+    fail publish_again("uncertain.csv doesn't show the ledger's last questions", gallery)
   }
 
   pictures = state.last_asked?.get(gallery)
@@ -121,6 +172,10 @@ fn answer_pictures_in(edit state: Ledger, gallery: Address, reply: Str) -> Answe
   }
 
   Answered { gallery, count: covered.size, skipped: pictures.size - covered.size }
+}
+
+fn publish_again(cause: Str, gallery: Address) -> Refused {
+  Refused { reason: "{cause}, so run publish again before you answer for all of {gallery}" }
 }
 
 // Whether an earlier version asked the questions, and didn't record all that this reply needs.

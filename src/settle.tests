@@ -1,6 +1,7 @@
 import ./importing
 import ./ledger { Publication }
 import ./redirects { Rule }
+import ./reports
 import ./samples
 
 fn after(layouts: [Str]) -> Ledger {
@@ -14,8 +15,12 @@ fn publish_edits(edit state: Ledger) -> Publication {
   state.publish(samples.entries(["Sea,a,f1", "Sea,b,f2"]))
 }
 
-fn refusal(take state: Ledger, written: Str) -> Text {
-  answer(edit state, [written]) catch e { return e.reason }
+fn table_of(publication: Publication) -> FirstCandidates? {
+  reports.first_candidates_in(reports.uncertain(publication))
+}
+
+fn refusal(take state: Ledger, written: Str, table: FirstCandidates? = none) -> Text {
+  answer(edit state, [written], table) catch e { return e.reason }
   "accepted"
 }
 
@@ -106,8 +111,8 @@ test "a checksum that starts another can still be answered" {
 test "all of a gallery's pictures are answered, however its address is typed" {
   var state = after(["Sea:ab"])
   entries = samples.entries(["Край,a,f1", "Край,b,f2", "Край,a,f1"])
-  _ = state.publish(entries)
-  expect answer(edit state, ["{each("/край/", "/край", "/краи\u{306}/")}=likeliest"])
+  table = table_of(state.publish(entries))
+  expect answer(edit state, ["{each("/край/", "/край", "/краи\u{306}/")}=likeliest"], table)
     == [Answered { gallery: "/край/", count: 2 }]
   expect state.publish(entries).photo_rules
     == Map.of_pairs([("/sea/a/", Rule.moved("/край/a/")), ("/sea/b/", Rule.moved("/край/b/"))])
@@ -117,20 +122,20 @@ test "a gallery's pictures are those in the last listing, and other answers go o
   var state = after(["Sea:abc"])
   _ = state.publish(samples.entries(["Sea,a,f1", "Sea,b,f2", "Sea,c,f3"]))
   answer(edit state, ["f1=/sea/a/"])
-  _ = state.publish(samples.entries(["Sky,c,f3", "Sea,b,f4"]))
-  expect answer(edit state, ["/sea/=new"]) == [Answered { gallery: "/sea/", count: 1 }]
+  table = table_of(state.publish(samples.entries(["Sky,c,f3", "Sea,b,f4"])))
+  expect answer(edit state, ["/sea/=new"], table) == [Answered { gallery: "/sea/", count: 1 }]
   expect ["f1", "f2", "f3", "f4"].map(word => state.answers[samples.checksum(word)])
     == [:same_as(0), :lapsed, :awaited, :new]
 
-  _ = state.publish([])
-  expect refusal(state, "/sea/=new") == "the last publish asked about no picture in /sea/"
+  emptied = table_of(state.publish([]))
+  expect refusal(state, "/sea/=new", emptied) == "the last publish asked about no picture in /sea/"
 }
 
 // Publishes the listings, settles, and publishes the last one again.
 fn settled(listings: [List<Str>], answers: [Text]) -> Publication {
-  var state = Ledger.empty()
-  for rows in listings { _ = state.publish(samples.titled(rows)) }
-  answer(edit state, answers)
+  var state = Ledger.empty(), table: FirstCandidates? = none
+  for rows in listings { table = table_of(state.publish(samples.titled(rows))) }
+  answer(edit state, answers, table)
   state.publish(samples.titled(listings[listings.size - 1]))
 }
 
@@ -226,11 +231,21 @@ test "a skipped picture keeps the answer that it has" {
 
 test "only a gallery with an uncertain picture can have its pictures answered" {
   var state = after(["Sea:ab Sky:c"])
-  _ = state.publish(samples.entries(["Coast,a,f1", "Sky,c,c"]))
+  table = table_of(state.publish(samples.entries(["Coast,a,f1", "Sky,c,c"])))
   gallery = each("/sea/", "/sky/", "/moon/", "/Coast/", "/coast/a/", "/")
-  expect refusal(state, "{gallery}={each("new", "likeliest")}")
+  expect refusal(state, "{gallery}={each("new", "likeliest")}", table)
     == "the last publish asked about no picture in {gallery}"
   expect refusal(state, "f1=likeliest") == `no photograph has had the address "likeliest"`
+}
+
+test "the table reads back whatever the names, or as a spreadsheet saves it" (file: Text) {
+  var state = after(["Sea:a"])
+  checksum = samples.checksum(each("f", "1", "0", "1e"))
+  var entries = samples.entries(["Coast,x,{checksum},,a"])
+  entries[0].file = file
+  written = reports.uncertain(state.publish(entries))
+  text = each(written, "\u{feff}{written.replace("\n", "\r\n").replace(",", ";")}")
+  expect reports.first_candidates_in(text) == Map.of_pairs([(checksum, Address("/sea/a/"))])
 }
 
 test "a gallery that's called New can still be a successor" {
