@@ -10,6 +10,9 @@ test "the usual ways to write one time agree" {
     "2019-06-01T14:03:22Z",
     "2019-06-01T14:03:22.100+02:00",
     "2019-06-01 14:03:22-05:00",
+    "2019-06-01 14:03:22+0200",
+    "2019-06-01 14:03:22 -0500",
+    "2019-06-01 14:03:22.1+02",
   )
 
   expect agree("2019-06-01 14:03:22.1", "X100V", other, each("x100v", ""))
