@@ -18,6 +18,41 @@ test "the usual ways to write one time agree" {
   expect agree("2019-06-01 14:03:22.1", "X100V", other, each("x100v", ""))
 }
 
+type Hour = Int where 0 <= it < 24
+type Minute = Int where 0 <= it < 60
+
+test "a zone makes no difference, however it's written" (hour: Hour, minute: Minute) {
+  taken = "2019-06-01 14:03:22{each("", ".25")}"
+  minutes = each("", minute.zero_pad(2), ":{minute.zero_pad(2)}")
+  zone = "{each("", " ")}{each("+", "-")}{hour.zero_pad(2)}{minutes}"
+  expect parse(taken + zone, "") == parse(taken, "")
+}
+
+test "what only looks like a zone is refused" {
+  ending = each(
+    "+",
+    "+020",
+    "+02000",
+    "+2:00",
+    "+02:0",
+    "+02:",
+    "+02:00:00",
+    "+2400",
+    "+0260",
+    "+02x0",
+    "+-2",
+    "+ 02",
+    "+02 00",
+    "  +02",
+    " 0200",
+    " Z",
+    "Z02",
+    " .5+02",
+  )
+
+  expect parse("2019-06-01 14:03:22{ending}", "") fails NotATime {}
+}
+
 test "another second, frame or camera doesn't agree" {
   expect not agree("2019-06-01 14:03:22", "", "2019-06-01 14:03:23", "")
   expect not agree("2019-06-01 14:03:22.00", "", "2019-06-01 14:03:22.40", "")
