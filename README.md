@@ -150,7 +150,7 @@ A UTF-8 CSV with a row for each picture in each gallery. Other columns are ignor
 | `gallery`, `file` | Required. |
 | `checksum` | Required: 16 or more hex digits, such as the file's SHA-256. |
 | `title` | Names the address. Without one, the file's name does. |
-| `taken`, `camera` | The capture details. A time is written as `2019-06-01 04:10:07`, or as EXIF has it. Include fractions of a second if you have them, since they tell a burst's frames apart. |
+| `taken`, `camera` | The capture details. A time is written as `2019-06-01 04:10:07`, or as EXIF has it. Include fractions of a second if you have them, since they tell a burst's frames apart. A zone is ignored. It may be `Z`, or `+02:00`, `+0200` or `+02` with either sign, directly or after one space. |
 | `former_name` | What the file used to be called. |
 
 ## Commands and files

@@ -25,7 +25,7 @@ pub fn parse(taken: Str, camera: Str) -> Capture? {
 
   // The zone is dropped, since some programs add one and others don't.
   rest = taken[19..]
-  zone_start = rest.find_in(ascii_set("Z+-")) else rest.size
+  zone_start = rest.find_in(ascii_set(" Z+-")) else rest.size
   if not is_zone(rest[zone_start..]) { fail NotATime {} }
   Capture {
     second: "{date} {clock}",
@@ -34,8 +34,21 @@ pub fn parse(taken: Str, camera: Str) -> Capture? {
   }
 }
 
+// An offset is written +02:00, +0200 or +02, and may follow one space.
 fn is_zone(text: Str) -> Bool {
-  text is "" | "Z" or (text.size == 6 and time.TimeOfDay.parse(text[1..]) is not none)
+  if text is "" | "Z" { return true }
+  if text.strip_prefix("Z") is some(rest) { return is_hours_and_minutes(rest) }
+  signed = text.trim_prefix(" ")
+  offset = signed.strip_prefix("+") else signed.strip_prefix("-") else return false
+  match offset.size {
+    2 => is_hours_and_minutes("{offset}:00")
+    4 => is_hours_and_minutes("{offset[..2]}:{offset[2..]}")
+    else => is_hours_and_minutes(offset)
+  }
+}
+
+fn is_hours_and_minutes(text: Str) -> Bool {
+  text.size == 5 and time.TimeOfDay.parse(text) is not none
 }
 
 fn parse_fraction(text: Str) -> Text? {
