@@ -331,8 +331,8 @@ fn record_plainly_new(edit known: Catalog, pictures: [Picture]) {
       continue
     }
 
-    found = candidates(picture, known.photos, archive)
-    prove if found.first() is some(first) {
+    found = any_candidate(picture, known.photos, archive)
+    prove if found is some(first) {
       first.photo < (old known).photos.size
         and is_candidate(
           picture,
@@ -341,9 +341,9 @@ fn record_plainly_new(edit known: Catalog, pictures: [Picture]) {
         )
     }
 
-    prove found.is_empty() or has_candidate(picture, old known, pictures)
+    prove found is none or has_candidate(picture, old known, pictures)
     spec before = known.pictures
-    if found.is_empty() { known.record(picture) }
+    if found is none { known.record(picture) }
     prove every done in strangers {
       if has_recorded_twin(done, strangers, before) {
         has_recorded_twin(done, strangers, known.pictures)
@@ -423,12 +423,33 @@ fn candidates(picture: Picture, photos: [Photo], archive: Archive) -> List<Candi
     }
   }
 
-  archive.related_to(picture).filter_map(id => {
-    found = Clues.between(picture, photos[id])
-    standing = archive.standing(id, photos[id])
-    if not clues.is_candidate(standing, found.capture, found.name) { return none }
-    Candidate { photo: id, clues: found, standing }
-  })
+  archive.related_to(picture).filter_map(id => archive.as_candidate(picture, id, photos[id]))
+}
+
+// Stops at the first, since hundreds of photographs may share a name.
+fn any_candidate(picture: Picture, photos: [Photo], archive: Archive) -> Candidate? {
+  claim if result is some(found) {
+    photos.get(found.photo) is some(photo)
+      and is_candidate(picture, photo, archive.listed.has(found.photo))
+      and archive.has_indexed(found.photo)
+  } else {
+    every id, photo in photos {
+      not (archive.can_find(id, photo) and is_candidate(picture, photo, archive.listed.has(id)))
+    }
+  }
+
+  for id in archive.related_to(picture) {
+    if archive.as_candidate(picture, id, photos[id]) is some(found) { return found }
+  }
+
+  none
+}
+
+fn Archive.as_candidate(self, picture: Picture, id: PhotoId, photo: Photo) -> Candidate? {
+  found = Clues.between(picture, photo)
+  standing = @standing(id, photo)
+  if not clues.is_candidate(standing, found.capture, found.name) { return none }
+  Candidate { photo: id, clues: found, standing }
 }
 
 // The photographs that are worth comparing with a picture.
