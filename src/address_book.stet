@@ -80,6 +80,10 @@ pub fn AddressBook.assign(
     and every page in pages { address.is_gallery(page.entry.gallery_address) }
   for page in pages {
     invariant if is_proper { @has_photo_addresses() and numbering.has_photo_addresses() }
+    invariant @has_noted(live, old self)
+    invariant every used, placed in live {
+      not is_kept_from(placed.entry.checksum, used, old @last_shown, wishes)
+    }
 
     wanted = page.plain_address()
     file = page.entry.checksum
@@ -99,6 +103,7 @@ pub fn AddressBook.assign(
     live[given] = page
   }
 
+  prove every _, page in live { wishes.has((page.entry.checksum, page.plain_address())) }
   live
 }
 

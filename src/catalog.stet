@@ -86,6 +86,17 @@ pub spec fn Catalog.adds_to(self, earlier: Catalog, listed: [Picture]) -> Bool {
     and every id, photo in @photos { earlier.photos.get(id) == photo or @is_listed(id, listed) }
 }
 
+// Whether no photograph has come to agree with any more capture details.
+spec fn Catalog.agrees_as(self, earlier: Catalog) -> Bool {
+  every id, photo in @photos {
+    every details: Capture {
+      if photo.ever_agreed(details) {
+        earlier.photos.get(id) is some(was) and was.ever_agreed(details)
+      }
+    }
+  }
+}
+
 pub fn Catalog.empty() -> Catalog { Catalog { photos: [], pictures: Map() } }
 
 // Notes a picture's details. One that isn't known yet becomes an export of `same_as`, or else a new
@@ -132,8 +143,19 @@ pub fn Catalog.record(edit self, picture: Picture, same_as: PhotoId? = none) {
 
 // A photograph with no recorded picture in this listing keeps the last names that it has.
 pub fn Catalog.note_last_names(edit self, listed: [Picture]) {
+  claim identical(@pictures, old @pictures)
+  claim @photos.size == (old @photos).size
+  claim every id, photo in @photos {
+    photo == Photo { ..(old @photos)[id], last_names: photo.last_names }
+      and (photo == (old @photos)[id] or @is_listed(id, listed))
+  }
+
+  claim @agrees_as(old self)
+
   var shown = Map<PhotoId, List<Name>>()
   for picture in listed {
+    invariant every id, _ in shown { @is_listed(id, listed) }
+
     id = @pictures.get(picture.checksum) else continue
     for name in picture.names { shown.get_or_insert(id, []).push_unique(name) }
   }
@@ -150,6 +172,8 @@ pub fn Catalog.withdraw_all_but(edit self, kept: Set<PhotoId>) -> List<PhotoId> 
   claim every id, photo in @photos {
     photo == Photo { ..(old @photos)[id], is_withdrawn: not kept.has(id) }
   }
+
+  claim @agrees_as(old self)
 
   var newly_withdrawn = List<PhotoId>()
   for id, edit photo in @photos {

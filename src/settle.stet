@@ -119,16 +119,11 @@ fn shows_last_questions(table: FirstCandidates, state: Ledger) -> Bool {
   }
 
   asked = state.last_asked else return table.is_empty()
-  var found = Set<Checksum>()
-  for _, pictures in asked {
-    for checksum, likeliest in pictures {
-      first = table.get(checksum) else return false
-      if state.addresses.owners.get(first) != likeliest { return false }
-      found.add(checksum)
-    }
-  }
-
-  table.all((checksum, _) => found.has(checksum))
+  checksums = Set.of(asked.values().flat_map(pictures => pictures.keys()))
+  table.all((checksum, _) => checksums.has(checksum))
+    and asked.all((_, pictures) => pictures.all((checksum, likeliest) => {
+      table.get(checksum) is some(first) and state.addresses.owners.get(first) == likeliest
+    }))
 }
 
 fn answer_pictures_in(
