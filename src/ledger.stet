@@ -203,6 +203,9 @@ pub fn Ledger.publish(edit self, entries: [Entry]) -> Publication {
     none => result.picture_questions.is_empty() and not @has_uncertain_pictures()
   }
 
+  // `likeliest` may not pick between tied candidates, or give one photograph to two pictures.
+  claim if @last_clear is some(clear) { recognition.are_clear(clear, result.picture_questions) }
+
   // No answer is made up, and none is dropped before it's used.
   claim recognition.keeps_answers(@answers, old @answers, @catalog)
 

@@ -136,6 +136,7 @@ pub fn recognize(
   claim are_rightly_held(result, (old known).photos, known, pictures)
   claim are_rightly_doubted(result.doubted, result.questions, known.photos)
   claim every id in result.held { result.doubted.has(id) }
+  claim are_clear(result.clear, result.questions)
 
   record_known_and_answered(edit known, answers, pictures)
   record_sure_matches(edit known, answers, pictures)
@@ -367,19 +368,24 @@ fn record_plainly_new(edit known: Catalog, pictures: [Picture]) {
 }
 
 fn ask_about_the_rest(known: Catalog, pictures: [Picture]) -> Doubts {
-  proved require have_candidates(known, pictures)
+  proved require are_distinct(pictures), have_candidates(known, pictures)
   claim result.questions.map(question => question.picture) == unknown(known, pictures)
   claim every question in result.questions { has_grounds(question, known.photos) }
   claim are_rightly_held(result, known.photos, known, pictures)
   claim are_rightly_doubted(result.doubted, result.questions, known.photos)
   claim every id in result.held { result.doubted.has(id) }
+  claim are_clear(result.clear, result.questions)
 
   archive = Archive.new(known, pictures)
   var doubts = Doubts {}
 
   // Ties are counted among all the candidates, and not just those that are shown.
   var outright = Map<Checksum, PhotoId>(), times_first = Map<PhotoId, Int>()
-  for picture in unknown(known, pictures) {
+  strangers = unknown(known, pictures)
+  prove are_distinct(strangers)
+  for at, picture in strangers {
+    invariant doubts.questions.map(question => question.picture) == strangers[..at]
+    invariant every later in strangers[at..] { not outright.has(later.checksum) }
     invariant every id: PhotoId {
       doubts.doubted.has(id)
         == (known.photos.get(id) is some(photo) and any question in doubts.questions {
@@ -389,6 +395,12 @@ fn ask_about_the_rest(known: Catalog, pictures: [Picture]) -> Doubts {
 
     invariant are_rightly_doubted(doubts.doubted, doubts.questions, known.photos)
     invariant every question in doubts.questions { has_grounds(question, known.photos) }
+    invariant are_counted(times_first, doubts.questions)
+    invariant every question in doubts.questions {
+      if outright.get(question.picture.checksum) is some(id) {
+        question.first_photo() == id and question.has_no_tie()
+      }
+    }
 
     var found = candidates(picture, known.photos, archive)
 
@@ -397,8 +409,8 @@ fn ask_about_the_rest(known: Catalog, pictures: [Picture]) -> Doubts {
     prove not found.is_empty() by { unfold has_candidate(picture, known, pictures) 1 }
     doubts.doubted.extend(found.map(candidate => candidate.photo))
     found.sort_by_int(candidate => candidate.rank())
-    firsts = found[..found.partition_point(candidate => candidate.rank() == found[0].rank())]
-    for first in firsts { times_first.increment(first.photo) }
+    firsts = tied_for_first(found)
+    count_each(edit times_first, firsts)
     if firsts is [only] and only.standing is not :listed { outright[picture.checksum] = only.photo }
 
     likeliest = copy found.first_items(candidates_shown)
@@ -408,6 +420,27 @@ fn ask_about_the_rest(known: Catalog, pictures: [Picture]) -> Doubts {
   doubts.held = doubts.doubted.filter(id => archive.standing(id, known.photos[id]) is :missing)
   doubts.clear = Set.of(outright.filter((_, id) => times_first[id] == 1).keys())
   doubts
+}
+
+fn tied_for_first(sorted: [Candidate]) -> [Candidate] {
+  proved require not sorted.is_empty()
+  proved require every at, later in sorted {
+    every before in 0..at { sorted[before].rank() <= later.rank() }
+  }
+
+  claim result.first() == sorted[0]
+  claim every at in result.size..sorted.size { sorted[0].rank() < sorted[at].rank() }
+
+  sorted[..(sorted.find_where(candidate => candidate.rank() > sorted[0].rank()) else sorted.size)]
+}
+
+fn count_each(edit counts: Map<PhotoId, Int>, found: [Candidate]) {
+  claim every id: PhotoId { (counts.get(id) else 0) >= ((old counts).get(id) else 0) }
+  claim every candidate in found {
+    (counts.get(candidate.photo) else 0) > ((old counts).get(candidate.photo) else 0)
+  }
+
+  for candidate in found { counts.get_or_insert(candidate.photo, 0) += 1 }
 }
 
 fn candidates(picture: Picture, photos: [Photo], archive: Archive) -> List<Candidate> {

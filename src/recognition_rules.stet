@@ -12,6 +12,26 @@ pub spec fn has_grounds(question: Question, photos: [Photo]) -> Bool {
   }
 }
 
+spec fn Question.first_photo(self) -> PhotoId? { @likeliest.first()?.photo }
+
+spec fn Question.has_no_tie(self) -> Bool {
+  every at in 1..@likeliest.size { @likeliest[0].rank() < @likeliest[at].rank() }
+}
+
+// Whether giving these pictures their first candidates picks between no tied ones, and takes none
+// that's first for another picture.
+pub spec fn are_clear(clear: Set<Checksum>, questions: [Question]) -> Bool {
+  opaque
+  every question in questions {
+    if clear.has(question.picture.checksum) {
+      question.has_no_tie() and every other in questions {
+        other.picture.checksum == question.picture.checksum
+          or other.first_photo() != question.first_photo()
+      }
+    }
+  }
+}
+
 pub spec fn keeps_answers(
   now: Map<Checksum, Answer>,
   was: Map<Checksum, Answer>,
