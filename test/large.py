@@ -121,3 +121,34 @@ run("settle", "/archive/=/trip-0/")
 publish(most, lambda photo: f"Trip {photo // 100}", export=2)
 shutil.copy("backup.json", "links/ledger.json")
 run("import", "old.csv", code=2)
+
+
+# Every photograph gets a second export, which has the same title.
+def publish_exports(gallery, exports, code=0):
+    with open("listing.csv", "w", encoding="utf-8") as file:
+        file.write("gallery,file,title,checksum\n")
+        for export in exports:
+            for photo in range(PHOTOS // 2):
+                file.write(f"{gallery},{photo}.jpg,Untitled,{checksum(photo, export)}\n")
+    run("publish", "listing.csv", code=code)
+    return {row["address"]: row["checksum"] for row in table("addresses")}
+
+
+shutil.rmtree("links")
+run("init")
+publish_exports("Sea", [1])
+publish_exports("Sea", [1, 2], code=1)
+
+# Their candidates are still listed, so likeliest skips them all.
+run("settle", "/sea/=likeliest")
+assert len(publish_exports("Sea", [1, 2], code=1)) == PHOTOS // 2
+answers = [f"{row['question'][:16]}={row['candidate']}" for row in table("uncertain")]
+for start in range(0, len(answers), 10_000):
+    run("settle", *answers[start : start + 10_000])
+
+# Each file keeps its links when the rows are swapped, and when the gallery is renamed.
+in_sea = publish_exports("Sea", [1, 2])
+assert publish_exports("Sea", [2, 1]) == in_sea
+in_coast = publish_exports("Coast", [2, 1])
+targets = {row["from"]: row["to"] for row in table("redirects")}
+assert {address: in_coast[targets[address]] for address in in_sea} == in_sea
