@@ -2,7 +2,7 @@
 
 ## Open questions
 - **Should an export keep its number when the plain address falls free?** Colour is at /sea/dawn/ and mono at /sea/dawn-2/. If the colour one is retitled, misses a listing or is exported again, the mono one moves to /sea/dawn/, as it always did. Now it also stays there when the colour one is back. Keeping the number would prevent that, but the ticket only protects an export that's still listed with the same gallery and title.
-- **Should `likeliest` skip a picture whose first candidate she has given to another picture by checksum?** It only does if that photograph is the other picture's first candidate too, since it goes by the last `publish` and not by the answers since. Otherwise the two become exports of one photograph, one by her own answer.
+- **Should `likeliest` skip a picture whose first candidate another answer has already taken?** That may be an answer by checksum, or any that's waiting for a picture that has left the listing. It only does if the last `publish` asked about the other picture and had that photograph first for it too. Otherwise the two become exports of one photograph.
 
 ## Rules that must always hold
 1. An address once used for a photograph is never given to a different one.
@@ -56,7 +56,7 @@
 - A table is in its usual form if it's UTF-8 CSV with its usual header and that many cells in every row. Only its columns of addresses are compared with the ledger, and only the cells there that look like /gallery/ or /gallery/picture/, or in `from` like an imported address. A table that can't be opened stops `publish` and `import`.
 - A ledger is also older than its tables if it has only imported an address that they have as a page or a destination, or if an address that they redirect is waiting or was imported as gone.
 - In an imported address, `http://` and `https://` may be in any case. An escape that isn't part of a non-ASCII character's UTF-8, like `%20` or `%E9`, is kept. Spaces and control characters include Unicode's, and those that come from decoding.
-- A target's host and escapes are read as an address's are, but it needs its last slash. A gallery's has to be one that `publish` could give, so `/Sea/` is refused. An address that was only imported isn't a target.
+- A target's host and escapes are read as an address's are, but it needs its last slash. A gallery's has to be one that `publish` could give, so `/Sea/` is refused. An address that was only imported doesn't name its owner. It's read as a gallery's if it has that form, and otherwise refused.
 - Two targets are the same if they name one photograph, by any of its published checksums or addresses.
 - Mending `/a` also mends `/a/` if both were imported, even when the file only names one of them.
 - An address that was imported for a gallery isn't a gallery's address. So with `/albums/` imported for `/sea/`, `/albums/42.html` leads to its photograph's first page, and not to the one in Sea.

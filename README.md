@@ -198,6 +198,39 @@ An older ledger would give the newer addresses out again. So `publish` and `impo
   - If nothing counts, nothing is on hold and no photograph that left is shown, the gallery is gone.
   - A ledger from a version that didn't record departures still opens, with its addresses, answers and successors. But photographs that had already left a gallery under that version don't count for it, and raise no question about it.
 
+## Limits
+
+Each of these can cost a link. A wrong match or a wrong `new` is final once it's published, so read a dry run's `withdrawn:` lines first.
+
+**Pictures**
+- Titles are no clue. An undated file that's edited and renamed is new, unless it has a `former_name`. Give that with its extension, or `St.Ives` isn't taken for `St.Ives.jpg`.
+- An unseen frame with a photograph's second and file name takes its links unasked. So does a frame that you answered `new`, if you export it again and drop its rival before the next `publish`.
+- A photograph that's gone comes back as new if it's exported again with a corrected clock. That's so even if it was asked about, and then left out of one listing.
+- An undated scan that's in two galleries is new if you export one copy again and rename that copy's gallery in the same publication.
+
+**Answers**
+- If two undated files swap names in an export, `likeliest` swaps their links.
+- `likeliest` goes by the last `publish` alone. It can pick a photograph that you've given to another picture by checksum, or by an earlier answer that's still waiting for its picture to be listed. The two then become exports of it.
+- `uncertain.csv` is only compared for its pictures and their first candidates. A restored ledger can still differ in which ones tie, or which gallery they're in.
+- A gallery's answer replaces an earlier one by checksum, and doesn't say so.
+- A gallery that's typed without its first slash is read as a checksum, so `35=new` doesn't answer for `/35/`.
+
+**Several exports of one photograph**
+- An export that's retitled, replaced or left out of one listing can lose its address to another export with that gallery and title. It doesn't get it back while that one stays. If all are replaced at once, their rows' order decides.
+- A link goes by the photograph alone, and may open any export, if the file that it last showed has no page. So does one that has only been imported, or that only an earlier version has shown.
+- An earlier version's ledger doesn't know which export is where, so publish once before you reorder or move them.
+
+**Galleries.** `settle` can mend these, but the summary doesn't name a gallery that's marked gone or given a successor, so look in `redirects.csv`.
+- A retired gallery still leads to another for their shared cards, if those outnumber its withdrawn last pictures. One card is enough if its own pictures were withdrawn earlier. A successor that an earlier version chose for a card is kept.
+- A gallery that's taken down, and later published under another name, keeps leading to a gallery that showed most of its pictures meanwhile.
+- Renaming an "All work" gallery can capture the link of another that's renamed in the same publication and loses a picture.
+- A renamed gallery's old address is gone once all of its pictures have been replaced, though the gallery is live.
+
+**Imports and ledgers**
+- Importing `/sea/rock/index.html` doesn't reserve `/sea/rock/`, so import both.
+- A target like `/first-light/` is read as a gallery, even if it was imported for a picture. Its address waits, and is gone until you mend it.
+- Some wrong ledgers pass the check against the tables: one from another computer that gave the same addresses to other pictures, a backup from before a question was asked, or an older one beside an `addresses.csv` that's cut short.
+
 ## What's proved, and what's only tested
 
 The proofs cover what the commands work out, from any ledger and any listing. Reading those from their files, and writing the result to the ledger and the tables, are only tested.
