@@ -242,8 +242,10 @@ A *picture* is one exported file, and a *photograph* is all the pictures that th
 - Every address that `publish` has given is live or has a rule, and never both. No gallery's address is a photograph's.
 - A photograph's redirect goes straight to a live page of that photograph, and a gallery's to a gallery with a live page.
 - A photograph's old address is gone exactly when the photograph has no page and isn't on hold.
+- Each address remembers the file that it last showed. While that export of its photograph has a page, the address redirects to no other file.
+- No other export takes the address while that file has a row whose gallery and title give it, with or without a number.
 
-Only tested: how an address is spelled and numbered, and which of a photograph's pages a link prefers.
+Only tested: how an address is spelled and numbered, that an export gets its own number again, and which gallery's page a link prefers.
 
 **Imported addresses**
 - An imported address never shows or leads to any photograph but the one that it was imported for, or that its picture turned out to be. A publication doesn't change its owner, unless a gallery takes one that was imported for a gallery or as gone.
@@ -270,12 +272,12 @@ A photograph's capture details are its latest ones, and it shares a second with 
 
 **Answers for a whole gallery**
 - A publication remembers, for each gallery, exactly the pictures that it asked about and that are listed there, each with its question's first candidate.
-- An answer for a gallery gives each of those pictures `new` or that candidate, counts them, and touches no other picture. It's refused exactly when none is remembered for that gallery.
+- It marks a picture as clear only if that candidate outranks the others that its question shows, and isn't listed first for any other picture.
+- `new` for a gallery answers all of those pictures, and `likeliest` gives just the clear ones their candidates. Each counts what it answered and skipped, and touches no other picture.
+- It's refused exactly when no picture is remembered for that gallery, an earlier version didn't record what it needs, or the pictures and first candidates that were read from `uncertain.csv` aren't just the remembered ones.
 - `settle` changes a picture's answer only if it's given the start of its checksum, or `new` or `likeliest` for a gallery that it's remembered under. If it refuses an answer, it saves nothing.
 
-Only tested: that `settle` reads each answer as it was typed and records them all in the order given, what it prints, and the order of a question's candidates. Nothing proves that the first candidate is the right photograph.
-
-`settle` goes by the questions that the ledger remembers, and doesn't read `uncertain.csv`. That the two agree is only tested. They can differ after you restore a ledger or a `publish` is cut short, so `publish` again before you answer.
+Only tested: that `settle` reads each answer as it was typed and records them all in the order given, what it prints, how it reads `uncertain.csv`, and that candidates are ranked by the six tests. So is that `likeliest` skips a candidate that's still listed or only ties for another picture, and skips nothing else. Nothing proves that the first candidate is the right photograph.
 
 **Galleries**
 - A gallery's record keeps every photograph that it has shown, as one of its last pictures or as one that left, with the other galleries that showed it then. No publication puts a photograph on it twice. A record from a version that didn't note departures starts from its last pictures.
@@ -298,6 +300,6 @@ Only tested: that `settle` reads each answer as it was typed and records them al
 - The ledger is only loaded and saved, and the tables written, under a lock that a run takes once. That the lock keeps other runs out is only tested.
 - `settle` changes no address, import, photograph or gallery's record.
 
-**Tests** also cover kills and power cuts, and pairs of commands at once. Random editing histories are checked against what the photographer really did, and against models of importing and of the rule for successors, and their successors against those that the answers would have given beforehand. Random listings of lookalikes have to give the same tables when they're published again, and be settled by answering their questions. Answers for whole galleries in them are compared with answers typed by checksum from `uncertain.csv`. Other listings have their clocks corrected, and are checked against every time that each photograph was listed with. Ledgers are restored from any point in a random history. A script takes 50,000 photographs through the built program, where a publication typically takes a second, and importing 50,000 addresses less. A publication takes about ten when every picture is a question, and far longer if thousands share one file name or one second.
+**Tests** also cover kills and power cuts, and pairs of commands at once. Random editing histories are checked against what the photographer really did, and against models of importing and of the rule for successors, and their successors against those that the answers would have given beforehand. Random listings of lookalikes have to give the same tables when they're published again, and be settled by answering their questions. Their candidates' order and what `likeliest` skips are checked against a model, and answers for whole galleries against answers typed by checksum from `uncertain.csv`. Several exports of a photograph are moved about at random, and each link is checked against the file that it last showed. Other listings have their clocks corrected, and are checked against every time that each photograph was listed with. Ledgers are restored from any point in a random history. A script takes 50,000 photographs through the built program, where a publication typically takes a second, and importing 50,000 addresses less. A publication takes about ten when every picture is a question, and far longer if thousands share one file name or one second.
 
-**Checked on every run:** that the ledger is readable, that its parts list the same photographs, that it doesn't mix up the addresses of galleries and photographs, and that each imported address has a target.
+**Checked on every run:** that the ledger is readable, that its parts list the same photographs, that the file each address last showed is an export of its own photograph, that it doesn't mix up the addresses of galleries and photographs, and that each imported address has a target.
