@@ -216,7 +216,7 @@ Each of these can cost a link. A wrong match or a wrong `new` is final once it's
 - A gallery that's typed without its first slash is read as a checksum, so `35=new` doesn't answer for `/35/`.
 
 **Several exports of one photograph**
-- An export that's retitled, replaced or left out of one listing can lose its address to another export with that gallery and title. It doesn't get it back while that one stays. If all are replaced at once, their rows' order decides.
+- An export may move up to an address that another has given up. So one that's retitled, replaced or left out of one listing can lose its address to another export with that gallery and title. It doesn't get it back while that one stays. If all are replaced at once, their rows' order decides.
 - A link goes by the photograph alone, and may open any export, if the file that it last showed has no page. So does one that has only been imported, or that only an earlier version has shown.
 - An earlier version's ledger doesn't know which export is where, so publish once before you reorder or move them.
 
