@@ -230,6 +230,8 @@ Each of these can cost a link. A wrong match or a wrong `new` is final once it's
 - Importing `/sea/rock/index.html` doesn't reserve `/sea/rock/`, so import both.
 - A target like `/first-light/` is read as a gallery, even if it was imported for a picture. Its address waits, and is gone until you mend it.
 - Some wrong ledgers pass the check against the tables: one from another computer that gave the same addresses to other pictures, a backup from before a question was asked, or an older one beside an `addresses.csv` that's cut short.
+- A question or a `withdrawn:` line may call a photograph by an address that it gave up long ago. One that has no page goes by the newest address that it was given, and not the one that it last had.
+- One picture in thousands of galleries makes the ledger very large. A title card in 2,000 galleries took one from 22 MB to 262 MB.
 
 ## What's proved, and what's only tested
 
