@@ -8,57 +8,63 @@ import ./samples
 import ./settle
 
 // Publishes the first row, and then the others beside it, as more exports of the same photograph.
-fn with_exports(rows: [Str]) -> Ledger {
+fn with_exports(rows: [Text]) -> Ledger {
   var state = Ledger.empty()
-  first = state.publish(samples.titled(rows[..1])).pages.keys()[0]
-  asked = state.publish(samples.titled(rows)).picture_questions
+  first = state.publish(samples.entries(rows[..1])).pages.keys()[0]
+  asked = state.publish(samples.entries(rows)).picture_questions
   settle.answer(edit state, asked.map(question => "{question.picture.checksum}={first}"))
-  _ = state.publish(samples.titled(rows))
+  _ = state.publish(samples.entries(rows))
   state
 }
 
 // Returns each row's address, with spaces between them.
-fn live_after(edit state: Ledger, rows: [Str]) -> Text {
-  state.publish(samples.titled(rows)).pages.keys().join(" ")
+fn live_after(edit state: Ledger, rows: [Text]) -> Text {
+  state.publish(samples.entries(rows)).pages.keys().join(" ")
 }
 
 test "a link to one of two exports leads to that export, while it has a page" {
-  var state = with_exports(["Sea,1,Dawn,a", "Sea,1,Mono,b"])
+  var state = with_exports(["Sea,1 as Dawn,a", "Sea,1 as Mono,b"])
   for (rows, target) in [
-    (samples.titled(["Coast,1,Dawn,a", "Coast,1,Mono,b"]), "/coast/mono/"),
-    (samples.titled(["Best,1,Mono,b", "Coast,1,Dawn,a", "Coast,1,Grey,b"]), "/coast/grey/"),
-    (samples.titled(["Sea,1,Dawn,a", "Best,1,Mono,b"]), "/best/mono/"),
-    (samples.titled(["Best,1,Dawn,a", "Sea,1,Dawn,a"]), "/sea/dawn/"),
-    (samples.titled(["Sea,1,Dawn,a", "Best,1,Mono,b"]), "/best/mono/"),
+    (samples.entries(["Coast,1 as Dawn,a", "Coast,1 as Mono,b"]), "/coast/mono/"),
+    (
+      samples.entries(["Best,1 as Mono,b", "Coast,1 as Dawn,a", "Coast,1 as Grey,b"]),
+      "/coast/grey/",
+    ),
+    (samples.entries(["Sea,1 as Dawn,a", "Best,1 as Mono,b"]), "/best/mono/"),
+    (samples.entries(["Best,1 as Dawn,a", "Sea,1 as Dawn,a"]), "/sea/dawn/"),
+    (samples.entries(["Sea,1 as Dawn,a", "Best,1 as Mono,b"]), "/best/mono/"),
   ] {
     expect state.publish(rows).photo_rules["/sea/mono/"] == :moved(target)
   }
 }
 
 test "two exports with one title keep their addresses when their rows are swapped" {
-  var state = with_exports(["Sea,1,Dawn,a", "Sea,1,Dawn,b"])
-  expect live_after(edit state, ["Sea,1,Dawn,b", "Sea,1,Dawn,a"]) == "/sea/dawn-2/ /sea/dawn/"
+  var state = with_exports(["Sea,1 as Dawn,a", "Sea,1 as Dawn,b"])
+  expect live_after(edit state, ["Sea,1 as Dawn,b", "Sea,1 as Dawn,a"]) == "/sea/dawn-2/ /sea/dawn/"
 }
 
 test "an export isn't given another's numbered address, or one that ends like it" {
-  var state = with_exports(["Sea,1,Dawn,a", "Sea,1,Dawn,b", "Sea,1,Dawn 3,c", "Sea,1,Other,d"])
-  rows: List<Str> = [
-    "Sea,1,Dawn 2,d", "Sea,1,Dawn,d", "Sea,1,Dawn 3,c", "Sea,1,Dawn,b", "Sea,1,Dawn,a",
+  var state =
+    with_exports(["Sea,1 as Dawn,a", "Sea,1 as Dawn,b", "Sea,1 as Dawn 3,c", "Sea,1 as Other,d"])
+  rows: List<Text> = [
+    "Sea,1 as Dawn 2,d", "Sea,1 as Dawn,d", "Sea,1 as Dawn 3,c", "Sea,1 as Dawn,b",
+    "Sea,1 as Dawn,a",
   ]
   expect live_after(edit state, rows)
     == "/sea/dawn-2-2/ /sea/dawn-4/ /sea/dawn-3/ /sea/dawn-2/ /sea/dawn/"
 }
 
 test "an export may take the address of one that's withdrawn or has another title" {
-  var state = with_exports(["Sea,1,Dawn,a", "Sea,1,Dawn,b"])
-  expect live_after(edit state, ["Sea,1,Dawn,b", "Sea,1,Colour,a"]) == "/sea/dawn/ /sea/colour/"
-  expect live_after(edit state, ["Sea,1,Colour,b"]) == "/sea/colour/"
+  var state = with_exports(["Sea,1 as Dawn,a", "Sea,1 as Dawn,b"])
+  expect live_after(edit state, ["Sea,1 as Dawn,b", "Sea,1 as Colour,a"])
+    == "/sea/dawn/ /sea/colour/"
+  expect live_after(edit state, ["Sea,1 as Colour,b"]) == "/sea/colour/"
 }
 
 test "the number that an export has moved up from still leads to it" {
-  var state = with_exports(["Sea,1,Dawn,a", "Sea,1,Dawn,b"])
-  expect live_after(edit state, ["Sea,1,Dawn,b"]) == "/sea/dawn/"
-  publication = state.publish(samples.titled(["Sea,1,Dawn,a", "Sea,1,Dawn,b"]))
+  var state = with_exports(["Sea,1 as Dawn,a", "Sea,1 as Dawn,b"])
+  expect live_after(edit state, ["Sea,1 as Dawn,b"]) == "/sea/dawn/"
+  publication = state.publish(samples.entries(["Sea,1 as Dawn,a", "Sea,1 as Dawn,b"]))
   expect publication.pages.keys() == ["/sea/dawn-3/", "/sea/dawn/"]
   expect publication.photo_rules["/sea/dawn-2/"] == :moved("/sea/dawn/")
 }
@@ -90,7 +96,7 @@ fn Visit.apply(self, edit rows: List<Row>) {
 }
 
 fn entries_for(rows: [Row]) -> List<Entry> {
-  rows.flat_map(row => samples.titled(["{row.room},{row.file},{row.title.text},{row.file}"]))
+  samples.entries(rows.map(row => "{row.room},{row.file} as {row.title.text},{row.file}"))
 }
 
 // `last_rows` has the row that each address showed before this publication.
@@ -123,9 +129,9 @@ fn check_redirects(publication: Publication, last_rows: Map<Address, Entry>, sta
 }
 
 test "a link stays with the file that it last showed, through any history" (visits: Visits) {
-  exports: List<Str> = ["Sea,1,Dawn,a", "Sea,1,Dawn,b", "Sea,1,Mono,c"]
+  exports: List<Text> = ["Sea,1 as Dawn,a", "Sea,1 as Dawn,b", "Sea,1 as Mono,c"]
   var state = with_exports(exports), last_rows = Map<Address, Entry>()
-  var publication = state.publish(samples.titled(exports))
+  var publication = state.publish(samples.entries(exports))
   var rows: List<Row> = [
     Row { room: :sea, title: :dawn, file: :a },
     Row { room: :sea, title: :dawn, file: :b },

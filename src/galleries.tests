@@ -4,7 +4,7 @@ import ./samples
 import ./settle
 
 // Publishes each layout in turn, and returns the last one's rule for /sea/.
-fn sea_after(layouts: [Str]) -> Rule? {
+fn sea_after(layouts: [Text]) -> Rule? {
   var state = Ledger.empty(), rule: Rule? = none
   for layout in layouts {
     rule = state.publish(samples.layout(layout)).gallery_rules.get("/sea/")
@@ -78,7 +78,7 @@ test "an earlier photograph doesn't count for a gallery that it was already in" 
 }
 
 test "a gallery that was moved by copying is on hold while any of the copies is shown" {
-  copied: List<Str> = ["Sea:abc", "Sea:abc Coast:ab", "Sea:c Coast:ab"]
+  copied: List<Text> = ["Sea:abc", "Sea:abc Coast:ab", "Sea:c Coast:ab"]
   expect sea_after(copied + ["Coast:ab"]) == :on_hold
   expect sea_after(copied + ["Coast:ab", "Coast:d"]) == :gone
   expect sea_after(copied + ["", "Coast:b"]) == :on_hold
@@ -119,7 +119,7 @@ test "a photograph's link prefers its gallery's successor" {
 
 // Like `sea_after`, from "Sea:abcd" and then `before`, with more rows in the last listing. The row
 // Sea,a,f is an uncertain match for the photograph a.
-fn sea_with_doubts(layout: Str, doubtful: [Str], before: Str = "Sea:abcd") -> Rule? {
+fn sea_with_doubts(layout: Str, doubtful: [Text], before: Str = "Sea:abcd") -> Rule? {
   var state = Ledger.empty()
   _ = state.publish(samples.layout("Sea:abcd"))
   _ = state.publish(samples.layout(before))
@@ -157,7 +157,7 @@ test "a photograph on hold still counts as part of its gallery" {
 
 // Publishes the layouts, the last with some uncertain rows, and again once they're settled. Returns
 // the rules for /sea/ before and after that.
-fn sea_around_answers(layouts: [Str], doubtful: [Str], answers: [Text]) -> (Rule, Rule) {
+fn sea_around_answers(layouts: [Text], doubtful: [Text], answers: [Text]) -> (Rule, Rule) {
   var state = Ledger.empty()
   for layout in layouts[..layouts.size - 1] { _ = state.publish(samples.layout(layout)) }
   entries = samples.layout(layouts[layouts.size - 1]) + samples.entries(doubtful)
@@ -183,13 +183,13 @@ test "a successor waits for withdrawn photographs that may have returned" {
 }
 
 test "a successor isn't given up while it may still show one of the pictures" {
-  layouts: List<Str> = ["Sea:abcd", "Coast:abcd1", "Coast:1 Best:bcd"]
+  layouts: List<Text> = ["Sea:abcd", "Coast:abcd1", "Coast:1 Best:bcd"]
   expect sea_around_answers(layouts, ["Coast,a,f"], ["f=/sea/a/"]) == (:on_hold, :moved("/coast/"))
   expect sea_around_answers(layouts, ["Coast,a,f"], ["f=new"]) == (:on_hold, :moved("/best/"))
 }
 
 test "a second export can take a vote from one gallery as it gives one to another" {
-  second: List<Str> = ["Coast,a,f,,a"]
+  second: List<Text> = ["Coast,a,f,,a"]
   expect sea_around_answers(["Sea:ab All:ab", "All:ab"], second, ["f=/sea/a/"])
     == (:on_hold, :on_hold)
   expect sea_around_answers(["Sea:abc All:abc", "All:abc"], second, ["f=/sea/a/"])

@@ -77,7 +77,7 @@ fn body(table: Str) -> List<List<Text>> { copy csv.rows(table, ',')[1..] }
 
 fn World.entries(self) -> List<listing.Entry> {
   rows = @shown.map(((shot, room)) => @row(shot, room))
-  samples.entries(rows.map(row => row[..]))
+  samples.entries(rows)
 }
 
 fn World.publish(edit self) -> Publication {

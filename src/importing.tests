@@ -1,11 +1,6 @@
 import json
 import ./samples
 
-const a = "a000000000000000"
-const b = "b000000000000000"
-const c = "c000000000000000"
-const d = "d000000000000000"
-
 // The picture a has moved from Sea to Coast, and b has been withdrawn.
 fn portfolio() -> Ledger {
   var state = Ledger.empty()
@@ -37,7 +32,7 @@ test "the file is read as a listing is" {
 test "a target is a checksum, a published photograph's address, a gallery's or gone" {
   (written, target) = each(
     ("A000000000000000", Target.photo(0)),
-    (c, Target.picture(c)),
+    ("c", Target.picture(samples.checksum("c"))),
     ("/sea/b/", Target.photo(1)),
     ("https://example.com/coast/a/", Target.photo(0)),
     ("/sea/", Target.gallery("/sea/")),
@@ -53,7 +48,7 @@ test "a target is a checksum, a published photograph's address, a gallery's or g
 
 test "any other target is refused, even an imported address" {
   var state = portfolio()
-  _ = record(edit state, samples.import_rows("/old/a/,{a} /a.html,{a}"))
+  _ = record(edit state, samples.import_rows("/old/a/,a /a.html,a"))
   written = each("a000", "new", "/", "/sea", "/Sea/", "/sea/a", "/sea/c/", "/old/a/", "/a.html")
   expect refusal(state, "/x,gone /y,{written}").starts_with("3: the target has to be ")
 }
@@ -66,7 +61,7 @@ test "any gallery can be named before it's published" (name: Text) {
 test "each address counts once, and is unchanged if the ledger had it for that target" {
   var state = portfolio()
   rows = samples.import_rows(
-    "/z,{c} /x,{a} /z,{c} /x,/sea/a/ /x/,{a} /y,/sky/ /w,gone /sea/a/,{a} /sea/a,{a} /sea/,/sea/"
+    "/z,c /x,a /z,c /x,/sea/a/ /x/,a /y,/sky/ /w,gone /sea/a/,a /sea/a,a /sea/,/sea/"
   )
   expect record(edit state, rows) == Outcome { waiting: ["/z", "/y"], imported: 6, unchanged: 2 }
   before = json.encode(state)
@@ -76,31 +71,31 @@ test "each address counts once, and is unchanged if the ledger had it for that t
 
 test "a file can't give one address two targets, even if the first could be mended" {
   again = each("/x", "/x/", "/x//")
-  expect refusal(portfolio(), "/x,{each(a, c, "gone")} /y,gone {again},{d}")
+  expect refusal(portfolio(), "/x,{each("a", "c", "gone")} /y,gone {again},d")
     == "4: {again} has another target on line 2"
 }
 
 test "an address that's used or imported for something else is refused" {
   var state = portfolio()
-  _ = record(edit state, samples.import_rows("/photo,{a} /album/,/sea/"))
+  _ = record(edit state, samples.import_rows("/photo,a /album/,/sea/"))
   used = each("/coast/a", "/sea/a", "/sea/b", "/coast", "/sea", "/photo", "/album") + each("", "/")
-  expect refusal(state, "/x,gone {used},{each(c, "/sky/", "gone")}")
+  expect refusal(state, "/x,gone {used},{each("c", "/sky/", "gone")}")
     == "3: {used} is already used or imported for something else"
-  expect refusal(state, each("/sea/,/coast/", "/photo,{b}", "/album/,/coast/")) != "accepted"
+  expect refusal(state, each("/sea/,/coast/", "/photo,b", "/album/,/coast/")) != "accepted"
 }
 
 test "an address that's waiting or gone can be mended, with and without its last slash" {
   var state = portfolio()
-  typo = each(c, "/sky/", "gone")
+  typo = each("c", "/sky/", "gone")
   _ = record(edit state, samples.import_rows("/x,{typo} /x/,{typo}"))
-  rows = samples.import_rows(each("/x,{a}", "/x/,{a}", "/x,{a} /x/,{a}"))
+  rows = samples.import_rows(each("/x,a", "/x/,a", "/x,a /x/,a"))
   expect record(edit state, rows) == Outcome { waiting: [], imported: rows.size, unchanged: 0 }
   expect state.owner_of("/x") == :photo(0) and state.owner_of("/x/") == :photo(0)
 }
 
 test "an address can't be mended once its picture or gallery has been published" {
   var state = portfolio()
-  _ = record(edit state, samples.import_rows("/x,{each(c, "/sky/")}"))
+  _ = record(edit state, samples.import_rows("/x,{each("c", "/sky/")}"))
   for layout in ["Sky:c", ""] { _ = state.publish(samples.layout(layout)) }
-  expect refusal(state, "/x,{a}") == "2: /x is already used or imported for something else"
+  expect refusal(state, "/x,a") == "2: /x is already used or imported for something else"
 }

@@ -6,10 +6,6 @@ import ./samples
 import ./settle
 import ./sheet
 
-const a = "a000000000000000"
-const b = "b000000000000000"
-const f = "f000000000000000"
-
 fn Ledger.bring_in(edit self, rows: Str) {
   _ = importing.record(edit self, samples.import_rows(rows))
 }
@@ -20,20 +16,20 @@ fn with_imports(rows: Str) -> Ledger {
   state
 }
 
-fn Ledger.addresses_after(edit self, rows: [Str]) -> Text {
+fn Ledger.addresses_after(edit self, rows: [Text]) -> Text {
   @publish(samples.entries(rows)).pages.keys().join(" ")
 }
 
 test "no other picture gets an imported address, with or without its last slash" {
   slash = each("", "/")
-  target = each(b, f, "/sea/", "/sky/", "gone")
+  target = each("b", "f", "/sea/", "/sky/", "gone")
   var state = with_imports("/sea/dawn{slash},{target} /sea/dawn-2{slash},{target}")
   expect state.addresses_after(["Sea,dawn,a", "Sea,dusk,b"]) == "/sea/dawn-3/ /sea/dusk/"
 }
 
 test "a photograph gets the address or the number that was imported for it" {
   slash = each("", "/")
-  var state = with_imports("/sea/dawn{slash},{b} /sea/dawn-7{slash},{a}")
+  var state = with_imports("/sea/dawn{slash},b /sea/dawn-7{slash},a")
   for _ in 0..2 {
     expect state.addresses_after(["Sea,dawn,a", "Sea,dawn,c", "Sea,dawn,b"])
       == "/sea/dawn-7/ /sea/dawn-2/ /sea/dawn/"
@@ -41,24 +37,24 @@ test "a photograph gets the address or the number that was imported for it" {
 }
 
 test "a photograph keeps its number when another is imported for it" {
-  var state = with_imports("/sea/dawn-7/,{f}")
-  rows = ["Sea,dawn,a", "Sea,dawn,b"]
+  var state = with_imports("/sea/dawn-7/,f")
+  rows: List<Text> = ["Sea,dawn,a", "Sea,dawn,b"]
   expect state.addresses_after(rows) == "/sea/dawn/ /sea/dawn-2/"
-  state.bring_in("/sea/dawn-7/,{b}")
+  state.bring_in("/sea/dawn-7/,b")
   expect state.addresses_after(rows) == "/sea/dawn/ /sea/dawn-2/"
 }
 
 test "a numbered picture gets its plain address once that's mended to be its own" {
-  var state = with_imports("/sea/dawn/,{f}")
+  var state = with_imports("/sea/dawn/,f")
   expect state.addresses_after(["Sea,dawn,a"]) == "/sea/dawn-2/"
-  state.bring_in("/sea/dawn/,{a}")
+  state.bring_in("/sea/dawn/,a")
   expect state.rules_after(samples.entries(["Sea,dawn,a"])) == "/sea/dawn-2/,301,/sea/dawn/"
 }
 
 test "an address that was imported for a new export goes to the same photograph" {
   var state = Ledger.empty()
   expect state.addresses_after(["Sea,one,a,06:00:00"]) == "/sea/one/"
-  state.bring_in("/sea/two/,{f}")
+  state.bring_in("/sea/two/,f")
   expect state.addresses_after(["Sea,two,f,06:00:00,one"]) == "/sea/two/"
   expect state.owner_of("/sea/two") == state.owner_of("/sea/one/")
 }
@@ -67,7 +63,7 @@ test "a gallery is refused only an address that was imported for a picture" {
   var state = Ledger.empty()
   _ = state.publish(samples.layout("Sea:a"))
   slash = each("", "/")
-  state.bring_in("/sky{slash},{each(a, f)} /hills{slash},/sea/ /coast{slash},gone")
+  state.bring_in("/sky{slash},{each("a", "f")} /hills{slash},/sea/ /coast{slash},gone")
   state.check_has_room_for(samples.layout("Hills:a Coast:a"))
 
   // The second row is uncertain, so its gallery would only get its address later.
@@ -86,7 +82,7 @@ fn Ledger.rules_after(edit self, entries: [listing.Entry], start: Str = "/") -> 
 }
 
 test "an imported address has one row unless it's live, and one that's only reserved has none" {
-  var state = with_imports("/sea/a/,{a} /sea/b,{b} /sea/,/sea/ /?p=7,gone")
+  var state = with_imports("/sea/a/,a /sea/b,b /sea/,/sea/ /?p=7,gone")
   expect state.rules_after(samples.layout("Sea:ab")) == "/?p=7,410, /sea/b,301,/sea/b/"
   expect state.rules_after(samples.layout("Sky:a"))
     == "/?p=7,410, /sea/,503, /sea/a/,301,/sky/a/ /sea/b,410, /sea/b/,410,"
@@ -94,7 +90,7 @@ test "an imported address has one row unless it's live, and one that's only rese
 }
 
 test "a photograph's imported address is held, withdrawn and brought back with it" {
-  var state = with_imports("/old,{a}")
+  var state = with_imports("/old,a")
   expect state.rules_after([]) == "/old,410,"
   expect state.rules_after(samples.layout("Sea:a")) == "/old,301,/sea/a/"
   expect state.rules_after(samples.entries(["Sea,a,f"]), "/old") == "/old,503,"
@@ -103,7 +99,7 @@ test "a photograph's imported address is held, withdrawn and brought back with i
 }
 
 test "it leads to the first page, unless it's directly under a gallery's address" {
-  var state = with_imports("/sea/1.html,{a} /sea/x/1.html,{a} /set/1.html,{a} /set/,/sea/")
+  var state = with_imports("/sea/1.html,a /sea/x/1.html,a /set/1.html,a /set/,/sea/")
   expect state.rules_after(samples.layout("Best:a Sea:ab"))
     == "/sea/1.html,301,/sea/a/ /sea/x/1.html,301,/best/a/ /set/,301,/sea/ /set/1.html,301,/best/a/"
   expect state.rules_after(samples.layout("Best:a Coast:ab"), "/sea/1")
@@ -113,7 +109,7 @@ test "it leads to the first page, unless it's directly under a gallery's address
 test "questions and withdrawals use the addresses that publish gave" {
   var state = Ledger.empty()
   _ = state.publish(samples.layout("Sea:ab"))
-  state.bring_in("/old/a/,{a} /old/b/,{b}")
+  state.bring_in("/old/a/,a /old/b/,b")
   publication = state.publish(samples.entries(["Sea,a,f"]))
   expect reports.uncertain(publication).contains(`"/sea/a/"`)
   expect reports.summary(publication)
@@ -134,7 +130,7 @@ test "a gallery's imported address shares its status and destination" {
 }
 
 test "a waiting address is held while its target is uncertain, and then follows the answer" {
-  var state = with_imports("/old/1,{f} /old/2,/sky/")
+  var state = with_imports("/old/1,f /old/2,/sky/")
   _ = state.publish(samples.layout("Sea:a"))
   uncertain = samples.entries(["Sky,a,f"])
   expect state.rules_after(uncertain, "/old") == "/old/1,503, /old/2,503,"

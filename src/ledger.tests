@@ -1,7 +1,7 @@
 import ./reports
 import ./samples
 
-fn Ledger.live_after(edit self, rows: [Str]) -> Text {
+fn Ledger.live_after(edit self, rows: [Text]) -> Text {
   @publish(samples.entries(rows)).pages.keys().join(" ")
 }
 
@@ -28,7 +28,7 @@ test "photographs that swap names don't swap addresses" {
 
 test "a name that ends in a number doesn't collide with a numbered address" {
   var ledger = Ledger.empty()
-  rows = ["Sea,dawn,a", "Sea,dawn,b", "Sea,dawn 2,c", "Sea,dawn 3,d", "Sea,dawn,e"]
+  rows: List<Text> = ["Sea,dawn,a", "Sea,dawn,b", "Sea,dawn 2,c", "Sea,dawn 3,d", "Sea,dawn,e"]
   for _ in 0..2 {
     expect ledger.live_after(rows)
       == "/sea/dawn/ /sea/dawn-2/ /sea/dawn-2-2/ /sea/dawn-3/ /sea/dawn-4/"
@@ -44,7 +44,7 @@ test "a picture that's listed several times has a page for each" {
 }
 
 // Returns the rows of the redirect table, with spaces between them.
-fn Ledger.rules_after(edit self, rows: [Str]) -> Text {
+fn Ledger.rules_after(edit self, rows: [Text]) -> Text {
   reports.redirects(@publish(samples.entries(rows))).lines()[1..].join(" ")
 }
 

@@ -46,14 +46,10 @@ fn Visit.apply(self, edit listed: List<Int>, edit files: List<File>) {
 fn checksum(number: Int) -> Text { samples.checksum("{number}f") }
 
 fn entries_for(listed: [Int], files: [File]) -> List<Entry> {
-  var text = "gallery,file,former_name,checksum,taken,camera\n"
-  for number in listed {
-    file = files[number]
-    text.add("{file.room},{file.name},{file.former_name?.name else ""},{checksum(number)},")
-    text.add("{file.taken.time},{file.taken.camera}\n")
-  }
-
-  listing.parse(text)
+  samples.entries(listed.map(number => {
+    File { room, name, former_name, taken } = files[number]
+    "{room},{name},{checksum(number)},{taken.time},{former_name?.name else ""},{taken.camera}"
+  }))
 }
 
 fn could_be_one_exposure(a: Taken, b: Taken) -> Bool {

@@ -41,8 +41,7 @@ test "addresses are remembered from one run to the next" with scenarios {
 
 test "a clear rearrangement is ready to publish" with scenarios {
   with_portfolio(() => {
-    write_file("more", samples.listing_text(["Sea,dawn,a", "Sea,dusk,b", "Sea,noon,c,12:00:00"]))
-    expect run_command("publish more").exit_code == 0
+    expect publish_rows(["Sea,dawn,a", "Sea,dusk,b", "Sea,noon,c,12:00:00"]).exit_code == 0
     expect run_command("publish renamed") == CommandResult {
       stdout: "withdrawn: /sea/dusk/\n2 picture pages, 3 redirects, 1 gone, 0 on hold, 0 questions to settle\n",
     }
@@ -122,10 +121,22 @@ test "a dry run shows the withdrawals and questions, and changes nothing" with s
   })
 }
 
-// Publishes a layout such as "Sea:abc Best:a".
-fn publish_layout(layout: Str, options: Str = "") -> CommandResult {
-  write_file("listing.csv", samples.layout_text(layout))
+fn publish_text(text: Str, options: Str = "") -> CommandResult {
+  write_file("listing.csv", text)
   run_command("publish listing.csv {options}")
+}
+
+fn publish_rows(rows: [Text], options: Str = "") -> CommandResult {
+  publish_text(samples.listing_text(rows), options)
+}
+
+fn publish_layout(layout: Str, options: Str = "") -> CommandResult {
+  publish_rows(samples.layout_rows(layout), options)
+}
+
+fn import_rows(rows: Str, options: Str = "") -> CommandResult {
+  write_file("old.csv", samples.import_text(rows))
+  run_command("import old.csv {options}")
 }
 
 fn has_redirect(row: Str) -> Bool {
@@ -279,17 +290,16 @@ fn out_of_date(address: Str) -> CommandResult {
 test "an older ledger is refused until the tables are moved away" with scenarios {
   with_portfolio(() => {
     backup = read_ledger()
-    write_file("later", samples.listing_text(["Sea,dawn,a", "Sea,noon,c,12:00:00"]))
-    write_file("other", samples.listing_text(["Sea,dawn,a", "Sea,noon,d,12:30:00"]))
-    expect run_command("publish later").exit_code == 0
+    expect publish_rows(["Sea,dawn,a", "Sea,noon,c,12:00:00"]).exit_code == 0
+    other: List<Text> = ["Sea,dawn,a", "Sea,noon,d,12:30:00"]
     write_file("links/ledger.json", backup)
     before = folder_files.map(name => read_file("links/{name}"))
-    expect run_command("publish other {each("", "--dry-run")}") == out_of_date("/sea/noon/")
+    expect publish_rows(other, each("", "--dry-run")) == out_of_date("/sea/noon/")
     expect folder_files.map(name => read_file("links/{name}")) == before
 
     lose("addresses.csv")
     lose("redirects.csv")
-    expect run_command("publish other").exit_code == 0
+    expect publish_rows(other).exit_code == 0
   })
 }
 
@@ -426,8 +436,8 @@ test "a question from an earlier version stays open until a former name is given
       `"b000000000000000":"awaited","c000000000000000":"awaited"`,
     )
 
-    write_file("wrong", samples.listing_text(["Sea,a.jpg,b,04:00:00"]))
-    expect run_command("publish wrong --dry-run") == CommandResult {
+    wrong: List<Text> = ["Sea,a.jpg,b,04:00:00"]
+    expect publish_rows(wrong, "--dry-run") == CommandResult {
       exit_code: 1,
       stdout: """
         question,about,candidate,evidence
@@ -437,49 +447,36 @@ test "a question from an earlier version stays open until a former name is given
         """,
     }
 
-    expect run_command("publish wrong").exit_code == 1
-    write_file("right", samples.listing_text(["Sea,rock.jpg,c,04:00:00,a.jpg"]))
-    expect run_command("publish right") == CommandResult {
+    expect publish_rows(wrong).exit_code == 1
+    expect publish_rows(["Sea,rock.jpg,c,04:00:00,a.jpg"]) == CommandResult {
       stdout: "1 picture page, 0 redirects, 0 gone, 0 on hold, 0 questions to settle\n",
     }
   })
 }
 
-// Each row is file,title,checksum,taken,camera, with a letter for the checksum and a time of day.
-fn publish_to_sea(rows: [Str], options: Str = "") -> CommandResult {
-  var text = "gallery,file,title,checksum,taken,camera\n"
-  for row in rows {
-    [file, title, letter, time, camera] = row.split(',').list() else panic("a row has five cells")
-    text.add("Sea,{file},{title},{letter.repeat(16)},2019-06-01 {time},{camera}\n")
-  }
-
-  write_file("listing.csv", text)
-  run_command("publish listing.csv {options}")
-}
-
 test "a shortened fraction or camera is asked about, and a burst isn't" with scenarios {
   scenarios.run(main, autostart: false, () => {
     expect run_command("init") == CommandResult {}
-    expect publish_to_sea([
-      "a.jpg,Rock,a,04:00:00.123,",
-      "b.jpg,Dawn,b,05:00:00,Canon EOS R5",
-      "1.jpg,One,c,06:00:00.1,",
-      "2.jpg,Two,d,06:00:00.4,",
+    expect publish_rows([
+      "Sea,a.jpg as Rock,a,04:00:00.123",
+      "Sea,b.jpg as Dawn,b,05:00:00,,Canon EOS R5",
+      "Sea,1.jpg as One,c,06:00:00.1",
+      "Sea,2.jpg as Two,d,06:00:00.4",
     ]).exit_code == 0
 
-    exports: List<Str> = [
-      "y.jpg,Rock,e,04:00:00.12,",
-      "z.jpg,Dawn,f,05:00:00,EOS R5",
-      "1.jpg,One,1,06:00:00.1,",
-      "2.jpg,Two,2,06:00:00.4,",
+    exports: List<Text> = [
+      "Sea,y.jpg as Rock,e,04:00:00.12",
+      "Sea,z.jpg as Dawn,f,05:00:00,,EOS R5",
+      "Sea,1.jpg as One,1,06:00:00.1",
+      "Sea,2.jpg as Two,2,06:00:00.4",
     ]
 
-    expect publish_to_sea(exports, "--dry-run") == CommandResult {
+    expect publish_rows(exports, "--dry-run") == CommandResult {
       exit_code: 1,
       stdout: """
         question,about,candidate,evidence
-        "eeeeeeeeeeeeeeee","y.jpg in Sea (line 2)","/sea/rock/","same second and another name"
-        "ffffffffffffffff","z.jpg in Sea (line 3)","/sea/dawn/","same second and another name"
+        "e000000000000000","y.jpg in Sea (line 2)","/sea/rock/","same second and another name"
+        "f000000000000000","z.jpg in Sea (line 3)","/sea/dawn/","same second and another name"
         2 picture pages, 0 redirects, 0 gone, 2 on hold, 2 questions to settle
 
         """,
@@ -493,21 +490,22 @@ test "a ledger from an earlier version remembers details from then on" with scen
     write_ledger(
       `"photos":[{"capture":{"second":"2019-06-01 04:00:00"},"names":["1"],"galleries":["/sea/"]},`
         + `{"capture":{"second":"2019-06-01 04:00:00"},"names":["2"],"galleries":["/sea/"]}],`
-        + `"pictures":{"aaaaaaaaaaaaaaaa":0,"bbbbbbbbbbbbbbbb":1}`,
+        + `"pictures":{"a000000000000000":0,"b000000000000000":1}`,
       `"/sea/one/":0,"/sea/two/":1`,
       `"/sea/":{"is_live":true,"members":[{"photo":0},{"photo":1}]}`,
     )
 
-    expect publish_to_sea(["1.jpg,One,a,05:00:00,", "2.jpg,Two,b,04:00:00,"]) == CommandResult {
-      stdout: "2 picture pages, 0 redirects, 0 gone, 0 on hold, 0 questions to settle\n",
-    }
+    expect publish_rows(["Sea,1.jpg as One,a,05:00:00", "Sea,2.jpg as Two,b,04:00:00"])
+      == CommandResult {
+        stdout: "2 picture pages, 0 redirects, 0 gone, 0 on hold, 0 questions to settle\n",
+      }
 
-    expect publish_to_sea(["2.jpg,One,c,04:00:00,"], "--dry-run") == CommandResult {
+    expect publish_rows(["Sea,2.jpg as One,c,04:00:00"], "--dry-run") == CommandResult {
       exit_code: 1,
       stdout: """
         question,about,candidate,evidence
-        "cccccccccccccccc","2.jpg in Sea (line 2)","/sea/two/","same capture details and same name in the same gallery"
-        "cccccccccccccccc","2.jpg in Sea (line 2)","/sea/one/","same second and another name"
+        "c000000000000000","2.jpg in Sea (line 2)","/sea/two/","same capture details and same name in the same gallery"
+        "c000000000000000","2.jpg in Sea (line 2)","/sea/one/","same second and another name"
         0 picture pages, 0 redirects, 0 gone, 3 on hold, 1 question to settle
 
         """,
@@ -583,8 +581,8 @@ test "a damaged ledger is left as it is" with scenarios {
 test "a listing that can't be used changes nothing" with scenarios {
   with_portfolio(() => {
     saved = read_file("links/ledger.json")
-    write_file("bad", samples.listing_text(["Sky,cloud,e", "Sky,,f"]))
-    expect run_command("publish bad") == refused("line 3 of the listing: the file is blank")
+    expect publish_rows(["Sky,cloud,e", "Sky,,f"])
+      == refused("line 3 of the listing: the file is blank")
     expect run_command("publish nothing") == refused(`"nothing": no such file or folder`)
     expect run_command("publish links/{each("addresses", "redirects", "uncertain")}.csv")
       == refused("the listing is one of the files that publish writes")
@@ -592,30 +590,14 @@ test "a listing that can't be used changes nothing" with scenarios {
   })
 }
 
-// In these rows, "@a" stands for the checksum aaaaaaaaaaaaaaaa.
-fn spell_checksums(rows: Str) -> Text {
-  parts = rows.split('@').list()
-  parts[0] + parts[1..].map(part => part[..1].repeat(15) + part).join("")
-}
-
-fn import_rows(rows: Str, options: Str = "") -> CommandResult {
-  write_file("old.csv", samples.import_text(spell_checksums(rows)))
-  run_command("import old.csv {options}")
-}
-
-fn publish_rows(rows: [Str], options: Str = "") -> CommandResult {
-  write_file("listing.csv", "gallery,file,title,checksum,taken\n{spell_checksums(rows.join("\n"))}")
-  run_command("publish listing.csv {options}")
-}
-
 test "an earlier site's links are brought in, mended and kept working" with scenarios {
   scenarios.run(main, autostart: false, () => {
     expect run_command("init") == CommandResult {}
     write_ledger(`"photos":[],"pictures":{}`, "", "")
     expect import_rows(
-      "https://example.com/Photos/42.html,@a /sea/dawn,@a /sea/gull/,@c "
-        + "/albums/%C3%A9t%C3%A9.html,/sea/ /?p=7,gone /first-light/,@b "
-        + "/Photos/43.html,ccccccccccccccc0 /Photos/42.html,@a"
+      "https://example.com/Photos/42.html,a /sea/dawn,a /sea/gull/,c "
+        + "/albums/%C3%A9t%C3%A9.html,/sea/ /?p=7,gone /first-light/,b "
+        + "/Photos/43.html,c1 /Photos/42.html,a"
     )
       == CommandResult {
         stdout: """
@@ -631,9 +613,9 @@ test "an earlier site's links are brought in, mended and kept working" with scen
       }
 
     expect publish_rows([
-      "Sea,a.jpg,Rock,@a,2019-06-01 10:00:00",
-      "Sea,b.jpg,Dawn,@b,2019-06-01 11:00:00",
-      "Sea,c.jpg,Gull,@c,2019-06-01 12:00:00",
+      "Sea,a.jpg as Rock,a,10:00:00",
+      "Sea,b.jpg as Dawn,b,11:00:00",
+      "Sea,c.jpg as Gull,c,12:00:00",
     ])
       == CommandResult {
         stdout: "3 picture pages, 4 redirects, 2 gone, 0 on hold, 0 questions to settle\n",
@@ -649,8 +631,8 @@ test "an earlier site's links are brought in, mended and kept working" with scen
       /sea/dawn,301,/sea/rock/
 
       """
-    rock = "Coast,a.jpg,Rock,@a,2019-06-01 10:00:00"
-    gull = "Coast,c.jpg,Gull,@c,2019-06-01 12:00:00"
+    rock = "Coast,a.jpg as Rock,a,10:00:00"
+    gull = "Coast,c.jpg as Gull,c,12:00:00"
     expect publish_rows([rock, gull]) == CommandResult {
       stdout: """
         withdrawn: /sea/dawn-2/
@@ -659,23 +641,23 @@ test "an earlier site's links are brought in, mended and kept working" with scen
         """,
     }
 
-    expect import_rows("/Photos/44.html,@a /coast/gull,/sea/rock/") == refused(
+    expect import_rows("/Photos/44.html,a /coast/gull,/sea/rock/") == refused(
       "line 3 of the import file: /coast/gull is already used or imported for something else"
     )
     expect import_rows(
-      "/Photos/44.html,/sea/rock/ /Photos/43.html,@c /Photos/42.html,/coast/rock/ "
-        + "/Photos/45.html,@d /albums/cliffs.html,/cliffs/"
+      "/Photos/44.html,/sea/rock/ /Photos/43.html,c /Photos/42.html,/coast/rock/ "
+        + "/Photos/45.html,d /albums/cliffs.html,/cliffs/"
     )
       == CommandResult {
         stdout: "waiting: /Photos/45.html\nwaiting: /albums/cliffs.html\n4 imported, 1 unchanged\n",
       }
 
-    mist = "First Light,e.jpg,Mist,@e,2020-01-01 08:00:00"
+    mist = "First Light,e.jpg as Mist,e,2020-01-01 08:00:00"
     expect publish_rows([rock, gull, mist], each("", "--dry-run")) == refused(
       `line 4 of the listing: the gallery "First Light" would be at /first-light/, `
         + "which was imported for a picture"
     )
-    expect publish_rows([gull, "Cliffs,stone.jpg,Rock,@d,2019-06-01 10:00:00"]) == CommandResult {
+    expect publish_rows([gull, "Cliffs,stone.jpg as Rock,d,10:00:00"]) == CommandResult {
       exit_code: 1,
       stdout: "1 picture page, 4 redirects, 3 gone, 7 on hold, 1 question to settle\n",
     }
@@ -714,13 +696,10 @@ test "a ledger that only lacks an imported address is refused" with scenarios {
 test "a ledger from before an address was mended and published is refused" with scenarios {
   with_portfolio(() => {
     mended = each("/old", "/sea/noon/")
-    expect import_rows("{mended},{each("@f", "/sky/", "gone")}").exit_code == 0
+    expect import_rows("{mended},{each("f", "/sky/", "gone")}").exit_code == 0
     backup = read_ledger()
     expect import_rows("{mended},/sea/dawn/").exit_code == 0
-    write_file("later", samples.listing_text([
-      if mended == "/old" { "Sea,dawn,a" } else { "Sea,noon,a" },
-    ]))
-    expect run_command("publish later").exit_code == 0
+    expect publish_rows([if mended == "/old" { "Sea,dawn,a" } else { "Sea,noon,a" }]).exit_code == 0
     write_file("links/ledger.json", backup)
     expect import_rows("{mended},/sea/dusk/") == out_of_date(mended)
     expect run_command("publish first") == out_of_date(mended)
@@ -738,28 +717,28 @@ fn asked_nothing_in(gallery: Str) -> CommandResult {
 test "whole galleries are answered at once, with exceptions" with scenarios {
   scenarios.run(main, autostart: false, () => {
     expect run_command("init") == CommandResult {}
-    home = "Home,h.jpg,,@8,2021-01-01 12:00:00"
+    home = "Home,h.jpg,8,2021-01-01 12:00:00"
     expect publish_rows([
-      "Smith,001.jpg,,@a,2019-06-01 10:00:00",
-      "Smith,002.jpg,,@b,2019-06-01 10:05:00",
-      "Scans,s1.jpg,,@c,",
-      "Scans,s2.jpg,,@d,",
-      "Scans,s3.jpg,,@e,",
-      "Sea,1.jpg,Rock,@f,2020-07-01 08:00:00",
-      "Sea,2.jpg,Gull,@9,2020-07-01 09:00:00",
+      "Smith,001.jpg,a,10:00:00",
+      "Smith,002.jpg,b,10:05:00",
+      "Scans,s1.jpg,c",
+      "Scans,s2.jpg,d",
+      "Scans,s3.jpg,e",
+      "Sea,1.jpg as Rock,f,2020-07-01 08:00:00",
+      "Sea,2.jpg as Gull,9,2020-07-01 09:00:00",
       home,
     ]).exit_code == 0
 
-    rows: List<Str> = [
-      "Jones,001.jpg,,@1,2024-05-04 14:00:00",
-      "Jones,002.jpg,,@2,2024-05-04 14:05:00",
-      "Scans,s1.jpg,,@3,",
-      "Scans,s2.jpg,,@4,",
-      "Scans,s3.jpg,,@5,",
-      "Sea,2.jpg,Rock,@6,2020-07-01 08:00:00",
-      "Sea,1.jpg,Gull,@7,2020-07-01 09:00:00",
+    rows: List<Text> = [
+      "Jones,001.jpg,1,2024-05-04 14:00:00",
+      "Jones,002.jpg,2,2024-05-04 14:05:00",
+      "Scans,s1.jpg,3",
+      "Scans,s2.jpg,4",
+      "Scans,s3.jpg,5",
+      "Sea,2.jpg as Rock,6,2020-07-01 08:00:00",
+      "Sea,1.jpg as Gull,7,2020-07-01 09:00:00",
       home,
-      "Home,s1.jpg,,@3,",
+      "Home,s1.jpg,3",
     ]
 
     expect publish_rows(rows) == CommandResult {
@@ -771,7 +750,7 @@ test "whole galleries are answered at once, with exceptions" with scenarios {
     expect run_command("settle /jones/=new /smith/=likeliest") == asked_nothing_in("/smith/")
     expect read_ledger() == saved
     expect run_command("settle /home/=likeliest") == recorded("/home/: 1 answered\n")
-    expect run_command("settle /scans=likeliest 5555=new") == recorded("/scans/: 3 answered\n")
+    expect run_command("settle /scans=likeliest 5000=new") == recorded("/scans/: 3 answered\n")
     expect publish_rows(rows) == CommandResult {
       exit_code: 1,
       stdout: """
@@ -792,19 +771,19 @@ test "whole galleries are answered at once, with exceptions" with scenarios {
         """,
     }
 
-    expect read_file("links/addresses.csv") == spell_checksums("""
+    expect read_file("links/addresses.csv") == """
       {address_header}
-      /jones/001/,/jones/,Jones,001.jpg,,@1
-      /jones/002/,/jones/,Jones,002.jpg,,@2
-      /scans/s1/,/scans/,Scans,s1.jpg,,@3
-      /scans/s2/,/scans/,Scans,s2.jpg,,@4
-      /scans/s3-2/,/scans/,Scans,s3.jpg,,@5
-      /sea/rock/,/sea/,Sea,2.jpg,Rock,@6
-      /sea/gull/,/sea/,Sea,1.jpg,Gull,@7
-      /home/h/,/home/,Home,h.jpg,,@8
-      /home/s1/,/home/,Home,s1.jpg,,@3
+      /jones/001/,/jones/,Jones,001.jpg,,1000000000000000
+      /jones/002/,/jones/,Jones,002.jpg,,2000000000000000
+      /scans/s1/,/scans/,Scans,s1.jpg,,3000000000000000
+      /scans/s2/,/scans/,Scans,s2.jpg,,4000000000000000
+      /scans/s3-2/,/scans/,Scans,s3.jpg,,5000000000000000
+      /sea/rock/,/sea/,Sea,2.jpg,Rock,6000000000000000
+      /sea/gull/,/sea/,Sea,1.jpg,Gull,7000000000000000
+      /home/h/,/home/,Home,h.jpg,,8000000000000000
+      /home/s1/,/home/,Home,s1.jpg,,3000000000000000
 
-      """)
+      """
     expect run_command("settle /sea/=likeliest") == asked_nothing_in("/sea/")
   })
 }
@@ -815,8 +794,8 @@ test "a gallery's questions outlast an import, a dry run and a refused listing" 
     expect run_command("settle /coast/=new") == asked_nothing_in("/coast/")
     expect run_command("publish edited").exit_code == 1
     expect import_rows("/old,/sea/dawn/").exit_code == 0
-    expect publish_rows(["Sky,dusk,,@e,"], "--dry-run").exit_code == 1
-    expect publish_rows(["Sky,dusk,,@e,", "Old,dawn,,@d,"]).exit_code == 2
+    expect publish_rows(["Sky,dusk,e"], "--dry-run").exit_code == 1
+    expect publish_rows(["Sky,dusk,e", "Old,dawn,d"]).exit_code == 2
     expect run_command("settle /sky/=new") == asked_nothing_in("/sky/")
     expect run_command("settle /coast/=likeliest /sea/=gone") == recorded("/coast/: 1 answered\n")
     expect run_command("publish edited").exit_code == 0
@@ -830,10 +809,10 @@ test "a ledger from an earlier version needs a publication before a gallery is a
   scenarios.run(main, autostart: false, () => {
     expect run_command("init") == CommandResult {}
     write_ledger(
-      `"photos":[{"names":["a"],"galleries":["/sea/"]}],"pictures":{"aaaaaaaaaaaaaaaa":0}`,
+      `"photos":[{"names":["a"],"galleries":["/sea/"]}],"pictures":{"a000000000000000":0}`,
       `"/sea/a/":0`,
       `"/sea/":{"is_live":false,"members":[{"photo":0}]}`,
-      "\"bbbbbbbbbbbbbbbb\":\"{answer}\"",
+      "\"b000000000000000\":\"{answer}\"",
     )
 
     write_file("links/uncertain.csv", "question,about,candidate,evidence\n")
@@ -846,7 +825,7 @@ test "a ledger from an earlier version needs a publication before a gallery is a
     )
     expect run_command("settle /sea/=new")
       == if needs_publishing { too_early } else { asked_nothing_in("/sea/") }
-    expect publish_rows(["Sea,a,,@c,"]).exit_code == 1
+    expect publish_rows(["Sea,a,c"]).exit_code == 1
     expect run_command("settle /sea/=new") == recorded("/sea/: 1 answered\n")
   })
 }
@@ -854,8 +833,8 @@ test "a ledger from an earlier version needs a publication before a gallery is a
 test "questions that an earlier version ordered can only be answered new" with scenarios {
   scenarios.run(main, autostart: false, () => {
     expect run_command("init") == CommandResult {}
-    expect publish_rows(["Sea,a,,@a,"]).exit_code == 0
-    expect publish_rows(["Sea,a,,@b,"]).exit_code == 1
+    expect publish_rows(["Sea,a,a"]).exit_code == 0
+    expect publish_rows(["Sea,a,b"]).exit_code == 1
     saved = read_ledger().cut_text(`"last_clear"`).0
     write_file("links/ledger.json", "{saved.trim().trim_suffix(",")}}")
 
@@ -864,7 +843,7 @@ test "questions that an earlier version ordered can only be answered new" with s
       "this ledger is from an earlier version, "
         + "so run publish again before you answer for all of /sea/"
     )
-    expect publish_rows(["Sea,a,,@c,"]).exit_code == 1
+    expect publish_rows(["Sea,a,c"]).exit_code == 1
     expect run_command("settle /sea/=likeliest") == recorded("/sea/: 1 answered\n")
   })
 }
@@ -880,10 +859,10 @@ test "a restored ledger doesn't answer with a candidate that the table hasn't fi
     with scenarios {
   scenarios.run(main, autostart: false, () => {
     expect run_command("init") == CommandResult {}
-    expect publish_rows(["Sea,1,Rock,@a,", "Sea,2,Gull,@b,"]).exit_code == 0
-    expect publish_rows(["Sea,1,Gull,@c,"]).exit_code == 1
+    expect publish_rows(["Sea,1 as Rock,a", "Sea,2 as Gull,b"]).exit_code == 0
+    expect publish_rows(["Sea,1 as Gull,c"]).exit_code == 1
     backup = read_ledger()
-    expect publish_rows(["Sea,2,Gull,@c,"]).exit_code == 1
+    expect publish_rows(["Sea,2 as Gull,c"]).exit_code == 1
     write_file("links/ledger.json", backup)
     expect run_command("settle /sea/=likeliest") == not_shown("/sea/")
     expect read_ledger() == backup
@@ -946,11 +925,11 @@ test "a gallery is answered only if the ledger and the table ask the same" (
 ) with scenarios {
   scenarios.run(main, autostart: false, () => {
     expect run_command("init") == CommandResult {}
-    expect publish_rows(["Sea,rock,,@a,", "Sea,gull,,@b,"]).exit_code == 0
+    expect publish_rows(["Sea,rock,a", "Sea,gull,b"]).exit_code == 0
     var ledgers = List<Text>(), tables = List<Text>()
     for strangers in listings {
-      rows = strangers.map(((room, name, stranger)) => "{room},{name},,@{stranger},")
-      expect publish_rows(rows.map(row => row[..])).exit_code <= 1
+      rows = strangers.map(((room, name, stranger)) => "{room},{name},{stranger}")
+      expect publish_rows(rows).exit_code <= 1
       ledgers.push(read_ledger())
       tables.push(read_file("links/uncertain.csv") else panic("it was written"))
     }
@@ -978,57 +957,51 @@ test "an older ledger learns what was last shown, and then only clear pictures a
   scenarios.run(main, autostart: false, () => {
     expect run_command("init") == CommandResult {}
     write_file("links/ledger.json", ledger_without_last_shown)
-    write_file(
-      "listing.csv",
-      """
-        gallery,file,title,checksum,taken,former_name
-        Scans,1.jpg,Ben,a2a2a2a2a2a2a2a2,,
-        Scans,2.jpg,Cleo,a3a3a3a3a3a3a3a3,,
-        Paris,001.jpg,Louvre,a4a4a4a4a4a4a4a4,,
-        Rome,001.jpg,Forum,a5a5a5a5a5a5a5a5,,
-        Rolls,r1/01.jpg,Roll 1,a6a6a6a6a6a6a6a6,,
-        Rolls,r2/01.jpg,Roll 2,a7a7a7a7a7a7a7a7,,
-        Rolls,h.jpg,House,a8a8a8a8a8a8a8a8,,
-        Jones,07.jpg,Vows,a9a9a9a9a9a9a9a9,2019-06-01 07:00:00,
-        Burst,x.jpg,One,b1b1b1b1b1b1b1b1,2019-06-01 08:00:00,
-        Burst,y.jpg,Two,b2b2b2b2b2b2b2b2,2019-06-01 08:00:00,
-        Hills,k1.jpg,Peak,b3b3b3b3b3b3b3b3,2019-06-01 09:00:00,
-        Sea,d.jpg,Dawn,b4b4b4b4b4b4b4b4,2019-06-01 10:00:00,
-        Lake,m.jpg,Mist,b6b6b6b6b6b6b6b6,2019-06-01 11:00:00,
-        Sea,bw/d.jpg,Dawn in mono,b5b5b5b5b5b5b5b5,2019-06-01 10:00:00,
-        Lake,bw/m.jpg,Mist,b7b7b7b7b7b7b7b7,2019-06-01 11:00:00,
+    unchanged = """
+      gallery,file,title,checksum,taken,former_name
+      Scans,1.jpg,Ben,a2a2a2a2a2a2a2a2,,
+      Scans,2.jpg,Cleo,a3a3a3a3a3a3a3a3,,
+      Paris,001.jpg,Louvre,a4a4a4a4a4a4a4a4,,
+      Rome,001.jpg,Forum,a5a5a5a5a5a5a5a5,,
+      Rolls,r1/01.jpg,Roll 1,a6a6a6a6a6a6a6a6,,
+      Rolls,r2/01.jpg,Roll 2,a7a7a7a7a7a7a7a7,,
+      Rolls,h.jpg,House,a8a8a8a8a8a8a8a8,,
+      Jones,07.jpg,Vows,a9a9a9a9a9a9a9a9,2019-06-01 07:00:00,
+      Burst,x.jpg,One,b1b1b1b1b1b1b1b1,2019-06-01 08:00:00,
+      Burst,y.jpg,Two,b2b2b2b2b2b2b2b2,2019-06-01 08:00:00,
+      Hills,k1.jpg,Peak,b3b3b3b3b3b3b3b3,2019-06-01 09:00:00,
+      Sea,d.jpg,Dawn,b4b4b4b4b4b4b4b4,2019-06-01 10:00:00,
+      Lake,m.jpg,Mist,b6b6b6b6b6b6b6b6,2019-06-01 11:00:00,
+      Sea,bw/d.jpg,Dawn in mono,b5b5b5b5b5b5b5b5,2019-06-01 10:00:00,
+      Lake,bw/m.jpg,Mist,b7b7b7b7b7b7b7b7,2019-06-01 11:00:00,
 
-        """,
-    )
-    expect run_command("publish listing.csv") == CommandResult {
+      """
+    expect publish_text(unchanged) == CommandResult {
       stdout: "15 picture pages, 0 redirects, 2 gone, 0 on hold, 0 questions to settle\n",
     }
 
-    write_file(
-      "listing.csv",
-      """
-        gallery,file,title,checksum,taken,former_name
-        Scans,1.jpg,Ben,c1c1c1c1c1c1c1c1,,
-        Scans,2.jpg,Cleo,c2c2c2c2c2c2c2c2,,
-        Paris,paris-001.jpg,Louvre,c3c3c3c3c3c3c3c3,,001.jpg
-        Rome,rome-001.jpg,Forum,c4c4c4c4c4c4c4c4,,001.jpg
-        Rolls,r1/01.jpg,Roll 1,a6a6a6a6a6a6a6a6,,
-        Rolls,r2/01.jpg,Roll 2,c5c5c5c5c5c5c5c5,,
-        Rolls,h.jpg,House,a8a8a8a8a8a8a8a8,,
-        Rolls,b/h.jpg,Hut,c6c6c6c6c6c6c6c6,,
-        Jones,07.jpg,Vows,c7c7c7c7c7c7c7c7,2019-06-01 06:00:00,
-        Burst,p.jpg,One,c8c8c8c8c8c8c8c8,2019-06-01 08:00:00,
-        Burst,q.jpg,Two,c9c9c9c9c9c9c9c9,2019-06-01 08:00:00,
-        Hills,k1.jpg,Tarn,d1d1d1d1d1d1d1d1,2019-06-01 05:00:00,
-        Hills,k2.jpg,Peak,d2d2d2d2d2d2d2d2,2019-06-01 09:00:00,
-        Coast,d.jpg,Dawn,b4b4b4b4b4b4b4b4,2019-06-01 10:00:00,
-        Coast,bw/d.jpg,Dawn in mono,b5b5b5b5b5b5b5b5,2019-06-01 10:00:00,
-        Lake,bw/m.jpg,Mist,b7b7b7b7b7b7b7b7,2019-06-01 11:00:00,
-        Lake,m.jpg,Mist,b6b6b6b6b6b6b6b6,2019-06-01 11:00:00,
+    exported = """
+      gallery,file,title,checksum,taken,former_name
+      Scans,1.jpg,Ben,c1c1c1c1c1c1c1c1,,
+      Scans,2.jpg,Cleo,c2c2c2c2c2c2c2c2,,
+      Paris,paris-001.jpg,Louvre,c3c3c3c3c3c3c3c3,,001.jpg
+      Rome,rome-001.jpg,Forum,c4c4c4c4c4c4c4c4,,001.jpg
+      Rolls,r1/01.jpg,Roll 1,a6a6a6a6a6a6a6a6,,
+      Rolls,r2/01.jpg,Roll 2,c5c5c5c5c5c5c5c5,,
+      Rolls,h.jpg,House,a8a8a8a8a8a8a8a8,,
+      Rolls,b/h.jpg,Hut,c6c6c6c6c6c6c6c6,,
+      Jones,07.jpg,Vows,c7c7c7c7c7c7c7c7,2019-06-01 06:00:00,
+      Burst,p.jpg,One,c8c8c8c8c8c8c8c8,2019-06-01 08:00:00,
+      Burst,q.jpg,Two,c9c9c9c9c9c9c9c9,2019-06-01 08:00:00,
+      Hills,k1.jpg,Tarn,d1d1d1d1d1d1d1d1,2019-06-01 05:00:00,
+      Hills,k2.jpg,Peak,d2d2d2d2d2d2d2d2,2019-06-01 09:00:00,
+      Coast,d.jpg,Dawn,b4b4b4b4b4b4b4b4,2019-06-01 10:00:00,
+      Coast,bw/d.jpg,Dawn in mono,b5b5b5b5b5b5b5b5,2019-06-01 10:00:00,
+      Lake,bw/m.jpg,Mist,b7b7b7b7b7b7b7b7,2019-06-01 11:00:00,
+      Lake,m.jpg,Mist,b6b6b6b6b6b6b6b6,2019-06-01 11:00:00,
 
-        """,
-    )
-    expect run_command("publish listing.csv --dry-run") == CommandResult {
+      """
+    expect publish_text(exported, "--dry-run") == CommandResult {
       exit_code: 1,
       stdout: """
         question,about,candidate,evidence
@@ -1110,20 +1083,17 @@ test "a retired gallery waits for its own picture, and doesn't follow a title ca
   scenarios.run(main, autostart: false, () => {
     expect run_command("init") == CommandResult {}
     write_file("links/ledger.json", ledger_with_title_card)
-    write_file(
-      "listing.csv",
-      """
-        gallery,file,title,checksum,taken,former_name
-        Brown,2.jpg,Cake,bbbbbbbbbbbbbbbb,2019-06-01 02:00:00,
-        Green,3.jpg,Rings,cccccccccccccccc,2019-06-01 03:00:00,
-        Jones,4.jpg,Dance,dddddddddddddddd,2019-06-01 04:00:00,
-        Brown,card.jpg,Thank you,ffffffffffffffff,,
-        Green,card.jpg,Thank you,ffffffffffffffff,,
-        Jones,card.jpg,Thank you,ffffffffffffffff,,
+    with_jones = """
+      gallery,file,title,checksum,taken,former_name
+      Brown,2.jpg,Cake,bbbbbbbbbbbbbbbb,2019-06-01 02:00:00,
+      Green,3.jpg,Rings,cccccccccccccccc,2019-06-01 03:00:00,
+      Jones,4.jpg,Dance,dddddddddddddddd,2019-06-01 04:00:00,
+      Brown,card.jpg,Thank you,ffffffffffffffff,,
+      Green,card.jpg,Thank you,ffffffffffffffff,,
+      Jones,card.jpg,Thank you,ffffffffffffffff,,
 
-        """,
-    )
-    expect run_command("publish listing.csv --dry-run") == CommandResult {
+      """
+    expect publish_text(with_jones, "--dry-run") == CommandResult {
       exit_code: 1,
       stdout: """
         question,about,candidate,evidence
@@ -1133,20 +1103,17 @@ test "a retired gallery waits for its own picture, and doesn't follow a title ca
         """,
     }
 
-    write_file(
-      "listing.csv",
-      """
-        gallery,file,title,checksum,taken,former_name
-        Smith Wedding,1.jpg,Vows,1111111111111111,2019-06-01 01:00:00+0200,
-        Brown,2.jpg,Cake,2222222222222222,2019-06-01 02:00:00 -0500,
-        Green,3.jpg,Rings,3333333333333333,2019-06-01 03:00:00.25+02,
-        Smith Wedding,card.jpg,Thank you,ffffffffffffffff,,
-        Brown,card.jpg,Thank you,ffffffffffffffff,,
-        Green,card.jpg,Thank you,ffffffffffffffff,,
+    renamed = """
+      gallery,file,title,checksum,taken,former_name
+      Smith Wedding,1.jpg,Vows,1111111111111111,2019-06-01 01:00:00+0200,
+      Brown,2.jpg,Cake,2222222222222222,2019-06-01 02:00:00 -0500,
+      Green,3.jpg,Rings,3333333333333333,2019-06-01 03:00:00.25+02,
+      Smith Wedding,card.jpg,Thank you,ffffffffffffffff,,
+      Brown,card.jpg,Thank you,ffffffffffffffff,,
+      Green,card.jpg,Thank you,ffffffffffffffff,,
 
-        """,
-    )
-    expect run_command("publish listing.csv") == CommandResult {
+      """
+    expect publish_text(renamed) == CommandResult {
       stdout: "6 picture pages, 3 redirects, 0 gone, 0 on hold, 0 questions to settle\n",
     }
 

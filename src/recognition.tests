@@ -3,7 +3,7 @@ import ./reports
 import ./samples
 
 // Publishes each listing in turn, and says what became of the last one's picture f.
-fn verdict(listings: [List<Str>]) -> Text {
+fn verdict(listings: [List<Text>]) -> Text {
   var state = Ledger.empty(), questions = List<Question>()
   for rows in listings {
     questions = state.publish(samples.entries(rows)).picture_questions
@@ -47,8 +47,8 @@ test "one clue is only enough for a question" {
 }
 
 test "a photograph with no page is a candidate for any picture from its second" {
-  first: List<Str> = ["Sea,dawn,a,06:00:00.123"]
-  export: List<Str> = [each("Sky,sunrise,f,06:00:00.12", "Sky,dawn,f,06:00:00.12")]
+  first: List<Text> = ["Sea,dawn,a,06:00:00.123"]
+  export: List<Text> = [each("Sky,sunrise,f,06:00:00.12", "Sky,dawn,f,06:00:00.12")]
   expect verdict([first, export]) == "may be a"
   expect verdict([first, [], export]) == "may be a"
   expect verdict([first, ["Sea,dawn,a"] + export]) == "is new"
@@ -61,12 +61,12 @@ test "the same second ranks below the same capture details, and above any name" 
 }
 
 test "a time from before a clock was corrected makes a question, and never a match" {
-  corrected: List<List<Str>> = [
+  corrected: List<List<Text>> = [
     ["Sea,dawn,a,06:00:00"],
     ["Sea,dawn,a,07:00:00"],
     ["Sea,dawn,a,08:00:00"],
   ]
-  export: List<Str> = [each("Sea,sunrise,f,06:00:00", "Sea,dawn,f,06:00:00", "Sky,x,f,07:00:00.5")]
+  export: List<Text> = [each("Sea,sunrise,f,06:00:00", "Sea,dawn,f,06:00:00", "Sky,x,f,07:00:00.5")]
   expect verdict(corrected + [export]) == "may be a"
   expect verdict(corrected + [[], export]) == "may be a"
   expect verdict(corrected + [["Sea,dawn,a"] + export]) == "is new"
@@ -74,14 +74,14 @@ test "a time from before a clock was corrected makes a question, and never a mat
 }
 
 test "a frame's earlier details keep a picture from being taken for another frame" {
-  burst: List<Str> = ["Sea,1,a,06:00:00", "Sea,2,b,06:00:00"]
-  export: List<Str> = [each("Sea,2,f,06:00:00", "Sea,2,f,06:00:00,2")]
+  burst: List<Text> = ["Sea,1,a,06:00:00", "Sea,2,b,06:00:00"]
+  export: List<Text> = [each("Sea,2,f,06:00:00", "Sea,2,f,06:00:00,2")]
   expect verdict([burst, ["Sea,1,a,07:00:00", "Sea,2,b"], export]) == "may be b or a"
   expect verdict([burst, ["Sea,1,a,07:00:00"] + export]) == "may be b"
 }
 
 test "fractions still tell frames apart, if they were corrected or only added later" {
-  burst: List<Str> = ["Sea,1,a,06:00:00.1", "Sea,2,b,06:00:00.4"]
+  burst: List<Text> = ["Sea,1,a,06:00:00.1", "Sea,2,b,06:00:00.4"]
   expect verdict([burst, ["Sea,1,a,07:00:00.1", "Sea,2,f,06:00:00.4"]]) == "is b"
   expect verdict([
     ["Sea,1,a,06:00:00", "Sea,2,b,06:00:00"],
@@ -91,8 +91,8 @@ test "fractions still tell frames apart, if they were corrected or only added la
 }
 
 test "a fraction that's added to another frame tells it apart in that same listing" {
-  burst: List<Str> = ["Sea,1,a,06:00:00", "Sea,2,b,06:00:00"]
-  export: List<Str> = ["Sea,3,f,06:00:00.1,1"]
+  burst: List<Text> = ["Sea,1,a,06:00:00", "Sea,2,b,06:00:00"]
+  export: List<Text> = ["Sea,3,f,06:00:00.1,1"]
   expect verdict([burst, export + ["Sea,2,b,06:00:00"]]) == "may be a"
   expect verdict([burst, export + ["Sea,2,b,06:00:00"], export + ["Sea,2,b,06:00:00.4"]]) == "is a"
 }
@@ -107,7 +107,7 @@ test "a photograph's own earlier details don't count against it" {
 }
 
 test "a name doesn't decide between the frames of a burst" {
-  burst: List<Str> = ["Sea,1,a,06:00:00", "Sea,2,b,06:00:00"]
+  burst: List<Text> = ["Sea,1,a,06:00:00", "Sea,2,b,06:00:00"]
   expect verdict([burst, ["Sea,2,f,06:00:00"]]) == "may be b or a"
   expect verdict([burst, ["Sea,2,f,06:00:00", "Sea,1,a"]]) == "may be b"
 }
@@ -118,7 +118,7 @@ test "two pictures that could be one photograph are both asked about" {
 }
 
 test "a new frame of the burst is a rival, just as it would be if it were published first" {
-  first: List<Str> = ["Sea,1,a,06:00:00.1"]
+  first: List<Text> = ["Sea,1,a,06:00:00.1"]
   expect verdict([first, ["Sea,1,f,06:00:00", "Sea,2,b,06:00:00.4"]]) == "may be a"
   expect verdict([first, first + ["Sea,2,b,06:00:00.4"], ["Sea,1,f,06:00:00", "Sea,2,b"]])
     == "may be a"
@@ -126,9 +126,9 @@ test "a new frame of the burst is a rival, just as it would be if it were publis
 }
 
 // In each of these, the picture f is asked about, and then the reason for the doubt is dropped.
-fn asked_about() -> List<List<Str>> {
-  rock: List<Str> = ["Sea,rock,a,06:00:00"]
-  doubtful: List<Str> = [each("Sea,wave,e,06:00:00", "Sea,rock,a"), "Sea,rock,f,06:00:00"]
+fn asked_about() -> List<List<Text>> {
+  rock: List<Text> = ["Sea,rock,a,06:00:00"]
+  doubtful: List<Text> = [each("Sea,wave,e,06:00:00", "Sea,rock,a"), "Sea,rock,f,06:00:00"]
   if each(false, true) { [rock, doubtful, []] } else { [rock, doubtful] }
 }
 
@@ -152,7 +152,7 @@ test "a former name that points elsewhere casts doubt on a match" {
 }
 
 test "a second export beside the first is asked about, and a neighbouring frame isn't" {
-  first: List<Str> = ["Sea,dawn,a,06:00:00"]
+  first: List<Text> = ["Sea,dawn,a,06:00:00"]
   expect verdict([first, ["Sea,dawn,a", "Best,dawn,f,06:00:00"]]) == "may be a"
   expect verdict([first, ["Sea,dawn,a", "Sea,wave,f,06:00:00"]]) == "is new"
 }
@@ -164,7 +164,7 @@ test "two exports that arrive together are asked about too" {
 }
 
 test "two exports that arrive together are asked about, even after an uncertain third" {
-  exports: List<Str> = ["Sea,dawn,e,06:00:00,raw", "Sky,dawn,b,06:00:00", "Best,dawn,f,06:00:00"]
+  exports: List<Text> = ["Sea,dawn,e,06:00:00,raw", "Sky,dawn,b,06:00:00", "Best,dawn,f,06:00:00"]
   expect verdict([["Sea,raw,a"], exports]) == "may be b"
 }
 
@@ -179,7 +179,7 @@ test "two exports that arrive together may share just a former name" {
 }
 
 test "a name asks about a listed photograph only if it's close, and no details say otherwise" {
-  first: List<Str> = ["Sea,dawn,a,06:00:00"]
+  first: List<Text> = ["Sea,dawn,a,06:00:00"]
   expect verdict([first, ["Sea,dawn,a", "Sea,dawn,f"]]) == "may be a"
   expect verdict([first, ["Sea,dawn,a", "Sky,sunrise,f,,dawn"]]) == "may be a"
   expect verdict([first, ["Sky,dawn,a", "Sea,dawn,f"]]) == "may be a"
@@ -187,14 +187,14 @@ test "a name asks about a listed photograph only if it's close, and no details s
 }
 
 test "a name asks about a withdrawn photograph, unless it's a file name with other details" {
-  first: List<Str> = ["Sea,dawn,a,06:00:00"]
+  first: List<Text> = ["Sea,dawn,a,06:00:00"]
   expect verdict([first, [], ["{each("Sea", "Sky")},dawn,f"]]) == "may be a"
   expect verdict([first, [], ["Sea,sunrise,f,07:00:00,dawn"]]) == "may be a"
   expect verdict([first, [], ["Sky,dawn,f,07:00:00"]]) == "is new"
 }
 
 test "a picture has the clues of all its rows" {
-  first: List<Str> = ["Sea,dawn,a,06:00:00"]
+  first: List<Text> = ["Sea,dawn,a,06:00:00"]
   expect verdict([first, ["Sea,dawn,f,06:00:00", "Sky,other,f"]]) == "is a"
   expect verdict([first, ["Sea,one,f,,dawn", "Sky,two,f,06:00:00,three"]]) == "is a"
   expect verdict([first, ["Sea,dawn,a", "Sea,dawn,f", "Sky,dawn,f"]]) == "may be a"
@@ -218,7 +218,7 @@ test "an uncertain picture has no page, and the links that it might inherit are 
 test "every candidate is held, though only the likeliest are shown" {
   var state = Ledger.empty()
   before = List.filled_by(8, n => "Day {n},01,a{n}")
-  _ = state.publish(samples.entries(before.map(row => row[..])))
+  _ = state.publish(samples.entries(before))
   doubtful = state.publish(samples.entries(["Day 6,01,f"]))
   expect doubtful.picture_questions[0].likeliest.map(candidate => candidate.photo)
     == [6, 0, 1, 2, 3]

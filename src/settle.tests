@@ -4,7 +4,7 @@ import ./redirects { Rule }
 import ./reports
 import ./samples
 
-fn after(layouts: [Str]) -> Ledger {
+fn after(layouts: [Text]) -> Ledger {
   var state = Ledger.empty()
   for layout in layouts { _ = state.publish(samples.layout(layout)) }
   state
@@ -83,7 +83,7 @@ test "a photograph can be named by an address that was imported for it" {
   )
 
   var state = Ledger.empty()
-  _ = importing.record(edit state, samples.import_rows("{imported},{samples.checksum("b")}"))
+  _ = importing.record(edit state, samples.import_rows("{imported},b"))
   _ = state.publish(samples.layout("Sea:ab"))
   _ = publish_edits(edit state)
   answer(edit state, ["f1={typed}"])
@@ -92,7 +92,7 @@ test "a photograph can be named by an address that was imported for it" {
 
 test "an imported address that no photograph has is no answer" {
   var state = after(["Sea:ab"])
-  target = each(samples.checksum("f1"), "/sea/", "gone")
+  target = each("f1", "/sea/", "gone")
   _ = importing.record(edit state, samples.import_rows("/old,{target}"))
   _ = publish_edits(edit state)
   expect refusal(state, "f1=/old") == `no photograph has had the address "/old"`
@@ -101,8 +101,7 @@ test "an imported address that no photograph has is no answer" {
 test "a checksum that starts another can still be answered" {
   var state = after(["Sea:ab"])
   short = samples.checksum("f")
-  rows: List<Text> = ["Sea,a,{short}", "Sea,b,{short}1"]
-  entries = samples.entries(rows.map(row => row[..]))
+  entries = samples.entries(["Sea,a,{short}", "Sea,b,{short}1"])
   _ = state.publish(entries)
   answer(edit state, ["{short}=/sea/a/"])
   expect state.publish(entries).pages.keys() == ["/sea/a/"]
@@ -132,19 +131,19 @@ test "a gallery's pictures are those in the last listing, and other answers go o
 }
 
 // Publishes the listings, settles, and publishes the last one again.
-fn settled(listings: [List<Str>], answers: [Text]) -> Publication {
+fn settled(listings: [List<Text>], answers: [Text]) -> Publication {
   var state = Ledger.empty(), table: FirstCandidates? = none
-  for rows in listings { table = table_of(state.publish(samples.titled(rows))) }
+  for rows in listings { table = table_of(state.publish(samples.entries(rows))) }
   answer(edit state, answers, table)
-  state.publish(samples.titled(listings[listings.size - 1]))
+  state.publish(samples.entries(listings[listings.size - 1]))
 }
 
 test "scans that were renumbered keep their addresses when they're exported again" {
   publication = settled(
     [
-      ["Scans,1,Anna,a", "Scans,2,Ben,b", "Scans,3,Cleo,c"],
-      ["Scans,1,Ben,b", "Scans,2,Cleo,c"],
-      ["Scans,1,Ben,d", "Scans,2,Cleo,e"],
+      ["Scans,1 as Anna,a", "Scans,2 as Ben,b", "Scans,3 as Cleo,c"],
+      ["Scans,1 as Ben,b", "Scans,2 as Cleo,c"],
+      ["Scans,1 as Ben,d", "Scans,2 as Cleo,e"],
     ],
     ["/scans/=likeliest"],
   )
@@ -153,10 +152,9 @@ test "scans that were renumbered keep their addresses when they're exported agai
 }
 
 test "a photograph on hold is likelier than any number that are still listed" {
-  rolls = List.filled_by(5, n => "Scans,roll{n}/01,Roll {n},a{n}")
-  unchanged = rolls.map(row => row[..])
+  rolls = List.filled_by(5, n => "Scans,roll{n}/01 as Roll {n},a{n}")
   publication = settled(
-    [unchanged + ["Scans,last/01,Last,b"], unchanged + ["Scans,last/01,Last,f"]],
+    [rolls + ["Scans,last/01 as Last,b"], rolls + ["Scans,last/01 as Last,f"]],
     ["/scans/=likeliest"],
   )
   expect publication.pages.has("/scans/last/") and publication.photo_rules.is_empty()
@@ -165,8 +163,8 @@ test "a photograph on hold is likelier than any number that are still listed" {
 test "a former name doesn't hide which gallery a photograph was in" {
   publication = settled(
     [
-      ["Paris,001,Louvre,a", "Rome,001,Forum,b"],
-      ["Paris,paris-001,Louvre,c,,001", "Rome,rome-001,Forum,d,,001"],
+      ["Paris,001 as Louvre,a", "Rome,001 as Forum,b"],
+      ["Paris,paris-001 as Louvre,c,,001", "Rome,rome-001 as Forum,d,,001"],
     ],
     ["/paris/=likeliest", "/rome/=likeliest"],
   )
@@ -176,9 +174,9 @@ test "a former name doesn't hide which gallery a photograph was in" {
 test "a corrected clock doesn't lose to an undated namesake" {
   publication = settled(
     [
-      ["Scans,001,Old,a", "Jones,001,Vows,b,07:00:00"],
-      ["Jones,001,Vows,b,07:00:00"],
-      ["Jones,001,Vows,c,06:00:00"],
+      ["Scans,001 as Old,a", "Jones,001 as Vows,b,07:00:00"],
+      ["Jones,001 as Vows,b,07:00:00"],
+      ["Jones,001 as Vows,c,06:00:00"],
     ],
     ["/jones/=likeliest"],
   )
@@ -189,8 +187,8 @@ test "a corrected clock doesn't lose to an undated namesake" {
 test "likeliest doesn't guess between the frames of a burst" {
   publication = settled(
     [
-      ["Sea,x,One,a,08:00:00", "Sea,y,Two,b,08:00:00"],
-      ["Sea,p,One,c,08:00:00", "Sea,q,Two,d,08:00:00"],
+      ["Sea,x as One,a,08:00:00", "Sea,y as Two,b,08:00:00"],
+      ["Sea,p as One,c,08:00:00", "Sea,q as Two,d,08:00:00"],
     ],
     ["/sea/=likeliest"],
   )
@@ -199,30 +197,27 @@ test "likeliest doesn't guess between the frames of a burst" {
 
 test "likeliest doesn't take a picture for a photograph that's still listed" {
   publication =
-    settled([["Sea,h,House,a"], ["Sea,h,House,a", "Sea,b/h,Hut,b"]], ["/sea/=likeliest"])
+    settled([["Sea,h as House,a"], ["Sea,h as House,a", "Sea,b/h as Hut,b"]], ["/sea/=likeliest"])
   expect publication.pages.keys() == ["/sea/house/"]
 }
 
 test "likeliest doesn't give one photograph to two pictures, in any galleries" {
   publication = settled(
-    [["Sea,1,Rock,a"], ["Sea,1,Rock,b", each("Sea,1,Gull,c", "Sky,1,Gull,c")]],
+    [["Sea,1 as Rock,a"], ["Sea,1 as Rock,b", each("Sea,1 as Gull,c", "Sky,1 as Gull,c")]],
     ["/sea/=likeliest"],
   )
   expect publication.pages.is_empty()
 }
 
 test "a photograph that ties for another picture is skipped, even if it isn't shown there" {
-  days = List.filled_by(7, n => "Day {n},01,,a{n}")
-  publication = settled(
-    [days.map(row => row[..]), ["Day 6,01,,e", "Other,01,,f"]],
-    ["f=new", "/day-6/=likeliest"],
-  )
+  days = List.filled_by(7, n => "Day {n},01,a{n}")
+  publication = settled([days, ["Day 6,01,e", "Other,01,f"]], ["f=new", "/day-6/=likeliest"])
   expect publication.pages.keys() == ["/other/01/"]
 }
 
 test "a skipped picture keeps the answer that it has" {
   publication = settled(
-    [["Sea,1,Rock,a"], ["Sea,1,Gull,b", "Sea,1,Rock,c"]],
+    [["Sea,1 as Rock,a"], ["Sea,1 as Gull,b", "Sea,1 as Rock,c"]],
     ["b=new", "c=/sea/rock/", "/sea/=likeliest"],
   )
   expect publication.pages.keys() == ["/sea/gull/", "/sea/rock/"]

@@ -55,7 +55,7 @@ fn Site.after(self, edits: [Edit]) -> Site {
 fn Site.entries(self) -> List<Entry> {
   rows = @shown.map(((room, print)) => "{room},{print},{print}")
     + @held.map(print => "Inbox,{print},f{print}")
-  samples.entries(rows.map(row => row[..]))
+  samples.entries(rows)
 }
 
 // What's known of one of a vanished gallery's photographs.
@@ -180,7 +180,7 @@ test "no successor depends on an open question" (visits: List<List<Edit>>, looka
   var state = Ledger.empty()
   for at, site in history_of(visits) {
     if at > 0 {
-      entries = Site { shown: site.shown }.entries() + samples.entries(rows.map(row => row[..]))
+      entries = Site { shown: site.shown }.entries() + samples.entries(rows)
       check_late_answers(state, entries, lookalikes)
     }
 
