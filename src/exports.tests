@@ -1,9 +1,8 @@
 // Several exports of one photograph, such as a colour and a mono one, that are shown side by side.
-import json
 import ./address { Address }
 import ./ledger { Ledger, Publication }
+import ./ledger_helpers { check_rerun, live_after, reloaded }
 import ./listing { Entry }
-import ./reports
 import ./samples
 import ./settle
 
@@ -15,11 +14,6 @@ fn with_exports(rows: [Text]) -> Ledger {
   settle.answer(edit state, asked.map(question => "{question.picture.checksum}={first}"))
   _ = state.publish(samples.entries(rows))
   state
-}
-
-// Returns each row's address, with spaces between them.
-fn live_after(edit state: Ledger, rows: [Text]) -> Text {
-  state.publish(samples.entries(rows)).pages.keys().join(" ")
 }
 
 test "a link to one of two exports leads to that export, while it has a page" {
@@ -146,11 +140,7 @@ test "a link stays with the file that it last showed, through any history" (visi
     check_nothing_taken(publication, last_rows, entries)
     check_redirects(publication, last_rows, state)
 
-    state = json.decode_saved<Ledger>(json.encode(state))
-    expect state.is_consistent()
-    var rerun = copy state
-    again = rerun.publish(entries)
-    expect reports.addresses(again) == reports.addresses(publication)
-    expect reports.redirects(again) == reports.redirects(publication)
+    state = reloaded(state)
+    check_rerun(state, entries, publication)
   }
 }

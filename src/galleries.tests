@@ -1,16 +1,13 @@
 import ./ledger { Ledger }
+import ./ledger_helpers { ledger_after }
 import ./listing { Entry }
 import ./samples
 import ./settle
 
 // Publishes each layout in turn, and returns the last one's rule for /sea/.
 fn sea_after(layouts: [Text]) -> Rule? {
-  var state = Ledger.empty(), rule: Rule? = none
-  for layout in layouts {
-    rule = state.publish(samples.layout(layout)).gallery_rules.get("/sea/")
-  }
-
-  rule
+  var state = ledger_after(layouts[..layouts.size - 1])
+  state.publish(samples.layout(layouts[layouts.size - 1])).gallery_rules.get("/sea/")
 }
 
 test "a renamed gallery leads to its new name, however often that changes" {
@@ -111,8 +108,7 @@ test "a successor is kept while it shows an earlier photograph" {
 }
 
 test "a photograph's link prefers its gallery's successor" {
-  var state = Ledger.empty()
-  _ = state.publish(samples.layout("Best:a Sea:ab"))
+  var state = ledger_after(["Best:a Sea:ab"])
   expect state.publish(samples.layout("Best:a Coast:ab")).photo_rules["/sea/a/"]
     == :moved("/coast/a/")
 }
@@ -120,9 +116,7 @@ test "a photograph's link prefers its gallery's successor" {
 // Like `sea_after`, from "Sea:abcd" and then `before`, with more rows in the last listing. The row
 // Sea,a,f is an uncertain match for the photograph a.
 fn sea_with_doubts(layout: Str, doubtful: [Text], before: Str = "Sea:abcd") -> Rule? {
-  var state = Ledger.empty()
-  _ = state.publish(samples.layout("Sea:abcd"))
-  _ = state.publish(samples.layout(before))
+  var state = ledger_after(["Sea:abcd", before])
   state.publish(samples.layout(layout) + samples.entries(doubtful)).gallery_rules.get("/sea/")
 }
 
@@ -149,8 +143,7 @@ test "a listed gallery is on hold while it has only uncertain pictures" {
 }
 
 test "a photograph on hold still counts as part of its gallery" {
-  var state = Ledger.empty()
-  _ = state.publish(samples.layout("Sea:abc"))
+  var state = ledger_after(["Sea:abc"])
   _ = state.publish(samples.entries(["Sea,a,f", "Sea,b,b", "Sea,c,c"]))
   expect state.publish(samples.layout("Coast:ac")).gallery_rules["/sea/"] == :moved("/coast/")
 }
@@ -158,8 +151,7 @@ test "a photograph on hold still counts as part of its gallery" {
 // Publishes the layouts, the last with some uncertain rows, and again once they're settled. Returns
 // the rules for /sea/ before and after that.
 fn sea_around_answers(layouts: [Text], doubtful: [Text], answers: [Text]) -> (Rule, Rule) {
-  var state = Ledger.empty()
-  for layout in layouts[..layouts.size - 1] { _ = state.publish(samples.layout(layout)) }
+  var state = ledger_after(layouts[..layouts.size - 1])
   entries = samples.layout(layouts[layouts.size - 1]) + samples.entries(doubtful)
   before = state.publish(entries).gallery_rules["/sea/"]
   settle.answer(edit state, answers)

@@ -1,9 +1,9 @@
 // A simulated photographer edits her portfolio at random, and knows which photograph each file
 // really is. After every publication, the written tables are checked against what she knows.
 import csv
-import json
 import ./importing
 import ./ledger { Ledger, Publication }
+import ./ledger_helpers { check_rerun, reloaded }
 import ./reports
 import ./samples
 import ./settle
@@ -87,14 +87,8 @@ fn World.publish(edit self) -> Publication {
   @check_gone_galleries(publication)
   @check_imported(publication)
 
-  // The ledger reads back, and running the command again changes nothing that the site serves.
-  @state = json.decode_saved<Ledger>(json.encode(@state))
-  expect @state.is_consistent()
-  var rerun = copy @state
-  again = rerun.publish(entries)
-  expect reports.addresses(again) == reports.addresses(publication)
-  expect reports.redirects(again) == reports.redirects(publication)
-  expect again.question_count() == publication.question_count()
+  @state = reloaded(@state)
+  check_rerun(@state, entries, publication)
   publication
 }
 

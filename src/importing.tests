@@ -1,17 +1,13 @@
-import json
+import ./ledger_helpers { as_saved, ledger_after, reloaded }
 import ./samples
 
 // The picture a has moved from Sea to Coast, and b has been withdrawn.
-fn portfolio() -> Ledger {
-  var state = Ledger.empty()
-  for layout in ["Sea:ab", "Coast:a"] { _ = state.publish(samples.layout(layout)) }
-  state
-}
+fn portfolio() -> Ledger { ledger_after(["Sea:ab", "Coast:a"]) }
 
 fn refusal(take state: Ledger, rows: Str) -> Text {
-  before = json.encode(state)
+  before = as_saved(state)
   _ = record(edit state, samples.import_rows(rows)) catch e {
-    expect json.encode(state) == before
+    expect as_saved(state) == before
     return "{e.line}: {e.reason}"
   }
 
@@ -42,7 +38,7 @@ test "a target is a checksum, a published photograph's address, a gallery's or g
 
   var state = portfolio()
   _ = record(edit state, samples.import_rows("/old.html,{written}"))
-  state = json.decode_saved<Ledger>(json.encode(state))
+  state = reloaded(state)
   expect state.owner_of("/old.html") == target
 }
 
@@ -64,9 +60,9 @@ test "each address counts once, and is unchanged if the ledger had it for that t
     "/z,c /x,a /z,c /x,/sea/a/ /x/,a /y,/sky/ /w,gone /sea/a/,a /sea/a,a /sea/,/sea/"
   )
   expect record(edit state, rows) == Outcome { waiting: ["/z", "/y"], imported: 6, unchanged: 2 }
-  before = json.encode(state)
+  before = as_saved(state)
   expect record(edit state, rows) == Outcome { waiting: ["/z", "/y"], imported: 0, unchanged: 8 }
-  expect json.encode(state) == before
+  expect as_saved(state) == before
 }
 
 test "a file can't give one address two targets, even if the first could be mended" {

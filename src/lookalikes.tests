@@ -1,10 +1,10 @@
 // Listings in which anything may share a name or a second with anything else, and details come and
 // go. There's no truth to compare with here, so this checks what has to hold whatever the truth is.
 import csv
-import json
 import random
 import ./catalog { PhotoId }
 import ./ledger { Ledger, Publication }
+import ./ledger_helpers { as_saved, check_rerun, reloaded }
 import ./listing { Entry }
 import ./ranking
 import ./reports
@@ -86,13 +86,6 @@ fn exports_of(number: Int, files: [File], state: Ledger) -> List<File> {
   exports
 }
 
-fn check_rerun(take state: Ledger, entries: [Entry], first: Publication) {
-  again = state.publish(entries)
-  expect reports.addresses(again) == reports.addresses(first)
-  expect reports.redirects(again) == reports.redirects(first)
-  expect reports.uncertain(again) == reports.uncertain(first)
-}
-
 // Whatever is asked, the answers leave every row with a page and no photograph on hold.
 fn check_settling(take state: Ledger, entries: [Entry], first: Publication) {
   for question in first.picture_questions {
@@ -111,8 +104,7 @@ test "any run of listings is published the same way twice, and can be settled" (
     visit.apply(edit listed, edit files)
     entries = entries_for(listed, files)
     publication = state.publish(entries)
-    state = json.decode_saved<Ledger>(json.encode(state))
-    expect state.is_consistent()
+    state = reloaded(state)
     check_twins(listed, files, state)
     check_rerun(state, entries, publication)
     check_settling(state, entries, publication)
@@ -201,7 +193,7 @@ test "candidates come in the model's order, and say if they're gone or listed" (
       publication.picture_questions.map(open => "{open.picture.checksum}=new"),
     )
     history.push(state.publish(entries))
-    state = json.decode_saved<Ledger>(json.encode(state))
+    state = reloaded(state)
   }
 }
 
@@ -242,7 +234,7 @@ test "an answer for a gallery is the same as one for each picture that it should
     table = reports.first_candidates_in(uncertain)
     clear = ranking.clear_pictures(state, history)
     for (room, reply) in round.replies {
-      state = json.decode_saved<Ledger>(json.encode(state))
+      state = reloaded(state)
       gallery = "/{room?.name else "best"}/"
       asked = first_rows(gallery, entries, uncertain)
       typed = if reply is :new {
@@ -264,7 +256,7 @@ test "an answer for a gallery is the same as one for each picture that it should
           == "{gallery}: {typed.size} answered{skipped}"
       }
 
-      expect json.encode(state) == json.encode(by_hand)
+      expect as_saved(state) == as_saved(by_hand)
     }
   }
 }
@@ -320,7 +312,7 @@ test "nothing is decided unasked against a time that a photograph has had" (chan
     note_times(edit times, listed, files, state)
     entries = entries_for(listed, files)
     publication = state.publish(entries)
-    state = json.decode_saved<Ledger>(json.encode(state))
+    state = reloaded(state)
     check_rerun(state, entries, publication)
     shown = publication.pages.map((_, page) => page.photo)
     for number in strangers {

@@ -1,14 +1,9 @@
 import ./importing
 import ./ledger { Publication }
+import ./ledger_helpers { ledger_after }
 import ./redirects { Rule }
 import ./reports
 import ./samples
-
-fn after(layouts: [Text]) -> Ledger {
-  var state = Ledger.empty()
-  for layout in layouts { _ = state.publish(samples.layout(layout)) }
-  state
-}
 
 // The pictures f1 and f2 have the names of the photographs a and b, and nothing else to go by.
 fn publish_edits(edit state: Ledger) -> Publication {
@@ -25,7 +20,7 @@ fn refusal(take state: Ledger, written: Str, table: FirstCandidates? = none) -> 
 }
 
 test "the same photograph keeps its address, and a new one doesn't inherit it" {
-  var state = after(["Sea:ab"])
+  var state = ledger_after(["Sea:ab"])
   _ = publish_edits(edit state)
   answer(edit state, ["F1=/sea/a"])
   answer(edit state, ["f200000000000000=new"])
@@ -38,7 +33,7 @@ test "the same photograph keeps its address, and a new one doesn't inherit it" {
 }
 
 test "an answer can be changed, and waits for its picture, but is final once published" {
-  var state = after(["Sea:ab"])
+  var state = ledger_after(["Sea:ab"])
   _ = publish_edits(edit state)
   answer(edit state, ["f1=new"])
   answer(edit state, ["f1=/sea/b/"])
@@ -48,7 +43,7 @@ test "an answer can be changed, and waits for its picture, but is final once pub
 }
 
 test "a question whose picture has left the listing isn't answered by mistake" {
-  var state = after(["Sea:ab"])
+  var state = ledger_after(["Sea:ab"])
   _ = publish_edits(edit state)
   _ = state.publish(samples.entries(["Sea,b,f2"]))
   expect refusal(state, "f1=new") == `no uncertain picture's checksum starts with "f1"`
@@ -58,7 +53,7 @@ test "a question whose picture has left the listing isn't answered by mistake" {
 }
 
 test "an answer about a picture has to name one question and a known address" {
-  var state = after(["Sea:ab"])
+  var state = ledger_after(["Sea:ab"])
   _ = publish_edits(edit state)
   expect refusal(state, "f1") == `"f1" isn't in the form QUESTION=ANSWER`
   expect refusal(state, "=new") == `no uncertain picture's checksum starts with ""`
@@ -67,7 +62,7 @@ test "an answer about a picture has to name one question and a known address" {
 }
 
 test "an address may be typed with its marks apart from their letters" {
-  var state = after(["Sea:a Край:b", "Край:b"])
+  var state = ledger_after(["Sea:a Край:b", "Край:b"])
   answer(edit state, ["/sea/=/краи\u{306}/"])
   expect state.publish(samples.layout("Край:b")).gallery_rules["/sea/"] == :moved("/край/")
 }
@@ -91,7 +86,7 @@ test "a photograph can be named by an address that was imported for it" {
 }
 
 test "an imported address that no photograph has is no answer" {
-  var state = after(["Sea:ab"])
+  var state = ledger_after(["Sea:ab"])
   target = each("f1", "/sea/", "gone")
   _ = importing.record(edit state, samples.import_rows("/old,{target}"))
   _ = publish_edits(edit state)
@@ -99,7 +94,7 @@ test "an imported address that no photograph has is no answer" {
 }
 
 test "a checksum that starts another can still be answered" {
-  var state = after(["Sea:ab"])
+  var state = ledger_after(["Sea:ab"])
   short = samples.checksum("f")
   entries = samples.entries(["Sea,a,{short}", "Sea,b,{short}1"])
   _ = state.publish(entries)
@@ -108,7 +103,7 @@ test "a checksum that starts another can still be answered" {
 }
 
 test "all of a gallery's pictures are answered, however its address is typed" {
-  var state = after(["Sea:ab"])
+  var state = ledger_after(["Sea:ab"])
   entries = samples.entries(["Край,a,f1", "Край,b,f2", "Край,a,f1"])
   table = table_of(state.publish(entries))
   expect answer(edit state, ["{each("/край/", "/край", "/краи\u{306}/")}=likeliest"], table)
@@ -118,7 +113,7 @@ test "all of a gallery's pictures are answered, however its address is typed" {
 }
 
 test "a gallery's pictures are those in the last listing, and other answers go on waiting" {
-  var state = after(["Sea:abc"])
+  var state = ledger_after(["Sea:abc"])
   _ = state.publish(samples.entries(["Sea,a,f1", "Sea,b,f2", "Sea,c,f3"]))
   answer(edit state, ["f1=/sea/a/"])
   table = table_of(state.publish(samples.entries(["Sky,c,f3", "Sea,b,f4"])))
@@ -225,7 +220,7 @@ test "a skipped picture keeps the answer that it has" {
 }
 
 test "only a gallery with an uncertain picture can have its pictures answered" {
-  var state = after(["Sea:ab Sky:c"])
+  var state = ledger_after(["Sea:ab Sky:c"])
   table = table_of(state.publish(samples.entries(["Coast,a,f1", "Sky,c,c"])))
   gallery = each("/sea/", "/sky/", "/moon/", "/Coast/", "/coast/a/", "/")
   expect refusal(state, "{gallery}={each("new", "likeliest")}", table)
@@ -234,7 +229,7 @@ test "only a gallery with an uncertain picture can have its pictures answered" {
 }
 
 test "the table reads back whatever the names, or as a spreadsheet saves it" (file: Text) {
-  var state = after(["Sea:a"])
+  var state = ledger_after(["Sea:a"])
   checksum = samples.checksum(each("f", "1", "0", "1e"))
   var entries = samples.entries(["Coast,x,{checksum},,a"])
   entries[0].file = file
@@ -244,13 +239,13 @@ test "the table reads back whatever the names, or as a spreadsheet saves it" (fi
 }
 
 test "a gallery that's called New can still be a successor" {
-  var state = after(["Sea:ab", "New:a West:b"])
+  var state = ledger_after(["Sea:ab", "New:a West:b"])
   expect answer(edit state, ["/sea/=/new"]).is_empty()
   expect state.publish(samples.layout("New:a West:b")).gallery_rules["/sea/"] == :moved("/new/")
 }
 
 test "a gallery's answer holds while its successor is live" {
-  var state = after(["Sea:ab", "North:a West:b Other:c"])
+  var state = ledger_after(["Sea:ab", "North:a West:b Other:c"])
   answer(edit state, ["/sea=/other"])
   expect state.publish(samples.layout("North:ab Other:c")).gallery_rules["/sea/"]
     == :moved("/other/")
@@ -258,7 +253,7 @@ test "a gallery's answer holds while its successor is live" {
 }
 
 test "a gallery's answer follows its successor's renaming, and lapses if that one is gone" {
-  var state = after(["Sea:abc", "North:ac West:b"])
+  var state = ledger_after(["Sea:abc", "North:ac West:b"])
   answer(edit state, ["/sea/=/west/"])
   for name in ["one", "two"] {
     expect state.publish(samples.layout("North:ac {name}:b")).gallery_rules["/sea/"]
@@ -269,7 +264,7 @@ test "a gallery's answer follows its successor's renaming, and lapses if that on
 }
 
 test "a gallery's answer waits while its successor is on hold" {
-  var state = after([each("Sea:a West:bc", "Sea:1 West:bc"), "North:1 West:bc"])
+  var state = ledger_after([each("Sea:a West:bc", "Sea:1 West:bc"), "North:1 West:bc"])
   answer(edit state, ["/sea/=/west/"])
   doubtful = each(samples.entries(["West,b,f"]), samples.layout("Up:b Down:c"))
   publication = state.publish(samples.layout("North:1") + doubtful)
@@ -279,7 +274,7 @@ test "a gallery's answer waits while its successor is on hold" {
 }
 
 test "a gallery's answer follows its successor's own answer" {
-  var state = after(["Sea:a Sky:b Home:c", "Sky:b Home:c"])
+  var state = ledger_after(["Sea:a Sky:b Home:c", "Sky:b Home:c"])
   answer(edit state, ["/sea/=/sky/"])
   _ = state.publish(samples.layout("Home:c"))
   answer(edit state, ["/sky/=/home/"])
@@ -287,14 +282,14 @@ test "a gallery's answer follows its successor's own answer" {
 }
 
 test "answers that were edited by hand into a circle lapse" {
-  var state = after(["Sea:a Sky:b", "Coast:a"])
+  var state = ledger_after(["Sea:a Sky:b", "Coast:a"])
   state.galleries["/sea/"].answer = :successor("/sky/")
   state.galleries["/sky/"].answer = :successor("/sea/")
   expect state.publish(samples.layout("Coast:a")).gallery_rules["/sea/"] == :moved("/coast/")
 }
 
 test "an answer overrides the photographs that left earlier" {
-  var state = after(["Sea:abc", "Coast:ab Sea:c", "Coast:ab Misc:c"])
+  var state = ledger_after(["Sea:abc", "Coast:ab Sea:c", "Coast:ab Misc:c"])
   answer(edit state, ["/sea/=/misc/"])
   expect state.publish(samples.layout("Coast:ab Misc:c")).gallery_rules["/sea/"] == :moved("/misc/")
   answer(edit state, ["/sea/=gone"])
@@ -302,7 +297,7 @@ test "an answer overrides the photographs that left earlier" {
 }
 
 test "a gallery can be declared gone, until it returns" {
-  var state = after(["Sea:ab", "Coast:ab"])
+  var state = ledger_after(["Sea:ab", "Coast:ab"])
   answer(edit state, ["/sea/=gone"])
   expect state.publish(samples.layout("Coast:ab")).gallery_rules["/sea/"] == :gone
   _ = state.publish(samples.layout("Sea:ab"))
@@ -310,7 +305,7 @@ test "a gallery can be declared gone, until it returns" {
 }
 
 test "only a vanished gallery can be answered for, and only with a live one" {
-  state = after(["Sea:ab Sky:c", "Coast:ab"])
+  state = ledger_after(["Sea:ab Sky:c", "Coast:ab"])
   expect refusal(state, "/coast/=gone") == "/coast/ isn't a gallery that has vanished"
   expect refusal(state, "/moon/=gone") == "/moon/ isn't a gallery that has vanished"
   expect refusal(state, "/sea/=/sky/") == `"/sky/" is neither gone nor a live gallery's address`

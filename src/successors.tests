@@ -1,7 +1,7 @@
 // Random histories of galleries, against a model of README.md's rule for a vanished one. The model
 // keeps every publication, and reads them all again for each answer.
-import json
 import ./ledger { Ledger, Publication }
+import ./ledger_helpers { reloaded }
 import ./listing { Entry }
 import ./recognition { Answer }
 import ./redirects { Rule }
@@ -158,7 +158,7 @@ test "successors match the model through any history" (visits: List<List<Edit>>)
   var state = Ledger.empty(), successors: List<Room?> = Room.all.map(_ => none)
   for at, site in history {
     publication = state.publish(site.entries())
-    state = json.decode_saved<Ledger>(json.encode(state))
+    state = reloaded(state)
     for room in Room.all {
       successors[Int(room)] =
         check_room(room, history[..at + 1], successors[Int(room)], publication)

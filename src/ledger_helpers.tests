@@ -1,0 +1,42 @@
+// Helpers for the tests that publish to a ledger in memory.
+import json
+import ./ledger { Ledger, Publication }
+import ./listing { Entry }
+import ./reports
+import ./samples
+
+// Publishes each layout in turn.
+pub fn ledger_after(layouts: [Text]) -> Ledger {
+  var state = Ledger.empty()
+  for layout in layouts { _ = state.publish(samples.layout(layout)) }
+  state
+}
+
+// Returns each row's address, with spaces between them.
+pub fn live_after(edit state: Ledger, rows: [Text]) -> Text {
+  state.publish(samples.entries(rows)).pages.keys().join(" ")
+}
+
+// Returns the rows of the redirect table that start with `start`, with spaces between them.
+pub fn rules_after(edit state: Ledger, entries: [Entry], start: Str = "") -> Text {
+  rows = reports.redirects(state.publish(entries)).lines()
+  rows[1..].filter(row => row.starts_with(start)).join(" ")
+}
+
+pub fn as_saved(state: Ledger) -> Text { json.encode(state) }
+
+// Returns the ledger as the next run would load it.
+pub fn reloaded(state: Ledger) -> Ledger {
+  loaded = json.decode_saved<Ledger>(as_saved(state))
+  expect loaded.is_consistent()
+  loaded
+}
+
+// Publishing the same listing again changes none of the tables.
+pub fn check_rerun(take state: Ledger, entries: [Entry], first: Publication) {
+  again = state.publish(entries)
+  expect reports.addresses(again) == reports.addresses(first)
+  expect reports.redirects(again) == reports.redirects(first)
+  expect reports.uncertain(again) == reports.uncertain(first)
+  expect again.question_count() == first.question_count()
+}
