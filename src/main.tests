@@ -7,20 +7,30 @@ import ./samples
 
 const folder_files: List<Text> = ["ledger.json", "addresses.csv", "redirects.csv", "uncertain.csv"]
 
+fn with_empty_disk(scene: fn()) { scenarios.run(main, autostart: false, scene) }
+
+fn with_new_ledger(scene: fn()) {
+  with_empty_disk(() => {
+    expect run_command("init") == CommandResult {}
+    scene()
+  })
+}
+
 // Runs a scene after one publication, with more listings to choose from.
 fn with_portfolio(scene: fn()) {
-  scenarios.run(main, autostart: false, () => {
+  with_new_ledger(() => {
     write_file("first", samples.listing_text(["Sea,dawn,a,06:00:00", "Sea,dusk,b,21:00:00"]))
     write_file("renamed", samples.listing_text(["Coast,dawn,a", "Coast,noon,c,12:00:00"]))
     write_file("rival", samples.listing_text(["Coast,noon,d,12:30:00"]))
     write_file("divided", samples.listing_text(["Early,dawn,a", "Late,dusk,b"]))
     write_file("edited", samples.listing_text(["Coast,dawn,a", "Coast,night,f,21:00:00"]))
     write_file("links.csv", samples.import_text("/coast/noon,/sea/dusk/ /?p=7,gone"))
-    expect run_command("init") == CommandResult {}
     expect run_command("publish first").exit_code == 0
     scene()
   })
 }
+
+fn folder_contents() -> List<Text?> { folder_files.map(name => read_file("links/{name}")) }
 
 fn refused(message: Str) -> CommandResult {
   CommandResult { exit_code: 2, stderr: "portfolio-links: {message}\n" }
@@ -103,7 +113,7 @@ test "answers are saved together or not at all, and used by the next publication
 
 test "a dry run shows the withdrawals and questions, and changes nothing" with scenarios {
   with_portfolio(() => {
-    before = folder_files.map(name => read_file("links/{name}"))
+    before = folder_contents()
     expect run_command("publish --dry-run rival").stdout
       .starts_with("withdrawn: /sea/dawn/\nwithdrawn: /sea/dusk/\n")
     expect run_command("publish --dry-run divided") == CommandResult {
@@ -117,7 +127,7 @@ test "a dry run shows the withdrawals and questions, and changes nothing" with s
         """,
     }
 
-    expect folder_files.map(name => read_file("links/{name}")) == before
+    expect folder_contents() == before
   })
 }
 
@@ -144,8 +154,7 @@ fn has_redirect(row: Str) -> Bool {
 }
 
 test "a gallery that's emptied in stages leads to where its pictures went" with scenarios {
-  scenarios.run(main, autostart: false, () => {
-    expect run_command("init") == CommandResult {}
+  with_new_ledger(() => {
     expect publish_layout("Iceland:abcd") == CommandResult {
       stdout: "4 picture pages, 0 redirects, 0 gone, 0 on hold, 0 questions to settle\n",
     }
@@ -205,8 +214,7 @@ test "a gallery that's emptied in stages leads to where its pictures went" with 
 }
 
 test "a gallery that's moved by copying is asked about, even if it was gone" with scenarios {
-  scenarios.run(main, autostart: false, () => {
-    expect run_command("init") == CommandResult {}
+  with_new_ledger(() => {
     expect publish_layout("Iceland:abc Best:a Coast:ab").exit_code == 0
     expect publish_layout("Iceland:c Best:a Coast:ab").exit_code == 0
     expect publish_layout("Best:a Coast:ab", "--dry-run") == CommandResult {
@@ -293,9 +301,9 @@ test "an older ledger is refused until the tables are moved away" with scenarios
     expect publish_rows(["Sea,dawn,a", "Sea,noon,c,12:00:00"]).exit_code == 0
     other: List<Text> = ["Sea,dawn,a", "Sea,noon,d,12:30:00"]
     write_file("links/ledger.json", backup)
-    before = folder_files.map(name => read_file("links/{name}"))
+    before = folder_contents()
     expect publish_rows(other, each("", "--dry-run")) == out_of_date("/sea/noon/")
-    expect folder_files.map(name => read_file("links/{name}")) == before
+    expect folder_contents() == before
 
     lose("addresses.csv")
     lose("redirects.csv")
@@ -335,10 +343,10 @@ test "a table that's older or not in its usual form is written afresh" with scen
   )
 
   with_portfolio(() => {
-    before = folder_files.map(name => read_file("links/{name}"))
+    before = folder_contents()
     write_file("links/{table}.csv", bytes)
     expect run_command("publish first").exit_code == 0
-    expect folder_files.map(name => read_file("links/{name}")) == before
+    expect folder_contents() == before
   })
 }
 
@@ -348,7 +356,7 @@ type Layouts = List<List<(Room, Print)>> where 1 <= it.size <= 4
 type Table = addresses | redirects
 
 // Any cell that starts with a slash, whichever column it's in.
-fn addresses_in_tables() -> List<Text> {
+fn cells_with_addresses() -> List<Text> {
   Table.all.flat_map(table => {
     text = read_file("links/{table}.csv") else ""
     text.split_in(ascii_set(",\n")).filter(cell => cell.starts_with("/")).map(cell => Text(cell))
@@ -360,27 +368,26 @@ test "a restored ledger is used only if the tables have nothing newer" (
   restored: u8,
   lost: Table?,
 ) with scenarios {
-  scenarios.run(main, autostart: false, () => {
-    expect run_command("init") == CommandResult {}
+  with_new_ledger(() => {
     var backups: List<(Text, List<Text>)> = [(read_ledger(), [])]
     for layout in layouts {
       text = layout.map(((room, print)) => "{room}:{print}").join(" ")
       expect publish_layout(text).exit_code <= 1
-      backups.push((read_ledger(), addresses_in_tables()))
+      backups.push((read_ledger(), cells_with_addresses()))
     }
 
     (backup, used_by_then) = backups[Int(restored) % backups.size]
     write_file("links/ledger.json", backup)
     if lost is some(table) { lose("{table}.csv") }
-    newer = addresses_in_tables().filter(address => not used_by_then.has(address))
-    before = folder_files.map(name => read_file("links/{name}"))
+    newer = cells_with_addresses().filter(address => not used_by_then.has(address))
+    before = folder_contents()
     for options in ["--dry-run", ""] {
       outcome = publish_layout("sea:c", options)
       if newer.is_empty() {
         expect outcome.exit_code == 0
       } else {
         expect newer.any(address => outcome == out_of_date(address))
-        expect folder_files.map(name => read_file("links/{name}")) == before
+        expect folder_contents() == before
       }
     }
   })
@@ -426,8 +433,7 @@ fn write_ledger(catalog: Str, owners: Str, galleries: Str, answers: Str = "") {
 }
 
 test "a question from an earlier version stays open until a former name is given" with scenarios {
-  scenarios.run(main, autostart: false, () => {
-    expect run_command("init") == CommandResult {}
+  with_new_ledger(() => {
     write_ledger(
       `"photos":[{"capture":{"second":"2019-06-01 04:00:00"},"names":["a"],"galleries":["/sea/"]}],`
         + `"pictures":{"a000000000000000":0}`,
@@ -455,8 +461,7 @@ test "a question from an earlier version stays open until a former name is given
 }
 
 test "a shortened fraction or camera is asked about, and a burst isn't" with scenarios {
-  scenarios.run(main, autostart: false, () => {
-    expect run_command("init") == CommandResult {}
+  with_new_ledger(() => {
     expect publish_rows([
       "Sea,a.jpg as Rock,a,04:00:00.123",
       "Sea,b.jpg as Dawn,b,05:00:00,,Canon EOS R5",
@@ -485,8 +490,7 @@ test "a shortened fraction or camera is asked about, and a burst isn't" with sce
 }
 
 test "a ledger from an earlier version remembers details from then on" with scenarios {
-  scenarios.run(main, autostart: false, () => {
-    expect run_command("init") == CommandResult {}
+  with_new_ledger(() => {
     write_ledger(
       `"photos":[{"capture":{"second":"2019-06-01 04:00:00"},"names":["1"],"galleries":["/sea/"]},`
         + `{"capture":{"second":"2019-06-01 04:00:00"},"names":["2"],"galleries":["/sea/"]}],`
@@ -513,7 +517,7 @@ test "a ledger from an earlier version remembers details from then on" with scen
   })
 }
 
-fn with_imports(saved: Str, members: Str) -> Text {
+fn add_imports(saved: Str, members: Str) -> Text {
   saved.replace(`"answers": {}`, "\"answers\": \{}, \"imports\": \{{members}}")
 }
 
@@ -523,7 +527,7 @@ test "the ledger says nothing of imports until there's one" with scenarios {
     expect not saved.contains("imports")
     write_file(
       "links/ledger.json",
-      with_imports(saved, `"addresses": ["/old"], "targets": {"/old/": {"photo": 1}}`),
+      add_imports(saved, `"addresses": ["/old"], "targets": {"/old/": {"photo": 1}}`),
     )
     expect run_command("publish first").exit_code == 0
     expect has_redirect("/old,301,/sea/dusk/") and read_ledger().contains("imports")
@@ -566,9 +570,9 @@ test "a damaged ledger is left as it is" with scenarios {
       saved.replace(`"departed": []`, `"departed": [{"photo": 2}]`),
       saved.replace(`"answers": {}`, `"answers": {"f000000000000000": {"same_as": 2}}`),
       saved.replace(`"answers"`, `"last_asked": {"/sea/": {"f000000000000000": 2}}, "answers"`),
-      with_imports(saved, `"addresses": ["/old"], "targets": {"/old/": {"photo": 2}}`),
-      with_imports(saved, `"addresses": [], "targets": {"/old": "gone"}`),
-      with_imports(saved, `"addresses": ["/old"], "targets": {}`),
+      add_imports(saved, `"addresses": ["/old"], "targets": {"/old/": {"photo": 2}}`),
+      add_imports(saved, `"addresses": [], "targets": {"/old": "gone"}`),
+      add_imports(saved, `"addresses": ["/old"], "targets": {}`),
     )
 
     write_file("links/ledger.json", damaged)
@@ -591,8 +595,7 @@ test "a listing that can't be used changes nothing" with scenarios {
 }
 
 test "an earlier site's links are brought in, mended and kept working" with scenarios {
-  scenarios.run(main, autostart: false, () => {
-    expect run_command("init") == CommandResult {}
+  with_new_ledger(() => {
     write_ledger(`"photos":[],"pictures":{}`, "", "")
     expect import_rows(
       "https://example.com/Photos/42.html,a /sea/dawn,a /sea/gull/,c "
@@ -666,13 +669,13 @@ test "an earlier site's links are brought in, mended and kept working" with scen
 
 test "an import changes only the ledger, and nothing if it's refused or a dry run" with scenarios {
   with_portfolio(() => {
-    before = folder_files.map(name => read_file("links/{name}"))
+    before = folder_contents()
     rows = "/one,/sea/dawn/ /two,/sky/"
     expect import_rows("{rows} {each("/,gone", "/x,dawn", "/one/,gone", "/sea,gone")}").exit_code
       == 2
     printed = CommandResult { stdout: "waiting: /two\n2 imported, 0 unchanged\n" }
     expect import_rows(rows, "--dry-run") == printed
-    expect folder_files.map(name => read_file("links/{name}")) == before
+    expect folder_contents() == before
     expect import_rows(rows) == printed
     expect folder_files.filter(name => not before.has(read_file("links/{name}"))) == ["ledger.json"]
   })
@@ -715,8 +718,7 @@ fn asked_nothing_in(gallery: Str) -> CommandResult {
 }
 
 test "whole galleries are answered at once, with exceptions" with scenarios {
-  scenarios.run(main, autostart: false, () => {
-    expect run_command("init") == CommandResult {}
+  with_new_ledger(() => {
     home = "Home,h.jpg,8,2021-01-01 12:00:00"
     expect publish_rows([
       "Smith,001.jpg,a,10:00:00",
@@ -806,8 +808,7 @@ test "a gallery's questions outlast an import, a dry run and a refused listing" 
 test "a ledger from an earlier version needs a publication before a gallery is answered"
     with scenarios {
   (answer, needs_publishing) = each(("awaited", true), ("new", true), ("lapsed", false))
-  scenarios.run(main, autostart: false, () => {
-    expect run_command("init") == CommandResult {}
+  with_new_ledger(() => {
     write_ledger(
       `"photos":[{"names":["a"],"galleries":["/sea/"]}],"pictures":{"a000000000000000":0}`,
       `"/sea/a/":0`,
@@ -831,8 +832,7 @@ test "a ledger from an earlier version needs a publication before a gallery is a
 }
 
 test "questions that an earlier version ordered can only be answered new" with scenarios {
-  scenarios.run(main, autostart: false, () => {
-    expect run_command("init") == CommandResult {}
+  with_new_ledger(() => {
     expect publish_rows(["Sea,a,a"]).exit_code == 0
     expect publish_rows(["Sea,a,b"]).exit_code == 1
     saved = read_ledger().cut_text(`"last_clear"`).0
@@ -857,8 +857,7 @@ fn not_shown(gallery: Str) -> CommandResult {
 
 test "a restored ledger doesn't answer with a candidate that the table hasn't first"
     with scenarios {
-  scenarios.run(main, autostart: false, () => {
-    expect run_command("init") == CommandResult {}
+  with_new_ledger(() => {
     expect publish_rows(["Sea,1 as Rock,a", "Sea,2 as Gull,b"]).exit_code == 0
     expect publish_rows(["Sea,1 as Gull,c"]).exit_code == 1
     backup = read_ledger()
@@ -923,8 +922,7 @@ test "a gallery is answered only if the ledger and the table ask the same" (
   table_from: u8,
   is_new: Bool,
 ) with scenarios {
-  scenarios.run(main, autostart: false, () => {
-    expect run_command("init") == CommandResult {}
+  with_new_ledger(() => {
     expect publish_rows(["Sea,rock,a", "Sea,gull,b"]).exit_code == 0
     var ledgers = List<Text>(), tables = List<Text>()
     for strangers in listings {
@@ -954,8 +952,7 @@ const ledger_without_last_shown: [u8] = embed "ledger_without_last_shown.json"
 
 test "an older ledger learns what was last shown, and then only clear pictures are answered"
     with scenarios {
-  scenarios.run(main, autostart: false, () => {
-    expect run_command("init") == CommandResult {}
+  with_new_ledger(() => {
     write_file("links/ledger.json", ledger_without_last_shown)
     unchanged = """
       gallery,file,title,checksum,taken,former_name
@@ -1080,8 +1077,7 @@ test "an older ledger learns what was last shown, and then only clear pictures a
 const ledger_with_title_card: [u8] = embed "ledger_with_title_card.json"
 
 test "a retired gallery waits for its own picture, and doesn't follow a title card" with scenarios {
-  scenarios.run(main, autostart: false, () => {
-    expect run_command("init") == CommandResult {}
+  with_new_ledger(() => {
     write_file("links/ledger.json", ledger_with_title_card)
     with_jones = """
       gallery,file,title,checksum,taken,former_name
@@ -1122,7 +1118,7 @@ test "a retired gallery waits for its own picture, and doesn't follow a title ca
 }
 
 test "the help has every form of answer" with scenarios {
-  scenarios.run(main, autostart: false, () => {
+  with_empty_disk(() => {
     help = run_command(each("--help", "settle --help")).stdout
     for reply in ["GALLERY", "gone", "new", "likeliest"] { expect help.contains("GALLERY={reply}") }
     for reply in ["ADDRESS", "new"] { expect help.contains("CHECKSUM={reply}") }
@@ -1163,7 +1159,7 @@ test "a gallery that's answered during another command loses nothing" with scena
 }
 
 test "a ledger that's started twice at once is started once" with scenarios {
-  scenarios.run(main, autostart: false, () => check_concurrent("init", "init"))
+  with_empty_disk(() => check_concurrent("init", "init"))
 }
 
 // A dry run shows the ledger's state. The tables are compared once the command has been run again.
