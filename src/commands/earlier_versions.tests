@@ -2,7 +2,7 @@
 import server/scenarios { CommandResult, read_file, run_command, write_file }
 import ./scenes {
   asked_nothing_in, has_redirect, lose, not_shown, publish_layout, publish_rows, publish_text,
-  read_ledger, recorded, refused, with_new_ledger, with_portfolio, write_ledger,
+  read_ledger, recorded, too_early, with_new_ledger, with_portfolio, write_ledger,
 }
 
 test "a question from an earlier version stays open until a former name is given" with scenarios {
@@ -76,12 +76,8 @@ test "a ledger from an earlier version needs a publication before a gallery is a
 
     // Saving the ledger for another answer doesn't hide that.
     expect run_command("settle /sea/=gone") == recorded("")
-    too_early = refused(
-      "this ledger is from an earlier version, "
-        + "so run publish again before you answer for all of /sea/"
-    )
     expect run_command("settle /sea/=new")
-      == if needs_publishing { too_early } else { asked_nothing_in("/sea/") }
+      == if needs_publishing { too_early() } else { asked_nothing_in("/sea/") }
     expect publish_rows(["Sea,a,c"]).exit_code == 1
     expect run_command("settle /sea/=new") == recorded("/sea/: 1 answered\n")
   })
@@ -95,12 +91,28 @@ test "questions that an earlier version ordered can only be answered new" with s
     write_file("links/ledger.json", "{saved.trim().trim_suffix(",")}}")
 
     expect run_command("settle /sea/=new") == recorded("/sea/: 1 answered\n")
-    expect run_command("settle /sea/=likeliest") == refused(
-      "this ledger is from an earlier version, "
-        + "so run publish again before you answer for all of /sea/"
-    )
+    expect run_command("settle /sea/=likeliest") == too_early()
     expect publish_rows(["Sea,a,c"]).exit_code == 1
     expect run_command("settle /sea/=likeliest") == recorded("/sea/: 1 answered\n")
+  })
+}
+
+// Saved when there was GALLERY=new, but no likeliest. Its one picture question is open.
+const ledger_without_last_clear: [u8] = embed "ledgers/without_last_clear.json"
+
+test "a ledger from before likeliest can have a whole gallery answered new" with scenarios {
+  with_new_ledger(() => {
+    write_file("links/ledger.json", ledger_without_last_clear)
+    write_file(
+      "links/uncertain.csv",
+      """
+        question,about,candidate,evidence
+        "bbbbbbbbbbbbbbbb","1.jpg in Sea (line 2)","/sea/rock/","no capture details to compare and same name in the same gallery"
+
+        """,
+    )
+    expect run_command("settle /sea/=likeliest") == too_early()
+    expect run_command("settle /sea/=new") == recorded("/sea/: 1 answered\n")
   })
 }
 

@@ -1,7 +1,10 @@
 // Starting the ledger, what's saved in it, and what happens if it's lost or damaged.
 import server/scenarios { CommandResult, read_file, run_command, write_file }
 import ../samples
-import ./scenes { folder_files, has_redirect, lose, read_ledger, refused, with_portfolio }
+import ./scenes {
+  asked_nothing_in, folder_files, has_redirect, import_rows, lose, read_ledger, refused, too_early,
+  with_new_ledger, with_portfolio,
+}
 
 test "a ledger is never started by accident, or over another" with scenarios {
   with_portfolio(() => {
@@ -70,6 +73,33 @@ test "the ledger has its last questions only while a picture is uncertain" with 
   })
 }
 
+test "a ledger's last questions are saved again as they were, whatever they lack" with scenarios {
+  answers = each("", `"f000000000000000":"lapsed"`, `"f000000000000000":"awaited"`)
+  asked = each("", `,"last_asked":{}`)
+  clear = each("", `,"last_clear":["f000000000000000"]`)
+  saved = `{"catalog":{"photos":[],"pictures":{}},"addresses":{"owners":{},"last_shown":{}},`
+    + "\"galleries\":\{},\"answers\":\{{answers}}{asked}{clear}}"
+  with_new_ledger(() => {
+    write_file("links/ledger.json", saved)
+    expect import_rows("") == CommandResult { stdout: "0 imported, 0 unchanged\n" }
+    expect read_ledger().words().list().join("") == saved
+
+    write_file("links/uncertain.csv", "question,about,candidate,evidence\n")
+    is_too_early = answers.contains("awaited") and (asked == "" or clear == "")
+    outcome = run_command("settle /sea/=likeliest")
+    expect outcome == if is_too_early { too_early() } else { asked_nothing_in("/sea/") }
+  })
+}
+
+test "null is read as no last questions" with scenarios {
+  with_portfolio(() => {
+    saved = read_ledger()
+    nulls = `"last_asked": null, "last_clear": null, "answers"`
+    write_file("links/ledger.json", saved.replace(`"answers"`, nulls))
+    expect import_rows("").exit_code == 0 and read_ledger() == saved
+  })
+}
+
 test "a damaged ledger is left as it is" with scenarios {
   with_portfolio(() => {
     saved = read_ledger()
@@ -91,6 +121,7 @@ test "a damaged ledger is left as it is" with scenarios {
       saved.replace(`"answers": {}`, `"answers": {"f000000000000000": {"same_as": 2}}`),
       saved.replace(`"answers"`, `"last_asked": {"/sea/": {"f000000000000000": 2}}, "answers"`),
       add_imports(saved, `"addresses": ["/old"], "targets": {"/old/": {"photo": 2}}`),
+      saved.replace(`"answers"`, `"imports": null, "answers"`),
       add_imports(saved, `"addresses": [], "targets": {"/old": "gone"}`),
       add_imports(saved, `"addresses": ["/old"], "targets": {}`),
     )

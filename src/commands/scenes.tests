@@ -96,3 +96,10 @@ pub fn not_shown(gallery: Str) -> CommandResult {
       + "so run publish again before you answer for all of {gallery}"
   )
 }
+
+pub fn too_early() -> CommandResult {
+  refused(
+    "this ledger is from an earlier version, "
+      + "so run publish again before you answer for all of /sea/"
+  )
+}

@@ -1,8 +1,9 @@
 // Answering questions, through the whole command.
 import server/scenarios { CommandResult, read_file, run_command, write_file }
+import ../main { with_empty_disk }
 import ./scenes {
   address_header, asked_nothing_in, has_redirect, import_rows, lose, not_shown, publish_rows,
-  read_ledger, recorded, refused, with_new_ledger, with_portfolio,
+  publish_text, read_ledger, recorded, refused, with_new_ledger, with_portfolio,
 }
 
 test "answers are saved together or not at all, and used by the next publication" with scenarios {
@@ -203,5 +204,82 @@ test "a gallery is answered only if the ledger and the table ask the same" (
     } else {
       expect outcome == asked_nothing_in("/sea/")
     }
+  })
+}
+
+test "every kind of answer is taken in one command, from a spreadsheet's listing" with scenarios {
+  with_empty_disk(() => {
+    in_site = "--folder site"
+    expect run_command("init {in_site}") == CommandResult {}
+    write_file(
+      "site/ledger.json",
+      `{"catalog":{"photos":[],"pictures":{}},"addresses":{"owners":{}},"galleries":{},"answers":{}}`,
+    )
+    first = """
+      Gallery;File;Title;Checksum;Taken
+      Été 2019;1.jpg;Rock;a1a1a1a1a1a1a1a1;2019-06-01 10:00:00
+      Été 2019;2.jpg;Dawn;a2a2a2a2a2a2a2a2;2019-06-01 11:00:00
+      Été 2019;3.jpg;Gull;a3a3a3a3a3a3a3a3;2019-06-01 12:00:00
+      Scans;r1/01.jpg;Roll 1;b1b1b1b1b1b1b1b1;
+      Scans;r2/01.jpg;Roll 2;b2b2b2b2b2b2b2b2;
+      Scans;r3/01.jpg;Roll 3;b3b3b3b3b3b3b3b3;
+      Scans;r4/01.jpg;Roll 4;b4b4b4b4b4b4b4b4;
+      Scans;r5/01.jpg;Roll 5;b5b5b5b5b5b5b5b5;
+      Scans;r6/01.jpg;Roll 6;b6b6b6b6b6b6b6b6;
+      Scans;r7/01.jpg;Roll 7;b7b7b7b7b7b7b7b7;
+
+      """
+    expect publish_text("\u{feff}{first.replace("\n", "\r\n")}", in_site) == CommandResult {
+      stdout: "10 picture pages, 0 redirects, 0 gone, 0 on hold, 0 questions to settle\n",
+    }
+
+    divided = """
+      gallery,file,title,checksum,taken
+      North,1.jpg,Rock,a1a1a1a1a1a1a1a1,2019-06-01 10:00:00
+      South,2.jpg,Dawn,a2a2a2a2a2a2a2a2,2019-06-01 11:00:00
+      North,tern.jpg,Tern,c1c1c1c1c1c1c1c1,2019-06-01 12:00:00
+      Scans,01.jpg,Roll,c2c2c2c2c2c2c2c2,
+
+      """
+    questions = """
+      question,about,candidate,evidence
+      "c1c1c1c1c1c1c1c1","tern.jpg in North (line 4)","/ete-2019/gull/","same capture details and another name"
+      "c2c2c2c2c2c2c2c2","01.jpg in Scans (line 5)","/scans/roll-1/","no capture details to compare and same name in the same gallery"
+      "c2c2c2c2c2c2c2c2","01.jpg in Scans (line 5)","/scans/roll-2/","no capture details to compare and same name in the same gallery"
+      "c2c2c2c2c2c2c2c2","01.jpg in Scans (line 5)","/scans/roll-3/","no capture details to compare and same name in the same gallery"
+      "c2c2c2c2c2c2c2c2","01.jpg in Scans (line 5)","/scans/roll-4/","no capture details to compare and same name in the same gallery"
+      "c2c2c2c2c2c2c2c2","01.jpg in Scans (line 5)","/scans/roll-5/","no capture details to compare and same name in the same gallery"
+      c2c2c2c2c2c2c2c2,01.jpg in Scans (line 5),,2 more with no better evidence
+      "/ete-2019/","vanished gallery","/north/","took 1 of its pictures"
+      "/ete-2019/","vanished gallery","/south/","took 1 of its pictures"
+      "/ete-2019/","vanished gallery","","settle the pictures first: 1 of its own still uncertain"
+
+      """
+    summary = "2 picture pages, 2 redirects, 0 gone, 10 on hold, 3 questions to settle\n"
+    expect publish_text(divided, "--dry-run {in_site}")
+      == CommandResult { exit_code: 1, stdout: questions + summary }
+    expect publish_text(divided, in_site) == CommandResult { exit_code: 1, stdout: summary }
+
+    expect run_command("settle /ete-2019/=gone c=new {in_site}")
+      == refused(`several uncertain pictures' checksums start with "c"`)
+    answers = "c1=new C2=/scans/roll-7 /scans/=likeliest /ete-2019=/south"
+    expect run_command("settle {answers} {in_site}") == recorded("/scans/: 0 answered, 1 skipped\n")
+    expect publish_text(divided, in_site) == CommandResult {
+      stdout: """
+        withdrawn: /ete-2019/gull/
+        withdrawn: /scans/roll-1/
+        withdrawn: /scans/roll-2/
+        withdrawn: /scans/roll-3/
+        withdrawn: /scans/roll-4/
+        withdrawn: /scans/roll-5/
+        withdrawn: /scans/roll-6/
+        4 picture pages, 4 redirects, 7 gone, 0 on hold, 0 questions to settle
+
+        """,
+    }
+
+    redirects = read_file("site/redirects.csv") else panic("it was written")
+    expect redirects.lines().has("/ete-2019/,301,/south/")
+    expect redirects.lines().has("/scans/roll-7/,301,/scans/roll/")
   })
 }
