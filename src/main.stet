@@ -124,8 +124,7 @@ fn settle_questions(links: Path, answers: [Text]) -> u8 {
 
   locked = folder.lock(links)
   var ledger = locked.load_ledger()
-  needs_table = answers.any(written => settle.is_for_whole_gallery(written))
-  table = if needs_table { locked.first_candidates() } else { none }
+  table = if settle.needs_table(answers) { locked.first_candidates() } else { none }
   answered = settle.answer(edit ledger, answers, table)
   locked.save_ledger(ledger)
   Console.print(reports.settle_summary(answered))

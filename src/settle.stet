@@ -15,6 +15,37 @@ pub data Answered { gallery: Address, count: Size, skipped: Size = 0 }
 // The pictures that uncertain.csv asks about, and the candidate that it lists first for each.
 pub type FirstCandidates = Map<Checksum, Address>
 
+// What can be said of all of a gallery's uncertain pictures at once.
+type Reply = new | likeliest
+
+// A picture is named by the start of its checksum.
+type Answer =
+  | new_picture(start: Str)
+  | same_picture(start: Str, photo: Str)
+  | whole_gallery(Address, Reply)
+  | gone_gallery(Address)
+  | successor(vanished: Address, typed: Str)
+
+// Returns none unless it's written as QUESTION=ANSWER.
+fn parse(written: Str) -> Answer? {
+  (question, some(reply)) = written.cut('=') else return none
+  if not question.starts_with("/") {
+    return if reply == "new" { :new_picture(question) } else { :same_picture(question, reply) }
+  }
+
+  gallery = as_address(question)
+  match reply {
+    "new" => :whole_gallery(gallery, :new)
+    "likeliest" => :whole_gallery(gallery, :likeliest)
+    "gone" => :gone_gallery(gallery)
+    else => :successor(gallery, reply)
+  }
+}
+
+pub fn needs_table(answers: [Text]) -> Bool {
+  answers.any(written => parse(written) is some(:whole_gallery(_, _)))
+}
+
 // Records answers that are written as QUESTION=ANSWER. Only those for a whole gallery need `table`.
 pub fn answer(
   edit state: Ledger,
@@ -42,27 +73,31 @@ pub fn answer(
 
   uncertain =
     state.answers.keys().filter(checksum => state.answers[checksum] is not :lapsed).sorted()
-  is_shown = table is some(firsts) and shows_last_questions(firsts, state)
+  table_agrees = table is some(firsts) and shows_last_questions(firsts, state)
   var answered = List<Answered>()
   for written in answers {
-    (question, some(reply)) = written.cut('=')
+    parsed = parse(written)
       else fail Refused { reason: "\"{written}\" isn't in the form QUESTION=ANSWER" }
-    if is_for_whole_gallery(written) {
-      answered.push(answer_pictures_in(edit state, as_address(question), reply, is_shown))
-    } else if question.starts_with("/") {
-      answer_gallery(edit state, as_address(question), reply)
-    } else {
-      checksum = find_picture(uncertain, question)
-      state.answers[checksum] = if reply == "new" { :new } else { :same_as(owner(state, reply)) }
+    match parsed {
+      :new_picture(start) => state.answers[find_picture(uncertain, start)] = :new
+      :same_picture(start, photo) => {
+        checksum = find_picture(uncertain, start)
+        state.answers[checksum] = :same_as(owner(state, photo))
+      }
+      :whole_gallery(gallery, reply) =>
+        answered.push(answer_pictures_in(edit state, gallery, reply, table_agrees))
+      :gone_gallery(vanished) => {
+        check_has_vanished(state, vanished)
+        state.galleries[vanished].answer = :gone
+      }
+      :successor(vanished, typed) => {
+        check_has_vanished(state, vanished)
+        state.galleries[vanished].answer = :successor(live_gallery(state, typed))
+      }
     }
   }
 
   answered
-}
-
-pub fn is_for_whole_gallery(written: Str) -> Bool {
-  (question, reply) = written.cut('=')
-  question.starts_with("/") and reply is some("new" | "likeliest")
 }
 
 spec fn names(written: Str, checksum: Checksum, state: Ledger, table: FirstCandidates?) -> Bool {
@@ -129,20 +164,20 @@ fn shows_last_questions(table: FirstCandidates, state: Ledger) -> Bool {
 fn answer_pictures_in(
   edit state: Ledger,
   gallery: Address,
-  reply: Str,
-  is_shown: Bool,
+  reply: Reply,
+  table_agrees: Bool,
 ) -> Answered {
   claim identical(state, Ledger { ..old state, answers: state.answers })
   claim if state.last_asked?.get(gallery) is some(asked)
       and not needs_publishing(old state, reply)
-      and is_shown {
+      and table_agrees {
     succeeds
       and result.gallery == gallery
       and result.count == asked.count((checksum, _) => covers(reply, checksum, old state))
       and result.count + result.skipped == asked.size
       and every checksum: Checksum {
         state.answers.get(checksum) == match asked.get(checksum) {
-          some(_) if reply == "new" => :new
+          some(_) if reply is :new => :new
           some(likeliest) if state.last_clear?.has(checksum) == true => :same_as(likeliest)
           some(_) | none => (old state.answers).get(checksum)
         }
@@ -155,7 +190,7 @@ fn answer_pictures_in(
     fail publish_again("this ledger is from an earlier version", gallery)
   }
 
-  if not is_shown {
+  if not table_agrees {
     fail publish_again("uncertain.csv doesn't show the ledger's last questions", gallery)
   }
 
@@ -163,7 +198,7 @@ fn answer_pictures_in(
     else fail Refused { reason: "the last publish asked about no picture in {gallery}" }
   covered = pictures.filter((checksum, _) => covers(reply, checksum, state))
   for checksum, likeliest in covered {
-    state.answers[checksum] = if reply == "new" { :new } else { :same_as(likeliest) }
+    state.answers[checksum] = if reply is :new { :new } else { :same_as(likeliest) }
   }
 
   Answered { gallery, count: covered.size, skipped: pictures.size - covered.size }
@@ -174,25 +209,27 @@ fn publish_again(cause: Str, gallery: Address) -> Refused {
 }
 
 // Whether an earlier version asked the questions, and didn't record all that this reply needs.
-fn needs_publishing(state: Ledger, reply: Str) -> Bool {
+fn needs_publishing(state: Ledger, reply: Reply) -> Bool {
   state.has_uncertain_pictures()
-    and (state.last_asked is none or (reply != "new" and state.last_clear is none))
+    and (state.last_asked is none or (reply is :likeliest and state.last_clear is none))
 }
 
-fn covers(reply: Str, checksum: Checksum, state: Ledger) -> Bool {
-  reply == "new" or state.last_clear?.has(checksum) == true
+fn covers(reply: Reply, checksum: Checksum, state: Ledger) -> Bool {
+  reply is :new or state.last_clear?.has(checksum) == true
 }
 
-// This also overrides a successor that was chosen without a question.
-fn answer_gallery(edit state: Ledger, vanished: Address, reply: Str) {
-  if state.galleries.get(vanished)?.is_live != false {
-    fail Refused { reason: "{vanished} isn't a gallery that has vanished" }
+// Any vanished gallery may be answered for, even if its successor was chosen without a question.
+fn check_has_vanished(state: Ledger, gallery: Address) {
+  if state.galleries.get(gallery)?.is_live != false {
+    fail Refused { reason: "{gallery} isn't a gallery that has vanished" }
+  }
+}
+
+fn live_gallery(state: Ledger, typed: Str) -> Address {
+  gallery = as_address(typed)
+  if state.galleries.get(gallery)?.is_live != true {
+    fail Refused { reason: "\"{typed}\" is neither gone nor a live gallery's address" }
   }
 
-  target = as_address(reply)
-  if reply != "gone" and state.galleries.get(target)?.is_live != true {
-    fail Refused { reason: "\"{reply}\" is neither gone nor a live gallery's address" }
-  }
-
-  state.galleries[vanished].answer = if reply == "gone" { :gone } else { :successor(target) }
+  gallery
 }

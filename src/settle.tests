@@ -58,6 +58,7 @@ test "an answer about a picture has to name one question and a known address" {
   expect refusal(state, "f1") == `"f1" isn't in the form QUESTION=ANSWER`
   expect refusal(state, "=new") == `no uncertain picture's checksum starts with ""`
   expect refusal(state, "f=new") == `several uncertain pictures' checksums start with "f"`
+  expect refusal(state, "e=/moon/") == `no uncertain picture's checksum starts with "e"`
   expect refusal(state, "f1=/sea/") == `no photograph has had the address "/sea/"`
 }
 
