@@ -2,9 +2,9 @@
 import io
 import json
 import ./address { Address }
-import ./imports { Imports }
 import ./ledger { Ledger, Publication }
 import ./reports
+import ./saved_ledger
 import ./settle { FirstCandidates }
 
 pub type Problem =
@@ -57,7 +57,7 @@ pub fn LockedFolder.load_ledger(self) -> Ledger {
     fail Problem.no_ledger
   }
 
-  ledger = json.decode_saved<Ledger>(saved) catch e { fail Problem.damaged("{e}") }
+  ledger = saved_ledger.decode(saved) catch e { fail Problem.damaged("{e}") }
   if not ledger.is_consistent() { fail Problem.damaged("its parts list different photographs") }
   if not ledger.has_proper_addresses() {
     fail Problem.damaged("it mixes up the addresses of galleries and photographs")
@@ -99,16 +99,10 @@ fn LockedFolder.read_table(self, table: Table) -> Text {
   }
 }
 
-pub fn LockedFolder.save_ledger(self, ledger: Ledger) {
+pub fn LockedFolder.save_ledger(self, take ledger: Ledger) {
   claim if succeeds { io.save returned _ }
 
-  io.save("{@path}/ledger.json", "{json.pretty(encode(ledger))}\n")
-}
-
-// The ledger says nothing of imports until there's one. `omits_defaults` doesn't leave out a
-// record.
-fn encode(ledger: Ledger) -> Text {
-  json.encode(ledger).replace(",\"imports\":{json.encode(Imports.empty())}", "")
+  io.save("{@path}/ledger.json", "{json.pretty(saved_ledger.encode(ledger))}\n")
 }
 
 pub fn check_is_not_output(folder: Path, listing: Path) {

@@ -27,6 +27,8 @@ pub Imports is Json
 
 pub fn Imports.empty() -> Imports { Imports { addresses: Set(), targets: Map() } }
 
+pub fn Imports.is_empty(self) -> Bool { @addresses.is_empty() and @targets.is_empty() }
+
 pub fn Imports.add(edit self, imported: Address, target: Target) {
   @addresses.add(imported)
   @targets[address.with_last_slash(imported)] = target

@@ -1,7 +1,6 @@
 // All that's remembered from one publication to the next, and the step that adds a publication.
 part ledger_rules, proofs/ledger
 
-import json { Json }
 import ./address { Address }
 import ./address_book { AddressBook, Page }
 import ./catalog { Catalog, PhotoId }
@@ -28,8 +27,6 @@ pub data Ledger {
   // Those of them that `likeliest` may answer. Some earlier versions kept `last_asked` without it.
   last_clear: Set<Checksum>? = none,
 }
-
-pub Ledger is Json { is_saved = true }
 
 // What the site should serve.
 pub data Publication {

@@ -1,9 +1,9 @@
 // Helpers for the tests that publish to a ledger in memory.
-import json
 import ./ledger { Ledger, Publication }
 import ./listing { Entry }
 import ./reports
 import ./samples
+import ./saved_ledger
 
 // Publishes each layout in turn.
 pub fn ledger_after(layouts: [Text]) -> Ledger {
@@ -23,11 +23,11 @@ pub fn rules_after(edit state: Ledger, entries: [Entry], start: Str = "") -> Tex
   rows[1..].filter(row => row.starts_with(start)).join(" ")
 }
 
-pub fn as_saved(state: Ledger) -> Text { json.encode(state) }
+pub fn as_saved(state: Ledger) -> Text { saved_ledger.encode(state) }
 
 // Returns the ledger as the next run would load it.
 pub fn reloaded(state: Ledger) -> Ledger {
-  loaded = json.decode_saved<Ledger>(as_saved(state))
+  loaded = saved_ledger.decode(as_saved(state))
   expect loaded.is_consistent()
   loaded
 }
