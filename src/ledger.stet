@@ -6,15 +6,12 @@ import ./address_book { AddressBook, Page }
 import ./catalog { Catalog, PhotoId }
 import ./galleries { Gallery }
 import ./imports { Imports, Target }
+import ./last_questions { LastQuestions }
 import ./listing { Checksum, Entry }
 import ./picture { gather }
 import ./recognition
 import ./redirects { Rule }
 import ./sheet
-
-// The pictures that a publication asked about, under each gallery that its listing had them in, and
-// the likeliest candidate for each.
-pub type Asked = Map<Address, Map<Checksum, PhotoId>>
 
 pub data Ledger {
   catalog: Catalog,
@@ -22,10 +19,7 @@ pub data Ledger {
   galleries: Map<Address, Gallery>,
   answers: Map<Checksum, recognition.Answer>,
   imports: Imports = Imports.empty(),
-  last_asked: Asked? = none,  // None if an earlier version published last, or nothing is uncertain.
-
-  // Those of them that `likeliest` may answer. Some earlier versions kept `last_asked` without it.
-  last_clear: Set<Checksum>? = none,
+  last_questions: LastQuestions = :nothing_uncertain,
 }
 
 // What the site should serve.
@@ -66,7 +60,7 @@ pub fn Ledger.is_consistent(self) -> Bool {
     and @galleries.all((_, gallery) => gallery.departed.all(member => all.has(member.photo)))
     and @answers.all((_, answer) => if answer is :same_as(id) { all.has(id) } else { true })
     and @imports.targets.all((_, target) => if target is :photo(id) { all.has(id) } else { true })
-    and @last_asked?.all((_, pictures) => pictures.all((_, id) => all.has(id))) != false
+    and @last_questions.asked()?.all((_, pictures) => pictures.all((_, id) => all.has(id))) != false
 }
 
 // Whether any picture has an open question, or an answer that hasn't been used.
@@ -194,14 +188,14 @@ pub fn Ledger.publish(edit self, entries: [Entry]) -> Publication {
       and recognition.has_grounds(question, @catalog.photos)
   }
 
-  // The questions are remembered under just the galleries that list their pictures.
-  claim match @last_asked {
-    some(asked) => are_by_gallery(asked, result.picture_questions, entries)
-    none => result.picture_questions.is_empty() and not @has_uncertain_pictures()
+  // The questions are remembered under just the galleries that list their pictures. `likeliest` may
+  // not pick between tied candidates, or give one photograph to two pictures.
+  claim match @last_questions {
+    :ranked(asked, clear) => last_questions.are_by_gallery(asked, result.picture_questions, entries)
+      and recognition.are_clear(clear, result.picture_questions)
+    :nothing_uncertain => result.picture_questions.is_empty() and not @has_uncertain_pictures()
+    :unranked(_) | :unrecorded | :only_clear(_) => false
   }
-
-  // `likeliest` may not pick between tied candidates, or give one photograph to two pictures.
-  claim if @last_clear is some(clear) { recognition.are_clear(clear, result.picture_questions) }
 
   // No answer is made up, and none is dropped before it's used.
   claim recognition.keeps_answers(@answers, old @answers, @catalog)
@@ -304,9 +298,11 @@ pub fn Ledger.publish(edit self, entries: [Entry]) -> Publication {
 
   doubts = recognition.recognize(edit @catalog, edit @answers, gather(entries))
 
-  is_uncertain = @has_uncertain_pictures()
-  @last_asked = if is_uncertain { by_gallery(doubts.questions, entries) } else { none }
-  @last_clear = if is_uncertain { doubts.clear } else { none }
+  @last_questions = if @has_uncertain_pictures() {
+    :ranked(last_questions.by_gallery(doubts.questions, entries), doubts.clear)
+  } else {
+    :nothing_uncertain
+  }
 
   // An uncertain picture isn't in the catalog, so it gets no page until it's settled.
   recognized =
@@ -344,33 +340,6 @@ pub fn Ledger.publish(edit self, entries: [Entry]) -> Publication {
   }
 
   publication
-}
-
-fn by_gallery(questions: [recognition.Question], entries: [Entry]) -> Asked {
-  claim are_by_gallery(result, questions, entries)
-
-  likeliest =
-    Map.of(questions, question => (question.picture.checksum, question.likeliest[0].photo))
-  prove every checksum, photo in likeliest {
-    any question in questions {
-      question.picture.checksum == checksum and question.likeliest.first()?.photo == photo
-    }
-  }
-
-  var asked = Asked()
-  for entry in entries {
-    invariant every gallery, pictures in asked {
-      every checksum, photo in pictures {
-        likeliest.get(checksum) == photo
-          and any row in entries { row.checksum == checksum and row.gallery_address == gallery }
-      }
-    }
-
-    photo = likeliest.get(entry.checksum) else continue
-    asked.get_or_insert(entry.gallery_address, Map())[entry.checksum] = photo
-  }
-
-  asked
 }
 
 fn Ledger.import_rules(

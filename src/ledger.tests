@@ -84,12 +84,13 @@ test "the last questions are remembered under each gallery that listed their pic
   ])
   c = samples.checksum("c")
   d = samples.checksum("d")
-  expect ledger.last_asked?.keys() == ["/sea/", "/best/"]
-  expect ledger.last_asked?.get("/sea/") == Map.of_pairs([(c, PhotoId(1)), (d, PhotoId(0))])
-  expect ledger.last_asked?.get("/best/") == Map.of_pairs([(d, PhotoId(0))])
+  expect ledger.last_questions.asked()?.keys() == ["/sea/", "/best/"]
+  expect ledger.last_questions.asked()?.get("/sea/")
+    == Map.of_pairs([(c, PhotoId(1)), (d, PhotoId(0))])
+  expect ledger.last_questions.asked()?.get("/best/") == Map.of_pairs([(d, PhotoId(0))])
 
   _ = live_after(edit ledger, ["Coast,one,c,07:00:00"])
-  expect ledger.last_asked?.keys() == ["/coast/"]
+  expect ledger.last_questions.asked()?.keys() == ["/coast/"]
 }
 
 fn addresses_read_back(publication: Publication) -> Set<Address> {

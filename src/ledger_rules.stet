@@ -1,27 +1,5 @@
-// What's promised of remembered questions and imported addresses, in terms that don't depend on how
-// it's worked out.
+// What's promised of imported addresses, in terms that don't depend on how it's worked out.
 part of ledger
-
-// Whether each gallery has just the uncertain pictures that are listed in it, each with its first
-// candidate, and a gallery with none is left out.
-spec fn are_by_gallery(asked: Asked, questions: [recognition.Question], entries: [Entry]) -> Bool {
-  opaque
-  (every entry in entries {
-    if recognition.is_asked(entry.checksum, questions) {
-      asked.get(entry.gallery_address) is some(pictures) and pictures.has(entry.checksum)
-    }
-  })
-    and every gallery, pictures in asked {
-      not pictures.is_empty() and every checksum, likeliest in pictures {
-        (any entry in entries {
-          entry.checksum == checksum and entry.gallery_address == gallery
-        })
-          and any question in questions {
-            question.picture.checksum == checksum and question.likeliest.first()?.photo == likeliest
-          }
-      }
-    }
-}
 
 // Whether no gallery in a listing would take an address that was imported for a picture.
 spec fn Ledger.has_room_for(self, entries: [Entry]) -> Bool {

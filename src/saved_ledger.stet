@@ -5,7 +5,8 @@ import ./address_book { AddressBook }
 import ./catalog { Catalog }
 import ./galleries { Gallery }
 import ./imports { Imports }
-import ./ledger { Asked, Ledger }
+import ./last_questions { Asked }
+import ./ledger { Ledger }
 import ./listing { Checksum }
 import ./recognition
 
@@ -38,7 +39,14 @@ WrittenLedger is Json { is_saved = true }
 
 // Takes the ledger, since a large one is slow to copy.
 pub fn encode(take state: Ledger) -> Text {
-  Ledger { catalog, addresses, galleries, answers, imports, last_asked, last_clear } = take state
+  Ledger { catalog, addresses, galleries, answers, imports, last_questions: last } = take state
+  (last_asked, last_clear): (Asked?, Set<Checksum>?) = match take last {
+    :ranked(asked, clear) => (asked, clear)
+    :unranked(asked) => (asked, none)
+    :only_clear(clear) => (none, clear)
+    :nothing_uncertain | :unrecorded => (none, none)
+  }
+
   json.encode(WrittenLedger {
     catalog,
     addresses,
@@ -53,5 +61,14 @@ pub fn encode(take state: Ledger) -> Text {
 pub fn decode(text: [u8]) -> Ledger {
   SavedLedger { catalog, addresses, galleries, answers, imports, last_asked, last_clear } =
     json.decode_saved<SavedLedger>(text)
-  Ledger { catalog, addresses, galleries, answers, imports, last_asked, last_clear }
+  var state = Ledger { catalog, addresses, galleries, answers, imports }
+  state.last_questions = match take (last_asked, last_clear) {
+    (some(asked), some(clear)) => :ranked(asked, clear)
+    (some(asked), none) => :unranked(asked)
+    (none, some(clear)) => :only_clear(clear)
+    // This version only leaves both out if no picture is uncertain.
+    (none, none) => if state.has_uncertain_pictures() { :unrecorded } else { :nothing_uncertain }
+  }
+
+  state
 }

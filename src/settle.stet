@@ -56,8 +56,7 @@ pub fn answer(
   claim identical(state.addresses, old state.addresses)
   claim identical(state.catalog, old state.catalog)
   claim identical(state.imports, old state.imports)
-  claim identical(state.last_asked, old state.last_asked)
-  claim identical(state.last_clear, old state.last_clear)
+  claim identical(state.last_questions, old state.last_questions)
   claim every checksum, _ in old state.answers { state.answers.has(checksum) }
   claim every used, _ in state.galleries { (old state.galleries).has(used) }
   claim every used, was in old state.galleries {
@@ -104,7 +103,7 @@ spec fn names(written: Str, checksum: Checksum, state: Ledger, table: FirstCandi
   (question, reply) = written.cut('=')
   if question.starts_with("/") {
     reply is some("new" | "likeliest")
-      and state.last_asked?.get(as_address(question))?.has(checksum) == true
+      and state.last_questions.asked()?.get(as_address(question))?.has(checksum) == true
       and table is some(firsts)
       and shows_last_questions(firsts, state)
   } else {
@@ -141,7 +140,7 @@ fn find_picture(sorted: [Checksum], typed: Str) -> Checksum {
 
 // The two can differ after a ledger is restored, or a publication is cut short.
 fn shows_last_questions(table: FirstCandidates, state: Ledger) -> Bool {
-  claim result == match state.last_asked {
+  claim result == match state.last_questions.asked() {
     none => table.is_empty()
     some(asked) => (every _, pictures in asked {
       every checksum, likeliest in pictures {
@@ -153,7 +152,7 @@ fn shows_last_questions(table: FirstCandidates, state: Ledger) -> Bool {
       }
   }
 
-  asked = state.last_asked else return table.is_empty()
+  asked = state.last_questions.asked() else return table.is_empty()
   checksums = Set.of(asked.values().flat_map(pictures => pictures.keys()))
   table.all((checksum, _) => checksums.has(checksum))
     and asked.all((_, pictures) => pictures.all((checksum, likeliest) => {
@@ -168,7 +167,7 @@ fn answer_pictures_in(
   table_agrees: Bool,
 ) -> Answered {
   claim identical(state, Ledger { ..old state, answers: state.answers })
-  claim if state.last_asked?.get(gallery) is some(asked)
+  claim if state.last_questions.asked()?.get(gallery) is some(asked)
       and not needs_publishing(old state, reply)
       and table_agrees {
     succeeds
@@ -178,7 +177,7 @@ fn answer_pictures_in(
       and every checksum: Checksum {
         state.answers.get(checksum) == match asked.get(checksum) {
           some(_) if reply is :new => :new
-          some(likeliest) if state.last_clear?.has(checksum) == true => :same_as(likeliest)
+          some(likeliest) if state.last_questions.is_clear(checksum) => :same_as(likeliest)
           some(_) | none => (old state.answers).get(checksum)
         }
       }
@@ -194,7 +193,7 @@ fn answer_pictures_in(
     fail publish_again("uncertain.csv doesn't show the ledger's last questions", gallery)
   }
 
-  pictures = state.last_asked?.get(gallery)
+  pictures = state.last_questions.asked()?.get(gallery)
     else fail Refused { reason: "the last publish asked about no picture in {gallery}" }
   covered = pictures.filter((checksum, _) => covers(reply, checksum, state))
   for checksum, likeliest in covered {
@@ -210,12 +209,16 @@ fn publish_again(cause: Str, gallery: Address) -> Refused {
 
 // Whether an earlier version asked the questions, and didn't record all that this reply needs.
 fn needs_publishing(state: Ledger, reply: Reply) -> Bool {
-  state.has_uncertain_pictures()
-    and (state.last_asked is none or (reply is :likeliest and state.last_clear is none))
+  match state.last_questions {
+    :nothing_uncertain | :ranked(_, _) => false
+    :unrecorded => true
+    :unranked(_) if reply is :new => false
+    :unranked(_) | :only_clear(_) => state.has_uncertain_pictures()
+  }
 }
 
 fn covers(reply: Reply, checksum: Checksum, state: Ledger) -> Bool {
-  reply is :new or state.last_clear?.has(checksum) == true
+  reply is :new or state.last_questions.is_clear(checksum)
 }
 
 // Any vanished gallery may be answered for, even if its successor was chosen without a question.
