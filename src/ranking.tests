@@ -15,7 +15,9 @@ pub fn candidates(asked: Picture, state: Ledger, history: [Publication]) -> List
   for id, photo in state.catalog.photos {
     standing = standing_of(id, history[history.size - 1])
     compared = Clues.between(asked, photo)
-    if not clues.is_candidate(standing, compared.capture, compared.name) { continue }
+    if not clues.is_candidate(standing, compared.capture, compared.name, compared.shares_gallery) {
+      continue
+    }
 
     showings = history
       .map(publication => publication.pages.values().filter(page => page.photo == id))

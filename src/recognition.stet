@@ -4,7 +4,7 @@ part recognition_rules, proofs/recognition
 import json { Json }
 import ./capture { Capture, CaptureIndex }
 import ./catalog { Catalog, Photo, PhotoId }
-import ./clues { Clues, Standing }
+import ./clues { Clues, Rank, Standing }
 import ./listing { Checksum }
 import ./picture { Picture, are_distinct }
 
@@ -13,7 +13,7 @@ const candidates_shown = 5
 
 pub data Candidate { photo: PhotoId, clues: Clues, standing: Standing }
 
-fn Candidate.rank(self) -> Int { @clues.rank(@standing) }
+fn Candidate.rank(self) -> Rank { @clues.rank(@standing) }
 
 // A picture that may or may not be an earlier photograph.
 pub data Question { picture: Picture, likeliest: List<Candidate>, candidate_count: Size }
@@ -278,13 +278,9 @@ fn sure_match(
     :former => id
     :other => none
     // Whatever cast doubt on it is no less true for having left the listing.
-    :same | :same_in_gallery if was_asked => none
+    :same if was_asked => none
     // A former name that belongs to another photograph contradicts the match.
-    :same | :same_in_gallery => if picture.former_names.any(name => archive.by_name.has(name)) {
-      none
-    } else {
-      id
-    }
+    :same => if picture.former_names.any(name => archive.by_name.has(name)) { none } else { id }
   }
 }
 
@@ -408,7 +404,7 @@ fn ask_about_the_rest(known: Catalog, pictures: [Picture]) -> Doubts {
     prove has_candidate(picture, known, pictures)
     prove not found.is_empty() by { unfold has_candidate(picture, known, pictures) 1 }
     doubts.doubted.extend(found.map(candidate => candidate.photo))
-    found.sort_by_int(candidate => candidate.rank())
+    found.sort_by(candidate => candidate.rank())
     firsts = tied_for_first(found)
     count_each(edit times_first, firsts)
     if firsts is [only] and only.standing is not :listed { outright[picture.checksum] = only.photo }
@@ -481,7 +477,10 @@ fn any_candidate(picture: Picture, photos: [Photo], archive: Archive) -> Candida
 fn Archive.as_candidate(self, picture: Picture, id: PhotoId, photo: Photo) -> Candidate? {
   found = Clues.between(picture, photo)
   standing = @standing(id, photo)
-  if not clues.is_candidate(standing, found.capture, found.name) { return none }
+  if not clues.is_candidate(standing, found.capture, found.name, found.shares_gallery) {
+    return none
+  }
+
   Candidate { photo: id, clues: found, standing }
 }
 

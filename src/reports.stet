@@ -120,12 +120,11 @@ fn write_picture_question(
 ) {
   picture = question.picture
   for candidate in question.likeliest {
-    evidence = "{candidate.clues.capture.description} and {candidate.clues.name.description}"
     table.write_row([
       picture.checksum,
       picture.label,
       publication.photo_addresses[candidate.photo],
-      evidence + candidate.standing.remark,
+      candidate.clues.description() + candidate.standing.remark,
     ])
   }
 

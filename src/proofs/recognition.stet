@@ -124,7 +124,7 @@ spec fn is_candidate(picture: Picture, photo: Photo, is_listed: Bool) -> Bool {
     :missing
   }
 
-  clues.is_candidate(standing, found.capture, found.name)
+  clues.is_candidate(standing, found.capture, found.name, found.shares_gallery)
 }
 
 spec fn has_candidate(picture: Picture, known: Catalog, pictures: [Picture]) -> Bool {
