@@ -50,6 +50,10 @@ pub spec fn resembles(picture: Picture, photo: Photo) -> Bool {
   share_second(picture, photo) or share_name(picture, photo)
 }
 
+pub spec fn calls_for_question(picture: Picture, photo: Photo) -> Bool {
+  share_second(picture, photo) or (share_name(picture, photo) and not photo.is_withdrawn)
+}
+
 pub fn Clues.between(picture: Picture, photo: Photo) -> Clues {
   claim (result.capture is :agrees) == share_details(picture, photo)
   claim (result.capture is :agrees | :same_second) == share_second(picture, photo)

@@ -2,6 +2,7 @@
 part recognition_rules, proofs/recognition
 
 import json { Json }
+import ./archive { Archive, Candidate, has_candidate, have_candidates, is_candidate }
 import ./capture { Capture, CaptureIndex }
 import ./catalog { Catalog, Photo, PhotoId }
 import ./clues { Clues, Rank, Standing }
@@ -10,10 +11,6 @@ import ./picture { Picture, are_distinct }
 
 // Hundreds of photographs may share a name such as 01.jpg, so a question shows just the likeliest.
 const candidates_shown = 5
-
-pub data Candidate { photo: PhotoId, clues: Clues, standing: Standing }
-
-fn Candidate.rank(self) -> Rank { @clues.rank(@standing) }
 
 // A picture that may or may not be an earlier photograph.
 pub data Question { picture: Picture, likeliest: List<Candidate>, candidate_count: Size }
@@ -29,85 +26,6 @@ pub data Doubts {
   doubted: Set<PhotoId> = Set(),  // Every photograph that an uncertain picture may be.
   held: Set<PhotoId> = Set(),     // Those of them that an answer could save from being gone.
   clear: Set<Checksum> = Set(),   // The uncertain pictures that `likeliest` may answer.
-}
-
-// The photographs that are filed under each key.
-type Index = Map<Text, List<PhotoId>>
-
-// The catalog's photographs, arranged for looking up.
-type Archive {
-  captures: CaptureIndex,
-  by_name: Index,
-  by_earlier_second: Index,
-  listed: Set<PhotoId>,  // Those that have been recognized in this listing.
-  unlisted_by_second: Index,
-}
-
-fn Archive.new(known: Catalog, pictures: [Picture]) -> Archive {
-  claim result.captures.captures == known.photos.map(photo => photo.capture)
-  claim every id, photo in known.photos { result.can_find(id, photo) }
-  claim result.has_earlier_seconds(known.photos)
-  claim every id: PhotoId {
-    if result.has_indexed(id) { id < known.photos.size }
-  }
-
-  claim every id: PhotoId { result.listed.has(id) == known.is_listed(id, pictures) }
-  claim every second, ids in result.unlisted_by_second {
-    ids.first() is some(id)
-      and not result.listed.has(id)
-      and known.photos.get(id) is some(photo)
-      and photo.has_had_second(second)
-  }
-
-  listed = Set.of(pictures.filter_map(picture => known.pictures.get(picture.checksum)))
-  Archive {
-    captures: CaptureIndex.new(known.photos.map(photo => photo.capture)),
-    by_name: index_by(known.photos.map(photo => photo.names)),
-    by_earlier_second: index_by(known.photos.map(photo => photo.earlier_seconds())),
-    listed,
-    unlisted_by_second: index_by(List.filled_by(known.photos.size, id => {
-      if listed.has(id) { [] } else { known.photos[id].seconds() }
-    })),
-  }
-}
-
-// Takes each photograph's keys.
-fn index_by(keys: [List<Text>]) -> Index {
-  claim every id, own in keys { is_filed(id, own, result) }
-  claim every key, ids in result {
-    not ids.is_empty() and every id in ids { id < keys.size and keys[id].has(key) }
-  }
-
-  var index = Index()
-  for id, own in keys {
-    invariant every done in 0..id { is_filed(done, keys[done], index) }
-
-    for at, key in own {
-      invariant every done in 0..id { is_filed(done, keys[done], index) }
-      invariant is_filed(id, own[..at], index)
-
-      index.get_or_insert(key, []).push(id)
-    }
-  }
-
-  index
-}
-
-fn Archive.standing(self, id: PhotoId, photo: Photo) -> Standing {
-  if @listed.has(id) { :listed } else if photo.is_withdrawn { :withdrawn } else { :missing }
-}
-
-// Whether a photograph other than this one used to have details that agree with these.
-fn Archive.another_once_had(self, details: Capture, id: PhotoId, photos: [Photo]) -> Bool {
-  proved require @has_earlier_seconds(photos)
-  claim result or every other, photo in photos {
-    other == id or every was in photo.earlier_captures { not was.agrees_with(details) }
-  }
-
-  others = @by_earlier_second.get(details.second) else return false
-  others.any(
-    other => other != id and photos[other].earlier_captures.any(was => was.agrees_with(details))
-  )
 }
 
 // Records each picture in the catalog, apart from those that the photographer has to be asked
@@ -280,7 +198,7 @@ fn sure_match(
     // Whatever cast doubt on it is no less true for having left the listing.
     :same if was_asked => none
     // A former name that belongs to another photograph contradicts the match.
-    :same => if picture.former_names.any(name => archive.by_name.has(name)) { none } else { id }
+    :same => if picture.former_names.any(name => archive.has_name(name)) { none } else { id }
   }
 }
 
@@ -316,31 +234,13 @@ fn record_plainly_new(edit known: Catalog, pictures: [Picture]) {
     prove if has_twin { has_recorded_twin(picture, strangers, known.pictures) }
     if has_twin { continue }
 
-    // One candidate is enough here, and thousands may share its second.
-    if picture.capture is some(taken)
-        and archive.unlisted_by_second.get(taken.second) is some(ids) {
-      prove is_candidate(
-        picture,
-        (old known).photos[ids[0]],
-        (old known).is_listed(ids[0], pictures),
-      )
+    if archive.has_candidate_for(picture, known.photos) {
       prove has_candidate(picture, old known, pictures)
       continue
     }
 
-    found = any_candidate(picture, known.photos, archive)
-    prove if found is some(first) {
-      first.photo < (old known).photos.size
-        and is_candidate(
-          picture,
-          (old known).photos[first.photo],
-          (old known).is_listed(first.photo, pictures),
-        )
-    }
-
-    prove found is none or has_candidate(picture, old known, pictures)
     spec before = known.pictures
-    if found is none { known.record(picture) }
+    known.record(picture)
     prove every done in strangers {
       if has_recorded_twin(done, strangers, before) {
         has_recorded_twin(done, strangers, known.pictures)
@@ -398,7 +298,7 @@ fn ask_about_the_rest(known: Catalog, pictures: [Picture]) -> Doubts {
       }
     }
 
-    var found = candidates(picture, known.photos, archive)
+    var found = archive.candidates(picture, known.photos)
 
     // A picture with no candidate has been recorded as new.
     prove has_candidate(picture, known, pictures)
@@ -437,82 +337,4 @@ fn count_each(edit counts: Map<PhotoId, Int>, found: [Candidate]) {
   }
 
   for candidate in found { counts.get_or_insert(candidate.photo, 0) += 1 }
-}
-
-fn candidates(picture: Picture, photos: [Photo], archive: Archive) -> List<Candidate> {
-  claim every found in result {
-    photos.get(found.photo) is some(photo)
-      and is_candidate(picture, photo, archive.listed.has(found.photo))
-      and archive.has_indexed(found.photo)
-  }
-
-  claim every id, photo in photos {
-    if archive.can_find(id, photo) and is_candidate(picture, photo, archive.listed.has(id)) {
-      any found in result { found.photo == id }
-    }
-  }
-
-  archive.related_to(picture).filter_map(id => archive.as_candidate(picture, id, photos[id]))
-}
-
-// Stops at the first, since hundreds of photographs may share a name.
-fn any_candidate(picture: Picture, photos: [Photo], archive: Archive) -> Candidate? {
-  claim if result is some(found) {
-    photos.get(found.photo) is some(photo)
-      and is_candidate(picture, photo, archive.listed.has(found.photo))
-      and archive.has_indexed(found.photo)
-  } else {
-    every id, photo in photos {
-      not (archive.can_find(id, photo) and is_candidate(picture, photo, archive.listed.has(id)))
-    }
-  }
-
-  for id in archive.related_to(picture) {
-    if archive.as_candidate(picture, id, photos[id]) is some(found) { return found }
-  }
-
-  none
-}
-
-fn Archive.as_candidate(self, picture: Picture, id: PhotoId, photo: Photo) -> Candidate? {
-  found = Clues.between(picture, photo)
-  standing = @standing(id, photo)
-  if not clues.is_candidate(standing, found.capture, found.name, found.shares_gallery) {
-    return none
-  }
-
-  Candidate { photo: id, clues: found, standing }
-}
-
-// The photographs that are worth comparing with a picture.
-fn Archive.related_to(self, picture: Picture) -> Set<PhotoId> {
-  claim every id in result { @has_indexed(id) }
-  claim if picture.capture is some(taken) and @unlisted_by_second.get(taken.second) is some(ids) {
-    every id in ids { result.has(id) }
-  }
-
-  claim every name in picture.names + picture.former_names {
-    if @by_name.get(name) is some(ids) {
-      every id in ids { result.has(id) }
-    }
-  }
-
-  var related = Set<PhotoId>()
-  if picture.capture is some(details) {
-    related.extend(@captures.matches(details))
-    if @unlisted_by_second.get(details.second) is some(unlisted) { related.extend(unlisted) }
-  }
-
-  names = picture.names + picture.former_names
-  for at, name in names {
-    invariant every done in names[..at] {
-      if @by_name.get(done) is some(ids) {
-        every id in ids { related.has(id) }
-      }
-    }
-
-    if @by_name.get(name) is some(namesakes) { related.extend(namesakes) }
-  }
-
-  related
 }

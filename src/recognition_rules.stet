@@ -159,13 +159,8 @@ spec fn is_plainly_new(
   pictures: [Picture],
 ) -> Bool {
   every id, photo in photos {
-    known.is_listed(id, pictures) or not calls_for_question(picture, photo)
+    known.is_listed(id, pictures) or not clues.calls_for_question(picture, photo)
   }
-}
-
-spec fn calls_for_question(picture: Picture, photo: Photo) -> Bool {
-  clues.share_second(picture, photo)
-    or (clues.share_name(picture, photo) and not photo.is_withdrawn)
 }
 
 spec fn are_rightly_held(
