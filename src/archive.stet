@@ -10,6 +10,13 @@ pub data Candidate { photo: PhotoId, clues: Clues, standing: Standing }
 
 pub fn Candidate.rank(self) -> Rank { @clues.rank(@standing) }
 
+// Whether the likeliest come first.
+pub spec fn are_ranked(candidates: [Candidate]) -> Bool {
+  every at, later in candidates {
+    every before in 0..at { candidates[before].rank() <= later.rank() }
+  }
+}
+
 // The photographs that are filed under each key.
 type Index = Map<Text, List<PhotoId>>
 
@@ -91,7 +98,7 @@ pub fn Archive.another_once_had(self, details: Capture, id: PhotoId, photos: [Ph
 
 pub fn Archive.has_name(self, name: Name) -> Bool { @by_name.has(name) }
 
-pub fn Archive.candidates(self, picture: Picture, photos: [Photo]) -> List<Candidate> {
+pub fn Archive.ranked_candidates(self, picture: Picture, photos: [Photo]) -> List<Candidate> {
   claim every found in result {
     photos.get(found.photo) is some(photo)
       and is_candidate(picture, photo, @listed.has(found.photo))
@@ -104,7 +111,11 @@ pub fn Archive.candidates(self, picture: Picture, photos: [Photo]) -> List<Candi
     }
   }
 
-  @related_to(picture).filter_map(id => @as_candidate(picture, id, photos[id]))
+  claim are_ranked(result)
+
+  var found = @related_to(picture).filter_map(id => @as_candidate(picture, id, photos[id]))
+  found.sort_by(candidate => candidate.rank())
+  found
 }
 
 // Stops at the first, since thousands of photographs may share a second or a name.

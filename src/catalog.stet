@@ -97,6 +97,10 @@ spec fn Catalog.agrees_as(self, earlier: Catalog) -> Bool {
   }
 }
 
+pub fn Catalog.unknown_among(self, listed: [Picture]) -> List<Picture> {
+  listed.filter(picture => not @pictures.has(picture.checksum))
+}
+
 pub fn Catalog.empty() -> Catalog { Catalog { photos: [], pictures: Map() } }
 
 // Notes a picture's details. One that isn't known yet becomes an export of `same_as`, or else a new

@@ -3,6 +3,7 @@
 import ./address { Address }
 import ./catalog { PhotoId }
 import ./listing { Checksum, Entry }
+import ./picture_questions
 import ./recognition
 
 // The pictures that a publication asked about, under each gallery that its listing had them in, and
@@ -26,7 +27,7 @@ pub fn LastQuestions.is_clear(self, picture: Checksum) -> Bool {
   self is :ranked(_, clear) and clear.has(picture)
 }
 
-pub fn by_gallery(questions: [recognition.Question], entries: [Entry]) -> Asked {
+pub fn by_gallery(questions: [picture_questions.Question], entries: [Entry]) -> Asked {
   claim are_by_gallery(result, questions, entries)
 
   likeliest =
@@ -57,12 +58,12 @@ pub fn by_gallery(questions: [recognition.Question], entries: [Entry]) -> Asked 
 // candidate, and a gallery with none is left out.
 pub spec fn are_by_gallery(
   asked: Asked,
-  questions: [recognition.Question],
+  questions: [picture_questions.Question],
   entries: [Entry],
 ) -> Bool {
   opaque
   (every entry in entries {
-    if recognition.is_asked(entry.checksum, questions) {
+    if picture_questions.is_asked(entry.checksum, questions) {
       asked.get(entry.gallery_address) is some(pictures) and pictures.has(entry.checksum)
     }
   })

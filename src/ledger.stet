@@ -7,8 +7,10 @@ import ./catalog { Catalog, PhotoId }
 import ./galleries { Gallery }
 import ./imports { Imports, Target }
 import ./last_questions { LastQuestions }
+import ./likeliest
 import ./listing { Checksum, Entry }
 import ./picture { gather }
+import ./picture_questions
 import ./recognition
 import ./redirects { Rule }
 import ./sheet
@@ -32,7 +34,7 @@ pub data Publication {
   doubted: Set<PhotoId>,
   held: Set<PhotoId>,
   newly_withdrawn: List<PhotoId>,
-  picture_questions: List<recognition.Question>,
+  picture_questions: List<picture_questions.Question>,
   gallery_questions: List<galleries.Question>,
 }
 
@@ -178,21 +180,21 @@ pub fn Ledger.publish(edit self, entries: [Entry]) -> Publication {
 
   // Any other row has a question that's waiting for its answer, and no other picture has one.
   claim every entry in entries {
-    recognition.is_asked(entry.checksum, result.picture_questions)
+    picture_questions.is_asked(entry.checksum, result.picture_questions)
       != @catalog.pictures.has(entry.checksum)
   }
 
   claim every question in result.picture_questions {
     @answers.get(question.picture.checksum) == :awaited
       and gather(entries).has(question.picture)
-      and recognition.has_grounds(question, @catalog.photos)
+      and picture_questions.has_grounds(question, @catalog.photos)
   }
 
   // The questions are remembered under just the galleries that list their pictures. `likeliest` may
   // not pick between tied candidates, or give one photograph to two pictures.
   claim match @last_questions {
     :ranked(asked, clear) => last_questions.are_by_gallery(asked, result.picture_questions, entries)
-      and recognition.are_clear(clear, result.picture_questions)
+      and likeliest.are_clear(clear, result.picture_questions)
     :nothing_uncertain => result.picture_questions.is_empty() and not @has_uncertain_pictures()
     :unranked(_) | :unrecorded | :only_clear(_) => false
   }
@@ -214,12 +216,14 @@ pub fn Ledger.publish(edit self, entries: [Entry]) -> Publication {
     result.held.has(id)
       == ((old @catalog).photos.get(id) is some(photo)
         and not redirects.is_shown(id, result.pages)
-        and recognition.is_in_question(photo, result.picture_questions))
+        and picture_questions.is_in_question(photo, result.picture_questions))
   }
 
   // Those are in doubt, and so is any other photograph that a question offers.
   claim every id in result.held { result.doubted.has(id) }
-  claim recognition.are_rightly_doubted(result.doubted, result.picture_questions, @catalog.photos)
+  claim picture_questions.are_rightly_doubted(
+    result.doubted, result.picture_questions, @catalog.photos,
+  )
 
   claim every id, photo in @catalog.photos {
     photo.is_withdrawn == not (redirects.is_shown(id, result.pages) or result.held.has(id))

@@ -6,27 +6,16 @@ import ./archive { Archive, Candidate, has_candidate, have_candidates, is_candid
 import ./capture { Capture, CaptureIndex }
 import ./catalog { Catalog, Photo, PhotoId }
 import ./clues { Clues, Rank, Standing }
+import ./likeliest { are_clear }
 import ./listing { Checksum }
 import ./picture { Picture, are_distinct }
-
-// Hundreds of photographs may share a name such as 01.jpg, so a question shows just the likeliest.
-const candidates_shown = 5
-
-// A picture that may or may not be an earlier photograph.
-pub data Question { picture: Picture, likeliest: List<Candidate>, candidate_count: Size }
+import ./picture_questions { Doubts, Question, are_rightly_doubted, are_rightly_held, has_grounds }
 
 // What the photographer has said about an uncertain picture. Its question has lapsed if it left the
 // listing unanswered.
 pub type Answer = awaited | lapsed | new | same_as(PhotoId)
 
 pub Answer is Json
-
-pub data Doubts {
-  questions: List<Question> = [],
-  doubted: Set<PhotoId> = Set(),  // Every photograph that an uncertain picture may be.
-  held: Set<PhotoId> = Set(),     // Those of them that an answer could save from being gone.
-  clear: Set<Checksum> = Set(),   // The uncertain pictures that `likeliest` may answer.
-}
 
 // Records each picture in the catalog, apart from those that the photographer has to be asked
 // about.
@@ -45,7 +34,7 @@ pub fn recognize(
     }
   }
 
-  claim result.questions.map(question => question.picture) == unknown(known, pictures)
+  claim result.questions.map(question => question.picture) == known.unknown_among(pictures)
   claim every question in result.questions {
     answers.get(question.picture.checksum) == :awaited and has_grounds(question, known.photos)
   }
@@ -60,7 +49,7 @@ pub fn recognize(
   record_sure_matches(edit known, answers, pictures)
   record_plainly_new(edit known, pictures)
   known.note_last_names(pictures)
-  doubts = ask_about_the_rest(known, pictures)
+  doubts = picture_questions.ask(known, pictures)
 
   note_questions(edit answers, known, doubts.questions)
   doubts
@@ -78,10 +67,6 @@ fn note_questions(edit answers: Map<Checksum, Answer>, known: Catalog, questions
   }
 
   for question in questions { answers[question.picture.checksum] = :awaited }
-}
-
-fn unknown(known: Catalog, pictures: [Picture]) -> List<Picture> {
-  pictures.filter(picture => not known.pictures.has(picture.checksum))
 }
 
 fn record_known_and_answered(
@@ -123,7 +108,7 @@ fn record_sure_matches(edit known: Catalog, answers: Map<Checksum, Answer>, pict
   }
 
   archive = Archive.new(known, pictures)
-  strangers = unknown(known, pictures)
+  strangers = known.unknown_among(pictures)
   rivals = CaptureIndex.new(strangers.map(picture => picture.capture))
 
   // All are decided before any is recorded, so the order of the listing doesn't matter.
@@ -212,7 +197,7 @@ fn record_plainly_new(edit known: Catalog, pictures: [Picture]) {
   claim have_candidates(known, pictures)
 
   archive = Archive.new(known, pictures)
-  strangers = unknown(known, pictures)
+  strangers = known.unknown_among(pictures)
   rivals = CaptureIndex.new(strangers.map(picture => picture.capture))
   for at, picture in strangers {
     invariant known.adds_to(old known, pictures)
@@ -261,80 +246,4 @@ fn record_plainly_new(edit known: Catalog, pictures: [Picture]) {
       candidate_stays(picture, old known, known, pictures)
     }
   }
-}
-
-fn ask_about_the_rest(known: Catalog, pictures: [Picture]) -> Doubts {
-  proved require are_distinct(pictures), have_candidates(known, pictures)
-  claim result.questions.map(question => question.picture) == unknown(known, pictures)
-  claim every question in result.questions { has_grounds(question, known.photos) }
-  claim are_rightly_held(result, known.photos, known, pictures)
-  claim are_rightly_doubted(result.doubted, result.questions, known.photos)
-  claim every id in result.held { result.doubted.has(id) }
-  claim are_clear(result.clear, result.questions)
-
-  archive = Archive.new(known, pictures)
-  var doubts = Doubts {}
-
-  // Ties are counted among all the candidates, and not just those that are shown.
-  var outright = Map<Checksum, PhotoId>(), times_first = Map<PhotoId, Int>()
-  strangers = unknown(known, pictures)
-  prove are_distinct(strangers)
-  for at, picture in strangers {
-    invariant doubts.questions.map(question => question.picture) == strangers[..at]
-    invariant every later in strangers[at..] { not outright.has(later.checksum) }
-    invariant every id: PhotoId {
-      doubts.doubted.has(id)
-        == (known.photos.get(id) is some(photo) and any question in doubts.questions {
-          is_candidate(question.picture, photo, archive.listed.has(id))
-        })
-    }
-
-    invariant are_rightly_doubted(doubts.doubted, doubts.questions, known.photos)
-    invariant every question in doubts.questions { has_grounds(question, known.photos) }
-    invariant are_counted(times_first, doubts.questions)
-    invariant every question in doubts.questions {
-      if outright.get(question.picture.checksum) is some(id) {
-        question.first_photo() == id and question.has_no_tie()
-      }
-    }
-
-    var found = archive.candidates(picture, known.photos)
-
-    // A picture with no candidate has been recorded as new.
-    prove has_candidate(picture, known, pictures)
-    prove not found.is_empty() by { unfold has_candidate(picture, known, pictures) 1 }
-    doubts.doubted.extend(found.map(candidate => candidate.photo))
-    found.sort_by(candidate => candidate.rank())
-    firsts = tied_for_first(found)
-    count_each(edit times_first, firsts)
-    if firsts is [only] and only.standing is not :listed { outright[picture.checksum] = only.photo }
-
-    likeliest = copy found.first_items(candidates_shown)
-    doubts.questions.push(Question { picture, likeliest, candidate_count: found.size })
-  }
-
-  doubts.held = doubts.doubted.filter(id => archive.standing(id, known.photos[id]) is :missing)
-  doubts.clear = Set.of(outright.filter((_, id) => times_first[id] == 1).keys())
-  doubts
-}
-
-fn tied_for_first(sorted: [Candidate]) -> [Candidate] {
-  proved require not sorted.is_empty()
-  proved require every at, later in sorted {
-    every before in 0..at { sorted[before].rank() <= later.rank() }
-  }
-
-  claim result.first() == sorted[0]
-  claim every at in result.size..sorted.size { sorted[0].rank() < sorted[at].rank() }
-
-  sorted[..(sorted.find_where(candidate => candidate.rank() > sorted[0].rank()) else sorted.size)]
-}
-
-fn count_each(edit counts: Map<PhotoId, Int>, found: [Candidate]) {
-  claim every id: PhotoId { (counts.get(id) else 0) >= ((old counts).get(id) else 0) }
-  claim every candidate in found {
-    (counts.get(candidate.photo) else 0) > ((old counts).get(candidate.photo) else 0)
-  }
-
-  for candidate in found { counts.get_or_insert(candidate.photo, 0) += 1 }
 }

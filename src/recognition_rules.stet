@@ -1,37 +1,6 @@
 // What recognizing pictures promises, in terms that don't depend on how it's done.
 part of recognition
 
-pub spec fn is_asked(checksum: Checksum, questions: [Question]) -> Bool {
-  any question in questions { question.picture.checksum == checksum }
-}
-
-// A question offers at least one photograph, and only those that the picture resembles.
-pub spec fn has_grounds(question: Question, photos: [Photo]) -> Bool {
-  not question.likeliest.is_empty() and every candidate in question.likeliest {
-    photos.get(candidate.photo) is some(photo) and clues.resembles(question.picture, photo)
-  }
-}
-
-spec fn Question.first_photo(self) -> PhotoId? { @likeliest.first()?.photo }
-
-spec fn Question.has_no_tie(self) -> Bool {
-  every at in 1..@likeliest.size { @likeliest[0].rank() < @likeliest[at].rank() }
-}
-
-// Whether giving these pictures their first candidates picks between no tied ones, and takes none
-// that's first for another picture.
-pub spec fn are_clear(clear: Set<Checksum>, questions: [Question]) -> Bool {
-  opaque
-  every question in questions {
-    if clear.has(question.picture.checksum) {
-      question.has_no_tie() and every other in questions {
-        other.picture.checksum == question.picture.checksum
-          or other.first_photo() != question.first_photo()
-      }
-    }
-  }
-}
-
 pub spec fn keeps_answers(
   now: Map<Checksum, Answer>,
   was: Map<Checksum, Answer>,
@@ -46,27 +15,6 @@ pub spec fn keeps_answers(
       known.pictures.has(checksum)
         or now.get(checksum) == answer
         or (answer is :awaited | :lapsed and now.get(checksum) is some(:awaited | :lapsed))
-    }
-}
-
-// Whether a photograph was on the site or on hold, and an uncertain picture resembles it.
-pub spec fn is_in_question(photo: Photo, questions: [Question]) -> Bool {
-  not photo.is_withdrawn and any question in questions { clues.resembles(question.picture, photo) }
-}
-
-// The photographs in doubt include all that a question offers, and each resembles an uncertain
-// picture.
-pub spec fn are_rightly_doubted(
-  doubted: Set<PhotoId>,
-  questions: [Question],
-  photos: [Photo],
-) -> Bool {
-  (every question in questions {
-    every candidate in question.likeliest { doubted.has(candidate.photo) }
-  })
-    and every id in doubted {
-      photos.get(id) is some(photo)
-        and any question in questions { clues.resembles(question.picture, photo) }
     }
 }
 
@@ -160,19 +108,5 @@ spec fn is_plainly_new(
 ) -> Bool {
   every id, photo in photos {
     known.is_listed(id, pictures) or not clues.calls_for_question(picture, photo)
-  }
-}
-
-spec fn are_rightly_held(
-  doubts: Doubts,
-  photos: [Photo],
-  known: Catalog,
-  pictures: [Picture],
-) -> Bool {
-  every id: PhotoId {
-    doubts.held.has(id)
-      == (photos.get(id) is some(photo)
-        and not known.is_listed(id, pictures)
-        and is_in_question(photo, doubts.questions))
   }
 }

@@ -5,6 +5,7 @@ import ./galleries
 import ./importing
 import ./ledger { Publication }
 import ./listing { Checksum }
+import ./picture_questions
 import ./recognition
 import ./settle { FirstCandidates }
 import ./sheet
@@ -115,7 +116,7 @@ pub fn first_candidates_in(table: Str) -> FirstCandidates? {
 
 fn write_picture_question(
   edit table: csv.Writer,
-  question: recognition.Question,
+  question: picture_questions.Question,
   publication: Publication,
 ) {
   picture = question.picture

@@ -47,19 +47,6 @@ spec fn has_no_other_details(now: Catalog, was: Catalog, pictures: [Picture]) ->
   }
 }
 
-// Whether each question's first candidate has been counted, and twice if two pictures share it.
-spec fn are_counted(times_first: Map<PhotoId, Int>, questions: [Question]) -> Bool {
-  (every id: PhotoId { (times_first.get(id) else 0) >= 0 }) and every question in questions {
-    question.first_photo() is some(id)
-      and (times_first.get(id) else 0) >= 1
-      and every other in questions {
-        if other.picture.checksum != question.picture.checksum and other.first_photo() == id {
-          (times_first.get(id) else 0) >= 2
-        }
-      }
-  }
-}
-
 spec fn is_sure(
   picture: Picture,
   id: PhotoId,
