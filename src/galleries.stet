@@ -30,9 +30,17 @@ pub type Votes = Map<Address, Int>
 
 pub data Tally {
   votes: Votes,
-  undecided: Int,  // The photographs in doubt, each of which may yet count for any gallery.
-  shaky: Int,      // Those of them whose votes are lost if they turn out to have moved.
+  undecided: Int,        // The photographs in doubt, each of which may yet count for any gallery.
+  shaky: List<PhotoId>,  // Those of them whose votes are lost if they turn out to have moved.
 }
+
+// Which of the galleries that show a photograph it's counted for.
+type Counting =
+  // Those that it moved to. It only counts for those that it was in already if it moved nowhere, or
+  // an "All work" gallery would tie with every renamed one.
+  | as_last
+  | as_earlier  // Only those that it moved to.
+  | everywhere
 
 // A vanished gallery with no clear successor.
 pub data Question {
@@ -283,41 +291,47 @@ fn answers_to_follow(start: Address, known: Map<Address, Gallery>, live: Set<Add
   count
 }
 
-// A last picture counts for the galleries that it moved to. It only counts for those that it was in
-// already if it moved nowhere, or an "All work" gallery would tie with every renamed one.
-fn Gallery.last_tally(self, homes: Homes, doubted: Set<PhotoId>) -> Tally {
-  proved require has_no_repeats(homes)
-  claim result.is_last_of(self, homes, doubted)
-  claim every address, _ in result.votes { is_home(address, homes) }
+// Adds the members' votes to those that there are.
+fn with_votes(take votes: Votes, members: [Member], counting: Counting, homes: Homes) -> Votes {
+  proved require has_no_repeats(homes), every _, count in votes { count > 0 }
+  claim every _, count in result { count > 0 }
+  claim every other: Address {
+    (result.get(other) else 0)
+      == ((old votes).get(other) else 0)
+        + members.count(member => member.counts_for(other, counting, homes))
+  }
 
-  var votes = Votes()
-  for at, member in @members {
+  claim every other, _ in result { (old votes).has(other) or is_home(other, homes) }
+
+  for at, member in members {
     invariant every _, count in votes { count > 0 }
     invariant every other: Address {
       (votes.get(other) else 0)
-        == @members[..at].count(done => done.counts_as_last_for(other, homes))
+        == ((old votes).get(other) else 0)
+          + members[..at].count(done => done.counts_for(other, counting, homes))
     }
 
     addresses = homes.get(member.photo) else continue
-    has_moved = not member.has_stayed(homes)
+    copies_count = match counting {
+      :as_last => member.has_stayed(homes)
+      :as_earlier => false
+      :everywhere => true
+    }
+
     spec before = votes
     for seen, address in addresses {
       invariant every _, count in votes { count > 0 }
       invariant every other: Address {
         (votes.get(other) else 0)
           == (before.get(other) else 0)
-            + Int(addresses[..seen].has(other) and member.counts_as_last_for(other, homes))
+            + Int(addresses[..seen].has(other) and member.counts_for(other, counting, homes))
       }
 
-      if not (has_moved and member.also_in.has(address)) { votes.increment(address) }
+      if copies_count or not member.also_in.has(address) { votes.increment(address) }
     }
   }
 
-  Tally {
-    votes,
-    undecided: @members.count(member => doubted.has(member.photo)),
-    shaky: @members.count(member => doubted.has(member.photo) and member.has_stayed(homes)),
-  }
+  votes
 }
 
 // Whether it's still shown, but only in galleries that it was in already.
@@ -325,61 +339,38 @@ fn Member.has_stayed(self, homes: Homes) -> Bool {
   homes.get(@photo) is some(addresses) and addresses.all(address => @also_in.has(address))
 }
 
-// Adds the photographs that left earlier, which only count for the galleries that they moved to.
+fn Gallery.last_tally(self, homes: Homes, doubted: Set<PhotoId>) -> Tally {
+  proved require has_no_repeats(homes)
+  claim result.is_last_of(self, homes, doubted)
+  claim every address, _ in result.votes { is_home(address, homes) }
+
+  Tally {
+    votes: with_votes(Votes(), @members, :as_last, homes),
+    undecided: @members.count(member => doubted.has(member.photo)),
+    shaky: @members
+      .filter(member => doubted.has(member.photo) and member.has_stayed(homes))
+      .map(member => member.photo),
+  }
+}
+
+// Adds the photographs that left earlier.
 fn Gallery.whole_tally(self, last: Tally, homes: Homes, doubted: Set<PhotoId>) -> Tally {
   proved require has_no_repeats(homes), last.is_last_of(self, homes, doubted)
   claim result.is_whole_of(self, homes, doubted)
   claim every address, _ in result.votes { last.votes.has(address) or is_home(address, homes) }
 
-  var votes = copy last.votes
-  for at, member in @departed {
-    invariant every _, count in votes { count > 0 }
-    invariant every other: Address {
-      (votes.get(other) else 0)
-        == last.votes_for(other) + @departed[..at].count(done => done.moved_to(other, homes))
-    }
-
-    addresses = homes.get(member.photo) else continue
-    spec before = votes
-    for seen, address in addresses {
-      invariant every _, count in votes { count > 0 }
-      invariant every other: Address {
-        (votes.get(other) else 0)
-          == (before.get(other) else 0)
-            + Int(addresses[..seen].has(other) and member.moved_to(other, homes))
-      }
-
-      if not member.also_in.has(address) { votes.increment(address) }
-    }
+  Tally {
+    votes: with_votes(last.votes, @departed, :as_earlier, homes),
+    undecided: last.undecided + @departed.count(member => doubted.has(member.photo)),
+    shaky: last.shaky,
   }
-
-  undecided = last.undecided + @departed.count(member => doubted.has(member.photo))
-  Tally { votes, undecided, shaky: last.shaky }
 }
 
 fn Gallery.earlier_shown(self, homes: Homes) -> Votes {
   proved require has_no_repeats(homes)
   claim @has_earlier_shown(result, homes)
 
-  var shown = Votes()
-  for at, member in @departed {
-    invariant every _, count in shown { count > 0 }
-    invariant every other: Address {
-      (shown.get(other) else 0) == @departed[..at].count(done => is_in(done.photo, other, homes))
-    }
-
-    addresses = homes.get(member.photo) else continue
-    spec before = shown
-    for seen, address in addresses {
-      invariant every other: Address {
-        (shown.get(other) else 0) == (before.get(other) else 0) + Int(addresses[..seen].has(other))
-      }
-
-      shown.increment(address)
-    }
-  }
-
-  shown
+  with_votes(Votes(), @departed, :everywhere, homes)
 }
 
 // An answer that names a vanished gallery shares its rule, and lapses while that one is gone.
@@ -423,19 +414,10 @@ fn Gallery.rule(
 
   // What a retired gallery shares with another may be no more than a title card.
   pageless = @members.count(member => not homes.has(member.photo))
-  if whole.votes[leader] - @shaky_votes_for(leader, homes, doubted) <= pageless { return :on_hold }
+  if whole.firm_votes_for(leader, homes) <= pageless { return :on_hold }
 
   // A gallery that took more of the last pictures may be this one under a new name.
   if last.could_outdo(leader) { :on_hold } else { :moved(leader) }
-}
-
-// The votes that another gallery loses if the last pictures in doubt turn out to have moved.
-fn Gallery.shaky_votes_for(self, other: Address, homes: Homes, doubted: Set<PhotoId>) -> Int {
-  @members.count(
-    member => doubted.has(member.photo)
-      and member.is_shown_in(other, homes)
-      and member.has_stayed(homes)
-  )
 }
 
 fn Gallery.is_shown_in(self, other: Address, homes: Homes) -> Bool {
@@ -453,7 +435,13 @@ fn Member.is_shown_in(self, gallery: Address, homes: Homes) -> Bool {
 }
 
 // The most that answers could take off one gallery's lead over another.
-fn Tally.sway(self) -> Int { @undecided + @shaky }
+fn Tally.sway(self) -> Int { @undecided + @shaky.size }
+
+// The votes for a gallery that no answer could take away.
+fn Tally.firm_votes_for(self, gallery: Address, homes: Homes) -> Int {
+  @votes[gallery]
+    - @shaky.count(photo => homes.get(photo) is some(addresses) and addresses.has(gallery))
+}
 
 // Whether another gallery has more votes, or could have if the undecided photographs went to it.
 fn Tally.could_outdo(self, leader: Address) -> Bool {

@@ -118,6 +118,14 @@ spec fn Member.counts_as_last_for(self, gallery: Address, homes: Homes) -> Bool 
   @moved_to(gallery, homes) or (is_in(@photo, gallery, homes) and @went_nowhere(homes))
 }
 
+spec fn Member.counts_for(self, gallery: Address, counting: Counting, homes: Homes) -> Bool {
+  match counting {
+    :as_last => @counts_as_last_for(gallery, homes)
+    :as_earlier => @moved_to(gallery, homes)
+    :everywhere => is_in(@photo, gallery, homes)
+  }
+}
+
 spec fn Gallery.last_count(self, other: Address, homes: Homes) -> Int {
   @members.count(member => member.counts_as_last_for(other, homes))
 }
@@ -137,18 +145,33 @@ spec fn Gallery.shaky_count(self, homes: Homes, doubted: Set<PhotoId>) -> Int {
   )
 }
 
+// Those of them that count for one gallery.
+spec fn Gallery.at_risk(self, target: Address, homes: Homes, doubted: Set<PhotoId>) -> Int {
+  @members.count(
+    member => doubted.has(member.photo)
+      and is_in(member.photo, target, homes)
+      and member.went_nowhere(homes)
+  )
+}
+
+spec fn Tally.has_shaky_of(self, gallery: Gallery, homes: Homes, doubted: Set<PhotoId>) -> Bool {
+  @shaky.size == gallery.shaky_count(homes, doubted) and every other: Address {
+    @shaky.count(photo => is_in(photo, other, homes)) == gallery.at_risk(other, homes, doubted)
+  }
+}
+
 spec fn Tally.votes_for(self, gallery: Address) -> Int { @votes.get(gallery) else 0 }
 
 spec fn Tally.is_last_of(self, gallery: Gallery, homes: Homes, doubted: Set<PhotoId>) -> Bool {
   @undecided == count_among(gallery.members, doubted)
-    and @shaky == gallery.shaky_count(homes, doubted)
+    and @has_shaky_of(gallery, homes, doubted)
     and (every _, count in @votes { count > 0 })
     and every other: Address { @votes_for(other) == gallery.last_count(other, homes) }
 }
 
 spec fn Tally.is_whole_of(self, gallery: Gallery, homes: Homes, doubted: Set<PhotoId>) -> Bool {
   @undecided == count_among(gallery.members, doubted) + count_among(gallery.departed, doubted)
-    and @shaky == gallery.shaky_count(homes, doubted)
+    and @has_shaky_of(gallery, homes, doubted)
     and (every _, count in @votes { count > 0 })
     and every other: Address { @votes_for(other) == gallery.whole_count(other, homes) }
 }
@@ -161,12 +184,8 @@ spec fn Gallery.is_carried_on_by(
   homes: Homes,
   doubted: Set<PhotoId>,
 ) -> Bool {
-  at_risk = @members.count(
-    member => doubted.has(member.photo)
-      and is_in(member.photo, target, homes)
-      and member.went_nowhere(homes)
-  )
-  @members.count(member => not homes.has(member.photo)) < @whole_count(target, homes) - at_risk
+  @members.count(member => not homes.has(member.photo))
+    < @whole_count(target, homes) - @at_risk(target, homes, doubted)
 }
 
 // Whether another gallery carries this one on and leads the whole count, and none has more of the
