@@ -6,6 +6,7 @@ import ./address { Address }
 import ./address_book { Page }
 import ./catalog { PhotoId }
 import ./redirects { Rule }
+import ./whereabouts { Homes, Whereabouts, has_no_repeats, has_page, is_home, is_in }
 
 // `also_in` has the other galleries that showed the photograph when this one last did.
 pub data Member { photo: PhotoId, also_in: List<Address> = [] }
@@ -52,21 +53,16 @@ pub data Question {
 
 pub data Outcome { rules: Map<Address, Rule>, questions: List<Question> }
 
-// The galleries that each live photograph is in.
-pub type Homes = Map<PhotoId, List<Address>>
-
 // Records what the live galleries hold, and makes a rule for each of the others.
 pub fn update(
   edit known: Map<Address, Gallery>,
   pages: Map<Address, Page>,
-  listed: Set<Address>,
-  held: Set<PhotoId>,
-  doubted: Set<PhotoId>,
+  site: Whereabouts,
 ) -> Outcome {
-  proved require every _, page in pages { not held.has(page.photo) }
-  claim are_decided(result.rules, known, old known, listed, homes_of(pages), held, doubted)
-  claim are_asked_about(result.questions, result.rules, old known, listed, homes_of(pages), doubted)
-  claim are_recorded(known, old known, pages, homes_of(pages), held)
+  proved require site.describes(pages), every _, page in pages { not site.held.has(page.photo) }
+  claim are_decided(result.rules, known, old known, site)
+  claim are_asked_about(result.questions, result.rules, old known, site)
+  claim are_recorded(known, old known, pages, site)
   claim every address, was in old known { known.get(address) is some(now) and now.remembers(was) }
   claim every _, page in pages {
     known.get(page.entry.gallery_address) is some(gallery) and gallery.has_shown(page.photo)
@@ -79,85 +75,41 @@ pub fn update(
 
   claim every address, rule in result.rules {
     if rule is :gone {
-      (old known).get(address) is some(gallery) and may_be_gone(gallery, pages, held)
+      (old known).get(address) is some(gallery) and may_be_gone(gallery, pages, site.held)
     }
   }
 
-  live = live_galleries(pages)
-  homes = homes_of(pages)
-  outcome = choose_successors(edit known, live, homes, listed, held, doubted)
+  outcome = choose_successors(edit known, site)
   prove every address, rule in outcome.rules {
-    if rule is :gone { may_be_gone((old known)[address], pages, held) }
+    if rule is :gone { may_be_gone((old known)[address], pages, site.held) }
   } by {
-    gone_leaves_no_picture((old known)[address], outcome.rules, pages, listed, homes, held, doubted)
+    gone_leaves_no_picture((old known)[address], outcome.rules, pages, site)
   }
 
   spec chosen = known
-  record_members(edit known, live, homes, held)
+  record_members(edit known, site)
   prove every address, was in chosen { known[address].remembers(was) } by {
-    if live.has(address) {
-      next_record_remembers(known[address], was, address, homes, held)
-    }
+    if site.live.has(address) { next_record_remembers(known[address], was, address, site) }
   }
 
   outcome
 }
 
-fn live_galleries(pages: Map<Address, Page>) -> Set<Address> {
-  claim every address in result { has_page(address, pages) }
-  claim every _, page in pages { result.has(page.entry.gallery_address) }
-
-  Set.of(pages.map((_, page) => page.entry.gallery_address))
-}
-
-pub fn homes_of(pages: Map<Address, Page>) -> Homes {
-  claim has_no_repeats(result)
-  claim every photo, _ in result { redirects.is_shown(photo, pages) }
-  claim every photo, addresses in result {
-    every address in addresses {
-      any _, page in pages {
-        page.photo == photo and page.entry.gallery_address == address
-      }
-    }
-  }
-
-  claim every _, page in pages {
-    result.get(page.photo) is some(addresses) and addresses.has(page.entry.gallery_address)
-  }
-
-  var homes = Homes()
-  for _, page in pages {
-    homes.get_or_insert(page.photo, []).push_unique(page.entry.gallery_address)
-  }
-
-  homes
-}
-
-fn record_members(
-  edit known: Map<Address, Gallery>,
-  live: Set<Address>,
-  homes: Homes,
-  held: Set<PhotoId>,
-) {
-  proved require has_no_repeats(homes), every photo, _ in homes { not held.has(photo) }
+fn record_members(edit known: Map<Address, Gallery>, site: Whereabouts) {
+  proved require every photo, _ in site.homes { not site.held.has(photo) }
   claim every address: Address {
-    if live.has(address) {
+    if site.live.has(address) {
       known.get(address) is some(gallery)
-        and gallery.is_next_record(
-          (old known).get(address) else Gallery.empty(),
-          address,
-          homes,
-          held,
-        )
+        and gallery.is_next_record((old known).get(address) else Gallery.empty(), address, site)
     } else {
       known.get(address) == (old known).get(address)
     }
   }
 
-  shown = members_by_gallery(homes)
-  for address in live {
+  shown = members_by_gallery(site.homes)
+  for address in site.live {
     edit gallery = known.get_or_insert(address, Gallery.empty())
-    gallery.record(shown.get(address) else [], address, homes, held)
+    gallery.record(shown.get(address) else [], address, site)
   }
 }
 
@@ -202,73 +154,70 @@ fn Member.of(photo: PhotoId, gallery: Address, addresses: [Address]) -> Member {
 }
 
 // Notes the photographs that a live gallery shows now, and keeps all of its others.
-fn Gallery.record(edit self, shown: [Member], address: Address, homes: Homes, held: Set<PhotoId>) {
-  proved require are_members(shown, address, homes), every photo, _ in homes { not held.has(photo) }
-  claim @is_next_record(old self, address, homes, held)
+fn Gallery.record(edit self, shown: [Member], address: Address, site: Whereabouts) {
+  proved require are_members(shown, address, site.homes),
+    every photo, _ in site.homes { not site.held.has(photo) }
+  claim @is_next_record(old self, address, site)
 
   // A photograph on hold may turn out never to have left.
-  waiting = @members.filter(member => held.has(member.photo))
-  leaving = @members.filter(member => not held.has(member.photo))
-  departed = (@departed + leaving).filter(member => not member.is_shown_in(address, homes))
+  waiting = @members.filter(member => site.held.has(member.photo))
+  leaving = @members.filter(member => not site.held.has(member.photo))
+  departed = (@departed + leaving).filter(member => not member.is_shown_in(address, site.homes))
   self = Gallery { is_live: true, members: waiting + shown, departed }
 }
 
-fn choose_successors(
-  edit known: Map<Address, Gallery>,
-  live: Set<Address>,
-  homes: Homes,
-  listed: Set<Address>,
-  held: Set<PhotoId>,
-  doubted: Set<PhotoId>,
-) -> Outcome {
-  proved require are_live(homes, live), has_no_repeats(homes)
-  proved require every address in live { is_home(address, homes) }
+fn choose_successors(edit known: Map<Address, Gallery>, site: Whereabouts) -> Outcome {
   claim every address: Address { known.has(address) == (old known).has(address) }
-  claim every address, _ in known { live.has(address) or result.rules.has(address) }
+  claim every address, _ in known { site.live.has(address) or result.rules.has(address) }
   claim every address, was in old known {
-    known[address].has_record_of(was) and (live.has(address) or not known[address].is_live)
+    known[address].has_record_of(was) and (site.live.has(address) or not known[address].is_live)
   }
 
-  claim are_decided(result.rules, known, old known, listed, homes, held, doubted)
-  claim are_asked_about(result.questions, result.rules, old known, listed, homes, doubted)
-  claim lead_to_live(result.rules, live)
+  claim are_decided(result.rules, known, old known, site)
+  claim are_asked_about(result.questions, result.rules, old known, site)
+  claim lead_to_live(result.rules, site.live)
 
   var rules = Map<Address, Rule>(), questions = List<Question>()
 
   // A gallery whose chosen successor has vanished too comes after that one, as it follows its rule.
-  addresses = known.keys().sorted_by(address => answers_to_follow(address, known, live))
+  addresses = known.keys().sorted_by(address => answers_to_follow(address, known, site.live))
   for at, address in addresses {
     invariant every other: Address { known.has(other) == (old known).has(other) }
-    invariant every done in addresses[..at] { live.has(done) or rules.has(done) }
-    invariant lead_to_live(rules, live)
+    invariant every done in addresses[..at] { site.live.has(done) or rules.has(done) }
+    invariant lead_to_live(rules, site.live)
     invariant every other, _ in rules { addresses[..at].has(other) }
     invariant every other, was in old known { rules.has(other) or known[other] == was }
-    invariant are_decided(rules, known, old known, listed, homes, held, doubted)
-    invariant are_asked_about(questions, rules, old known, listed, homes, doubted)
+    invariant are_decided(rules, known, old known, site)
+    invariant are_asked_about(questions, rules, old known, site)
     invariant every other, was in old known { known[other].has_record_of(was) }
-    invariant every done in addresses[..at] { live.has(done) or not known[done].is_live }
+    invariant every done in addresses[..at] { site.live.has(done) or not known[done].is_live }
 
-    if live.has(address) { continue }
+    if site.live.has(address) { continue }
     prove not rules.has(address)
     edit gallery = known[address]
     gallery.is_live = false
 
     // All its pictures are uncertain, and it will be back when they're settled.
-    if listed.has(address) {
+    if site.listed.has(address) {
       rules[address] = :on_hold
       continue
     }
 
-    last = gallery.last_tally(homes, doubted)
-    whole = gallery.whole_tally(last, homes, doubted)
-    answered = gallery.answered_rule(live, rules)
-    rule = answered else gallery.rule(last, whole, listed, homes, held, doubted)
+    last = gallery.last_tally(site)
+    whole = gallery.whole_tally(last, site)
+    answered = gallery.answered_rule(site.live, rules)
+    rule = answered else gallery.rule(last, whole, site)
     match rule {
       :moved(target) => gallery.successor = target
       :gone => gallery.successor = none
       // One that waits for its chosen successor has nothing of its own to ask.
       :on_hold => if answered is none {
-        earlier_shown = if whole.votes.is_empty() { gallery.earlier_shown(homes) } else { Votes() }
+        earlier_shown = if whole.votes.is_empty() {
+          gallery.earlier_shown(site.homes)
+        } else {
+          Votes()
+        }
+
         questions.push(Question { gallery: address, tally: whole, earlier_shown })
       }
     }
@@ -339,29 +288,28 @@ fn Member.has_stayed(self, homes: Homes) -> Bool {
   homes.get(@photo) is some(addresses) and addresses.all(address => @also_in.has(address))
 }
 
-fn Gallery.last_tally(self, homes: Homes, doubted: Set<PhotoId>) -> Tally {
-  proved require has_no_repeats(homes)
-  claim result.is_last_of(self, homes, doubted)
-  claim every address, _ in result.votes { is_home(address, homes) }
+fn Gallery.last_tally(self, site: Whereabouts) -> Tally {
+  claim result.is_last_of(self, site)
+  claim every address, _ in result.votes { is_home(address, site.homes) }
 
   Tally {
-    votes: with_votes(Votes(), @members, :as_last, homes),
-    undecided: @members.count(member => doubted.has(member.photo)),
+    votes: with_votes(Votes(), @members, :as_last, site.homes),
+    undecided: @members.count(member => site.doubted.has(member.photo)),
     shaky: @members
-      .filter(member => doubted.has(member.photo) and member.has_stayed(homes))
+      .filter(member => site.doubted.has(member.photo) and member.has_stayed(site.homes))
       .map(member => member.photo),
   }
 }
 
 // Adds the photographs that left earlier.
-fn Gallery.whole_tally(self, last: Tally, homes: Homes, doubted: Set<PhotoId>) -> Tally {
-  proved require has_no_repeats(homes), last.is_last_of(self, homes, doubted)
-  claim result.is_whole_of(self, homes, doubted)
-  claim every address, _ in result.votes { last.votes.has(address) or is_home(address, homes) }
+fn Gallery.whole_tally(self, last: Tally, site: Whereabouts) -> Tally {
+  proved require last.is_last_of(self, site)
+  claim result.is_whole_of(self, site)
+  claim every address, _ in result.votes { last.votes.has(address) or is_home(address, site.homes) }
 
   Tally {
-    votes: with_votes(last.votes, @departed, :as_earlier, homes),
-    undecided: last.undecided + @departed.count(member => doubted.has(member.photo)),
+    votes: with_votes(last.votes, @departed, :as_earlier, site.homes),
+    undecided: last.undecided + @departed.count(member => site.doubted.has(member.photo)),
     shaky: last.shaky,
   }
 }
@@ -386,35 +334,27 @@ fn Gallery.answered_rule(self, live: Set<Address>, rules: Map<Address, Rule>) ->
   }
 }
 
-fn Gallery.rule(
-  self,
-  last: Tally,
-  whole: Tally,
-  listed: Set<Address>,
-  homes: Homes,
-  held: Set<PhotoId>,
-  doubted: Set<PhotoId>,
-) -> Rule {
-  proved require last.is_last_of(self, homes, doubted), whole.is_whole_of(self, homes, doubted)
-  claim @has_counted_rule(result, listed, homes, held, doubted)
-  claim if result is :moved(target) { is_home(target, homes) or whole.votes.has(target) }
+fn Gallery.rule(self, last: Tally, whole: Tally, site: Whereabouts) -> Rule {
+  proved require last.is_last_of(self, site), whole.is_whole_of(self, site)
+  claim @has_counted_rule(result, site)
+  claim if result is :moved(target) { is_home(target, site.homes) or whole.votes.has(target) }
 
   // Browsers remember a redirect, so one that still leads to some of the pictures is kept.
   if @successor is some(chosen) {
-    if @is_shown_in(chosen, homes) { return :moved(chosen) }
-    if listed.has(chosen) and whole.undecided > 0 { return :on_hold }
+    if @is_shown_in(chosen, site.homes) { return :moved(chosen) }
+    if site.listed.has(chosen) and whole.undecided > 0 { return :on_hold }
   }
 
   // A photograph that was copied before it left doesn't count, but may show where the gallery went.
-  if whole.votes.is_empty() and not @has_any(held) {
-    return if @departed.any(member => homes.has(member.photo)) { :on_hold } else { :gone }
+  if whole.votes.is_empty() and not @has_any(site.held) {
+    return if @departed.any(member => site.homes.has(member.photo)) { :on_hold } else { :gone }
   }
 
   leader = clear_leader(whole.votes, whole.sway()) else return :on_hold
 
   // What a retired gallery shares with another may be no more than a title card.
-  pageless = @members.count(member => not homes.has(member.photo))
-  if whole.firm_votes_for(leader, homes) <= pageless { return :on_hold }
+  pageless = @members.count(member => not site.homes.has(member.photo))
+  if whole.firm_votes_for(leader, site) <= pageless { return :on_hold }
 
   // A gallery that took more of the last pictures may be this one under a new name.
   if last.could_outdo(leader) { :on_hold } else { :moved(leader) }
@@ -438,9 +378,8 @@ fn Member.is_shown_in(self, gallery: Address, homes: Homes) -> Bool {
 fn Tally.sway(self) -> Int { @undecided + @shaky.size }
 
 // The votes for a gallery that no answer could take away.
-fn Tally.firm_votes_for(self, gallery: Address, homes: Homes) -> Int {
-  @votes[gallery]
-    - @shaky.count(photo => homes.get(photo) is some(addresses) and addresses.has(gallery))
+fn Tally.firm_votes_for(self, gallery: Address, site: Whereabouts) -> Int {
+  @votes[gallery] - @shaky.count(photo => site.shows(photo, gallery))
 }
 
 // Whether another gallery has more votes, or could have if the undecided photographs went to it.

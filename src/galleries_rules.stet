@@ -1,21 +1,12 @@
 // What's promised of galleries, in terms that don't depend on how it's worked out.
 part of galleries
 
-// A gallery is live if it has a picture to show.
-pub spec fn has_page(gallery: Address, pages: Map<Address, Page>) -> Bool {
-  any _, page in pages { page.entry.gallery_address == gallery }
-}
-
 // Whether a gallery may be marked gone: the photographer said so, or else none of its photographs
 // is on hold or is shown anywhere.
 pub spec fn may_be_gone(gallery: Gallery, pages: Map<Address, Page>, held: Set<PhotoId>) -> Bool {
   gallery.answer is some(:gone) or every member in gallery.members + gallery.departed {
     not held.has(member.photo) and not redirects.is_shown(member.photo, pages)
   }
-}
-
-spec fn is_in(photo: PhotoId, gallery: Address, homes: Homes) -> Bool {
-  homes.get(photo) is some(addresses) and addresses.has(gallery)
 }
 
 spec fn has_photo(members: [Member], photo: PhotoId) -> Bool {
@@ -50,30 +41,25 @@ spec fn Member.is_up_to_date(self, gallery: Address, homes: Homes) -> Bool {
 }
 
 // Whether this is a live gallery's record, given what it was before this publication.
-spec fn Gallery.is_next_record(
-  self,
-  was: Gallery,
-  address: Address,
-  homes: Homes,
-  held: Set<PhotoId>,
-) -> Bool {
+spec fn Gallery.is_next_record(self, was: Gallery, address: Address, site: Whereabouts) -> Bool {
   @is_live
     and @successor is none
     and @answer is none
-    and (every photo, addresses in homes {
+    and (every photo, addresses in site.homes {
       if addresses.has(address) { has_photo(@members, photo) }
     })
     and (every member in was.members {
-      if held.has(member.photo) { @members.has(member) }
+      if site.held.has(member.photo) { @members.has(member) }
     })
     and (every member in @members {
-      member.is_up_to_date(address, homes) or (held.has(member.photo) and was.members.has(member))
+      member.is_up_to_date(address, site.homes)
+        or (site.held.has(member.photo) and was.members.has(member))
     })
     and (every member: Member {
       @departed.has(member)
-        == (not is_in(member.photo, address, homes)
+        == (not is_in(member.photo, address, site.homes)
           and (was.departed.has(member)
-            or (was.members.has(member) and not held.has(member.photo))))
+            or (was.members.has(member) and not site.held.has(member.photo))))
     })
     and if was.counts_each_once() { @counts_each_once() }
 }
@@ -87,13 +73,12 @@ pub spec fn are_recorded(
   now: Map<Address, Gallery>,
   was: Map<Address, Gallery>,
   pages: Map<Address, Page>,
-  homes: Homes,
-  held: Set<PhotoId>,
+  site: Whereabouts,
 ) -> Bool {
   opaque
   every address, gallery in now {
     if has_page(address, pages) {
-      gallery.is_next_record(was.get(address) else Gallery.empty(), address, homes, held)
+      gallery.is_next_record(was.get(address) else Gallery.empty(), address, site)
     } else {
       was.get(address) is some(earlier) and gallery.has_record_of(earlier) and not gallery.is_live
     }
@@ -104,10 +89,6 @@ spec fn Member.went_nowhere(self, homes: Homes) -> Bool {
   if homes.get(@photo) is some(addresses) {
     every address in addresses { @also_in.has(address) }
   }
-}
-
-spec fn is_home(gallery: Address, homes: Homes) -> Bool {
-  any _, addresses in homes { addresses.has(gallery) }
 }
 
 spec fn Member.moved_to(self, gallery: Address, homes: Homes) -> Bool {
@@ -139,67 +120,65 @@ spec fn count_among(members: [Member], photos: Set<PhotoId>) -> Int {
 }
 
 // The last pictures in doubt that only count because they haven't been seen to move.
-spec fn Gallery.shaky_count(self, homes: Homes, doubted: Set<PhotoId>) -> Int {
+spec fn Gallery.shaky_count(self, site: Whereabouts) -> Int {
   @members.count(
-    member => doubted.has(member.photo) and homes.has(member.photo) and member.went_nowhere(homes)
+    member => site.doubted.has(member.photo)
+      and site.homes.has(member.photo)
+      and member.went_nowhere(site.homes)
   )
 }
 
 // Those of them that count for one gallery.
-spec fn Gallery.at_risk(self, target: Address, homes: Homes, doubted: Set<PhotoId>) -> Int {
+spec fn Gallery.at_risk(self, target: Address, site: Whereabouts) -> Int {
   @members.count(
-    member => doubted.has(member.photo)
-      and is_in(member.photo, target, homes)
-      and member.went_nowhere(homes)
+    member => site.doubted.has(member.photo)
+      and is_in(member.photo, target, site.homes)
+      and member.went_nowhere(site.homes)
   )
 }
 
-spec fn Tally.has_shaky_of(self, gallery: Gallery, homes: Homes, doubted: Set<PhotoId>) -> Bool {
-  @shaky.size == gallery.shaky_count(homes, doubted) and every other: Address {
-    @shaky.count(photo => is_in(photo, other, homes)) == gallery.at_risk(other, homes, doubted)
+spec fn Tally.has_shaky_of(self, gallery: Gallery, site: Whereabouts) -> Bool {
+  @shaky.size == gallery.shaky_count(site) and every other: Address {
+    @shaky.count(photo => is_in(photo, other, site.homes)) == gallery.at_risk(other, site)
   }
 }
 
 spec fn Tally.votes_for(self, gallery: Address) -> Int { @votes.get(gallery) else 0 }
 
-spec fn Tally.is_last_of(self, gallery: Gallery, homes: Homes, doubted: Set<PhotoId>) -> Bool {
-  @undecided == count_among(gallery.members, doubted)
-    and @has_shaky_of(gallery, homes, doubted)
+spec fn Tally.is_last_of(self, gallery: Gallery, site: Whereabouts) -> Bool {
+  @undecided == count_among(gallery.members, site.doubted)
+    and @has_shaky_of(gallery, site)
     and (every _, count in @votes { count > 0 })
-    and every other: Address { @votes_for(other) == gallery.last_count(other, homes) }
+    and every other: Address { @votes_for(other) == gallery.last_count(other, site.homes) }
 }
 
-spec fn Tally.is_whole_of(self, gallery: Gallery, homes: Homes, doubted: Set<PhotoId>) -> Bool {
-  @undecided == count_among(gallery.members, doubted) + count_among(gallery.departed, doubted)
-    and @has_shaky_of(gallery, homes, doubted)
+spec fn Tally.is_whole_of(self, gallery: Gallery, site: Whereabouts) -> Bool {
+  @undecided
+      == count_among(gallery.members, site.doubted) + count_among(gallery.departed, site.doubted)
+    and @has_shaky_of(gallery, site)
     and (every _, count in @votes { count > 0 })
-    and every other: Address { @votes_for(other) == gallery.whole_count(other, homes) }
+    and every other: Address { @votes_for(other) == gallery.whole_count(other, site.homes) }
 }
 
 // Whether another gallery's count is above the number of last pictures with no page, even without
 // those that it could lose to an answer.
-spec fn Gallery.is_carried_on_by(
-  self,
-  target: Address,
-  homes: Homes,
-  doubted: Set<PhotoId>,
-) -> Bool {
-  @members.count(member => not homes.has(member.photo))
-    < @whole_count(target, homes) - @at_risk(target, homes, doubted)
+spec fn Gallery.is_carried_on_by(self, target: Address, site: Whereabouts) -> Bool {
+  @members.count(member => not site.homes.has(member.photo))
+    < @whole_count(target, site.homes) - @at_risk(target, site)
 }
 
 // Whether another gallery carries this one on and leads the whole count, and none has more of the
 // last pictures, however the photographs in doubt turn out.
-spec fn Gallery.is_won_by(self, target: Address, homes: Homes, doubted: Set<PhotoId>) -> Bool {
-  last_sway = count_among(@members, doubted) + @shaky_count(homes, doubted)
-  whole_sway = last_sway + count_among(@departed, doubted)
-  @is_carried_on_by(target, homes, doubted)
-    and whole_sway < @whole_count(target, homes)
-    and last_sway <= @last_count(target, homes)
+spec fn Gallery.is_won_by(self, target: Address, site: Whereabouts) -> Bool {
+  last_sway = count_among(@members, site.doubted) + @shaky_count(site)
+  whole_sway = last_sway + count_among(@departed, site.doubted)
+  @is_carried_on_by(target, site)
+    and whole_sway < @whole_count(target, site.homes)
+    and last_sway <= @last_count(target, site.homes)
     and every other: Address {
       other == target
-        or (@whole_count(other, homes) + whole_sway < @whole_count(target, homes)
-          and @last_count(other, homes) + last_sway <= @last_count(target, homes))
+        or (@whole_count(other, site.homes) + whole_sway < @whole_count(target, site.homes)
+          and @last_count(other, site.homes) + last_sway <= @last_count(target, site.homes))
     }
 }
 
@@ -212,58 +191,42 @@ spec fn Gallery.has_earlier_shown(self, counts: Votes, homes: Homes) -> Bool {
 }
 
 // Nothing is on hold, nothing counts, and no photograph that left it is shown.
-spec fn Gallery.has_nothing_left(self, homes: Homes, held: Set<PhotoId>) -> Bool {
-  count_among(@members, held) + count_among(@departed, held) == 0
-    and (every member in @departed { not homes.has(member.photo) })
-    and every other: Address { @whole_count(other, homes) == 0 }
+spec fn Gallery.has_nothing_left(self, site: Whereabouts) -> Bool {
+  count_among(@members, site.held) + count_among(@departed, site.held) == 0
+    and (every member in @departed { not site.homes.has(member.photo) })
+    and every other: Address { @whole_count(other, site.homes) == 0 }
 }
 
 // Whether this is the rule for a vanished gallery that has no answer.
-spec fn Gallery.has_counted_rule(
-  self,
-  rule: Rule,
-  listed: Set<Address>,
-  homes: Homes,
-  held: Set<PhotoId>,
-  doubted: Set<PhotoId>,
-) -> Bool {
+spec fn Gallery.has_counted_rule(self, rule: Rule, site: Whereabouts) -> Bool {
   opaque
   if @successor is some(kept)
-      and any member in @members + @departed { is_in(member.photo, kept, homes) } {
+      and any member in @members + @departed { is_in(member.photo, kept, site.homes) } {
     return rule == :moved(kept)
   }
 
   if @successor is some(kept)
-      and listed.has(kept)
-      and count_among(@members, doubted) + count_among(@departed, doubted) > 0 {
+      and site.listed.has(kept)
+      and count_among(@members, site.doubted) + count_among(@departed, site.doubted) > 0 {
     return rule is :on_hold
   }
 
   match rule {
-    :moved(target) => @is_won_by(target, homes, doubted)
-    :gone => @has_nothing_left(homes, held)
-    :on_hold => not @has_nothing_left(homes, held)
-      and every other: Address { not @is_won_by(other, homes, doubted) }
+    :moved(target) => @is_won_by(target, site)
+    :gone => @has_nothing_left(site)
+    :on_hold => not @has_nothing_left(site) and every other: Address { not @is_won_by(other, site) }
   }
 }
 
 // An answer comes before the count. If it names a gallery that has vanished too, it may share that
 // one's redirect or hold.
-spec fn Gallery.has_rule(
-  self,
-  rule: Rule,
-  rules: Map<Address, Rule>,
-  listed: Set<Address>,
-  homes: Homes,
-  held: Set<PhotoId>,
-  doubted: Set<PhotoId>,
-) -> Bool {
+spec fn Gallery.has_rule(self, rule: Rule, rules: Map<Address, Rule>, site: Whereabouts) -> Bool {
   match @answer {
     some(:gone) => rule is :gone
-    some(:successor(target)) if is_home(target, homes) => rule == :moved(target)
-    some(:successor(target)) => (rule is not :gone and rules.get(target) == rule)
-      or @has_counted_rule(rule, listed, homes, held, doubted)
-    none => @has_counted_rule(rule, listed, homes, held, doubted)
+    some(:successor(target)) if is_home(target, site.homes) => rule == :moved(target)
+    some(:successor(target)) =>
+      (rule is not :gone and rules.get(target) == rule) or @has_counted_rule(rule, site)
+    none => @has_counted_rule(rule, site)
   }
 }
 
@@ -273,19 +236,16 @@ pub spec fn are_decided(
   rules: Map<Address, Rule>,
   now: Map<Address, Gallery>,
   was: Map<Address, Gallery>,
-  listed: Set<Address>,
-  homes: Homes,
-  held: Set<PhotoId>,
-  doubted: Set<PhotoId>,
+  site: Whereabouts,
 ) -> Bool {
   every address, rule in rules {
     was.get(address) is some(gallery)
       and now.get(address) is some(decided)
       and decided.successor == successor_after(rule, gallery.successor)
-      and if listed.has(address) {
+      and if site.listed.has(address) {
         rule is :on_hold
       } else {
-        gallery.has_rule(rule, rules, listed, homes, held, doubted)
+        gallery.has_rule(rule, rules, site)
       }
   }
 }
@@ -304,26 +264,24 @@ pub spec fn are_asked_about(
   questions: [Question],
   rules: Map<Address, Rule>,
   was: Map<Address, Gallery>,
-  listed: Set<Address>,
-  homes: Homes,
-  doubted: Set<PhotoId>,
+  site: Whereabouts,
 ) -> Bool {
   (every address, rule in rules {
     if rule is :on_hold {
-      listed.has(address)
+      site.listed.has(address)
         or (any question in questions { question.gallery == address })
         or (was.get(address)?.answer is some(:successor(target))
           and rules.get(target) == :on_hold
-          and has_something_to_settle(questions, rules, listed))
+          and has_something_to_settle(questions, rules, site.listed))
     }
   })
     and every question in questions {
       rules.get(question.gallery) == :on_hold
-        and not listed.has(question.gallery)
+        and not site.listed.has(question.gallery)
         and was.get(question.gallery) is some(gallery)
-        and question.tally.is_whole_of(gallery, homes, doubted)
+        and question.tally.is_whole_of(gallery, site)
         and if question.tally.votes.is_empty() {
-          gallery.has_earlier_shown(question.earlier_shown, homes)
+          gallery.has_earlier_shown(question.earlier_shown, site.homes)
         } else {
           question.earlier_shown.is_empty()
         }

@@ -14,6 +14,7 @@ import ./picture_questions
 import ./recognition
 import ./redirects { Rule }
 import ./sheet
+import ./whereabouts { Whereabouts, has_page }
 
 pub data Ledger {
   catalog: Catalog,
@@ -235,7 +236,7 @@ pub fn Ledger.publish(edit self, entries: [Entry]) -> Publication {
   }
 
   claim every used, _ in @galleries {
-    galleries.has_page(used, result.pages) or result.gallery_rules.has(used)
+    has_page(used, result.pages) or result.gallery_rules.has(used)
   }
 
   // No live page has a rule, and a redirect reaches a live page. A photograph's reaches its own.
@@ -246,8 +247,8 @@ pub fn Ledger.publish(edit self, entries: [Entry]) -> Publication {
   }
 
   claim every used, rule in result.gallery_rules {
-    not galleries.has_page(used, result.pages)
-      and if rule is :moved(target) { galleries.has_page(target, result.pages) }
+    not has_page(used, result.pages)
+      and if rule is :moved(target) { has_page(target, result.pages) }
   }
 
   // A gallery's record tells its last pictures from those that left, and says where else each was.
@@ -255,8 +256,7 @@ pub fn Ledger.publish(edit self, entries: [Entry]) -> Publication {
     @galleries,
     old @galleries,
     result.pages,
-    galleries.homes_of(result.pages),
-    result.held,
+    result.whereabouts(entries),
   )
 
   // A vanished gallery's rule comes from an answer or from where its pictures are, never a guess.
@@ -264,18 +264,13 @@ pub fn Ledger.publish(edit self, entries: [Entry]) -> Publication {
     result.gallery_rules,
     @galleries,
     old @galleries,
-    listed_galleries(entries),
-    galleries.homes_of(result.pages),
-    result.held,
-    result.doubted,
+    result.whereabouts(entries),
   )
   claim galleries.are_asked_about(
     result.gallery_questions,
     result.gallery_rules,
     old @galleries,
-    listed_galleries(entries),
-    galleries.homes_of(result.pages),
-    result.doubted,
+    result.whereabouts(entries),
   )
 
   // No gallery is marked gone unasked while any of its photographs is shown.
@@ -315,8 +310,8 @@ pub fn Ledger.publish(edit self, entries: [Entry]) -> Publication {
   newly_withdrawn =
     @catalog.withdraw_all_but(Set.of(recognized.map(page => page.photo)).union(doubts.held))
 
-  listed = listed_galleries(entries)
-  vanished = galleries.update(edit @galleries, pages, listed, doubts.held, doubts.doubted)
+  site = Whereabouts.new(pages, listed_galleries(entries), doubts.held, doubts.doubted)
+  vanished = galleries.update(edit @galleries, pages, site)
   photo_rules = redirects.for_photos(
     @addresses.owners, @addresses.last_shown, pages, doubts.held, vanished.rules,
   )
@@ -354,9 +349,7 @@ fn Ledger.import_rules(
   entries: [Entry],
 ) -> Map<Address, Rule> {
   proved require every live, _ in pages { @addresses.owners.has(live) }
-  proved require every used, _ in @galleries {
-    galleries.has_page(used, pages) != gallery_rules.has(used)
-  }
+  proved require every used, _ in @galleries { has_page(used, pages) != gallery_rules.has(used) }
 
   proved require every _, page in pages { @galleries.has(page.entry.gallery_address) }
   claim @are_import_rules(result, pages, held, gallery_rules, entries)

@@ -69,7 +69,7 @@ spec fn Ledger.suits_import(
   match owner {
     :photo(photo) => redirects.suits_photo(rule, photo, pages, held)
     :picture(checksum) => waits(rule, any entry in entries { entry.checksum == checksum })
-    :gallery(gallery) if galleries.has_page(gallery, pages) => rule == :moved(gallery)
+    :gallery(gallery) if has_page(gallery, pages) => rule == :moved(gallery)
     :gallery(gallery) if @galleries.has(gallery) => gallery_rules.get(gallery) == rule
     :gallery(gallery) => waits(rule, any entry in entries { entry.gallery_address == gallery })
     :gone => rule is :gone
@@ -80,8 +80,12 @@ spec fn waits(rule: Rule, is_listed: Bool) -> Bool {
   if is_listed { rule is :on_hold } else { rule is :gone }
 }
 
+spec fn Publication.whereabouts(self, entries: [Entry]) -> Whereabouts {
+  Whereabouts.new(@pages, listed_galleries(entries), @held, @doubted)
+}
+
 spec fn Publication.is_live(self, used: Address) -> Bool {
-  @pages.has(used) or galleries.has_page(used, @pages)
+  @pages.has(used) or has_page(used, @pages)
 }
 
 spec fn Publication.rule_at(self, used: Address) -> Rule? {

@@ -1,18 +1,6 @@
 // What the steps of updating the galleries rely on, and why their rules do no harm.
 part of galleries
 
-spec fn has_no_repeats(homes: Homes) -> Bool {
-  every _, addresses in homes {
-    every at, address in addresses { not addresses[..at].has(address) }
-  }
-}
-
-spec fn are_live(homes: Homes, live: Set<Address>) -> Bool {
-  every _, addresses in homes {
-    every address in addresses { live.has(address) }
-  }
-}
-
 spec fn lead_to_live(rules: Map<Address, Rule>, live: Set<Address>) -> Bool {
   every address, rule in rules {
     not live.has(address) and if rule is :moved(target) { live.has(target) }
@@ -27,14 +15,8 @@ spec fn are_members(members: [Member], address: Address, homes: Homes) -> Bool {
     }
 }
 
-proof fn next_record_remembers(
-  now: Gallery,
-  was: Gallery,
-  address: Address,
-  homes: Homes,
-  held: Set<PhotoId>,
-) {
-  require now.is_next_record(was, address, homes, held)
+proof fn next_record_remembers(now: Gallery, was: Gallery, address: Address, site: Whereabouts) {
+  require now.is_next_record(was, address, site)
   claim now.remembers(was)
 }
 
@@ -42,21 +24,20 @@ proof fn gone_leaves_no_picture(
   gallery: Gallery,
   rules: Map<Address, Rule>,
   pages: Map<Address, Page>,
-  listed: Set<Address>,
-  homes: Homes,
-  held: Set<PhotoId>,
-  doubted: Set<PhotoId>,
+  site: Whereabouts,
 ) {
-  require gallery.has_rule(:gone, rules, listed, homes, held, doubted)
-  require every _, page in pages { is_in(page.photo, page.entry.gallery_address, homes) }
-  claim may_be_gone(gallery, pages, held)
+  require gallery.has_rule(:gone, rules, site)
+  require every _, page in pages { is_in(page.photo, page.entry.gallery_address, site.homes) }
+  claim may_be_gone(gallery, pages, site.held)
 
   if gallery.answer is not some(:gone) {
-    prove every _, addresses in homes {
-      every address in addresses { gallery.whole_count(address, homes) == 0 }
+    prove every _, addresses in site.homes {
+      every address in addresses { gallery.whole_count(address, site.homes) == 0 }
     }
 
-    prove every member in gallery.members { member.went_nowhere(homes) }
-    prove every _, page in pages { gallery.whole_count(page.entry.gallery_address, homes) == 0 }
+    prove every member in gallery.members { member.went_nowhere(site.homes) }
+    prove every _, page in pages {
+      gallery.whole_count(page.entry.gallery_address, site.homes) == 0
+    }
   }
 }

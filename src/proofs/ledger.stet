@@ -9,14 +9,14 @@ spec fn Ledger.is_served_by(self, publication: Publication) -> Bool {
       publication.pages.has(used) or publication.photo_rules.has(used)
     })
     and (every used, _ in @galleries {
-      galleries.has_page(used, publication.pages) or publication.gallery_rules.has(used)
+      has_page(used, publication.pages) or publication.gallery_rules.has(used)
     })
     and (every used, rule in publication.photo_rules {
       @addresses.owners.get(used) is some(photo)
         and redirects.suits_photo(rule, photo, publication.pages, publication.held)
     })
     and every _, rule in publication.gallery_rules {
-      if rule is :moved(target) { galleries.has_page(target, publication.pages) }
+      if rule is :moved(target) { has_page(target, publication.pages) }
     }
 }
 
