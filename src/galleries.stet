@@ -1,57 +1,9 @@
-// Every gallery that was ever published, and the choice of a successor for one that has vanished.
-part galleries_rules, proofs/galleries
-
-import json { Json }
+// What a publication does to the galleries.
 import ./address { Address }
 import ./address_book { Page }
-import ./catalog { PhotoId }
-import ./redirects { Rule }
-import ./whereabouts { Homes, Whereabouts, has_no_repeats, has_page, is_home, is_in }
-
-// `also_in` has the other galleries that showed the photograph when this one last did.
-pub data Member { photo: PhotoId, also_in: List<Address> = [] }
-
-// What the photographer has said about a vanished gallery.
-pub type Answer = successor(Address) | gone
-
-pub data Gallery {
-  is_live: Bool,
-  members: List<Member>,        // As of the last publication in which it was live.
-  departed: List<Member> = [],  // Those that had left it by then.
-  successor: Address? = none,
-  answer: Answer? = none,
-}
-
-pub Gallery is Json
-
-fn Gallery.empty() -> Gallery { Gallery { is_live: true, members: [] } }
-
-// How many of a vanished gallery's photographs went to each live gallery.
-pub type Votes = Map<Address, Int>
-
-pub data Tally {
-  votes: Votes,
-  undecided: Int,        // The photographs in doubt, each of which may yet count for any gallery.
-  shaky: List<PhotoId>,  // Those of them whose votes are lost if they turn out to have moved.
-}
-
-// Which of the galleries that show a photograph it's counted for.
-type Counting =
-  // Those that it moved to. It only counts for those that it was in already if it moved nowhere, or
-  // an "All work" gallery would tie with every renamed one.
-  | as_last
-  | as_earlier  // Only those that it moved to.
-  | everywhere
-
-// A vanished gallery with no clear successor.
-pub data Question {
-  gallery: Address,
-  tally: Tally,
-  // If nothing counts, how many of its earlier photographs each gallery shows.
-  earlier_shown: Votes,
-}
-
-pub data Outcome { rules: Map<Address, Rule>, questions: List<Question> }
+import ./gallery_record { Gallery, are_recorded, next_record_remembers, record_members }
+import ./successors { Outcome, are_asked_about, are_decided, gone_leaves_no_picture, may_be_gone }
+import ./whereabouts { Whereabouts, has_page }
 
 // Records what the live galleries hold, and makes a rule for each of the others.
 pub fn update(
@@ -79,7 +31,7 @@ pub fn update(
     }
   }
 
-  outcome = choose_successors(edit known, site)
+  outcome = successors.choose(edit known, site)
   prove every address, rule in outcome.rules {
     if rule is :gone { may_be_gone((old known)[address], pages, site.held) }
   } by {
@@ -93,316 +45,4 @@ pub fn update(
   }
 
   outcome
-}
-
-fn record_members(edit known: Map<Address, Gallery>, site: Whereabouts) {
-  proved require every photo, _ in site.homes { not site.held.has(photo) }
-  claim every address: Address {
-    if site.live.has(address) {
-      known.get(address) is some(gallery)
-        and gallery.is_next_record((old known).get(address) else Gallery.empty(), address, site)
-    } else {
-      known.get(address) == (old known).get(address)
-    }
-  }
-
-  shown = members_by_gallery(site.homes)
-  for address in site.live {
-    edit gallery = known.get_or_insert(address, Gallery.empty())
-    gallery.record(shown.get(address) else [], address, site)
-  }
-}
-
-fn members_by_gallery(homes: Homes) -> Map<Address, List<Member>> {
-  proved require has_no_repeats(homes)
-  claim every address: Address { are_members(result.get(address) else [], address, homes) }
-
-  var shown = Map<Address, List<Member>>()
-  for photo, addresses in homes {
-    invariant every address, members in shown {
-      has_each_once(members) and every member in members {
-        member.is_up_to_date(address, homes) and not _rest.has(member.photo)
-      }
-    }
-
-    invariant every done, galleries in homes {
-      _rest.has(done) or every address in galleries {
-        shown.get(address) is some(members) and has_photo(members, done)
-      }
-    }
-
-    spec before = shown
-    for at, address in addresses {
-      invariant every other: Address {
-        if addresses[..at].has(other) {
-          shown.get(other) is some(members)
-            and members == (before.get(other) else []) + [Member.of(photo, other, addresses)]
-        } else {
-          shown.get(other) == before.get(other)
-        }
-      }
-
-      shown.get_or_insert(address, []).push(Member.of(photo, address, addresses))
-    }
-  }
-
-  shown
-}
-
-fn Member.of(photo: PhotoId, gallery: Address, addresses: [Address]) -> Member {
-  Member { photo, also_in: addresses.filter(other => other != gallery) }
-}
-
-// Notes the photographs that a live gallery shows now, and keeps all of its others.
-fn Gallery.record(edit self, shown: [Member], address: Address, site: Whereabouts) {
-  proved require are_members(shown, address, site.homes),
-    every photo, _ in site.homes { not site.held.has(photo) }
-  claim @is_next_record(old self, address, site)
-
-  // A photograph on hold may turn out never to have left.
-  waiting = @members.filter(member => site.held.has(member.photo))
-  leaving = @members.filter(member => not site.held.has(member.photo))
-  departed = (@departed + leaving).filter(member => not member.is_shown_in(address, site.homes))
-  self = Gallery { is_live: true, members: waiting + shown, departed }
-}
-
-fn choose_successors(edit known: Map<Address, Gallery>, site: Whereabouts) -> Outcome {
-  claim every address: Address { known.has(address) == (old known).has(address) }
-  claim every address, _ in known { site.live.has(address) or result.rules.has(address) }
-  claim every address, was in old known {
-    known[address].has_record_of(was) and (site.live.has(address) or not known[address].is_live)
-  }
-
-  claim are_decided(result.rules, known, old known, site)
-  claim are_asked_about(result.questions, result.rules, old known, site)
-  claim lead_to_live(result.rules, site.live)
-
-  var rules = Map<Address, Rule>(), questions = List<Question>()
-
-  // A gallery whose chosen successor has vanished too comes after that one, as it follows its rule.
-  addresses = known.keys().sorted_by(address => answers_to_follow(address, known, site.live))
-  for at, address in addresses {
-    invariant every other: Address { known.has(other) == (old known).has(other) }
-    invariant every done in addresses[..at] { site.live.has(done) or rules.has(done) }
-    invariant lead_to_live(rules, site.live)
-    invariant every other, _ in rules { addresses[..at].has(other) }
-    invariant every other, was in old known { rules.has(other) or known[other] == was }
-    invariant are_decided(rules, known, old known, site)
-    invariant are_asked_about(questions, rules, old known, site)
-    invariant every other, was in old known { known[other].has_record_of(was) }
-    invariant every done in addresses[..at] { site.live.has(done) or not known[done].is_live }
-
-    if site.live.has(address) { continue }
-    prove not rules.has(address)
-    edit gallery = known[address]
-    gallery.is_live = false
-
-    // All its pictures are uncertain, and it will be back when they're settled.
-    if site.listed.has(address) {
-      rules[address] = :on_hold
-      continue
-    }
-
-    last = gallery.last_tally(site)
-    whole = gallery.whole_tally(last, site)
-    answered = gallery.answered_rule(site.live, rules)
-    rule = answered else gallery.rule(last, whole, site)
-    match rule {
-      :moved(target) => gallery.successor = target
-      :gone => gallery.successor = none
-      // One that waits for its chosen successor has nothing of its own to ask.
-      :on_hold => if answered is none {
-        earlier_shown = if whole.votes.is_empty() {
-          gallery.earlier_shown(site.homes)
-        } else {
-          Votes()
-        }
-
-        questions.push(Question { gallery: address, tally: whole, earlier_shown })
-      }
-    }
-
-    rules[address] = rule
-  }
-
-  Outcome { rules, questions }
-}
-
-// Counts the answers that lead on from a gallery, each to another that has vanished.
-fn answers_to_follow(start: Address, known: Map<Address, Gallery>, live: Set<Address>) -> Int {
-  var address = copy start, count = 0
-  while known.get(address)?.answer is some(:successor(target)) and not live.has(target) {
-    if count == known.size { break }  // Only a ledger that was edited by hand can have a circle.
-    address = target
-    count += 1
-  }
-
-  count
-}
-
-// Adds the members' votes to those that there are.
-fn with_votes(take votes: Votes, members: [Member], counting: Counting, homes: Homes) -> Votes {
-  proved require has_no_repeats(homes), every _, count in votes { count > 0 }
-  claim every _, count in result { count > 0 }
-  claim every other: Address {
-    (result.get(other) else 0)
-      == ((old votes).get(other) else 0)
-        + members.count(member => member.counts_for(other, counting, homes))
-  }
-
-  claim every other, _ in result { (old votes).has(other) or is_home(other, homes) }
-
-  for at, member in members {
-    invariant every _, count in votes { count > 0 }
-    invariant every other: Address {
-      (votes.get(other) else 0)
-        == ((old votes).get(other) else 0)
-          + members[..at].count(done => done.counts_for(other, counting, homes))
-    }
-
-    addresses = homes.get(member.photo) else continue
-    copies_count = match counting {
-      :as_last => member.has_stayed(homes)
-      :as_earlier => false
-      :everywhere => true
-    }
-
-    spec before = votes
-    for seen, address in addresses {
-      invariant every _, count in votes { count > 0 }
-      invariant every other: Address {
-        (votes.get(other) else 0)
-          == (before.get(other) else 0)
-            + Int(addresses[..seen].has(other) and member.counts_for(other, counting, homes))
-      }
-
-      if copies_count or not member.also_in.has(address) { votes.increment(address) }
-    }
-  }
-
-  votes
-}
-
-// Whether it's still shown, but only in galleries that it was in already.
-fn Member.has_stayed(self, homes: Homes) -> Bool {
-  homes.get(@photo) is some(addresses) and addresses.all(address => @also_in.has(address))
-}
-
-fn Gallery.last_tally(self, site: Whereabouts) -> Tally {
-  claim result.is_last_of(self, site)
-  claim every address, _ in result.votes { is_home(address, site.homes) }
-
-  Tally {
-    votes: with_votes(Votes(), @members, :as_last, site.homes),
-    undecided: @members.count(member => site.doubted.has(member.photo)),
-    shaky: @members
-      .filter(member => site.doubted.has(member.photo) and member.has_stayed(site.homes))
-      .map(member => member.photo),
-  }
-}
-
-// Adds the photographs that left earlier.
-fn Gallery.whole_tally(self, last: Tally, site: Whereabouts) -> Tally {
-  proved require last.is_last_of(self, site)
-  claim result.is_whole_of(self, site)
-  claim every address, _ in result.votes { last.votes.has(address) or is_home(address, site.homes) }
-
-  Tally {
-    votes: with_votes(last.votes, @departed, :as_earlier, site.homes),
-    undecided: last.undecided + @departed.count(member => site.doubted.has(member.photo)),
-    shaky: last.shaky,
-  }
-}
-
-fn Gallery.earlier_shown(self, homes: Homes) -> Votes {
-  proved require has_no_repeats(homes)
-  claim @has_earlier_shown(result, homes)
-
-  with_votes(Votes(), @departed, :everywhere, homes)
-}
-
-// An answer that names a vanished gallery shares its rule, and lapses while that one is gone.
-fn Gallery.answered_rule(self, live: Set<Address>, rules: Map<Address, Rule>) -> Rule? {
-  match try @answer {
-    :gone => :gone
-    :successor(target) if live.has(target) => :moved(target)
-    :successor(target) => if rules.get(target) is some(rule) and rule is not :gone {
-      rule
-    } else {
-      none
-    }
-  }
-}
-
-fn Gallery.rule(self, last: Tally, whole: Tally, site: Whereabouts) -> Rule {
-  proved require last.is_last_of(self, site), whole.is_whole_of(self, site)
-  claim @has_counted_rule(result, site)
-  claim if result is :moved(target) { is_home(target, site.homes) or whole.votes.has(target) }
-
-  // Browsers remember a redirect, so one that still leads to some of the pictures is kept.
-  if @successor is some(chosen) {
-    if @is_shown_in(chosen, site.homes) { return :moved(chosen) }
-    if site.listed.has(chosen) and whole.undecided > 0 { return :on_hold }
-  }
-
-  // A photograph that was copied before it left doesn't count, but may show where the gallery went.
-  if whole.votes.is_empty() and not @has_any(site.held) {
-    return if @departed.any(member => site.homes.has(member.photo)) { :on_hold } else { :gone }
-  }
-
-  leader = clear_leader(whole.votes, whole.sway()) else return :on_hold
-
-  // What a retired gallery shares with another may be no more than a title card.
-  pageless = @members.count(member => not site.homes.has(member.photo))
-  if whole.firm_votes_for(leader, site) <= pageless { return :on_hold }
-
-  // A gallery that took more of the last pictures may be this one under a new name.
-  if last.could_outdo(leader) { :on_hold } else { :moved(leader) }
-}
-
-fn Gallery.is_shown_in(self, other: Address, homes: Homes) -> Bool {
-  @members.any(member => member.is_shown_in(other, homes))
-    or @departed.any(member => member.is_shown_in(other, homes))
-}
-
-fn Gallery.has_any(self, photos: Set<PhotoId>) -> Bool {
-  @members.any(member => photos.has(member.photo))
-    or @departed.any(member => photos.has(member.photo))
-}
-
-fn Member.is_shown_in(self, gallery: Address, homes: Homes) -> Bool {
-  homes.get(@photo) is some(addresses) and addresses.has(gallery)
-}
-
-// The most that answers could take off one gallery's lead over another.
-fn Tally.sway(self) -> Int { @undecided + @shaky.size }
-
-// The votes for a gallery that no answer could take away.
-fn Tally.firm_votes_for(self, gallery: Address, site: Whereabouts) -> Int {
-  @votes[gallery] - @shaky.count(photo => site.shows(photo, gallery))
-}
-
-// Whether another gallery has more votes, or could have if the undecided photographs went to it.
-fn Tally.could_outdo(self, leader: Address) -> Bool {
-  margin = (@votes.get(leader) else 0) - @sway()
-  margin < 0 or @votes.any((address, count) => address != leader and count > margin)
-}
-
-// Returns the gallery that has the most votes however the undecided photographs turn out.
-fn clear_leader(votes: Votes, sway: Int) -> Address? {
-  claim if result is some(chosen) { wins_anyway(chosen, votes, sway) }
-  claim if result is none and sway >= 0 {
-    every address, _ in votes { not wins_anyway(address, votes, sway) }
-  }
-
-  leader = try votes.entry_list().max_by(vote => vote.value)
-  margin = leader.value - sway
-  is_clear = margin > 0 and votes.all((address, count) => address == leader.key or count < margin)
-  if is_clear { leader.key } else { none }
-}
-
-spec fn wins_anyway(chosen: Address, votes: Votes, sway: Int) -> Bool {
-  votes.get(chosen) is some(won)
-    and won > sway
-    and every other, count in votes { other == chosen or count + sway < won }
 }

@@ -1,6 +1,7 @@
 import ./ledger { Ledger }
 import ./ledger_helpers { ledger_after }
 import ./listing { Entry }
+import ./redirects { Rule }
 import ./samples
 import ./settle
 

@@ -4,7 +4,8 @@ part ledger_rules, proofs/ledger
 import ./address { Address }
 import ./address_book { AddressBook, Page }
 import ./catalog { Catalog, PhotoId }
-import ./galleries { Gallery }
+import ./galleries
+import ./gallery_record { Gallery }
 import ./imports { Imports, Target }
 import ./last_questions { LastQuestions }
 import ./likeliest
@@ -14,6 +15,7 @@ import ./picture_questions
 import ./recognition
 import ./redirects { Rule }
 import ./sheet
+import ./successors
 import ./whereabouts { Whereabouts, has_page }
 
 pub data Ledger {
@@ -36,7 +38,7 @@ pub data Publication {
   held: Set<PhotoId>,
   newly_withdrawn: List<PhotoId>,
   picture_questions: List<picture_questions.Question>,
-  gallery_questions: List<galleries.Question>,
+  gallery_questions: List<successors.Question>,
 }
 
 pub fn Publication.question_count(self) -> Int { @picture_questions.size + @gallery_questions.size }
@@ -252,7 +254,7 @@ pub fn Ledger.publish(edit self, entries: [Entry]) -> Publication {
   }
 
   // A gallery's record tells its last pictures from those that left, and says where else each was.
-  claim galleries.are_recorded(
+  claim gallery_record.are_recorded(
     @galleries,
     old @galleries,
     result.pages,
@@ -260,13 +262,13 @@ pub fn Ledger.publish(edit self, entries: [Entry]) -> Publication {
   )
 
   // A vanished gallery's rule comes from an answer or from where its pictures are, never a guess.
-  claim galleries.are_decided(
+  claim successors.are_decided(
     result.gallery_rules,
     @galleries,
     old @galleries,
     result.whereabouts(entries),
   )
-  claim galleries.are_asked_about(
+  claim successors.are_asked_about(
     result.gallery_questions,
     result.gallery_rules,
     old @galleries,
@@ -277,7 +279,7 @@ pub fn Ledger.publish(edit self, entries: [Entry]) -> Publication {
   claim every used, rule in result.gallery_rules {
     if rule is :gone {
       (old @galleries).get(used) is some(gallery)
-        and galleries.may_be_gone(gallery, result.pages, result.held)
+        and successors.may_be_gone(gallery, result.pages, result.held)
     }
   }
 

@@ -1,7 +1,6 @@
 // The files that a publication hands to the site and to the photographer.
 import csv
 import ./address { Address }
-import ./galleries
 import ./importing
 import ./ledger { Publication }
 import ./listing { Checksum }
@@ -9,6 +8,7 @@ import ./picture_questions
 import ./recognition
 import ./settle { FirstCandidates }
 import ./sheet
+import ./successors
 
 const address_columns: List<Text> = [
   "address", "gallery_address", "gallery", "file", "title", "checksum",
@@ -140,7 +140,7 @@ fn write_picture_question(
   }
 }
 
-fn write_gallery_question(edit table: csv.Writer, question: galleries.Question) {
+fn write_gallery_question(edit table: csv.Writer, question: successors.Question) {
   about = "vanished gallery"
   tally = question.tally
   for vote in most_first(tally.votes) {
@@ -162,7 +162,7 @@ fn write_gallery_question(edit table: csv.Writer, question: galleries.Question) 
   }
 }
 
-fn most_first(counts: galleries.Votes) -> List<MapEntry<Address, Int>> {
+fn most_first(counts: successors.Votes) -> List<MapEntry<Address, Int>> {
   counts.entry_list().sorted_by(count => (-count.value, count.key[..]))
 }
 

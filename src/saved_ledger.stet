@@ -3,7 +3,7 @@ import json { Json }
 import ./address { Address }
 import ./address_book { AddressBook }
 import ./catalog { Catalog }
-import ./galleries { Gallery }
+import ./gallery_record { Gallery }
 import ./imports { Imports }
 import ./last_questions { Asked }
 import ./ledger { Ledger }

@@ -3,7 +3,7 @@
 import unicode
 import ./address { Address }
 import ./catalog { PhotoId }
-import ./galleries { Gallery }
+import ./gallery_record { Gallery }
 import ./ledger { Ledger }
 import ./listing { Checksum }
 

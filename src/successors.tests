@@ -4,7 +4,6 @@ import ./ledger { Ledger, Publication }
 import ./ledger_helpers { reloaded }
 import ./listing { Entry }
 import ./recognition { Answer }
-import ./redirects { Rule }
 import ./samples
 
 type Room = sea | sky | best | home
