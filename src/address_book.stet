@@ -2,7 +2,7 @@
 import json { Json }
 import ./address { Address }
 import ./catalog { PhotoId }
-import ./imports { Target }
+import ./imports/import_book { Target }
 import ./listing { Checksum, Entry }
 
 // A photograph's page in one gallery.

@@ -1,7 +1,7 @@
 // A simulated photographer edits her portfolio at random, and knows which photograph each file
 // really is. After every publication, the written tables are checked against what she knows.
 import csv
-import ./importing
+import ./imports/import_file
 import ./ledger { Ledger, Publication }
 import ./ledger_helpers { check_rerun, reloaded }
 import ./reports
@@ -233,7 +233,8 @@ fn World.bring_in(edit self, file: ImportFile) {
       and not @is_waiting(had)
     if is_taken
         or wanted.any((other, its) => slashed(other) == slashed(link.text) and its != owner) {
-      expect importing.record(edit @state, rows) fails sheet.Invalid { line, .. } and line == at + 2
+      expect import_file.record(edit @state, rows) fails sheet.Invalid { line, .. }
+        and line == at + 2
       return
     }
 
@@ -244,7 +245,7 @@ fn World.bring_in(edit self, file: ImportFile) {
     (@imported.has(address) or @is_given(address)) and @owner_of(address) == owner
   })
 
-  expect importing.record(edit @state, rows) == importing.Outcome {
+  expect import_file.record(edit @state, rows) == import_file.Outcome {
     waiting: wanted.filter((_, owner) => @is_waiting(owner)).keys(),
     imported: wanted.size - unchanged,
     unchanged,

@@ -1,12 +1,12 @@
 // All that's remembered from one publication to the next, and the step that adds a publication.
-part ledger_rules, proofs/ledger
+part imports/owners, imports/serving, imports/serving_rules, proofs/imports
 
 import ./address { Address }
 import ./address_book { AddressBook, Page }
 import ./catalog { Catalog, PhotoId }
 import ./galleries
 import ./gallery_record { Gallery }
-import ./imports { Imports, Target }
+import ./imports/import_book { Imports, Target }
 import ./last_questions { LastQuestions }
 import ./likeliest
 import ./listing { Checksum, Entry }
@@ -86,29 +86,6 @@ pub fn Ledger.has_address(self, used: Address) -> Bool {
   @addresses.owners.has(used) or @galleries.has(used)
 }
 
-// What an address stands for now, with or without its last slash. A gallery that has taken an
-// imported address owns it, whatever it was imported for.
-pub fn Ledger.owner_of(self, used: Address) -> Target? {
-  slashed = address.with_last_slash(used)
-  if @addresses.owners.get(slashed) is some(photo) { return :photo(photo) }
-  if @galleries.has(slashed) { return :gallery(slashed) }
-  @imports.targets.get(slashed)?.resolved(@catalog)
-}
-
-// Whether it's a picture or a gallery that has never been published.
-pub fn Ledger.is_waiting(self, target: Target) -> Bool {
-  match target {
-    :picture(checksum) => not @catalog.pictures.has(checksum)
-    :gallery(gallery) => not @galleries.has(gallery)
-    :photo(_) | :gone => false
-  }
-}
-
-// Whether an address that has this owner can't be imported for another.
-pub fn Ledger.is_final(self, owner: Target) -> Bool {
-  owner is not :gone and not @is_waiting(owner)
-}
-
 // Whether it has all of an earlier ledger's addresses and pictures, for the same photographs, their
 // capture details, every picture that was asked about, and every photograph that each gallery has
 // shown, and its imports.
@@ -133,21 +110,6 @@ pub spec fn Ledger.has_on_record(self, publication: Publication) -> Bool {
       and @catalog.pictures.get(page.entry.checksum) == page.photo
       and @galleries.get(page.entry.gallery_address) is some(gallery)
       and gallery.has_shown(page.photo)
-  }
-}
-
-// A gallery can't be numbered, so one that would take a picture's imported address is refused.
-pub fn Ledger.check_has_room_for(self, entries: [Entry]) {
-  claim succeeds == @has_room_for(entries)
-
-  for entry in entries {
-    if @owner_of(entry.gallery_address) is some(:photo(_) | :picture(_)) {
-      fail sheet.Invalid {
-        line: entry.line,
-        reason: "the gallery \"{entry.gallery}\" would be at {entry.gallery_address}, "
-          + "which was imported for a picture",
-      }
-    }
   }
 }
 
@@ -343,68 +305,14 @@ pub fn Ledger.publish(edit self, entries: [Entry]) -> Publication {
   publication
 }
 
-fn Ledger.import_rules(
-  self,
-  pages: Map<Address, Page>,
-  held: Set<PhotoId>,
-  gallery_rules: Map<Address, Rule>,
-  entries: [Entry],
-) -> Map<Address, Rule> {
-  proved require every live, _ in pages { @addresses.owners.has(live) }
-  proved require every used, _ in @galleries { has_page(used, pages) != gallery_rules.has(used) }
-
-  proved require every _, page in pages { @galleries.has(page.entry.gallery_address) }
-  claim @are_import_rules(result, pages, held, gallery_rules, entries)
-
-  if @imports.addresses.is_empty() { return Map() }
-  listed = listed_galleries(entries)
-  checksums = Set.of(entries.map(entry => entry.checksum))
-  var photos = Map<Address, PhotoId>(), rules = Map<Address, Rule>()
-  for used in @imports.addresses {
-    invariant every other: Address {
-      (photos.has(other) or rules.has(other))
-        == (@imports.addresses.has(other) and not _rest.has(other) and not @has_address(other))
-    }
-
-    invariant every other, photo in photos { @owner_of(other) == :photo(photo) }
-    invariant every other, rule in rules {
-      @owner_of(other) is some(owner)
-        and @suits_import(rule, owner, pages, held, gallery_rules, entries)
-    }
-
-    if @has_address(used) { continue }
-    match @owner_of(used) else panic("an imported address has a target") {
-      :photo(photo) => photos[used] = photo
-      :gallery(gallery) if @galleries.has(gallery) =>
-        rules[used] = gallery_rules.get(gallery) else :moved(gallery)
-      :gallery(gallery) => rules[used] = if listed.has(gallery) { :on_hold } else { :gone }
-      :picture(checksum) => rules[used] = if checksums.has(checksum) { :on_hold } else { :gone }
-      :gone => rules[used] = :gone
-    }
-  }
-
-  photo_rules = redirects.for_photos(photos, @addresses.last_shown, pages, held, gallery_rules)
-  spec others = rules
-  for used, rule in photo_rules {
-    invariant every other: Address {
-      rules.get(other)
-        == if _rest.has(other) {
-          others.get(other)
-        } else {
-          photo_rules.get(other) else others.get(other)
-        }
-    }
-
-    rules[used] = rule
-  }
-
-  rules
-}
-
 fn listed_galleries(entries: [Entry]) -> Set<Address> {
   claim every used: Address {
     result.has(used) == any entry in entries { entry.gallery_address == used }
   }
 
   Set.of(entries.map(entry => entry.gallery_address))
+}
+
+spec fn Publication.whereabouts(self, entries: [Entry]) -> Whereabouts {
+  Whereabouts.new(@pages, listed_galleries(entries), @held, @doubted)
 }

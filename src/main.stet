@@ -4,7 +4,7 @@ import io
 import printf
 import system
 import ./folder { LockedFolder }
-import ./importing
+import ./imports/import_file
 import ./ledger { Ledger }
 import ./listing
 import ./reports
@@ -74,7 +74,7 @@ claim before Ledger.publish(was, _) {
 }
 
 // Nor does it take an import.
-claim before importing.record(was, _) {
+claim before import_file.record(was, _) {
   last LockedFolder.addresses_in_tables returned in_tables and has_all_of(was, in_tables)
 }
 
@@ -136,13 +136,13 @@ fn import_addresses(links: Path, file: Path, is_dry_run: Bool) -> u8 {
   claim LockedFolder.save_tables never called
 
   // A refused import changes nothing.
-  claim before io.save(_, _) { importing.record returned _ }
+  claim before io.save(_, _) { import_file.record returned _ }
 
-  rows = importing.parse(io.read_text(file))
+  rows = import_file.parse(io.read_text(file))
   locked = folder.lock(links)
   var ledger = locked.load_ledger()
   locked.check_is_up_to_date(ledger)
-  outcome = importing.record(edit ledger, rows)
+  outcome = import_file.record(edit ledger, rows)
   if not is_dry_run { locked.save_ledger(ledger) }
   Console.print(reports.import_summary(outcome))
   exit_ready

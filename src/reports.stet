@@ -1,7 +1,7 @@
 // The files that a publication hands to the site and to the photographer.
 import csv
 import ./address { Address }
-import ./importing
+import ./imports/import_file
 import ./ledger { Publication }
 import ./listing { Checksum }
 import ./picture_questions
@@ -185,7 +185,7 @@ pub fn summary(publication: Publication) -> Text {
 }
 
 // Names each waiting address, so that a mistyped target is noticed.
-pub fn import_summary(outcome: importing.Outcome) -> Text {
+pub fn import_summary(outcome: import_file.Outcome) -> Text {
   outcome.waiting.map(used => "waiting: {used}\n").join("")
     + "{outcome.imported} imported, {outcome.unchanged} unchanged"
 }

@@ -1,5 +1,5 @@
 // The one shorthand that tests write listings and import files in.
-import ./importing
+import ./imports/import_file
 import ./listing { Checksum, Entry }
 
 // A short word such as a1 stands for a checksum.
@@ -50,4 +50,4 @@ pub fn import_text(rows: Str) -> Text {
   text
 }
 
-pub fn import_rows(rows: Str) -> List<importing.Row> { importing.parse(import_text(rows)) }
+pub fn import_rows(rows: Str) -> List<import_file.Row> { import_file.parse(import_text(rows)) }

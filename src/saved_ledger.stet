@@ -4,7 +4,7 @@ import ./address { Address }
 import ./address_book { AddressBook }
 import ./catalog { Catalog }
 import ./gallery_record { Gallery }
-import ./imports { Imports }
+import ./imports/import_book { Imports }
 import ./last_questions { Asked }
 import ./ledger { Ledger }
 import ./listing { Checksum }

@@ -1,4 +1,4 @@
-import ./importing
+import ./imports/import_file
 import ./ledger { Publication }
 import ./ledger_helpers { ledger_after }
 import ./redirects { Rule }
@@ -79,7 +79,7 @@ test "a photograph can be named by an address that was imported for it" {
   )
 
   var state = Ledger.empty()
-  _ = importing.record(edit state, samples.import_rows("{imported},b"))
+  _ = import_file.record(edit state, samples.import_rows("{imported},b"))
   _ = state.publish(samples.layout("Sea:ab"))
   _ = publish_edits(edit state)
   answer(edit state, ["f1={typed}"])
@@ -89,7 +89,7 @@ test "a photograph can be named by an address that was imported for it" {
 test "an imported address that no photograph has is no answer" {
   var state = ledger_after(["Sea:ab"])
   target = each("f1", "/sea/", "gone")
-  _ = importing.record(edit state, samples.import_rows("/old,{target}"))
+  _ = import_file.record(edit state, samples.import_rows("/old,{target}"))
   _ = publish_edits(edit state)
   expect refusal(state, "f1=/old") == `no photograph has had the address "/old"`
 }

@@ -1,8 +1,8 @@
 // The addresses that were brought in from an earlier site, and what each was imported for.
 import json { Json }
-import ./address { Address }
-import ./catalog { Catalog, PhotoId }
-import ./listing { Checksum }
+import ../address { Address }
+import ../catalog { Catalog, PhotoId }
+import ../listing { Checksum }
 
 pub type Target = photo(PhotoId) | picture(Checksum) | gallery(Address) | gone
 

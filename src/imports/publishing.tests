@@ -1,14 +1,14 @@
 // What a publication does with imported addresses.
-import ./importing
-import ./ledger { Ledger }
-import ./ledger_helpers { ledger_after, live_after, rules_after }
-import ./reports
-import ./samples
-import ./settle
-import ./sheet
+import ./import_file
+import ../ledger { Ledger }
+import ../ledger_helpers { ledger_after, live_after, rules_after }
+import ../reports
+import ../samples
+import ../settle
+import ../sheet
 
 fn Ledger.bring_in(edit self, rows: Str) {
-  _ = importing.record(edit self, samples.import_rows(rows))
+  _ = import_file.record(edit self, samples.import_rows(rows))
 }
 
 fn after_importing(rows: Str) -> Ledger {

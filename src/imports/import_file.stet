@@ -1,11 +1,11 @@
 // Takes a file of an earlier site's addresses into the ledger. They come into effect at the next
 // publication.
 import csv
-import ./address { Address }
-import ./imports { Target }
-import ./ledger { Ledger }
-import ./listing { Checksum }
-import ./sheet { Invalid }
+import ../address { Address }
+import ./import_book { Target }
+import ../ledger { Ledger }
+import ../listing { Checksum }
+import ../sheet { Invalid }
 
 // The target is as it was written, since only the ledger can say what it names.
 pub data Row { line: Int, address: Address, target: Text }

@@ -1,41 +1,6 @@
-// What's promised of imported addresses, in terms that don't depend on how it's worked out.
+// What's promised of a link to an imported address, in terms that don't depend on how it's worked
+// out.
 part of ledger
-
-// Whether no gallery in a listing would take an address that was imported for a picture.
-spec fn Ledger.has_room_for(self, entries: [Entry]) -> Bool {
-  every entry in entries {
-    @owner_of(entry.gallery_address) is not some(:photo(_) | :picture(_))
-  }
-}
-
-pub spec fn Ledger.can_publish(self, entries: [Entry]) -> Bool {
-  @has_proper_addresses() and listing.have_gallery_addresses(entries) and @has_room_for(entries)
-}
-
-// Whether it has all of an earlier ledger's imported addresses, and the same target for each that
-// couldn't be mended.
-pub spec fn Ledger.remembers_imports(self, earlier: Ledger) -> Bool {
-  (every used in earlier.imports.addresses { @imports.addresses.has(used) })
-    and every slashed, was in earlier.imports.targets {
-      @imports.targets.get(slashed) is some(now)
-        and if earlier.owner_of(slashed) is some(owner) and earlier.is_final(owner) {
-          now == was or now == owner
-        }
-    }
-}
-
-// Whether an address has the owner that it had, unless that was no picture and a gallery took it.
-spec fn Ledger.has_kept(self, used: Address, was: Target) -> Bool {
-  @owner_of(used) == was.resolved(@catalog)
-    or (was is :gallery(_) | :gone and @galleries.has(address.with_last_slash(used)))
-}
-
-spec fn Ledger.keeps_import_owners(self, earlier: Ledger) -> Bool {
-  opaque
-  every used in earlier.imports.addresses {
-    earlier.owner_of(used) is some(was) and @has_kept(used, was)
-  }
-}
 
 // Whether these are the rules for just the imported addresses that no publication has given.
 spec fn Ledger.are_import_rules(
@@ -78,10 +43,6 @@ spec fn Ledger.suits_import(
 
 spec fn waits(rule: Rule, is_listed: Bool) -> Bool {
   if is_listed { rule is :on_hold } else { rule is :gone }
-}
-
-spec fn Publication.whereabouts(self, entries: [Entry]) -> Whereabouts {
-  Whereabouts.new(@pages, listed_galleries(entries), @held, @doubted)
 }
 
 spec fn Publication.is_live(self, used: Address) -> Bool {

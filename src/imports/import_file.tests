@@ -1,5 +1,5 @@
-import ./ledger_helpers { as_saved, ledger_after, reloaded }
-import ./samples
+import ../ledger_helpers { as_saved, ledger_after, reloaded }
+import ../samples
 
 // The picture a has moved from Sea to Coast, and b has been withdrawn.
 fn portfolio() -> Ledger { ledger_after(["Sea:ab", "Coast:a"]) }
