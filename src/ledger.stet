@@ -41,6 +41,15 @@ pub data Publication {
   gallery_questions: List<successors.Question>,
 }
 
+// Returns every address that has a rule, whichever kind of owner it has.
+pub fn Publication.rules(self) -> List<(Str, read Rule)> {
+  var all = List<(Str, read Rule)>()
+  for used, rule in @gallery_rules { all.push((used, rule)) }
+  for used, rule in @photo_rules { all.push((used, rule)) }
+  for used, rule in @import_rules { all.push((used, rule)) }
+  all
+}
+
 pub fn Publication.question_count(self) -> Int { @picture_questions.size + @gallery_questions.size }
 
 pub fn Ledger.empty() -> Ledger {

@@ -43,15 +43,13 @@ pub fn addresses(publication: Publication) -> Text {
 pub fn redirects(publication: Publication) -> Text {
   var table = csv.Writer.for_programs(',', line_ending: :lf)
   table.write_row(redirect_columns)
-  var rules = publication.gallery_rules.entry_list()
-    + publication.photo_rules.entry_list()
-    + publication.import_rules.entry_list()
-  rules.sort_by(rule => rule.key[..])
-  for rule in rules {
-    match rule.value {
-      :moved(target) => table.write_row([rule.key, "301", target])
-      :gone => table.write_row([rule.key, "410", ""])
-      :on_hold => table.write_row([rule.key, "503", ""])
+  var rules = publication.rules()
+  rules.sort_by(((used, _)) => used)
+  for (used, rule) in rules {
+    match rule {
+      :moved(target) => table.write_row([used, "301", target])
+      :gone => table.write_row([used, "410", ""])
+      :on_hold => table.write_row([used, "503", ""])
     }
   }
 
@@ -170,14 +168,12 @@ fn most_first(counts: successors.Votes) -> List<MapEntry<Address, Int>> {
 pub fn summary(publication: Publication) -> Text {
   withdrawals =
     publication.newly_withdrawn.map(photo => "withdrawn: {publication.photo_addresses[photo]}\n")
-  rules = publication.gallery_rules.values()
-    + publication.photo_rules.values()
-    + publication.import_rules.values()
+  rules = publication.rules()
   counts: List<Text> = [
     publication.pages.size.with_noun("picture page", "picture pages"),
-    rules.count(rule => rule is :moved(_)).with_noun("redirect", "redirects"),
-    "{rules.count(rule => rule is :gone)} gone",
-    "{rules.count(rule => rule is :on_hold)} on hold",
+    rules.count(((_, rule)) => rule is :moved(_)).with_noun("redirect", "redirects"),
+    "{rules.count(((_, rule)) => rule is :gone)} gone",
+    "{rules.count(((_, rule)) => rule is :on_hold)} on hold",
     publication.question_count().with_noun("question to settle", "questions to settle"),
   ]
 
