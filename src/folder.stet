@@ -3,9 +3,9 @@ import io
 import json
 import ./address { Address }
 import ./ledger { Ledger, Publication }
-import ./reports
 import ./saved_ledger
 import ./settle { FirstCandidates }
+import ./tables
 
 pub type Problem =
   | no_ledger
@@ -75,7 +75,7 @@ pub fn LockedFolder.check_is_up_to_date(self, ledger: Ledger) {
 
 // Having imported an address isn't always enough. One that has shown or led to a page since the
 // backup could be mended, and so go to another photograph.
-fn accounts_for(ledger: Ledger, mention: reports.Mention) -> Bool {
+fn accounts_for(ledger: Ledger, mention: tables.Mention) -> Bool {
   used = mention.address
   if ledger.has_address(used) { return true }
   ledger.imports.addresses.has(used) and match mention.status {
@@ -85,12 +85,12 @@ fn accounts_for(ledger: Ledger, mention: reports.Mention) -> Bool {
   }
 }
 
-fn LockedFolder.addresses_in_tables(self) -> List<reports.Mention> {
-  reports.addresses_in(@read_table(:addresses), @read_table(:redirects))
+fn LockedFolder.addresses_in_tables(self) -> List<tables.Mention> {
+  tables.addresses_in(@read_table(:addresses), @read_table(:redirects))
 }
 
 pub fn LockedFolder.first_candidates(self) -> FirstCandidates? {
-  reports.first_candidates_in(@read_table(:uncertain))
+  tables.first_candidates_in(@read_table(:uncertain))
 }
 
 fn LockedFolder.read_table(self, table: Table) -> Text {
@@ -114,9 +114,9 @@ pub fn check_is_not_output(folder: Path, listing: Path) {
 pub fn LockedFolder.save_tables(self, publication: Publication) {
   for table in Table.all {
     text = match table {
-      :addresses => reports.addresses(publication)
-      :redirects => reports.redirects(publication)
-      :uncertain => reports.uncertain(publication)
+      :addresses => tables.addresses(publication)
+      :redirects => tables.redirects(publication)
+      :uncertain => tables.uncertain(publication)
     }
 
     io.save("{@path}/{table.file_name}", text)

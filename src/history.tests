@@ -4,11 +4,11 @@ import csv
 import ./imports/import_file
 import ./ledger { Ledger, Publication }
 import ./ledger_helpers { check_rerun, reloaded }
-import ./reports
+import ./listing
 import ./samples
 import ./settle
 import ./sheet
-import ./listing
+import ./tables
 
 // Two frames of a burst, two unrelated shots, and a scan with no capture details.
 table Shot     | taken: Str {
@@ -94,7 +94,7 @@ fn World.publish(edit self) -> Publication {
 
 fn World.check(edit self, publication: Publication) {
   var live = Map<Text, Shot>(), live_galleries = Set<Text>()
-  for row in body(reports.addresses(publication)) {
+  for row in body(tables.addresses(publication)) {
     shot = shot_of(row[5])
     expect live.put(row[0], shot) is none
     expect @used_for.get_or_insert(row[0], shot) == shot
@@ -106,7 +106,7 @@ fn World.check(edit self, publication: Publication) {
   asked = publication.picture_questions.map(question => shot_of(question.picture.checksum))
   expect live.size == @shown.count(((shot, _)) => not asked.has(shot))
 
-  rules = body(reports.redirects(publication)).filter(rule => not @is_only_imported(rule[0]))
+  rules = body(tables.redirects(publication)).filter(rule => not @is_only_imported(rule[0]))
   expect (rules.map(rule => rule[0]) + live.keys() + live_galleries.keys()).sorted()
     == (@used_for.keys() + @galleries_used.keys()).sorted()
   for rule in rules {
@@ -127,9 +127,9 @@ fn World.check(edit self, publication: Publication) {
 
 // No gallery is marked gone while a picture that it has shown is shown anywhere.
 fn World.check_gone_galleries(edit self, publication: Publication) {
-  places = body(reports.addresses(publication)).map(row => (row[1], shot_of(row[5])))
+  places = body(tables.addresses(publication)).map(row => (row[1], shot_of(row[5])))
   @ever_shown.extend(places)
-  for rule in body(reports.redirects(publication)) {
+  for rule in body(tables.redirects(publication)) {
     if rule[1] != "410" { continue }
     for (_, shot) in places { expect not @ever_shown.has((rule[0], shot)) }
   }
@@ -260,8 +260,8 @@ fn World.bring_in(edit self, file: ImportFile) {
 }
 
 fn World.check_imported(self, publication: Publication) {
-  pages = body(reports.addresses(publication))
-  rules = body(reports.redirects(publication))
+  pages = body(tables.addresses(publication))
+  rules = body(tables.redirects(publication))
   for address, _ in @imported {
     owner = @owner_of(address) else panic("it was imported")
     if @used_for.get(slashed(address)) is some(shot) { expect owner == :shot(shot) }

@@ -1,6 +1,6 @@
 import ./ledger_helpers { live_after, rules_after }
-import ./reports
 import ./samples
+import ./tables
 
 test "pictures with one name are numbered, and keep their numbers" {
   var ledger = Ledger.empty()
@@ -94,7 +94,7 @@ test "the last questions are remembered under each gallery that listed their pic
 }
 
 fn addresses_read_back(publication: Publication) -> Set<Address> {
-  mentions = reports.addresses_in(reports.addresses(publication), reports.redirects(publication))
+  mentions = tables.addresses_in(tables.addresses(publication), tables.redirects(publication))
   Set.of(mentions.map(mention => mention.address))
 }
 

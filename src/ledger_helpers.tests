@@ -1,9 +1,9 @@
 // Helpers for the tests that publish to a ledger in memory.
 import ./ledger { Ledger, Publication }
 import ./listing { Entry }
-import ./reports
 import ./samples
 import ./saved_ledger
+import ./tables
 
 // Publishes each layout in turn.
 pub fn ledger_after(layouts: [Text]) -> Ledger {
@@ -19,7 +19,7 @@ pub fn live_after(edit state: Ledger, rows: [Text]) -> Text {
 
 // Returns the rows of the redirect table that start with `start`, with spaces between them.
 pub fn rules_after(edit state: Ledger, entries: [Entry], start: Str = "") -> Text {
-  rows = reports.redirects(state.publish(entries)).lines()
+  rows = tables.redirects(state.publish(entries)).lines()
   rows[1..].filter(row => row.starts_with(start)).join(" ")
 }
 
@@ -35,8 +35,8 @@ pub fn reloaded(state: Ledger) -> Ledger {
 // Publishing the same listing again changes none of the tables.
 pub fn check_rerun(take state: Ledger, entries: [Entry], first: Publication) {
   again = state.publish(entries)
-  expect reports.addresses(again) == reports.addresses(first)
-  expect reports.redirects(again) == reports.redirects(first)
-  expect reports.uncertain(again) == reports.uncertain(first)
+  expect tables.addresses(again) == tables.addresses(first)
+  expect tables.redirects(again) == tables.redirects(first)
+  expect tables.uncertain(again) == tables.uncertain(first)
   expect again.question_count() == first.question_count()
 }

@@ -7,9 +7,10 @@ import ./ledger { Ledger, Publication }
 import ./ledger_helpers { as_saved, check_rerun, reloaded }
 import ./listing { Entry }
 import ./ranking
-import ./reports
 import ./samples
 import ./settle
+import ./summaries
+import ./tables
 
 type Room = sea | sky
 type Name = x | y | z
@@ -159,7 +160,7 @@ fn Round.next_listing(self, edit listed: List<Int>, edit files: List<File>) -> L
 
 fn check_order(state: Ledger, history: [Publication]) {
   publication = history[history.size - 1]
-  rows = csv.rows(reports.uncertain(publication), ',')
+  rows = csv.rows(tables.uncertain(publication), ',')
   for question in publication.picture_questions {
     modelled = ranking.candidates(question.picture, state, history)
     offered = rows.filter(row => row[0] == question.picture.checksum and row[2] != "")
@@ -208,7 +209,7 @@ fn first_rows(gallery: Str, entries: [Entry], uncertain: Str) -> List<List<Text>
 fn check_no_merging(take state: Ledger, entries: [Entry], first: Publication) {
   asked = first.picture_questions.map(question => question.picture)
   galleries = Set.of(asked.flat_map(picture => picture.galleries)).keys()
-  table = reports.first_candidates_in(reports.uncertain(first))
+  table = tables.first_candidates_in(tables.uncertain(first))
   settle.answer(edit state, galleries.map(gallery => "{gallery}=likeliest"), table)
   shown = state.publish(entries).pages.values()
   for page in shown {
@@ -230,8 +231,8 @@ test "an answer for a gallery is the same as one for each picture that it should
     publication = state.publish(entries)
     history.push(publication)
     check_no_merging(state, entries, publication)
-    uncertain = reports.uncertain(publication)
-    table = reports.first_candidates_in(uncertain)
+    uncertain = tables.uncertain(publication)
+    table = tables.first_candidates_in(uncertain)
     clear = ranking.clear_pictures(state, history)
     for (room, reply) in round.replies {
       state = reloaded(state)
@@ -251,7 +252,7 @@ test "an answer for a gallery is the same as one for each picture that it should
         }
       } else {
         skipped = if typed.size == asked.size { "" } else { ", {asked.size - typed.size} skipped" }
-        expect reports.settle_summary(settle.answer(edit state, ["{gallery}={reply}"], table))
+        expect summaries.of_answers(settle.answer(edit state, ["{gallery}={reply}"], table))
             .lines()[0]
           == "{gallery}: {typed.size} answered{skipped}"
       }

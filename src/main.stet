@@ -7,9 +7,10 @@ import ./folder { LockedFolder }
 import ./imports/import_file
 import ./ledger { Ledger }
 import ./listing
-import ./reports
 import ./settle
 import ./sheet
+import ./summaries
+import ./tables
 
 // Keeps old links to a photo portfolio working as its galleries change.
 data Options {
@@ -78,7 +79,7 @@ claim before import_file.record(was, _) {
   last LockedFolder.addresses_in_tables returned in_tables and has_all_of(was, in_tables)
 }
 
-spec fn has_all_of(ledger: Ledger, in_tables: [reports.Mention]) -> Bool {
+spec fn has_all_of(ledger: Ledger, in_tables: [tables.Mention]) -> Bool {
   every mention in in_tables {
     ledger.addresses.owners.has(mention.address)
       or ledger.galleries.has(mention.address)
@@ -108,12 +109,12 @@ fn publish(links: Path, listing_file: Path, is_dry_run: Bool) -> u8 {
     locked.save_ledger(ledger)
     locked.save_tables(publication)
   } else if publication.question_count() > 0 {
-    for row in reports.uncertain(publication).lines() {
+    for row in tables.uncertain(publication).lines() {
       Console.print(printf.replace_control_chars(row))
     }
   }
 
-  Console.print(reports.summary(publication))
+  Console.print(summaries.of_publication(publication))
   if publication.question_count() == 0 { exit_ready } else { exit_unsettled }
 }
 
@@ -127,7 +128,7 @@ fn settle_questions(links: Path, answers: [Text]) -> u8 {
   table = if settle.needs_table(answers) { locked.first_candidates() } else { none }
   answered = settle.answer(edit ledger, answers, table)
   locked.save_ledger(ledger)
-  Console.print(reports.settle_summary(answered))
+  Console.print(summaries.of_answers(answered))
   exit_ready
 }
 
@@ -144,7 +145,7 @@ fn import_addresses(links: Path, file: Path, is_dry_run: Bool) -> u8 {
   locked.check_is_up_to_date(ledger)
   outcome = import_file.record(edit ledger, rows)
   if not is_dry_run { locked.save_ledger(ledger) }
-  Console.print(reports.import_summary(outcome))
+  Console.print(summaries.of_import(outcome))
   exit_ready
 }
 

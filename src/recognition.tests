@@ -1,6 +1,6 @@
 import ./ledger { Ledger }
-import ./reports
 import ./samples
+import ./tables
 
 // Publishes each listing in turn, and says what became of the last one's picture f.
 fn verdict(listings: [List<Text>]) -> Text {
@@ -224,6 +224,6 @@ test "every candidate is held, though only the likeliest are shown" {
     == [6, 0, 1, 2, 3]
   expect doubtful.picture_questions[0].candidate_count == 8
   expect doubtful.photo_rules.count((_, rule) => rule is :on_hold) == 8
-  expect reports.uncertain(doubtful).lines()[6]
+  expect tables.uncertain(doubtful).lines()[6]
     == "f000000000000000,01 in Day 6 (line 2),,3 more with no better evidence"
 }

@@ -2,8 +2,8 @@ import ./imports/import_file
 import ./ledger { Publication }
 import ./ledger_helpers { ledger_after }
 import ./redirects { Rule }
-import ./reports
 import ./samples
+import ./tables
 
 // The pictures f1 and f2 have the names of the photographs a and b, and nothing else to go by.
 fn publish_edits(edit state: Ledger) -> Publication {
@@ -11,7 +11,7 @@ fn publish_edits(edit state: Ledger) -> Publication {
 }
 
 fn table_of(publication: Publication) -> FirstCandidates? {
-  reports.first_candidates_in(reports.uncertain(publication))
+  tables.first_candidates_in(tables.uncertain(publication))
 }
 
 fn refusal(take state: Ledger, written: Str, table: FirstCandidates? = none) -> Text {
@@ -234,9 +234,9 @@ test "the table reads back whatever the names, or as a spreadsheet saves it" (fi
   checksum = samples.checksum(each("f", "1", "0", "1e"))
   var entries = samples.entries(["Coast,x,{checksum},,a"])
   entries[0].file = file
-  written = reports.uncertain(state.publish(entries))
+  written = tables.uncertain(state.publish(entries))
   text = each(written, "\u{feff}{written.replace("\n", "\r\n").replace(",", ";")}")
-  expect reports.first_candidates_in(text) == Map.of_pairs([(checksum, Address("/sea/a/"))])
+  expect tables.first_candidates_in(text) == Map.of_pairs([(checksum, Address("/sea/a/"))])
 }
 
 test "a gallery that's called New can still be a successor" {

@@ -2,10 +2,10 @@
 // publication.
 import csv
 import ../address { Address }
-import ./import_book { Target }
 import ../ledger { Ledger }
 import ../listing { Checksum }
 import ../sheet { Invalid }
+import ./import_book { Target }
 
 // The target is as it was written, since only the ledger can say what it names.
 pub data Row { line: Int, address: Address, target: Text }

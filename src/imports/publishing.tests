@@ -1,11 +1,12 @@
 // What a publication does with imported addresses.
-import ./import_file
 import ../ledger { Ledger }
 import ../ledger_helpers { ledger_after, live_after, rules_after }
-import ../reports
 import ../samples
 import ../settle
 import ../sheet
+import ../summaries
+import ../tables
+import ./import_file
 
 fn Ledger.bring_in(edit self, rows: Str) {
   _ = import_file.record(edit self, samples.import_rows(rows))
@@ -101,8 +102,8 @@ test "questions and withdrawals use the addresses that publish gave" {
   var state = ledger_after(["Sea:ab"])
   state.bring_in("/old/a/,a /old/b/,b")
   publication = state.publish(samples.entries(["Sea,a,f"]))
-  expect reports.uncertain(publication).contains(`"/sea/a/"`)
-  expect reports.summary(publication)
+  expect tables.uncertain(publication).contains(`"/sea/a/"`)
+  expect summaries.of_publication(publication)
     == "withdrawn: /sea/b/\n0 picture pages, 0 redirects, 2 gone, 3 on hold, 1 question to settle"
 }
 

@@ -1,7 +1,7 @@
-// The files that a publication hands to the site and to the photographer.
+// Writes the three tables that a publication hands out, and reads back what a later command checks
+// the ledger against.
 import csv
 import ./address { Address }
-import ./imports/import_file
 import ./ledger { Publication }
 import ./listing { Checksum }
 import ./picture_questions
@@ -162,35 +162,4 @@ fn write_gallery_question(edit table: csv.Writer, question: successors.Question)
 
 fn most_first(counts: successors.Votes) -> List<MapEntry<Address, Int>> {
   counts.entry_list().sorted_by(count => (-count.value, count.key[..]))
-}
-
-// Names each withdrawal, so that one that's a mistake is noticed before the site changes.
-pub fn summary(publication: Publication) -> Text {
-  withdrawals =
-    publication.newly_withdrawn.map(photo => "withdrawn: {publication.photo_addresses[photo]}\n")
-  rules = publication.rules()
-  counts: List<Text> = [
-    publication.pages.size.with_noun("picture page", "picture pages"),
-    rules.count(((_, rule)) => rule is :moved(_)).with_noun("redirect", "redirects"),
-    "{rules.count(((_, rule)) => rule is :gone)} gone",
-    "{rules.count(((_, rule)) => rule is :on_hold)} on hold",
-    publication.question_count().with_noun("question to settle", "questions to settle"),
-  ]
-
-  withdrawals.join("") + counts.join(", ")
-}
-
-// Names each waiting address, so that a mistyped target is noticed.
-pub fn import_summary(outcome: import_file.Outcome) -> Text {
-  outcome.waiting.map(used => "waiting: {used}\n").join("")
-    + "{outcome.imported} imported, {outcome.unchanged} unchanged"
-}
-
-pub fn settle_summary(answered: [settle.Answered]) -> Text {
-  lines = answered.map(batch => {
-    skipped = if batch.skipped > 0 { ", {batch.skipped} skipped" } else { "" }
-    "{batch.gallery}: {batch.count} answered{skipped}\n"
-  })
-
-  lines.join("") + "Recorded. Run publish again to update the tables."
 }
