@@ -42,31 +42,53 @@ pub spec fn follows_file(
   }
 }
 
-// The first page of each photograph, or of one of its files, anywhere or in one gallery.
-type FirstPages = Map<(PhotoId, Checksum?, Address?), Address>
+// The first page of each photograph and of each of its files, anywhere and in each gallery.
+type FirstPages {
+  of_photo: Map<PhotoId, Address> = Map(),
+  of_photo_in: Map<(PhotoId, Address), Address> = Map(),
+  of_file: Map<(PhotoId, Checksum), Address> = Map(),
+  of_file_in: Map<(PhotoId, Checksum, Address), Address> = Map(),
+}
 
-fn first_pages(pages: Map<Address, Page>) -> FirstPages {
-  claim every key, first in result {
-    pages.get(first) is some(page)
-      and page.photo == key.0
-      and (key.1 is none or page.entry.checksum == key.1)
-  }
-
+fn FirstPages.new(pages: Map<Address, Page>) -> FirstPages {
+  claim every photo, first in result.of_photo { shows(pages, first, photo) }
+  claim every key, first in result.of_photo_in { shows(pages, first, key.0) }
+  claim every key, first in result.of_file { shows_file(pages, first, key.0, key.1) }
+  claim every key, first in result.of_file_in { shows_file(pages, first, key.0, key.1) }
   claim every _, page in pages {
-    result.has((page.photo, none, none)) and result.has((page.photo, page.entry.checksum, none))
+    result.of_photo.has(page.photo) and result.of_file.has((page.photo, page.entry.checksum))
   }
 
-  var firsts = FirstPages()
+  var firsts = FirstPages {}
   for live, page in pages {
     file = page.entry.checksum
     gallery = page.entry.gallery_address
-    _ = firsts.get_or_insert((page.photo, file, gallery), live)
-    _ = firsts.get_or_insert((page.photo, file, none), live)
-    _ = firsts.get_or_insert((page.photo, none, gallery), live)
-    _ = firsts.get_or_insert((page.photo, none, none), live)
+    _ = firsts.of_photo.get_or_insert(page.photo, live)
+    _ = firsts.of_photo_in.get_or_insert((page.photo, gallery), live)
+    _ = firsts.of_file.get_or_insert((page.photo, file), live)
+    _ = firsts.of_file_in.get_or_insert((page.photo, file, gallery), live)
   }
 
   firsts
+}
+
+spec fn shows_file(
+  pages: Map<Address, Page>,
+  live: Address,
+  photo: PhotoId,
+  file: Checksum,
+) -> Bool {
+  shows(pages, live, photo) and pages[live].entry.checksum == file
+}
+
+// Keeping to the file that a link last showed counts for more than keeping to its gallery.
+fn FirstPages.best(self, photo: PhotoId, last_file: Checksum?, gallery: Address) -> Address? {
+  if last_file is some(file)
+      and (@of_file_in.get((photo, file, gallery)) else @of_file.get((photo, file))) is some(live) {
+    return live
+  }
+
+  @of_photo_in.get((photo, gallery)) else @of_photo.get(photo)
 }
 
 pub fn for_photos(
@@ -84,17 +106,12 @@ pub fn for_photos(
       and follows_file(rule, photo, last_shown.get(used), pages)
   }
 
-  firsts = first_pages(pages)
+  firsts = FirstPages.new(pages)
   var rules = Map<Address, Rule>()
   for used, photo in owners {
     if pages.has(used) { continue }
 
-    file = last_shown.get(used)
-    gallery = preferred_gallery(used, gallery_rules)
-    target = firsts.get((photo, file, gallery))
-      else firsts.get((photo, file, none))
-      else firsts.get((photo, none, gallery))
-      else firsts.get((photo, none, none))
+    target = firsts.best(photo, last_shown.get(used), preferred_gallery(used, gallery_rules))
     rules[used] = if target is some(live) {
       :moved(live)
     } else if held.has(photo) {
