@@ -11,9 +11,10 @@ const max_slug_bytes = 120
 // A character has up to four bytes in UTF-8, and each is escaped as three.
 const max_escaped_char_bytes = 12
 
-// A gallery's address has two slashes, and a photograph's has three.
+// A gallery's address has two slashes.
 pub fn is_gallery(address: Str) -> Bool { slash_count(address) == 2 }
 
+// Whether a photograph may have it: it ends in one slash, and can't be taken for a gallery's.
 pub fn is_photo(address: Str) -> Bool { not is_gallery(address) and has_one_last_slash(address) }
 
 pub fn has_one_last_slash(address: Str) -> Bool {

@@ -37,7 +37,10 @@ pub fn parse(taken: Str, camera: Str) -> Capture? {
 // An offset is written +02:00, +0200 or +02, and may follow one space.
 fn is_zone(text: Str) -> Bool {
   if text is "" | "Z" { return true }
+
+  // No standard writes Z02:00, but every version has accepted it, so a listing may still have it.
   if text.strip_prefix("Z") is some(rest) { return is_hours_and_minutes(rest) }
+
   signed = text.trim_prefix(" ")
   offset = signed.strip_prefix("+") else signed.strip_prefix("-") else return false
   match offset.size {

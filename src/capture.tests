@@ -8,6 +8,7 @@ test "the usual ways to write one time agree" {
   other = each(
     "2019:06:01 14:03:22",
     "2019-06-01T14:03:22Z",
+    "2019-06-01T14:03:22Z02:00",
     "2019-06-01T14:03:22.100+02:00",
     "2019-06-01 14:03:22-05:00",
     "2019-06-01 14:03:22+0200",
