@@ -114,7 +114,15 @@ pub fn Archive.ranked_candidates(self, picture: Picture, photos: [Photo]) -> Lis
   claim are_ranked(result)
 
   var found = @related_to(picture).filter_map(id => @as_candidate(picture, id, photos[id]))
+  prove every id, photo in photos {
+    if @can_find(id, photo) and is_candidate(picture, photo, @listed.has(id)) {
+      any candidate in found { candidate.photo == id }
+    }
+  }
+
+  spec unsorted = found
   found.sort_by(candidate => candidate.rank())
+  prove every candidate in unsorted { found.has(candidate) }
   found
 }
 
@@ -153,9 +161,14 @@ fn Archive.as_candidate(self, picture: Picture, id: PhotoId, photo: Photo) -> Ca
 // The photographs that are worth comparing with a picture. Tied candidates keep this order.
 fn Archive.related_to(self, picture: Picture) -> Set<PhotoId> {
   claim every id in result { @has_indexed(id) }
-  claim every id in @unlisted_in_second_of(picture) { result.has(id) }
+  claim if picture.capture is some(taken) and @unlisted_by_second.get(taken.second) is some(ids) {
+    every id in ids { result.has(id) }
+  }
+
   claim every name in picture.names + picture.former_names {
-    every id in @named(name) { result.has(id) }
+    if @by_name.get(name) is some(ids) {
+      every id in ids { result.has(id) }
+    }
   }
 
   var related = Set<PhotoId>()
@@ -164,7 +177,9 @@ fn Archive.related_to(self, picture: Picture) -> Set<PhotoId> {
   names = picture.names + picture.former_names
   for at, name in names {
     invariant every done in names[..at] {
-      every id in @named(done) { related.has(id) }
+      if @by_name.get(done) is some(ids) {
+        every id in ids { related.has(id) }
+      }
     }
 
     related.extend(@named(name))

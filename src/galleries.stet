@@ -20,6 +20,7 @@ pub fn update(
     known.get(page.entry.gallery_address) is some(gallery) and gallery.has_shown(page.photo)
   }
 
+  claim every address, _ in known { (old known).has(address) or has_page(address, pages) }
   claim every address, _ in known { has_page(address, pages) or result.rules.has(address) }
   claim every address, rule in result.rules {
     not has_page(address, pages) and if rule is :moved(target) { has_page(target, pages) }

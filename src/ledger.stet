@@ -285,6 +285,16 @@ pub fn Ledger.publish(edit self, entries: [Entry]) -> Publication {
 
   site = Whereabouts.new(pages, listed_galleries(entries), doubts.held, doubts.doubted)
   vanished = galleries.update(edit @galleries, pages, site)
+  prove every _, page in pages { entries.has(page.entry) }
+  prove if (old self).has_proper_addresses() and listing.have_gallery_addresses(entries) {
+    @has_proper_addresses()
+  } by {
+    prove @addresses.has_photo_addresses()
+    prove every used, _ in @galleries {
+      address.is_gallery(used) and address.has_one_last_slash(used)
+    }
+  }
+
   photo_rules = redirects.for_photos(
     @addresses.owners, @addresses.last_shown, pages, doubts.held, vanished.rules,
   )

@@ -22,6 +22,8 @@ pub fn Firsts.note(edit self, picture: Checksum, ranked: [Candidate]) {
 }
 
 pub fn Firsts.clear_pictures(self) -> Set<Checksum> {
+  claim @are_first_once(result)
+
   Set.of(@outright.filter((_, id) => @times_first[id] == 1).keys())
 }
 
@@ -61,6 +63,17 @@ pub spec fn are_clear(clear: Set<Checksum>, questions: [Question]) -> Bool {
           or first_photo(other) != first_photo(question)
       }
     }
+  }
+}
+
+pub proof fn clear_pictures_are_clear(firsts: Firsts, clear: Set<Checksum>, questions: [Question]) {
+  require firsts.accounts_for(questions), firsts.are_first_once(clear)
+  claim are_clear(clear, questions)
+}
+
+pub spec fn Firsts.are_first_once(self, pictures: Set<Checksum>) -> Bool {
+  every picture in pictures {
+    @outright.get(picture) is some(id) and @times_first.get(id) == 1
   }
 }
 

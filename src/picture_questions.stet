@@ -71,5 +71,7 @@ pub fn ask(known: Catalog, pictures: [Picture]) -> Doubts {
   }
 
   held = doubted.filter(id => archive.standing(id, known.photos[id]) is :missing)
-  Doubts { questions, doubted, held, clear: firsts.clear_pictures() }
+  clear = firsts.clear_pictures()
+  proof likeliest.clear_pictures_are_clear(firsts, clear, questions)
+  Doubts { questions, doubted, held, clear }
 }

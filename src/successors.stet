@@ -76,6 +76,7 @@ pub fn choose(edit known: Map<Address, Gallery>, site: Whereabouts) -> Outcome {
     whole = whole_tally(gallery, last, site)
     answered = answered_rule(gallery, site.live, rules)
     rule = answered else counted_rule(gallery, last, whole, site)
+    prove if rule is :moved(target) { site.live.has(target) }
     match rule {
       :moved(target) => gallery.successor = target
       :gone => gallery.successor = none
@@ -145,7 +146,7 @@ fn with_votes(take votes: Votes, members: [Member], counting: Counting, homes: H
             + Int(addresses[..seen].has(other) and counts_for(member, other, counting, homes))
       }
 
-      if copies_count or not member.also_in.has(address) { votes.increment(address) }
+      if copies_count or not member.also_in.has(address) { votes.get_or_insert(address, 0) += 1 }
     }
   }
 
@@ -165,10 +166,23 @@ fn last_tally(gallery: Gallery, site: Whereabouts) -> Tally {
   Tally {
     votes: with_votes(Votes(), gallery.members, :as_last, site.homes),
     undecided: gallery.members.count(member => site.doubted.has(member.photo)),
-    shaky: gallery.members
-      .filter(member => site.doubted.has(member.photo) and has_stayed(member, site.homes))
-      .map(member => member.photo),
+    shaky: shaky_photos(gallery, site),
   }
+}
+
+fn shaky_photos(gallery: Gallery, site: Whereabouts) -> List<PhotoId> {
+  claim are_shaky(result, gallery.members, site)
+
+  var shaky = List<PhotoId>()
+  for at, member in gallery.members {
+    invariant are_shaky(shaky, gallery.members[..at], site)
+
+    if site.doubted.has(member.photo) and has_stayed(member, site.homes) {
+      shaky.push(member.photo)
+    }
+  }
+
+  shaky
 }
 
 // Adds the photographs that left earlier.
@@ -239,6 +253,8 @@ fn Tally.sway(self) -> Int { @undecided + @shaky.size }
 
 // The votes for a gallery that no answer could take away.
 fn Tally.firm_votes_for(self, gallery: Address, site: Whereabouts) -> Int {
+  claim result == @votes_for(gallery) - @shaky.count(photo => is_in(photo, gallery, site.homes))
+
   @votes[gallery] - @shaky.count(photo => site.shows(photo, gallery))
 }
 

@@ -46,8 +46,8 @@ spec fn count_among(members: [Member], photos: Set<PhotoId>) -> Int {
 }
 
 // The last pictures in doubt that only count because they haven't been seen to move.
-spec fn shaky_count(gallery: Gallery, site: Whereabouts) -> Int {
-  gallery.members.count(
+spec fn shaky_count(members: [Member], site: Whereabouts) -> Int {
+  members.count(
     member => site.doubted.has(member.photo)
       and site.homes.has(member.photo)
       and went_nowhere(member, site.homes)
@@ -55,17 +55,17 @@ spec fn shaky_count(gallery: Gallery, site: Whereabouts) -> Int {
 }
 
 // Those of them that count for one gallery.
-spec fn at_risk(gallery: Gallery, target: Address, site: Whereabouts) -> Int {
-  gallery.members.count(
+spec fn at_risk(members: [Member], target: Address, site: Whereabouts) -> Int {
+  members.count(
     member => site.doubted.has(member.photo)
       and is_in(member.photo, target, site.homes)
       and went_nowhere(member, site.homes)
   )
 }
 
-spec fn Tally.has_shaky_of(self, gallery: Gallery, site: Whereabouts) -> Bool {
-  @shaky.size == shaky_count(gallery, site) and every other: Address {
-    @shaky.count(photo => is_in(photo, other, site.homes)) == at_risk(gallery, other, site)
+spec fn are_shaky(photos: [PhotoId], members: [Member], site: Whereabouts) -> Bool {
+  photos.size == shaky_count(members, site) and every other: Address {
+    photos.count(photo => is_in(photo, other, site.homes)) == at_risk(members, other, site)
   }
 }
 
@@ -73,7 +73,7 @@ spec fn Tally.votes_for(self, gallery: Address) -> Int { @votes.get(gallery) els
 
 spec fn Tally.is_last_of(self, gallery: Gallery, site: Whereabouts) -> Bool {
   @undecided == count_among(gallery.members, site.doubted)
-    and @has_shaky_of(gallery, site)
+    and are_shaky(@shaky, gallery.members, site)
     and (every _, count in @votes { count > 0 })
     and every other: Address { @votes_for(other) == last_count(gallery, other, site.homes) }
 }
@@ -81,7 +81,7 @@ spec fn Tally.is_last_of(self, gallery: Gallery, site: Whereabouts) -> Bool {
 spec fn Tally.is_whole_of(self, gallery: Gallery, site: Whereabouts) -> Bool {
   @undecided
       == count_among(gallery.members, site.doubted) + count_among(gallery.departed, site.doubted)
-    and @has_shaky_of(gallery, site)
+    and are_shaky(@shaky, gallery.members, site)
     and (every _, count in @votes { count > 0 })
     and every other: Address { @votes_for(other) == whole_count(gallery, other, site.homes) }
 }
@@ -90,13 +90,13 @@ spec fn Tally.is_whole_of(self, gallery: Gallery, site: Whereabouts) -> Bool {
 // those that it could lose to an answer.
 spec fn is_carried_on_by(gallery: Gallery, target: Address, site: Whereabouts) -> Bool {
   gallery.members.count(member => not site.homes.has(member.photo))
-    < whole_count(gallery, target, site.homes) - at_risk(gallery, target, site)
+    < whole_count(gallery, target, site.homes) - at_risk(gallery.members, target, site)
 }
 
 // Whether another gallery carries this one on and leads the whole count, and none has more of the
 // last pictures, however the photographs in doubt turn out.
 spec fn is_won_by(gallery: Gallery, target: Address, site: Whereabouts) -> Bool {
-  last_sway = count_among(gallery.members, site.doubted) + shaky_count(gallery, site)
+  last_sway = count_among(gallery.members, site.doubted) + shaky_count(gallery.members, site)
   whole_sway = last_sway + count_among(gallery.departed, site.doubted)
   is_carried_on_by(gallery, target, site)
     and whole_sway < whole_count(gallery, target, site.homes)
