@@ -20,6 +20,11 @@ pub type LastQuestions =
   | only_clear(clear: Set<Checksum>)  // From an edit by hand.
 
 pub fn LastQuestions.asked(self) -> read Asked? {
+  claim match self {
+    :ranked(asked, _) | :unranked(asked) => result is some(found) and identical(found, asked)
+    :nothing_uncertain | :unrecorded | :only_clear(_) => result is none
+  }
+
   if self is :ranked(asked, _) | :unranked(asked) { asked } else { none }
 }
 

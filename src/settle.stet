@@ -177,7 +177,8 @@ fn answer_pictures_in(
       and every checksum: Checksum {
         state.answers.get(checksum) == match asked.get(checksum) {
           some(_) if reply is :new => :new
-          some(likeliest) if state.last_questions.is_clear(checksum) => :same_as(likeliest)
+          some(likeliest) if state.last_questions is :ranked(_, clear) and clear.has(checksum) =>
+            :same_as(likeliest)
           some(_) | none => (old state.answers).get(checksum)
         }
       }
