@@ -1,14 +1,15 @@
 # Portfolio Links That Last
 
-`portfolio-links` remembers every address a photograph has been published under, and writes redirects as galleries are renamed, divided or retired. Run it on the gallery listing before each publication.
+When a photographer renames, divides or retires a gallery, the links that her clients saved stop working. `portfolio-links` keeps them working. She runs it on a listing of her pictures before each publication. It remembers every address that a photograph has had, and tells her where to put each picture and where to send each old link. When it can't tell whether a file is a photograph that it has seen before, it asks her.
 
-Build it with `stet release -o out/portfolio-links`, and put that folder on your PATH.
+Build it with `stet release -o out/portfolio-links`, and put the `out` folder on your PATH.
 
 ## Example
 
+She starts in an empty folder. `init` makes the *ledger*, which is the program's memory, and `publish` reads her first listing. A checksum identifies a file, and `taken` is when the camera took it.
+
 ```sh
 portfolio-links init
-
 cat > listing.csv <<END
 gallery,file,title,checksum,taken
 Iceland,IMG_1.jpg,Harbour at Dawn,9f86d081884c7d65,2019-06-01 04:10:07
@@ -16,29 +17,116 @@ Iceland,IMG_2.jpg,Black Sand,60303ae22b998861,2019-06-02 15:30:41
 Iceland,IMG_3.jpg,Puffins,fd61a03af4f77d87,2019-06-03 11:02:19
 END
 portfolio-links publish listing.csv
+```
 
-# Years later: the gallery is renamed, one picture is edited and renamed, and one is withdrawn.
+```text
+3 picture pages, 0 redirects, 0 gone, 0 on hold, 0 questions to settle
+```
+
+Years later she renames the gallery, withdraws Puffins, and edits Black Sand and saves it as `beach.jpg`. This time `publish` exits with 1, which means that it has questions, so she reads them.
+
+```sh
 cat > listing.csv <<END
 gallery,file,title,checksum,taken
 Far North,IMG_1.jpg,Harbour at Dawn,9f86d081884c7d65,2019-06-01 04:10:07
 Far North,beach.jpg,Black Sand,a4e624d686e03ed2,2019-06-02 15:30:41
 END
 portfolio-links publish listing.csv || cat links/uncertain.csv
+```
 
+```text
+withdrawn: /iceland/puffins/
+1 picture page, 1 redirect, 1 gone, 2 on hold, 2 questions to settle
+question,about,candidate,evidence
+"a4e624d686e03ed2","beach.jpg in Far North (line 3)","/iceland/black-sand/","same capture details and another name"
+"/iceland/","vanished gallery","/far-north/","took 1 of its pictures"
+"/iceland/","vanished gallery","","settle the pictures first: 1 of its own still uncertain"
+```
+
+The first row asks whether `beach.jpg` is the photograph that was at `/iceland/black-sand/`. It was taken in the same second, but it has another checksum and another name, so it could also be the next frame of a burst. She knows that it's her edit of Black Sand, so she answers with the start of its checksum and that address. For another photograph, she'd write `a4e6=new`.
+
+The other rows ask where `/iceland/` should lead. She needn't answer them, since her first answer shows that both of its remaining pictures went to Far North.
+
+```sh
 portfolio-links settle a4e6=/iceland/black-sand/
 portfolio-links publish listing.csv
+```
+
+```text
+Recorded. Run publish again to update the tables.
+2 picture pages, 3 redirects, 1 gone, 0 on hold, 0 questions to settle
+```
+
+Nothing is left to settle, and the other two tables are ready. She builds her site from `addresses.csv`, with each picture and gallery at the address that it gives.
+
+```sh
+cat links/addresses.csv
+```
+
+```text
+address,gallery_address,gallery,file,title,checksum
+/far-north/harbour-at-dawn/,/far-north/,Far North,IMG_1.jpg,Harbour at Dawn,9f86d081884c7d65
+/far-north/black-sand/,/far-north/,Far North,beach.jpg,Black Sand,a4e624d686e03ed2
+```
+
+She turns `redirects.csv` into her web server's rules, one for each old address. The status 301 sends a visitor to the new page, and 410 says that it's gone. While a question is open, the links that depend on it are *on hold*, with the status 503.
+
+```sh
 cat links/redirects.csv
 ```
 
-The last command prints:
-
-```csv
+```text
 from,status,to
 /iceland/,301,/far-north/
 /iceland/black-sand/,301,/far-north/black-sand/
 /iceland/harbour-at-dawn/,301,/far-north/harbour-at-dawn/
 /iceland/puffins/,410,
 ```
+
+Last, she **backs up `links/ledger.json`**, as she should after every publication and import. The tables can be made again, but the ledger can't.
+
+## What's proved, and what's only tested
+
+A *picture* is one exported file, and a *photograph* is all the pictures that the ledger records as the same. These rules are proved for any ledger and any listing:
+
+- An address that was used for a photograph is never given to a different one.
+- No address is forgotten. Each is live, gone, on hold, or one step from a live page, and a photograph's link only leads to that photograph.
+- A photograph's old address is gone exactly when the photograph has no page and isn't on hold.
+- Every row of the listing gets a page or a question. A new file is only taken unasked for an earlier photograph if they share capture details and a name, and those details fit no other photograph or unanswered new file.
+- An address is saved in the ledger before it's written to `addresses.csv`, and a refused `settle` or `import` saves nothing.
+
+Reading and writing the files is only tested. So are the spelling of addresses, when two names or times count as the same, the order of a question's candidates, and surviving a power cut. **The proofs take every answer as true.** A wrong answer sends a photograph's links to the wrong picture, and is final once it's published.
+
+The rest of this page is the fine print. [Limits](#limits) says how a link can still be lost, and [the last section](#the-proofs-and-tests-in-detail) has the other proofs.
+
+## Commands and files
+
+| Command | |
+|-|-|
+| `init` | Starts a ledger in `links/`, unless there's a ledger or a table there already. |
+| `publish LISTING` | Updates the ledger and writes the three tables. An uncertain picture is left out of `addresses.csv` until it's settled. |
+| `settle QUESTION=ANSWER...` | Records all of the answers for the next `publish`, or none. For a picture, give the start of its checksum, and `new` or any address that the photograph has had. For a vanished gallery, give its address, and `gone` or its successor's address. |
+| `import FILE` | Adds all of an earlier site's addresses to the ledger, or none. Prints those that are waiting, and how many were imported or unchanged. |
+
+Every command takes `--folder DIR` in place of `links/`. With `--dry-run`, `publish` and `import` write nothing, and `publish` prints its questions too.
+
+The exit code is 0 for success, 1 if `publish` did its work but has questions, and 2 for an error. If only the printing fails, it's 101, or 141 for a closed pipe, and the files have been saved.
+
+An earlier version's ledger opens, and learns what was last shown from its next publication. Once this version has saved it, earlier versions can't open it.
+
+An older ledger would give the newer addresses out again. So `publish` and `import`, even as dry runs, refuse a ledger that lacks an address in `addresses.csv` or `redirects.csv`, imported or not. Restore the newer ledger, or move the tables away to go on with the older one. A table that's missing, older than the ledger or not in its usual form is written afresh.
+
+## The listing
+
+The listing is a UTF-8 CSV with a row for each picture in each gallery. Other columns are ignored.
+
+| Column | |
+|-|-|
+| `gallery`, `file` | Required. |
+| `checksum` | Required: 16 or more hex digits, such as the file's SHA-256. |
+| `title` | Names the address. Without one, the file's name does. |
+| `taken`, `camera` | The capture details. A time is written as `2019-06-01 04:10:07`, or as EXIF has it. Include fractions of a second if you have them, since they tell a burst's frames apart. A zone is ignored. It may be `Z`, `Z02:00`, or `+02:00`, `+0200` or `+02` with either sign, directly or after one space. |
+| `former_name` | What the file used to be called. |
 
 ## Answering a whole gallery at once
 
@@ -73,7 +161,7 @@ cat links/redirects.csv
 
 `settle` prints `/jones/: 1 answered` and `/old-scans/: 3 answered`, and the last command prints:
 
-```csv
+```text
 from,status,to
 /scans/,301,/old-scans/
 /scans/s1/,301,/old-scans/s1/
@@ -120,7 +208,7 @@ cat links/redirects.csv
 
 Puffins is at `/iceland/puffins-2/`, since the old site used its name for Black Sand. The last command prints:
 
-```csv
+```text
 from,status,to
 /?p=7,410,
 /Photos/42.html,301,/iceland/harbour-at-dawn/
@@ -141,38 +229,6 @@ The file is read like a listing. An `address` starts with `/`, once any `http://
 - Addresses that differ only by a last slash have one owner. Importing `/sea/dawn` reserves `/sea/dawn/` too, but adds no row for it.
 - A bad row, a second target for one address, or an address that's used or imported for something else refuses the whole file. But an address that's waiting, or was imported as gone, may be given another target. **Any other import is final.**
 
-## The listing
-
-A UTF-8 CSV with a row for each picture in each gallery. Other columns are ignored.
-
-| Column | |
-|-|-|
-| `gallery`, `file` | Required. |
-| `checksum` | Required: 16 or more hex digits, such as the file's SHA-256. |
-| `title` | Names the address. Without one, the file's name does. |
-| `taken`, `camera` | The capture details. A time is written as `2019-06-01 04:10:07`, or as EXIF has it. Include fractions of a second if you have them, since they tell a burst's frames apart. A zone is ignored. It may be `Z`, or `+02:00`, `+0200` or `+02` with either sign, directly or after one space. |
-| `former_name` | What the file used to be called. |
-
-## Commands and files
-
-| Command | |
-|-|-|
-| `init` | Starts a ledger in `links/`, unless there's a ledger or a table there already. Every command takes `--folder DIR` for another folder. |
-| `publish LISTING` | Updates the ledger and writes the tables. `--dry-run` prints the withdrawals and questions, and writes nothing. |
-| `import FILE` | Adds an earlier site's addresses to the ledger, all or none. Prints those that are waiting, and how many were imported or unchanged. `--dry-run` prints the same, and writes nothing. |
-| `settle QUESTION=ANSWER...` | Records answers for the next `publish`. For a picture, give the start of its checksum, and `new` or any address that the photograph has had. For a vanished gallery, give its address, and `gone` or its successor's address. For all of a gallery's uncertain pictures, give its address, and `new` or `likeliest`. If any answer is refused, none is recorded. |
-
-The exit code is 0 for success, 1 if `publish` did its work but has questions, and 2 for an error. If only the printing fails, it's 101, or 141 for a closed pipe, and the files have been saved.
-
-| File | |
-|-|-|
-| `addresses.csv` | Where your site has to put each picture and gallery. |
-| `redirects.csv` | What your web server should answer at each old address: 301 (moved), 410 (gone) or 503 (on hold until a question is settled). |
-| `uncertain.csv` | The questions, with the likeliest answers and the evidence for each. An uncertain picture is left out of `addresses.csv` until it's settled. |
-| `ledger.json` | The memory of every address. **Back it up after every publication and import.** The tables can be made again, but this can't. An earlier version's ledger opens, and learns what was last shown from its next publication. Once this version has saved it, earlier versions can't open it. |
-
-An older ledger would give the newer addresses out again. So `publish` and `import`, even as dry runs, refuse a ledger that lacks an address in `addresses.csv` or `redirects.csv`, imported or not. Restore the newer ledger, or move the tables away to go on with the older one. A table that's missing, older than the ledger or not in its usual form is written afresh.
-
 ## How it decides
 
 - **A picture** with a known checksum is that photograph. A new checksum is an earlier photograph if their capture details match each other and nothing else, and a file name or former name agrees too. Weaker or conflicting clues make a question, and no clue makes a new photograph.
@@ -189,18 +245,21 @@ An older ledger would give the newer addresses out again. So `publish` and `impo
   6. No capture details to compare, other capture details.
 - **Exports of one photograph,** such as a colour and a mono one, keep their own links. A redirect leads to a page of the file that its address last showed, or to another export's if that file has none. An export never takes the address of another that's still listed with the same gallery and title.
 - **A vanished gallery** leads to where its pictures went, even if they left a few at a time.
+  - It's on hold while it's still listed, with only uncertain pictures.
+  - An answer comes first. One that names a gallery that has vanished too follows that gallery's redirect or hold, and is ignored while that gallery is gone.
+  - Otherwise it keeps its successor while that shows any photograph on its record, and is on hold if the successor is listed and one of those is in doubt. Failing that, its photographs are counted.
   - Each of its last pictures counts for the galleries that it moved to. One that moved nowhere new counts for the other galleries that it was already in.
   - Each photograph that left in an earlier publication counts once for every gallery that shows it now, and didn't when the vanished gallery last showed it.
   - The gallery that leads this whole count outright is the successor, unless another took more of the last pictures. That's a question, as a tie is, since it can't be told from a rename. A question gives the whole count.
   - It's also a question unless the leader's count is greater than the number of the vanished gallery's last pictures that have no page. A retired gallery may share no more than a title card with it.
   - A photograph is *in doubt* while an uncertain picture may be that photograph. If such photographs could change the choice, the gallery is on hold until their questions are settled.
-  - A photograph that was copied to a gallery before it left doesn't count for that one. But if nothing counts, and a photograph that left is still shown anywhere, that's a question, even if the gallery was already marked gone unasked. It lists each gallery that `shows N of its earlier pictures`. An answer or a kept successor comes first.
+  - A photograph that was copied to a gallery before it left doesn't count for that one. But if nothing counts, and a photograph that left is still shown anywhere, that's a question, even if the gallery was already marked gone unasked. It lists each gallery that `shows N of its earlier pictures`.
   - If nothing counts, nothing is on hold and no photograph that left is shown, the gallery is gone.
   - A ledger from a version that didn't record departures still opens, with its addresses, answers and successors. But photographs that had already left a gallery under that version don't count for it, and raise no question about it.
 
 ## Limits
 
-Each of these can cost a link. A wrong match or a wrong `new` is final once it's published, so read a dry run's `withdrawn:` lines first.
+Most of these can cost a link. A wrong match or a wrong `new` is final once it's published, so read a dry run's `withdrawn:` lines first.
 
 **Pictures**
 - Titles are no clue. An undated file that's edited and renamed is new, unless it has a `former_name`. Give that with its extension, or `St.Ives` isn't taken for `St.Ives.jpg`.
@@ -230,78 +289,54 @@ Each of these can cost a link. A wrong match or a wrong `new` is final once it's
 - Importing `/sea/rock/index.html` doesn't reserve `/sea/rock/`, so import both.
 - A target like `/first-light/` is read as a gallery, even if it was imported for a picture. Its address waits, and is gone until you mend it.
 - Some wrong ledgers pass the check against the tables: one from another computer that gave the same addresses to other pictures, a backup from before a question was asked, or an older one beside an `addresses.csv` that's cut short.
-- A question or a `withdrawn:` line may call a photograph by an address that it gave up long ago. One that has no page goes by the newest address that it was given, and not the one that it last had.
+
+**Messages, size and speed**
+- A question or a `withdrawn:` line may call a photograph by an address that it gave up long ago. One that has no page goes by its newest address, even if it had gone back to an older one.
 - One picture in thousands of galleries makes the ledger very large. A title card in 2,000 galleries took one from 22 MB to 262 MB.
+- With 50,000 photographs, a publication typically takes a second, and an import less. A publication takes about ten when every picture is a question, and far longer if thousands share one file name or one second.
 
-## What's proved, and what's only tested
+## The proofs and tests in detail
 
-The proofs cover what the commands work out, from any ledger and any listing. Reading those from their files, and writing the result to the ledger and the tables, are only tested.
+**Addresses.** It's proved that an address only shows listed pictures of its own photograph, that a recorded picture never becomes another photograph, that no live page has a redirect, and that no gallery's address is a photograph's. So are both rules for exports under "How it decides". It's only tested how an address is numbered, that an export gets its own number again, and which gallery's page a link prefers.
 
-A *picture* is one exported file, and a *photograph* is all the pictures that the ledger records as the same. **The proofs take every answer as true, including `likeliest`.** A wrong answer sends a photograph's links to the wrong picture, and breaks none of the rules below.
+**Pictures.** These are proved:
+- A question offers at least one photograph, and only those that share the picture's second or a name. A photograph shares a second if any details on its record do.
+- A photograph is on hold exactly when it has no page, wasn't already gone, and shares a second or a name with a picture that's being asked about. It's in doubt if it's on hold or a question offers it, and never without sharing one of those.
+- No picture is matched unasked to a photograph that another listed picture is. One that has been asked about needs its former name.
+- No picture becomes a new photograph unasked while one that has no page shares its second, or shares its name and wasn't already gone.
+- An answer is used when its picture is listed, and kept until then. None is made up. A picture that's answered `new` is a photograph of its own, unless another answer says that it's the same.
 
-**Addresses**
-- An address stays with its photograph, and only shows listed pictures that are recorded as that photograph. A recorded picture never becomes another photograph.
-- Every address that `publish` has given is live or has a rule, and never both. No gallery's address is a photograph's.
-- A photograph's redirect goes straight to a live page of that photograph, and a gallery's to a gallery with a live page.
-- A photograph's old address is gone exactly when the photograph has no page and isn't on hold.
-- Each address remembers the file that it last showed. While that export of its photograph has a page, the address redirects to no other file.
-- No other export takes the address while that file has a row whose gallery and title give it, with or without a number.
+It's only tested which details and earlier names go on a photograph's record, that a clear case is settled without a question, and that further cases raise one, such as two exports side by side.
 
-Only tested: how an address is spelled and numbered, that an export gets its own number again, and which gallery's page a link prefers.
+**Answers for a whole gallery.** These are proved:
+- A publication remembers, for each gallery, exactly the pictures there that it asked about, each with its first candidate. It only marks one as clear if that candidate outranks the others that its question shows, and isn't listed first for any other picture.
+- `new` answers all of those pictures, and `likeliest` just the clear ones. Each counts what it answered and skipped, and is refused in just the cases under "Answering a whole gallery at once".
+- `settle` only changes a picture's answer if it's given the start of its checksum, or a gallery that it's remembered under.
 
-**Imported addresses**
-- An imported address never shows or leads to any photograph but the one that it was imported for, or that its picture turned out to be. A publication doesn't change its owner, unless a gallery takes one that was imported for a gallery or as gone.
-- Every imported address is live, gone, on hold, or one step from a live page. Until `publish` gives it to a photograph or a gallery, it has the rule that its target calls for under "Bringing in an existing site".
-- Addresses that differ only by a last slash have the same owner.
-- An import is accepted exactly when each row names a target, no two rows disagree, and each address is free, has that target, is waiting or is gone by an import. Then each address has its row's target, no other is added, and no other changes its owner unless it differs from one of them only by last slashes.
-- An import changes nothing in the ledger but its imports, and writes no table. A refused one saves nothing.
+It's only tested that `settle` reads each answer as it was typed and records them in order, what it prints, and how it reads `uncertain.csv`. So is that `likeliest` skips a candidate that's still listed or only ties for another picture, and skips nothing else. Nothing proves that the first candidate is the right photograph.
 
-Only tested: how a row's address and target are read, which page a link prefers, and what `import` prints.
+**Galleries.** These are proved:
+- A gallery's record keeps every photograph that it has shown, as a last picture or one that left, with the other galleries that showed it then. No publication puts one on it twice.
+- A vanished gallery's link follows the rules under "How it decides". It's never marked gone unasked while a photograph on its record is on hold or is shown anywhere.
+- A gallery on hold has a question with its true counts, unless it waits for its own pictures, or for a successor that an answer gave it. None is on hold with nothing to settle.
 
-**Pictures**
-- Every row of the listing has a page or a question, and never both. A question offers at least one photograph, and only those that share the picture's second or a name.
-- A photograph is on hold exactly when it has no page, wasn't already gone, and shares a second or a name with a picture that's being asked about.
-- A photograph is in doubt if it's on hold or a question offers it, and only if it shares a second or a name with a picture that's being asked about.
-- Without an answer, a new picture is matched to an earlier photograph only if all of these hold:
-  - They share capture details and a name. If the picture has been asked about, that has to be its former name.
-  - No other listed picture is that photograph.
-  - No other photograph has the picture's details on its record, latest or earlier.
-  - No other new, unanswered picture has the details of either.
-- Without an answer, a picture never becomes a new photograph while one that has no page shares its second, or shares its name and wasn't already gone.
-- An answer is used when its picture is listed, and kept until then. A publication makes none up. A picture that's answered `new` is a photograph of its own, unless another answer says that it's the same.
+Two parts of those rules are only tested. One is that no answer could have given another successor, where the proof only says that the photographs in doubt couldn't take away its lead or its margin. The other is that an answer that names a vanished gallery is ignored just while that gallery is gone.
 
-A photograph's capture details are its latest ones, and it shares a second with a picture if any details on its record do. Only tested: when two names or two sets of details count as the same, which details go on the record from its rows and exports, that a photograph's earlier names are remembered, that a clear case is settled without a question, and the further cases that raise one, such as two exports side by side.
+**Imported addresses.** These are proved:
+- An imported address is live, gone, on hold, or one step from a live page. Until `publish` gives it out, it has the status that its target calls for.
+- It never shows or leads to any photograph but the one that it was imported for, or that its picture turned out to be. It only gets another owner while it's waiting or was imported as gone, or when a gallery takes one that wasn't for a picture. A last slash makes no difference to its owner.
+- An import's rows are accepted exactly when "Bringing in an existing site" says. Each address then has its row's target, with or without a last slash. Nothing else in the ledger changes, and no table is written.
 
-**Answers for a whole gallery**
-- A publication remembers, for each gallery, exactly the pictures that it asked about and that are listed there, each with its question's first candidate.
-- It marks a picture as clear only if that candidate outranks the others that its question shows, and isn't listed first for any other picture.
-- `new` for a gallery answers all of those pictures, and `likeliest` gives just the clear ones their candidates. Each counts what it answered and skipped, and touches no other picture.
-- It's refused exactly when no picture is remembered for that gallery, an earlier version didn't record what it needs, or the pictures and first candidates that were read from `uncertain.csv` aren't just the remembered ones.
-- `settle` changes a picture's answer only if it's given the start of its checksum, or `new` or `likeliest` for a gallery that it's remembered under. If it refuses an answer, it saves nothing.
+It's only tested how a row's address and target are read, which page a link prefers, and what `import` prints.
 
-Only tested: that `settle` reads each answer as it was typed and records them all in the order given, what it prints, how it reads `uncertain.csv`, and that candidates are ranked by the six tests. So is that `likeliest` skips a candidate that's still listed or only ties for another picture, and skips nothing else. Nothing proves that the first candidate is the right photograph.
+**Saving.** These are proved of every command:
+- A saved ledger keeps the loaded one's addresses, every picture that was recorded or asked about, every photograph's capture details (perhaps filled in) and every gallery's photographs. `settle` changes only answers, and a dry run saves nothing.
+- A new ledger is only started if the run found neither a ledger nor a table.
+- A publication or an import is only worked out from a ledger that has every address that was read from the tables, and has published those that are live there.
+- The ledger is only loaded and saved, and the tables written, under a lock that a run takes once.
 
-**Galleries**
-- A gallery's record keeps every photograph that it has shown, as one of its last pictures or as one that left, with the other galleries that showed it then. No publication puts a photograph on it twice. A record from a version that didn't note departures starts from its last pictures.
-- A vanished gallery with no answer follows the first of these that fits:
-  - It keeps its successor, if that shows any photograph on the vanished gallery's record.
-  - It's on hold, if its successor is listed and one of those photographs is in doubt.
-  - It's gone, if nothing counts under "How it decides", none of its photographs is on hold, and none that left it is shown.
-  - It leads to the gallery that wins that count, if that one's count is greater than the number of last pictures with no page, and the photographs in doubt couldn't take away its lead or that margin. That no answer could have given another successor is only tested.
-  - Otherwise it's on hold.
-- A gallery is never marked gone unasked while a photograph on its record is on hold or is shown anywhere.
-- A gallery on hold has a question with its true whole count, unless it's still listed and waits for its own pictures, or was answered with a successor that's on hold too. None is on hold with nothing to settle. If nothing counts, the question has how many of its earlier photographs each gallery shows.
-- An answer of `gone`, or one that names a live gallery, is obeyed unless the gallery is still listed. If the named gallery has vanished too, the answer either follows that gallery's redirect or hold, or is ignored. That it's ignored just while that gallery is gone is only tested.
+It's only tested that those files are found, that a ledger from before a redirected address was mended is refused, and that the lock keeps other runs out.
 
-**Saving, by any command**
-- A saved ledger keeps the loaded one's addresses, every picture that was recorded or asked about, every photograph's capture details (perhaps filled in) and every gallery's photographs.
-- A new ledger is only started if the run found neither a ledger nor a table. Looking for those is only tested.
-- An imported address only gets another target while it's waiting or was imported as gone, or when a gallery has taken it.
-- A publication or an import, even a dry run, is only worked out from a ledger that has every address that was read from the tables, and has published those that are live there. Reading them is only tested, and so is refusing a ledger from before a redirected address was mended.
-- The tables are only written after a ledger with all their live addresses has been saved, and a dry run saves nothing.
-- The ledger is only loaded and saved, and the tables written, under a lock that a run takes once. That the lock keeps other runs out is only tested.
-- `settle` changes no address, import, photograph or gallery's record.
+**Every run checks** that the ledger is readable, that its parts list the same photographs, that the file each address last showed is an export of its own photograph, that it doesn't mix up the addresses of galleries and photographs, and that each imported address has a target.
 
-**Tests** also cover kills and power cuts, and pairs of commands at once. Random editing histories are checked against what the photographer really did, and against models of importing and of the rule for successors, and their successors against those that the answers would have given beforehand. Random listings of lookalikes have to give the same tables when they're published again, and be settled by answering their questions. Their candidates' order and what `likeliest` skips are checked against a model, and answers for whole galleries against answers typed by checksum from `uncertain.csv`. Several exports of a photograph are moved about at random, and each link is checked against the file that it last showed. Other listings have their clocks corrected, and are checked against every time that each photograph was listed with. Ledgers are restored from any point in a random history. A script takes 50,000 photographs through the built program, where a publication typically takes a second, and importing 50,000 addresses less. A publication takes about ten when every picture is a question, and far longer if thousands share one file name or one second.
-
-**Checked on every run:** that the ledger is readable, that its parts list the same photographs, that the file each address last showed is an export of its own photograph, that it doesn't mix up the addresses of galleries and photographs, and that each imported address has a target.
+**The tests** also cover kills, pairs of commands at once, and ledgers restored from any point in a history. Random histories are checked against what the photographer really did, and against models of importing, successors, exports' links, the candidates' order and what `likeliest` skips. A script takes 50,000 photographs through the built program.
