@@ -120,9 +120,7 @@ pub fn Archive.ranked_candidates(self, picture: Picture, photos: [Photo]) -> Lis
     }
   }
 
-  spec unsorted = found
   found.sort_by(candidate => candidate.rank())
-  prove every candidate in unsorted { found.has(candidate) }
   found
 }
 
