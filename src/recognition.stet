@@ -2,10 +2,10 @@
 part recognition_rules, proofs/recognition
 
 import json { Json }
-import ./archive { Archive, Candidate, has_candidate, have_candidates, is_candidate }
+import ./archive { Archive, has_candidate, have_candidates }
 import ./capture { Capture, CaptureIndex }
 import ./catalog { Catalog, Photo, PhotoId }
-import ./clues { Clues, Rank, Standing }
+import ./clues { Clues }
 import ./likeliest { are_clear }
 import ./listing { Checksum }
 import ./picture { Picture, are_distinct }
